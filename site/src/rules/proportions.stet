@@ -51,3 +51,14 @@ pub fn smallest_size(parts: [Part], poured: [Size]) -> Size {
 
   size
 }
+
+// From a reachable size up, rounding never takes a target below what's been poured.
+pub proof fn targets_cover(parts: [Part], poured: [Size], reachable: Size, size: Size) {
+  require not parts.is_empty() and poured.size == parts.size
+  require is_reachable(parts, poured, reachable)
+  claim if size >= reachable and targets(parts, size) returns shares {
+    every i in 0..parts.size { poured[i] <= shares[i] }
+  }
+
+  prove if size >= reachable { is_reachable(parts, poured, size) }
+}

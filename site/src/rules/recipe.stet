@@ -1,0 +1,81 @@
+// A recipe says which ingredients go in, in what order and in what proportions.
+import ./proportions { Part }
+
+// This many keeps a batch's arithmetic well inside an Int.
+pub const max_ingredients = 24
+
+// How far a pour may be from its target, in percent.
+pub type Tolerance = Decimal(1) where 0 <= it <= 5, "Enter 0 to 5%."
+pub type BottleSize = Int where 10 <= it <= 25_000, "Enter 10 to 25,000 g."
+
+pub type Color = chili | tomato | turmeric | cream | lime | water | tamarind | soy | shallot | salt
+
+// `part` is the ingredient's weight in a batch of any size, since only the proportions matter.
+pub data Line { ingredient: Text, part: Part, color: Color }
+
+pub data Recipe { name: Text, lines: List<Line>, tolerance: Tolerance, bottle_size: BottleSize }
+  where 1 <= lines.size <= max_ingredients,
+    // Two lines for one ingredient would each count on the same stock.
+    has_no_repeats(lines)
+
+pub fn has_no_repeats(lines: [Line]) -> Bool {
+  for later, line in lines {
+    if lines[..later].any(earlier => earlier.ingredient == line.ingredient) { return false }
+  }
+
+  true
+}
+
+pub fn Recipe.parts(self) -> List<Part> { @lines.map(line => line.part) }
+
+// One ingredient's place in a batch. Anything within `slack` grams of the target is on target.
+pub data Portion { target: Size, slack: Size, poured: Size }
+
+pub fn Portion.least(self) -> Int { @target - @slack }
+pub fn Portion.most(self) -> Int { @target + @slack }
+pub fn Portion.is_over(self) -> Bool { @poured > @most() }
+
+// Returns how many grams to ask for, which is 0 once the ingredient is close enough.
+pub fn Portion.due(self) -> Size {
+  if @poured < @least() { @target - @poured } else { 0 }
+}
+
+// Returns each line's portion of a batch of `size` grams.
+pub fn Recipe.portions(self, size: Size, poured: [Size]) -> List<Portion> {
+  require poured.size == @lines.size
+  claim result.size == @lines.size
+  claim every i, portion in result {
+    portion.target == proportions.targets(@parts(), size)[i] and portion.poured == poured[i]
+  }
+
+  // A scale's last digit is always in doubt, so the slack is never under a gram.
+  claim every portion in result {
+    portion.slack == max(1, portion.target * @tolerance.units / 1000)
+  }
+
+  targets = proportions.targets(@parts(), size)
+  List.filled_by(targets.size, i => Portion {
+    target: targets[i],
+    slack: max(1, targets[i] * @tolerance.units / 1000),
+    poured: poured[i],
+  })
+}
+
+// Returns the size to go on with, after `poured` has gone into a batch that was to be `size` grams.
+pub fn Recipe.size_after(self, size: Size, poured: [Size]) -> Size {
+  require poured.size == @lines.size
+  spec is_overpoured = @portions(size, poured).any(portion => portion.is_over())
+  claim if not is_overpoured { result == size }
+  claim if is_overpoured {
+    result > size and result == proportions.smallest_size(@parts(), poured)
+  }
+
+  // Whatever was poured, none of it has to come out again.
+  claim every portion in @portions(result, poured) { not portion.is_over() }
+
+  if not @portions(size, poured).any(portion => portion.is_over()) { return size }
+  larger = proportions.smallest_size(@parts(), poured)
+  proof proportions.targets_cover(@parts(), poured, larger, size)
+  proof proportions.targets_cover(@parts(), poured, larger, larger)
+  larger
+}
