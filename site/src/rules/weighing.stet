@@ -1,0 +1,101 @@
+// What to tell the cook next. This works on plain numbers, so the page can also ask it what would
+// happen after a reading that hasn't been recorded yet.
+import ./recipe { Portion, Recipe }
+
+// A batch that's under way. `poured` and `stock` have the grams of each of the recipe's lines that
+// are in the kettle, and that are left in approved lots.
+pub data Weighing {
+  recipe: Recipe,
+  size: Size,
+  poured: List<Size>,
+  stock: List<Size>,
+  capacity: Size,
+} where poured.size == recipe.lines.size, stock.size == recipe.lines.size
+
+pub type Advice =
+  | add(List<Size>)  // The grams that are still due of each line.
+  | complete
+  | kettle_too_small
+  | stock_too_low
+
+pub fn Advice.is_held(self) -> Bool { self is :kettle_too_small | :stock_too_low }
+
+pub fn Weighing.portions(self) -> List<Portion> { @recipe.portions(@size, @poured) }
+
+// The most that the kettle would hold at the end, if every pour were at the top of its tolerance.
+// Keeping this much free means that a pour which is on target can never put a batch on hold.
+pub fn Weighing.room_needed(self) -> Int {
+  @portions().sum(portion => max(portion.poured, portion.most()))
+}
+
+// Returns how many grams of a line are due beyond its stock.
+pub fn Weighing.shortfall(self, line: Size) -> Size {
+  require line < @recipe.lines.size
+
+  max(0, @portions()[line].due() - @stock[line])
+}
+
+pub fn Weighing.advice(self) -> Advice {
+  spec portions = @portions()
+  spec fits = @room_needed() <= @capacity
+  spec is_in_stock = every i, portion in portions { portion.due() <= @stock[i] }
+  claim (result is :kettle_too_small) == not fits
+  claim (result is :stock_too_low) == (fits and not is_in_stock)
+  claim (result is :complete) == (fits and (every portion in portions { portion.due() == 0 }))
+
+  // Following the advice only ever adds. It stays within the stock and the kettle, and leaves
+  // nothing short.
+  claim if result is :add(grams) {
+    grams.size == portions.size and @poured.sum() + grams.sum() <= @capacity
+  }
+
+  claim if result is :add(grams) {
+    every i, portion in portions {
+      0 <= grams[i] <= @stock[i]
+        and @poured[i] + grams[i] >= portion.least()
+        and (grams[i] == 0 or @poured[i] + grams[i] == portion.target)
+    }
+  }
+
+  if @room_needed() > @capacity { return :kettle_too_small }
+  due = @portions().map(portion => portion.due())
+  for line, grams in due {
+    if grams > @stock[line] { return :stock_too_low }
+  }
+
+  if due.all(grams => grams == 0) { :complete } else { :add(due) }
+}
+
+// Returns how things would stand after pouring `grams` of a line from its stock.
+pub fn Weighing.after(self, line: Size, grams: Size) -> Weighing {
+  require line < @recipe.lines.size and grams <= @stock[line]
+
+  var poured = @poured, stock = @stock
+  poured[line] += grams
+  stock[line] -= grams
+  Weighing { ..self, size: @recipe.size_after(@size, poured), poured, stock }
+}
+
+// Returns the most of a line that could go in now without putting the batch on hold.
+pub fn Weighing.rescue_limit(self, line: Size) -> Size {
+  require line < @recipe.lines.size
+
+  last_allowed(@stock[line], grams => not @after(line, grams).advice().is_held())
+}
+
+// Returns the largest batch that the kettle and the stock allow, for a kettle that's still empty.
+pub fn Weighing.largest_size(self) -> Size {
+  last_allowed(@capacity, size => not Weighing { ..self, size }.advice().is_held())
+}
+
+// Finds where `is_allowed` stops being true, from 1 to `limit`, by halving. Rounding can make that
+// edge ragged by a few grams, and then this is one of the places where it stops.
+fn last_allowed(limit: Size, is_allowed: fn(Size) -> Bool) -> Size {
+  var low: Size = 0, high = limit
+  while low < high {
+    middle = high - (high - low) / 2
+    if is_allowed(middle) { low = middle } else { high = middle - 1 }
+  }
+
+  low
+}

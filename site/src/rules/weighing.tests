@@ -1,0 +1,115 @@
+import ./examples { chili_sauce }
+import ./recipe { Line }
+
+// A 20 kg batch in a 25 kg kettle, which wants 10 kg of chili, 6 kg of sugar and 4 kg of vinegar.
+fn empty_kettle(stock: List<Size> = [50_000, 50_000, 50_000]) -> Weighing {
+  Weighing { recipe: chili_sauce(), size: 20_000, poured: [0, 0, 0], stock, capacity: 25_000 }
+}
+
+test "a batch that's poured on target is complete" {
+  start = empty_kettle()
+  expect start.advice() == :add([10_000, 6_000, 4_000])
+  expect start.after(0, 10_000).after(1, 6_060).after(2, 3_960).advice() == :complete
+}
+
+test "an overpour tops up what's in, and raises what's to come" {
+  rescued = empty_kettle().after(0, 10_000).after(1, 6_600)
+  expect rescued.size == 22_000
+  expect rescued.advice() == :add([1_000, 0, 4_400])
+}
+
+test "a top-up that's overpoured is rescued in its turn" {
+  rescued = empty_kettle().after(0, 10_000).after(1, 6_600).after(0, 1_500)
+  expect rescued.size == 23_000
+  expect rescued.advice() == :add([0, 300, 4_600])
+}
+
+test "a rescue has to fit the kettle, with room for the tolerance" {
+  // 7,426 g of sugar makes 24,754 g, whose slacks are 123, 74 and 49 g. That's 25,000 g.
+  expect empty_kettle().after(1, 7_426).room_needed() == 25_000
+  expect empty_kettle().after(1, 7_426).advice() is :add(_)
+  expect empty_kettle().after(1, 7_427).advice() == :kettle_too_small
+  expect empty_kettle().rescue_limit(1) == 7_426
+}
+
+test "a rescue has to be in stock, even for an ingredient that's still to come" {
+  start = empty_kettle(stock: [50_000, 50_000, 4_400])
+  expect start.after(1, 6_600).advice() == :add([11_000, 0, 4_400])
+  expect start.after(1, 6_630).advice() == :stock_too_low
+  expect start.after(1, 6_630).shortfall(2) == 20
+  expect start.rescue_limit(1) == 6_600
+}
+
+test "the largest batch is set by the kettle or by the scarcest ingredient" {
+  expect empty_kettle().largest_size() == 24_754
+  expect empty_kettle(stock: [50_000, 50_000, 1_000]).largest_size() == 5_000
+}
+
+test "the most lopsided recipe survives the worst overpour" {
+  lines = List.filled_by(24, i => Line {
+    ingredient: "{i}",
+    part: if i == 0 { 1 } else { 100_000 },
+    color: :salt,
+  })
+
+  start = Weighing {
+    recipe: Recipe { ..chili_sauce(), lines, tolerance: 5.0 },
+    size: 1_000_000,
+    poured: List.filled(24, 0),
+    stock: List.filled(24, 9_000_000),
+    capacity: 2_000_000,
+  }
+
+  expect start.after(0, 9_000_000).size == 9_000_000 * 2_300_001
+  expect start.after(0, 9_000_000).advice() == :kettle_too_small
+}
+
+type SmallPart = Int where 1 <= it <= 40
+type Slip = Int where -40 <= it <= 120
+
+// The slow, plain way to rescale: grow the batch a gram at a time until nothing is over its share.
+fn size_by_counting(weighing: Weighing, from: Size) -> Size {
+  parts = weighing.recipe.parts()
+  whole: Int = parts.sum()
+  var size = from
+  for i, grams in weighing.poured {
+    while grams * whole > size * parts[i] { size += 1 }
+  }
+
+  size
+}
+
+test "a clumsy cook is held, or ends with a batch that fits" (
+  parts: [SmallPart; 3],
+  slips: List<Slip>,
+) {
+  lines = List.filled_by(3, i => Line { ingredient: "{i}", part: parts[i], color: :salt })
+  var weighing = Weighing {
+    ..empty_kettle(),
+    recipe: Recipe { ..chili_sauce(), lines },
+    size: 1_000,
+    capacity: 2_000,
+  }
+
+  var turn = 0
+  while weighing.advice() is :add(due) {
+    line = due.find_where(grams => grams > 0) else panic("something is due")
+    slip = slips.get(turn) else 0
+    next = weighing.after(line, max(1, due[line] + slip))
+    if slip <= 0 {
+      expect next.size == weighing.size and not next.advice().is_held()
+    }
+
+    if next.size != weighing.size { expect next.size == size_by_counting(next, weighing.size) }
+    weighing = next
+    turn += 1
+    expect turn <= slips.size + 3
+  }
+
+  if weighing.advice().is_held() { return }
+  expect weighing.poured.sum() <= 2_000
+  for i, grams in weighing.poured {
+    share = F64(weighing.size * parts[i]) / F64(parts[0] + parts[1] + parts[2])
+    expect (F64(grams) - share).abs() <= share / 100.0 + 2.0
+  }
+}
