@@ -1,4 +1,6 @@
 // Values that the rules' tests share.
+import time { Date }
+import ./pantry { Approval, Pantry, Product }
 import ./recipe { Line, Recipe }
 
 // Half chili, three tenths sugar and a fifth vinegar, to within 1%.
@@ -13,4 +15,28 @@ pub fn chili_sauce() -> Recipe {
     tolerance: 1.0,
     bottle_size: 340,
   }
+}
+
+pub fn march(day: Int) -> Date { Date.of(2027, 3, day) else panic("March has no such day") }
+
+pub fn from_ali(ingredient: Str) -> Product { Product { ingredient, supplier: "Ali" } }
+
+// Ali's three ingredients are approved from 10 to 20 March. Lots 0 and 1 are chili, 2 is sugar and
+// 3 is vinegar. Lot 4 is chili from a supplier who isn't on the list.
+pub fn stocked_pantry() -> Pantry {
+  var pantry = Pantry()
+  for ingredient in ["Chili", "Sugar", "Vinegar"] {
+    pantry.approvals[from_ali(ingredient)] = Approval {
+      certificate: "H-{ingredient}",
+      valid_from: march(10),
+      valid_until: march(20),
+    }
+  }
+
+  pantry.receive("C1", from_ali("Chili"), 10_400)
+  pantry.receive("C2", from_ali("Chili"), 5_000)
+  pantry.receive("S1", from_ali("Sugar"), 25_000)
+  pantry.receive("V1", from_ali("Vinegar"), 4_500)
+  pantry.receive("C3", Product { ingredient: "Chili", supplier: "Bala" }, 9_000)
+  pantry
 }

@@ -1,0 +1,87 @@
+// The lots in stock, and the kitchen's own halal list, which decides which of them may be used.
+import time { Date }
+
+pub const max_grams = 2_000_000
+
+pub type Grams = Int where 1 <= it <= max_grams, "Enter 1 to 2,000,000 g."
+
+// An approval is for one supplier's ingredient, and says nothing about its other goods.
+pub data Product { ingredient: Text, supplier: Text }
+
+pub data Approval {
+  certificate: Text,
+  valid_from: Date,
+  valid_until: Date,
+  is_withdrawn: Bool = false,
+}
+
+pub fn Approval.is_current(self, day: Date) -> Bool {
+  not @is_withdrawn and @valid_from <= day and day <= @valid_until
+}
+
+pub type Standing = approved | not_yet_valid | expired | withdrawn | not_listed
+
+pub data Lot { id: Size, code: Text, product: Product, left: Size }
+
+pub type Pantry { pub approvals: Map<Product, Approval>, pub readonly lots: List<Lot> }
+  // A lot's id is its position. Empty lots are kept, so that no id is ever used again.
+  claim every i, lot in @lots { lot.id == i }
+
+pub fn Pantry.new() -> Pantry { Pantry { approvals: Map(), lots: [] } }
+
+pub fn Pantry.standing(self, product: Product, day: Date) -> Standing {
+  claim (result == :approved) == (@approvals.get(product) is some(found) and found.is_current(day))
+
+  approval = @approvals.get(product) else return :not_listed
+  if approval.is_withdrawn { return :withdrawn }
+  if day > approval.valid_until { return :expired }
+  if day < approval.valid_from { return :not_yet_valid }
+  :approved
+}
+
+// Returns the lots that a cook may pour from, in the order that they were received.
+pub fn Pantry.offered(self, ingredient: Str, day: Date) -> List<Lot> {
+  claim every lot in result {
+    @lots.has(lot) and lot.product.ingredient == ingredient and lot.left > 0
+  }
+
+  claim every lot in result {
+    @approvals.get(lot.product) is some(approval)
+      and not approval.is_withdrawn
+      and approval.valid_from <= day
+      and day <= approval.valid_until
+  }
+
+  // No good lot is kept from the cook.
+  claim every lot in @lots {
+    if lot.product.ingredient == ingredient and lot.left > 0 {
+      if @standing(lot.product, day) == :approved { result.has(lot) }
+    }
+  }
+
+  @lots_of(ingredient).filter(lot => @standing(lot.product, day) == :approved)
+}
+
+// Returns the lots that are on the shelf, but mustn't be used.
+pub fn Pantry.withheld(self, ingredient: Str, day: Date) -> List<Lot> {
+  @lots_of(ingredient).filter(lot => @standing(lot.product, day) != :approved)
+}
+
+fn Pantry.lots_of(self, ingredient: Str) -> List<Lot> {
+  @lots.filter(lot => lot.product.ingredient == ingredient and lot.left > 0)
+}
+
+// Only approved lots count as stock.
+pub fn Pantry.stock_of(self, ingredient: Str, day: Date) -> Size {
+  @offered(ingredient, day).sum(lot => lot.left)
+}
+
+pub fn Pantry.receive(edit self, code: Str, product: Product, grams: Grams) {
+  @lots.push(Lot { id: @lots.size, code, product, left: grams })
+}
+
+pub fn Pantry.set_left(edit self, lot_id: Size, grams: Size) {
+  require lot_id < @lots.size
+
+  @lots[lot_id].left = grams
+}

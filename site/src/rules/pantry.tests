@@ -1,0 +1,36 @@
+import ./examples { from_ali, march, stocked_pantry }
+
+fn codes(lots: [Lot]) -> List<Text> { lots.map(lot => lot.code) }
+
+test "an approval holds on its first and last days, and no others beside them" {
+  standings = [9, 10, 20, 21].map(day => stocked_pantry().standing(from_ali("Chili"), march(day)))
+  expect standings == [:not_yet_valid, :approved, :approved, :expired]
+}
+
+test "a lot that isn't on the list is neither offered nor counted" {
+  pantry = stocked_pantry()
+  expect codes(pantry.offered("Chili", march(15))) == ["C1", "C2"]
+  expect codes(pantry.withheld("Chili", march(15))) == ["C3"]
+  expect pantry.stock_of("Chili", march(15)) == 15_400
+  expect pantry.stock_of("Chili", march(21)) == 0
+}
+
+test "a supplier's approval doesn't cover its other goods" {
+  var pantry = stocked_pantry()
+  pantry.receive("G1", from_ali("Gelatin"), 1_000)
+  expect pantry.standing(from_ali("Gelatin"), march(15)) == :not_listed
+  expect pantry.offered("Gelatin", march(15)).is_empty()
+}
+
+test "a withdrawn approval stops its lots, whatever its dates" {
+  var pantry = stocked_pantry()
+  pantry.approvals[from_ali("Sugar")].is_withdrawn = true
+  expect pantry.standing(from_ali("Sugar"), march(15)) == :withdrawn
+  expect pantry.offered("Sugar", march(15)).is_empty()
+}
+
+test "an empty lot isn't offered" {
+  var pantry = stocked_pantry()
+  pantry.set_left(0, 0)
+  expect codes(pantry.offered("Chili", march(15))) == ["C2"]
+}
