@@ -1,5 +1,6 @@
 // Values that the rules' tests share.
 import time { Date }
+import ./batch { Stamp }
 import ./pantry { Approval, Pantry, Product }
 import ./recipe { Line, Recipe }
 
@@ -18,6 +19,11 @@ pub fn chili_sauce() -> Recipe {
 }
 
 pub fn march(day: Int) -> Date { Date.of(2027, 3, day) else panic("March has no such day") }
+
+pub fn noon_on(day: Int) -> Stamp {
+  at = time.parse("{march(day)}T12:00:00+08:00") else panic("that's a moment")
+  Stamp { at, day: march(day) }
+}
 
 pub fn from_ali(ingredient: Str) -> Product { Product { ingredient, supplier: "Ali" } }
 

@@ -1,0 +1,104 @@
+// A batch is the list of what has gone into the kettle. Its weight, its size and its lots are all
+// worked out from that list, so they can't disagree with it.
+import time { Date }
+import ./pantry { Approval, Grams, Product }
+import ./recipe { Recipe }
+
+// A lot and its approval as they were at the pour, so that later edits can't rewrite a record.
+pub data Source { lot_id: Size, code: Text, product: Product, approval: Approval }
+
+// When something happened. `day` is the kitchen's own date, which is what approvals go by.
+pub data Stamp { at: Moment, day: Date }
+
+// One scale reading. `size_before` is the batch that the cook was aiming for at the time.
+pub data Pour { line: Size, source: Source, grams: Grams, stamp: Stamp, size_before: Size }
+
+// `struck` has the readings that were mistyped. They count for nothing, but stay on the record.
+pub type Batch {
+  pub readonly number: Int,
+  pub readonly recipe: Recipe,
+  pub readonly planned: Grams,
+  pub readonly cook: Text,
+  pub readonly pours: List<Pour>,
+  pub readonly struck: List<Pour>,
+}
+  // Every pour is of one of the recipe's ingredients, under an approval that was current that day.
+  claim every pour in @pours { is_allowed(@recipe, pour.line, pour.source, pour.stamp.day) }
+
+pub fn is_allowed(recipe: Recipe, line: Size, source: Source, day: Date) -> Bool {
+  line < recipe.lines.size
+    and recipe.lines[line].ingredient == source.product.ingredient
+    and source.approval.is_current(day)
+}
+
+pub fn Batch.new(number: Int, recipe: Recipe, planned: Grams, cook: Str) -> Batch {
+  Batch { number, recipe, planned, cook, pours: [], struck: [] }
+}
+
+pub fn Batch.weight(self) -> Size { @pours.sum(pour => pour.grams) }
+
+// Returns the grams of each of the recipe's lines that are in the kettle.
+pub fn Batch.poured(self) -> List<Size> {
+  claim result.size == @recipe.lines.size
+  claim if @weight() returns weight { result.sum() == weight }
+  claim every line, grams in result {
+    grams == @pours.sum(pour => if pour.line == line { pour.grams } else { 0 })
+  }
+
+  var poured = List<Size>.filled(@recipe.lines.size, 0)
+  for pour in @pours { poured[pour.line] += pour.grams }
+
+  poured
+}
+
+// Returns the batch to aim for now, which is the planned one until there's an overpour.
+pub fn Batch.size(self) -> Size {
+  claim if @pours.is_empty() { result == @planned }
+  claim every portion in @recipe.portions(result, @poured()) { not portion.is_over() }
+
+  @recipe.size_after(@pours.last()?.size_before else @planned, @poured())
+}
+
+// Returns the size that the pour at `index` left the batch at.
+pub fn Batch.size_after(self, index: Size) -> Size {
+  @pours.get(index + 1)?.size_before else @size()
+}
+
+pub fn Batch.add(edit self, line: Size, source: Source, grams: Grams, stamp: Stamp) {
+  proved require is_allowed(@recipe, line, source, stamp.day)
+
+  @pours.push(Pour { line, source, grams, stamp, size_before: @size() })
+}
+
+// Strikes out the latest reading, and with it any rescale that it caused.
+pub fn Batch.strike_last(edit self) -> Pour {
+  require not @pours.is_empty()
+
+  pour = @pours.remove(@pours.size - 1)
+  @struck.push(pour)
+  pour
+}
+
+spec fn grams_from(pours: [Pour], source: Source) -> Int {
+  pours.sum(pour => if pour.source == source { pour.grams } else { 0 })
+}
+
+// Returns how many grams came from each lot, in the order that they were first used.
+pub fn Batch.grams_by_lot(self) -> Map<Source, Size> {
+  claim if @weight() returns weight { result.values().sum() == weight }
+  claim every pour in @pours { result.has(pour.source) }
+  claim every source, grams in result { grams > 0 and grams == grams_from(@pours, source) }
+
+  var totals = Map<Source, Size>()
+  for done, pour in @pours {
+    invariant every source: Source {
+      (totals.get(source) else 0) == grams_from(@pours[..done], source)
+    }
+
+    invariant every _, grams in totals { grams > 0 }
+
+    totals.get_or_insert(pour.source, 0) += pour.grams
+  }
+
+  totals
+}
