@@ -1,0 +1,172 @@
+// Everything that the page keeps, and the steps that take a batch from the pantry to its sheet.
+import time { Date }
+import ./batch { Batch, Source, Stamp }
+import ./pantry { Grams, Pantry }
+import ./recipe { Recipe }
+import ./weighing { Weighing }
+
+// Below this, a target is too close to a scale's last digit to mean anything.
+pub const min_target = 5
+
+pub type Outcome = bottled | stopped(reason: Text)
+
+pub data Sheet { batch: Batch, closed: Stamp, outcome: Outcome }
+
+// `capacity` is the weight that the kettle holds at its fill line, and `batch` is what's in it now.
+pub data Kitchen {
+  name: Text,
+  capacity: Grams,
+  pantry: Pantry,
+  recipes: List<Recipe> = [],
+  batch: Batch? = none,
+  sheets: List<Sheet> = [],
+  next_number: Int = 1,
+  is_sample: Bool = false,
+}
+
+pub type Refusal =
+  | kettle_in_use
+  | kettle_empty
+  | on_hold
+  | too_small
+  | not_due
+  | lot_not_offered
+  | more_than_lot
+  | unfinished
+
+fn Kitchen.stock_for(self, recipe: Recipe, day: Date) -> List<Size> {
+  recipe.lines.map(line => @pantry.stock_of(line.ingredient, day))
+}
+
+// Returns how a batch stands against today's approved stock and the kettle.
+pub fn Kitchen.weighing(self, batch: Batch, day: Date) -> Weighing {
+  claim result.recipe == batch.recipe and result.capacity == @capacity
+  claim result.size == batch.size() and result.poured == batch.poured()
+  claim every i, line in batch.recipe.lines {
+    result.stock[i] == @pantry.stock_of(line.ingredient, day)
+  }
+
+  Weighing {
+    recipe: batch.recipe,
+    size: batch.size(),
+    poured: batch.poured(),
+    stock: @stock_for(batch.recipe, day),
+    capacity: @capacity,
+  }
+}
+
+// Returns how a batch would stand if it were started now.
+pub fn Kitchen.trial(self, recipe: Recipe, size: Grams, day: Date) -> Weighing {
+  @weighing(Batch(@next_number, recipe, size, ""), day)
+}
+
+pub fn is_too_small(trial: Weighing) -> Bool {
+  trial.portions().any(portion => portion.target < min_target)
+}
+
+pub fn Kitchen.start(edit self, recipe: Recipe, size: Grams, cook: Str, day: Date) {
+  claim if fails { identical(self, old self) }
+  claim if succeeds {
+    old @batch is none and not old @trial(recipe, size, day).advice().is_held()
+  }
+
+  if @batch is not none { fail Refusal.kettle_in_use }
+  trial = @trial(recipe, size, day)
+  if trial.advice().is_held() { fail Refusal.on_hold }
+  if is_too_small(trial) { fail Refusal.too_small }
+  @batch = Batch(@next_number, recipe, size, cook)
+}
+
+// Records a scale reading against a lot. An overpour is recorded like any other, even if it can't
+// be rescued, since it's in the kettle all the same.
+pub fn Kitchen.record(edit self, line: Size, lot_id: Size, grams: Grams, stamp: Stamp) {
+  claim if fails { identical(self, old self) }
+
+  // The lot was on the kitchen's own list, with an approval that was current that day.
+  claim if succeeds {
+    old @pantry.approvals.get(old @pantry.lots[lot_id].product) is some(approval)
+      and approval.is_current(stamp.day)
+  }
+
+  // The grams leave that lot and no other, and are written down against it.
+  claim if succeeds { moved(old @pantry, @pantry, lot_id, -grams) }
+  claim if succeeds {
+    old @batch is some(before)
+      and @batch is some(after)
+      and after.pours.last() is some(pour)
+      and after.pours == before.pours + [pour]
+      and (pour.line, pour.source.lot_id, pour.grams) == (line, lot_id, grams)
+  }
+
+  var current = @batch else fail Refusal.kettle_empty
+  :add(due) = @weighing(current, stamp.day).advice() else fail Refusal.on_hold
+  if (due.get(line) else 0) == 0 { fail Refusal.not_due }
+  lot = @pantry.lots.get(lot_id) else fail Refusal.lot_not_offered
+  approval = @pantry.approvals.get(lot.product) else fail Refusal.lot_not_offered
+  source = Source { lot_id, code: lot.code, product: lot.product, approval }
+  if not batch.is_allowed(current.recipe, line, source, stamp.day) { fail Refusal.lot_not_offered }
+  if grams > lot.left { fail Refusal.more_than_lot }
+
+  current.add(line, source, grams, stamp)
+  @pantry.set_left(lot_id, lot.left - grams)
+  @batch = current
+}
+
+// One lot has changed by `grams`, and the others are as they were.
+spec fn moved(before: Pantry, after: Pantry, lot_id: Int, grams: Int) -> Bool {
+  after.lots.size == before.lots.size
+    and (every i, lot in before.lots {
+      after.lots[i].left == (if i == lot_id { lot.left + grams } else { lot.left })
+    })
+}
+
+// Strikes out the latest reading as mistyped, and gives its grams back to its lot.
+pub fn Kitchen.strike_last(edit self) {
+  claim if fails { identical(self, old self) }
+  claim if succeeds {
+    old @batch is some(before)
+      and @batch is some(after)
+      and before.pours.last() is some(pour)
+      and before.pours == after.pours + [pour]
+      and moved(old @pantry, @pantry, pour.source.lot_id, pour.grams)
+  }
+
+  var current = @batch else fail Refusal.kettle_empty
+  if current.pours.is_empty() { fail Refusal.kettle_empty }
+  pour = current.strike_last()
+  lot_id = pour.source.lot_id
+  @pantry.set_left(lot_id, @pantry.lots[lot_id].left + pour.grams)
+  @batch = current
+}
+
+// Closes a batch for bottling.
+pub fn Kitchen.finish(edit self, stamp: Stamp) {
+  claim if fails { identical(self, old self) }
+  claim if succeeds {
+    old @batch is some(done)
+      and old @weighing(done, stamp.day).advice() is :complete
+      and @sheets == old @sheets + [Sheet { batch: done, closed: stamp, outcome: :bottled }]
+  }
+
+  current = @batch else fail Refusal.kettle_empty
+  if @weighing(current, stamp.day).advice() is not :complete { fail Refusal.unfinished }
+  @file(Sheet { batch: current, closed: stamp, outcome: :bottled })
+}
+
+// Gives up on a batch. What went in stays used, and gets a sheet unless nothing was ever recorded.
+pub fn Kitchen.stop(edit self, reason: Str, stamp: Stamp) {
+  claim identical(@pantry, old @pantry)
+
+  current = @batch else fail Refusal.kettle_empty
+  if current.pours.is_empty() and current.struck.is_empty() {
+    @batch = none
+  } else {
+    @file(Sheet { batch: current, closed: stamp, outcome: :stopped(reason) })
+  }
+}
+
+fn Kitchen.file(edit self, take sheet: Sheet) {
+  @sheets.push(sheet)
+  @batch = none
+  @next_number += 1
+}

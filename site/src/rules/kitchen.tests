@@ -1,0 +1,103 @@
+import ./examples { chili_sauce, from_ali, march, noon_on, stocked_pantry }
+
+fn idle_kitchen() -> Kitchen {
+  Kitchen { name: "Test", capacity: 25_000, pantry: stocked_pantry() }
+}
+
+fn started_kitchen() -> Kitchen {
+  var kitchen = idle_kitchen()
+  kitchen.start(chili_sauce(), 20_000, "Aminah", march(15))
+  kitchen
+}
+
+fn lots_left(kitchen: Kitchen) -> List<Size> { kitchen.pantry.lots.map(lot => lot.left) }
+
+test "a batch only starts if it fits the kettle and the approved stock, and can be weighed" {
+  var kitchen = idle_kitchen()
+  expect kitchen.start(chili_sauce(), 22_600, "", march(15)) fails Refusal.on_hold
+  expect kitchen.start(chili_sauce(), 20_000, "", march(21)) fails Refusal.on_hold
+  expect kitchen.start(chili_sauce(), 20, "", march(15)) fails Refusal.too_small
+  kitchen.start(chili_sauce(), 22_500, "", march(15))
+  expect kitchen.start(chili_sauce(), 1_000, "", march(15)) fails Refusal.kettle_in_use
+}
+
+test "a rescued batch ends on a sheet, and its grams have left their lots" {
+  var kitchen = started_kitchen()
+  for (line, lot_id, grams) in [(0, 0, 10_000), (1, 2, 6_600), (0, 0, 400), (0, 1, 600)] {
+    kitchen.record(line, lot_id, grams, noon_on(15))
+  }
+
+  expect kitchen.finish(noon_on(15)) fails Refusal.unfinished
+  kitchen.record(2, 3, 4_400, noon_on(15))
+  kitchen.finish(noon_on(15))
+  expect lots_left(kitchen) == [0, 4_400, 18_400, 100, 9_000]
+  expect kitchen.sheets.map(sheet => sheet.batch.weight()) == [22_000]
+  expect kitchen.batch is none and kitchen.next_number == 2
+}
+
+test "a reading is refused for the wrong lot, or for more than the lot has" {
+  var kitchen = started_kitchen()
+  expect kitchen.record(0, 4, 100, noon_on(15)) fails Refusal.lot_not_offered
+  expect kitchen.record(0, 2, 100, noon_on(15)) fails Refusal.lot_not_offered
+  expect kitchen.record(0, 1, 5_001, noon_on(15)) fails Refusal.more_than_lot
+  kitchen.record(0, 0, 10_000, noon_on(15))
+  expect kitchen.record(0, 1, 100, noon_on(15)) fails Refusal.not_due
+}
+
+test "an approval that runs out in the middle of a batch holds it until it's renewed" {
+  var kitchen = started_kitchen()
+  kitchen.record(0, 0, 10_000, noon_on(20))
+  expect kitchen.record(1, 2, 6_000, noon_on(21)) fails Refusal.on_hold
+  for ingredient in ["Sugar", "Vinegar"] {
+    kitchen.pantry.approvals[from_ali(ingredient)].valid_until = march(31)
+  }
+
+  kitchen.record(1, 2, 6_000, noon_on(21))
+}
+
+test "a stopped batch keeps its lots used, and one that never began leaves no sheet" {
+  var kitchen = started_kitchen()
+  kitchen.stop("", noon_on(15))
+  expect kitchen == idle_kitchen()
+
+  kitchen = started_kitchen()
+  kitchen.record(1, 2, 9_000, noon_on(15))
+  kitchen.stop("Too sweet", noon_on(15))
+  expect kitchen.sheets.map(sheet => sheet.outcome) == [:stopped("Too sweet")]
+  expect lots_left(kitchen) == [10_400, 5_000, 16_000, 4_500, 9_000]
+}
+
+type Slip = Int where -300 <= it <= 300
+type Move = pour(Slip) | strike | stop | next_day
+
+// Pours what's asked for, give or take `slip`, or finishes the batch or starts the next.
+fn carry_on(edit kitchen: Kitchen, slip: Slip, day: Int) {
+  current = kitchen.batch else return kitchen.start(chili_sauce(), 4_000, "", march(day))
+  :add(due) =
+    kitchen.weighing(current, march(day)).advice() else return kitchen.finish(noon_on(day))
+  line = due.find_where(grams => grams > 0) else panic("something is due")
+  lot = kitchen.pantry.offered(current.recipe.lines[line].ingredient, march(day))[0]
+  kitchen.record(line, lot.id, (due[line] + slip).clamp(1, lot.left), noon_on(day))
+}
+
+test "every gram that leaves a lot is in the kettle or on a sheet" (moves: List<Move>) {
+  var kitchen = idle_kitchen(), day = 18
+  for move in moves {
+    _ = {
+      match move {
+        :pour(slip) => carry_on(edit kitchen, slip, day)
+        :strike => kitchen.strike_last()
+        :stop => kitchen.stop("", noon_on(day))
+        :next_day => day = min(day + 1, 31)
+      }
+    } catch _ {}
+  }
+
+  var left = lots_left(kitchen), batches = kitchen.sheets.map(sheet => sheet.batch)
+  if kitchen.batch is some(current) { batches.push(current) }
+  for made in batches {
+    for source, grams in made.grams_by_lot() { left[source.lot_id] += grams }
+  }
+
+  expect left == lots_left(idle_kitchen())
+}
