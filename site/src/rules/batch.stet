@@ -1,5 +1,6 @@
 // A batch is the list of what has gone into the kettle. Its weight, its size and its lots are all
 // worked out from that list, so they can't disagree with it.
+import json { Json }
 import time { Date }
 import ./pantry { Approval, Grams, Product }
 import ./recipe { Recipe }
@@ -24,6 +25,8 @@ pub type Batch {
 }
   // Every pour is of one of the recipe's ingredients, under an approval that was current that day.
   claim every pour in @pours { is_allowed(@recipe, pour.line, pour.source, pour.stamp.day) }
+
+pub Batch is Json
 
 pub fn is_allowed(recipe: Recipe, line: Size, source: Source, day: Date) -> Bool {
   line < recipe.lines.size

@@ -1,4 +1,5 @@
 // Everything that the page keeps, and the steps that take a batch from the pantry to its sheet.
+import json { Json }
 import time { Date }
 import ./batch { Batch, Source, Stamp }
 import ./pantry { Grams, Pantry }
@@ -23,6 +24,8 @@ pub data Kitchen {
   next_number: Int = 1,
   is_sample: Bool = false,
 }
+
+pub Kitchen is Json
 
 pub type Refusal =
   | kettle_in_use

@@ -1,4 +1,5 @@
 // The lots in stock, and the kitchen's own halal list, which decides which of them may be used.
+import json { Json }
 import time { Date }
 
 pub const max_grams = 2_000_000
@@ -26,6 +27,8 @@ pub data Lot { id: Size, code: Text, product: Product, left: Size }
 pub type Pantry { pub approvals: Map<Product, Approval>, pub readonly lots: List<Lot> }
   // A lot's id is its position. Empty lots are kept, so that no id is ever used again.
   claim every i, lot in @lots { lot.id == i }
+
+pub Pantry is Json
 
 pub fn Pantry.new() -> Pantry { Pantry { approvals: Map(), lots: [] } }
 

@@ -1,4 +1,5 @@
 // A recipe says which ingredients go in, in what order and in what proportions.
+import json { Json }
 import ./proportions { Part }
 
 // This many keeps a batch's arithmetic well inside an Int.
@@ -17,6 +18,8 @@ pub data Recipe { name: Text, lines: List<Line>, tolerance: Tolerance, bottle_si
   where 1 <= lines.size <= max_ingredients,
     // Two lines for one ingredient would each count on the same stock.
     has_no_repeats(lines)
+
+pub Recipe is Json
 
 pub fn has_no_repeats(lines: [Line]) -> Bool {
   for later, line in lines {

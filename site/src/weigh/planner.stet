@@ -1,0 +1,144 @@
+// Choosing a recipe and a size, while the kettle is empty.
+import fields
+import icons { Icon }
+import extra/data_table
+import widgets/toasts
+import ../parts/swatch { Stripe, Swatch }
+import ../rules/bottles { bottling }
+import ../rules/kitchen { is_too_small, min_target }
+import ../rules/pantry { Grams }
+import ../rules/recipe { Color, Recipe }
+import ../rules/weighing { Weighing }
+import ../store
+import ../words { Kilograms, explain, grams, kilos }
+
+// These outlast the screen, so that a trip to the stock list doesn't lose the plan.
+var recipe_name = ""
+var size: Kilograms? = 20
+var cook = ""
+
+pub view Planner() {
+  live recipes = store.kitchen.recipes
+  live chosen = @recipes.first_where(recipe => recipe.name == @recipe_name) else @recipes.first()
+
+  if @chosen is some(recipe) {
+    <Plan recipe={recipe}/>
+  } else {
+    <div class="empty"><h1>"There are no recipes yet"</h1></div>
+  }
+}
+
+view Plan(recipe: Recipe) {
+  live weight = Grams.of(@size?.units else 0)
+  live trial = store.kitchen.trial(recipe, @weight else 1, store.today)
+  live largest = @trial.largest_size().round_down(100)
+  live problem = if @weight is none {
+    "Enter a batch size, up to 2,000 kg."
+  } else {
+    problem_with(@trial)
+  }
+
+  fn start() {
+    planned = @weight else return
+    store.start(recipe, planned, @cook.trim()) catch refusal {
+      toasts.show(explain(refusal), kind: :error)
+    }
+  }
+
+  <div class="bench">
+    <form class="work card" on.submit={start()}>
+      <h1>"What's going in the kettle?"</h1>
+      <RecipeChoice chosen={recipe.name}/>
+      <div class="fields">
+        <label>"Batch size in kg" <input inputmode="decimal" value={edit @size}/></label>
+        <label>
+          "Weighed by" <input placeholder="Optional" maxlength="60" value={edit @cook}/>
+        </label>
+      </div>
+      if @largest > 0 {
+        <p class="muted largest">
+          "The kettle and today's approved stock allow up to "
+          <button type="button" class="link" on.click={@size = Kilograms.units(@largest)}>
+            {kilos(@largest)}
+          </button>
+          ". A smaller batch leaves room to rescue an overpour."
+        </p>
+      }
+      if @weight is not none { <Needs trial={@trial}/> }
+      if @problem is some(message) { <p class="alert warning" role="alert">{message}</p> }
+      <footer>
+        if @problem is none {
+          <span class="yield">
+            "Makes {bottling(@trial.size, recipe.bottle_size).count().with_noun("bottle", "bottles")} of {grams(recipe.bottle_size)}"
+          </span>
+        }
+        <button class="primary large" disabled={@problem is not none}>
+          "Start weighing" <Icon name={icons.arrow_right}/>
+        </button>
+      </footer>
+    </form>
+  </div>
+}
+
+fn problem_with(trial: Weighing) -> Text? {
+  match trial.advice() {
+    :kettle_too_small => "With its tolerance, this batch needs room for {kilos(trial.room_needed())}. The kettle holds {kilos(trial.capacity)}."
+    :stock_too_low => "There isn't enough approved stock for this batch."
+    _ if is_too_small(trial) =>
+      "This batch is too small to weigh. Each ingredient needs at least {grams(min_target)}."
+    else => none
+  }
+}
+
+view RecipeChoice(chosen: Str) {
+  <fieldset class="tiles">
+    <legend class="sr-only">"Recipe"</legend>
+    for recipe in store.kitchen.recipes key recipe.name {
+      <label class="tile">
+        <input
+          type="radio"
+          name="recipe"
+          checked={recipe.name == chosen}
+          on.change={@recipe_name = recipe.name}
+        />
+        <strong>{recipe.name}</strong>
+        <Stripe recipe={recipe}/>
+      </label>
+    }
+  </fieldset>
+}
+
+data Need { ingredient: Text, color: Color, target: Int, stock: Int, shortfall: Int }
+Need is fields.Fields
+
+view Needs(trial: Weighing) {
+  live needs = List.filled_by(trial.recipe.lines.size, i => Need {
+    ingredient: trial.recipe.lines[i].ingredient,
+    color: trial.recipe.lines[i].color,
+    target: trial.portions()[i].target,
+    stock: trial.stock[i],
+    shortfall: trial.shortfall(i),
+  })
+
+  live columns = [
+    data_table.column("ingredient", "Ingredient", sortable: false),
+    data_table.column("target", "Target", sortable: false),
+    data_table.column("stock", "Approved stock", sortable: false),
+  ]
+  live table = data_table.table(@needs, need => need.ingredient, @columns)
+
+  <data_table.Table table={@table} label="Ingredients" cards={false} class="needs">
+    view cell(need, field) {
+      match field {
+        "ingredient" => <span><Swatch color={need.color}/>{need.ingredient}</span>
+        "target" => <strong>{grams(need.target)}</strong>
+        else => {
+          if need.shortfall > 0 {
+            <span class="badge danger">"{grams(need.shortfall)} short"</span>" "
+          }
+          {grams(need.stock)}
+        }
+      }
+    }
+  </data_table.Table>
+}

@@ -1,0 +1,28 @@
+// How weights and refusals are written, wherever they're shown.
+import ./rules/kitchen { Refusal }
+
+pub type Kilograms = Decimal(3)
+
+pub fn grams(weight: Int) -> Text { "{weight.with_commas()} g" }
+
+// This is exact to the gram, and leaves off only zeros.
+pub fn kilos(weight: Size) -> Text {
+  var fraction = (weight % 1000).zero_pad(3)
+  while fraction.ends_with("0") { fraction.truncate(fraction.size - 1) }
+  whole = (weight / 1000).with_commas()
+  if fraction.is_empty() { "{whole} kg" } else { "{whole}.{fraction} kg" }
+}
+
+expect [20_000, 20_500, 20_004, 50, 0].map(weight => kilos(weight))
+  == ["20 kg", "20.5 kg", "20.004 kg", "0.05 kg", "0 kg"]
+
+pub table explain(refusal: Refusal) -> Str {
+  :kettle_in_use   => "There's already a batch in the kettle."
+  :kettle_empty    => "There's nothing in the kettle."
+  :on_hold         => "The kettle or the approved stock no longer allows this batch."
+  :too_small       => "That batch is too small to weigh."
+  :not_due         => "No more of that ingredient is due."
+  :lot_not_offered => "That lot has no current halal approval."
+  :more_than_lot   => "That's more than the lot has left."
+  :unfinished      => "Some ingredients are still due."
+}
