@@ -52,6 +52,20 @@ button.large { min-height: 3.25rem; padding-inline: 1.5rem; font-size: 1.1rem }
 .work > footer { display: flex; flex-wrap: wrap; gap: 1rem; align-items: center; justify-content: end }
 .yield { margin-inline-end: auto; font-weight: 600 }
 
+.hearth {
+  display: flex;
+  flex-direction: column;
+  gap: 0.75rem;
+  padding: 1.5rem;
+  border-radius: calc(var(--radius) + 4px);
+  color: #eef4f1;
+  background: radial-gradient(120% 70% at 45% 25%, #24503f, #142e24);
+}
+
+.hearth h2 { font-size: 1.25rem }
+.hearth > p { color: #bfd0c9 }
+.hearth.plan { --due-opacity: 0.9 }
+
 .fields { display: grid; grid-template-columns: repeat(auto-fit, minmax(8.5rem, 1fr)); gap: 1rem; align-items: start }
 
 /* A tile is a radio button that's large enough for a wet finger. */

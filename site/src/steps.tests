@@ -3,6 +3,19 @@
 // garlic and 400 g of salt, each to within 0.5%.
 import test_tabs { BrowserTab, css }
 
+// Returns the top and the height of each of the kettle's layers at one stage. Its floor is at 300,
+// and a kilogram is 8 high in the sample's kettle.
+pub fn layers(tab: BrowserTab, stage: Str) -> List<Text> {
+  var found = List<Text>()
+  for place in 1..=tab.count(css(".layer")) {
+    layer = css(".layer:nth-child({place})")
+    if not (tab.attribute(layer, "class") else "").contains(stage) { continue }
+    found.push("{tab.attribute(layer, "y") else ""} {tab.attribute(layer, "height") else ""}")
+  }
+
+  found
+}
+
 // Returns each row of a table, with " | " between its cells.
 pub fn rows(tab: BrowserTab, table: Str, width: Size) -> List<Text> {
   tab.texts(css("{table} tbody td")).chunks(width).map(cells => cells.join(" | "))

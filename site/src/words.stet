@@ -1,7 +1,8 @@
-// How weights and refusals are written, wherever they're shown.
+// How weights and refusals are written, and how weights are read.
 import ./rules/kitchen { Refusal }
+import ./rules/pantry { Grams }
 
-pub type Kilograms = Decimal(3)
+type Kilograms = Decimal(3)
 
 pub fn grams(weight: Int) -> Text { "{weight.with_commas()} g" }
 
@@ -15,6 +16,12 @@ pub fn kilos(weight: Size) -> Text {
 
 expect [20_000, 20_500, 20_004, 50, 0].map(weight => kilos(weight))
   == ["20 kg", "20.5 kg", "20.004 kg", "0.05 kg", "0 kg"]
+
+// Reads a weight such as "20.5", in kilograms.
+pub fn read_kilos(typed: Str) -> Grams? { Grams.of((try Kilograms.read(typed.trim())).units) }
+
+expect read_kilos(" 20.5") == 20_500
+expect ["", "0", "-1", "1.2345", "2,5", "2001"].all(typed => read_kilos(typed) is none)
 
 pub table explain(refusal: Refusal) -> Str {
   :kettle_in_use   => "There's already a batch in the kettle."

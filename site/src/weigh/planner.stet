@@ -3,18 +3,18 @@ import fields
 import icons { Icon }
 import extra/data_table
 import widgets/toasts
+import ./kettle { Kettle }
 import ../parts/swatch { Stripe, Swatch }
 import ../rules/bottles { bottling }
 import ../rules/kitchen { is_too_small, min_target }
-import ../rules/pantry { Grams }
 import ../rules/recipe { Color, Recipe }
 import ../rules/weighing { Weighing }
 import ../store
-import ../words { Kilograms, explain, grams, kilos }
+import ../words { explain, grams, kilos, read_kilos }
 
 // These outlast the screen, so that a trip to the stock list doesn't lose the plan.
 var recipe_name = ""
-var size: Kilograms? = 20
+var size = "20"
 var cook = ""
 
 pub view Planner() {
@@ -29,8 +29,12 @@ pub view Planner() {
 }
 
 view Plan(recipe: Recipe) {
-  live weight = Grams.of(@size?.units else 0)
-  live trial = store.kitchen.trial(recipe, @weight else 1, store.today)
+  live weight = read_kilos(@size)
+  live trial = Weighing {
+    ..store.kitchen.trial(recipe, @weight else 1, store.today),
+    size: @weight else 0,
+  }
+
   live largest = @trial.largest_size().round_down(100)
   live problem = if @weight is none {
     "Enter a batch size, up to 2,000 kg."
@@ -58,7 +62,11 @@ view Plan(recipe: Recipe) {
       if @largest > 0 {
         <p class="muted largest">
           "The kettle and today's approved stock allow up to "
-          <button type="button" class="link" on.click={@size = Kilograms.units(@largest)}>
+          <button
+            type="button"
+            class="link"
+            on.click={@size = "{@largest / 1000}.{@largest % 1000 / 100}"}
+          >
             {kilos(@largest)}
           </button>
           ". A smaller batch leaves room to rescue an overpour."
@@ -77,6 +85,13 @@ view Plan(recipe: Recipe) {
         </button>
       </footer>
     </form>
+    <aside class="hearth plan dark">
+      <Kettle weighing={@trial}/>
+      <h2>"Nothing comes back out"</h2>
+      <p>
+        "So if you pour too much, the page finds the smallest larger batch that puts the proportions right, and tells you what to top up."
+      </p>
+    </aside>
   </div>
 }
 

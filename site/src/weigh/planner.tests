@@ -1,5 +1,5 @@
 import test_tabs { css, open_tab, role }
-import ../steps { rows }
+import ../steps { layers, rows }
 
 with test_tabs
 
@@ -44,4 +44,15 @@ test "the largest batch on offer can be started" {
   tab.click("Kuah Rojak")
   tab.click("29.7 kg")
   expect not tab.is_disabled("Start weighing")
+}
+
+test "the kettle draws the plan to scale, and cuts it off at the rim" {
+  tab = open_tab("/")
+  expect layers(tab, "due") == ["228.0 72.0", "180.0 48.0", "156.0 24.0", "143.2 12.8", "140.0 3.2"]
+  expect tab.texts(css(".kettle .weight")) == ["30 kg", "20 kg"]
+  expect tab.count(css(".too-big")) == 0
+
+  tab.type("Batch size in kg", "50")
+  expect layers(tab, "due")[..2] == ["120.0 180.0", "36.0 84.0"]
+  expect tab.count(css(".too-big")) == 1
 }
