@@ -6,6 +6,7 @@ import widgets/dialog
 import widgets/toasts
 import ./store
 import ./weigh/planner { Planner }
+import ./weigh/station { Station }
 
 view Layout(children: view()) {
   live section = router.segments().first() else ""
@@ -27,7 +28,11 @@ view Layout(children: view()) {
 
 view WeighScreen() at "/" in Layout {
   <title>"Sauce Batch Weigh-Out"</title>
-  if store.kitchen.batch is some(batch) { <h1>"Batch {batch.number}"</h1> } else { <Planner/> }
+  if store.kitchen.batch is some(batch) {
+    <Station key={batch.number} batch={batch}/>
+  } else {
+    <Planner/>
+  }
 }
 
 view NotFound(error: CallError) at else in Layout {

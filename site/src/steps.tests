@@ -1,7 +1,7 @@
 // Steps that the page tests share. They start from the sample kitchen, whose kettle holds 30 kg.
 // 20 kg of its Sos Cili is 9,000 g of chili paste, 6,000 g of sugar, 3,000 g of vinegar, 1,600 g of
 // garlic and 400 g of salt, each to within 0.5%.
-import test_tabs { BrowserTab, css }
+import test_tabs { BrowserTab, css, open_tab }
 
 // Returns the top and the height of each of the kettle's layers at one stage. Its floor is at 300,
 // and a kilogram is 8 high in the sample's kettle.
@@ -19,4 +19,22 @@ pub fn layers(tab: BrowserTab, stage: Str) -> List<Text> {
 // Returns each row of a table, with " | " between its cells.
 pub fn rows(tab: BrowserTab, table: Str, width: Size) -> List<Text> {
   tab.texts(css("{table} tbody td")).chunks(width).map(cells => cells.join(" | "))
+}
+
+// Opens the page, and starts 20 kg of Sos Cili.
+pub fn started_tab() -> BrowserTab {
+  tab = open_tab("/")
+  tab.click("Start weighing")
+  tab
+}
+
+pub fn asked(tab: BrowserTab) -> Text { tab.texts(css(".target h2, .ask")).join(" ") }
+
+pub fn pour(tab: BrowserTab, reading: Str) {
+  tab.type("Scale reading", reading)
+  tab.click("Record")
+}
+
+pub fn pour_each(tab: BrowserTab, readings: [Str]) {
+  for reading in readings { pour(tab, reading) }
 }

@@ -3,10 +3,13 @@
 import locale
 import storage
 import time
-import ./rules/batch { Stamp }
+import widgets/toasts
+import ./rules/batch { Batch, Stamp }
+import ./rules/kitchen { Kitchen, Refusal }
 import ./rules/pantry { Grams }
 import ./rules/recipe { Recipe }
 import ./sample { sample_kitchen }
+import ./words { explain }
 
 pub var today = now().day
 
@@ -31,7 +34,36 @@ task follow_the_date {
   }
 }
 
+// Makes a change, or tells the cook why it was refused. Returns whether it was made.
+fn attempt(change: pure fn(edit Kitchen) fails Refusal) -> ignorable Bool {
+  @slot.change(change) catch refusal {
+    toasts.show(explain(refusal), kind: :error, duration: 10s)
+    return false
+  }
+
+  true
+}
+
+// `seen` is the batch as the cook saw it. If another tab has moved it on, the step no longer means
+// what the cook meant by it.
+fn attempt_on(seen: Batch, change: pure fn(edit Kitchen) fails Refusal) -> ignorable Bool {
+  attempt(it => {
+    if it.batch != seen { fail Refusal.out_of_date }
+    change(edit it)
+  })
+}
+
 pub fn start(recipe: Recipe, size: Grams, cook: Str) {
   day = now().day
-  @slot.change(it => it.start(recipe, size, cook, day))
+  attempt(it => it.start(recipe, size, cook, day))
+}
+
+pub fn record(seen: Batch, line: Size, lot_id: Size, grams: Grams) -> Bool {
+  stamp = now()
+  attempt_on(seen, it => it.record(line, lot_id, grams, stamp))
+}
+
+pub fn finish(seen: Batch) -> Bool {
+  stamp = now()
+  attempt_on(seen, it => it.finish(stamp))
 }

@@ -1,6 +1,6 @@
 // How weights and refusals are written, and how weights are read.
 import ./rules/kitchen { Refusal }
-import ./rules/pantry { Grams }
+import ./rules/pantry { Grams, Standing }
 
 type Kilograms = Decimal(3)
 
@@ -23,9 +23,29 @@ pub fn read_kilos(typed: Str) -> Grams? { Grams.of((try Kilograms.read(typed.tri
 expect read_kilos(" 20.5") == 20_500
 expect ["", "0", "-1", "1.2345", "2,5", "2001"].all(typed => read_kilos(typed) is none)
 
+// Reads whole grams. A comma has to mark thousands, since "9,5" may be meant as nine and a half.
+pub fn read_grams(typed: Str) -> Grams? {
+  text = typed.trim()
+  number = try text.replace(",", "").to_int()
+  if text.has(',') and text != number.with_commas() { return none }
+  Grams.of(number)
+}
+
+expect read_grams("9,045 ") == 9_045 and read_grams("9045") == 9_045
+expect ["", "0", "-1", "9.000", "9,5", "9 kg"].all(typed => read_grams(typed) is none)
+
+pub table standing_label(standing: Standing) -> Str {
+  :approved      => "Approved"
+  :not_yet_valid => "Approval not yet valid"
+  :expired       => "Approval expired"
+  :withdrawn     => "Approval withdrawn"
+  :not_listed    => "Not on the list"
+}
+
 pub table explain(refusal: Refusal) -> Str {
   :kettle_in_use   => "There's already a batch in the kettle."
   :kettle_empty    => "There's nothing in the kettle."
+  :out_of_date     => "The batch has changed in another tab, so nothing was done."
   :on_hold         => "The kettle or the approved stock no longer allows this batch."
   :too_small       => "That batch is too small to weigh."
   :not_due         => "No more of that ingredient is due."

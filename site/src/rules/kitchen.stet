@@ -30,6 +30,7 @@ pub Kitchen is Json
 pub type Refusal =
   | kettle_in_use
   | kettle_empty
+  | out_of_date
   | on_hold
   | too_small
   | not_due

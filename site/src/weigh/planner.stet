@@ -2,7 +2,6 @@
 import fields
 import icons { Icon }
 import extra/data_table
-import widgets/toasts
 import ./kettle { Kettle }
 import ../parts/swatch { Stripe, Swatch }
 import ../rules/bottles { bottling }
@@ -10,7 +9,7 @@ import ../rules/kitchen { is_too_small, min_target }
 import ../rules/recipe { Color, Recipe }
 import ../rules/weighing { Weighing }
 import ../store
-import ../words { explain, grams, kilos, read_kilos }
+import ../words { grams, kilos, read_kilos }
 
 // These outlast the screen, so that a trip to the stock list doesn't lose the plan.
 var recipe_name = ""
@@ -44,9 +43,7 @@ view Plan(recipe: Recipe) {
 
   fn start() {
     planned = @weight else return
-    store.start(recipe, planned, @cook.trim()) catch refusal {
-      toasts.show(explain(refusal), kind: :error)
-    }
+    store.start(recipe, planned, @cook.trim())
   }
 
   <div class="bench">

@@ -1,0 +1,153 @@
+// One pour: its target, the lot that it comes from, and the scale's reading.
+import icons { Icon }
+import locale
+import ../parts/swatch { Swatch }
+import ../rules/batch { Batch }
+import ../rules/pantry { Grams, Lot }
+import ../rules/weighing { Weighing }
+import ../store
+import ../words { grams, kilos, read_grams, standing_label }
+
+pub view PourForm(batch: Batch, weighing: Weighing, line: Size, on.record) {
+  live ingredient = batch.recipe.lines[line].ingredient
+  live lots = store.kitchen.pantry.offered(@ingredient, store.today)
+
+  // If this lot stops being offered, the cook has to choose another. Moving on to the next one
+  // unasked would record the pour against a lot that it didn't come from.
+  var lot_id = @lots.first()?.id
+  var typed = ""
+
+  live lot = @lots.first_where(offer => offer.id == @lot_id)
+  live verdict = judge(weighing, line, @lot, @typed)
+
+  fn record() {
+    if not @verdict.can_record() { return }
+    source = @lot else return
+    reading = read_grams(@typed) else return
+    if store.record(batch, line, source.id, reading) { on.record() }
+  }
+
+  // On a touch screen, the keyboard would cover the new target.
+  task draw_attention {
+    if Window.matches_media("(pointer: coarse)") {
+      Window.scroll_to("work")
+    } else {
+      Window.focus("reading")
+    }
+  }
+
+  <form class="work card pour" on.submit={record()}>
+    <Target weighing={weighing} line={line} lot={@lot}/>
+    <LotChoice ingredient={@ingredient} lots={@lots} chosen={edit @lot_id}/>
+    <div class="readout">
+      <label class="scale">
+        <span>"Scale reading"</span>
+        <input
+          id="reading"
+          inputmode="numeric"
+          autocomplete="off"
+          placeholder="0"
+          maxlength="9"
+          aria-describedby="verdict"
+          value={edit @typed}
+        />
+      </label>
+      <button class="primary large" disabled={not @verdict.can_record()}>"Record"</button>
+    </div>
+    <p id="verdict" class="verdict {@verdict.tone.name}" role="status">{@verdict.text}</p>
+  </form>
+}
+
+view Target(weighing: Weighing, line: Size, lot: Lot?) {
+  live entry = weighing.recipe.lines[line]
+  live portion = weighing.portions()[line]
+  live ask = min(@portion.due(), lot?.left else @portion.due())
+
+  <div class="target" aria-live="polite">
+    <h2>
+      <Swatch color={@entry.color}/>
+      if @portion.poured > 0 { "Top up {@entry.ingredient}" } else { {@entry.ingredient} }
+    </h2>
+    <strong class="ask">{grams(@ask)}</strong>
+    <p class="muted">
+      "Zero the scale, then pour. "
+      if @portion.poured + @ask < @portion.least() {
+        "That empties this lot, and the other {grams(@portion.due() - @ask)} will come from another."
+      } else {
+        "From {(@portion.least() - @portion.poured).with_commas()} to {grams(@portion.most() - @portion.poured)} is on target."
+      }
+    </p>
+  </div>
+}
+
+view LotChoice(ingredient: Str, lots: [Lot], edit chosen: Size?) {
+  live pantry = store.kitchen.pantry
+
+  <fieldset class="tiles lots">
+    <legend class="sr-only">"Lot"</legend>
+    for lot in lots key lot.id {
+      approval = @pantry.approvals.get(lot.product) else continue
+      <label class="tile">
+        <input
+          type="radio"
+          name="lot"
+          aria-label="Lot {lot.code}"
+          checked={@chosen == lot.id}
+          on.change={@chosen = lot.id}
+        />
+        <span class="lot-line">
+          <strong>{lot.code}</strong><span>"{grams(lot.left)} left"</span>
+        </span>
+        <small>
+          <Icon name={icons.shield_check}/>
+          "{lot.product.supplier}, halal to {locale.date(approval.valid_until)}"
+        </small>
+      </label>
+    }
+  </fieldset>
+  for lot in @pantry.withheld(ingredient, store.today) key lot.id {
+    <p class="withheld">
+      <Icon name={icons.ban}/>
+      "Don't use {lot.code} from {lot.product.supplier}. {standing_label(@pantry.standing(lot.product, store.today))}."
+    </p>
+  }
+}
+
+type Tone = waiting | invalid | short | on_target | rescued | lost
+
+// What recording the reading would do, which the cook sees before doing it.
+data Verdict { tone: Tone, text: Text }
+
+fn Verdict.can_record(self) -> Bool { @tone is not :waiting | :invalid }
+
+fn judge(weighing: Weighing, line: Size, lot: Lot?, typed: Str) -> Verdict {
+  source = lot else return Verdict { tone: :invalid, text: "Choose the lot that you poured from." }
+  if typed.is_blank() {
+    return Verdict { tone: :waiting, text: "Type what the scale shows." }
+  }
+
+  reading = read_grams(typed)
+    else return Verdict { tone: :invalid, text: "Enter whole grams, such as 4500." }
+  if reading > source.left {
+    text = "{source.code} has only {grams(source.left)} left. Record each lot by itself, or recount this one."
+    return Verdict { tone: :invalid, text }
+  }
+
+  judge_reading(weighing, line, reading)
+}
+
+fn judge_reading(weighing: Weighing, line: Size, reading: Grams) -> Verdict {
+  next = weighing.after(line, reading)
+  still_due = next.portions()[line].due()
+  over = grams(reading - weighing.portions()[line].due())
+  (tone, text) = match next.advice() {
+    :kettle_too_small => (Tone.lost, "{over} over. The kettle is too small to rescue that.")
+    :stock_too_low => (Tone.lost, "{over} over. There's too little approved stock to rescue that.")
+    _ if next.size > weighing.size =>
+      (Tone.rescued, "{over} over. The batch will grow to {kilos(next.size)}.")
+    _ if still_due > 0 => (Tone.short, "{grams(still_due)} to go. You'll be asked for the rest.")
+    else => (Tone.on_target, "On target.")
+  }
+
+  Verdict { tone, text }
+}
