@@ -6,7 +6,11 @@
   --radius: 12px;
   --font-size: 16px;
   --font-heading: "Iowan Old Style", "Palatino Linotype", Georgia, serif;
-  --paper: light-dark(#f8f3e9, #171512);
+  --paper: #f8f3e9;
+}
+
+@media screen and (prefers-color-scheme: dark) {
+  :root { --paper: #131110 }
 }
 
 body, .shell { background: var(--paper) }
@@ -34,7 +38,7 @@ button.large { min-height: 3.25rem; padding-inline: 1.5rem; font-size: 1.1rem }
   margin-inline-end: 0.5em;
   border-radius: 50%;
   background: var(--swatch);
-  box-shadow: 0 0 0 1px light-dark(#0003, #fff4);
+  box-shadow: 0 0 0 1px #8886;
 }
 
 .stripe { display: flex; gap: 2px; height: 0.6rem; border-radius: 1rem; overflow: hidden }
@@ -64,7 +68,7 @@ button.large { min-height: 3.25rem; padding-inline: 1.5rem; font-size: 1.1rem }
 
 .hearth h2 { font-size: 1.25rem }
 .hearth > p { color: #bfd0c9 }
-.hearth.plan { --due-opacity: 0.9 }
+.hearth.plan { --due-opacity: 1; --hatch-opacity: 0 }
 
 .fields { display: grid; grid-template-columns: repeat(auto-fit, minmax(8.5rem, 1fr)); gap: 1rem; align-items: start }
 

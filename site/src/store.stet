@@ -67,3 +67,10 @@ pub fn finish(seen: Batch) -> Bool {
   stamp = now()
   attempt_on(seen, it => it.finish(stamp))
 }
+
+pub fn strike_last(seen: Batch) -> Bool { attempt_on(seen, it => it.strike_last()) }
+
+pub fn stop(seen: Batch, reason: Str) -> Bool {
+  stamp = now()
+  attempt_on(seen, it => it.stop(reason, stamp))
+}

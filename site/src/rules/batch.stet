@@ -38,6 +38,8 @@ pub fn Batch.new(number: Int, recipe: Recipe, planned: Grams, cook: Str) -> Batc
   Batch { number, recipe, planned, cook, pours: [], struck: [] }
 }
 
+pub fn Batch.is_untouched(self) -> Bool { @pours.is_empty() and @struck.is_empty() }
+
 pub fn Batch.weight(self) -> Size { @pours.sum(pour => pour.grams) }
 
 // Returns the grams of each of the recipe's lines that are in the kettle.

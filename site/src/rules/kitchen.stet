@@ -162,7 +162,7 @@ pub fn Kitchen.stop(edit self, reason: Str, stamp: Stamp) {
   claim identical(@pantry, old @pantry)
 
   current = @batch else fail Refusal.kettle_empty
-  if current.pours.is_empty() and current.struck.is_empty() {
+  if current.is_untouched() {
     @batch = none
   } else {
     @file(Sheet { batch: current, closed: stamp, outcome: :stopped(reason) })

@@ -4,16 +4,17 @@
 .lip { fill: #c9d5d1 }
 .inside { fill: #0e211a }
 .legs, .handles { fill: none; stroke: #74867f; stroke-width: 7; stroke-linecap: round }
+.hatch { fill: url(#kettle-hatch); opacity: var(--hatch-opacity, 1); transition: height 0.6s }
 .shine { fill: #fff; opacity: 0.07 }
 
 .layer { fill: var(--swatch); transition: y 0.6s, height 0.6s, fill-opacity 0.6s }
 .layer.poured { stroke: #0003; stroke-width: 0.5 }
-.layer.due, .layer.pouring { fill-opacity: var(--due-opacity, 0.18); stroke: #0e211a }
+.layer.due, .layer.pouring { fill-opacity: var(--due-opacity, 0.6); stroke: #0e211a }
 .layer.pouring { animation: pouring 1.3s ease-in-out infinite alternate }
 
 @keyframes pouring {
-  from { fill-opacity: 0.3 }
-  to { fill-opacity: 0.55 }
+  from { fill-opacity: 0.6 }
+  to { fill-opacity: 1 }
 }
 
 .mark { color: #a9bdb5 }
@@ -25,6 +26,6 @@
 .weight { font-size: 15px; font-weight: 700 }
 
 @media (prefers-reduced-motion: reduce) {
-  .layer, .mark path { transition: none }
-  .layer.pouring { animation: none; fill-opacity: 0.45 }
+  .layer, .hatch, .mark path { transition: none }
+  .layer.pouring { animation: none; fill-opacity: 1 }
 }

@@ -51,6 +51,7 @@ fn layers_of(weighing: Weighing, pours: [Pour], current: Size?) -> List<Layer> {
 
 pub view Kettle(weighing: Weighing, pours: [Pour] = [], current: Size? = none) {
   live layers = layers_of(weighing, pours, current)
+  live surface = level(weighing.poured.sum(), weighing.capacity)
   live target = level(weighing.size, weighing.capacity)
   live is_too_big = weighing.room_needed() > weighing.capacity
   live description = "The kettle holds {kilos(weighing.capacity)}. It has {kilos(weighing.poured.sum())} in it, of a batch of {kilos(weighing.size)}."
@@ -59,6 +60,15 @@ pub view Kettle(weighing: Weighing, pours: [Pour] = [], current: Size? = none) {
     <clipPath id="kettle-inside">
       <path d="M48 36H288V282Q288 300 270 300H66Q48 300 48 282Z"/>
     </clipPath>
+    <pattern
+      id="kettle-hatch"
+      width="7"
+      height="7"
+      patternUnits="userSpaceOnUse"
+      patternTransform="rotate(45)"
+    >
+      <rect class="inside" width="4.5" height="7"/>
+    </pattern>
     <Pot/>
     <g clip-path="url(#kettle-inside)">
       for i, layer in @layers key i {
@@ -70,6 +80,8 @@ pub view Kettle(weighing: Weighing, pours: [Pour] = [], current: Size? = none) {
           height={(layer.bottom - layer.top).to_fixed(1)}
         />
       }
+      // Everything above the sauce is hatched, since it's still to come.
+      <rect class="hatch" x="48" width="240" height={@surface.to_fixed(1)}/>
       <rect class="shine" x="64" y="36" width="14" height="264"/>
     </g>
     <g class="mark limit">

@@ -8,13 +8,14 @@ import ../rules/weighing { Weighing }
 import ../store
 import ../words { grams, kilos, read_grams, standing_label }
 
-pub view PourForm(batch: Batch, weighing: Weighing, line: Size, on.record) {
+// The form starts on `open_lot` if that's on offer, and otherwise on the oldest lot.
+pub view PourForm(batch: Batch, weighing: Weighing, line: Size, open_lot: Size?, on.record) {
   live ingredient = batch.recipe.lines[line].ingredient
   live lots = store.kitchen.pantry.offered(@ingredient, store.today)
 
   // If this lot stops being offered, the cook has to choose another. Moving on to the next one
   // unasked would record the pour against a lot that it didn't come from.
-  var lot_id = @lots.first()?.id
+  var lot_id = (@lots.first_where(offer => offer.id == open_lot) else @lots.first())?.id
   var typed = ""
 
   live lot = @lots.first_where(offer => offer.id == @lot_id)

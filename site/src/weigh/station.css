@@ -1,4 +1,4 @@
-.batch-heading { margin-bottom: -0.75rem }
+.batch-heading { margin-bottom: 1rem }
 
 .progress { display: grid; gap: 2px; margin: 0 -0.6rem; padding: 0; list-style: none }
 .progress li { position: relative; display: flex; gap: 0.6rem; align-items: center; margin: 0; padding: 0.45rem 0.6rem; border-radius: 8px }

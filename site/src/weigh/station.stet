@@ -1,41 +1,65 @@
 // The screen for a batch that's in the kettle.
 import icons { Icon }
 import router
+import widgets/dialog
+import ./rescue { Hold, Rescue, latest_overpour }
+import ./stop { StopButton }
 import ./kettle { Kettle }
 import ./pour { PourForm }
 import ../parts/swatch { Swatch }
-import ../rules/batch { Batch }
+import ../rules/batch { Batch, Pour }
 import ../rules/bottles { bottling }
 import ../rules/weighing { Weighing }
 import ../store
 import ../words { grams, kilos }
 
 pub view Station(batch: Batch) {
-  // The line that the cook has picked out of turn, if any.
+  // The line that the cook has picked out of turn, and the lot of a reading that's being redone.
   var picked: Size? = none
+  var redone_lot: Size? = none
 
   live weighing = store.kitchen.weighing(batch, store.today)
   live advice = @weighing.advice()
   live current = if @advice is :add(due) { line_to_weigh(due, @picked) } else { none }
+
+  action fix_last_reading(seen: Batch) {
+    skip if running
+
+    pour = seen.pours.last() else return
+    if await ask_if_mistyped(pour) and store.strike_last(seen) {
+      (@picked, @redone_lot) = (pour.line, pour.source.lot_id)
+    }
+  }
 
   <header class="batch-heading">
     <hgroup>
       <h1>{batch.recipe.name}</h1>
       <p>"Batch {batch.number} · {kilos(@weighing.size)}"</p>
     </hgroup>
+    if not @advice.is_held() {
+      <div class="row"><WaysOut batch={batch} on.fix={fix_last_reading(batch)}/></div>
+    }
   </header>
   <div class="bench">
     <div class="stack" id="work">
-      if @current is some(line) {
-        <PourForm
-          key={(batch.pours.size, batch.struck.size, line)}
-          batch={batch}
-          weighing={@weighing}
-          line={line}
-          on.record={@picked = none}
-        />
-      } else if @advice is :complete {
-        <Finish batch={batch}/>
+      if @advice.is_held() {
+        <Hold overpour={latest_overpour(batch)} weighing={@weighing}>
+          <WaysOut batch={batch} on.fix={fix_last_reading(batch)}/>
+        </Hold>
+      } else {
+        if latest_overpour(batch) is some(pour) { <Rescue overpour={pour} weighing={@weighing}/> }
+        if @current is some(line) {
+          <PourForm
+            key={(batch.pours.size, batch.struck.size, line)}
+            batch={batch}
+            weighing={@weighing}
+            line={line}
+            open_lot={@redone_lot else last_lot(batch, line)}
+            on.record={(@picked, @redone_lot) = (none, none)}
+          />
+        } else {
+          <Finish batch={batch}/>
+        }
       }
     </div>
     <aside class="hearth dark">
@@ -43,6 +67,26 @@ pub view Station(batch: Batch) {
       <Progress weighing={@weighing} current={@current} on.pick={@picked = value}/>
     </aside>
   </div>
+}
+
+view WaysOut(batch: Batch, on.fix) {
+  if not batch.pours.is_empty() {
+    <button on.click={on.fix()}><Icon name={icons.pencil}/>"Fix the last reading"</button>
+  }
+  <StopButton batch={batch}/>
+}
+
+fn ask_if_mistyped(pour: Pour) -> Bool {
+  await dialog.confirm(
+    "Was {grams(pour.grams)} of {pour.source.product.ingredient} mistyped?",
+    detail: "Take nothing out of the kettle. The reading stays on the sheet, struck out, and you enter what really went in.",
+    accept: "Strike it out",
+    decline: "It was right",
+  )
+}
+
+fn last_lot(batch: Batch, line: Size) -> Size? {
+  batch.pours.last_where(pour => pour.line == line)?.source.lot_id
 }
 
 // Lines go in the recipe's order, which puts top-ups ahead of what hasn't been started.
@@ -67,7 +111,7 @@ view Progress(weighing: Weighing, current: Size?, on.pick: Size) {
         </button>
         if portion.due() == 0 {
           <span class="done" role="img" aria-label="Done"><Icon name={icons.check}/></span>
-        } else if portion.poured > 0 {
+        } else if portion.poured > 0 and current is not none {
           <span class="badge warning">"+{grams(portion.due())}"</span>
         }
         <span class="amount">

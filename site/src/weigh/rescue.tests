@@ -1,0 +1,87 @@
+import test_tabs { css, open_tab }
+import ../steps { asked, layers, pour, pour_each, started_tab }
+
+with test_tabs
+
+test "a rescue says what went over, the new size and every change" {
+  tab = started_tab()
+  pour_each(tab, ["9020", "6000", "3300"])
+  expect tab.texts(css(".rescue h2, .rescue p")) == [
+    "Rescued: 20 kg becomes 22 kg",
+    "Vinegar went 300 g over. This is the smallest batch that has it in proportion.",
+  ]
+  expect tab.texts(css(".changes li")) == [
+    "Top up Chili paste by 880 g",
+    "Top up Sugar by 600 g",
+    "Garlic now 1,760 g",
+    "Salt now 440 g",
+  ]
+
+  pour(tab, "380")
+  expect tab.count(css(".rescue")) == 0
+}
+
+test "a rescue that would overfill the kettle asks for nothing" {
+  tab = started_tab()
+  pour_each(tab, ["9000", "9300"])
+  expect tab.texts(css(".hold p"))[..2] == [
+    "Sugar went 3,300 g over. The smallest batch that has it in proportion is 31 kg.",
+    "With its tolerance, the batch needs room for 31.153 kg. The kettle holds 30 kg.",
+  ]
+  expect tab.count(css("#reading, .rescue, .progress .badge")) == 0
+  expect tab.is_disabled("Weigh Vinegar now")
+}
+
+test "a rescue doesn't count on a lot that isn't approved" {
+  tab = started_tab()
+  pour_each(tab, ["9000", "8400"])
+  expect tab.texts(css(".cause"))
+    == ["Vinegar is 200 g short. It needs 4,200 g, and approved lots have 4,000 g."]
+}
+
+test "fixing a mistyped reading goes back to the same ingredient and lot" {
+  tab = started_tab()
+  tab.click("Lot CP-2618")
+  pour(tab, "19000")
+  tab.click("Fix the last reading")
+  tab.click("It was right")
+  expect tab.is_visible("Don't pour any more")
+
+  tab.click("Fix the last reading")
+  tab.click("Strike it out")
+  expect asked(tab) == "Chili paste 9,000 g" and tab.is_checked("Lot CP-2618")
+  expect tab.is_visible("40,000 g left") and layers(tab, "poured").is_empty()
+}
+
+test "a top-up starts from the lot that's already open" {
+  tab = started_tab()
+  tab.click("Lot CP-2618")
+  pour_each(tab, ["9000", "6600"])
+  expect asked(tab) == "Top up Chili paste 900 g" and tab.is_checked("Lot CP-2618")
+}
+
+test "a fix doesn't strike out a reading that another tab has added meanwhile" {
+  tab = started_tab()
+  pour(tab, "9000")
+  tab.click("Fix the last reading")
+  pour(open_tab("/"), "6000")
+  tab.click("Strike it out")
+  expect tab.is_visible("The batch has changed in another tab, so nothing was done.")
+  expect asked(tab) == "Vinegar 3,000 g"
+}
+
+test "stopping a batch leaves its pours out of stock" {
+  tab = started_tab()
+  tab.click("Cancel the batch")
+  tab.click("Start weighing")
+  pour(tab, "9000")
+  tab.click("Stop the batch")
+  tab.click("Keep it")
+  expect asked(tab) == "Sugar 6,000 g"
+
+  tab.click("Stop the batch")
+  tab.click("Stop and file its sheet")
+  expect tab.address().ends_with("/sheets/1")
+  tab.click("Weigh")
+  expect tab.is_visible("40,400 g")
+}
