@@ -53,6 +53,7 @@ button.large { min-height: 3.25rem; padding-inline: 1.5rem; font-size: 1.1rem }
 }
 
 .work { display: flex; flex-direction: column; gap: 1.1rem; max-width: none; padding: 1.75rem }
+.work > * { margin-block: 0 }
 .work > footer { display: flex; flex-wrap: wrap; gap: 1rem; align-items: center; justify-content: end }
 .yield { margin-inline-end: auto; font-weight: 600 }
 
@@ -96,6 +97,8 @@ button.large { min-height: 3.25rem; padding-inline: 1.5rem; font-size: 1.1rem }
   background: color-mix(in srgb, var(--primary) 8%, transparent);
   box-shadow: 0 0 0 1px var(--primary);
 }
+
+.practice { display: flex; flex-wrap: wrap; gap: 0.4rem; align-items: center; max-width: none; padding-top: 0.9rem; border-top: 1px dashed var(--border); color: var(--muted-foreground); font-size: 0.9rem }
 
 @media (max-width: 860px) {
   .bench { grid-template-columns: minmax(0, 1fr) }

@@ -1,6 +1,8 @@
 // One pour: its target, the lot that it comes from, and the scale's reading.
 import icons { Icon }
 import locale
+import ./gauge { Gauge }
+import ./practice { Practice }
 import ../parts/swatch { Swatch }
 import ../rules/batch { Batch }
 import ../rules/pantry { Grams, Lot }
@@ -56,6 +58,15 @@ pub view PourForm(batch: Batch, weighing: Weighing, line: Size, open_lot: Size?,
       <button class="primary large" disabled={not @verdict.can_record()}>"Record"</button>
     </div>
     <p id="verdict" class="verdict {@verdict.tone.name}" role="status">{@verdict.text}</p>
+    <Gauge weighing={weighing} line={line} reading={read_grams(@typed)}/>
+    if store.kitchen.is_sample and @lot is some(source) {
+      <Practice
+        weighing={weighing}
+        line={line}
+        lot_left={source.left}
+        on.choose={@typed = "{value}"}
+      />
+    }
   </form>
 }
 
@@ -69,7 +80,10 @@ view Target(weighing: Weighing, line: Size, lot: Lot?) {
       <Swatch color={@entry.color}/>
       if @portion.poured > 0 { "Top up {@entry.ingredient}" } else { {@entry.ingredient} }
     </h2>
-    <strong class="ask">{grams(@ask)}</strong>
+    <span>
+      <strong class="ask">{grams(@ask)}</strong>
+      if @ask < @portion.due() { " of {grams(@portion.due())}" }
+    </span>
     <p class="muted">
       "Zero the scale, then pour. "
       if @portion.poured + @ask < @portion.least() {

@@ -13,7 +13,7 @@ li { display: flex; align-items: center; margin: 0 }
 }
 
 .rescue h2 { color: var(--warning); font-size: 1.25rem }
-.rescue p { max-width: none }
+.rescue p { max-width: none; margin: 0 }
 .changes li { padding: 0.15rem 0.65rem; border-radius: 1rem; background: var(--card) }
 .changes .top-up { font-weight: 700; box-shadow: 0 0 0 1px var(--warning-mark) }
 .checks { column-gap: 1.25rem; color: var(--success) }

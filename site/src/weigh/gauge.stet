@@ -1,0 +1,58 @@
+// Shows where a reading falls: short, on target, over but rescuable, or past rescuing.
+import ../rules/weighing { Weighing }
+
+// The band that's on target is about a hundredth of a pour, so each zone has a scale of its own.
+table Zone  | label: Str  | width: Int {
+  short     | "Short"     | 24
+  on_target | "On target" | 24
+  rescuable | "Rescuable" | 30
+  too_much  | "Too much"  | 22
+}
+
+// Returns the last reading in each zone. The final zone has no end, so it's given one to draw by.
+fn zone_ends(weighing: Weighing, line: Size) -> [Int; 4] {
+  portion = weighing.portions()[line]
+  most = portion.most() - portion.poured
+  limit = max(most, weighing.rescue_limit(line))
+  [portion.least() - portion.poured - 1, most, limit, limit + portion.target]
+}
+
+// Returns how far along the gauge a reading is, in percent.
+fn position(reading: Int, ends: [Int; 4]) -> F64 {
+  var start = 0, offset = 0
+  for i, zone in Zone.all {
+    if reading <= ends[i] {
+      fraction = (F64(reading - start) - 0.5) / F64(ends[i] - start)
+      return F64(offset) + F64(zone.width) * fraction
+    }
+
+    start = ends[i]
+    offset += zone.width
+  }
+
+  100.0
+}
+
+pub view Gauge(weighing: Weighing, line: Size, reading: Int?) {
+  live ends = zone_ends(weighing, line)
+
+  <div class="gauge">
+    for i, zone in Zone.all key zone {
+      <div class="zone {zone.name}" style.width="{zone.width}%">
+        <span>{zone.label}</span>
+        <small>
+          match zone {
+            :short => "under {(@ends[0] + 1).with_commas()}"
+            :on_target => "{(@ends[0] + 1).with_commas()}–{@ends[1].with_commas()}"
+            :rescuable if @ends[2] == @ends[1] => "no room"
+            :rescuable => "up to {@ends[i].with_commas()}"
+            :too_much => "over {@ends[2].with_commas()}"
+          }
+        </small>
+      </div>
+    }
+    if reading is some(grams) {
+      <div class="needle" style.left="{position(grams, @ends).round_to(1)}%"></div>
+    }
+  </div>
+}
