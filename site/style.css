@@ -9,6 +9,10 @@
   --paper: #f8f3e9;
 }
 
+@media print {
+  :root { --paper: none; --font-size: 13px }
+}
+
 @media screen and (prefers-color-scheme: dark) {
   :root { --paper: #131110 }
 }

@@ -4,6 +4,7 @@ import icons { Icon }
 import router
 import widgets/dialog
 import widgets/toasts
+import ./sheets/sheet { SheetPage }
 import ./store
 import ./weigh/planner { Planner }
 import ./weigh/station { Station }
@@ -32,6 +33,18 @@ view WeighScreen() at "/" in Layout {
     <Station key={batch.number} batch={batch}/>
   } else {
     <Planner/>
+  }
+}
+
+view SheetScreen(number: Int) at "/sheets/{number}" in Layout {
+  <title>"Batch {number}"</title>
+  if store.kitchen.sheets.first_where(filed => filed.batch.number == number) is some(sheet) {
+    <SheetPage sheet={sheet}/>
+  } else {
+    <div class="empty">
+      <h1>"There's no sheet for batch {number}"</h1>
+      <a href="/sheets">"All sheets"</a>
+    </div>
   }
 }
 

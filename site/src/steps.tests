@@ -16,9 +16,10 @@ pub fn layers(tab: BrowserTab, stage: Str) -> List<Text> {
   found
 }
 
-// Returns each row of a table, with " | " between its cells.
-pub fn rows(tab: BrowserTab, table: Str, width: Size) -> List<Text> {
-  tab.texts(css("{table} tbody td")).chunks(width).map(cells => cells.join(" | "))
+// Returns some columns of each of a table's rows, with " | " between them. They count from 1.
+pub fn rows(tab: BrowserTab, table: Str, columns: [Int]) -> List<Text> {
+  cells = columns.map(column => tab.texts(css("{table} tbody td:nth-child({column})")))
+  List.filled_by(cells[0].size, row => cells.map(column => column[row]).join(" | "))
 }
 
 // Opens the page, and starts 20 kg of Sos Cili.
@@ -37,4 +38,12 @@ pub fn pour(tab: BrowserTab, reading: Str) {
 
 pub fn pour_each(tab: BrowserTab, readings: [Str]) {
   for reading in readings { pour(tab, reading) }
+}
+
+// Finishes a batch whose sugar was 10% over, and leaves the tab on its sheet.
+pub fn finished_tab() -> BrowserTab {
+  tab = started_tab()
+  pour_each(tab, ["9000", "6600", "400", "520", "3290", "1760", "442"])
+  tab.click("Finish the batch")
+  tab
 }

@@ -13,6 +13,8 @@ pub type Outcome = bottled | stopped(reason: Text)
 
 pub data Sheet { batch: Batch, closed: Stamp, outcome: Outcome }
 
+pub fn Sheet.is_rescued(self) -> Bool { @outcome is :bottled and @batch.size() > @batch.planned }
+
 // `capacity` is the weight that the kettle holds at its fill line, and `batch` is what's in it now.
 pub data Kitchen {
   name: Text,

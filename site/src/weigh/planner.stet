@@ -3,6 +3,7 @@ import fields
 import icons { Icon }
 import extra/data_table
 import ./kettle { Kettle }
+import ../parts/plain_table { all_rows, fixed }
 import ../parts/swatch { Stripe, Swatch }
 import ../rules/bottles { bottling }
 import ../rules/kitchen { is_too_small, min_target }
@@ -133,11 +134,11 @@ view Needs(trial: Weighing) {
   })
 
   live columns = [
-    data_table.column("ingredient", "Ingredient", sortable: false),
-    data_table.column("target", "Target", sortable: false),
-    data_table.column("stock", "Approved stock", sortable: false),
+    fixed("ingredient", "Ingredient"),
+    fixed("target", "Target"),
+    fixed("stock", "Approved stock"),
   ]
-  live table = data_table.table(@needs, need => need.ingredient, @columns)
+  live table = data_table.table(@needs, need => need.ingredient, @columns, all_rows)
 
   <data_table.Table table={@table} label="Ingredients" cards={false} class="needs">
     view cell(need, field) {

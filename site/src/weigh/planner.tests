@@ -5,7 +5,7 @@ with test_tabs
 
 test "the plan shows each target beside its approved stock, and the bottles" {
   tab = open_tab("/")
-  expect rows(tab, ".needs", 3) == [
+  expect rows(tab, ".needs", [1, 2, 3]) == [
     "Chili paste | 9,000 g | 49,400 g",
     "Sugar | 6,000 g | 50,000 g",
     "Vinegar | 3,000 g | 4,000 g",
@@ -34,7 +34,7 @@ test "a size that can't be made says why, and can't be started" {
     expect tab.is_disabled("Start weighing")
   }
 
-  expect rows(tab, ".needs", 3)[2] == "Vinegar | 4,200 g | 200 g short 4,000 g"
+  expect rows(tab, ".needs", [1, 2, 3])[2] == "Vinegar | 4,200 g | 200 g short 4,000 g"
 }
 
 test "the largest batch on offer can be started" {

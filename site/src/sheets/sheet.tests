@@ -1,0 +1,84 @@
+import test_tabs { css, open_tab }
+import ../steps { finished_tab, pour, pour_each, rows, started_tab }
+
+with test_tabs
+
+test "a rescued batch's sheet has its weight, its bottles and every lot" {
+  tab = finished_tab()
+  expect tab.texts(css(".stamp")) == ["Ready to bottle"]
+  expect tab.texts(css(".figures dd")) == [
+    "22,012 g",
+    "Planned as 20 kg, and rescued at 22 kg",
+    "65 × 340 g",
+    "64 full, and one with 252 g",
+  ]
+  expect tab.count(css(".bottle")) == 65
+  expect (tab.attribute(css(".bottle.last"), "style") else "").contains("74%")
+  expect rows(tab, ".lot-table", [1, 2, 3, 4, 6]) == [
+    "Chili paste | CP-2611 | Ladang Merah | SAMPLE-101 | 9,400 g",
+    "Chili paste | CP-2618 | Ladang Merah | SAMPLE-101 | 520 g",
+    "Sugar | GU-0412 | Gula Utara | SAMPLE-103 | 6,600 g",
+    "Vinegar | CK-118 | Cuka Seri | SAMPLE-104 | 3,290 g",
+    "Garlic | BW-905 | Ladang Merah | SAMPLE-106 | 1,760 g",
+    "Salt | GP-77 | Garam Pantai | SAMPLE-107 | 442 g",
+  ]
+  expect tab.texts(css(".total span")) == ["Total", "22,012 g"]
+}
+
+test "a sheet compares the proportions, and has each reading" {
+  tab = finished_tab()
+  tab.reload()
+  expect rows(tab, ".proportion-table", [1, 2, 3, 4]) == [
+    "Chili paste | 45.00% | 45.07% | 9,920 g",
+    "Sugar | 30.00% | 29.98% | 6,600 g",
+    "Vinegar | 15.00% | 14.95% | 3,290 g",
+    "Garlic | 8.00% | 8.00% | 1,760 g",
+    "Salt | 2.00% | 2.01% | 442 g",
+  ]
+  expect rows(tab, ".reading-table", [2, 4, 5])[..4] == [
+    "CP-2611 |  | 9,000 g",
+    "GU-0412 | Overpour, calls for 22 kg | 6,600 g",
+    "CP-2611 | Top-up | 400 g",
+    "CP-2618 | Top-up | 520 g",
+  ]
+}
+
+test "a stopped batch has no bottles, and shows its reason and what was struck out" {
+  tab = started_tab()
+  pour_each(tab, ["9000", "16000"])
+  tab.click("Fix the last reading")
+  tab.click("Strike it out")
+  pour(tab, "15000")
+  tab.click("Stop the batch")
+  tab.type("Reason", "The sack split")
+  tab.click("Stop and file its sheet")
+
+  expect tab.texts(css(".stamp")) == ["Not for bottling"] and tab.count(css(".bottle")) == 0
+  expect tab.texts(css(".figures dd"))
+    == ["24,000 g", "Planned as 20 kg", "None", "Stopped: The sack split"]
+  expect tab.texts(css(".struck del")) == ["16,000 g of Sugar, lot GU-0412"]
+}
+
+test "a batch that needed no rescue, and fills its bottles exactly" {
+  tab = open_tab("/")
+  tab.click("Kuah Rojak")
+  tab.type("Batch size in kg", "5")
+  tab.type("Weighed by", " Aminah ")
+  tab.click("Start weighing")
+  pour_each(tab, ["2400", "1300", "900", "400"])
+  tab.click("Finish the batch")
+  expect tab.texts(css(".figures dd")) == ["5,000 g", "Planned as 5 kg", "20 × 250 g", "All full"]
+  expect tab.has_text(css(".byline"), "Weighed by Aminah")
+}
+
+test "a sheet that doesn't exist says so" {
+  expect open_tab("/sheets/7").is_visible("There's no sheet for batch 7")
+}
+
+test "a long list of readings is shown in full" {
+  tab = started_tab()
+  for _ in 0..30 { pour(tab, "10") }
+  tab.click("Stop the batch")
+  tab.click("Stop and file its sheet")
+  expect tab.count(css(".reading-table tbody tr")) == 30
+}

@@ -1,0 +1,146 @@
+// The three tables on a sheet.
+import fields
+import locale
+import time { Date }
+import extra/data_table
+import ../parts/plain_table { all_rows, fixed }
+import ../parts/swatch { Swatch }
+import ../rules/batch { Batch }
+import ../rules/recipe { Color }
+import ../words { grams, kilos }
+
+pub data LotRow {
+  position: Int,
+  ingredient: Text,
+  lot: Text,
+  supplier: Text,
+  certificate: Text,
+  valid_until: Date,
+  weight: Int,
+}
+
+LotRow is fields.Fields
+
+// Returns a row for each lot, in the recipe's order.
+pub fn lot_rows(batch: Batch) -> List<LotRow> {
+  var rows = List<LotRow>()
+  for source, weight in batch.grams_by_lot() {
+    rows.push(LotRow {
+      position: rows.size,
+      ingredient: source.product.ingredient,
+      lot: source.code,
+      supplier: source.product.supplier,
+      certificate: source.approval.certificate,
+      valid_until: source.approval.valid_until,
+      weight,
+    })
+  }
+
+  rows.sort_by(
+    row => batch.recipe.lines.find_where(line => line.ingredient == row.ingredient) else 0
+  )
+  rows
+}
+
+pub view LotTable(batch: Batch) {
+  live columns = [
+    fixed("ingredient", "Ingredient"),
+    fixed("lot", "Lot"),
+    fixed("supplier", "Supplier"),
+    fixed("certificate", "Halal certificate"),
+    fixed("valid_until", "Valid until"),
+    fixed("weight", "Weight"),
+  ]
+  live table = data_table.table(lot_rows(batch), row => "{row.position}", @columns, all_rows)
+
+  <data_table.Table
+    table={@table}
+    label="Lots in the kettle"
+    empty="Nothing went in."
+    class="lot-table"
+  >
+    view cell(row, field) {
+      if field == "weight" { {grams(row.weight)} } else { {@table.cell_text(row, field)} }
+    }
+  </data_table.Table>
+}
+
+data ProportionRow { ingredient: Text, color: Color, wanted: F64, actual: F64, weight: Int }
+ProportionRow is fields.Fields
+
+fn proportion_rows(batch: Batch) -> List<ProportionRow> {
+  (lines, poured) = (batch.recipe.lines, batch.poured())
+  List.filled_by(lines.size, i => ProportionRow {
+    ingredient: lines[i].ingredient,
+    color: lines[i].color,
+    wanted: percent(lines[i].part, batch.recipe.parts().sum()),
+    actual: percent(poured[i], batch.weight()),
+    weight: poured[i],
+  })
+}
+
+fn percent(part: Int, whole: Int) -> F64 {
+  if whole == 0 { 0.0 } else { 100.0 * F64(part) / F64(whole) }
+}
+
+pub view ProportionTable(batch: Batch) {
+  live columns = [
+    fixed("ingredient", "Ingredient"),
+    fixed("wanted", "Recipe"),
+    fixed("actual", "Batch"),
+    fixed("weight", "Weight"),
+  ]
+  live table = data_table.table(proportion_rows(batch), row => row.ingredient, @columns, all_rows)
+
+  <data_table.Table table={@table} label="Proportions" cards={false} class="proportion-table">
+    view cell(row, field) {
+      match field {
+        "ingredient" => <span><Swatch color={row.color}/>{row.ingredient}</span>
+        "wanted" => "{row.wanted.to_fixed(2)}%"
+        "actual" => "{row.actual.to_fixed(2)}%"
+        else => "{grams(row.weight)}"
+      }
+    }
+  </data_table.Table>
+}
+
+data ReadingRow { position: Int, ingredient: Text, lot: Text, time: Text, note: Text, weight: Int }
+ReadingRow is fields.Fields
+
+fn note_on(batch: Batch, index: Size) -> Text {
+  pour = batch.pours[index]
+  size = batch.size_after(index)
+  if size > pour.size_before { return "Overpour, calls for {kilos(size)}" }
+  if batch.pours[..index].any(earlier => earlier.line == pour.line) { "Top-up" } else { "" }
+}
+
+pub view ReadingTable(batch: Batch) {
+  live rows = List.filled_by(batch.pours.size, i => ReadingRow {
+    position: i,
+    ingredient: batch.pours[i].source.product.ingredient,
+    lot: batch.pours[i].source.code,
+    time: locale.moment_time(batch.pours[i].stamp.at),
+    note: note_on(batch, i),
+    weight: batch.pours[i].grams,
+  })
+
+  live columns = [
+    fixed("ingredient", "Ingredient"),
+    fixed("lot", "Lot"),
+    fixed("time", "Time"),
+    fixed("note", "Note"),
+    fixed("weight", "Reading"),
+  ]
+  live table = data_table.table(@rows, row => "{row.position}", @columns, all_rows)
+
+  <data_table.Table
+    table={@table}
+    label="Scale readings"
+    empty="There are none."
+    class="reading-table"
+  >
+    view cell(row, field) {
+      if field == "weight" { {grams(row.weight)} } else { {@table.cell_text(row, field)} }
+    }
+  </data_table.Table>
+}
