@@ -4,27 +4,33 @@ import icons { Icon }
 import router
 import widgets/dialog
 import widgets/toasts
+import ./sheets/archive { Archive }
 import ./sheets/sheet { SheetPage }
 import ./store
 import ./weigh/planner { Planner }
 import ./weigh/station { Station }
 
 view Layout(children: view()) {
-  live section = router.segments().first() else ""
-
   <div class="shell">
     <header>
       <a class="brand" href="/"><Icon name={icons.cooking_pot}/>{store.kitchen.name}</a>
       <nav>
-        <a href="/" aria-current={if @section == "" { "page" }}>
-          <Icon name={icons.scale}/>"Weigh"
-        </a>
+        <NavLink to="/" icon={icons.scale}>"Weigh"</NavLink>
+        <NavLink to="/sheets" icon={icons.clipboard_list}>"Sheets"</NavLink>
       </nav>
     </header>
     <main class="flow">children()</main>
     <dialog.ConfirmDialog/>
     <toasts.ToastList/>
   </div>
+}
+
+view NavLink(to: Href, icon: icons.Drawing, children: view()) {
+  live section = router.segments().first() else ""
+
+  <a href={to} aria-current={if "{to}" == "/{@section}" { "page" }}>
+    <Icon name={icon}/>children()
+  </a>
 }
 
 view WeighScreen() at "/" in Layout {
@@ -34,6 +40,11 @@ view WeighScreen() at "/" in Layout {
   } else {
     <Planner/>
   }
+}
+
+view ArchiveScreen() at "/sheets" in Layout {
+  <title>"Batch sheets"</title>
+  <Archive/>
 }
 
 view SheetScreen(number: Int) at "/sheets/{number}" in Layout {

@@ -1,0 +1,48 @@
+import test_tabs { BrowserTab, css, open_tab }
+import ../steps { finished_tab, pour, rows }
+
+with test_tabs
+
+// Follows the rescued batch with one that's stopped after its first pour.
+fn two_sheets() -> BrowserTab {
+  tab = finished_tab()
+  tab.click("Back to the kettle")
+  tab.click("Kuah Rojak")
+  tab.click("Start weighing")
+  pour(tab, "9000")
+  tab.click("Stop the batch")
+  tab.click("Stop and file its sheet")
+  tab.click("All sheets")
+  tab
+}
+
+test "the archive has the newest sheet first, and finds a batch by its lot" {
+  tab = two_sheets()
+  expect rows(tab, ".archive", [1, 3, 4, 5, 6]) == [
+    "2 · Kuah Rojak | Stopped | GM-230 | 9,000 g | 0",
+    "1 · Sos Cili | Rescued | CP-2611, CP-2618, GU-0412, CK-118, BW-905, GP-77 | 22,012 g | 65",
+  ]
+  tab.type("Search", "cp-2618")
+  expect rows(tab, ".archive", [1]) == ["1 · Sos Cili"]
+  tab.click("1 · Sos Cili")
+  expect tab.is_visible("Ready to bottle")
+}
+
+test "the download has a row for each lot, and they add up to the batches" {
+  tab = two_sheets()
+  tab.click("Download all as CSV")
+  lines = tab.downloads()[0].text().lines().map(line => line.split(',').list())
+  expect lines[1..].map(cells => "{cells[0]} {cells[3]} {cells[5]} {cells[9]}") == [
+    "1 Bottled CP-2611 9400",
+    "1 Bottled CP-2618 520",
+    "1 Bottled GU-0412 6600",
+    "1 Bottled CK-118 3290",
+    "1 Bottled BW-905 1760",
+    "1 Bottled GP-77 442",
+    "2 Stopped GM-230 9000",
+  ]
+}
+
+test "an empty archive says what will fill it" {
+  expect open_tab("/sheets").is_visible("No sheets yet")
+}

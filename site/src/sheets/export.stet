@@ -1,0 +1,32 @@
+// Sheets as a spreadsheet, with a row for each lot in each batch.
+import browser
+import csv
+import ./tables { lot_rows }
+import ../rules/kitchen { Sheet }
+
+const headings: List<Text> = [
+  "Batch", "Date", "Recipe", "Outcome", "Ingredient", "Lot", "Supplier", "Halal certificate",
+  "Valid until", "Grams",
+]
+
+fn as_csv(sheets: [Sheet]) -> Text {
+  var out = csv.Writer.for_people(',')
+  out.write_row(headings)
+  for sheet in sheets {
+    outcome = if sheet.outcome is :bottled { "Bottled" } else { "Stopped" }
+    about: List<Text> = [
+      "{sheet.batch.number}",
+      "{sheet.closed.day}",
+      sheet.batch.recipe.name,
+      outcome,
+    ]
+    for row in lot_rows(sheet.batch) {
+      lot: List<Text> = [row.ingredient, row.lot, row.supplier, row.certificate]
+      out.write_row(about + lot + ["{row.valid_until}", "{row.weight}"])
+    }
+  }
+
+  out.take_text()
+}
+
+pub fn download_sheets(sheets: [Sheet], name: Str) { Files.download(File([as_csv(sheets)], name)) }
