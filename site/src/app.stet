@@ -4,6 +4,7 @@ import icons { Icon }
 import router
 import widgets/dialog
 import widgets/toasts
+import ./lists/stock { Stock }
 import ./sheets/archive { Archive }
 import ./sheets/sheet { SheetPage }
 import ./store
@@ -17,6 +18,7 @@ view Layout(children: view()) {
       <nav>
         <NavLink to="/" icon={icons.scale}>"Weigh"</NavLink>
         <NavLink to="/sheets" icon={icons.clipboard_list}>"Sheets"</NavLink>
+        <NavLink to="/stock" icon={icons.package}>"Stock"</NavLink>
       </nav>
     </header>
     <main class="flow">children()</main>
@@ -57,6 +59,11 @@ view SheetScreen(number: Int) at "/sheets/{number}" in Layout {
       <a href="/sheets">"All sheets"</a>
     </div>
   }
+}
+
+view StockScreen() at "/stock" in Layout {
+  <title>"Stock"</title>
+  <Stock/>
 }
 
 view NotFound(error: CallError) at else in Layout {

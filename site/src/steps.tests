@@ -1,7 +1,7 @@
 // Steps that the page tests share. They start from the sample kitchen, whose kettle holds 30 kg.
 // 20 kg of its Sos Cili is 9,000 g of chili paste, 6,000 g of sugar, 3,000 g of vinegar, 1,600 g of
 // garlic and 400 g of salt, each to within 0.5%.
-import test_tabs { BrowserTab, css, open_tab }
+import test_tabs { BrowserTab, css, open_tab, role }
 
 // Returns the top and the height of each of the kettle's layers at one stage. Its floor is at 300,
 // and a kilogram is 8 high in the sample's kettle.
@@ -46,4 +46,14 @@ pub fn finished_tab() -> BrowserTab {
   pour_each(tab, ["9000", "6600", "400", "520", "3290", "1760", "442"])
   tab.click("Finish the batch")
   tab
+}
+
+// Receives a lot, on the stock screen.
+pub fn receive(tab: BrowserTab, ingredient: Str, supplier: Str, code: Str, kilos: Str) {
+  tab.click("Receive a lot")
+  tab.type(role(:field, "Ingredient"), ingredient)
+  tab.type(role(:field, "Supplier"), supplier)
+  tab.type("Lot number", code)
+  tab.type("Weight in kg", kilos)
+  tab.click("Add to stock")
 }

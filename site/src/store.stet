@@ -6,7 +6,7 @@ import time
 import widgets/toasts
 import ./rules/batch { Batch, Stamp }
 import ./rules/kitchen { Kitchen, Refusal }
-import ./rules/pantry { Grams }
+import ./rules/pantry { Grams, Product }
 import ./rules/recipe { Recipe }
 import ./sample { sample_kitchen }
 import ./words { explain }
@@ -74,3 +74,9 @@ pub fn stop(seen: Batch, reason: Str) -> Bool {
   stamp = now()
   attempt_on(seen, it => it.stop(reason, stamp))
 }
+
+pub fn receive(code: Str, product: Product, grams: Grams) {
+  @slot.change(it => it.pantry.receive(code, product, grams))
+}
+
+pub fn recount(lot_id: Size, grams: Size) { @slot.change(it => it.pantry.set_left(lot_id, grams)) }

@@ -3,6 +3,7 @@ import icons { Icon }
 import locale
 import ./gauge { Gauge }
 import ./practice { Practice }
+import ../lists/lot_forms { RecountDialog }
 import ../parts/swatch { Swatch }
 import ../rules/batch { Batch }
 import ../rules/pantry { Grams, Lot }
@@ -19,6 +20,7 @@ pub view PourForm(batch: Batch, weighing: Weighing, line: Size, open_lot: Size?,
   // unasked would record the pour against a lot that it didn't come from.
   var lot_id = (@lots.first_where(offer => offer.id == open_lot) else @lots.first())?.id
   var typed = ""
+  var is_recounting = false
 
   live lot = @lots.first_where(offer => offer.id == @lot_id)
   live verdict = judge(weighing, line, @lot, @typed)
@@ -58,6 +60,9 @@ pub view PourForm(batch: Batch, weighing: Weighing, line: Size, open_lot: Size?,
       <button class="primary large" disabled={not @verdict.can_record()}>"Record"</button>
     </div>
     <p id="verdict" class="verdict {@verdict.tone.name}" role="status">{@verdict.text}</p>
+    if @lot is some(source) and (read_grams(@typed) else 0) > source.left {
+      <button type="button" on.click={@is_recounting = true}>"Recount {source.code}"</button>
+    }
     <Gauge weighing={weighing} line={line} reading={read_grams(@typed)}/>
     if store.kitchen.is_sample and @lot is some(source) {
       <Practice
@@ -68,6 +73,13 @@ pub view PourForm(batch: Batch, weighing: Weighing, line: Size, open_lot: Size?,
       />
     }
   </form>
+  if @is_recounting and @lot is some(source) {
+    <RecountDialog
+      lot={source}
+      hint="Enter what it really had before this pour."
+      on.close={@is_recounting = false}
+    />
+  }
 }
 
 view Target(weighing: Weighing, line: Size, lot: Lot?) {
