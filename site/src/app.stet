@@ -4,6 +4,7 @@ import icons { Icon }
 import router
 import widgets/dialog
 import widgets/toasts
+import ./lists/halal { HalalList }
 import ./lists/stock { Stock }
 import ./sheets/archive { Archive }
 import ./sheets/sheet { SheetPage }
@@ -19,6 +20,7 @@ view Layout(children: view()) {
         <NavLink to="/" icon={icons.scale}>"Weigh"</NavLink>
         <NavLink to="/sheets" icon={icons.clipboard_list}>"Sheets"</NavLink>
         <NavLink to="/stock" icon={icons.package}>"Stock"</NavLink>
+        <NavLink to="/halal" icon={icons.shield_check}>"Halal list"</NavLink>
       </nav>
     </header>
     <main class="flow">children()</main>
@@ -64,6 +66,11 @@ view SheetScreen(number: Int) at "/sheets/{number}" in Layout {
 view StockScreen() at "/stock" in Layout {
   <title>"Stock"</title>
   <Stock/>
+}
+
+view HalalScreen() at "/halal" in Layout {
+  <title>"Halal list"</title>
+  <HalalList/>
 }
 
 view NotFound(error: CallError) at else in Layout {

@@ -2,6 +2,7 @@
 // 20 kg of its Sos Cili is 9,000 g of chili paste, 6,000 g of sugar, 3,000 g of vinegar, 1,600 g of
 // garlic and 400 g of salt, each to within 0.5%.
 import test_tabs { BrowserTab, css, open_tab, role }
+import time
 
 // Returns the top and the height of each of the kettle's layers at one stage. Its floor is at 300,
 // and a kilogram is 8 high in the sample's kettle.
@@ -56,4 +57,16 @@ pub fn receive(tab: BrowserTab, ingredient: Str, supplier: Str, code: Str, kilos
   tab.type("Lot number", code)
   tab.type("Weight in kg", kilos)
   tab.click("Add to stock")
+}
+
+pub fn in_days(days: Int) -> Text { "{time.date(Clock.now() + 24h * days)}" }
+
+// Adds an approval that starts today, on the halal list's screen.
+pub fn add_approval(tab: BrowserTab, ingredient: Str, supplier: Str, certificate: Str, until: Str) {
+  tab.click("Add an approval")
+  tab.type(role(:field, "Ingredient"), ingredient)
+  tab.type(role(:field, "Supplier"), supplier)
+  tab.type("Certificate number", certificate)
+  tab.type("Last valid day", until)
+  tab.click("Save")
 }

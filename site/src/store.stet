@@ -6,7 +6,7 @@ import time
 import widgets/toasts
 import ./rules/batch { Batch, Stamp }
 import ./rules/kitchen { Kitchen, Refusal }
-import ./rules/pantry { Grams, Product }
+import ./rules/pantry { Approval, Grams, Product }
 import ./rules/recipe { Recipe }
 import ./sample { sample_kitchen }
 import ./words { explain }
@@ -29,7 +29,8 @@ fn now() -> Stamp {
 // A page that's left open overnight has to stop offering a lot whose approval ended yesterday.
 task follow_the_date {
   loop {
-    await sleep(20s)
+    // Waking at the top of each minute catches midnight as it comes.
+    await sleep(1m - Duration.from_ms(Clock.now().ms() % 60_000))
     @today = now().day
   }
 }
@@ -80,3 +81,14 @@ pub fn receive(code: Str, product: Product, grams: Grams) {
 }
 
 pub fn recount(lot_id: Size, grams: Size) { @slot.change(it => it.pantry.set_left(lot_id, grams)) }
+
+// `seen` is the entry that was being edited, so that an old form can't undo a withdrawal.
+pub fn set_approval(product: Product, seen: Approval?, approval: Approval?) {
+  attempt(it => {
+    if it.pantry.approvals.get(product) != seen { fail Refusal.out_of_date }
+    match approval {
+      some(entry) => it.pantry.approvals[product] = entry
+      none => _ = it.pantry.approvals.swap_remove(product)
+    }
+  })
+}

@@ -45,7 +45,7 @@ pub table standing_label(standing: Standing) -> Str {
 pub table explain(refusal: Refusal) -> Str {
   :kettle_in_use   => "There's already a batch in the kettle."
   :kettle_empty    => "There's nothing in the kettle."
-  :out_of_date     => "The batch has changed in another tab, so nothing was done."
+  :out_of_date     => "That has changed in another tab, so nothing was done."
   :on_hold         => "The kettle or the approved stock no longer allows this batch."
   :too_small       => "That batch is too small to weigh."
   :not_due         => "No more of that ingredient is due."

@@ -70,6 +70,12 @@ pub fn is_too_small(trial: Weighing) -> Bool {
   trial.portions().any(portion => portion.target < min_target)
 }
 
+// Returns the lots in a batch whose approval has been withdrawn since they were poured.
+pub fn Kitchen.withdrawn_in(self, batch: Batch) -> List<Source> {
+  sources = batch.grams_by_lot().keys()
+  sources.filter(source => @pantry.approvals.get(source.product)?.is_withdrawn else false)
+}
+
 pub fn Kitchen.start(edit self, recipe: Recipe, size: Grams, cook: Str, day: Date) {
   claim if fails { identical(self, old self) }
   claim if succeeds {

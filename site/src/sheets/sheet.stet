@@ -3,6 +3,7 @@ import icons { Icon }
 import locale
 import ./shelf { BottleShelf }
 import ./tables { LotTable, ProportionTable, ReadingTable }
+import ../parts/withdrawn_notice { WithdrawnNotice }
 import ../rules/bottles { Bottling, bottling }
 import ../rules/kitchen { Sheet }
 import ../store
@@ -30,6 +31,7 @@ pub view SheetPage(sheet: Sheet) {
         if sheet.outcome is :bottled { "Ready to bottle" } else { "Not for bottling" }
       </span>
     </header>
+    <WithdrawnNotice batch={@batch}/>
     <Summary sheet={sheet}/>
     <h2>"Lots in the kettle"</h2>
     <LotTable batch={@batch}/>

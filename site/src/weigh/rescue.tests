@@ -66,7 +66,7 @@ test "a fix doesn't strike out a reading that another tab has added meanwhile" {
   tab.click("Fix the last reading")
   pour(open_tab("/"), "6000")
   tab.click("Strike it out")
-  expect tab.is_visible("The batch has changed in another tab, so nothing was done.")
+  expect tab.is_visible("That has changed in another tab, so nothing was done.")
   expect asked(tab) == "Vinegar 3,000 g"
 }
 

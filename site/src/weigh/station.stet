@@ -7,6 +7,7 @@ import ./stop { StopButton }
 import ./kettle { Kettle }
 import ./pour { PourForm }
 import ../parts/swatch { Swatch }
+import ../parts/withdrawn_notice { WithdrawnNotice }
 import ../rules/batch { Batch, Pour }
 import ../rules/bottles { bottling }
 import ../rules/weighing { Weighing }
@@ -42,6 +43,7 @@ pub view Station(batch: Batch) {
   </header>
   <div class="bench">
     <div class="stack" id="work">
+      <WithdrawnNotice batch={batch}/>
       if @advice.is_held() {
         <Hold overpour={latest_overpour(batch)} weighing={@weighing}>
           <WaysOut batch={batch} on.fix={fix_last_reading(batch)}/>

@@ -1,0 +1,124 @@
+import test_tabs { BrowserTab, css, open_blank_tab, open_tab, role, wait }
+import time
+import ../steps { add_approval, asked, finished_tab, in_days, pour, rows, started_tab }
+
+with test_tabs
+
+fn withdraw(tab: BrowserTab, product: Str) {
+  tab.click("Halal list")
+  tab.click("Edit {product}")
+  tab.click("Withdrawn, whatever its dates")
+  tab.click("Save")
+}
+
+test "the list begins with what has run out, or is about to" {
+  expect rows(open_tab("/halal"), ".approvals", [1, 2, 3, 5])[..3] == [
+    "Chili paste | Borong Pedas | SAMPLE-102 | Approval expired",
+    "Vinegar | Cuka Seri | SAMPLE-104 | Ends in 12 days",
+    "Tamarind | Asam Kampung | SAMPLE-109 | Approved",
+  ]
+}
+
+test "a lot is offered once its supplier is listed, or its approval renewed" {
+  tab = started_tab()
+  tab.click("Halal list")
+  add_approval(tab, "vinegar", "pasar borong jaya", "H-1", in_days(5))
+  tab.click("Edit Chili paste from Borong Pedas")
+  tab.type("Last valid day", in_days(5))
+  tab.click("Save")
+
+  tab.click("Weigh")
+  expect tab.texts(css(".lots strong")) == ["CP-2611", "CP-2618", "BP-7702"]
+  tab.click("Weigh Vinegar now")
+  expect tab.texts(css(".lots strong")) == ["CK-118", "PB-31"]
+}
+
+test "an approval that's half filled in, backward or already there isn't saved" {
+  tab = open_tab("/halal")
+  for (supplier, certificate, until, why) in [
+    ("", "H-1", in_days(5), "Name the ingredient and its supplier."),
+    ("cuka seri", "H-1", in_days(5), "That's already on the list. Edit its entry to renew it."),
+    ("New", " ", in_days(5), "Enter the certificate's number."),
+    ("New", "H-1", "", "Enter both dates."),
+    ("New", "H-1", in_days(-5), "The approval can't end before it starts."),
+  ] {
+    add_approval(tab, "Vinegar", supplier, certificate, until)
+    expect tab.texts(css("dialog .alert.danger")) == [why]
+    tab.click("Cancel")
+  }
+
+  expect rows(tab, ".approvals", [1]).size == 9
+}
+
+test "only an approval that has had no lots can be removed" {
+  tab = open_tab("/halal")
+  add_approval(tab, "Lime", "Typo", "H-1", in_days(5))
+  tab.click("Edit Lime from Typo")
+  tab.click("Remove from the list")
+  expect rows(tab, ".approvals", [1]).size == 9
+  tab.click("Edit Vinegar from Cuka Seri")
+  expect not tab.is_visible("Remove from the list")
+}
+
+test "a withdrawal in another tab takes the chosen lot away, and picks no other" {
+  tab = started_tab()
+  other = open_tab("/halal")
+  other.click("Edit Chili paste from Borong Pedas")
+  other.type("Last valid day", in_days(5))
+  other.click("Save")
+  tab.type("Scale reading", "9000")
+  withdraw(other, "Chili paste from Ladang Merah")
+
+  expect tab.texts(css(".lots strong")) == ["BP-7702"] and tab.is_disabled("Record")
+  expect tab.is_visible("Choose the lot that you poured from.")
+}
+
+test "an edit that was left open can't undo a withdrawal" {
+  tab = open_tab("/halal")
+  tab.click("Edit Sugar from Gula Utara")
+  withdraw(open_tab("/"), "Sugar from Gula Utara")
+  tab.click("Save")
+  expect rows(tab, ".approvals", [1, 5]).has("Sugar | Approval withdrawn")
+}
+
+test "a sheet keeps its certificate, and warns of a later withdrawal" {
+  tab = finished_tab()
+  expect tab.count(css(".withdrawn")) == 0
+  withdraw(tab, "Sugar from Gula Utara")
+  tab.click("Edit Sugar from Gula Utara")
+  tab.type("Certificate number", "NEW-1")
+  tab.click("Save")
+
+  tab.visit("/sheets/1")
+  expect rows(tab, ".lot-table", [2, 4])[2] == "GU-0412 | SAMPLE-103"
+  expect tab.count(css(".withdrawn")) == 1 and tab.has_text(css(".withdrawn"), "Lot GU-0412")
+}
+
+test "a batch warns of a withdrawn lot that's already in the kettle" {
+  tab = started_tab()
+  pour(tab, "9000")
+  withdraw(tab, "Chili paste from Ladang Merah")
+  tab.click("Weigh")
+  expect tab.has_text(css(".withdrawn"), "Lot CP-2611")
+}
+
+test "an approval ends at midnight in Malaysia, on a page that's been left open" {
+  tab = open_blank_tab()
+  tab.set_time_zone("Asia/Kuala_Lumpur")
+  tab.visit("/")
+  tab.click("Start weighing")
+  tab.click("Halal list")
+  today = time.date(Clock.now() + 8h)
+  tab.click("Edit Sugar from Gula Utara")
+  tab.type("Last valid day", "{today}")
+  tab.click("Save")
+  expect tab.is_visible("Ends today")
+
+  tab.click("Weigh")
+  midnight = (time.parse("{today}T00:00:00+08:00") else panic("that's a moment")) + 24h
+  wait(midnight - Clock.now() - 1s)
+  expect asked(tab) == "Chili paste 9,000 g"
+  wait(2s)
+  expect tab.texts(css(".cause"))
+    == ["Sugar is 6,000 g short. It needs 6,000 g, and approved lots have 0 g."]
+}

@@ -1,0 +1,12 @@
+import ../rules/batch { Batch }
+import ../store
+
+// Warns of lots that were approved when they went in, but whose approval has been withdrawn since.
+// Whether the batch may still be sold is for the kitchen's halal supervisor to say.
+pub view WithdrawnNotice(batch: Batch) {
+  for source in store.kitchen.withdrawn_in(batch) key source {
+    <p class="alert danger withdrawn" role="alert">
+      "Lot {source.code} is in this batch, and the approval of {source.product.ingredient} from {source.product.supplier} has since been withdrawn. Ask your halal supervisor before you use the sauce."
+    </p>
+  }
+}
