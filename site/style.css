@@ -104,6 +104,8 @@ button.large { min-height: 3.25rem; padding-inline: 1.5rem; font-size: 1.1rem }
 
 .practice { display: flex; flex-wrap: wrap; gap: 0.4rem; align-items: center; max-width: none; padding-top: 0.9rem; border-top: 1px dashed var(--border); color: var(--muted-foreground); font-size: 0.9rem }
 
+dialog:has(.draft-lines) { width: min(38rem, 100vw - 1.5rem); max-width: none }
+
 @media (max-width: 860px) {
   .bench { grid-template-columns: minmax(0, 1fr) }
   .work { padding: 1.1rem }

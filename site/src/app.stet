@@ -6,6 +6,7 @@ import widgets/dialog
 import widgets/toasts
 import ./lists/halal { HalalList }
 import ./lists/stock { Stock }
+import ./recipes/book { RecipeBook }
 import ./sheets/archive { Archive }
 import ./sheets/sheet { SheetPage }
 import ./store
@@ -21,6 +22,7 @@ view Layout(children: view()) {
         <NavLink to="/sheets" icon={icons.clipboard_list}>"Sheets"</NavLink>
         <NavLink to="/stock" icon={icons.package}>"Stock"</NavLink>
         <NavLink to="/halal" icon={icons.shield_check}>"Halal list"</NavLink>
+        <NavLink to="/recipes" icon={icons.book_open}>"Recipes"</NavLink>
       </nav>
     </header>
     <main class="flow">children()</main>
@@ -71,6 +73,11 @@ view StockScreen() at "/stock" in Layout {
 view HalalScreen() at "/halal" in Layout {
   <title>"Halal list"</title>
   <HalalList/>
+}
+
+view RecipesScreen() at "/recipes" in Layout {
+  <title>"Recipes"</title>
+  <RecipeBook/>
 }
 
 view NotFound(error: CallError) at else in Layout {

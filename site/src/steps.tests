@@ -70,3 +70,15 @@ pub fn add_approval(tab: BrowserTab, ingredient: Str, supplier: Str, certificate
   tab.type("Last valid day", until)
   tab.click("Save")
 }
+
+// Writes a recipe of up to three ingredients, on the recipes' screen.
+pub fn write_recipe(tab: BrowserTab, name: Str, lines: [(Text, Text)]) {
+  tab.click("New recipe")
+  tab.type("Name", name)
+  for i, (ingredient, grams) in lines {
+    tab.type("Ingredient {i + 1}", ingredient)
+    tab.type("Grams of ingredient {i + 1}", grams)
+  }
+
+  tab.click("Save")
+}

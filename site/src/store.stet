@@ -92,3 +92,16 @@ pub fn set_approval(product: Product, seen: Approval?, approval: Approval?) {
     }
   })
 }
+
+// `seen` is the recipe that was being edited, or none for a new one.
+pub fn save_recipe(seen: Recipe?, recipe: Recipe) {
+  attempt(it => {
+    edited = seen else return it.recipes.push(recipe)
+    position = it.recipes.find(edited) else fail Refusal.out_of_date
+    it.recipes[position] = recipe
+  })
+}
+
+pub fn delete_recipe(name: Str) {
+  @slot.change(it => it.recipes.retain(recipe => recipe.name != name))
+}

@@ -5,8 +5,10 @@ import ./proportions { Part }
 // This many keeps a batch's arithmetic well inside an Int.
 pub const max_ingredients = 24
 
-// How far a pour may be from its target, in percent.
-pub type Tolerance = Decimal(1) where 0 <= it <= 5, "Enter 0 to 5%."
+pub type Percent = Decimal(1)
+
+// How far a pour may be from its target.
+pub type Tolerance = Percent where 0 <= it <= 5, "Enter 0 to 5%."
 pub type BottleSize = Int where 10 <= it <= 25_000, "Enter 10 to 25,000 g."
 
 pub type Color = chili | tomato | turmeric | cream | lime | water | tamarind | soy | shallot | salt

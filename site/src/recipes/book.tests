@@ -1,0 +1,65 @@
+import test_tabs { css, open_tab }
+import ../steps { asked, rows, started_tab, write_recipe }
+
+with test_tabs
+
+test "a new recipe can be planned, and finds its stock however it was spelled" {
+  tab = open_tab("/recipes")
+  write_recipe(tab, "Sos Manis", [("sugar", "300"), ("Lime", "100")])
+  tab.click("Weigh")
+  tab.click("Sos Manis")
+  expect rows(tab, ".needs", [1, 2, 3])
+    == ["Sugar | 15,000 g | 50,000 g", "Lime | 5,000 g | 5,000 g short 0 g"]
+}
+
+test "a recipe with a mistake stays open, and says what's wrong" {
+  tab = open_tab("/recipes")
+  write_recipe(tab, "sos cili", [("Sugar", "300")])
+  expect tab.texts(css("dialog .alert")) == ["There's already a recipe called sos cili."]
+  tab.click("Cancel")
+  expect tab.count(css(".recipe")) == 3
+}
+
+test "editing a recipe leaves the batch in the kettle alone" {
+  tab = started_tab()
+  tab.click("Recipes")
+  tab.click("Edit Sos Cili")
+  tab.click("Remove ingredient 2")
+  tab.type("Grams of ingredient 2", "1,700")
+  tab.click("Add an ingredient")
+  tab.type("Ingredient 5", "Tamarind")
+  tab.type("Grams of ingredient 5", "50")
+  tab.type("Grams in a bottle", "500")
+  tab.click("Save")
+  expect tab.texts(css(".recipe:first-child :is(li, p)")) == [
+    "Chili paste 4,500 g",
+    "Vinegar 1,700 g",
+    "Garlic 800 g",
+    "Salt 200 g",
+    "Tamarind 50 g",
+    "±0.5% · 500 g bottles",
+  ]
+  tab.click("Weigh")
+  expect asked(tab) == "Chili paste 9,000 g"
+}
+
+test "ingredients can be put in another order" {
+  tab = open_tab("/recipes")
+  tab.click("Edit Sos Cili")
+  tab.focus(css(".draft-lines > li:first-child > button"))
+  for key in ["space", "down", "space"] { tab.press(key) }
+  tab.click("Save")
+  tab.click("Weigh")
+  tab.click("Start weighing")
+  expect asked(tab) == "Sugar 6,000 g"
+}
+
+test "deleting a recipe asks first" {
+  tab = open_tab("/recipes")
+  for answer in ["Cancel", "Delete"] {
+    tab.click("Delete Kuah Rojak")
+    tab.click(answer)
+  }
+
+  expect tab.texts(css(".recipe h2")) == ["Sos Cili", "Kicap Pedas"]
+}
