@@ -7,11 +7,16 @@ import widgets/toasts
 import ./lists/halal { HalalList }
 import ./lists/stock { Stock }
 import ./recipes/book { RecipeBook }
+import ./settings/settings { Settings }
 import ./sheets/archive { Archive }
 import ./sheets/sheet { SheetPage }
 import ./store
 import ./weigh/planner { Planner }
 import ./weigh/station { Station }
+
+// No records are erased until someone has said yes to it.
+claim before store.replace_kitchen(_) { dialog.confirm returned true }
+claim before store.delete_sheets_before(_) { dialog.confirm returned true }
 
 view Layout(children: view()) {
   <div class="shell">
@@ -23,12 +28,35 @@ view Layout(children: view()) {
         <NavLink to="/stock" icon={icons.package}>"Stock"</NavLink>
         <NavLink to="/halal" icon={icons.shield_check}>"Halal list"</NavLink>
         <NavLink to="/recipes" icon={icons.book_open}>"Recipes"</NavLink>
+        <NavLink to="/kitchen" icon={icons.settings}>"Kitchen"</NavLink>
       </nav>
     </header>
-    <main class="flow">children()</main>
+    <main class="flow">
+      <Notices/>
+      children()
+    </main>
     <dialog.ConfirmDialog/>
     <toasts.ToastList/>
   </div>
+}
+
+view Notices() {
+  if store.has_save_failed {
+    <p class="alert danger storage-problem" role="alert">
+      "This browser couldn't save the latest change. Don't close the page before you've downloaded a backup, under Kitchen."
+    </p>
+  }
+  if store.is_unreadable {
+    <p class="alert danger storage-problem" role="alert">
+      "The kitchen that was saved here can't be read, so this is the sample. Restore a backup, under Kitchen."
+    </p>
+  }
+  if store.kitchen.is_sample {
+    <p class="sample-note">
+      "This is a sample kitchen, with made-up suppliers and certificates. "
+      <button class="link" on.click={settings.start_afresh()}>"Set up your own"</button>
+    </p>
+  }
 }
 
 view NavLink(to: Href, icon: icons.Drawing, children: view()) {
@@ -78,6 +106,11 @@ view HalalScreen() at "/halal" in Layout {
 view RecipesScreen() at "/recipes" in Layout {
   <title>"Recipes"</title>
   <RecipeBook/>
+}
+
+view SettingsScreen() at "/kitchen" in Layout {
+  <title>"Kitchen"</title>
+  <Settings/>
 }
 
 view NotFound(error: CallError) at else in Layout {

@@ -2,7 +2,7 @@
 // through the functions here.
 import locale
 import storage
-import time
+import time { Date }
 import widgets/toasts
 import ./rules/batch { Batch, Stamp }
 import ./rules/kitchen { Kitchen, Refusal }
@@ -17,9 +17,11 @@ pub var today = now().day
 var first_kitchen = sample_kitchen(now().day)
 
 // It's all in one slot, so that a pour leaves its lot and enters its batch in the same save.
-live slot = storage.slot("kitchen", @first_kitchen, area: :unsent)
+live slot = storage.slot("kitchen", @first_kitchen, area: :unsent, shows_notice: false)
 
 pub live kitchen = @slot.value
+pub live has_save_failed = @slot.has_failed
+pub live is_unreadable = @slot.is_unreadable
 
 fn now() -> Stamp {
   at = Clock.now()
@@ -105,3 +107,13 @@ pub fn save_recipe(seen: Recipe?, recipe: Recipe) {
 pub fn delete_recipe(name: Str) {
   @slot.change(it => it.recipes.retain(recipe => recipe.name != name))
 }
+
+pub fn set_details(name: Str, capacity: Grams) {
+  @slot.change(it => (it.name, it.capacity) = (name, capacity))
+}
+
+pub fn delete_sheets_before(day: Date) {
+  @slot.change(it => it.sheets.retain(sheet => sheet.closed.day >= day))
+}
+
+pub fn replace_kitchen(other: Kitchen) { @slot.set(other) }

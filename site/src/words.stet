@@ -17,6 +17,13 @@ pub fn kilos(weight: Size) -> Text {
 expect [20_000, 20_500, 20_004, 50, 0].map(weight => kilos(weight))
   == ["20 kg", "20.5 kg", "20.004 kg", "0.05 kg", "0 kg"]
 
+// Writes a weight for a field that `read_kilos` reads.
+pub fn in_kilos(weight: Size) -> Text { kilos(weight).replace(",", "").replace(" kg", "") }
+
+test "a field reads back the weight that it was given" (weight: Grams) {
+  expect read_kilos(in_kilos(weight)) == weight
+}
+
 // Reads a weight such as "20.5", in kilograms.
 pub fn read_kilos(typed: Str) -> Grams? { Grams.of((try Kilograms.read(typed.trim())).units) }
 

@@ -2,6 +2,7 @@
 import fields
 import icons { Icon }
 import extra/data_table
+import ./first_steps { FirstSteps }
 import ./kettle { Kettle }
 import ../parts/plain_table { all_rows, fixed }
 import ../parts/swatch { Stripe, Swatch }
@@ -10,7 +11,7 @@ import ../rules/kitchen { is_too_small, min_target }
 import ../rules/recipe { Color, Recipe }
 import ../rules/weighing { Weighing }
 import ../store
-import ../words { grams, kilos, read_kilos }
+import ../words { grams, in_kilos, kilos, read_kilos }
 
 // These outlast the screen, so that a trip to the stock list doesn't lose the plan.
 var recipe_name = ""
@@ -24,7 +25,7 @@ pub view Planner() {
   if @chosen is some(recipe) {
     <Plan recipe={recipe}/>
   } else {
-    <div class="empty"><h1>"There are no recipes yet"</h1></div>
+    <FirstSteps/>
   }
 }
 
@@ -60,11 +61,7 @@ view Plan(recipe: Recipe) {
       if @largest > 0 {
         <p class="muted largest">
           "The kettle and today's approved stock allow up to "
-          <button
-            type="button"
-            class="link"
-            on.click={@size = "{@largest / 1000}.{@largest % 1000 / 100}"}
-          >
+          <button type="button" class="link" on.click={@size = in_kilos(@largest)}>
             {kilos(@largest)}
           </button>
           ". A smaller batch leaves room to rescue an overpour."

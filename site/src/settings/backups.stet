@@ -1,0 +1,94 @@
+// The records are only in this browser, so they can be saved to a file and brought back.
+import browser
+import icons { Icon }
+import json
+import locale
+import time { Date }
+import uploads
+import widgets/dialog
+import widgets/toasts
+import ../rules/kitchen { Kitchen }
+import ../store
+
+pub view Backups() {
+  var cutoff: Date? = none
+  var opened: Kitchen? = none
+
+  live old_count = if @cutoff is some(day) {
+    store.kitchen.sheets.count(sheet => sheet.closed.day < day)
+  } else {
+    0
+  }
+
+  action open(file: File) {
+    skip if running
+
+    text = await Files.read_text(file) else ""
+    @opened = json.try_decode<Kitchen>(text)
+    if @opened is none {
+      toasts.show("That file isn't a backup from this page. Nothing was changed.", kind: :error)
+    }
+  }
+
+  // A question is dropped when the control that led to it goes, and a file field is replaced after
+  // each choice. So this is asked from a task, and not from `open`.
+  task offer_to_restore {
+    run while @opened is not none
+
+    backup = copy (@opened else return)
+    if await confirm_restore(backup) {
+      store.replace_kitchen(backup)
+      toasts.show("The backup has been restored.", kind: :success)
+    }
+
+    @opened = none
+  }
+
+  <section class="card stack">
+    <h2>"Backups"</h2>
+    <p>
+      "Everything is kept in this browser alone. Clearing its data erases your records, so download a backup often."
+    </p>
+    <div class="row">
+      <button on.click={download()}><Icon name={icons.download}/>"Download a backup"</button>
+      <uploads.FileButton
+        accept=".json"
+        multiple={false}
+        on.files={for file in value { open(file) }}
+      >
+        <Icon name={icons.upload}/>"Restore a backup"
+      </uploads.FileButton>
+    </div>
+    <p>
+      "A browser has room for roughly a thousand sheets. Once old ones are backed up, you can clear them out."
+    </p>
+    <div class="fields clear-out">
+      <label>"Sheets from before" <input type="date" value={edit @cutoff}/></label>
+      <button disabled={@old_count == 0} on.click={delete_sheets(@cutoff else return)}>
+        "Delete {@old_count.with_noun("sheet", "sheets")}"
+      </button>
+    </div>
+  </section>
+}
+
+fn download() {
+  Files.download(File([json.encode(store.kitchen)], "kitchen-{store.today}.json"))
+}
+
+fn confirm_restore(backup: Kitchen) -> Bool {
+  await dialog.confirm(
+    "Restore {backup.name}?",
+    detail: "The backup has {backup.sheets.size.with_noun("sheet", "sheets")}. It replaces everything here, the stock and the halal list included.",
+    accept: "Replace everything",
+    is_destructive: true,
+  )
+}
+
+action delete_sheets(cutoff: Date) {
+  skip if running
+
+  question = "Delete the sheets from before {locale.date(cutoff)}?"
+  if await dialog.confirm(question, accept: "Delete", is_destructive: true) {
+    store.delete_sheets_before(cutoff)
+  }
+}
