@@ -106,9 +106,10 @@ button.large { min-height: 3.25rem; padding-inline: 1.5rem; font-size: 1.1rem }
 
 dialog:has(.draft-lines) { width: min(38rem, 100vw - 1.5rem); max-width: none }
 
-.sample-note { max-width: none; margin-block: -1rem 0; color: var(--muted-foreground); font-size: 0.9rem }
+.sample-note { max-width: none; margin-block: -1rem 0; color: var(--muted-foreground); font-size: 0.9rem; text-align: center }
 .sample-note + * { margin-top: 1rem }
 .settings { width: 100%; max-width: 42rem; margin-inline: auto }
+.settings form { max-width: none }
 .clear-out { align-items: end }
 
 @media (max-width: 860px) {

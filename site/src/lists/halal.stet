@@ -1,6 +1,7 @@
 // The kitchen's own list of approved ingredients and suppliers.
 import fields
 import icons { Icon }
+import locale
 import time
 import extra/data_table { DataTable }
 import ./approval_form { ApprovalDialog, Listing }
@@ -58,6 +59,7 @@ pub view HalalList() {
     >
       view cell(row, field) {
         match field {
+          "listing.approval.valid_until" => "{locale.date(row.listing.approval.valid_until)}"
           "status" => <Status row={row}/>
           "actions" => <button
             class="small"

@@ -5,15 +5,19 @@ import widgets/combobox
 pub view NameField(label: Str, known: [Text], edit text: Text) {
   live matches = known.filter(name => name != @text and text_search.contains(name, @text))
 
-  <combobox.Combobox
-    aria-label={label}
-    maxlength="60"
-    text={@text}
-    options={@matches}
-    no_options=""
-    on.input={@text = value}
-    on.pick={@text = value}
-  >
-    view row(name) { {name} }
-  </combobox.Combobox>
+  <div>
+    <combobox.Combobox
+      aria-label={label}
+      placeholder="Type or choose"
+      style.width="100%"
+      maxlength="60"
+      text={@text}
+      options={@matches}
+      no_options=""
+      on.input={@text = value}
+      on.pick={@text = value}
+    >
+      view row(name) { {name} }
+    </combobox.Combobox>
+  </div>
 }

@@ -1,6 +1,7 @@
 // Every sheet, with a search that finds the batches that a lot went into.
 import fields
 import icons { Icon }
+import locale
 import time { Date }
 import extra/data_table { DataTable }
 import ./export { download_sheets }
@@ -90,6 +91,7 @@ pub view Archive() {
             >
               {entry.result}
             </span>
+            "day" => "{locale.date(entry.day)}"
             "weight" => "{grams(entry.weight)}"
             else => "{@table.cell_text(entry, field)}"
           }

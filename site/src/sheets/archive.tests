@@ -25,7 +25,7 @@ test "the archive has the newest sheet first, and finds a batch by its lot" {
   tab.type("Search", "cp-2618")
   expect rows(tab, ".archive", [1]) == ["1 · Sos Cili"]
   tab.click("1 · Sos Cili")
-  expect tab.is_visible("Ready to bottle")
+  expect tab.is_visible("In proportion")
 }
 
 test "the download has a row for each lot, and they add up to the batches" {

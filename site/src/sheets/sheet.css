@@ -2,6 +2,8 @@
 .tools > a:first-child { display: flex; gap: 0.35rem; align-items: center }
 
 .sheet {
+  --background: var(--card);
+
   display: flex;
   flex-direction: column;
   gap: 0.75rem;
@@ -35,6 +37,7 @@
 .figures dt, .figures dd { margin: 0; color: var(--muted-foreground); overflow-wrap: anywhere }
 .figures .figure { color: var(--foreground); font-size: 2.1rem; font-weight: 700; line-height: 1.2; letter-spacing: -0.02em }
 
+.sheet > .total { margin-top: -1rem }
 .total { display: flex; justify-content: space-between; max-width: none; font-weight: 700 }
 .signatures { display: none }
 

@@ -28,7 +28,7 @@ pub view SheetPage(sheet: Sheet) {
         </p>
       </hgroup>
       <span class="stamp" class.stopped={sheet.outcome is :stopped(_)}>
-        if sheet.outcome is :bottled { "Ready to bottle" } else { "Not for bottling" }
+        if sheet.outcome is :bottled { "In proportion" } else { "Not for bottling" }
       </span>
     </header>
     <WithdrawnNotice batch={@batch}/>

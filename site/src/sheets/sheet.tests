@@ -5,7 +5,7 @@ with test_tabs
 
 test "a rescued batch's sheet has its weight, its bottles and every lot" {
   tab = finished_tab()
-  expect tab.texts(css(".stamp")) == ["Ready to bottle"]
+  expect tab.texts(css(".stamp")) == ["In proportion"]
   expect tab.texts(css(".figures dd")) == [
     "22,012 g",
     "Planned as 20 kg, and rescued at 22 kg",

@@ -1,10 +1,10 @@
-.shelf { display: flex; flex-wrap: wrap; gap: 6px 0; print-color-adjust: exact }
+.shelf { display: flex; flex-wrap: wrap; gap: 8px 14px; print-color-adjust: exact }
+.crate { display: flex; gap: 3px }
 
 .bottle {
   position: relative;
-  width: 14px;
-  height: 40px;
-  margin-inline-end: 4px;
+  width: 12px;
+  height: 36px;
   background: linear-gradient(var(--swatch), var(--swatch)) bottom / 100% 100% no-repeat, #8884;
   clip-path: polygon(30% 0, 70% 0, 70% 20%, 100% 40%, 100% 96%, 88% 100%, 12% 100%, 0 96%, 0 40%, 30% 20%);
 }
@@ -13,6 +13,3 @@
 .bottle::before, .bottle::after { content: ""; position: absolute; inset-inline: 0 }
 .bottle::before { height: 12%; background: #1d6b4a }
 .bottle:not(.last)::after { top: 55%; height: 24%; background: #fffc }
-
-/* They stand in tens, to be counted. */
-.bottle:nth-child(10n) { margin-inline-end: 16px }

@@ -60,7 +60,11 @@ pub view LotTable(batch: Batch) {
     class="lot-table"
   >
     view cell(row, field) {
-      if field == "weight" { {grams(row.weight)} } else { {@table.cell_text(row, field)} }
+      match field {
+        "valid_until" => "{locale.date(row.valid_until)}"
+        "weight" => "{grams(row.weight)}"
+        else => "{@table.cell_text(row, field)}"
+      }
     }
   </data_table.Table>
 }

@@ -32,13 +32,9 @@ pub view PourForm(batch: Batch, weighing: Weighing, line: Size, open_lot: Size?,
     if store.record(batch, line, source.id, reading) { on.record() }
   }
 
-  // On a touch screen, the keyboard would cover the new target.
-  task draw_attention {
-    if Window.matches_media("(pointer: coarse)") {
-      Window.scroll_to("work")
-    } else {
-      Window.focus("reading")
-    }
+  task take_focus {
+    // On a touch screen, the keyboard would cover the new target.
+    if not Window.matches_media("(pointer: coarse)") { Window.focus("reading") }
   }
 
   <form class="work card pour" on.submit={record()}>

@@ -32,6 +32,13 @@ pub view Station(batch: Batch) {
     }
   }
 
+  // A phone shows only part of the screen, and the next instruction is at the top.
+  task show_next_step {
+    restart on batch.pours.size, @current
+
+    if Window.matches_media("(pointer: coarse)") { Window.scroll_to("work") }
+  }
+
   <header class="batch-heading">
     <hgroup>
       <h1>{batch.recipe.name}</h1>
@@ -93,7 +100,7 @@ fn last_lot(batch: Batch, line: Size) -> Size? {
 
 // Lines go in the recipe's order, which puts top-ups ahead of what hasn't been started.
 fn line_to_weigh(due: [Size], picked: Size?) -> Size? {
-  if picked is some(line) and due[line] > 0 { return line }
+  if picked is some(line) and (due.get(line) else 0) > 0 { return line }
   due.find_where(amount => amount > 0)
 }
 

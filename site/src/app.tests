@@ -1,0 +1,41 @@
+import test_tabs { css, open_tab }
+import ./steps { finished_tab, pour_each, started_tab }
+
+with test_tabs
+
+test "the navigation marks the screen that's open" {
+  tab = finished_tab()
+  expect tab.texts(css("header nav [aria-current]")) == ["Sheets"]
+  tab.click("Weigh")
+  expect tab.texts(css("header nav [aria-current]")) == ["Weigh"]
+}
+
+test "a saved kitchen that can't be read is reported" {
+  tab = started_tab()
+  tab.store(:unsent, "kitchen", "damaged")
+  expect tab.has_text(css(".storage-problem"), "can't be read")
+}
+
+test "every screen fits a phone" {
+  set_time_limit(120s)
+  tab = open_tab("/")
+  tab.resize(360, 740)
+  expect not tab.overflows_horizontally(css("html"))
+  tab.click("Start weighing")
+  pour_each(tab, ["9000", "6600"])
+  expect not tab.overflows_horizontally(css("html"))
+
+  tab.click("Stop the batch")
+  tab.click("Stop and file its sheet")
+  for screen in ["Sheets", "Stock", "Halal list", "Recipes", "Kitchen", "Weigh"] {
+    expect not tab.overflows_horizontally(css("html"))
+    tab.click(screen)
+  }
+}
+
+test "random clicks and typing never break the page" {
+  set_time_limit(120s)
+  tab = started_tab()
+  pour_each(tab, ["9000", "6600"])
+  tab.run_random_steps(80)
+}
