@@ -22,10 +22,10 @@ pub fn Advice.is_held(self) -> Bool { self is :kettle_too_small | :stock_too_low
 
 pub fn Weighing.portions(self) -> List<Portion> { @recipe.portions(@size, @poured) }
 
-// The most that the kettle would hold at the end, if every pour were at the top of its tolerance.
-// Keeping this much free means that a pour which is on target can never put a batch on hold.
+// What the kettle would hold at the end, if each pour to come were at the top of its tolerance.
+// With that much room, a pour that's on target can't overfill it.
 pub fn Weighing.room_needed(self) -> Int {
-  @portions().sum(portion => max(portion.poured, portion.most()))
+  @portions().sum(portion => if portion.due() > 0 { portion.most() } else { portion.poured })
 }
 
 // Returns how many grams of a line are due beyond its stock.

@@ -25,11 +25,11 @@ test "a top-up that's overpoured is rescued in its turn" {
 }
 
 test "a rescue has to fit the kettle, with room for the tolerance" {
-  // 7,426 g of sugar makes 24,754 g, whose slacks are 123, 74 and 49 g. That's 25,000 g.
-  expect empty_kettle().after(1, 7_426).room_needed() == 25_000
-  expect empty_kettle().after(1, 7_426).advice() is :add(_)
-  expect empty_kettle().after(1, 7_427).advice() == :kettle_too_small
-  expect empty_kettle().rescue_limit(1) == 7_426
+  // 7,448 g of sugar makes 24,827 g. The chili and vinegar to come may be 124 and 49 g over.
+  expect empty_kettle().after(1, 7_448).room_needed() == 25_000
+  expect empty_kettle().after(1, 7_448).advice() is :add(_)
+  expect empty_kettle().after(1, 7_449).advice() == :kettle_too_small
+  expect empty_kettle().rescue_limit(1) == 7_448
 }
 
 test "a rescue has to be in stock, even for an ingredient that's still to come" {

@@ -26,7 +26,7 @@ test "a rescue that would overfill the kettle asks for nothing" {
   pour_each(tab, ["9000", "9300"])
   expect tab.texts(css(".hold p"))[..2] == [
     "Sugar went 3,300 g over. The smallest batch that has it in proportion is 31 kg.",
-    "With its tolerance, the batch needs room for 31.153 kg. The kettle holds 30 kg.",
+    "With its tolerance, the batch needs room for 31.107 kg. The kettle holds 30 kg.",
   ]
   expect tab.count(css("#reading, .rescue, .progress .badge")) == 0
   expect tab.is_disabled("Weigh Vinegar now")
