@@ -108,6 +108,8 @@ pub fn Kitchen.record(edit self, line: Size, lot_id: Size, grams: Grams, stamp: 
       and after.pours.last() is some(pour)
       and after.pours == before.pours + [pour]
       and (pour.line, pour.source.lot_id, pour.grams) == (line, lot_id, grams)
+      and pour.source.code == old @pantry.lots[lot_id].code
+      and old @pantry.approvals.get(old @pantry.lots[lot_id].product) == pour.source.approval
   }
 
   var current = @batch else fail Refusal.kettle_empty
@@ -159,6 +161,15 @@ pub fn Kitchen.finish(edit self, stamp: Stamp) {
       and old @weighing(done, stamp.day).advice() is :complete
       and @sheets == old @sheets + [Sheet { batch: done, closed: stamp, outcome: :bottled }]
   }
+
+  // Nothing is bottled that's out of proportion, or that went past the fill line.
+  claim if succeeds and old @batch is some(done) {
+    every portion in done.recipe.portions(done.size(), done.poured()) {
+      portion.target - portion.slack <= portion.poured <= portion.target + portion.slack
+    }
+  }
+
+  claim if succeeds and old @batch is some(done) { done.poured().sum() <= @capacity }
 
   current = @batch else fail Refusal.kettle_empty
   if @weighing(current, stamp.day).advice() is not :complete { fail Refusal.unfinished }

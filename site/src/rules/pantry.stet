@@ -76,6 +76,11 @@ fn Pantry.lots_of(self, ingredient: Str) -> List<Lot> {
 
 // Only approved lots count as stock.
 pub fn Pantry.stock_of(self, ingredient: Str, day: Date) -> Size {
+  claim result == @lots.sum(lot => {
+    is_usable = lot.product.ingredient == ingredient and @standing(lot.product, day) == :approved
+    if is_usable { lot.left } else { 0 }
+  })
+
   @offered(ingredient, day).sum(lot => lot.left)
 }
 

@@ -38,10 +38,18 @@ pub data Portion { target: Size, slack: Size, poured: Size }
 
 pub fn Portion.least(self) -> Int { @target - @slack }
 pub fn Portion.most(self) -> Int { @target + @slack }
-pub fn Portion.is_over(self) -> Bool { @poured > @most() }
+
+pub fn Portion.is_over(self) -> Bool {
+  claim result == (@poured > @target + @slack)
+
+  @poured > @most()
+}
 
 // Returns how many grams to ask for, which is 0 once the ingredient is close enough.
 pub fn Portion.due(self) -> Size {
+  claim (result == 0) == (@poured >= @target - @slack)
+  claim result == 0 or @poured + result == @target
+
   if @poured < @least() { @target - @poured } else { 0 }
 }
 

@@ -57,6 +57,11 @@ pub fn Weighing.advice(self) -> Advice {
     }
   }
 
+  // It still fits if each of those pours is as far over as its tolerance allows.
+  claim if result is :add(_) | :complete {
+    portions.sum(it => if it.due() > 0 { it.target + it.slack } else { it.poured }) <= @capacity
+  }
+
   if @room_needed() > @capacity { return :kettle_too_small }
   due = @portions().map(portion => portion.due())
   for line, grams in due {
