@@ -1,0 +1,61 @@
+// These give the page kitchens at the ends of its limits.
+import json
+import test_tabs { BrowserTab, css, open_tab }
+import ./rules/examples { chili_sauce, from_ali, march, noon_on, stocked_pantry }
+import ./rules/recipe { Line }
+import ./steps { asked, pour, rows }
+
+fn tab_with(saved: Kitchen) -> BrowserTab {
+  tab = open_tab("/")
+  tab.store(:unsent, "kitchen", json.encode(saved))
+  tab
+}
+
+fn huge_kitchen() -> Kitchen {
+  var pantry = stocked_pantry()
+  for ingredient in ["Chili", "Sugar", "Vinegar"] {
+    pantry.approvals[from_ali(ingredient)].valid_from = march(1)
+  }
+
+  for lot_id in 0..4 { pantry.set_left(lot_id, 2_000_000) }
+
+  Kitchen { name: "Huge", capacity: 2_000_000, pantry, recipes: [chili_sauce()] }
+}
+
+test "the worst overpour of the smallest ingredient is held" with test_tabs {
+  var huge = huge_kitchen()
+  lines: List<Line> = [
+    Line { ingredient: "Chili", part: 1, color: :chili },
+    Line { ingredient: "Sugar", part: 100_000, color: :cream },
+    Line { ingredient: "Vinegar", part: 100_000, color: :salt },
+  ]
+
+  huge.start(Recipe { ..chili_sauce(), lines }, 1_500_000, "", march(15))
+  tab = tab_with(huge)
+  expect asked(tab) == "Chili 7 g"
+  pour(tab, "2000000")
+  expect tab.has_text(css(".hold"), "in proportion is 400,002,000 kg.")
+}
+
+test "a kitchen with a thousand sheets still weighs, saves and searches" with test_tabs {
+  set_time_limit(120s)
+  var huge = huge_kitchen()
+  for _ in 0..1_000 {
+    huge.start(chili_sauce(), 1_000, "Aminah", march(15))
+    for (line, lot_id, grams) in [
+      (0, 0, 500), (1, 2, 330), (0, 0, 20), (0, 1, 30), (2, 3, 100), (2, 3, 100), (2, 3, 20),
+    ] {
+      huge.record(line, lot_id, grams, noon_on(15))
+    }
+
+    huge.finish(noon_on(15))
+  }
+
+  tab = tab_with(huge)
+  tab.click("Start weighing")
+  pour(tab, "10000")
+  expect asked(tab) == "Sugar 6,000 g" and tab.count(css(".storage-problem")) == 0
+  tab.click("Sheets")
+  tab.type("Search", "777")
+  expect rows(tab, ".archive", [1, 5]) == ["777 · Chili sauce | 1,100 g"]
+}
