@@ -35,11 +35,12 @@ button.large { min-height: 3.25rem; padding-inline: 1.5rem; font-size: 1.1rem }
 .color-salt { --swatch: #d5dde2 }
 
 .swatch {
+  print-color-adjust: exact;
   display: inline-block;
   flex: none;
   width: 0.8em;
   height: 0.8em;
-  margin-inline-end: 0.5em;
+  margin-inline: 1px 0.5em;
   border-radius: 50%;
   background: var(--swatch);
   box-shadow: 0 0 0 1px #8886;
@@ -115,5 +116,11 @@ dialog:has(.draft-lines) { width: min(38rem, 100vw - 1.5rem); max-width: none }
 @media (max-width: 860px) {
   .bench { grid-template-columns: minmax(0, 1fr) }
   .work { padding: 1.1rem }
+  .sample-note { margin-top: -0.25rem }
   h1 { font-size: 1.55rem }
+}
+
+@media print {
+  .shell > header, .sample-note button { display: none }
+  .sample-note { margin: 0 0 1rem }
 }

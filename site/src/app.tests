@@ -27,6 +27,7 @@ test "every screen fits a phone" {
 
   tab.click("Stop the batch")
   tab.click("Stop and file its sheet")
+  expect not tab.overflows_horizontally(css(".proportion-table"))
   for screen in ["Sheets", "Stock", "Halal list", "Recipes", "Kitchen", "Weigh"] {
     expect not tab.overflows_horizontally(css("html"))
     tab.click(screen)

@@ -7,7 +7,7 @@ import ../rules/recipe {
 }
 import ../words { read_grams }
 
-pub data DraftLine { id: Int, ingredient: Text = "", grams: Text = "", color: Color }
+pub data DraftLine { key id: Int, ingredient: Text = "", grams: Text = "", color: Color }
 
 pub data RecipeDraft { name: Text, lines: List<DraftLine>, tolerance: Text, bottle_size: Text }
 

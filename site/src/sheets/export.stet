@@ -14,15 +14,19 @@ fn as_csv(sheets: [Sheet]) -> Text {
   out.write_row(headings)
   for sheet in sheets {
     outcome = if sheet.outcome is :bottled { "Bottled" } else { "Stopped" }
-    about: List<Text> = [
-      "{sheet.batch.number}",
-      "{sheet.closed.day}",
-      sheet.batch.recipe.name,
-      outcome,
-    ]
     for row in lot_rows(sheet.batch) {
-      lot: List<Text> = [row.ingredient, row.lot, row.supplier, row.certificate]
-      out.write_row(about + lot + ["{row.valid_until}", "{row.weight}"])
+      out.write_row([
+        "{sheet.batch.number}",
+        "{sheet.closed.day}",
+        sheet.batch.recipe.name,
+        "{outcome}",
+        row.ingredient,
+        row.lot,
+        row.supplier,
+        row.certificate,
+        "{row.valid_until}",
+        "{row.weight}",
+      ])
     }
   }
 

@@ -2,8 +2,6 @@
 .tools > a:first-child { display: flex; gap: 0.35rem; align-items: center }
 
 .sheet {
-  --background: var(--card);
-
   display: flex;
   flex-direction: column;
   gap: 0.75rem;
@@ -40,6 +38,10 @@
 .sheet > .total { margin-top: -1rem }
 .total { display: flex; justify-content: space-between; max-width: none; font-weight: 700 }
 .signatures { display: none }
+
+@media screen and (max-width: 520px) {
+  .sheet :global(.proportion-table :is(th, td)) { padding-inline: 0.2rem; font-size: 0.85rem }
+}
 
 @media print {
   .tools { display: none }

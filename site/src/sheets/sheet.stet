@@ -17,7 +17,7 @@ pub view SheetPage(sheet: Sheet) {
     <button class="end" on.click={Window.print()}><Icon name={icons.printer}/>"Print"</button>
     <a class="button primary" href="/">"Back to the kettle"</a>
   </div>
-  <article class="sheet">
+  <article class="sheet card">
     <header>
       <hgroup>
         <p>"{store.kitchen.name} · Batch {@batch.number}"</p>
