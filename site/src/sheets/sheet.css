@@ -45,6 +45,7 @@
 
 @media print {
   .tools { display: none }
+  .total { padding-inline: 6px }
   .sheet { max-width: none; padding: 0; border: 0; box-shadow: none }
   .sheet > .signatures { display: flex; gap: 3rem; margin-top: 4rem; break-inside: avoid }
   .signatures > span { flex: 1; padding-top: 0.3rem; border-top: 1px solid }

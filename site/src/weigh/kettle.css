@@ -10,11 +10,11 @@
 .layer { fill: var(--swatch); transition: y 0.6s, height 0.6s, fill-opacity 0.6s }
 .layer.poured { stroke: #0003; stroke-width: 0.5 }
 .layer.due, .layer.pouring { fill-opacity: var(--due-opacity, 0.6); stroke: #0e211a }
-.layer.pouring { animation: pouring 1.3s ease-in-out infinite alternate }
+.layer.pouring { fill-opacity: 1; animation: pouring 1.3s ease-in-out 5 alternate }
 
 @keyframes pouring {
-  from { fill-opacity: 0.6 }
-  to { fill-opacity: 1 }
+  from { opacity: 0.55 }
+  to { opacity: 1 }
 }
 
 .mark { color: #a9bdb5 }
@@ -27,5 +27,5 @@
 
 @media (prefers-reduced-motion: reduce) {
   .layer, .hatch, .mark path { transition: none }
-  .layer.pouring { animation: none; fill-opacity: 1 }
+  .layer.pouring { animation: none }
 }
