@@ -1,4 +1,4 @@
-import test_tabs { css, open_tab }
+import test_tabs { css, open_tab, wait }
 import ../steps {
   add_approval, asked, finished_tab, in_days, pour, pour_each, receive, started_tab, write_recipe,
 }
@@ -87,4 +87,21 @@ test "the cook is told when a reading couldn't be saved" {
   tab.set_storage_full(true)
   pour(tab, "9000")
   expect tab.has_text(css(".storage-problem"), "couldn't save")
+}
+
+test "a sheet from the cutoff's own day is kept" {
+  tab = finished_tab()
+  wait(24h)
+  tab.click("Weigh")
+  tab.type("Batch size in kg", "2")
+  tab.click("Start weighing")
+  pour_each(tab, ["900", "600", "300", "160", "40"])
+  tab.click("Finish the batch")
+
+  tab.click("Kitchen")
+  tab.type("Sheets from before", in_days(0))
+  tab.click("Delete 1 sheet")
+  tab.click("Delete")
+  tab.click("Sheets")
+  expect tab.texts(css(".archive a")) == ["2 · Sos Cili"]
 }

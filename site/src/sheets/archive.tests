@@ -32,6 +32,8 @@ test "the download has a row for each lot, and they add up to the batches" {
   tab = two_sheets()
   tab.click("Download all as CSV")
   lines = tab.downloads()[0].text().lines().map(line => line.split(',').list())
+  expect lines[1].join(",")
+    == "1,2027-03-01,Sos Cili,Bottled,Chili paste,CP-2611,Ladang Merah,SAMPLE-101,2027-10-27,9400"
   expect lines[1..].map(cells => "{cells[0]} {cells[3]} {cells[5]} {cells[9]}") == [
     "1 Bottled CP-2611 9400",
     "1 Bottled CP-2618 520",

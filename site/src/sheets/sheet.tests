@@ -22,6 +22,7 @@ test "a rescued batch's sheet has its weight, its bottles and every lot" {
     "Garlic | BW-905 | Ladang Merah | SAMPLE-106 | 1,760 g",
     "Salt | GP-77 | Garam Pantai | SAMPLE-107 | 442 g",
   ]
+  expect rows(tab, ".lot-table", [5])[1..4] == ["Oct 27, 2027", "Apr 14, 2028", "Mar 13, 2027"]
   expect tab.texts(css(".total span")) == ["Total", "22,012 g"]
 }
 

@@ -85,3 +85,12 @@ test "stopping a batch leaves its pours out of stock" {
   tab.click("Weigh")
   expect tab.is_visible("40,400 g")
 }
+
+test "an overpoured top-up is rescued again, and counts what was already in" {
+  tab = started_tab()
+  tab.click("Lot CP-2618")
+  pour_each(tab, ["9000", "6600", "1350"])
+  expect tab.texts(css(".rescue h2")) == ["Rescued: 22 kg becomes 23 kg"]
+  expect tab.has_text(css(".rescue p"), "Chili paste went 450 g over.")
+  expect asked(tab) == "Top up Sugar 300 g"
+}

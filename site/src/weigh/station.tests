@@ -29,6 +29,8 @@ test "an overpour inserts a top-up, which runs on into the next lot" {
   expect tab.texts(css(".progress .badge")) == ["+900 g"]
   expect layers(tab, "poured") == ["228.0 72.0", "175.2 52.8"]
   expect layers(tab, "pouring") == ["168.0 7.2"]
+  expect tab.attribute(css(".hatch"), "height") == "175.2"
+  expect tab.attribute(css(".mark.target path"), "d") == "M48 124H312L320 124"
 
   expect asked(tab) == "Top up Chili paste 400 g"
   expect tab.has_text(css(".target p"), "the other 500 g will come from another")
@@ -41,6 +43,7 @@ test "an overpour inserts a top-up, which runs on into the next lot" {
 test "only approved lots are offered, and the cook is warned off the others" {
   tab = started_tab()
   expect tab.texts(css(".lots strong")) == ["CP-2611", "CP-2618"]
+  expect tab.texts(css(".lots small"))[0] == "Ladang Merah, halal to Oct 27, 2027"
   expect tab.texts(css(".withheld")) == ["Don't use BP-7702 from Borong Pedas. Approval expired."]
   tab.click("Weigh Vinegar now")
   expect tab.texts(css(".lots strong")) == ["CK-118"]
@@ -95,4 +98,10 @@ test "a batch outlasts a reload, and two tabs weigh the same one" {
   pour(other, "6000")
   tab.reload()
   expect asked(tab) == "Vinegar 3,000 g"
+}
+
+test "the bottles go by what was weighed, and not by the plan" {
+  tab = started_tab()
+  pour_each(tab, ["9045", "6030", "3000", "1600", "400"])
+  expect tab.is_visible("The kettle has 20,075 g, for 60 bottles of 340 g.")
 }
