@@ -1,3 +1,86 @@
 # Sauce Batch Weigh-Out
 
-A weighing guide for a halal sauce kitchen. It's a web page with no server, written in Stet.
+A weighing guide for a halal sauce kitchen, where nothing can be taken back out of the kettle. It
+shows each target and takes the scale's reading. After an overpour, it finds the smallest larger
+batch that's in proportion, and inserts the top-ups. The batch's sheet lists every lot that went in
+and how many bottles to prepare.
+
+It's a web page with no server, written in Stet. Stet's pages are experimental, and this one has
+only been tried in Chromium.
+
+    stet run --watch    # serves it at http://127.0.0.1:8080, and needs Node 22.15 or later
+    stet release        # writes the site to site/dist
+
+A host has to serve it at the top of its site, and answer other paths with index.html.
+
+## Using it
+
+1. **Choose a recipe and a size.** The page opens on a sample kitchen, with readings to try if you
+   have no scale.
+2. **Zero the scale, pour, and type the reading.** A gauge shows whether it's short, on target,
+   rescuable or too much. If a lot runs out, you're asked for the rest from another.
+3. **After an overpour, follow the top-ups.** If the kettle or the approved stock can't cover the
+   rescue, the batch is held. You can then receive a lot, fix a mistyped reading or stop the batch.
+4. **Finish, and print the sheet.** Under Sheets, search for a lot to find the batches that it's in.
+
+"Set up your own" empties the sample, for your own kettle, halal list, lots and recipes. Everything
+is kept in that browser alone, so download a backup under Kitchen now and then.
+
+## The rules, and what's proved
+
+The claims are in site/src/rules. They cover every call that returns, so not one that overflows.
+
+| Rule | What's proved | Where |
+|-|-|-|
+| A rescue is the smallest larger batch | After a pour beyond its tolerance, the new size is larger, and is the least, to the gram, at which no ingredient is over its exact share. Otherwise the size stays. The targets add up to the size, and each is less than a gram from its share. | proportions, recipe |
+| Nothing has to come out | Whatever was poured, no ingredient is above its target and tolerance at the batch's size. The advice only adds, and leaves nothing short. | recipe, batch, weighing |
+| A correction never overfills the kettle | Pours are advised only if the batch would fit with each of them at the top of its tolerance, and approved lots have enough. A batch is held exactly when one of those fails. | weighing, pantry, kitchen |
+| Only approved lots are offered | An ingredient's offered lots are just those with something left, whose entry on the kitchen's list is in date and not withdrawn. No reading is recorded without such an approval. | pantry, batch, kitchen |
+| The grams add up | A batch's totals by lot, and by ingredient, each add up to its weight. A reading takes its grams from one lot and no other, and striking it out gives them back. | batch, kitchen |
+| A finished batch is right | It can't be finished with an ingredient outside its tolerance, or past the fill line. Its bottles hold all of it, with none empty. | kitchen, bottles |
+
+It's also proved, in app.stet, that emptying the kitchen, restoring a backup and deleting sheets
+each wait for a yes.
+
+These are only tested:
+
+- All that the page draws, the CSV, and reading what's typed.
+- That a good batch or reading is accepted, and that a batch carries its size from pour to pour.
+- The gauge's "up to" and the planner's largest batch. Rounding can put those a few grams out. What
+  the page says of a typed reading comes from the proved rules.
+- Today's date, matching a name to one in use, and the warning about a withdrawn approval.
+- Saving, backups, and working in two tabs. If two save within a few milliseconds, one change can be
+  lost, since a browser has no lock on its storage.
+
+The printed layout was only checked by eye.
+
+## Where the brief was silent
+
+- **Each recipe has a tolerance,** of 0 to 5% and never under a gram. Without one, every top-up that
+  was a gram over would start another rescue. The actual reading is what's recorded.
+- **The checks lean to safety.** A rescue needs room for its tolerance, and stock for its full
+  targets, even where pouring a little short would just do.
+- **An overpour that can't be rescued is still recorded,** since it's in the kettle. A stopped batch
+  keeps its lots used, and its sheet says that it's not for bottling.
+- **A reading can't be more than its lot has left.** Recount the lot, or record each lot by itself.
+- **Only the latest reading can be struck out,** though that can be repeated. It stays on the sheet.
+- **An approval is for one ingredient from one supplier,** and lasts through its last day, by the
+  device's clock. Everything needs one, even water. Nothing is checked with JAKIM or anyone else.
+- **An approval that's withdrawn after a pour** puts a warning on that batch and its sheet, but
+  doesn't stop it. That's left to the kitchen's halal supervisor.
+- **The kettle and the bottles go by weight,** with no allowance for what boils off. A last bottle
+  that's only part filled is counted.
+- **Limits.** Weights are whole grams, up to 2,000 kg. A recipe has up to 24 ingredients, and a batch
+  needs at least 5 g of each.
+
+## The code
+
+In site/src, rules/ has the rules, with no page in them, and store.stet is the only file that saves.
+weigh/, sheets/, lists/, recipes/ and settings/ are the screens, and parts/ has what they share.
+
+    stet prove --thorough
+    stet test --thorough --scripts
+
+The page uses Stet's look, data tables, sortable list, dialogs, toasts, combobox, file button and
+icons. It leaves extra/undo, since a reading has to be struck out on the record and not vanish, and
+widgets/tabs, since each screen has an address and a link.
