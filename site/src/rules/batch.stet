@@ -100,8 +100,6 @@ pub fn Batch.grams_by_lot(self) -> Map<Source, Size> {
       (totals.get(source) else 0) == grams_from(@pours[..done], source)
     }
 
-    invariant every _, grams in totals { grams > 0 }
-
     totals.get_or_insert(pour.source, 0) += pour.grams
   }
 

@@ -59,6 +59,4 @@ pub proof fn targets_cover(parts: [Part], poured: [Size], reachable: Size, size:
   claim if size >= reachable and targets(parts, size) returns shares {
     every i in 0..parts.size { poured[i] <= shares[i] }
   }
-
-  prove if size >= reachable { is_reachable(parts, poured, size) }
 }

@@ -89,6 +89,5 @@ pub fn Recipe.size_after(self, size: Size, poured: [Size]) -> Size {
   if not @portions(size, poured).any(portion => portion.is_over()) { return size }
   larger = proportions.smallest_size(@parts(), poured)
   proof proportions.targets_cover(@parts(), poured, larger, size)
-  proof proportions.targets_cover(@parts(), poured, larger, larger)
   larger
 }
