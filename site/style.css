@@ -59,7 +59,15 @@ button.large { min-height: 3.25rem; padding-inline: 1.5rem; font-size: 1.1rem }
 
 .work { display: flex; flex-direction: column; gap: 1.1rem; max-width: none; padding: 1.75rem }
 .work > * { margin-block: 0 }
-.work > footer { display: flex; flex-wrap: wrap; gap: 1rem; align-items: center; justify-content: end }
+
+.work > footer {
+  display: flex;
+  flex-wrap: wrap;
+  gap: 1rem;
+  align-items: center;
+  justify-content: end;
+}
+
 .yield { margin-inline-end: auto; font-weight: 600 }
 
 .hearth {
@@ -76,10 +84,22 @@ button.large { min-height: 3.25rem; padding-inline: 1.5rem; font-size: 1.1rem }
 .hearth > p { color: #bfd0c9 }
 .hearth.plan { --due-opacity: 1; --hatch-opacity: 0 }
 
-.fields { display: grid; grid-template-columns: repeat(auto-fit, minmax(8.5rem, 1fr)); gap: 1rem; align-items: start }
+.fields {
+  display: grid;
+  grid-template-columns: repeat(auto-fit, minmax(8.5rem, 1fr));
+  gap: 1rem;
+  align-items: start;
+}
 
 /* A tile is a radio button that's large enough for a wet finger. */
-.tiles { display: grid; grid-template-columns: repeat(auto-fit, minmax(9.5rem, 1fr)); gap: 0.6rem; margin: 0; padding: 0; border: 0 }
+.tiles {
+  display: grid;
+  grid-template-columns: repeat(auto-fit, minmax(9.5rem, 1fr));
+  gap: 0.6rem;
+  margin: 0;
+  padding: 0;
+  border: 0;
+}
 
 .tile {
   position: relative;
@@ -94,7 +114,16 @@ button.large { min-height: 3.25rem; padding-inline: 1.5rem; font-size: 1.1rem }
   cursor: pointer;
 }
 
-.tile > input { position: absolute; inset: 0; width: 100%; height: 100%; margin: 0; opacity: 0; cursor: pointer }
+.tile > input {
+  position: absolute;
+  inset: 0;
+  width: 100%;
+  height: 100%;
+  margin: 0;
+  opacity: 0;
+  cursor: pointer;
+}
+
 .tile:has(:focus-visible) { outline: 2px solid var(--ring); outline-offset: 3px }
 
 .tile:has(:checked) {
@@ -103,11 +132,28 @@ button.large { min-height: 3.25rem; padding-inline: 1.5rem; font-size: 1.1rem }
   box-shadow: 0 0 0 1px var(--primary);
 }
 
-.practice { display: flex; flex-wrap: wrap; gap: 0.4rem; align-items: center; max-width: none; padding-top: 0.9rem; border-top: 1px dashed var(--border); color: var(--muted-foreground); font-size: 0.9rem }
+.practice {
+  display: flex;
+  flex-wrap: wrap;
+  gap: 0.4rem;
+  align-items: center;
+  max-width: none;
+  padding-top: 0.9rem;
+  border-top: 1px dashed var(--border);
+  color: var(--muted-foreground);
+  font-size: 0.9rem;
+}
 
 dialog:has(.draft-lines) { width: min(38rem, 100vw - 1.5rem); max-width: none }
 
-.sample-note { max-width: none; margin-block: -1rem 0; color: var(--muted-foreground); font-size: 0.9rem; text-align: center }
+.sample-note {
+  max-width: none;
+  margin-block: -1rem 0;
+  color: var(--muted-foreground);
+  font-size: 0.9rem;
+  text-align: center;
+}
+
 .sample-note + * { margin-top: 1rem }
 .settings { width: 100%; max-width: 42rem; margin-inline: auto }
 .settings form { max-width: none }

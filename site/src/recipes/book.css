@@ -1,4 +1,8 @@
-.book { display: grid; grid-template-columns: repeat(auto-fill, minmax(min(18rem, 100%), 1fr)); gap: 1.25rem }
+.book {
+  display: grid;
+  grid-template-columns: repeat(auto-fill, minmax(min(18rem, 100%), 1fr));
+  gap: 1.25rem;
+}
 
 .recipe { display: flex; flex-direction: column; gap: 0.9rem; overflow-wrap: anywhere }
 .recipe > * { margin: 0 }

@@ -1,4 +1,11 @@
-.line { display: grid; flex: 1; grid-template-columns: minmax(0, 1fr) 5.5rem 8rem auto; gap: 0.4rem; min-width: 0 }
+.line {
+  display: grid;
+  flex: 1;
+  grid-template-columns: minmax(0, 1fr) 5.5rem 8rem auto;
+  gap: 0.4rem;
+  min-width: 0;
+}
+
 .line :global(input), .line select { width: 100%; min-width: 0 }
 .line select { border-inline-start: 0.9rem solid var(--swatch) }
 

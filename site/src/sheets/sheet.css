@@ -13,7 +13,15 @@
 }
 
 .sheet > * { margin-block: 0 }
-.sheet > header { display: flex; flex-wrap: wrap; gap: 1rem; align-items: center; justify-content: space-between }
+
+.sheet > header {
+  display: flex;
+  flex-wrap: wrap;
+  gap: 1rem;
+  align-items: center;
+  justify-content: space-between;
+}
+
 .sheet h1 { font-size: 2.4rem }
 .sheet > h2 { margin-top: 1.5rem; font-size: 1.1rem; break-after: avoid }
 
@@ -30,10 +38,23 @@
 
 .stamp.stopped { color: var(--destructive) }
 
-.figures { display: grid; grid-template-columns: repeat(auto-fit, minmax(14rem, 1fr)); gap: 1rem; padding-block: 1rem 0.5rem }
+.figures {
+  display: grid;
+  grid-template-columns: repeat(auto-fit, minmax(14rem, 1fr));
+  gap: 1rem;
+  padding-block: 1rem 0.5rem;
+}
+
 .figures > div { display: block }
 .figures dt, .figures dd { margin: 0; color: var(--muted-foreground); overflow-wrap: anywhere }
-.figures .figure { color: var(--foreground); font-size: 2.1rem; font-weight: 700; line-height: 1.2; letter-spacing: -0.02em }
+
+.figures .figure {
+  color: var(--foreground);
+  font-size: 2.1rem;
+  font-weight: 700;
+  line-height: 1.2;
+  letter-spacing: -0.02em;
+}
 
 .sheet > .total { margin-top: -1rem }
 .total { display: flex; justify-content: space-between; max-width: none; font-weight: 700 }

@@ -1,6 +1,15 @@
 .gauge { position: relative; display: flex; margin-top: 0.5rem }
 
-.zone { display: grid; align-content: start; color: var(--ink); font-size: 0.85rem; font-weight: 600; line-height: 1.3; text-align: center }
+.zone {
+  display: grid;
+  align-content: start;
+  color: var(--ink);
+  font-size: 0.85rem;
+  font-weight: 600;
+  line-height: 1.3;
+  text-align: center;
+}
+
 .zone::before { content: ""; height: 0.7rem; margin: 0 1px 0.35rem; background: var(--band) }
 .zone small { color: var(--muted-foreground); font-size: 0.8rem; font-weight: 400 }
 .short { --band: var(--accent); --ink: var(--muted-foreground) }

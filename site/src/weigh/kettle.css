@@ -20,7 +20,15 @@
 .mark { color: #a9bdb5 }
 .mark.target { color: #fff }
 .mark.too-big { color: #ff9c8a }
-.mark path { fill: none; stroke: currentColor; stroke-width: 1.5; stroke-dasharray: 5 4; transition: d 0.6s }
+
+.mark path {
+  fill: none;
+  stroke: currentColor;
+  stroke-width: 1.5;
+  stroke-dasharray: 5 4;
+  transition: d 0.6s;
+}
+
 .mark text { fill: currentColor }
 .name { font-size: 12px }
 .weight { font-size: 15px; font-weight: 700 }

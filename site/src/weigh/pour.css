@@ -3,7 +3,13 @@
 .target { display: grid; grid-template-columns: 1fr auto; gap: 0.25rem 1rem; align-items: baseline }
 .target h2 { margin: 0; font-size: 1.7rem; overflow-wrap: anywhere }
 .target p { grid-column: 1 / -1 }
-.ask { font-size: 3.2rem; line-height: 1; letter-spacing: -0.03em; font-variant-numeric: tabular-nums }
+
+.ask {
+  font-size: 3.2rem;
+  line-height: 1;
+  letter-spacing: -0.03em;
+  font-variant-numeric: tabular-nums;
+}
 
 .lots { grid-template-columns: repeat(auto-fit, minmax(15rem, 1fr)) }
 .lot-line { display: flex; justify-content: space-between; gap: 0.5rem }

@@ -1,6 +1,16 @@
 h2 { display: flex; gap: 0.5rem; align-items: center; margin: 0 }
 h2 :global(svg) { flex: none; width: 1.15em; height: 1.15em }
-ul { display: flex; flex-wrap: wrap; gap: 0.35rem; margin: 0; padding: 0; list-style: none; font-size: 0.9rem }
+
+ul {
+  display: flex;
+  flex-wrap: wrap;
+  gap: 0.35rem;
+  margin: 0;
+  padding: 0;
+  list-style: none;
+  font-size: 0.9rem;
+}
+
 li { display: flex; align-items: center; margin: 0 }
 
 .rescue {
@@ -21,4 +31,11 @@ li { display: flex; align-items: center; margin: 0 }
 
 .hold { border: 1px solid var(--destructive) }
 .hold h2 { color: var(--destructive); font-size: 1.7rem }
-.cause { max-width: none; padding: 0.75rem 1rem; border-radius: var(--radius); background: var(--destructive-soft); font-weight: 600 }
+
+.cause {
+  max-width: none;
+  padding: 0.75rem 1rem;
+  border-radius: var(--radius);
+  background: var(--destructive-soft);
+  font-weight: 600;
+}
