@@ -72,6 +72,13 @@ pub fn is_too_small(trial: Weighing) -> Bool {
 
 // Returns the lots in a batch whose approval has been withdrawn since they were poured.
 pub fn Kitchen.withdrawn_in(self, batch: Batch) -> List<Source> {
+  claim every pour in batch.pours {
+    result.has(pour.source)
+      == (@pantry.approvals.get(pour.source.product) is some(entry) and entry.is_withdrawn)
+  }
+
+  claim every source in result { batch.pours.any(pour => pour.source == source) }
+
   sources = batch.grams_by_lot().keys()
   sources.filter(source => @pantry.approvals.get(source.product)?.is_withdrawn else false)
 }
@@ -107,10 +114,11 @@ pub fn Kitchen.record(edit self, line: Size, lot_id: Size, grams: Grams, stamp: 
       and @batch is some(after)
       and after.pours.last() is some(pour)
       and after.pours == before.pours + [pour]
-      and (pour.line, pour.source.lot_id, pour.grams) == (line, lot_id, grams)
-      and pour.source.code == old @pantry.lots[lot_id].code
-      and old @pantry.approvals.get(old @pantry.lots[lot_id].product) == pour.source.approval
+      and (pour.line, pour.source.lot_id, pour.grams, pour.stamp) == (line, lot_id, grams, stamp)
+      and describes_its_lot(pour.source, old @pantry)
   }
+
+  claim identical(self, Kitchen { ..old self, pantry: @pantry, batch: @batch })
 
   var current = @batch else fail Refusal.kettle_empty
   :add(due) = @weighing(current, stamp.day).advice() else fail Refusal.on_hold
@@ -126,11 +134,20 @@ pub fn Kitchen.record(edit self, line: Size, lot_id: Size, grams: Grams, stamp: 
   @batch = current
 }
 
-// One lot has changed by `grams`, and the others are as they were.
+// The code, the ingredient, the supplier and the approval all belong to the lot that's named.
+spec fn describes_its_lot(source: Source, pantry: Pantry) -> Bool {
+  pantry.lots.get(source.lot_id) is some(lot)
+    and (source.code, source.product) == (lot.code, lot.product)
+    and pantry.approvals.get(lot.product) == source.approval
+}
+
+// One lot has changed by `grams`, and all else in the pantry is as it was.
 spec fn moved(before: Pantry, after: Pantry, lot_id: Int, grams: Int) -> Bool {
-  after.lots.size == before.lots.size
+  identical(after.approvals, before.approvals)
+    and after.lots.size == before.lots.size
     and (every i, lot in before.lots {
-      after.lots[i].left == (if i == lot_id { lot.left + grams } else { lot.left })
+      (after.lots[i].code, after.lots[i].product) == (lot.code, lot.product)
+        and after.lots[i].left == (if i == lot_id { lot.left + grams } else { lot.left })
     })
 }
 

@@ -1,4 +1,5 @@
 import ./examples { chili_sauce, from_ali, march, noon_on, stocked_pantry }
+import ./pantry { Approval, Product }
 
 fn idle_kitchen() -> Kitchen {
   Kitchen { name: "Test", capacity: 25_000, pantry: stocked_pantry() }
@@ -42,6 +43,22 @@ test "a reading is refused for the wrong lot, or for more than the lot has" {
   expect kitchen.record(0, 1, 5_001, noon_on(15)) fails Refusal.more_than_lot
   kitchen.record(0, 0, 10_000, noon_on(15))
   expect kitchen.record(0, 1, 100, noon_on(15)) fails Refusal.not_due
+}
+
+test "a pour names its own lot's supplier, and only that supplier's withdrawal warns of it" {
+  var kitchen = started_kitchen()
+  from_bala = Product { ingredient: "Chili", supplier: "Bala" }
+  approval = Approval { certificate: "H-Bala", valid_from: march(1), valid_until: march(31) }
+  kitchen.pantry.approvals[from_bala] = approval
+  kitchen.record(0, 4, 9_000, noon_on(15))
+  current = kitchen.batch else panic("it was started")
+  source = Source { lot_id: 4, code: "C3", product: from_bala, approval }
+  expect current.pours.map(pour => pour.source) == [source]
+
+  kitchen.pantry.approvals[from_ali("Chili")].is_withdrawn = true
+  expect kitchen.withdrawn_in(current).is_empty()
+  kitchen.pantry.approvals[from_bala].is_withdrawn = true
+  expect kitchen.withdrawn_in(current) == [source]
 }
 
 test "an approval that runs out in the middle of a batch holds it until it's renewed" {
