@@ -18,26 +18,41 @@ pub type Advice =
   | kettle_too_small
   | stock_too_low
 
-pub fn Advice.is_held(self) -> Bool { self is :kettle_too_small | :stock_too_low }
+pub fn Advice.is_held(self) -> Bool {
+  claim result == (self is not :add(_) | :complete)
+
+  self is :kettle_too_small | :stock_too_low
+}
 
 pub fn Weighing.portions(self) -> List<Portion> { @recipe.portions(@size, @poured) }
+
+// The most that an ingredient can weigh in the end, unless it's overpoured. One that's short is
+// still to be poured, and one that isn't gets no more, even if it's a little under its target.
+spec fn heaviest_ending(portion: Portion) -> Int {
+  is_short = portion.poured < portion.target - portion.slack
+  if is_short { portion.target + portion.slack } else { portion.poured }
+}
 
 // What the kettle would hold at the end, if each pour to come were at the top of its tolerance.
 // With that much room, a pour that's on target can't overfill it.
 pub fn Weighing.room_needed(self) -> Int {
+  claim result == @portions().sum(heaviest_ending)
+
   @portions().sum(portion => if portion.due() > 0 { portion.most() } else { portion.poured })
 }
 
 // Returns how many grams of a line are due beyond its stock.
 pub fn Weighing.shortfall(self, line: Size) -> Size {
   require line < @recipe.lines.size
+  spec due = @portions()[line].due()
+  claim if due <= @stock[line] { result == 0 } else { @stock[line] + result == due }
 
   max(0, @portions()[line].due() - @stock[line])
 }
 
 pub fn Weighing.advice(self) -> Advice {
-  spec portions = @portions()
-  spec fits = @room_needed() <= @capacity
+  spec portions = @recipe.portions(@size, @poured)
+  spec fits = portions.sum(heaviest_ending) <= @capacity
   spec is_in_stock = every i, portion in portions { portion.due() <= @stock[i] }
   claim (result is :kettle_too_small) == not fits
   claim (result is :stock_too_low) == (fits and not is_in_stock)
@@ -54,6 +69,13 @@ pub fn Weighing.advice(self) -> Advice {
       0 <= grams[i] <= @stock[i]
         and @poured[i] + grams[i] >= portion.least()
         and (grams[i] == 0 or @poured[i] + grams[i] == portion.target)
+    }
+  }
+
+  // It asks for an ingredient only if that's short.
+  claim if result is :add(grams) {
+    every i, portion in portions {
+      (grams[i] > 0) == (@poured[i] < portion.target - portion.slack)
     }
   }
 

@@ -32,6 +32,16 @@ test "a rescue has to fit the kettle, with room for the tolerance" {
   expect empty_kettle().rescue_limit(1) == 7_448
 }
 
+test "an ingredient that's done takes up only what was poured, whether that's under or over" {
+  // The sugar and vinegar to come may be 60 and 40 g over.
+  for (chili, room) in [(9_900, 20_000), (10_100, 20_200)] {
+    weighing = empty_kettle().after(0, chili)
+    expect weighing.room_needed() == room
+    expect Weighing { ..weighing, capacity: room }.advice() == :add([0, 6_000, 4_000])
+    expect Weighing { ..weighing, capacity: room - 1 }.advice() == :kettle_too_small
+  }
+}
+
 test "a rescue has to be in stock, even for an ingredient that's still to come" {
   start = empty_kettle(stock: [50_000, 50_000, 4_400])
   expect start.after(1, 6_600).advice() == :add([11_000, 0, 4_400])
