@@ -59,6 +59,7 @@ pub fn Batch.poured(self) -> List<Size> {
 // Returns the batch to aim for now, which is the planned one until there's an overpour.
 pub fn Batch.size(self) -> Size {
   claim if @pours.is_empty() { result == @planned }
+  claim if @pours.last() is some(pour) { @recipe.is_next_size(pour.size_before, @poured(), result) }
   claim every portion in @recipe.portions(result, @poured()) { not portion.is_over() }
 
   @recipe.size_after(@pours.last()?.size_before else @planned, @poured())
@@ -71,6 +72,8 @@ pub fn Batch.size_after(self, index: Size) -> Size {
 
 pub fn Batch.add(edit self, line: Size, source: Source, grams: Grams, stamp: Stamp) {
   proved require is_allowed(@recipe, line, source, stamp.day)
+  claim @pours == old @pours + [Pour { line, source, grams, stamp, size_before: old @size() }]
+  claim if @size() returns size { @recipe.is_next_size(old @size(), @poured(), size) }
 
   @pours.push(Pour { line, source, grams, stamp, size_before: @size() })
 }
@@ -82,6 +85,12 @@ pub fn Batch.strike_last(edit self) -> Pour {
   pour = @pours.remove(@pours.size - 1)
   @struck.push(pour)
   pour
+}
+
+// So however many readings are recorded and struck out again, the size goes back to what it was.
+pub proof fn same_pours_give_the_same_size(a: Batch, b: Batch) {
+  require (a.recipe, a.planned, a.pours) == (b.recipe, b.planned, b.pours)
+  claim a.size() == b.size()
 }
 
 spec fn grams_from(pours: [Pour], source: Source) -> Int {

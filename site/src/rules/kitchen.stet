@@ -118,6 +118,17 @@ pub fn Kitchen.record(edit self, line: Size, lot_id: Size, grams: Grams, stamp: 
       and describes_its_lot(pour.source, old @pantry)
   }
 
+  // The batch keeps its size, or after an overpour grows to the smallest that's in proportion.
+  claim if succeeds and old @batch is some(before) and @batch is some(after) {
+    if after.size() returns size {
+      before.recipe.is_next_size(before.size(), after.poured(), size)
+    }
+  }
+
+  claim if succeeds and old @batch is some(before) and @batch is some(after) {
+    is_same_batch(before, after) and after.struck == before.struck
+  }
+
   claim identical(self, Kitchen { ..old self, pantry: @pantry, batch: @batch })
 
   var current = @batch else fail Refusal.kettle_empty
@@ -132,6 +143,10 @@ pub fn Kitchen.record(edit self, line: Size, lot_id: Size, grams: Grams, stamp: 
   current.add(line, source, grams, stamp)
   @pantry.set_left(lot_id, lot.left - grams)
   @batch = current
+}
+
+spec fn is_same_batch(a: Batch, b: Batch) -> Bool {
+  (a.number, a.recipe, a.planned, a.cook) == (b.number, b.recipe, b.planned, b.cook)
 }
 
 // The code, the ingredient, the supplier and the approval all belong to the lot that's named.
@@ -162,12 +177,40 @@ pub fn Kitchen.strike_last(edit self) {
       and moved(old @pantry, @pantry, pour.source.lot_id, pour.grams)
   }
 
+  // The reading stays on the record.
+  claim if succeeds and old @batch is some(before) and @batch is some(after) {
+    is_same_batch(before, after)
+      and before.pours.last() is some(pour)
+      and after.struck == before.struck + [pour]
+  }
+
+  claim succeeds == (old @batch is some(before) and not before.pours.is_empty())
+  claim identical(self, Kitchen { ..old self, pantry: @pantry, batch: @batch })
+
   var current = @batch else fail Refusal.kettle_empty
   if current.pours.is_empty() { fail Refusal.kettle_empty }
   pour = current.strike_last()
   lot_id = pour.source.lot_id
   @pantry.set_left(lot_id, @pantry.lots[lot_id].left + pour.grams)
   @batch = current
+}
+
+// Striking out a reading puts the batch's size, its pours and the pantry back as they were. This is
+// a rule about two calls, so it's stated as a function, which nothing runs.
+pub fn striking_undoes_a_reading(
+  kitchen: Kitchen,
+  line: Size,
+  lot_id: Size,
+  grams: Grams,
+  stamp: Stamp,
+) -> Bool {
+  claim result
+
+  var fixed = kitchen
+  fixed.record(line, lot_id, grams, stamp) catch _ { return true }
+  fixed.strike_last() catch _ { return false }
+  (some(before), some(after)) = (kitchen.batch, fixed.batch) else return false
+  after.size() == before.size() and after.pours == before.pours and fixed.pantry == kitchen.pantry
 }
 
 // Closes a batch for bottling.

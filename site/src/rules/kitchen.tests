@@ -36,6 +36,25 @@ test "a rescued batch ends on a sheet, and its grams have left their lots" {
   expect kitchen.batch is none and kitchen.next_number == 2
 }
 
+test "a batch grows from its latest size, and shrinks back a reading at a time" {
+  var kitchen = started_kitchen(), sizes = List<Size?>()
+
+  // The chili is within its tolerance of 22 kg's target, though not of the planned one.
+  for (line, lot_id, grams) in [(1, 2, 6_600), (0, 0, 10_400), (0, 1, 700), (2, 3, 4_500)] {
+    kitchen.record(line, lot_id, grams, noon_on(15))
+    sizes.push(kitchen.batch?.size())
+  }
+
+  for _ in 0..4 {
+    kitchen.strike_last()
+    sizes.push(kitchen.batch?.size())
+  }
+
+  expect sizes == [22_000, 22_000, 22_000, 22_500, 22_000, 22_000, 22_000, 20_000]
+  expect kitchen.pantry == stocked_pantry()
+  expect kitchen.strike_last() fails Refusal.kettle_empty
+}
+
 test "a reading is refused for the wrong lot, or for more than the lot has" {
   var kitchen = started_kitchen()
   expect kitchen.record(0, 4, 100, noon_on(15)) fails Refusal.lot_not_offered

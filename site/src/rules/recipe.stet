@@ -1,6 +1,6 @@
 // A recipe says which ingredients go in, in what order and in what proportions.
 import json { Json }
-import ./proportions { Part }
+import ./proportions { Part, is_reachable }
 
 // This many keeps a batch's arithmetic well inside an Int.
 pub const max_ingredients = 24
@@ -31,7 +31,11 @@ pub fn has_no_repeats(lines: [Line]) -> Bool {
   true
 }
 
-pub fn Recipe.parts(self) -> List<Part> { @lines.map(line => line.part) }
+pub fn Recipe.parts(self) -> List<Part> {
+  claim result.size == @lines.size and (every i, line in @lines { result[i] == line.part })
+
+  @lines.map(line => line.part)
+}
 
 // One ingredient's place in a batch. Anything within `slack` grams of the target is on target.
 pub data Portion { target: Size, slack: Size, poured: Size }
@@ -74,6 +78,18 @@ pub fn Recipe.portions(self, size: Size, poured: [Size]) -> List<Portion> {
   })
 }
 
+// The brief's main rule. A batch of `size` grams keeps its size unless something is beyond its
+// tolerance, and then it grows to the smallest that has all of `poured` in proportion.
+pub spec fn Recipe.is_next_size(self, size: Size, poured: [Size], next: Int) -> Bool {
+  if @portions(size, poured).any(portion => portion.poured > portion.target + portion.slack) {
+    next > size
+      and is_reachable(@parts(), poured, next)
+      and (every smaller in 0..next { not is_reachable(@parts(), poured, smaller) })
+  } else {
+    next == size
+  }
+}
+
 // Returns the size to go on with, after `poured` has gone into a batch that was to be `size` grams.
 pub fn Recipe.size_after(self, size: Size, poured: [Size]) -> Size {
   require poured.size == @lines.size
@@ -82,6 +98,8 @@ pub fn Recipe.size_after(self, size: Size, poured: [Size]) -> Size {
   claim if is_overpoured {
     result > size and result == proportions.smallest_size(@parts(), poured)
   }
+
+  claim @is_next_size(size, poured, result)
 
   // Whatever was poured, none of it has to come out again.
   claim every portion in @portions(result, poured) { not portion.is_over() }
