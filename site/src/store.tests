@@ -37,6 +37,27 @@ test "the worst overpour of the smallest ingredient is held" with test_tabs {
   expect tab.has_text(css(".hold"), "in proportion is 400,002,000 kg.")
 }
 
+test "a typed reading is judged by the stock that it would leave" with test_tabs {
+  var scarce = huge_kitchen()
+  scarce.pantry.set_left(0, 1_100)
+  scarce.pantry.set_left(1, 0)
+  lines: List<Line> = [
+    Line { ingredient: "Vinegar", part: 5, color: :salt },
+    Line { ingredient: "Chili", part: 995, color: :chili },
+  ]
+
+  // The vinegar's extra gram is let through, but any rescue then has to be 1,200 g.
+  scarce.start(Recipe { ..chili_sauce(), lines }, 1_000, "", march(15))
+  tab = tab_with(scarce)
+  pour(tab, "6")
+  tab.type("Scale reading", "1010")
+  expect tab.texts(css(".verdict"))
+    == ["15 g over. There's too little approved stock to rescue that."]
+  tab.click("Record")
+  expect tab.texts(css(".cause"))
+    == ["Chili is 94 g short. It needs 184 g, and approved lots have 90 g."]
+}
+
 test "a kitchen with a thousand sheets still weighs, saves and searches" with test_tabs {
   set_time_limit(120s)
   var huge = huge_kitchen()

@@ -6,6 +6,8 @@ import ./pantry { Grams, Pantry }
 import ./recipe { Recipe }
 import ./weighing { Weighing }
 
+part kitchen_laws
+
 // Below this, a target is too close to a scale's last digit to mean anything.
 pub const min_target = 5
 
@@ -193,24 +195,6 @@ pub fn Kitchen.strike_last(edit self) {
   lot_id = pour.source.lot_id
   @pantry.set_left(lot_id, @pantry.lots[lot_id].left + pour.grams)
   @batch = current
-}
-
-// Striking out a reading puts the batch's size, its pours and the pantry back as they were. This is
-// a rule about two calls, so it's stated as a function, which nothing runs.
-pub fn striking_undoes_a_reading(
-  kitchen: Kitchen,
-  line: Size,
-  lot_id: Size,
-  grams: Grams,
-  stamp: Stamp,
-) -> Bool {
-  claim result
-
-  var fixed = kitchen
-  fixed.record(line, lot_id, grams, stamp) catch _ { return true }
-  fixed.strike_last() catch _ { return false }
-  (some(before), some(after)) = (kitchen.batch, fixed.batch) else return false
-  after.size() == before.size() and after.pours == before.pours and fixed.pantry == kitchen.pantry
 }
 
 // Closes a batch for bottling.

@@ -24,6 +24,10 @@ pub data Recipe { name: Text, lines: List<Line>, tolerance: Tolerance, bottle_si
 pub Recipe is Json
 
 pub fn has_no_repeats(lines: [Line]) -> Bool {
+  claim result == (every later in 0..lines.size {
+    every earlier in 0..later { lines[earlier].ingredient != lines[later].ingredient }
+  })
+
   for later, line in lines {
     if lines[..later].any(earlier => earlier.ingredient == line.ingredient) { return false }
   }

@@ -96,6 +96,13 @@ pub fn Weighing.advice(self) -> Advice {
 // Returns how things would stand after pouring `grams` of a line from its stock.
 pub fn Weighing.after(self, line: Size, grams: Size) -> Weighing {
   require line < @recipe.lines.size and grams <= @stock[line]
+  claim result.recipe == @recipe and result.capacity == @capacity
+  claim every i in 0..@recipe.lines.size {
+    result.poured[i] == @poured[i] + (if i == line { grams } else { 0 })
+      and result.stock[i] == @stock[i] - (if i == line { grams } else { 0 })
+  }
+
+  claim @recipe.is_next_size(@size, result.poured, result.size)
 
   var poured = @poured, stock = @stock
   poured[line] += grams

@@ -68,6 +68,27 @@ test "the page says what a reading will do before it's recorded" {
   }
 }
 
+// These are at the edges of the sugar's tolerance, the vinegar's stock and the kettle.
+test "recording a reading does what the page said that it would" {
+  (typed, verdict, outcome) = each(
+    ("5969", "31 g to go.", "Top up Sugar 31 g"),
+    ("5970", "On target.", "Vinegar 3,000 g"),
+    ("6030", "On target.", "Vinegar 3,000 g"),
+    ("6031", "will grow to 20.104 kg.", "Rescued: 20 kg becomes 20.104 kg"),
+    ("8000", "will grow to 26.667 kg.", "Rescued: 20 kg becomes 26.667 kg"),
+    ("8001", "too little approved stock", "Vinegar is 1 g short."),
+    ("8969", "too little approved stock", "Vinegar is 485 g short."),
+    ("8970", "The kettle is too small", "needs room for 30.002 kg."),
+  )
+
+  tab = started_tab()
+  pour(tab, "9000")
+  tab.type("Scale reading", typed)
+  expect tab.has_text(css(".verdict"), verdict)
+  tab.click("Record")
+  expect tab.texts(css(".rescue h2, .cause, .target h2, .ask")).join(" ").contains(outcome)
+}
+
 test "what isn't a reading, or is more than the lot has, isn't recorded" {
   tab = started_tab()
   for typed in ["", "0", "-5", "9.000", "9,5", "abc", "9401"] {

@@ -1,0 +1,76 @@
+// Rules that compare two calls. A claim can't make a call that changes the kitchen, so each rule is
+// a function that's proved to return true. The page never runs them.
+part of kitchen
+
+// What the page works out for a typed reading, with `Weighing.after`, is just how the batch stands
+// once that reading is recorded.
+pub fn recording_does_as_foretold(
+  kitchen: Kitchen,
+  line: Size,
+  lot_id: Size,
+  grams: Grams,
+  stamp: Stamp,
+) -> Bool {
+  claim result
+
+  var recorded = kitchen
+  recorded.record(line, lot_id, grams, stamp) catch _ { return true }
+  (some(before), some(after)) = (kitchen.batch, recorded.batch) else return false
+  shown = kitchen.weighing(before, stamp.day)
+  actual = recorded.weighing(after, stamp.day)
+  prove every i, entry in before.recipe.lines {
+    actual.stock[i] == shown.stock[i] - (if i == line { grams } else { 0 })
+  } by {
+    stock_falls_with_a_lot(
+      kitchen.pantry, recorded.pantry, lot_id, grams, entry.ingredient, stamp.day,
+    )
+  }
+
+  prove every i in 0..before.recipe.lines.size {
+    actual.poured[i] == shown.poured[i] + (if i == line { grams } else { 0 })
+  }
+
+  if line >= shown.stock.size or grams > shown.stock[line] { return false }
+  foretold = shown.after(line, grams)
+  prove foretold.poured == actual.poured
+  prove foretold.stock == actual.stock
+  prove foretold.size == actual.size
+  foretold == actual
+}
+
+proof fn stock_falls_with_a_lot(
+  before: Pantry,
+  after: Pantry,
+  lot_id: Size,
+  grams: Grams,
+  ingredient: Str,
+  day: Date,
+) {
+  require lot_id < before.lots.size and moved(before, after, lot_id, -grams)
+  require before.standing(before.lots[lot_id].product, day) == :approved
+
+  spec taken = if before.lots[lot_id].product.ingredient == ingredient { grams } else { 0 }
+  claim if before.stock_of(ingredient, day) returns had
+      and after.stock_of(ingredient, day) returns has {
+    has == had - taken
+  }
+
+  prove after.lots == before.lots.with_item_at(lot_id, after.lots[lot_id])
+}
+
+// Striking out a reading puts the batch's size, its pours and the pantry back as they were.
+pub fn striking_undoes_a_reading(
+  kitchen: Kitchen,
+  line: Size,
+  lot_id: Size,
+  grams: Grams,
+  stamp: Stamp,
+) -> Bool {
+  claim result
+
+  var fixed = kitchen
+  fixed.record(line, lot_id, grams, stamp) catch _ { return true }
+  fixed.strike_last() catch _ { return false }
+  (some(before), some(after)) = (kitchen.batch, fixed.batch) else return false
+  after.size() == before.size() and after.pours == before.pours and fixed.pantry == kitchen.pantry
+}
