@@ -65,10 +65,17 @@ pub fn Kitchen.weighing(self, batch: Batch, day: Date) -> Weighing {
 
 // Returns how a batch would stand if it were started now.
 pub fn Kitchen.trial(self, recipe: Recipe, size: Grams, day: Date) -> Weighing {
+  claim (result.recipe, result.size, result.capacity) == (recipe, size, @capacity)
+  claim every i, line in recipe.lines {
+    result.poured[i] == 0 and result.stock[i] == @pantry.stock_of(line.ingredient, day)
+  }
+
   @weighing(Batch(@next_number, recipe, size, ""), day)
 }
 
 pub fn is_too_small(trial: Weighing) -> Bool {
+  claim result == (any portion in trial.portions() { portion.target < 5 })
+
   trial.portions().any(portion => portion.target < min_target)
 }
 
@@ -87,9 +94,20 @@ pub fn Kitchen.withdrawn_in(self, batch: Batch) -> List<Source> {
 
 pub fn Kitchen.start(edit self, recipe: Recipe, size: Grams, cook: Str, day: Date) {
   claim if fails { identical(self, old self) }
+  claim succeeds
+    == (old @batch is none
+      and not old @trial(recipe, size, day).advice().is_held()
+      and not is_too_small(old @trial(recipe, size, day)))
+
   claim if succeeds {
-    old @batch is none and not old @trial(recipe, size, day).advice().is_held()
+    @batch is some(begun)
+      and (begun.number, begun.recipe, begun.planned) == (@next_number, recipe, size)
+      and begun.cook == cook
+      and begun.pours.is_empty()
+      and begun.struck.is_empty()
   }
+
+  claim identical(self, Kitchen { ..old self, batch: @batch })
 
   if @batch is not none { fail Refusal.kettle_in_use }
   trial = @trial(recipe, size, day)
@@ -102,6 +120,16 @@ pub fn Kitchen.start(edit self, recipe: Recipe, size: Grams, cook: Str, day: Dat
 // be rescued, since it's in the kettle all the same.
 pub fn Kitchen.record(edit self, line: Size, lot_id: Size, grams: Grams, stamp: Stamp) {
   claim if fails { identical(self, old self) }
+
+  // It's accepted exactly when the page is asking for that ingredient, and offering that lot of it.
+  claim succeeds
+    == (old @batch is some(before)
+      and old @weighing(before, stamp.day).advice() is :add(due)
+      and line < due.size
+      and due[line] > 0
+      and old @pantry.lots.get(lot_id) is some(lot)
+      and old @pantry.offered(before.recipe.lines[line].ingredient, stamp.day).has(lot)
+      and grams <= lot.left)
 
   // The lot was on the kitchen's own list, with an approval that was current that day.
   claim if succeeds {
@@ -204,6 +232,10 @@ pub fn Kitchen.finish(edit self, stamp: Stamp) {
     old @batch is some(done)
       and old @weighing(done, stamp.day).advice() is :complete
       and @sheets == old @sheets + [Sheet { batch: done, closed: stamp, outcome: :bottled }]
+  }
+
+  claim if old @batch is some(done) and old @weighing(done, stamp.day).advice() is :complete {
+    succeeds
   }
 
   // Nothing is bottled that's out of proportion, or that went past the fill line.

@@ -17,6 +17,8 @@ pub data Approval {
 }
 
 pub fn Approval.is_current(self, day: Date) -> Bool {
+  claim result == not (@is_withdrawn or day < @valid_from or day > @valid_until)
+
   not @is_withdrawn and @valid_from <= day and day <= @valid_until
 }
 
@@ -67,6 +69,11 @@ pub fn Pantry.offered(self, ingredient: Str, day: Date) -> List<Lot> {
 
 // Returns the lots that are on the shelf, but mustn't be used.
 pub fn Pantry.withheld(self, ingredient: Str, day: Date) -> List<Lot> {
+  claim every lot in @lots {
+    is_on_shelf = lot.product.ingredient == ingredient and lot.left > 0
+    result.has(lot) == (is_on_shelf and not @offered(ingredient, day).has(lot))
+  }
+
   @lots_of(ingredient).filter(lot => @standing(lot.product, day) != :approved)
 }
 

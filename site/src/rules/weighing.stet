@@ -110,6 +110,25 @@ pub fn Weighing.after(self, line: Size, grams: Size) -> Weighing {
   Weighing { ..self, size: @recipe.size_after(@size, poured), poured, stock }
 }
 
+// A cook who pours no more than the page allows never makes the batch grow or puts it on hold. So
+// following a correction to its end can't overfill the kettle or run out of stock.
+pub fn careful_pours_are_safe(weighing: Weighing, line: Size, grams: Size) -> Bool {
+  require line < weighing.recipe.lines.size and grams <= weighing.stock[line]
+  claim result
+
+  portions = weighing.portions()
+  if weighing.advice().is_held() or portions.any(portion => portion.is_over()) { return true }
+  asked = portions[line]
+  if asked.due() == 0 or asked.poured + grams > asked.target + asked.slack { return true }
+
+  next = weighing.after(line, grams)
+  prove next.size == weighing.size
+  ends = next.portions()
+  prove ends == portions.with_item_at(line, ends[line])
+  prove ends.sum(heaviest_ending) <= portions.sum(heaviest_ending)
+  next.size == weighing.size and not next.advice().is_held() and next.poured.sum() <= next.capacity
+}
+
 // Returns the most of a line that could go in now without putting the batch on hold.
 pub fn Weighing.rescue_limit(self, line: Size) -> Size {
   require line < @recipe.lines.size
