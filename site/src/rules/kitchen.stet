@@ -234,6 +234,7 @@ pub fn Kitchen.finish(edit self, stamp: Stamp) {
       and @sheets == old @sheets + [Sheet { batch: done, closed: stamp, outcome: :bottled }]
   }
 
+  claim if succeeds and old @batch is some(done) { is_filed(old self, self, done) }
   claim if old @batch is some(done) and old @weighing(done, stamp.day).advice() is :complete {
     succeeds
   }
@@ -255,6 +256,21 @@ pub fn Kitchen.finish(edit self, stamp: Stamp) {
 // Gives up on a batch. What went in stays used, and gets a sheet unless nothing was ever recorded.
 pub fn Kitchen.stop(edit self, reason: Str, stamp: Stamp) {
   claim identical(@pantry, old @pantry)
+  claim succeeds == (old @batch is not none)
+  claim if fails { identical(self, old self) }
+
+  // Its sheet has the whole batch, with every pour and every reading that was struck out.
+  claim if old @batch is some(given_up) {
+    if given_up.pours.is_empty() and given_up.struck.is_empty() {
+      identical(self, Kitchen { ..old self, batch: none })
+    } else {
+      is_filed(old self, self, given_up)
+        and @sheets.last() is some(sheet)
+        and sheet.closed == stamp
+        and sheet.outcome is :stopped(why)
+        and why == reason
+    }
+  }
 
   current = @batch else fail Refusal.kettle_empty
   if current.is_untouched() {
@@ -262,6 +278,21 @@ pub fn Kitchen.stop(edit self, reason: Str, stamp: Stamp) {
   } else {
     @file(Sheet { batch: current, closed: stamp, outcome: :stopped(reason) })
   }
+}
+
+// The batch has moved from the kettle to a new sheet, and its number is used up. Nothing else has
+// changed, the earlier sheets included.
+spec fn is_filed(before: Kitchen, after: Kitchen, closed: Batch) -> Bool {
+  after.sheets.last() is some(sheet)
+    and sheet.batch == closed
+    and after.sheets == before.sheets + [sheet]
+    and after.next_number == before.next_number + 1
+    and identical(after, Kitchen {
+      ..before,
+      batch: none,
+      sheets: after.sheets,
+      next_number: after.next_number,
+    })
 }
 
 fn Kitchen.file(edit self, take sheet: Sheet) {

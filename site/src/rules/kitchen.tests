@@ -103,6 +103,15 @@ test "a stopped batch keeps its lots used, and one that never began leaves no sh
   expect lots_left(kitchen) == [10_400, 5_000, 16_000, 4_500, 9_000]
 }
 
+test "a batch whose only reading was struck out still leaves a sheet" {
+  var kitchen = started_kitchen()
+  kitchen.record(1, 2, 9_000, noon_on(15))
+  kitchen.strike_last()
+  kitchen.stop("", noon_on(15))
+  expect kitchen.sheets.map(sheet => sheet.batch.struck.map(pour => pour.grams)) == [[9_000]]
+  expect kitchen.next_number == 2 and kitchen.pantry == stocked_pantry()
+}
+
 type Slip = Int where -300 <= it <= 300
 type Move = pour(Slip) | strike | stop | next_day
 
