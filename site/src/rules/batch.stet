@@ -93,7 +93,7 @@ pub proof fn same_pours_give_the_same_size(a: Batch, b: Batch) {
   claim a.size() == b.size()
 }
 
-spec fn grams_from(pours: [Pour], source: Source) -> Int {
+pub spec fn grams_from(pours: [Pour], source: Source) -> Int {
   pours.sum(pour => if pour.source == source { pour.grams } else { 0 })
 }
 

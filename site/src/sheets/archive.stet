@@ -5,9 +5,9 @@ import locale
 import time { Date }
 import extra/data_table { DataTable }
 import ./export { download_sheets }
-import ./tables { lot_rows }
 import ../rules/bottles { bottling }
 import ../rules/kitchen { Sheet }
+import ../rules/lot_rows { lot_rows }
 import ../store
 import ../words { grams }
 

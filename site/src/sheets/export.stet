@@ -1,8 +1,8 @@
 // Sheets as a spreadsheet, with a row for each lot in each batch.
 import browser
 import csv
-import ./tables { lot_rows }
 import ../rules/kitchen { Sheet }
+import ../rules/lot_rows { lot_rows }
 
 const headings: List<Text> = [
   "Batch", "Date", "Recipe", "Outcome", "Ingredient", "Lot", "Supplier", "Halal certificate",

@@ -1,46 +1,13 @@
 // The three tables on a sheet.
 import fields
 import locale
-import time { Date }
 import extra/data_table
 import ../parts/plain_table { all_rows, fixed }
 import ../parts/swatch { Swatch }
 import ../rules/batch { Batch }
+import ../rules/lot_rows { lot_rows }
 import ../rules/recipe { Color }
 import ../words { grams, kilos }
-
-pub data LotRow {
-  position: Int,
-  ingredient: Text,
-  lot: Text,
-  supplier: Text,
-  certificate: Text,
-  valid_until: Date,
-  weight: Int,
-}
-
-LotRow is fields.Fields
-
-// Returns a row for each lot, in the recipe's order.
-pub fn lot_rows(batch: Batch) -> List<LotRow> {
-  var rows = List<LotRow>()
-  for source, weight in batch.grams_by_lot() {
-    rows.push(LotRow {
-      position: rows.size,
-      ingredient: source.product.ingredient,
-      lot: source.code,
-      supplier: source.product.supplier,
-      certificate: source.approval.certificate,
-      valid_until: source.approval.valid_until,
-      weight,
-    })
-  }
-
-  rows.sort_by(
-    row => batch.recipe.lines.find_where(line => line.ingredient == row.ingredient) else 0
-  )
-  rows
-}
 
 pub view LotTable(batch: Batch) {
   live columns = [

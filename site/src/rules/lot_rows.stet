@@ -1,0 +1,68 @@
+// The rows that list a batch's lots, on its sheet, in the archive and in the CSV.
+import fields
+import time { Date }
+import ./batch { Batch, Source, grams_from }
+
+// `position` is the order in which the lots were first used, and tells the rows apart.
+pub data LotRow {
+  position: Int,
+  ingredient: Text,
+  lot: Text,
+  supplier: Text,
+  certificate: Text,
+  valid_until: Date,
+  weight: Int,
+}
+
+pub LotRow is fields.Fields
+
+// The row names this lot and its approval, and has all that the batch took from it.
+spec fn is_row_for(row: LotRow, source: Source, batch: Batch) -> Bool {
+  (row.ingredient, row.supplier) == (source.product.ingredient, source.product.supplier)
+    and row.lot == source.code
+    and (row.certificate, row.valid_until)
+      == (source.approval.certificate, source.approval.valid_until)
+    and row.weight == grams_from(batch.pours, source)
+}
+
+// Returns a row for each lot, in the recipe's order. A lot whose approval was edited between two of
+// its pours has a row for each version.
+pub fn lot_rows(batch: Batch) -> List<LotRow> {
+  claim if batch.weight() returns weight { result.sum(row => row.weight) == weight }
+
+  // Every lot that went in is listed, and no other.
+  claim every pour in batch.pours {
+    any row in result { is_row_for(row, pour.source, batch) }
+  }
+
+  claim every row in result {
+    any pour in batch.pours { is_row_for(row, pour.source, batch) }
+  }
+
+  claim result.size == batch.grams_by_lot().size
+
+  totals = batch.grams_by_lot()
+  var rows = List<LotRow>()
+  for source, weight in totals {
+    invariant rows.map(row => row.weight) == totals.values()[..rows.size]
+    invariant every listed, _ in totals {
+      _rest.has(listed) or (any row in rows { is_row_for(row, listed, batch) })
+    }
+
+    rows.push(LotRow {
+      position: rows.size,
+      ingredient: source.product.ingredient,
+      lot: source.code,
+      supplier: source.product.supplier,
+      certificate: source.approval.certificate,
+      valid_until: source.approval.valid_until,
+      weight,
+    })
+  }
+
+  prove rows.sum(row => row.weight) == totals.values().sum()
+  rows.sort_by(
+    row => batch.recipe.lines.find_where(line => line.ingredient == row.ingredient) else 0
+  )
+  rows
+}
