@@ -70,6 +70,7 @@ The printed layout was only checked by eye.
   doesn't stop it. That's left to the kitchen's halal supervisor.
 - **The kettle and the bottles go by weight,** with no allowance for what boils off. A last bottle
   that's only part filled is counted.
+- **In the CSV,** a code or name that a spreadsheet would change, such as lot 0412, has a `'` before it.
 - **Limits.** Weights are whole grams, up to 2,000 kg. A recipe has up to 24 ingredients, and a batch
   needs at least 5 g of each.
 

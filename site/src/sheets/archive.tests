@@ -1,5 +1,6 @@
+import csv
 import test_tabs { BrowserTab, css, open_tab }
-import ../steps { finished_tab, pour, rows }
+import ../steps { finished_tab, pour, receive, rows }
 
 with test_tabs
 
@@ -32,6 +33,9 @@ test "the download has a row for each lot, and they add up to the batches" {
   tab = two_sheets()
   tab.click("Download all as CSV")
   lines = tab.downloads()[0].text().lines().map(line => line.split(',').list())
+  expect tab.downloads()[0].body.starts_with("\u{feff}")
+  expect lines[0].join(",")
+    == "Batch,Date,Recipe,Outcome,Ingredient,Lot,Supplier,Halal certificate,Valid until,Grams"
   expect lines[1].join(",")
     == "1,2027-03-01,Sos Cili,Bottled,Chili paste,CP-2611,Ladang Merah,SAMPLE-101,2027-10-27,9400"
   expect lines[1..].map(cells => "{cells[0]} {cells[3]} {cells[5]} {cells[9]}") == [
@@ -47,4 +51,21 @@ test "the download has a row for each lot, and they add up to the batches" {
 
 test "an empty archive says what will fill it" {
   expect open_tab("/sheets").is_visible("No sheets yet")
+}
+
+test "a lot's code reaches a spreadsheet as it was typed" {
+  // A leading ' is how a spreadsheet is told not to turn 0412 into 412, or 3-4 into a date.
+  (code, cell) = each((`A,"1"`, `A,"1"`), ("0412", "'0412"), ("3-4", "'3-4"), ("=1+1", "'=1+1"))
+  tab = open_tab("/stock")
+  receive(tab, "Chili paste", "Ladang Merah", code, "10")
+  tab.click("Weigh")
+  tab.click("Start weighing")
+  tab.click("Lot {code}")
+  pour(tab, "9000")
+  tab.click("Stop the batch")
+  tab.click("Stop and file its sheet")
+  tab.click("All sheets")
+  tab.click("Download all as CSV")
+  cells = csv.rows(tab.downloads()[0].text(), ',')
+  expect cells[1..].map(row => "{row[5]} {row[9]}") == ["{cell} 9000"]
 }

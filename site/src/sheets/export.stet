@@ -9,8 +9,16 @@ const headings: List<Text> = [
   "Valid until", "Grams",
 ]
 
+// What people typed is marked as words, or a spreadsheet would turn lot 0412 into 412.
+const formats: List<csv.ColumnFormat> = [
+  :general, :general, :words, :words, :words, :words, :words, :words, :general, :general,
+]
+
+// Without this, Excel garbles any name that isn't in ASCII.
+const byte_order_mark = "\u{feff}"
+
 fn as_csv(sheets: [Sheet]) -> Text {
-  var out = csv.Writer.for_people(',')
+  var out = csv.Writer.for_people(',', formats)
   out.write_row(headings)
   for sheet in sheets {
     outcome = if sheet.outcome is :bottled { "Bottled" } else { "Stopped" }
@@ -30,7 +38,7 @@ fn as_csv(sheets: [Sheet]) -> Text {
     }
   }
 
-  out.take_text()
+  "{byte_order_mark}{out.take_text()}"
 }
 
 pub fn download_sheets(sheets: [Sheet], name: Str) { Files.download(File([as_csv(sheets)], name)) }
