@@ -7,6 +7,9 @@ import widgets/toasts
 import ./lists/halal { HalalList }
 import ./lists/stock { Stock }
 import ./recipes/book { RecipeBook }
+import ./rules/batch { Batch }
+import ./rules/kitchen { Kitchen }
+import ./rules/pantry { Pantry }
 import ./settings/settings { Settings }
 import ./sheets/archive { Archive }
 import ./sheets/sheet { SheetPage }
@@ -17,6 +20,11 @@ import ./weigh/station { Station }
 // No records are erased until someone has said yes to it.
 claim before store.replace_kitchen(_) { dialog.confirm returned true }
 claim before store.delete_sheets_before(_) { dialog.confirm returned true }
+
+// The proofs about a reading are on the kitchen's own steps, so no screen may go around those.
+claim never uses Batch.add except [Kitchen.record]
+claim never uses Batch.strike_last except [Kitchen.strike_last]
+claim never uses Pantry.set_left except [Kitchen.record, Kitchen.strike_last, store.recount]
 
 view Layout(children: view()) {
   <div class="shell">

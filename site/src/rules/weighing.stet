@@ -132,20 +132,33 @@ pub fn careful_pours_are_safe(weighing: Weighing, line: Size, grams: Size) -> Bo
 // Returns the most of a line that could go in now without putting the batch on hold.
 pub fn Weighing.rescue_limit(self, line: Size) -> Size {
   require line < @recipe.lines.size
+  claim result <= @stock[line]
+  claim result == 0 or not @after(line, result).advice().is_held()
+  claim result == @stock[line] or @after(line, result + 1).advice().is_held()
 
   last_allowed(@stock[line], grams => not @after(line, grams).advice().is_held())
 }
 
 // Returns the largest batch that the kettle and the stock allow, for a kettle that's still empty.
 pub fn Weighing.largest_size(self) -> Size {
+  claim result == 0 or not Weighing { ..self, size: result }.advice().is_held()
+  claim result == @capacity or Weighing { ..self, size: result + 1 }.advice().is_held()
+
   last_allowed(@capacity, size => not Weighing { ..self, size }.advice().is_held())
 }
 
 // Finds where `is_allowed` stops being true, from 1 to `limit`, by halving. Rounding can make that
 // edge ragged by a few grams, and then this is one of the places where it stops.
 fn last_allowed(limit: Size, is_allowed: fn(Size) -> Bool) -> Size {
+  claim result <= limit
+  claim result == 0 or is_allowed(result)
+  claim result == limit or not is_allowed(result + 1)
+
   var low: Size = 0, high = limit
   while low < high {
+    invariant low <= high <= limit
+    invariant (low == 0 or is_allowed(low)) and (high == limit or not is_allowed(high + 1))
+
     middle = high - (high - low) / 2
     if is_allowed(middle) { low = middle } else { high = middle - 1 }
   }
