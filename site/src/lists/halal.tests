@@ -1,6 +1,6 @@
 import test_tabs { BrowserTab, css, open_blank_tab, open_tab, role, wait }
 import time
-import ../steps { add_approval, asked, finished_tab, in_days, pour, rows, started_tab }
+import ../steps { add_approval, asked, finished_tab, in_days, pour, pour_each, rows, started_tab }
 
 with test_tabs
 
@@ -121,4 +121,22 @@ test "an approval ends at midnight in Malaysia, on a page that's been left open"
   wait(2s)
   expect tab.texts(css(".cause"))
     == ["Sugar is 6,000 g short. It needs 6,000 g, and approved lots have 0 g."]
+}
+
+test "an early batch in Malaysia goes by the kitchen's date, while it's still yesterday in UTC" {
+  tab = open_blank_tab()
+  tab.set_time_zone("Asia/Kuala_Lumpur")
+  tab.visit("/halal")
+  tab.click("Edit Sugar from Gula Utara")
+  tab.type("Valid from", "2027-03-02")
+  tab.click("Save")
+  tab.click("Weigh")
+  expect tab.is_disabled("Start weighing")
+
+  wait((time.parse("2027-03-02T06:00:00+08:00") else panic("that's a moment")) - Clock.now())
+  tab.click("Start weighing")
+  pour_each(tab, ["9000", "6000", "3000", "1600", "400"])
+  tab.click("Finish the batch")
+  tab.click("All sheets")
+  expect rows(tab, ".archive", [2, 3]) == ["Mar 2, 2027 | As planned"]
 }

@@ -43,6 +43,16 @@ test "editing a recipe leaves the batch in the kettle alone" {
   expect asked(tab) == "Chili paste 9,000 g"
 }
 
+test "an edit that was left open can't undo another tab's change to the recipe" {
+  tabs = [open_tab("/recipes"), open_tab("/recipes")]
+  for tab in tabs { tab.click("Edit Sos Cili") }
+  tabs[1].type("Grams of ingredient 5", "150")
+  for tab in reverse tabs { tab.click("Save") }
+
+  expect tabs[0].is_visible("That has changed in another tab, so nothing was done.")
+  expect tabs[0].texts(css(".recipe:first-child li"))[4] == "Salt 150 g"
+}
+
 test "ingredients can be put in another order" {
   tab = open_tab("/recipes")
   tab.click("Edit Sos Cili")

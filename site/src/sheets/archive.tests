@@ -1,6 +1,6 @@
 import csv
 import test_tabs { BrowserTab, css, open_tab }
-import ../steps { finished_tab, pour, receive, rows }
+import ../steps { finished_tab, pour, pour_each, receive, rows, started_tab }
 
 with test_tabs
 
@@ -47,6 +47,17 @@ test "the download has a row for each lot, and they add up to the batches" {
     "1 Bottled GP-77 442",
     "2 Stopped GM-230 9000",
   ]
+}
+
+test "the sheet and the archive count bottles by what was weighed, and not by the plan" {
+  // 20 kg would be 59 bottles.
+  tab = started_tab()
+  pour_each(tab, ["9045", "6030", "3000", "1600", "400"])
+  tab.click("Finish the batch")
+  expect tab.texts(css(".figures dd"))[2..] == ["60 × 340 g", "59 full, and one with 15 g"]
+  expect tab.count(css(".bottle")) == 60
+  tab.click("All sheets")
+  expect rows(tab, ".archive", [5, 6]) == ["20,075 g | 60"]
 }
 
 test "an empty archive says what will fill it" {

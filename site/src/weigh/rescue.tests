@@ -70,6 +70,16 @@ test "a fix doesn't strike out a reading that another tab has added meanwhile" {
   expect asked(tab) == "Vinegar 3,000 g"
 }
 
+test "a stop that was left open doesn't close a batch that another tab has moved on" {
+  tab = started_tab()
+  pour(tab, "9000")
+  tab.click("Stop the batch")
+  pour(open_tab("/"), "6000")
+  tab.click("Stop and file its sheet")
+  expect tab.is_visible("That has changed in another tab, so nothing was done.")
+  expect asked(tab) == "Vinegar 3,000 g"
+}
+
 test "stopping a batch leaves its pours out of stock" {
   tab = started_tab()
   tab.click("Cancel the batch")
