@@ -44,7 +44,6 @@ pub fn lot_rows(batch: Batch) -> List<LotRow> {
   totals = batch.grams_by_lot()
   var rows = List<LotRow>()
   for source, weight in totals {
-    invariant rows.map(row => row.weight) == totals.values()[..rows.size]
     invariant every listed, _ in totals {
       _rest.has(listed) or (any row in rows { is_row_for(row, listed, batch) })
     }

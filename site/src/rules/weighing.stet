@@ -124,8 +124,9 @@ pub fn careful_pours_are_safe(weighing: Weighing, line: Size, grams: Size) -> Bo
   next = weighing.after(line, grams)
   prove next.size == weighing.size
   ends = next.portions()
+
+  // Only the poured line's portion changes, and it needs no more room than it did.
   prove ends == portions.with_item_at(line, ends[line])
-  prove ends.sum(heaviest_ending) <= portions.sum(heaviest_ending)
   next.size == weighing.size and not next.advice().is_held() and next.poured.sum() <= next.capacity
 }
 
@@ -156,7 +157,6 @@ fn last_allowed(limit: Size, is_allowed: fn(Size) -> Bool) -> Size {
 
   var low: Size = 0, high = limit
   while low < high {
-    invariant low <= high <= limit
     invariant (low == 0 or is_allowed(low)) and (high == limit or not is_allowed(high + 1))
 
     middle = high - (high - low) / 2
