@@ -41,6 +41,19 @@ pub fn pour_each(tab: BrowserTab, readings: [Str]) {
   for reading in readings { pour(tab, reading) }
 }
 
+pub fn strike_last(tab: BrowserTab) {
+  tab.click("Fix the last reading")
+  tab.click("Strike it out")
+}
+
+// Records a pour that the page didn't ask for.
+pub fn record_extra(tab: BrowserTab, lot: Str, reading: Str) {
+  tab.click("Something else went in")
+  tab.type("From", lot)
+  tab.type("Grams that went in", reading)
+  tab.click("Add to the batch")
+}
+
 // Finishes a batch whose sugar was 10% over, and leaves the tab on its sheet.
 pub fn finished_tab() -> BrowserTab {
   tab = started_tab()

@@ -64,6 +64,13 @@ test "a reading is refused for the wrong lot, or for more than the lot has" {
   expect kitchen.record(0, 1, 100, noon_on(15)) fails Refusal.not_due
 }
 
+test "the second lot of one pour is recorded, though the first was enough" {
+  var kitchen = started_kitchen()
+  kitchen.record(0, 0, 10_400, noon_on(15))
+  kitchen.record(0, 1, 200, noon_on(15))
+  expect kitchen.batch?.weight() == 10_600 and kitchen.batch?.size() == 21_200
+}
+
 test "a pour names its own lot's supplier, and only that supplier's withdrawal warns of it" {
   var kitchen = started_kitchen()
   from_bala = Product { ingredient: "Chili", supplier: "Bala" }

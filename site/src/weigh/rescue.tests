@@ -1,5 +1,5 @@
 import test_tabs { css, open_tab }
-import ../steps { asked, layers, pour, pour_each, started_tab }
+import ../steps { asked, layers, pour, pour_each, record_extra, rows, started_tab, strike_last }
 
 with test_tabs
 
@@ -103,4 +103,30 @@ test "an overpoured top-up is rescued again, and counts what was already in" {
   expect tab.texts(css(".rescue h2")) == ["Rescued: 22 kg becomes 23 kg"]
   expect tab.has_text(css(".rescue p"), "Chili paste went 450 g over.")
   expect asked(tab) == "Top up Sugar 300 g"
+}
+
+test "a top-up that was struck out on the way to an earlier reading can be entered again" {
+  tab = started_tab()
+  tab.click("Lot CP-2618")
+  pour_each(tab, ["9000", "6600", "900"])
+  for _ in 0..2 { strike_last(tab) }
+
+  // The sugar was right after all, so it's now the chili that's 10% over.
+  pour(tab, "6000")
+  record_extra(tab, "Chili paste, lot CP-2618", "900")
+  expect tab.texts(css(".rescue h2")) == ["Rescued: 20 kg becomes 22 kg"]
+  expect asked(tab) == "Top up Sugar 600 g"
+}
+
+test "a pour that ran on into a second lot has both lots on its sheet, even if it held the batch" {
+  tab = started_tab()
+  tab.click("Lot CP-2618")
+  pour(tab, "14000")
+  expect tab.is_visible("Don't pour any more")
+  record_extra(tab, "Chili paste, lot CP-2611", "200")
+  expect tab.is_visible("Don't pour any more")
+
+  tab.click("Stop the batch")
+  tab.click("Stop and file its sheet")
+  expect rows(tab, ".lot-table", [2, 6]) == ["CP-2618 | 14,000 g", "CP-2611 | 200 g"]
 }
