@@ -121,12 +121,11 @@ pub fn Kitchen.start(edit self, recipe: Recipe, size: Grams, cook: Str, day: Dat
 pub fn Kitchen.record(edit self, line: Size, lot_id: Size, grams: Grams, stamp: Stamp) {
   claim if fails { identical(self, old self) }
 
-  // It's accepted exactly when the page is asking for that ingredient, and offering that lot of it.
+  // Whatever went in from an offered lot gets on the record, whether or not it was asked for.
   claim succeeds
     == (old @batch is some(before)
-      and old @weighing(before, stamp.day).advice() is :add(due)
-      and line < due.size
-      and due[line] > 0
+      and before.weight() <= 2_000_000
+      and line < before.recipe.lines.size
       and old @pantry.lots.get(lot_id) is some(lot)
       and old @pantry.offered(before.recipe.lines[line].ingredient, stamp.day).has(lot)
       and grams <= lot.left)
