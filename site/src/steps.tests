@@ -48,7 +48,7 @@ pub fn strike_last(tab: BrowserTab) {
 
 // Records a pour that the page didn't ask for.
 pub fn record_extra(tab: BrowserTab, lot: Str, reading: Str) {
-  tab.click("Something else went in")
+  tab.click("More went in")
   tab.type("From", lot)
   tab.type("Grams that went in", reading)
   tab.click("Add to the batch")

@@ -55,7 +55,7 @@ pub table explain(refusal: Refusal) -> Str {
   :out_of_date     => "That has changed in another tab, so nothing was done."
   :on_hold         => "The kettle or the approved stock no longer allows this batch."
   :too_small       => "That batch is too small to weigh."
-  :not_due         => "No more of that ingredient is due."
+  :past_any_kettle => "This batch is already over 2,000 kg. Fix its readings, or stop it."
   :lot_not_offered => "That lot has no current halal approval."
   :more_than_lot   => "That's more than the lot has left."
   :unfinished      => "Some ingredients are still due."

@@ -2,7 +2,7 @@
 import json { Json }
 import time { Date }
 import ./batch { Batch, Source, Stamp }
-import ./pantry { Grams, Pantry }
+import ./pantry { Grams, Pantry, max_grams }
 import ./recipe { Recipe }
 import ./weighing { Weighing }
 
@@ -37,7 +37,7 @@ pub type Refusal =
   | out_of_date
   | on_hold
   | too_small
-  | not_due
+  | past_any_kettle
   | lot_not_offered
   | more_than_lot
   | unfinished
@@ -116,8 +116,8 @@ pub fn Kitchen.start(edit self, recipe: Recipe, size: Grams, cook: Str, day: Dat
   @batch = Batch(@next_number, recipe, size, cook)
 }
 
-// Records a scale reading against a lot. An overpour is recorded like any other, even if it can't
-// be rescued, since it's in the kettle all the same.
+// Records a scale reading against a lot. It's recorded even if it wasn't asked for or can't be
+// rescued, since it's in the kettle all the same.
 pub fn Kitchen.record(edit self, line: Size, lot_id: Size, grams: Grams, stamp: Stamp) {
   claim if fails { identical(self, old self) }
 
@@ -161,8 +161,7 @@ pub fn Kitchen.record(edit self, line: Size, lot_id: Size, grams: Grams, stamp: 
   claim identical(self, Kitchen { ..old self, pantry: @pantry, batch: @batch })
 
   var current = @batch else fail Refusal.kettle_empty
-  :add(due) = @weighing(current, stamp.day).advice() else fail Refusal.on_hold
-  if (due.get(line) else 0) == 0 { fail Refusal.not_due }
+  if current.weight() > max_grams { fail Refusal.past_any_kettle }
   lot = @pantry.lots.get(lot_id) else fail Refusal.lot_not_offered
   approval = @pantry.approvals.get(lot.product) else fail Refusal.lot_not_offered
   source = Source { lot_id, code: lot.code, product: lot.product, approval }

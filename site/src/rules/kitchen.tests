@@ -60,8 +60,15 @@ test "a reading is refused for the wrong lot, or for more than the lot has" {
   expect kitchen.record(0, 4, 100, noon_on(15)) fails Refusal.lot_not_offered
   expect kitchen.record(0, 2, 100, noon_on(15)) fails Refusal.lot_not_offered
   expect kitchen.record(0, 1, 5_001, noon_on(15)) fails Refusal.more_than_lot
-  kitchen.record(0, 0, 10_000, noon_on(15))
-  expect kitchen.record(0, 1, 100, noon_on(15)) fails Refusal.not_due
+  expect kitchen.record(3, 0, 100, noon_on(15)) fails Refusal.lot_not_offered
+}
+
+test "a held batch takes more readings, until it's past the largest kettle" {
+  var kitchen = started_kitchen()
+  kitchen.pantry.receive("C4", from_ali("Chili"), 2_000_000)
+  kitchen.record(0, 5, 2_000_000, noon_on(15))
+  kitchen.record(1, 2, 1, noon_on(15))
+  expect kitchen.record(1, 2, 1, noon_on(15)) fails Refusal.past_any_kettle
 }
 
 test "the second lot of one pour is recorded, though the first was enough" {
@@ -90,7 +97,8 @@ test "a pour names its own lot's supplier, and only that supplier's withdrawal w
 test "an approval that runs out in the middle of a batch holds it until it's renewed" {
   var kitchen = started_kitchen()
   kitchen.record(0, 0, 10_000, noon_on(20))
-  expect kitchen.record(1, 2, 6_000, noon_on(21)) fails Refusal.on_hold
+  expect kitchen.batch is some(held) and kitchen.weighing(held, march(21)).advice().is_held()
+  expect kitchen.record(1, 2, 6_000, noon_on(21)) fails Refusal.lot_not_offered
   for ingredient in ["Sugar", "Vinegar"] {
     kitchen.pantry.approvals[from_ali(ingredient)].valid_until = march(31)
   }

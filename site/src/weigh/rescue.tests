@@ -113,7 +113,7 @@ test "a top-up that was struck out on the way to an earlier reading can be enter
 
   // The sugar was right after all, so it's now the chili that's 10% over.
   pour(tab, "6000")
-  record_extra(tab, "Chili paste, lot CP-2618", "900")
+  record_extra(tab, "Chili paste, lot CP-2618 from Ladang Merah", "900")
   expect tab.texts(css(".rescue h2")) == ["Rescued: 20 kg becomes 22 kg"]
   expect asked(tab) == "Top up Sugar 600 g"
 }
@@ -123,10 +123,36 @@ test "a pour that ran on into a second lot has both lots on its sheet, even if i
   tab.click("Lot CP-2618")
   pour(tab, "14000")
   expect tab.is_visible("Don't pour any more")
-  record_extra(tab, "Chili paste, lot CP-2611", "200")
+  record_extra(tab, "Chili paste, lot CP-2611 from Ladang Merah", "200")
   expect tab.is_visible("Don't pour any more")
 
   tab.click("Stop the batch")
   tab.click("Stop and file its sheet")
   expect rows(tab, ".lot-table", [2, 6]) == ["CP-2618 | 14,000 g", "CP-2611 | 200 g"]
+}
+
+test "an extra pour needs an approved lot that has that much, and a batch that hasn't moved on" {
+  tab = started_tab()
+  tab.click("More went in")
+  expect tab.texts(css("option")) == [
+    "Choose a lot",
+    "Chili paste, lot CP-2611 from Ladang Merah",
+    "Chili paste, lot CP-2618 from Ladang Merah",
+    "Sugar, lot GU-0412 from Gula Utara",
+    "Vinegar, lot CK-118 from Cuka Seri",
+    "Garlic, lot BW-905 from Ladang Merah",
+    "Salt, lot GP-77 from Garam Pantai",
+  ]
+  tab.click("Add to the batch")
+  expect tab.texts(css("dialog .alert")) == ["Choose the lot that you poured from."]
+  tab.type("From", "Vinegar, lot CK-118 from Cuka Seri")
+  expect tab.texts(css("dialog .alert")) == ["Enter whole grams, such as 4500."]
+  tab.type("Grams that went in", "4001")
+  expect tab.has_text(css("dialog .alert"), "CK-118 has only 4,000 g left.")
+
+  tab.type("Grams that went in", "4000")
+  pour(open_tab("/"), "9000")
+  tab.click("Add to the batch")
+  expect tab.is_visible("That has changed in another tab, so nothing was done.")
+  expect layers(tab, "poured").size == 1
 }

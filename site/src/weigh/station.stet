@@ -2,6 +2,7 @@
 import icons { Icon }
 import router
 import widgets/dialog
+import ./extra_pour { ExtraPourButton }
 import ./rescue { Hold, Rescue, latest_overpour }
 import ./stop { StopButton }
 import ./kettle { Kettle }
@@ -82,6 +83,7 @@ view WaysOut(batch: Batch, on.fix) {
   if not batch.pours.is_empty() {
     <button on.click={on.fix()}><Icon name={icons.pencil}/>"Fix the last reading"</button>
   }
+  <ExtraPourButton batch={batch}/>
   <StopButton batch={batch}/>
 }
 
