@@ -1,11 +1,17 @@
 import test_tabs { BrowserTab, css, open_tab }
-import ../steps { asked, finished_tab, pour_each, receive, rows, started_tab }
+import ../steps { asked, finished_tab, pour, pour_each, receive, rows, started_tab, strike_last }
 
 with test_tabs
 
 fn lots(tab: BrowserTab, search: Str) -> List<Text> {
   tab.type("Search", search)
   rows(tab, ".stock", [1, 2, 3, 4, 5])
+}
+
+fn recount(tab: BrowserTab, code: Str, count: Str) {
+  tab.click("Recount {code}")
+  tab.type("Grams in the lot", count)
+  tab.click("Save the count")
 }
 
 test "stock shows what a batch has left of each lot, and each lot's standing" {
@@ -52,12 +58,8 @@ test "a lot that's half filled in, or already there, isn't added" {
 
 test "a lot can be recounted, or written off" {
   tab = open_tab("/stock")
-  for (code, count) in [("CK-118", "3,950"), ("PB-31", "0")] {
-    tab.click("Recount {code}")
-    tab.type("Grams in the lot", count)
-    tab.click("Save the count")
-  }
-
+  recount(tab, "CK-118", "3,950")
+  recount(tab, "PB-31", "0")
   expect lots(tab, "vinegar") == ["Vinegar | CK-118 | Cuka Seri | Approved | 3,950 g"]
 }
 
@@ -70,4 +72,25 @@ test "a lot that had more than its count is recounted without losing the reading
   expect tab.texts(css(".verdict")) == ["450 g over. The batch will grow to 21 kg."]
   tab.click("Record")
   expect asked(tab) == "Sugar 6,300 g"
+}
+
+test "striking out a reading doesn't add to a lot that has been recounted since" {
+  // Only 900 g went in, which the count shows.
+  tab = started_tab()
+  pour(tab, "9000")
+  tab.click("Stock")
+  recount(tab, "CP-2611", "8500")
+  tab.click("Weigh")
+  strike_last(tab)
+  expect tab.texts(css(".lot-line"))[0] == "CP-2611 8,500 g left"
+}
+
+test "a count that was left open can't undo a pour from another tab" {
+  tab = open_tab("/stock")
+  tab.click("Recount CP-2611")
+  tab.type("Grams in the lot", "9350")
+  pour(started_tab(), "9000")
+  tab.click("Save the count")
+  expect lots(tab, "CP-2611") == ["Chili paste | CP-2611 | Ladang Merah | Approved | 400 g"]
+  expect tab.is_visible("That has changed in another tab, so nothing was done.")
 }
