@@ -6,7 +6,7 @@ import time { Date }
 import widgets/toasts
 import ./rules/batch { Batch, Stamp }
 import ./rules/kitchen { Kitchen, Refusal }
-import ./rules/pantry { Approval, Grams, Product }
+import ./rules/pantry { Approval, Grams, Lot, Product }
 import ./rules/recipe { Recipe }
 import ./sample { sample_kitchen }
 import ./words { explain }
@@ -82,7 +82,7 @@ pub fn receive(code: Str, product: Product, grams: Grams) {
   @slot.change(it => it.pantry.receive(code, product, grams))
 }
 
-pub fn recount(lot_id: Size, grams: Size) { @slot.change(it => it.pantry.set_left(lot_id, grams)) }
+pub fn recount(seen: Lot, grams: Size) { attempt(it => it.recount(seen, grams)) }
 
 // `seen` is the entry that was being edited, so that an old form can't undo a withdrawal.
 pub fn set_approval(product: Product, seen: Approval?, approval: Approval?) {

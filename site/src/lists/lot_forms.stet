@@ -78,7 +78,7 @@ pub view RecountDialog(lot: Lot, hint: Str, on.close) {
   live count: Size? = if @typed.trim() == "0" { 0 } else { read_grams(@typed) }
 
   fn save() {
-    store.recount(lot.id, @count else return)
+    store.recount(lot, @count else return)
     on.close()
   }
 

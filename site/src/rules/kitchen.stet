@@ -2,7 +2,7 @@
 import json { Json }
 import time { Date }
 import ./batch { Batch, Source, Stamp }
-import ./pantry { Grams, Pantry, max_grams }
+import ./pantry { Grams, Lot, Pantry, max_grams }
 import ./recipe { Recipe }
 import ./weighing { Weighing }
 
@@ -221,6 +221,16 @@ pub fn Kitchen.strike_last(edit self) {
   lot_id = pour.source.lot_id
   @pantry.set_left(lot_id, @pantry.lots[lot_id].left + pour.grams)
   @batch = current
+}
+
+// Sets a lot to what was counted on the shelf. `seen` is the lot as it was listed at the count.
+pub fn Kitchen.recount(edit self, seen: Lot, grams: Size) {
+  claim succeeds == (old @pantry.lots.get(seen.id) == seen)
+  claim if fails { identical(self, old self) }
+  claim if succeeds { moved(old @pantry, @pantry, seen.id, grams - seen.left) }
+
+  if seen.id >= @pantry.lots.size { fail Refusal.out_of_date }
+  @pantry.set_left(seen.id, grams)
 }
 
 // Closes a batch for bottling.

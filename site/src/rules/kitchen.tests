@@ -161,3 +161,36 @@ test "every gram that leaves a lot is in the kettle or on a sheet" (moves: List<
 
   expect left == lots_left(idle_kitchen())
 }
+
+type ChiliLot = Int where 0 <= it <= 1
+type Scoop = Int where 1 <= it <= 500
+type Count = Int where 0 <= it <= 5_000
+type Chore = scoop(ChiliLot, Scoop) | count(ChiliLot, Count) | strike
+
+test "a lot has its last count, less the readings since that still stand" (chores: List<Chore>) {
+  var kitchen = started_kitchen(), counts = lots_left(kitchen)
+  var since: List<List<Int>> = [[], []]
+  for chore in chores {
+    _ = {
+      match chore {
+        :scoop(id, grams) => {
+          kitchen.record(0, id, grams, noon_on(15))
+          since[id].push(grams)
+        }
+        :count(id, grams) => {
+          kitchen.recount(copy kitchen.pantry.lots[id], grams)
+          (counts[id], since[id]) = (grams, [])
+        }
+        :strike => {
+          id = kitchen.batch?.pours.last()?.source.lot_id else 0
+          kitchen.strike_last()
+          _ = since[id].pop()
+        }
+      }
+    } catch _ {}
+
+    for id in 0..2 {
+      expect kitchen.pantry.lots[id].left == counts[id] - since[id].sum()
+    }
+  }
+}

@@ -74,3 +74,13 @@ pub fn striking_undoes_a_reading(
   (some(before), some(after)) = (kitchen.batch, fixed.batch) else return false
   after.size() == before.size() and after.pours == before.pours and fixed.pantry == kitchen.pantry
 }
+
+// A count is what's really on the shelf, so striking out an earlier reading doesn't add to it.
+pub fn a_count_outlasts_a_strike(kitchen: Kitchen, lot: Lot, grams: Size) -> Bool {
+  claim result
+
+  var fixed = kitchen
+  fixed.recount(lot, grams) catch _ { return true }
+  fixed.strike_last() catch _ { return true }
+  fixed.pantry.lots[lot.id].left == grams
+}
