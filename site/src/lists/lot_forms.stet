@@ -73,12 +73,14 @@ pub view ProductFields(edit ingredient: Text, edit supplier: Text) {
 
 // `hint` says which weight is wanted, since that differs in the middle of a pour.
 pub view RecountDialog(lot: Lot, hint: Str, on.close) {
+  // A pour that's recorded while this is open makes the count out of date.
+  var seen = lot
   var typed = ""
 
   live count: Size? = if @typed.trim() == "0" { 0 } else { read_grams(@typed) }
 
   fn save() {
-    store.recount(lot, @count else return)
+    store.recount(@seen, @count else return)
     on.close()
   }
 

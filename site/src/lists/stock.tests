@@ -1,5 +1,5 @@
 import test_tabs { BrowserTab, css, open_tab }
-import ../steps { asked, finished_tab, pour, pour_each, receive, rows, started_tab, strike_last }
+import ../steps { asked, finished_tab, pour, pour_each, receive, rows, started_tab }
 
 with test_tabs
 
@@ -81,7 +81,9 @@ test "striking out a reading doesn't add to a lot that has been recounted since"
   tab.click("Stock")
   recount(tab, "CP-2611", "8500")
   tab.click("Weigh")
-  strike_last(tab)
+  tab.click("Fix the last reading")
+  expect tab.has_text(css("dialog"), "CP-2611 has been recounted since, so it gets nothing back.")
+  tab.click("Strike it out")
   expect tab.texts(css(".lot-line"))[0] == "CP-2611 8,500 g left"
 }
 

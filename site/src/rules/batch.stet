@@ -12,7 +12,15 @@ pub data Source { lot_id: Size, code: Text, product: Product, approval: Approval
 pub data Stamp { at: Moment, day: Date }
 
 // One scale reading. `size_before` is the batch that the cook was aiming for at the time.
-pub data Pour { line: Size, source: Source, grams: Grams, stamp: Stamp, size_before: Size }
+// `is_counted` says that its lot has been recounted since, so the stock no longer rests on it.
+pub data Pour {
+  line: Size,
+  source: Source,
+  grams: Grams,
+  stamp: Stamp,
+  size_before: Size,
+  is_counted: Bool = false,
+}
 
 // `struck` has the readings that were mistyped. They count for nothing, but stay on the record.
 pub type Batch {
@@ -76,6 +84,12 @@ pub fn Batch.add(edit self, line: Size, source: Source, grams: Grams, stamp: Sta
   claim if @size() returns size { @recipe.is_next_size(old @size(), @poured(), size) }
 
   @pours.push(Pour { line, source, grams, stamp, size_before: @size() })
+}
+
+pub fn Batch.mark_counted(edit self, lot_id: Size) {
+  for edit pour in @pours {
+    if pour.source.lot_id == lot_id { pour.is_counted = true }
+  }
 }
 
 // Strikes out the latest reading, and with it any rescale that it caused.

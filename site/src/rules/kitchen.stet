@@ -1,7 +1,7 @@
 // Everything that the page keeps, and the steps that take a batch from the pantry to its sheet.
 import json { Json }
 import time { Date }
-import ./batch { Batch, Source, Stamp }
+import ./batch { Batch, Pour, Source, Stamp }
 import ./pantry { Grams, Lot, Pantry, max_grams }
 import ./recipe { Recipe }
 import ./weighing { Weighing }
@@ -194,7 +194,8 @@ spec fn moved(before: Pantry, after: Pantry, lot_id: Int, grams: Int) -> Bool {
     })
 }
 
-// Strikes out the latest reading as mistyped, and gives its grams back to its lot.
+// Strikes out the latest reading as mistyped, and gives its grams back to its lot, unless that has
+// been counted since.
 pub fn Kitchen.strike_last(edit self) {
   claim if fails { identical(self, old self) }
   claim if succeeds {
@@ -202,7 +203,12 @@ pub fn Kitchen.strike_last(edit self) {
       and @batch is some(after)
       and before.pours.last() is some(pour)
       and before.pours == after.pours + [pour]
-      and moved(old @pantry, @pantry, pour.source.lot_id, pour.grams)
+      and moved(
+        old @pantry,
+        @pantry,
+        pour.source.lot_id,
+        if pour.is_counted { 0 } else { pour.grams },
+      )
   }
 
   // The reading stays on the record.
@@ -219,7 +225,10 @@ pub fn Kitchen.strike_last(edit self) {
   if current.pours.is_empty() { fail Refusal.kettle_empty }
   pour = current.strike_last()
   lot_id = pour.source.lot_id
-  @pantry.set_left(lot_id, @pantry.lots[lot_id].left + pour.grams)
+  if not pour.is_counted {
+    @pantry.set_left(lot_id, @pantry.lots[lot_id].left + pour.grams)
+  }
+
   @batch = current
 }
 
@@ -229,8 +238,22 @@ pub fn Kitchen.recount(edit self, seen: Lot, grams: Size) {
   claim if fails { identical(self, old self) }
   claim if succeeds { moved(old @pantry, @pantry, seen.id, grams - seen.left) }
 
-  if seen.id >= @pantry.lots.size { fail Refusal.out_of_date }
+  // In the batch, it only marks that lot's pours.
+  claim identical(self, Kitchen { ..old self, pantry: @pantry, batch: @batch })
+  claim (@batch is none) == (old @batch is none)
+  claim if succeeds and old @batch is some(before) and @batch is some(after) {
+    is_same_batch(before, after)
+      and after.struck == before.struck
+      and after.pours.size == before.pours.size
+      and (every i, pour in before.pours {
+        after.pours[i]
+          == (if pour.source.lot_id == seen.id { Pour { ..pour, is_counted: true } } else { pour })
+      })
+  }
+
+  if @pantry.lots.get(seen.id) != seen { fail Refusal.out_of_date }
   @pantry.set_left(seen.id, grams)
+  if edit @batch is some(current) { current.mark_counted(seen.id) }
 }
 
 // Closes a batch for bottling.

@@ -88,9 +88,16 @@ view WaysOut(batch: Batch, on.fix) {
 }
 
 fn ask_if_mistyped(pour: Pour) -> Bool {
+  var detail = "Take nothing out of the kettle. The reading stays on the sheet, struck out, and you enter what really went in."
+  if pour.is_counted {
+    detail.add(
+      " {pour.source.code} has been recounted since, so it gets nothing back. Recount it as it was before the pour, and then enter the reading."
+    )
+  }
+
   await dialog.confirm(
     "Was {grams(pour.grams)} of {pour.source.product.ingredient} mistyped?",
-    detail: "Take nothing out of the kettle. The reading stays on the sheet, struck out, and you enter what really went in.",
+    detail: detail,
     accept: "Strike it out",
     decline: "It was right",
   )
