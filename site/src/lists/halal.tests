@@ -1,6 +1,8 @@
 import test_tabs { BrowserTab, css, open_blank_tab, open_tab, role, wait }
 import time
-import ../steps { add_approval, asked, finished_tab, in_days, pour, pour_each, rows, started_tab }
+import ../steps {
+  add_approval, asked, finished_tab, in_days, pour, pour_each, rows, started_tab, strike_last,
+}
 
 with test_tabs
 
@@ -100,6 +102,19 @@ test "a batch warns of a withdrawn lot that's already in the kettle" {
   withdraw(tab, "Chili paste from Ladang Merah")
   tab.click("Weigh")
   expect tab.has_text(css(".withdrawn"), "Lot CP-2611")
+}
+
+test "fixing a reading from a withdrawn lot keeps the warning, and picks no other lot" {
+  tab = started_tab()
+  tab.click("Halal list")
+  add_approval(tab, "Vinegar", "Pasar Borong Jaya", "H-1", in_days(5))
+  tab.click("Weigh")
+  pour_each(tab, ["9000", "6000", "300"])
+  withdraw(tab, "Vinegar from Cuka Seri")
+  tab.click("Weigh")
+  strike_last(tab)
+  expect not tab.is_checked("Lot PB-31")
+  expect tab.has_text(css(".withdrawn"), "Lot CK-118")
 }
 
 test "an approval ends at midnight in Malaysia, on a page that's been left open" {

@@ -53,6 +53,15 @@ test "fixing a mistyped reading goes back to the same ingredient and lot" {
   expect tab.is_visible("40,000 g left") and layers(tab, "poured").is_empty()
 }
 
+test "a reading that's struck out isn't asked for as a fresh pour" {
+  tab = started_tab()
+  pour(tab, "900")
+  strike_last(tab)
+  expect tab.texts(css(".target p")) == [
+    "Type what really went in, and pour only if nothing did. From 8,955 to 9,045 g is on target.",
+  ]
+}
+
 test "a top-up starts from the lot that's already open" {
   tab = started_tab()
   tab.click("Lot CP-2618")
