@@ -79,14 +79,17 @@ pub fn is_too_small(trial: Weighing) -> Bool {
   trial.portions().any(portion => portion.target < min_target)
 }
 
-// Returns the lots in a batch whose approval has been withdrawn since they were poured.
+// Returns the lots in a batch whose approval has been withdrawn since they were poured. That
+// includes those whose readings were struck out, since a typing slip takes nothing out of the kettle.
 pub fn Kitchen.withdrawn_in(self, batch: Batch) -> List<Source> {
-  claim every pour in batch.pours {
+  claim every pour in batch.pours + batch.struck {
     result.has(pour.source)
       == (@pantry.approvals.get(pour.source.product) is some(entry) and entry.is_withdrawn)
   }
 
-  claim every source in result { batch.pours.any(pour => pour.source == source) }
+  claim every source in result {
+    any pour in batch.pours + batch.struck { pour.source == source }
+  }
 
   sources = batch.grams_by_lot().keys()
   sources.filter(source => @pantry.approvals.get(source.product)?.is_withdrawn else false)

@@ -62,6 +62,37 @@ test "a reading that's struck out isn't asked for as a fresh pour" {
   ]
 }
 
+test "each struck reading is remembered with its lot, until it's entered again" {
+  (strikes, interruption) = (each(1..=3), each("none", "another screen", "reload", "new tab"))
+  readings: List<(Text, Text, Text)> = [
+    ("4,000", "Chili paste", "CP-2618"), ("5,000", "Chili paste", "CP-2611"),
+    ("6,000", "Sugar", "GU-0412"),
+  ]
+  var tab = started_tab()
+  for (reading, _, code) in readings {
+    tab.click("Lot {code}")
+    pour(tab, reading)
+  }
+
+  for _ in 0..strikes { strike_last(tab) }
+  for next in 3 - strikes..3 {
+    match interruption {
+      "another screen" => for screen in ["Stock", "Weigh"] { tab.click(screen) }
+      "reload" => tab.reload()
+      "new tab" => tab = open_tab("/")
+      else => {}
+    }
+
+    expect tab.is_checked("Lot {readings[next].2}")
+    expect not tab.has_text(css(".target p"), "Zero the scale")
+    expect tab.texts(css(".to-redo li"))
+      == readings[next..].map(((reading, name, code)) => "{reading} g of {name}, lot {code}")
+    pour(tab, readings[next].0)
+  }
+
+  expect tab.count(css(".to-redo")) == 0 and tab.has_text(css(".target p"), "Zero the scale")
+}
+
 test "a top-up starts from the lot that's already open" {
   tab = started_tab()
   tab.click("Lot CP-2618")
