@@ -1,8 +1,6 @@
 import test_tabs { BrowserTab, css, open_blank_tab, open_tab, role, wait }
 import time
-import ../steps {
-  add_approval, asked, finished_tab, in_days, pour, pour_each, rows, started_tab, strike_last,
-}
+import ../steps { add_approval, asked, finished_tab, in_days, pour, pour_each, rows, started_tab }
 
 with test_tabs
 
@@ -112,9 +110,17 @@ test "fixing a reading from a withdrawn lot keeps the warning, and picks no othe
   pour_each(tab, ["9000", "6000", "300"])
   withdraw(tab, "Vinegar from Cuka Seri")
   tab.click("Weigh")
-  strike_last(tab)
+  expect tab.has_text(css(".withdrawn"), "Lot CK-118 is in this batch")
+  tab.click("Fix the last reading")
+  expect tab.has_text(css("dialog"), "CK-118 isn't approved today")
+  tab.click("Strike it out")
   expect not tab.is_checked("Lot PB-31")
-  expect tab.has_text(css(".withdrawn"), "Lot CK-118")
+  expect tab.has_text(css(".withdrawn"), "Lot CK-118 may be in this batch")
+
+  tab.click("Lot PB-31")
+  pour_each(tab, ["3000", "1600", "400"])
+  tab.click("Finish the batch")
+  expect tab.has_text(css(".sheet .withdrawn"), "Lot CK-118 may be in this batch")
 }
 
 test "an approval ends at midnight in Malaysia, on a page that's been left open" {

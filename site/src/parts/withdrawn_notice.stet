@@ -5,8 +5,14 @@ import ../store
 // Whether the batch may still be sold is for the kitchen's halal supervisor to say.
 pub view WithdrawnNotice(batch: Batch) {
   for source in store.kitchen.withdrawn_in(batch) key source {
+    is_in = batch.pours.any(pour => pour.source == source)
+    place = if is_in {
+      "is in this batch"
+    } else {
+      "may be in this batch, since its reading was struck out"
+    }
     <p class="alert danger withdrawn" role="alert">
-      "Lot {source.code} is in this batch, and the approval of {source.product.ingredient} from {source.product.supplier} has since been withdrawn. Ask your halal supervisor before you use the sauce."
+      "Lot {source.code} {place}, and the approval of {source.product.ingredient} from {source.product.supplier} has since been withdrawn. Ask your halal supervisor before you use the sauce."
     </p>
   }
 }

@@ -23,6 +23,7 @@ pub data Pour {
 }
 
 // `struck` has the readings that were mistyped. They count for nothing, but stay on the record.
+// `to_redo` has those of them that haven't been entered again, with the earliest reading last.
 pub type Batch {
   pub readonly number: Int,
   pub readonly recipe: Recipe,
@@ -30,6 +31,7 @@ pub type Batch {
   pub readonly cook: Text,
   pub readonly pours: List<Pour>,
   pub readonly struck: List<Pour>,
+  pub readonly to_redo: List<Pour> = [],
 }
   // Every pour is of one of the recipe's ingredients, under an approval that was current that day.
   claim every pour in @pours { is_allowed(@recipe, pour.line, pour.source, pour.stamp.day) }
@@ -84,7 +86,11 @@ pub fn Batch.add(edit self, line: Size, source: Source, grams: Grams, stamp: Sta
   claim if @size() returns size { @recipe.is_next_size(old @size(), @poured(), size) }
 
   @pours.push(Pour { line, source, grams, stamp, size_before: @size() })
+  if @to_redo.find_last_where(pour => pour.line == line) is some(at) { _ = @to_redo.remove(at) }
 }
+
+// Returns the struck reading that the next one for this line takes the place of.
+pub fn Batch.redo_for(self, line: Size) -> Pour? { @to_redo.last_where(pour => pour.line == line) }
 
 pub fn Batch.mark_counted(edit self, lot_id: Size) {
   for edit pour in @pours {
@@ -98,6 +104,7 @@ pub fn Batch.strike_last(edit self) -> Pour {
 
   pour = @pours.remove(@pours.size - 1)
   @struck.push(pour)
+  @to_redo.push(pour)
   pour
 }
 

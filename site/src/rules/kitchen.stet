@@ -80,7 +80,8 @@ pub fn is_too_small(trial: Weighing) -> Bool {
 }
 
 // Returns the lots in a batch whose approval has been withdrawn since they were poured. That
-// includes those whose readings were struck out, since a typing slip takes nothing out of the kettle.
+// includes those whose readings were struck out, since a typing slip takes nothing out of the
+// kettle.
 pub fn Kitchen.withdrawn_in(self, batch: Batch) -> List<Source> {
   claim every pour in batch.pours + batch.struck {
     result.has(pour.source)
@@ -91,8 +92,13 @@ pub fn Kitchen.withdrawn_in(self, batch: Batch) -> List<Source> {
     any pour in batch.pours + batch.struck { pour.source == source }
   }
 
-  sources = batch.grams_by_lot().keys()
-  sources.filter(source => @pantry.approvals.get(source.product)?.is_withdrawn else false)
+  var sources = List<Source>()
+  for pour in batch.pours + batch.struck {
+    is_withdrawn = @pantry.approvals.get(pour.source.product)?.is_withdrawn else false
+    if is_withdrawn and not sources.has(pour.source) { sources.push(pour.source) }
+  }
+
+  sources
 }
 
 pub fn Kitchen.start(edit self, recipe: Recipe, size: Grams, cook: Str, day: Date) {
@@ -214,11 +220,12 @@ pub fn Kitchen.strike_last(edit self) {
       )
   }
 
-  // The reading stays on the record.
+  // The reading stays on the record, and waits to be entered again.
   claim if succeeds and old @batch is some(before) and @batch is some(after) {
     is_same_batch(before, after)
       and before.pours.last() is some(pour)
       and after.struck == before.struck + [pour]
+      and after.to_redo == before.to_redo + [pour]
   }
 
   claim succeeds == (old @batch is some(before) and not before.pours.is_empty())
@@ -246,7 +253,7 @@ pub fn Kitchen.recount(edit self, seen: Lot, grams: Size) {
   claim (@batch is none) == (old @batch is none)
   claim if succeeds and old @batch is some(before) and @batch is some(after) {
     is_same_batch(before, after)
-      and after.struck == before.struck
+      and (after.struck, after.to_redo) == (before.struck, before.to_redo)
       and after.pours.size == before.pours.size
       and (every i, pour in before.pours {
         after.pours[i]

@@ -11,14 +11,13 @@ import ../rules/weighing { Weighing }
 import ../store
 import ../words { grams, kilos, read_grams, standing_label }
 
-// The form starts on `open_lot` if that's on offer, and otherwise on the oldest lot.
-pub view PourForm(batch: Batch, weighing: Weighing, line: Size, open_lot: Size?, on.record) {
+pub view PourForm(batch: Batch, weighing: Weighing, line: Size, on.record) {
   live ingredient = batch.recipe.lines[line].ingredient
   live lots = store.kitchen.pantry.offered(@ingredient, store.today)
 
   // If this lot stops being offered, the cook has to choose another. Moving on to the next one
   // unasked would record the pour against a lot that it didn't come from.
-  var lot_id = (@lots.first_where(offer => offer.id == open_lot) else @lots.first())?.id
+  var lot_id = first_choice(batch, line, @lots)
   var typed = ""
   var is_recounting = false
 
@@ -38,7 +37,7 @@ pub view PourForm(batch: Batch, weighing: Weighing, line: Size, open_lot: Size?,
   }
 
   <form class="work card pour" on.submit={record()}>
-    <Target weighing={weighing} line={line} lot={@lot}/>
+    <Target weighing={weighing} line={line} lot={@lot} is_redo={batch.redo_for(line) is not none}/>
     <LotChoice ingredient={@ingredient} lots={@lots} chosen={edit @lot_id}/>
     <div class="readout">
       <label class="scale">
@@ -78,7 +77,15 @@ pub view PourForm(batch: Batch, weighing: Weighing, line: Size, open_lot: Size?,
   }
 }
 
-view Target(weighing: Weighing, line: Size, lot: Lot?) {
+// A reading that's being redone stays with its lot, even if that's no longer on offer. A fresh pour
+// starts on the lot that's already open, or else on the oldest.
+fn first_choice(batch: Batch, line: Size, lots: [Lot]) -> Size? {
+  if batch.redo_for(line) is some(struck) { return struck.source.lot_id }
+  open_lot = batch.pours.last_where(pour => pour.line == line)?.source.lot_id
+  (lots.first_where(lot => lot.id == open_lot) else lots.first())?.id
+}
+
+view Target(weighing: Weighing, line: Size, lot: Lot?, is_redo: Bool) {
   live entry = weighing.recipe.lines[line]
   live portion = weighing.portions()[line]
   live ask = min(@portion.due(), lot?.left else @portion.due())
@@ -93,7 +100,11 @@ view Target(weighing: Weighing, line: Size, lot: Lot?) {
       if @ask < @portion.due() { " of {grams(@portion.due())}" }
     </span>
     <p class="muted">
-      "Zero the scale, then pour. "
+      if is_redo {
+        "Type what really went in, and pour only if nothing did. "
+      } else {
+        "Zero the scale, then pour. "
+      }
       if @portion.poured + @ask < @portion.least() {
         "That empties this lot, and the other {grams(@portion.due() - @ask)} will come from another."
       } else {

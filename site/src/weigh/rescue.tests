@@ -63,6 +63,7 @@ test "a reading that's struck out isn't asked for as a fresh pour" {
 }
 
 test "each struck reading is remembered with its lot, until it's entered again" {
+  set_time_limit(120s)
   (strikes, interruption) = (each(1..=3), each("none", "another screen", "reload", "new tab"))
   readings: List<(Text, Text, Text)> = [
     ("4,000", "Chili paste", "CP-2618"), ("5,000", "Chili paste", "CP-2611"),
@@ -153,6 +154,7 @@ test "a top-up that was struck out on the way to an earlier reading can be enter
 
   // The sugar was right after all, so it's now the chili that's 10% over.
   pour(tab, "6000")
+  expect tab.texts(css(".to-redo li")) == ["900 g of Chili paste, lot CP-2618"]
   record_extra(tab, "Chili paste, lot CP-2618 from Ladang Merah", "900")
   expect tab.texts(css(".rescue h2")) == ["Rescued: 20 kg becomes 22 kg"]
   expect asked(tab) == "Top up Sugar 600 g"

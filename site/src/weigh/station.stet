@@ -16,21 +16,19 @@ import ../store
 import ../words { grams, kilos }
 
 pub view Station(batch: Batch) {
-  // The line that the cook has picked out of turn, and the lot of a reading that's being redone.
+  // The line that the cook has picked out of turn.
   var picked: Size? = none
-  var redone_lot: Size? = none
 
   live weighing = store.kitchen.weighing(batch, store.today)
   live advice = @weighing.advice()
-  live current = if @advice is :add(due) { line_to_weigh(due, @picked) } else { none }
+  live wanted = if @picked is none { batch.to_redo.last()?.line } else { @picked }
+  live current = if @advice is :add(due) { line_to_weigh(due, @wanted) } else { none }
 
   action fix_last_reading(seen: Batch) {
     skip if running
 
     pour = seen.pours.last() else return
-    if await ask_if_mistyped(pour) and store.strike_last(seen) {
-      (@picked, @redone_lot) = (pour.line, pour.source.lot_id)
-    }
+    if await ask_if_mistyped(pour) and store.strike_last(seen) { @picked = none }
   }
 
   // A phone shows only part of the screen, and the next instruction is at the top.
@@ -52,6 +50,7 @@ pub view Station(batch: Batch) {
   <div class="bench">
     <div class="stack" id="work">
       <WithdrawnNotice batch={batch}/>
+      <ToRedo batch={batch}/>
       if @advice.is_held() {
         <Hold overpour={latest_overpour(batch)} weighing={@weighing}>
           <WaysOut batch={batch} on.fix={fix_last_reading(batch)}/>
@@ -64,8 +63,7 @@ pub view Station(batch: Batch) {
             batch={batch}
             weighing={@weighing}
             line={line}
-            open_lot={@redone_lot else last_lot(batch, line)}
-            on.record={(@picked, @redone_lot) = (none, none)}
+            on.record={@picked = none}
           />
         } else {
           <Finish batch={batch}/>
@@ -95,6 +93,10 @@ fn ask_if_mistyped(pour: Pour) -> Bool {
     )
   }
 
+  if store.kitchen.pantry.standing(pour.source.product, store.today) != :approved {
+    detail.add(" {pour.source.code} isn't approved today, so no reading can be entered for it.")
+  }
+
   await dialog.confirm(
     "Was {grams(pour.grams)} of {pour.source.product.ingredient} mistyped?",
     detail: detail,
@@ -103,8 +105,18 @@ fn ask_if_mistyped(pour: Pour) -> Bool {
   )
 }
 
-fn last_lot(batch: Batch, line: Size) -> Size? {
-  batch.pours.last_where(pour => pour.line == line)?.source.lot_id
+view ToRedo(batch: Batch) {
+  if not batch.to_redo.is_empty() {
+    <div class="alert warning to-redo" role="status">
+      <p>"Struck out, and not entered again:"</p>
+      <ul>
+        for i, pour in batch.to_redo.reversed() key i {
+          <li>"{grams(pour.grams)} of {pour.source.product.ingredient}, lot {pour.source.code}"</li>
+        }
+      </ul>
+      <p>"Enter what really went in. If it isn't asked for, use “More went in”."</p>
+    </div>
+  }
 }
 
 // Lines go in the recipe's order, which puts top-ups ahead of what hasn't been started.
