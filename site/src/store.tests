@@ -58,6 +58,25 @@ test "a typed reading is judged by the stock that it would leave" with test_tabs
     == ["Chili is 94 g short. It needs 184 g, and approved lots have 90 g."]
 }
 
+test "the largest batch on offer can be started, though a scarce ingredient rounds up"
+    with test_tabs {
+  var scarce = huge_kitchen()
+  scarce.capacity = 30_000
+  scarce.pantry.set_left(2, 31)
+  lines: List<Line> = [
+    Line { ingredient: "Chili", part: 500, color: :chili },
+    Line { ingredient: "Sugar", part: 15, color: :cream },
+    Line { ingredient: "Vinegar", part: 200, color: :salt },
+  ]
+
+  // The sugar's target is 31 g in a batch of 1,523 g, but 32 g in one of 1,500 g.
+  scarce.recipes = [Recipe { ..chili_sauce(), lines }]
+  tab = tab_with(scarce)
+  tab.click(css(".largest button"))
+  expect not tab.is_disabled("Start weighing")
+  expect tab.value("Batch size in kg") == "1.4"
+}
+
 test "a kitchen with a thousand sheets still weighs, saves and searches" with test_tabs {
   set_time_limit(120s)
   var huge = huge_kitchen()
