@@ -140,12 +140,14 @@ pub fn Weighing.rescue_limit(self, line: Size) -> Size {
   last_allowed(@stock[line], grams => not @after(line, grams).advice().is_held())
 }
 
-// Returns the largest batch that the kettle and the stock allow, for a kettle that's still empty.
+// Returns the largest batch that the kettle and the stock allow, in steps of 100 g, for a kettle
+// that's still empty.
 pub fn Weighing.largest_size(self) -> Size {
+  claim result % 100 == 0
   claim result == 0 or not Weighing { ..self, size: result }.advice().is_held()
-  claim result == @capacity or Weighing { ..self, size: result + 1 }.advice().is_held()
+  claim result + 100 > @capacity or Weighing { ..self, size: result + 100 }.advice().is_held()
 
-  last_allowed(@capacity, size => not Weighing { ..self, size }.advice().is_held())
+  last_allowed(@capacity, size => not Weighing { ..self, size }.advice().is_held()).round_down(100)
 }
 
 // Finds where `is_allowed` stops being true, from 1 to `limit`, by halving. Rounding can make that

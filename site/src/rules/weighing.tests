@@ -51,7 +51,7 @@ test "a rescue has to be in stock, even for an ingredient that's still to come" 
 }
 
 test "the largest batch is set by the kettle or by the scarcest ingredient" {
-  expect empty_kettle().largest_size() == 24_754
+  expect empty_kettle().largest_size() == 24_700
   expect empty_kettle(stock: [50_000, 50_000, 1_000]).largest_size() == 5_000
 }
 

@@ -36,7 +36,7 @@ view Plan(recipe: Recipe) {
     size: @weight else 0,
   }
 
-  live largest = @trial.largest_size().round_down(100)
+  live largest = @trial.largest_size()
   live problem = if @weight is none {
     "Enter a batch size, up to 2,000 kg."
   } else {
