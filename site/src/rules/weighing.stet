@@ -147,11 +147,15 @@ pub fn Weighing.largest_size(self) -> Size {
   claim result == 0 or not Weighing { ..self, size: result }.advice().is_held()
   claim result + 100 > @capacity or Weighing { ..self, size: result + 100 }.advice().is_held()
 
-  last_allowed(@capacity, size => not Weighing { ..self, size }.advice().is_held()).round_down(100)
+  // Rounding an allowed size down won't do, since a smaller batch can have a larger target.
+  100 * last_allowed(
+    @capacity / 100,
+    steps => not Weighing { ..self, size: 100 * steps }.advice().is_held(),
+  )
 }
 
 // Finds where `is_allowed` stops being true, from 1 to `limit`, by halving. Rounding can make that
-// edge ragged by a few grams, and then this is one of the places where it stops.
+// edge ragged, and then this is one of the places where it stops.
 fn last_allowed(limit: Size, is_allowed: fn(Size) -> Bool) -> Size {
   claim result <= limit
   claim result == 0 or is_allowed(result)
