@@ -58,6 +58,28 @@ test "a typed reading is judged by the stock that it would leave" with test_tabs
     == ["Chili is 94 g short. It needs 184 g, and approved lots have 90 g."]
 }
 
+test "a rescue doesn't put its size down to an overpour that needs less" with test_tabs {
+  (capacity, said) = each(
+    (30_000, "Chili went 15 g over. This is the smallest batch that has everything in proportion."),
+    (
+      1_100,
+      "Chili went 15 g over. The smallest batch that has everything in proportion is 1.2 kg.",
+    ),
+  )
+
+  var small = Kitchen { ..huge_kitchen(), capacity }
+  lines: List<Line> = [
+    Line { ingredient: "Vinegar", part: 5, color: :salt },
+    Line { ingredient: "Chili", part: 995, color: :chili },
+  ]
+
+  // The chili alone would be in proportion at 1,016 g. It's the vinegar that needs 1,200 g.
+  small.start(Recipe { ..chili_sauce(), lines }, 1_000, "", march(15))
+  tab = tab_with(small)
+  for reading in ["6", "1010"] { pour(tab, reading) }
+  expect tab.texts(css(".rescue p, .hold p"))[0] == said
+}
+
 test "the largest batch on offer can be started, though a scarce ingredient rounds up"
     with test_tabs {
   var scarce = huge_kitchen()
