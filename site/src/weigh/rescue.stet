@@ -22,7 +22,9 @@ pub view Rescue(overpour: Pour, weighing: Weighing) {
       <Icon name={icons.life_buoy}/>
       "Rescued: {kilos(overpour.size_before)} becomes {kilos(weighing.size)}"
     </h2>
-    <p>"{describe(overpour, weighing)} This is the smallest batch that has it in proportion."</p>
+    <p>
+      "{describe(overpour, weighing)} This is the smallest batch that has everything in proportion."
+    </p>
     <ul class="changes">
       for i, portion in weighing.portions() key i {
         if portion.due() == 0 { continue }
@@ -51,7 +53,7 @@ pub view Hold(overpour: Pour?, weighing: Weighing, children: view()) {
     <h2><Icon name={icons.hand}/>"Don't pour any more"</h2>
     if overpour is some(pour) {
       <p>
-        "{describe(pour, weighing)} The smallest batch that has it in proportion is {kilos(weighing.size)}."
+        "{describe(pour, weighing)} The smallest batch that has everything in proportion is {kilos(weighing.size)}."
       </p>
     }
     if weighing.advice() is :kettle_too_small {

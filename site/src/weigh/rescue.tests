@@ -8,7 +8,7 @@ test "a rescue says what went over, the new size and every change" {
   pour_each(tab, ["9020", "6000", "3300"])
   expect tab.texts(css(".rescue h2, .rescue p")) == [
     "Rescued: 20 kg becomes 22 kg",
-    "Vinegar went 300 g over. This is the smallest batch that has it in proportion.",
+    "Vinegar went 300 g over. This is the smallest batch that has everything in proportion.",
   ]
   expect tab.texts(css(".changes li")) == [
     "Top up Chili paste by 880 g",
@@ -25,7 +25,7 @@ test "a rescue that would overfill the kettle asks for nothing" {
   tab = started_tab()
   pour_each(tab, ["9000", "9300"])
   expect tab.texts(css(".hold p"))[..2] == [
-    "Sugar went 3,300 g over. The smallest batch that has it in proportion is 31 kg.",
+    "Sugar went 3,300 g over. The smallest batch that has everything in proportion is 31 kg.",
     "With its tolerance, the batch needs room for 31.107 kg. The kettle holds 30 kg.",
   ]
   expect tab.count(css("#reading, .rescue, .progress .badge")) == 0
