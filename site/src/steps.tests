@@ -62,6 +62,20 @@ pub fn finished_tab() -> BrowserTab {
   tab
 }
 
+// Starts a batch of the recipe that's chosen, from any screen.
+pub fn start_batch(tab: BrowserTab, kilos: Str) {
+  tab.click("Weigh")
+  tab.type("Batch size in kg", kilos)
+  tab.click("Start weighing")
+}
+
+// Finishes 20 kg of Sos Cili with every reading on target, and leaves the tab on its sheet.
+pub fn make_plain_batch(tab: BrowserTab) {
+  start_batch(tab, "20")
+  pour_each(tab, ["9000", "6000", "3000", "1600", "400"])
+  tab.click("Finish the batch")
+}
+
 // Receives a lot, on the stock screen.
 pub fn receive(tab: BrowserTab, ingredient: Str, supplier: Str, code: Str, kilos: Str) {
   tab.click("Receive a lot")
@@ -81,6 +95,22 @@ pub fn add_approval(tab: BrowserTab, ingredient: Str, supplier: Str, certificate
   tab.type(role(:field, "Supplier"), supplier)
   tab.type("Certificate number", certificate)
   tab.type("Last valid day", until)
+  tab.click("Save")
+}
+
+pub fn withdraw(tab: BrowserTab, product: Str) {
+  tab.click("Halal list")
+  tab.click("Edit {product}")
+  tab.click("Withdrawn, whatever its dates")
+  tab.click("Save")
+}
+
+pub fn save_entry(tab: BrowserTab, product: Str, certificate: Str, is_withdrawn: Bool = false) {
+  box = "Withdrawn, whatever its dates"
+  tab.click("Halal list")
+  tab.click("Edit {product}")
+  tab.type("Certificate number", certificate)
+  if tab.is_checked(box) != is_withdrawn { tab.click(box) }
   tab.click("Save")
 }
 

@@ -1,15 +1,11 @@
-import test_tabs { BrowserTab, css, open_blank_tab, open_tab, role, wait }
+import test_tabs { css, open_blank_tab, open_tab, role, wait }
 import time
-import ../steps { add_approval, asked, finished_tab, in_days, pour, pour_each, rows, started_tab }
+import ../steps {
+  add_approval, asked, finished_tab, in_days, make_plain_batch, pour, pour_each, receive, rows,
+  save_entry, start_batch, started_tab, withdraw,
+}
 
 with test_tabs
-
-fn withdraw(tab: BrowserTab, product: Str) {
-  tab.click("Halal list")
-  tab.click("Edit {product}")
-  tab.click("Withdrawn, whatever its dates")
-  tab.click("Save")
-}
 
 test "the list begins with what has run out, or is about to" {
   expect rows(open_tab("/halal"), ".approvals", [1, 2, 3, 5])[..3] == [
@@ -92,6 +88,49 @@ test "a sheet keeps its certificate, and warns of a later withdrawal" {
   tab.visit("/sheets/1")
   expect rows(tab, ".lot-table", [2, 4])[2] == "GU-0412 | SAMPLE-103"
   expect tab.count(css(".withdrawn")) == 1 and tab.has_text(css(".withdrawn"), "Lot GU-0412")
+}
+
+test "a withdrawal outlasts a new certificate, and spares the lots that come after it" {
+  is_unticked_later = each(false, true)
+  tab = open_tab("/")
+  make_plain_batch(tab)
+  withdraw(tab, "Sugar from Gula Utara")
+  if is_unticked_later {
+    save_entry(tab, "Sugar from Gula Utara", "NEW-1", is_withdrawn: true)
+  }
+
+  save_entry(tab, "Sugar from Gula Utara", "NEW-1")
+  expect rows(tab, ".approvals", [1, 3, 5]).has("Sugar | NEW-1 | Approved")
+  tab.click("Stock")
+  receive(tab, "Sugar", "Gula Utara", "GU-0500", "10")
+  expect rows(tab, ".stock", [2, 4, 5]).filter(row => row.starts_with("GU-"))
+    == ["GU-0412 | Approval withdrawn | 44,000 g", "GU-0500 | Approved | 10,000 g"]
+  tab.visit("/sheets/1")
+  expect tab.has_text(css(".withdrawn"), "Lot GU-0412 is in this batch")
+
+  start_batch(tab, "2")
+  pour_each(tab, ["400", "500"])
+  expect tab.texts(css(".lots strong")) == ["GU-0500"]
+  expect tab.texts(css(".withheld")) == ["Don't use GU-0412 from Gula Utara. Approval withdrawn."]
+  pour_each(tab, ["600", "300", "160", "40"])
+  tab.click("Finish the batch")
+  expect tab.is_visible("In proportion") and tab.count(css(".withdrawn")) == 0
+}
+
+test "unticking under the same number undoes a withdrawal, and a renewal doesn't bring it back" {
+  same_number = each("SAMPLE-103", " sample-103")
+  tab = open_tab("/")
+  make_plain_batch(tab)
+  start_batch(tab, "2")
+  withdraw(tab, "Sugar from Gula Utara")
+  for certificate in [same_number, "NEW-1"] {
+    save_entry(tab, "Sugar from Gula Utara", certificate)
+    tab.visit("/sheets/1")
+    expect tab.is_visible("In proportion") and tab.count(css(".withdrawn")) == 0
+    tab.click("Weigh")
+    tab.click("Weigh Sugar now")
+    expect tab.texts(css(".lots strong")) == ["GU-0412"]
+  }
 }
 
 test "a batch warns of a withdrawn lot that's already in the kettle" {
