@@ -42,11 +42,11 @@ fn sample_pantry(today: Date) -> Pantry {
     product = Product { ingredient: stock.ingredient, supplier: stock.supplier }
     for (code, grams) in stock.lots { stocked.receive(code, product, grams) }
     days_left = stock.days_left else continue
-    stocked.approvals[product] = Approval {
+    stocked.set_approval(product, Approval {
       certificate: "SAMPLE-{101 + i}",
       valid_from: today.plus_days(days_left - 730) else today,
       valid_until: today.plus_days(days_left) else today,
-    }
+    })
   }
 
   stocked

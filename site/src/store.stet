@@ -88,10 +88,7 @@ pub fn recount(seen: Lot, grams: Size) { attempt(it => it.recount(seen, grams)) 
 pub fn set_approval(product: Product, seen: Approval?, approval: Approval?) {
   attempt(it => {
     if it.pantry.approvals.get(product) != seen { fail Refusal.out_of_date }
-    match approval {
-      some(entry) => it.pantry.approvals[product] = entry
-      none => _ = it.pantry.approvals.swap_remove(product)
-    }
+    it.pantry.set_approval(product, approval)
   })
 }
 

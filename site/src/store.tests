@@ -1,7 +1,7 @@
 // These give the page kitchens at the ends of its limits.
 import json
 import test_tabs { BrowserTab, css, open_tab }
-import ./rules/examples { chili_sauce, from_ali, march, noon_on, stocked_pantry }
+import ./rules/examples { amend, chili_sauce, from_ali, march, noon_on, stocked_pantry }
 import ./rules/recipe { Line }
 import ./steps { asked, pour, rows }
 
@@ -14,7 +14,7 @@ fn tab_with(saved: Kitchen) -> BrowserTab {
 fn huge_kitchen() -> Kitchen {
   var pantry = stocked_pantry()
   for ingredient in ["Chili", "Sugar", "Vinegar"] {
-    pantry.approvals[from_ali(ingredient)].valid_from = march(1)
+    amend(edit pantry, from_ali(ingredient), it => it.valid_from = march(1))
   }
 
   for lot_id in 0..4 { pantry.set_left(lot_id, 2_000_000) }

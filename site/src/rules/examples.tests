@@ -32,11 +32,11 @@ pub fn from_ali(ingredient: Str) -> Product { Product { ingredient, supplier: "A
 pub fn stocked_pantry() -> Pantry {
   var pantry = Pantry()
   for ingredient in ["Chili", "Sugar", "Vinegar"] {
-    pantry.approvals[from_ali(ingredient)] = Approval {
+    pantry.set_approval(from_ali(ingredient), Approval {
       certificate: "H-{ingredient}",
       valid_from: march(10),
       valid_until: march(20),
-    }
+    })
   }
 
   pantry.receive("C1", from_ali("Chili"), 10_400)
@@ -45,4 +45,10 @@ pub fn stocked_pantry() -> Pantry {
   pantry.receive("V1", from_ali("Vinegar"), 4_500)
   pantry.receive("C3", Product { ingredient: "Chili", supplier: "Bala" }, 9_000)
   pantry
+}
+
+pub fn amend(edit pantry: Pantry, product: Product, change: fn(edit Approval)) {
+  var entry = copy pantry.approvals[product]
+  change(edit entry)
+  pantry.set_approval(product, entry)
 }

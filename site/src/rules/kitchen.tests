@@ -1,4 +1,4 @@
-import ./examples { chili_sauce, from_ali, march, noon_on, stocked_pantry }
+import ./examples { amend, chili_sauce, from_ali, march, noon_on, stocked_pantry }
 import ./pantry { Approval, Product }
 
 fn idle_kitchen() -> Kitchen {
@@ -82,15 +82,15 @@ test "a pour names its own lot's supplier, and only that supplier's withdrawal w
   var kitchen = started_kitchen()
   from_bala = Product { ingredient: "Chili", supplier: "Bala" }
   approval = Approval { certificate: "H-Bala", valid_from: march(1), valid_until: march(31) }
-  kitchen.pantry.approvals[from_bala] = approval
+  kitchen.pantry.set_approval(from_bala, approval)
   kitchen.record(0, 4, 9_000, noon_on(15))
   current = kitchen.batch else panic("it was started")
   source = Source { lot_id: 4, code: "C3", product: from_bala, approval }
   expect current.pours.map(pour => pour.source) == [source]
 
-  kitchen.pantry.approvals[from_ali("Chili")].is_withdrawn = true
+  amend(edit kitchen.pantry, from_ali("Chili"), it => it.is_withdrawn = true)
   expect kitchen.withdrawn_in(current).is_empty()
-  kitchen.pantry.approvals[from_bala].is_withdrawn = true
+  amend(edit kitchen.pantry, from_bala, it => it.is_withdrawn = true)
   expect kitchen.withdrawn_in(current) == [source]
 }
 
@@ -100,7 +100,7 @@ test "an approval that runs out in the middle of a batch holds it until it's ren
   expect kitchen.batch is some(held) and kitchen.weighing(held, march(21)).advice().is_held()
   expect kitchen.record(1, 2, 6_000, noon_on(21)) fails Refusal.lot_not_offered
   for ingredient in ["Sugar", "Vinegar"] {
-    kitchen.pantry.approvals[from_ali(ingredient)].valid_until = march(31)
+    amend(edit kitchen.pantry, from_ali(ingredient), it => it.valid_until = march(31))
   }
 
   kitchen.record(1, 2, 6_000, noon_on(21))

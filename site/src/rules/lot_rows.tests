@@ -1,4 +1,4 @@
-import ./examples { chili_sauce, from_ali, march, noon_on, stocked_pantry }
+import ./examples { amend, chili_sauce, from_ali, march, noon_on, stocked_pantry }
 import ./kitchen { Kitchen }
 
 fn started_kitchen() -> Kitchen {
@@ -28,7 +28,7 @@ test "the rows are in the recipe's order, and leave out what was struck out" {
 test "a lot that's poured under two certificates has a row for each" {
   var weighed = started_kitchen()
   weighed.record(0, 0, 4_000, noon_on(15))
-  weighed.pantry.approvals[from_ali("Chili")].certificate = "H-New"
+  amend(edit weighed.pantry, from_ali("Chili"), it => it.certificate = "H-New")
   weighed.record(0, 0, 6_000, noon_on(15))
   expect listed(weighed) == ["C1 H-Chili 4000", "C1 H-New 6000"]
 }

@@ -1,6 +1,7 @@
 // The lots in stock, and the kitchen's own halal list, which decides which of them may be used.
 import json { Json }
 import time { Date }
+import ./names
 
 pub const max_grams = 2_000_000
 
@@ -26,9 +27,24 @@ pub type Standing = approved | not_yet_valid | expired | withdrawn | not_listed
 
 pub data Lot { id: Size, code: Text, product: Product, left: Size }
 
-pub type Pantry { pub approvals: Map<Product, Approval>, pub readonly lots: List<Lot> }
+pub type Pantry { pub readonly approvals: Map<Product, Approval>, pub readonly lots: List<Lot> }
   // A lot's id is its position. Empty lots are kept, so that no id is ever used again.
   claim every i, lot in @lots { lot.id == i }
+  claim every method { keeps_withdrawals(old self, self) }
+
+// The only way out of a withdrawal is to untick it under the number that it was made under.
+spec fn keeps_withdrawals(before: Pantry, after: Pantry) -> Bool {
+  every i, lot in before.lots {
+    after.lots.get(i) is some(later)
+      and later.product == lot.product
+      and (if before.is_withdrawn(lot) and not after.is_withdrawn(later) {
+        before.approvals.get(lot.product) is some(was)
+          and after.approvals.get(lot.product) is some(now)
+          and was.is_withdrawn
+          and names.are_same(was.certificate, now.certificate)
+      })
+  }
+}
 
 pub Pantry is Json
 
@@ -42,6 +58,10 @@ pub fn Pantry.standing(self, product: Product, day: Date) -> Standing {
   if day > approval.valid_until { return :expired }
   if day < approval.valid_from { return :not_yet_valid }
   :approved
+}
+
+pub fn Pantry.is_withdrawn(self, lot: Lot) -> Bool {
+  @approvals.get(lot.product)?.is_withdrawn else false
 }
 
 // Returns the lots that a cook may pour from, in the order that they were received.
@@ -99,4 +119,12 @@ pub fn Pantry.set_left(edit self, lot_id: Size, grams: Size) {
   require lot_id < @lots.size
 
   @lots[lot_id].left = grams
+}
+
+// Adds or changes a product's entry on the list, or with none removes it.
+pub fn Pantry.set_approval(edit self, product: Product, approval: Approval?) {
+  match approval {
+    some(entry) => @approvals[product] = entry
+    none => _ = @approvals.swap_remove(product)
+  }
 }

@@ -1,4 +1,4 @@
-import ./examples { from_ali, march, stocked_pantry }
+import ./examples { amend, from_ali, march, stocked_pantry }
 
 fn codes(lots: [Lot]) -> List<Text> { lots.map(lot => lot.code) }
 
@@ -24,7 +24,7 @@ test "a supplier's approval doesn't cover its other goods" {
 
 test "a withdrawn approval stops its lots, whatever its dates" {
   var pantry = stocked_pantry()
-  pantry.approvals[from_ali("Sugar")].is_withdrawn = true
+  amend(edit pantry, from_ali("Sugar"), it => it.is_withdrawn = true)
   expect pantry.standing(from_ali("Sugar"), march(15)) == :withdrawn
   expect pantry.offered("Sugar", march(15)).is_empty()
 }
@@ -33,4 +33,44 @@ test "an empty lot isn't offered" {
   var pantry = stocked_pantry()
   pantry.set_left(0, 0)
   expect codes(pantry.offered("Chili", march(15))) == ["C2"]
+}
+
+type Number = first | second | third
+type Edit = save(Number, is_withdrawn: Bool) | remove | receive
+
+test "a lot is offered unless its entry is withdrawn, or was when its number changed" (
+  edits: List<Edit>,
+) {
+  var pantry = stocked_pantry(), sugar = from_ali("Sugar")
+  var number: Number? = :first, is_ticked = false, usable: List<Text> = ["S1"]
+  amend(edit pantry, sugar, it => it.certificate = "first")
+  for step, change in edits {
+    match change {
+      :save(next, is_withdrawn) => {
+        if is_ticked and number != next { usable.clear() }
+        (number, is_ticked) = (next, is_withdrawn)
+        entry = Approval {
+          certificate: next.name,
+          valid_from: march(1),
+          valid_until: march(31),
+          is_withdrawn,
+        }
+
+        pantry.set_approval(sugar, entry)
+      }
+      :remove => {
+        if is_ticked { usable.clear() }
+        (number, is_ticked) = (none, false)
+        pantry.set_approval(sugar, none)
+      }
+      :receive => {
+        usable.push("L{step}")
+        pantry.receive("L{step}", sugar, 1)
+      }
+    }
+
+    is_approved = number is not none and not is_ticked
+    expect codes(pantry.offered("Sugar", march(15))) == if is_approved { usable } else { [] }
+    expect codes(pantry.offered("Chili", march(15))) == ["C1", "C2"]
+  }
 }
