@@ -75,6 +75,11 @@ pub view ApprovalDialog(listed: Listing?, on.close) {
       <label>
         <input type="checkbox" checked={edit @is_withdrawn}/>"Withdrawn, whatever its dates"
       </label>
+      if @has_lots and (listed?.approval.is_withdrawn else false) {
+        <p class="muted">
+          "If you save this under a different number, the lots received so far stay withheld for good. To undo a withdrawal made by mistake, keep the number and untick it."
+        </p>
+      }
       // One that has had lots stays on the list, where it can be withdrawn.
       if not @has_lots {
         <button type="button" on.click={replace_with(none)}>"Remove from the list"</button>

@@ -117,6 +117,16 @@ test "a withdrawal outlasts a new certificate, and spares the lots that come aft
   expect tab.is_visible("In proportion") and tab.count(css(".withdrawn")) == 0
 }
 
+test "only a withdrawn entry's form says what a new number will do" {
+  tab = open_tab("/halal")
+  tab.click("Edit Sugar from Gula Utara")
+  expect not tab.has_text(css("dialog"), "withheld for good")
+  tab.click("Cancel")
+  withdraw(tab, "Sugar from Gula Utara")
+  tab.click("Edit Sugar from Gula Utara")
+  expect tab.has_text(css("dialog"), "withheld for good")
+}
+
 test "unticking under the same number undoes a withdrawal, and a renewal doesn't bring it back" {
   same_number = each("SAMPLE-103", " sample-103")
   tab = open_tab("/")

@@ -18,7 +18,7 @@ pub view Stock() {
 
   live pantry = store.kitchen.pantry
   live rows = @pantry.lots.filter(lot => lot.left > 0 or @shows_empty).map(lot => {
-    standing = @pantry.standing(lot.product, store.today)
+    standing = @pantry.lot_standing(lot, store.today)
     Row { lot, standing, status: standing_label(standing) }
   })
 

@@ -79,13 +79,22 @@ pub fn is_too_small(trial: Weighing) -> Bool {
   trial.portions().any(portion => portion.target < min_target)
 }
 
+// A lot that's been poured is withdrawn if it's withheld for good, or its entry is marked so today.
+fn Kitchen.is_withdrawn(self, source: Source) -> Bool {
+  claim if @pantry.lots.get(source.lot_id) is some(lot) and lot.product == source.product {
+    result == @pantry.is_withdrawn(lot)
+  }
+
+  @pantry.lots.get(source.lot_id)?.withdrawn_under is not none
+    or (@pantry.approvals.get(source.product)?.is_withdrawn else false)
+}
+
 // Returns the lots in a batch whose approval has been withdrawn since they were poured. That
 // includes those whose readings were struck out, since a typing slip takes nothing out of the
 // kettle.
 pub fn Kitchen.withdrawn_in(self, batch: Batch) -> List<Source> {
   claim every pour in batch.pours + batch.struck {
-    result.has(pour.source)
-      == (@pantry.approvals.get(pour.source.product) is some(entry) and entry.is_withdrawn)
+    result.has(pour.source) == @is_withdrawn(pour.source)
   }
 
   claim every source in result {
@@ -94,8 +103,7 @@ pub fn Kitchen.withdrawn_in(self, batch: Batch) -> List<Source> {
 
   var sources = List<Source>()
   for pour in batch.pours + batch.struck {
-    is_withdrawn = @pantry.approvals.get(pour.source.product)?.is_withdrawn else false
-    if is_withdrawn and not sources.has(pour.source) { sources.push(pour.source) }
+    if @is_withdrawn(pour.source) and not sources.has(pour.source) { sources.push(pour.source) }
   }
 
   sources
@@ -172,6 +180,7 @@ pub fn Kitchen.record(edit self, line: Size, lot_id: Size, grams: Grams, stamp: 
   var current = @batch else fail Refusal.kettle_empty
   if current.weight() > max_grams { fail Refusal.past_any_kettle }
   lot = @pantry.lots.get(lot_id) else fail Refusal.lot_not_offered
+  if @pantry.is_withdrawn(lot) { fail Refusal.lot_not_offered }
   approval = @pantry.approvals.get(lot.product) else fail Refusal.lot_not_offered
   source = Source { lot_id, code: lot.code, product: lot.product, approval }
   if not batch.is_allowed(current.recipe, line, source, stamp.day) { fail Refusal.lot_not_offered }
@@ -198,7 +207,7 @@ spec fn moved(before: Pantry, after: Pantry, lot_id: Int, grams: Int) -> Bool {
   identical(after.approvals, before.approvals)
     and after.lots.size == before.lots.size
     and (every i, lot in before.lots {
-      (after.lots[i].code, after.lots[i].product) == (lot.code, lot.product)
+      after.lots[i] == Lot { ..lot, left: after.lots[i].left }
         and after.lots[i].left == (if i == lot_id { lot.left + grams } else { lot.left })
     })
 }

@@ -47,7 +47,7 @@ proof fn stock_falls_with_a_lot(
   day: Date,
 ) {
   require lot_id < before.lots.size and moved(before, after, lot_id, -grams)
-  require before.standing(before.lots[lot_id].product, day) == :approved
+  require before.lot_standing(before.lots[lot_id], day) == :approved
 
   spec taken = if before.lots[lot_id].product.ingredient == ingredient { grams } else { 0 }
   claim if before.stock_of(ingredient, day) returns had

@@ -25,7 +25,9 @@ pub fn Approval.is_current(self, day: Date) -> Bool {
 
 pub type Standing = approved | not_yet_valid | expired | withdrawn | not_listed
 
-pub data Lot { id: Size, code: Text, product: Product, left: Size }
+// `withdrawn_under` is a certificate that was withdrawn and then replaced, after the lot had come
+// in. That withholds the lot for good.
+pub data Lot { id: Size, code: Text, product: Product, left: Size, withdrawn_under: Text? = none }
 
 pub type Pantry { pub readonly approvals: Map<Product, Approval>, pub readonly lots: List<Lot> }
   // A lot's id is its position. Empty lots are kept, so that no id is ever used again.
@@ -37,6 +39,7 @@ spec fn keeps_withdrawals(before: Pantry, after: Pantry) -> Bool {
   every i, lot in before.lots {
     after.lots.get(i) is some(later)
       and later.product == lot.product
+      and (lot.withdrawn_under is none or later.withdrawn_under == lot.withdrawn_under)
       and (if before.is_withdrawn(lot) and not after.is_withdrawn(later) {
         before.approvals.get(lot.product) is some(was)
           and after.approvals.get(lot.product) is some(now)
@@ -61,7 +64,19 @@ pub fn Pantry.standing(self, product: Product, day: Date) -> Standing {
 }
 
 pub fn Pantry.is_withdrawn(self, lot: Lot) -> Bool {
-  @approvals.get(lot.product)?.is_withdrawn else false
+  claim result
+    == (lot.withdrawn_under is not none
+      or (@approvals.get(lot.product) is some(entry) and entry.is_withdrawn))
+
+  lot.withdrawn_under is not none or (@approvals.get(lot.product)?.is_withdrawn else false)
+}
+
+// A lot stands as its product does, unless it's withheld for good.
+pub fn Pantry.lot_standing(self, lot: Lot, day: Date) -> Standing {
+  claim (result == :withdrawn) == @is_withdrawn(lot)
+  claim if not @is_withdrawn(lot) { result == @standing(lot.product, day) }
+
+  if lot.withdrawn_under is none { @standing(lot.product, day) } else { :withdrawn }
 }
 
 // Returns the lots that a cook may pour from, in the order that they were received.
@@ -77,14 +92,16 @@ pub fn Pantry.offered(self, ingredient: Str, day: Date) -> List<Lot> {
       and day <= approval.valid_until
   }
 
+  claim every lot in result { not @is_withdrawn(lot) }
+
   // No good lot is kept from the cook.
   claim every lot in @lots {
     if lot.product.ingredient == ingredient and lot.left > 0 {
-      if @standing(lot.product, day) == :approved { result.has(lot) }
+      if @lot_standing(lot, day) == :approved { result.has(lot) }
     }
   }
 
-  @lots_of(ingredient).filter(lot => @standing(lot.product, day) == :approved)
+  @lots_of(ingredient).filter(lot => @lot_standing(lot, day) == :approved)
 }
 
 // Returns the lots that are on the shelf, but mustn't be used.
@@ -94,7 +111,7 @@ pub fn Pantry.withheld(self, ingredient: Str, day: Date) -> List<Lot> {
     result.has(lot) == (is_on_shelf and not @offered(ingredient, day).has(lot))
   }
 
-  @lots_of(ingredient).filter(lot => @standing(lot.product, day) != :approved)
+  @lots_of(ingredient).filter(lot => @lot_standing(lot, day) != :approved)
 }
 
 fn Pantry.lots_of(self, ingredient: Str) -> List<Lot> {
@@ -104,7 +121,7 @@ fn Pantry.lots_of(self, ingredient: Str) -> List<Lot> {
 // Only approved lots count as stock.
 pub fn Pantry.stock_of(self, ingredient: Str, day: Date) -> Size {
   claim result == @lots.sum(lot => {
-    is_usable = lot.product.ingredient == ingredient and @standing(lot.product, day) == :approved
+    is_usable = lot.product.ingredient == ingredient and @lot_standing(lot, day) == :approved
     if is_usable { lot.left } else { 0 }
   })
 
@@ -112,6 +129,10 @@ pub fn Pantry.stock_of(self, ingredient: Str, day: Date) -> Size {
 }
 
 pub fn Pantry.receive(edit self, code: Str, product: Product, grams: Grams) {
+  // A new lot follows its entry, whatever became of the earlier ones.
+  claim @lots
+    == old @lots + [Lot { id: old @lots.size, code, product, left: grams, withdrawn_under: none }]
+
   @lots.push(Lot { id: @lots.size, code, product, left: grams })
 }
 
@@ -123,8 +144,37 @@ pub fn Pantry.set_left(edit self, lot_id: Size, grams: Size) {
 
 // Adds or changes a product's entry on the list, or with none removes it.
 pub fn Pantry.set_approval(edit self, product: Product, approval: Approval?) {
+  claim @approvals.get(product) == approval
+  claim every other: Product {
+    other == product or @approvals.get(other) == old @approvals.get(other)
+  }
+
+  // If a withdrawn entry loses its number, its lots are withheld for good. No other lot changes.
+  claim @lots.size == old @lots.size
+  claim every i, lot in old @lots {
+    if (lot.product == product and lot.withdrawn_under is none)
+        and old @approvals.get(product) is some(was)
+        and was.is_withdrawn
+        and not (approval is some(now) and names.are_same(was.certificate, now.certificate)) {
+      @lots[i] == Lot { ..lot, withdrawn_under: was.certificate }
+    } else {
+      @lots[i] == lot
+    }
+  }
+
+  if @approvals.get(product) is some(was) and was.is_withdrawn {
+    is_same_number = approval is some(now) and names.are_same(was.certificate, now.certificate)
+    if not is_same_number { @withhold_for_good(product, copy was.certificate) }
+  }
+
   match approval {
     some(entry) => @approvals[product] = entry
     none => _ = @approvals.swap_remove(product)
+  }
+}
+
+fn Pantry.withhold_for_good(edit self, product: Product, certificate: Str) {
+  for edit lot in @lots {
+    if lot.product == product and lot.withdrawn_under is none { lot.withdrawn_under = certificate }
   }
 }

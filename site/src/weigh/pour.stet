@@ -142,7 +142,7 @@ view LotChoice(ingredient: Str, lots: [Lot], edit chosen: Size?) {
   for lot in @pantry.withheld(ingredient, store.today) key lot.id {
     <p class="withheld">
       <Icon name={icons.ban}/>
-      "Don't use {lot.code} from {lot.product.supplier}. {standing_label(@pantry.standing(lot.product, store.today))}."
+      "Don't use {lot.code} from {lot.product.supplier}. {standing_label(@pantry.lot_standing(lot, store.today))}."
     </p>
   }
 }

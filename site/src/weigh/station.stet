@@ -93,7 +93,9 @@ fn ask_if_mistyped(pour: Pour) -> Bool {
     )
   }
 
-  if store.kitchen.pantry.standing(pour.source.product, store.today) != :approved {
+  pantry = copy store.kitchen.pantry
+  if pantry.lots.get(pour.source.lot_id) is some(lot)
+      and pantry.lot_standing(lot, store.today) != :approved {
     detail.add(" {pour.source.code} isn't approved today, so no reading can be entered for it.")
   }
 
