@@ -1,6 +1,9 @@
 import csv
 import test_tabs { BrowserTab, css, open_tab }
-import ../steps { finished_tab, pour, pour_each, receive, rows, started_tab }
+import ../steps {
+  finished_tab, make_plain_batch, pour, pour_each, receive, rows, save_entry, started_tab,
+  strike_last, withdraw,
+}
 
 with test_tabs
 
@@ -79,4 +82,42 @@ test "a lot's code reaches a spreadsheet as it was typed" {
   tab.click("Download all as CSV")
   cells = csv.rows(tab.downloads()[0].text(), ',')
   expect cells[1..].map(row => "{row[5]} {row[9]}") == ["{cell} 9000"]
+}
+
+// Returns the batch, the lot, the grams and the warning in each of the download's rows.
+fn downloaded(tab: BrowserTab) -> List<Text> {
+  tab.click("Download all as CSV")
+  cells = csv.rows(tab.downloads()[0].text(), ',')
+  cells[1..].map(row => "{row[0]} | {row[5]} | {row[9]} | {row.get(10) else ""}")
+}
+
+test "the list and the download warn of a withdrawn lot, before and after a new certificate" {
+  tab = open_tab("/")
+  make_plain_batch(tab)
+  withdraw(tab, "Sugar from Gula Utara")
+  if each(false, true) { save_entry(tab, "Sugar from Gula Utara", "NEW-1") }
+  tab.click("Sheets")
+  warning = "GU-0412 is in this batch: approval withdrawn"
+  expect tab.texts(css(".archive .lot-warning")) == [warning]
+  expect downloaded(tab) == [
+    "1 | CP-2611 | 9000 | ",
+    "1 | GU-0412 | 6000 | {warning}",
+    "1 | CK-118 | 3000 | ",
+    "1 | BW-905 | 1600 | ",
+    "1 | GP-77 | 400 | ",
+  ]
+}
+
+test "the list and the download warn of a withdrawn lot whose only reading was struck out" {
+  tab = started_tab()
+  pour(tab, "9000")
+  strike_last(tab)
+  tab.click("Stop the batch")
+  tab.click("Stop and file its sheet")
+  withdraw(tab, "Chili paste from Ladang Merah")
+  tab.click("Sheets")
+  tab.type("Search", "CP-2611")
+  warning = "CP-2611 may be in this batch: approval withdrawn"
+  expect tab.texts(css(".archive .lot-warning")) == [warning]
+  expect downloaded(tab) == ["1 | CP-2611 | 0 | {warning}"]
 }
