@@ -4,9 +4,9 @@ import ../store
 // Warns of lots that were approved when they went in, but whose approval has been withdrawn since.
 // Whether the batch may still be sold is for the kitchen's halal supervisor to say.
 pub view WithdrawnNotice(batch: Batch) {
-  for source in store.kitchen.withdrawn_in(batch) key source {
-    is_in = batch.pours.any(pour => pour.source == source)
-    place = if is_in {
+  for warning in store.kitchen.warnings(batch) key warning.source {
+    source = warning.source
+    place = if warning.is_in {
       "is in this batch"
     } else {
       "may be in this batch, since its reading was struck out"

@@ -89,24 +89,29 @@ fn Kitchen.is_withdrawn(self, source: Source) -> Bool {
     or (@pantry.approvals.get(source.product)?.is_withdrawn else false)
 }
 
-// Returns the lots in a batch whose approval has been withdrawn since they were poured. That
-// includes those whose readings were struck out, since a typing slip takes nothing out of the
-// kettle.
-pub fn Kitchen.withdrawn_in(self, batch: Batch) -> List<Source> {
+// A lot that the halal supervisor should know of. `is_in` is false if all its readings were struck
+// out, and then it may be in the batch, since a typing slip takes nothing out of the kettle.
+pub data Warning { source: Source, is_in: Bool }
+
+// Returns a warning for each of a batch's lots whose approval has been withdrawn.
+pub fn Kitchen.warnings(self, batch: Batch) -> List<Warning> {
   claim every pour in batch.pours + batch.struck {
-    result.has(pour.source) == @is_withdrawn(pour.source)
+    (any warning in result { warning.source == pour.source }) == @is_withdrawn(pour.source)
   }
 
-  claim every source in result {
-    any pour in batch.pours + batch.struck { pour.source == source }
+  claim every warning in result {
+    (any pour in batch.pours + batch.struck { pour.source == warning.source })
+      and warning.is_in == (any pour in batch.pours { pour.source == warning.source })
   }
 
-  var sources = List<Source>()
+  var warnings = List<Warning>()
   for pour in batch.pours + batch.struck {
-    if @is_withdrawn(pour.source) and not sources.has(pour.source) { sources.push(pour.source) }
+    source = pour.source
+    if not @is_withdrawn(source) or warnings.any(it => it.source == source) { continue }
+    warnings.push(Warning { source, is_in: batch.pours.any(it => it.source == source) })
   }
 
-  sources
+  warnings
 }
 
 pub fn Kitchen.start(edit self, recipe: Recipe, size: Grams, cook: Str, day: Date) {

@@ -89,9 +89,9 @@ test "a pour names its own lot's supplier, and only that supplier's withdrawal w
   expect current.pours.map(pour => pour.source) == [source]
 
   amend(edit kitchen.pantry, from_ali("Chili"), it => it.is_withdrawn = true)
-  expect kitchen.withdrawn_in(current).is_empty()
+  expect kitchen.warnings(current).is_empty()
   amend(edit kitchen.pantry, from_bala, it => it.is_withdrawn = true)
-  expect kitchen.withdrawn_in(current) == [source]
+  expect kitchen.warnings(current) == [Warning { source, is_in: true }]
 }
 
 test "an approval that runs out in the middle of a batch holds it until it's renewed" {

@@ -2,6 +2,7 @@
 import fields
 import time { Date }
 import ./batch { Batch, Source, grams_from }
+import ./kitchen { Kitchen, Warning }
 
 // `position` is the order in which the lots were first used, and tells the rows apart.
 pub data LotRow {
@@ -64,4 +65,25 @@ pub fn lot_rows(batch: Batch) -> List<LotRow> {
     row => batch.recipe.lines.find_where(line => line.ingredient == row.ingredient) else 0
   )
   rows
+}
+
+pub data CsvRow { row: LotRow, warning: Warning? }
+
+// Returns a batch's rows for the CSV.
+pub fn csv_rows(kitchen: Kitchen, batch: Batch) -> List<CsvRow> {
+  claim result.map(it => it.row).starts_with(lot_rows(batch))
+  claim if batch.weight() returns weight { result.sum(it => it.row.weight) == weight }
+
+  // Every warning that the sheet has is on its own lot's row, and there are no others.
+  claim every warning in kitchen.warnings(batch) {
+    any it in result { it.warning == warning }
+  }
+
+  claim every it in result {
+    if it.warning is some(warning) {
+      kitchen.warnings(batch).has(warning) and is_row_for(it.row, warning.source, batch)
+    }
+  }
+
+  lot_rows(batch).map(row => CsvRow { row, warning: none })
 }

@@ -65,7 +65,7 @@ pub view Archive() {
       <p>"Search for a lot to find every batch that it went into."</p>
     </hgroup>
     if not @entries.is_empty() {
-      <button on.click={download_sheets(store.kitchen.sheets, "batch-sheets.csv")}>
+      <button on.click={download_sheets(store.kitchen, "batch-sheets.csv")}>
         <Icon name={icons.download}/>"Download all as CSV"
       </button>
     }

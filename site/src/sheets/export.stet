@@ -1,8 +1,8 @@
 // Sheets as a spreadsheet, with a row for each lot in each batch.
 import browser
 import csv
-import ../rules/kitchen { Sheet }
-import ../rules/lot_rows { lot_rows }
+import ../rules/kitchen { Kitchen }
+import ../rules/lot_rows { csv_rows }
 
 const headings: List<Text> = [
   "Batch", "Date", "Recipe", "Outcome", "Ingredient", "Lot", "Supplier", "Halal certificate",
@@ -17,12 +17,13 @@ const formats: List<csv.ColumnFormat> = [
 // Without this, Excel garbles any name that isn't in ASCII.
 const byte_order_mark = "\u{feff}"
 
-fn as_csv(sheets: [Sheet]) -> Text {
+fn as_csv(kitchen: Kitchen) -> Text {
   var out = csv.Writer.for_people(',', formats)
   out.write_row(headings)
-  for sheet in sheets {
+  for sheet in kitchen.sheets {
     outcome = if sheet.outcome is :bottled { "Bottled" } else { "Stopped" }
-    for row in lot_rows(sheet.batch) {
+    for entry in csv_rows(kitchen, sheet.batch) {
+      row = entry.row
       out.write_row([
         "{sheet.batch.number}",
         "{sheet.closed.day}",
@@ -41,4 +42,6 @@ fn as_csv(sheets: [Sheet]) -> Text {
   "{byte_order_mark}{out.take_text()}"
 }
 
-pub fn download_sheets(sheets: [Sheet], name: Str) { Files.download(File([as_csv(sheets)], name)) }
+pub fn download_sheets(kitchen: Kitchen, name: Str) {
+  Files.download(File([as_csv(kitchen)], name))
+}
