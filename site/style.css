@@ -158,6 +158,7 @@ dialog:has(.draft-lines) { width: min(38rem, 100vw - 1.5rem); max-width: none }
 .settings { width: 100%; max-width: 42rem; margin-inline: auto }
 .settings form { max-width: none }
 .clear-out { align-items: end }
+.lot-warning { display: block; color: var(--destructive) }
 
 @media (max-width: 860px) {
   .bench { grid-template-columns: minmax(0, 1fr) }

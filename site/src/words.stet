@@ -1,5 +1,5 @@
 // How weights and refusals are written, and how weights are read.
-import ./rules/kitchen { Refusal }
+import ./rules/kitchen { Refusal, Warning }
 import ./rules/pantry { Grams, Standing }
 
 type Kilograms = Decimal(3)
@@ -47,6 +47,12 @@ pub table standing_label(standing: Standing) -> Str {
   :expired       => "Approval expired"
   :withdrawn     => "Approval withdrawn"
   :not_listed    => "Not on the list"
+}
+
+// A warning as the list of sheets and the CSV have it.
+pub fn short_warning(warning: Warning) -> Text {
+  place = if warning.is_in { "is in this batch" } else { "may be in this batch" }
+  "{warning.source.code} {place}: approval withdrawn"
 }
 
 pub table explain(refusal: Refusal) -> Str {

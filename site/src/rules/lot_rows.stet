@@ -7,6 +7,7 @@ import ./kitchen { Kitchen, Warning }
 // `position` is the order in which the lots were first used, and tells the rows apart.
 pub data LotRow {
   position: Int,
+  source: Source,
   ingredient: Text,
   lot: Text,
   supplier: Text,
@@ -19,11 +20,25 @@ pub LotRow is fields.Fields
 
 // The row names this lot and its approval, and has all that the batch took from it.
 spec fn is_row_for(row: LotRow, source: Source, batch: Batch) -> Bool {
-  (row.ingredient, row.supplier) == (source.product.ingredient, source.product.supplier)
+  row.source == source
+    and (row.ingredient, row.supplier) == (source.product.ingredient, source.product.supplier)
     and row.lot == source.code
     and (row.certificate, row.valid_until)
       == (source.approval.certificate, source.approval.valid_until)
     and row.weight == grams_from(batch.pours, source)
+}
+
+fn row_for(source: Source, position: Int, weight: Int) -> LotRow {
+  LotRow {
+    position,
+    source,
+    ingredient: source.product.ingredient,
+    lot: source.code,
+    supplier: source.product.supplier,
+    certificate: source.approval.certificate,
+    valid_until: source.approval.valid_until,
+    weight,
+  }
 }
 
 // Returns a row for each lot, in the recipe's order. A lot whose approval was edited between two of
@@ -49,15 +64,7 @@ pub fn lot_rows(batch: Batch) -> List<LotRow> {
       _rest.has(listed) or (any row in rows { is_row_for(row, listed, batch) })
     }
 
-    rows.push(LotRow {
-      position: rows.size,
-      ingredient: source.product.ingredient,
-      lot: source.code,
-      supplier: source.product.supplier,
-      certificate: source.approval.certificate,
-      valid_until: source.approval.valid_until,
-      weight,
-    })
+    rows.push(row_for(source, rows.size, weight))
   }
 
   prove rows.sum(row => row.weight) == totals.values().sum()
@@ -69,7 +76,8 @@ pub fn lot_rows(batch: Batch) -> List<LotRow> {
 
 pub data CsvRow { row: LotRow, warning: Warning? }
 
-// Returns a batch's rows for the CSV.
+// Returns a batch's rows for the CSV. A lot that only may be in the batch gets a row of 0 g if it
+// has a warning, so that the warning has somewhere to go.
 pub fn csv_rows(kitchen: Kitchen, batch: Batch) -> List<CsvRow> {
   claim result.map(it => it.row).starts_with(lot_rows(batch))
   claim if batch.weight() returns weight { result.sum(it => it.row.weight) == weight }
@@ -85,5 +93,15 @@ pub fn csv_rows(kitchen: Kitchen, batch: Batch) -> List<CsvRow> {
     }
   }
 
-  lot_rows(batch).map(row => CsvRow { row, warning: none })
+  warnings = kitchen.warnings(batch)
+  var rows = lot_rows(batch).map(row => CsvRow {
+    row,
+    warning: warnings.first_where(warning => warning.source == row.source),
+  })
+
+  for warning in warnings {
+    if not warning.is_in { rows.push(CsvRow { row: row_for(warning.source, rows.size, 0), warning }) }
+  }
+
+  rows
 }

@@ -6,10 +6,10 @@ import time { Date }
 import extra/data_table { DataTable }
 import ./export { download_sheets }
 import ../rules/bottles { bottling }
-import ../rules/kitchen { Sheet }
+import ../rules/kitchen { Kitchen, Sheet }
 import ../rules/lot_rows { lot_rows }
 import ../store
-import ../words { grams }
+import ../words { grams, short_warning }
 
 data Entry {
   number: Int,
@@ -19,11 +19,12 @@ data Entry {
   weight: Int,
   bottles: Int,
   lots: Text,
+  warnings: Text,
 }
 
 Entry is fields.Fields
 
-fn entry_for(sheet: Sheet) -> Entry {
+fn entry_for(kitchen: Kitchen, sheet: Sheet) -> Entry {
   batch = sheet.batch
   is_bottled = sheet.outcome is :bottled
   Entry {
@@ -44,16 +45,19 @@ fn entry_for(sheet: Sheet) -> Entry {
       0
     },
     lots: lot_rows(batch).map(row => row.lot).join(", "),
+    warnings: kitchen.warnings(batch).map(warning => short_warning(warning)).join("; "),
   }
 }
 
 pub view Archive() {
-  live entries = store.kitchen.sheets.reversed().map(sheet => entry_for(sheet))
+  live entries = store.kitchen.sheets.reversed().map(sheet => entry_for(store.kitchen, sheet))
   live columns = [
     data_table.column("recipe", "Batch", also_shows: ["number"]),
     data_table.column("day", "Date"),
     data_table.column("result", "Result", filter: true),
-    data_table.column("lots", "Lots", sortable: false, cell_class: "wrap"),
+    data_table.column("lots", "Lots", sortable: false, cell_class: "wrap", also_shows: [
+      "warnings",
+    ]),
     data_table.column("weight", "Weight", searchable: false),
     data_table.column("bottles", "Bottles", searchable: false),
   ]
@@ -91,6 +95,12 @@ pub view Archive() {
             >
               {entry.result}
             </span>
+            "lots" => {
+              {entry.lots}
+              if not entry.warnings.is_empty() {
+                <strong class="lot-warning">{entry.warnings}</strong>
+              }
+            }
             "day" => "{locale.date(entry.day)}"
             "weight" => "{grams(entry.weight)}"
             else => "{@table.cell_text(entry, field)}"

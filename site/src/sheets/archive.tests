@@ -38,9 +38,9 @@ test "the download has a row for each lot, and they add up to the batches" {
   lines = tab.downloads()[0].text().lines().map(line => line.split(',').list())
   expect tab.downloads()[0].body.starts_with("\u{feff}")
   expect lines[0].join(",")
-    == "Batch,Date,Recipe,Outcome,Ingredient,Lot,Supplier,Halal certificate,Valid until,Grams"
+    == "Batch,Date,Recipe,Outcome,Ingredient,Lot,Supplier,Halal certificate,Valid until,Grams,Warning"
   expect lines[1].join(",")
-    == "1,2027-03-01,Sos Cili,Bottled,Chili paste,CP-2611,Ladang Merah,SAMPLE-101,2027-10-27,9400"
+    == "1,2027-03-01,Sos Cili,Bottled,Chili paste,CP-2611,Ladang Merah,SAMPLE-101,2027-10-27,9400,"
   expect lines[1..].map(cells => "{cells[0]} {cells[3]} {cells[5]} {cells[9]}") == [
     "1 Bottled CP-2611 9400",
     "1 Bottled CP-2618 520",
@@ -88,7 +88,7 @@ test "a lot's code reaches a spreadsheet as it was typed" {
 fn downloaded(tab: BrowserTab) -> List<Text> {
   tab.click("Download all as CSV")
   cells = csv.rows(tab.downloads()[0].text(), ',')
-  cells[1..].map(row => "{row[0]} | {row[5]} | {row[9]} | {row.get(10) else ""}")
+  cells[1..].map(row => "{row[0]} | {row[5]} | {row[9]} | {row[10]}")
 }
 
 test "the list and the download warn of a withdrawn lot, before and after a new certificate" {

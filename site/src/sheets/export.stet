@@ -3,15 +3,16 @@ import browser
 import csv
 import ../rules/kitchen { Kitchen }
 import ../rules/lot_rows { csv_rows }
+import ../words { short_warning }
 
 const headings: List<Text> = [
   "Batch", "Date", "Recipe", "Outcome", "Ingredient", "Lot", "Supplier", "Halal certificate",
-  "Valid until", "Grams",
+  "Valid until", "Grams", "Warning",
 ]
 
 // What people typed is marked as words, or a spreadsheet would turn lot 0412 into 412.
 const formats: List<csv.ColumnFormat> = [
-  :general, :general, :words, :words, :words, :words, :words, :words, :general, :general,
+  :general, :general, :words, :words, :words, :words, :words, :words, :general, :general, :words,
 ]
 
 // Without this, Excel garbles any name that isn't in ASCII.
@@ -35,6 +36,7 @@ fn as_csv(kitchen: Kitchen) -> Text {
         row.certificate,
         "{row.valid_until}",
         "{row.weight}",
+        entry.warning.map(warning => short_warning(warning)) else "",
       ])
     }
   }
