@@ -1,0 +1,70 @@
+import test_tabs { BrowserTab, css }
+import ../steps {
+  add_approval, asked, in_days, pour_each, record_extra, rows, started_tab, strike_last,
+}
+
+with test_tabs
+
+const unlisted_vinegar = "Vinegar, lot PB-31 from Pasar Borong Jaya (Not on the list)"
+
+// The vinegar comes from a supplier who isn't on the list.
+fn spoiled_tab() -> BrowserTab {
+  tab = started_tab()
+  pour_each(tab, ["9000", "6000"])
+  record_extra(tab, unlisted_vinegar, "3000")
+  tab
+}
+
+fn vinegar_left(tab: BrowserTab) -> List<Text> {
+  tab.click("Stock")
+  rows(tab, ".stock", [1, 2, 5]).filter(row => row.starts_with("Vinegar"))
+}
+
+test "an unapproved lot goes on the record, and its batch can only be stopped" {
+  tab = spoiled_tab()
+  expect vinegar_left(tab) == ["Vinegar | CK-118 | 4,000 g", "Vinegar | PB-31 | 7,000 g"]
+  tab.click("Halal list")
+  add_approval(tab, "Vinegar", "Pasar Borong Jaya", "H-1", in_days(5))
+  tab.click("Weigh")
+  expect tab.is_visible("Don't pour any more") and tab.count(css("#reading, .finish")) == 0
+  expect tab.texts(css(".cause"))
+    == ["A lot that wasn't approved has gone in, so this batch can't be finished for bottling."]
+
+  tab.click("Stop the batch")
+  tab.click("Stop and file its sheet")
+  expect tab.texts(css(".stamp")) == ["Not for bottling"]
+  expect rows(tab, ".lot-table", [2, 4, 5, 6]) == [
+    "CP-2611 | SAMPLE-101 | Oct 27, 2027 | 9,000 g",
+    "GU-0412 | SAMPLE-103 | Apr 14, 2028 | 6,000 g",
+    "PB-31 | Not approved |  | 3,000 g",
+  ]
+  expect tab.texts(css(".total span")) == ["Total", "18,000 g"]
+
+  tab.click("All sheets")
+  tab.type("Search", "PB-31")
+  expect rows(tab, ".archive", [1, 3]) == ["1 · Sos Cili | Stopped"]
+  expect tab.texts(css(".lot-warning")) == ["PB-31 is in this batch: not approved"]
+  tab.click("Download all as CSV")
+  expect tab.downloads()[0].text().lines()[3]
+    == "1,2027-03-01,Sos Cili,Stopped,Vinegar,PB-31,Pasar Borong Jaya,Not approved,,3000,PB-31 is in this batch: not approved"
+}
+
+test "striking out an unapproved reading lets the batch go on, and leaves a warning" {
+  tab = spoiled_tab()
+  strike_last(tab)
+  expect vinegar_left(tab) == ["Vinegar | CK-118 | 4,000 g", "Vinegar | PB-31 | 10,000 g"]
+  tab.click("Weigh")
+  expect asked(tab) == "Vinegar 3,000 g" and tab.texts(css(".lots strong")) == ["CK-118"]
+  tab.click("Lot CK-118")
+  pour_each(tab, ["3000", "1600", "400"])
+  tab.click("Finish the batch")
+  expect tab.texts(css(".figure")) == ["20,000 g", "59 × 340 g"]
+  expect tab.has_text(css(".sheet > .alert"), "Lot PB-31 may be in this batch")
+
+  tab.click("All sheets")
+  tab.type("Search", "PB-31")
+  expect tab.texts(css(".lot-warning")) == ["PB-31 may be in this batch: not approved"]
+  tab.click("Download all as CSV")
+  expect tab.downloads()[0].text().lines()[6]
+    == "1,2027-03-01,Sos Cili,Bottled,Vinegar,PB-31,Pasar Borong Jaya,Not approved,,0,PB-31 may be in this batch: not approved"
+}
