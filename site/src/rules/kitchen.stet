@@ -139,21 +139,33 @@ pub fn Kitchen.start(edit self, recipe: Recipe, size: Grams, cook: Str, day: Dat
 }
 
 // Records a scale reading against a lot. It's recorded even if it wasn't asked for or can't be
-// rescued, since it's in the kettle all the same.
-pub fn Kitchen.record(edit self, line: Size, lot_id: Size, grams: Grams, stamp: Stamp) {
+// rescued, since it's in the kettle all the same. `is_approved` is what the cook was told of the
+// lot.
+pub fn Kitchen.record(
+  edit self,
+  line: Size,
+  lot_id: Size,
+  grams: Grams,
+  stamp: Stamp,
+  is_approved: Bool = true,
+) {
   claim if fails { identical(self, old self) }
 
-  // Whatever went in from an offered lot gets on the record, whether or not it was asked for.
+  // Whatever went in from a lot of the recipe gets on the record, whether or not it was asked for.
   claim succeeds
     == (old @batch is some(before)
       and before.weight() <= 2_000_000
       and line < before.recipe.lines.size
       and old @pantry.lots.get(lot_id) is some(lot)
-      and old @pantry.offered(before.recipe.lines[line].ingredient, stamp.day).has(lot)
+      and (if is_approved {
+        old @pantry.offered(before.recipe.lines[line].ingredient, stamp.day).has(lot)
+      } else {
+        old @pantry.withheld(before.recipe.lines[line].ingredient, stamp.day).has(lot)
+      })
       and grams <= lot.left)
 
-  // The lot was on the kitchen's own list, with an approval that was current that day.
-  claim if succeeds {
+  // An approved lot was on the kitchen's own list, with an approval that was current that day.
+  claim if succeeds and is_approved {
     old @pantry.approvals.get(old @pantry.lots[lot_id].product) is some(approval)
       and approval.is_current(stamp.day)
   }

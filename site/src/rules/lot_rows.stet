@@ -100,7 +100,9 @@ pub fn csv_rows(kitchen: Kitchen, batch: Batch) -> List<CsvRow> {
   })
 
   for warning in warnings {
-    if not warning.is_in { rows.push(CsvRow { row: row_for(warning.source, rows.size, 0), warning }) }
+    if not warning.is_in {
+      rows.push(CsvRow { row: row_for(warning.source, rows.size, 0), warning })
+    }
   }
 
   rows
