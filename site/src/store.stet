@@ -61,9 +61,15 @@ pub fn start(recipe: Recipe, size: Grams, cook: Str) {
   attempt(it => it.start(recipe, size, cook, day))
 }
 
-pub fn record(seen: Batch, line: Size, lot_id: Size, grams: Grams) -> Bool {
+pub fn record(
+  seen: Batch,
+  line: Size,
+  lot_id: Size,
+  grams: Grams,
+  is_approved: Bool = true,
+) -> Bool {
   stamp = now()
-  attempt_on(seen, it => it.record(line, lot_id, grams, stamp))
+  attempt_on(seen, it => it.record(line, lot_id, grams, stamp, is_approved: is_approved))
 }
 
 pub fn finish(seen: Batch) -> Bool {

@@ -52,7 +52,10 @@ pub table standing_label(standing: Standing) -> Str {
 // A warning as the list of sheets and the CSV have it.
 pub fn short_warning(warning: Warning) -> Text {
   place = if warning.is_in { "is in this batch" } else { "may be in this batch" }
-  "{warning.source.code} {place}: approval withdrawn"
+  var reasons = List<Text>()
+  if warning.source.approval is none { reasons.push("not approved") }
+  if warning.is_withdrawn { reasons.push("approval withdrawn") }
+  "{warning.source.code} {place}: {reasons.join(" and ")}"
 }
 
 pub table explain(refusal: Refusal) -> Str {
@@ -63,6 +66,7 @@ pub table explain(refusal: Refusal) -> Str {
   :too_small       => "That batch is too small to weigh."
   :past_any_kettle => "This batch is already over 2,000 kg. Fix its readings, or stop it."
   :lot_not_offered => "That lot has no current halal approval."
+  :lot_is_approved => "That lot's approval has just changed, so nothing was done."
   :more_than_lot   => "That's more than the lot has left."
   :unfinished      => "Some ingredients are still due."
 }

@@ -6,7 +6,8 @@ import ./pantry { Approval, Grams, Product }
 import ./recipe { Recipe }
 
 // A lot and its approval as they were at the pour, so that later edits can't rewrite a record.
-pub data Source { lot_id: Size, code: Text, product: Product, approval: Approval }
+// `approval` is none if the lot wasn't approved then.
+pub data Source { lot_id: Size, code: Text, product: Product, approval: Approval? }
 
 // When something happened. `day` is the kitchen's own date, which is what approvals go by.
 pub data Stamp { at: Moment, day: Date }
@@ -33,7 +34,7 @@ pub type Batch {
   pub readonly struck: List<Pour>,
   pub readonly to_redo: List<Pour> = [],
 }
-  // Every pour is of one of the recipe's ingredients, under an approval that was current that day.
+  // Every pour is of one of the recipe's ingredients. If it names an approval, that was current.
   claim every pour in @pours { is_allowed(@recipe, pour.line, pour.source, pour.stamp.day) }
 
 pub Batch is Json
@@ -41,7 +42,7 @@ pub Batch is Json
 pub fn is_allowed(recipe: Recipe, line: Size, source: Source, day: Date) -> Bool {
   line < recipe.lines.size
     and recipe.lines[line].ingredient == source.product.ingredient
-    and source.approval.is_current(day)
+    and (source.approval?.is_current(day) else true)
 }
 
 pub fn Batch.new(number: Int, recipe: Recipe, planned: Grams, cook: Str) -> Batch {
@@ -49,6 +50,12 @@ pub fn Batch.new(number: Int, recipe: Recipe, planned: Grams, cook: Str) -> Batc
 }
 
 pub fn Batch.is_untouched(self) -> Bool { @pours.is_empty() and @struck.is_empty() }
+
+pub fn Batch.has_unapproved(self) -> Bool {
+  claim result == (any pour in @pours { pour.source.approval is none })
+
+  @pours.any(pour => pour.source.approval is none)
+}
 
 pub fn Batch.weight(self) -> Size { @pours.sum(pour => pour.grams) }
 

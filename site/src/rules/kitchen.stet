@@ -14,6 +14,7 @@ pub const min_target = 5
 pub type Outcome = bottled | stopped(reason: Text)
 
 pub data Sheet { batch: Batch, closed: Stamp, outcome: Outcome }
+  where outcome is not :bottled or not batch.has_unapproved()
 
 pub fn Sheet.is_rescued(self) -> Bool { @outcome is :bottled and @batch.size() > @batch.planned }
 
@@ -39,6 +40,7 @@ pub type Refusal =
   | too_small
   | past_any_kettle
   | lot_not_offered
+  | lot_is_approved
   | more_than_lot
   | unfinished
 
@@ -50,6 +52,7 @@ fn Kitchen.stock_for(self, recipe: Recipe, day: Date) -> List<Size> {
 pub fn Kitchen.weighing(self, batch: Batch, day: Date) -> Weighing {
   claim result.recipe == batch.recipe and result.capacity == @capacity
   claim result.size == batch.size() and result.poured == batch.poured()
+  claim result.has_unapproved == batch.has_unapproved()
   claim every i, line in batch.recipe.lines {
     result.stock[i] == @pantry.stock_of(line.ingredient, day)
   }
@@ -60,12 +63,14 @@ pub fn Kitchen.weighing(self, batch: Batch, day: Date) -> Weighing {
     poured: batch.poured(),
     stock: @stock_for(batch.recipe, day),
     capacity: @capacity,
+    has_unapproved: batch.has_unapproved(),
   }
 }
 
 // Returns how a batch would stand if it were started now.
 pub fn Kitchen.trial(self, recipe: Recipe, size: Grams, day: Date) -> Weighing {
   claim (result.recipe, result.size, result.capacity) == (recipe, size, @capacity)
+  claim not result.has_unapproved
   claim every i, line in recipe.lines {
     result.poured[i] == 0 and result.stock[i] == @pantry.stock_of(line.ingredient, day)
   }
@@ -91,24 +96,33 @@ fn Kitchen.is_withdrawn(self, source: Source) -> Bool {
 
 // A lot that the halal supervisor should know of. `is_in` is false if all its readings were struck
 // out, and then it may be in the batch, since a typing slip takes nothing out of the kettle.
-pub data Warning { source: Source, is_in: Bool }
+pub data Warning { source: Source, is_in: Bool, is_withdrawn: Bool }
 
-// Returns a warning for each of a batch's lots whose approval has been withdrawn.
+// Returns a warning for each of a batch's lots that went in without an approval, or whose approval
+// has been withdrawn.
 pub fn Kitchen.warnings(self, batch: Batch) -> List<Warning> {
   claim every pour in batch.pours + batch.struck {
-    (any warning in result { warning.source == pour.source }) == @is_withdrawn(pour.source)
+    (any warning in result { warning.source == pour.source })
+      == (pour.source.approval is none or @is_withdrawn(pour.source))
   }
 
   claim every warning in result {
     (any pour in batch.pours + batch.struck { pour.source == warning.source })
       and warning.is_in == (any pour in batch.pours { pour.source == warning.source })
+      and warning.is_withdrawn == @is_withdrawn(warning.source)
   }
 
   var warnings = List<Warning>()
   for pour in batch.pours + batch.struck {
     source = pour.source
-    if not @is_withdrawn(source) or warnings.any(it => it.source == source) { continue }
-    warnings.push(Warning { source, is_in: batch.pours.any(it => it.source == source) })
+    is_withdrawn = @is_withdrawn(source)
+    if source.approval is not none and not is_withdrawn { continue }
+    if warnings.any(it => it.source == source) { continue }
+    warnings.push(Warning {
+      source,
+      is_in: batch.pours.any(it => it.source == source),
+      is_withdrawn,
+    })
   }
 
   warnings
@@ -179,6 +193,7 @@ pub fn Kitchen.record(
       and after.pours == before.pours + [pour]
       and (pour.line, pour.source.lot_id, pour.grams, pour.stamp) == (line, lot_id, grams, stamp)
       and describes_its_lot(pour.source, old @pantry)
+      and (pour.source.approval is not none) == is_approved
   }
 
   // The batch keeps its size, or after an overpour grows to the smallest that's in proportion.
@@ -197,8 +212,11 @@ pub fn Kitchen.record(
   var current = @batch else fail Refusal.kettle_empty
   if current.weight() > max_grams { fail Refusal.past_any_kettle }
   lot = @pantry.lots.get(lot_id) else fail Refusal.lot_not_offered
-  if @pantry.is_withdrawn(lot) { fail Refusal.lot_not_offered }
-  approval = @pantry.approvals.get(lot.product) else fail Refusal.lot_not_offered
+  if (@pantry.lot_standing(lot, stamp.day) == :approved) != is_approved {
+    fail if is_approved { Refusal.lot_not_offered } else { Refusal.lot_is_approved }
+  }
+
+  approval = if is_approved { @pantry.approvals.get(lot.product) } else { none }
   source = Source { lot_id, code: lot.code, product: lot.product, approval }
   if not batch.is_allowed(current.recipe, line, source, stamp.day) { fail Refusal.lot_not_offered }
   if grams > lot.left { fail Refusal.more_than_lot }
@@ -212,11 +230,11 @@ spec fn is_same_batch(a: Batch, b: Batch) -> Bool {
   (a.number, a.recipe, a.planned, a.cook) == (b.number, b.recipe, b.planned, b.cook)
 }
 
-// The code, the ingredient, the supplier and the approval all belong to the lot that's named.
+// The code, the ingredient, the supplier and any approval all belong to the lot that's named.
 spec fn describes_its_lot(source: Source, pantry: Pantry) -> Bool {
   pantry.lots.get(source.lot_id) is some(lot)
     and (source.code, source.product) == (lot.code, lot.product)
-    and pantry.approvals.get(lot.product) == source.approval
+    and (source.approval is none or pantry.approvals.get(lot.product) == source.approval)
 }
 
 // One lot has changed by `grams`, and all else in the pantry is as it was.
@@ -304,6 +322,13 @@ pub fn Kitchen.finish(edit self, stamp: Stamp) {
   claim if succeeds and old @batch is some(done) { is_filed(old self, self, done) }
   claim if old @batch is some(done) and old @weighing(done, stamp.day).advice() is :complete {
     succeeds
+  }
+
+  // Nothing is bottled with a lot in it that wasn't approved when it went in.
+  claim if succeeds and old @batch is some(done) {
+    every pour in done.pours {
+      pour.source.approval is some(approval) and approval.is_current(pour.stamp.day)
+    }
   }
 
   // Nothing is bottled that's out of proportion, or that went past the fill line.

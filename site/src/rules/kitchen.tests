@@ -63,6 +63,30 @@ test "a reading is refused for the wrong lot, or for more than the lot has" {
   expect kitchen.record(3, 0, 100, noon_on(15)) fails Refusal.lot_not_offered
 }
 
+test "an unapproved reading is refused for an approved lot, another ingredient or too much" {
+  var kitchen = started_kitchen()
+  expect kitchen.record(0, 0, 100, noon_on(15), is_approved: false) fails Refusal.lot_is_approved
+  expect kitchen.record(1, 4, 100, noon_on(15), is_approved: false) fails Refusal.lot_not_offered
+  expect kitchen.record(0, 4, 9_001, noon_on(15), is_approved: false) fails Refusal.more_than_lot
+}
+
+test "a batch in proportion isn't finished while a reading from an unapproved lot stands" {
+  var kitchen = started_kitchen()
+  for (line, lot_id, grams) in [(0, 0, 10_000), (1, 2, 6_000), (2, 3, 4_000)] {
+    kitchen.record(line, lot_id, grams, noon_on(15))
+  }
+
+  kitchen.record(2, 3, 1, noon_on(21), is_approved: false)
+  amend(edit kitchen.pantry, from_ali("Vinegar"), it => it.valid_until = march(31))
+  kitchen.record(2, 3, 1, noon_on(21))
+  for _ in 0..2 {
+    expect kitchen.finish(noon_on(21)) fails Refusal.unfinished
+    kitchen.strike_last()
+  }
+
+  kitchen.finish(noon_on(21))
+}
+
 test "a held batch takes more readings, until it's past the largest kettle" {
   var kitchen = started_kitchen()
   kitchen.pantry.receive("C4", from_ali("Chili"), 2_000_000)
@@ -91,7 +115,7 @@ test "a pour names its own lot's supplier, and only that supplier's withdrawal w
   amend(edit kitchen.pantry, from_ali("Chili"), it => it.is_withdrawn = true)
   expect kitchen.warnings(current).is_empty()
   amend(edit kitchen.pantry, from_bala, it => it.is_withdrawn = true)
-  expect kitchen.warnings(current) == [Warning { source, is_in: true }]
+  expect kitchen.warnings(current) == [Warning { source, is_in: true, is_withdrawn: true }]
 }
 
 test "an approval that runs out in the middle of a batch holds it until it's renewed" {
@@ -128,7 +152,7 @@ test "a batch whose only reading was struck out still leaves a sheet" {
 }
 
 type Slip = Int where -300 <= it <= 300
-type Move = pour(Slip) | strike | stop | next_day
+type Move = pour(Slip) | unapproved | strike | stop | next_day
 
 // Pours what's asked for, give or take `slip`, or finishes the batch or starts the next.
 fn carry_on(edit kitchen: Kitchen, slip: Slip, day: Int) {
@@ -146,6 +170,7 @@ test "every gram that leaves a lot is in the kettle or on a sheet" (moves: List<
     _ = {
       match move {
         :pour(slip) => carry_on(edit kitchen, slip, day)
+        :unapproved => kitchen.record(0, 4, 70, noon_on(day), is_approved: false)
         :strike => kitchen.strike_last()
         :stop => kitchen.stop("", noon_on(day))
         :next_day => day = min(day + 1, 31)

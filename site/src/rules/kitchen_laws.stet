@@ -65,11 +65,12 @@ pub fn striking_undoes_a_reading(
   lot_id: Size,
   grams: Grams,
   stamp: Stamp,
+  is_approved: Bool,
 ) -> Bool {
   claim result
 
   var fixed = kitchen
-  fixed.record(line, lot_id, grams, stamp) catch _ { return true }
+  fixed.record(line, lot_id, grams, stamp, is_approved: is_approved) catch _ { return true }
   fixed.strike_last() catch _ { return false }
   (some(before), some(after)) = (kitchen.batch, fixed.batch) else return false
   after.size() == before.size() and after.pours == before.pours and fixed.pantry == kitchen.pantry

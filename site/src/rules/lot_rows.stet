@@ -12,7 +12,7 @@ pub data LotRow {
   lot: Text,
   supplier: Text,
   certificate: Text,
-  valid_until: Date,
+  valid_until: Date?,
   weight: Int,
 }
 
@@ -24,7 +24,7 @@ spec fn is_row_for(row: LotRow, source: Source, batch: Batch) -> Bool {
     and (row.ingredient, row.supplier) == (source.product.ingredient, source.product.supplier)
     and row.lot == source.code
     and (row.certificate, row.valid_until)
-      == (source.approval.certificate, source.approval.valid_until)
+      == (source.approval?.certificate else "Not approved", source.approval?.valid_until)
     and row.weight == grams_from(batch.pours, source)
 }
 
@@ -35,8 +35,8 @@ fn row_for(source: Source, position: Int, weight: Int) -> LotRow {
     ingredient: source.product.ingredient,
     lot: source.code,
     supplier: source.product.supplier,
-    certificate: source.approval.certificate,
-    valid_until: source.approval.valid_until,
+    certificate: source.approval?.certificate else "Not approved",
+    valid_until: source.approval?.valid_until,
     weight,
   }
 }

@@ -3,13 +3,15 @@
 import ./recipe { Portion, Recipe }
 
 // A batch that's under way. `poured` and `stock` have the grams of each of the recipe's lines that
-// are in the kettle, and that are left in approved lots.
+// are in the kettle, and that are left in approved lots. `has_unapproved` says that a lot has
+// gone in without an approval.
 pub data Weighing {
   recipe: Recipe,
   size: Size,
   poured: List<Size>,
   stock: List<Size>,
   capacity: Size,
+  has_unapproved: Bool = false,
 } where poured.size == recipe.lines.size, stock.size == recipe.lines.size
 
 pub type Advice =
@@ -17,11 +19,12 @@ pub type Advice =
   | complete
   | kettle_too_small
   | stock_too_low
+  | unapproved_lot
 
 pub fn Advice.is_held(self) -> Bool {
   claim result == (self is not :add(_) | :complete)
 
-  self is :kettle_too_small | :stock_too_low
+  self is :kettle_too_small | :stock_too_low | :unapproved_lot
 }
 
 pub fn Weighing.portions(self) -> List<Portion> { @recipe.portions(@size, @poured) }
@@ -54,9 +57,12 @@ pub fn Weighing.advice(self) -> Advice {
   spec portions = @recipe.portions(@size, @poured)
   spec fits = portions.sum(heaviest_ending) <= @capacity
   spec is_in_stock = every i, portion in portions { portion.due() <= @stock[i] }
-  claim (result is :kettle_too_small) == not fits
-  claim (result is :stock_too_low) == (fits and not is_in_stock)
-  claim (result is :complete) == (fits and (every portion in portions { portion.due() == 0 }))
+  claim (result is :unapproved_lot) == @has_unapproved
+  claim if not @has_unapproved {
+    (result is :kettle_too_small) == not fits
+      and (result is :stock_too_low) == (fits and not is_in_stock)
+      and (result is :complete) == (fits and (every portion in portions { portion.due() == 0 }))
+  }
 
   // Following the advice only ever adds. It stays within the stock and the kettle, and leaves
   // nothing short.
@@ -84,6 +90,7 @@ pub fn Weighing.advice(self) -> Advice {
     portions.sum(it => if it.due() > 0 { it.target + it.slack } else { it.poured }) <= @capacity
   }
 
+  if @has_unapproved { return :unapproved_lot }
   if @room_needed() > @capacity { return :kettle_too_small }
   due = @portions().map(portion => portion.due())
   for line, grams in due {
@@ -96,7 +103,8 @@ pub fn Weighing.advice(self) -> Advice {
 // Returns how things would stand after pouring `grams` of a line from its stock.
 pub fn Weighing.after(self, line: Size, grams: Size) -> Weighing {
   require line < @recipe.lines.size and grams <= @stock[line]
-  claim result.recipe == @recipe and result.capacity == @capacity
+  claim (result.recipe, result.capacity, result.has_unapproved)
+    == (@recipe, @capacity, @has_unapproved)
   claim every i in 0..@recipe.lines.size {
     result.poured[i] == @poured[i] + (if i == line { grams } else { 0 })
       and result.stock[i] == @stock[i] - (if i == line { grams } else { 0 })

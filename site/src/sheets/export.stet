@@ -34,7 +34,7 @@ fn as_csv(kitchen: Kitchen) -> Text {
         row.lot,
         row.supplier,
         row.certificate,
-        "{row.valid_until}",
+        row.valid_until.map(day => "{day}") else "",
         "{row.weight}",
         entry.warning.map(warning => short_warning(warning)) else "",
       ])

@@ -3,7 +3,7 @@ import icons { Icon }
 import locale
 import ./shelf { BottleShelf }
 import ./tables { LotTable, ProportionTable, ReadingTable }
-import ../parts/withdrawn_notice { WithdrawnNotice }
+import ../parts/lot_warnings { LotWarnings }
 import ../rules/bottles { Bottling, bottling }
 import ../rules/kitchen { Sheet }
 import ../store
@@ -31,7 +31,7 @@ pub view SheetPage(sheet: Sheet) {
         if sheet.outcome is :bottled { "In proportion" } else { "Not for bottling" }
       </span>
     </header>
-    <WithdrawnNotice batch={@batch}/>
+    <LotWarnings batch={@batch}/>
     <Summary sheet={sheet}/>
     <h2>"Lots in the kettle"</h2>
     <LotTable batch={@batch}/>

@@ -28,7 +28,7 @@ pub view LotTable(batch: Batch) {
   >
     view cell(row, field) {
       match field {
-        "valid_until" => "{locale.date(row.valid_until)}"
+        "valid_until" => if row.valid_until is some(day) { "{locale.date(day)}" }
         "weight" => "{grams(row.weight)}"
         else => "{@table.cell_text(row, field)}"
       }

@@ -3,9 +3,9 @@
 import time { Date }
 import ../parts/form_dialog { FormDialog }
 import ../rules/batch { Batch }
-import ../rules/pantry { Lot, Pantry }
+import ../rules/pantry { Lot, Pantry, Standing }
 import ../store
-import ../words { grams, read_grams }
+import ../words { grams, read_grams, standing_label }
 
 pub view ExtraPourButton(batch: Batch) {
   // The batch as it was when the form was opened.
@@ -17,25 +17,28 @@ pub view ExtraPourButton(batch: Batch) {
   }
 }
 
-data Offer { line: Size, lot: Lot }
+data Choice { line: Size, lot: Lot, standing: Standing }
+
+fn Choice.is_approved(self) -> Bool { @standing == :approved }
 
 view ExtraPourDialog(batch: Batch, on.close) {
   var lot_id = ""
   var typed = ""
 
-  live offers = offers_for(batch, store.kitchen.pantry, store.today)
-  live chosen = @offers.first_where(offer => "{offer.lot.id}" == @lot_id)
+  live choices = choices_for(batch, store.kitchen.pantry, store.today)
+  live chosen = @choices.first_where(choice => "{choice.lot.id}" == @lot_id)
 
   fn problem() -> Text? {
-    offer = @chosen else return "Choose the lot that you poured from."
+    choice = @chosen else return "Choose the lot that you poured from."
     reading = read_grams(@typed) else return "Enter whole grams, such as 4500."
-    if reading <= offer.lot.left { return none }
-    "{offer.lot.code} has only {grams(offer.lot.left)} left. Recount it under Stock."
+    if reading <= choice.lot.left { return none }
+    "{choice.lot.code} has only {grams(choice.lot.left)} left. Recount it under Stock."
   }
 
   fn save() {
-    offer = @chosen else return
-    _ = store.record(batch, offer.line, offer.lot.id, read_grams(@typed) else return)
+    choice = @chosen else return
+    reading = read_grams(@typed) else return
+    _ = store.record(batch, choice.line, choice.lot.id, reading, is_approved: choice.is_approved())
     on.close()
   }
 
@@ -51,25 +54,43 @@ view ExtraPourDialog(batch: Batch, on.close) {
       "From"
       <select value={edit @lot_id}>
         <option value="">"Choose a lot"</option>
-        for offer in @offers key offer.lot.id {
-          <option value="{offer.lot.id}">
-            "{offer.lot.product.ingredient}, lot {offer.lot.code} from {offer.lot.product.supplier}"
-          </option>
+        <Options choices={@choices.filter(choice => choice.is_approved())}/>
+        if @choices.any(choice => not choice.is_approved()) {
+          <optgroup label="Not approved">
+            <Options choices={@choices.filter(choice => not choice.is_approved())}/>
+          </optgroup>
         }
       </select>
     </label>
     <label>"Grams that went in" <input inputmode="numeric" value={edit @typed}/></label>
+    if @chosen is some(choice) and not choice.is_approved() {
+      <p class="alert warning">
+        "{choice.lot.code} isn't approved. With this on its record, the batch can be stopped, but never finished."
+      </p>
+    }
     <p class="muted">
-      "Only approved lots of this recipe's ingredients are listed. If anything else went in, stop the batch, and give that as the reason."
+      "Only lots of this recipe's ingredients are listed. If anything else went in, stop the batch, and give that as the reason."
     </p>
   </FormDialog>
 }
 
-fn offers_for(batch: Batch, pantry: Pantry, day: Date) -> List<Offer> {
-  var offers = List<Offer>()
+view Options(choices: [Choice]) {
+  for choice in choices key choice.lot.id {
+    lot = choice.lot
+    reason = if choice.is_approved() { "" } else { " ({standing_label(choice.standing)})" }
+    <option value="{lot.id}">
+      "{lot.product.ingredient}, lot {lot.code} from {lot.product.supplier}{reason}"
+    </option>
+  }
+}
+
+fn choices_for(batch: Batch, pantry: Pantry, day: Date) -> List<Choice> {
+  var choices = List<Choice>()
   for line, entry in batch.recipe.lines {
-    for lot in pantry.offered(entry.ingredient, day) { offers.push(Offer { line, lot }) }
+    for lot in pantry.offered(entry.ingredient, day) + pantry.withheld(entry.ingredient, day) {
+      choices.push(Choice { line, lot, standing: pantry.lot_standing(lot, day) })
+    }
   }
 
-  offers
+  choices
 }

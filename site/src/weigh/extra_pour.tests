@@ -1,6 +1,7 @@
-import test_tabs { BrowserTab, css }
+import test_tabs { BrowserTab, css, open_tab }
 import ../steps {
-  add_approval, asked, in_days, pour_each, record_extra, rows, started_tab, strike_last,
+  add_approval, asked, in_days, pour_each, record_extra, rows, started_tab, strike_last, save_entry,
+  withdraw,
 }
 
 with test_tabs
@@ -67,4 +68,29 @@ test "striking out an unapproved reading lets the batch go on, and leaves a warn
   tab.click("Download all as CSV")
   expect tab.downloads()[0].text().lines()[6]
     == "1,2027-03-01,Sos Cili,Bottled,Vinegar,PB-31,Pasar Borong Jaya,Not approved,,0,PB-31 may be in this batch: not approved"
+}
+
+test "a lot that's withdrawn while the form is open is recorded as not approved, and says both" {
+  (tab, other) = (started_tab(), open_tab("/halal"))
+
+  // With a second supplier, the withdrawal doesn't put the batch on hold.
+  add_approval(other, "Vinegar", "Pasar Borong Jaya", "H-1", in_days(5))
+  tab.click("More went in")
+  tab.type("From", "Vinegar, lot CK-118 from Cuka Seri")
+  tab.type("Grams that went in", "3500")
+  expect tab.count(css("dialog .alert")) == 0
+  withdraw(other, "Vinegar from Cuka Seri")
+  save_entry(other, "Vinegar from Cuka Seri", "NEW-1")
+  expect tab.has_text(css("dialog .alert"), "CK-118 isn't approved.")
+  expect tab.value("From") == "4"
+
+  tab.click("Add to the batch")
+  expect tab.texts(css(".withdrawn")) == [
+    "Lot CK-118 is in this batch, and this Vinegar from Cuka Seri wasn't approved when it was recorded. Its approval has been withdrawn. Ask your halal supervisor before you use the sauce.",
+  ]
+  tab.click("Stop the batch")
+  tab.click("Stop and file its sheet")
+  tab.click("All sheets")
+  expect tab.texts(css(".lot-warning"))
+    == ["CK-118 is in this batch: not approved and approval withdrawn"]
 }

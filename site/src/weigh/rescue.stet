@@ -46,17 +46,21 @@ pub view Rescue(overpour: Pour, weighing: Weighing) {
   </div>
 }
 
-// A batch is held after an overpour, or when stock, an approval or the kettle has changed under it.
-// `children` are the ways out that every hold has.
+// A batch is held after an overpour or an unapproved lot, or when stock, an approval or the kettle
+// has changed under it. `children` are the ways out that every hold has.
 pub view Hold(overpour: Pour?, weighing: Weighing, children: view()) {
   <div class="work card hold" role="alert">
     <h2><Icon name={icons.hand}/>"Don't pour any more"</h2>
-    if overpour is some(pour) {
+    if overpour is some(pour) and not weighing.has_unapproved {
       <p>
         "{describe(pour, weighing)} The smallest batch that has everything in proportion is {kilos(weighing.size)}."
       </p>
     }
-    if weighing.advice() is :kettle_too_small {
+    if weighing.has_unapproved {
+      <p class="cause">
+        "A lot that wasn't approved has gone in, so this batch can't be finished for bottling."
+      </p>
+    } else if weighing.advice() is :kettle_too_small {
       <p class="cause">
         "With its tolerance, the batch needs room for {kilos(weighing.room_needed())}. The kettle holds {kilos(weighing.capacity)}."
       </p>

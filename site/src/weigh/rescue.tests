@@ -173,7 +173,7 @@ test "a pour that ran on into a second lot has both lots on its sheet, even if i
   expect rows(tab, ".lot-table", [2, 6]) == ["CP-2618 | 14,000 g", "CP-2611 | 200 g"]
 }
 
-test "an extra pour needs an approved lot that has that much, and a batch that hasn't moved on" {
+test "an extra pour needs a lot that has that much, and a batch that hasn't moved on" {
   tab = started_tab()
   tab.click("More went in")
   expect tab.texts(css("option")) == [
@@ -184,7 +184,10 @@ test "an extra pour needs an approved lot that has that much, and a batch that h
     "Vinegar, lot CK-118 from Cuka Seri",
     "Garlic, lot BW-905 from Ladang Merah",
     "Salt, lot GP-77 from Garam Pantai",
+    "Chili paste, lot BP-7702 from Borong Pedas (Approval expired)",
+    "Vinegar, lot PB-31 from Pasar Borong Jaya (Not on the list)",
   ]
+  expect tab.count(css("optgroup[label='Not approved'] option")) == 2
   tab.click("Add to the batch")
   expect tab.texts(css("dialog .alert")) == ["Choose the lot that you poured from."]
   tab.type("From", "Vinegar, lot CK-118 from Cuka Seri")

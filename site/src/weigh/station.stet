@@ -8,7 +8,7 @@ import ./stop { StopButton }
 import ./kettle { Kettle }
 import ./pour { PourForm }
 import ../parts/swatch { Swatch }
-import ../parts/withdrawn_notice { WithdrawnNotice }
+import ../parts/lot_warnings { LotWarnings }
 import ../rules/batch { Batch, Pour }
 import ../rules/bottles { bottling }
 import ../rules/weighing { Weighing }
@@ -49,7 +49,7 @@ pub view Station(batch: Batch) {
   </header>
   <div class="bench">
     <div class="stack" id="work">
-      <WithdrawnNotice batch={batch}/>
+      <LotWarnings batch={batch}/>
       <ToRedo batch={batch}/>
       if @advice.is_held() {
         <Hold overpour={latest_overpour(batch)} weighing={@weighing}>
@@ -96,7 +96,9 @@ fn ask_if_mistyped(pour: Pour) -> Bool {
   pantry = copy store.kitchen.pantry
   if pantry.lots.get(pour.source.lot_id) is some(lot)
       and pantry.lot_standing(lot, store.today) != :approved {
-    detail.add(" {pour.source.code} isn't approved today, so no reading can be entered for it.")
+    detail.add(
+      " {pour.source.code} isn't approved today, so a new reading for it goes under “More went in”, and the batch then can't be finished."
+    )
   }
 
   await dialog.confirm(
