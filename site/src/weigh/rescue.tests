@@ -1,5 +1,8 @@
-import test_tabs { css, open_tab }
-import ../steps { asked, layers, pour, pour_each, record_extra, rows, started_tab, strike_last }
+import test_tabs { BrowserTab, css, open_tab }
+import ../steps {
+  asked, layers, pour, pour_each, record_extra, rows, started_tab, strike_last, start_batch,
+  write_recipe,
+}
 
 with test_tabs
 
@@ -19,6 +22,39 @@ test "a rescue says what went over, the new size and every change" {
 
   pour(tab, "380")
   expect tab.count(css(".rescue")) == 0
+}
+
+// Writes a recipe with a tolerance of 0.5%, and starts a batch of it.
+fn started_on(lines: [(Text, Text)], kilos: Str) -> BrowserTab {
+  tab = open_tab("/recipes")
+  write_recipe(tab, "Sambal", lines)
+  expect tab.has_text(css(".recipe:last-child"), "±0.5%")
+  tab.click("Weigh")
+  tab.click("Sambal")
+  start_batch(tab, kilos)
+  tab
+}
+
+test "a gram that was on target doesn't inflate a rescue, though one that wasn't needs its share" {
+  lines: List<(Text, Text)> = [("Salt", "10"), ("Chili paste", "9000"), ("Sugar", "10990")]
+  tab = started_on(lines, "20")
+  pour_each(tab, ["11", "9070"])
+  expect tab.texts(css(".rescue h2")) == ["Rescued: 20 kg becomes 20.156 kg"]
+  expect tab.texts(css(".progress .amount")) == ["11 / 10 g", "9,070 / 9,070 g", "0 / 11,076 g"]
+  expect tab.texts(css(".changes li")) == ["Sugar now 11,076 g"] and asked(tab) == "Sugar 11,076 g"
+
+  for _ in 0..2 { strike_last(tab) }
+  pour(tab, "12")
+  expect tab.texts(css(".rescue h2")) == ["Rescued: 20 kg becomes 24 kg"]
+}
+
+test "a rescue passes over a size whose rounding would put an earlier pour beyond its tolerance" {
+  tab = started_on([("Chili paste", "400"), ("Salt", "6"), ("Sugar", "300")], "1")
+  expect tab.texts(css(".progress .amount")) == ["0 / 566 g", "0 / 9 g", "0 / 425 g"]
+  pour_each(tab, ["566", "10", "428"])
+  expect tab.texts(css(".rescue h2")) == ["Rescued: 1 kg becomes 1.009 kg"]
+  expect tab.texts(css(".progress .amount")) == ["566 / 571 g", "10 / 9 g", "428 / 429 g"]
+  expect asked(tab) == "Top up Chili paste 5 g"
 }
 
 test "a rescue that would overfill the kettle asks for nothing" {
