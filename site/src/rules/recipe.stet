@@ -1,6 +1,6 @@
 // A recipe says which ingredients go in, in what order and in what proportions.
 import json { Json }
-import ./proportions { Part, is_reachable }
+import ./proportions { Part }
 
 // This many keeps a batch's arithmetic well inside an Int.
 pub const max_ingredients = 24
@@ -82,13 +82,24 @@ pub fn Recipe.portions(self, size: Size, poured: [Size]) -> List<Portion> {
   })
 }
 
+// A batch of `size` grams can be rescued at `next`. Each ingredient that's beyond its tolerance now
+// is no more than its exact share then, and none is above its target and tolerance.
+spec fn Recipe.is_rescue(self, size: Size, poured: [Size], next: Size) -> Bool {
+  (every i, portion in @portions(size, poured) {
+    portion.poured <= portion.target + portion.slack
+      or poured[i] * @parts().sum() <= next * @parts()[i]
+  }) and (every portion in @portions(next, poured) {
+    portion.poured <= portion.target + portion.slack
+  })
+}
+
 // The brief's main rule. A batch of `size` grams keeps its size unless something is beyond its
-// tolerance, and then it grows to the smallest that has all of `poured` in proportion.
-pub spec fn Recipe.is_next_size(self, size: Size, poured: [Size], next: Int) -> Bool {
+// tolerance, and then it grows to the smallest that rescues it.
+pub spec fn Recipe.is_next_size(self, size: Size, poured: [Size], next: Size) -> Bool {
   if @portions(size, poured).any(portion => portion.poured > portion.target + portion.slack) {
     next > size
-      and is_reachable(@parts(), poured, next)
-      and (every smaller in 0..next { not is_reachable(@parts(), poured, smaller) })
+      and @is_rescue(size, poured, next)
+      and (every smaller in 0..next { not @is_rescue(size, poured, smaller) })
   } else {
     next == size
   }
@@ -97,12 +108,6 @@ pub spec fn Recipe.is_next_size(self, size: Size, poured: [Size], next: Int) -> 
 // Returns the size to go on with, after `poured` has gone into a batch that was to be `size` grams.
 pub fn Recipe.size_after(self, size: Size, poured: [Size]) -> Size {
   require poured.size == @lines.size
-  spec is_overpoured = @portions(size, poured).any(portion => portion.is_over())
-  claim if not is_overpoured { result == size }
-  claim if is_overpoured {
-    result > size and result == proportions.smallest_size(@parts(), poured)
-  }
-
   claim @is_next_size(size, poured, result)
 
   // Whatever was poured, none of it has to come out again.

@@ -77,16 +77,49 @@ test "the most lopsided recipe survives the worst overpour" {
 type SmallPart = Int where 1 <= it <= 40
 type Slip = Int where -40 <= it <= 120
 
-// The slow, plain way to rescale: grow the batch a gram at a time until nothing is over its share.
+// The slow, plain way to rescale: grow the batch a gram at a time, until what was beyond its
+// tolerance at `from` is within its share, and nothing is beyond its tolerance.
 fn size_by_counting(weighing: Weighing, from: Size) -> Size {
   parts = weighing.recipe.parts()
   whole: Int = parts.sum()
+  before = weighing.recipe.portions(from, weighing.poured)
   var size = from
-  for i, grams in weighing.poured {
-    while grams * whole > size * parts[i] { size += 1 }
+  loop {
+    var is_enough = true
+    for i, now in weighing.recipe.portions(size, weighing.poured) {
+      was_over = now.poured > before[i].target + before[i].slack
+      if was_over and now.poured * whole > size * parts[i] { is_enough = false }
+      if now.poured > now.target + now.slack { is_enough = false }
+    }
+
+    if is_enough { return size }
+    size += 1
+  }
+}
+
+type Gram = Int where -1 <= it <= 1
+type Excess = Int where 0 <= it <= 20
+
+test "a rescue after pours that were a gram off is the one found by counting" (
+  parts: [SmallPart; 4],
+  slips: [Gram; 4],
+  excess: Excess,
+) {
+  lines = List.filled_by(4, i => Line { ingredient: "{i}", part: parts[i], color: :salt })
+  start = Weighing {
+    recipe: Recipe { ..chili_sauce(), lines },
+    size: 700,
+    poured: [0, 0, 0, 0],
+    stock: List.filled(4, 9_000),
+    capacity: 9_000,
   }
 
-  size
+  var weighing = start
+  for i, portion in start.portions() { weighing = weighing.after(i, portion.target + slips[i]) }
+  for line in 0..4 {
+    next = weighing.after(line, excess)
+    expect next.size == size_by_counting(next, 700)
+  }
 }
 
 test "a clumsy cook is held, or ends with a batch that fits" (
