@@ -37,46 +37,46 @@ test "the worst overpour of the smallest ingredient is held" with test_tabs {
   expect tab.has_text(css(".hold"), "in proportion is 400,002,000 kg.")
 }
 
-test "a typed reading is judged by the stock that it would leave" with test_tabs {
-  var scarce = huge_kitchen()
-  scarce.pantry.set_left(0, 1_100)
-  scarce.pantry.set_left(1, 0)
+// The sugar's target is 5 g in a batch of 4,300 g, but is rounded down to 4 g from 4,334 to 4,499
+// g. So after 6 g of it, which is on target, no rescue is smaller than 4,500 g.
+fn ragged_tab(take ragged: Kitchen) -> BrowserTab {
   lines: List<Line> = [
-    Line { ingredient: "Vinegar", part: 5, color: :salt },
-    Line { ingredient: "Chili", part: 995, color: :chili },
+    Line { ingredient: "Vinegar", part: 3, color: :salt },
+    Line { ingredient: "Sugar", part: 1, color: :cream },
+    Line { ingredient: "Chili", part: 996, color: :chili },
   ]
 
-  // The vinegar's extra gram is let through, but any rescue then has to be 1,200 g.
-  scarce.start(Recipe { ..chili_sauce(), lines }, 1_000, "", march(15))
-  tab = tab_with(scarce)
-  pour(tab, "6")
-  tab.type("Scale reading", "1010")
+  ragged.start(Recipe { ..chili_sauce(), lines }, 4_300, "", march(15))
+  tab = tab_with(ragged)
+  for reading in ["12", "6"] { pour(tab, reading) }
+  tab
+}
+
+test "a typed reading is judged by the stock that it would leave" with test_tabs {
+  var scarce = huge_kitchen()
+  scarce.pantry.set_left(0, 4_400)
+  scarce.pantry.set_left(1, 0)
+  tab = ragged_tab(scarce)
+  tab.type("Scale reading", "4330")
   expect tab.texts(css(".verdict"))
-    == ["15 g over. There's too little approved stock to rescue that."]
+    == ["47 g over. There's too little approved stock to rescue that."]
   tab.click("Record")
   expect tab.texts(css(".cause"))
-    == ["Chili is 94 g short. It needs 184 g, and approved lots have 90 g."]
+    == ["Chili is 82 g short. It needs 152 g, and approved lots have 70 g."]
 }
 
 test "a rescue doesn't put its size down to an overpour that needs less" with test_tabs {
   (capacity, said) = each(
-    (30_000, "Chili went 15 g over. This is the smallest batch that has everything in proportion."),
+    (30_000, "Chili went 47 g over. This is the smallest batch that has everything in proportion."),
     (
-      1_100,
-      "Chili went 15 g over. The smallest batch that has everything in proportion is 1.2 kg.",
+      4_400,
+      "Chili went 47 g over. The smallest batch that has everything in proportion is 4.5 kg.",
     ),
   )
 
-  var small = Kitchen { ..huge_kitchen(), capacity }
-  lines: List<Line> = [
-    Line { ingredient: "Vinegar", part: 5, color: :salt },
-    Line { ingredient: "Chili", part: 995, color: :chili },
-  ]
-
-  // The chili alone would be in proportion at 1,016 g. It's the vinegar that needs 1,200 g.
-  small.start(Recipe { ..chili_sauce(), lines }, 1_000, "", march(15))
-  tab = tab_with(small)
-  for reading in ["6", "1010"] { pour(tab, reading) }
+  // The chili alone would be in proportion at 4,348 g.
+  tab = ragged_tab(Kitchen { ..huge_kitchen(), capacity })
+  pour(tab, "4330")
   expect tab.texts(css(".rescue p, .hold p"))[0] == said
 }
 
@@ -120,4 +120,29 @@ test "a kitchen with a thousand sheets still weighs, saves and searches" with te
   tab.click("Sheets")
   tab.type("Search", "777")
   expect rows(tab, ".archive", [1, 5]) == ["777 · Chili sauce | 1,100 g"]
+}
+
+test "a long search for a rescue's size doesn't hold up the page" with test_tabs {
+  var huge = huge_kitchen()
+  lines = List.filled_by(24, i => Line {
+    ingredient: ["Vinegar", "Sugar", "Chili"].get(i) else "Spice {i}",
+    part: if i == 0 { 2 } else if i == 1 { 1 } else { 20_000 },
+    color: :salt,
+  })
+
+  for line in lines[3..] {
+    huge.pantry.receive("L", from_ali(line.ingredient), 2_000_000)
+    huge.pantry.set_approval(
+      from_ali(line.ingredient),
+      huge.pantry.approvals.get(from_ali("Chili")),
+    )
+  }
+
+  // The sugar's target is 5 g here, but is rounded down to 4 g from 1,980.014 to 2,053.348 kg.
+  huge.start(Recipe { ..chili_sauce(), lines, tolerance: 0.0 }, 1_980_000, "", march(15))
+  tab = tab_with(huge)
+  for reading in ["8", "6"] { pour(tab, reading) }
+  tab.type("Scale reading", "90010")
+  tab.click("Record")
+  expect tab.has_text(css(".hold"), "in proportion is 2,053.348 kg.")
 }

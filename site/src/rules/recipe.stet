@@ -88,9 +88,10 @@ spec fn Recipe.is_rescue(self, size: Size, poured: [Size], next: Size) -> Bool {
   (every i, portion in @portions(size, poured) {
     portion.poured <= portion.target + portion.slack
       or poured[i] * @parts().sum() <= next * @parts()[i]
-  }) and (every portion in @portions(next, poured) {
-    portion.poured <= portion.target + portion.slack
   })
+    and (every portion in @portions(next, poured) {
+      portion.poured <= portion.target + portion.slack
+    })
 }
 
 // The brief's main rule. A batch of `size` grams keeps its size unless something is beyond its
@@ -113,8 +114,20 @@ pub fn Recipe.size_after(self, size: Size, poured: [Size]) -> Size {
   // Whatever was poured, none of it has to come out again.
   claim every portion in @portions(result, poured) { not portion.is_over() }
 
-  if not @portions(size, poured).any(portion => portion.is_over()) { return size }
-  larger = proportions.smallest_size(@parts(), poured)
-  proof proportions.targets_cover(@parts(), poured, larger, size)
+  before = @portions(size, poured)
+  if not before.any(portion => portion.is_over()) { return size }
+  overpoured = before.map(portion => if portion.is_over() { portion.poured } else { 0 })
+  var larger = proportions.smallest_size(@parts(), overpoured)
+  proof proportions.targets_cover(@parts(), overpoured, larger, size)
+
+  // Rounding can give a larger batch a smaller target, so halving might miss the least size. This
+  // ends at the latest where every ingredient is within its exact share.
+  while @portions(larger, poured).any(portion => portion.is_over()) {
+    invariant larger > size and proportions.is_reachable(@parts(), overpoured, larger)
+    invariant every smaller in 0..larger { not @is_rescue(size, poured, smaller) }
+
+    larger += 1
+  }
+
   larger
 }

@@ -5,11 +5,11 @@ test "a pour at the edge of the tolerance leaves the batch alone, and a gram mor
   expect chili_sauce().size_after(20_000, [10_101, 0, 0]) == 20_202
 }
 
-test "a rescale makes room for an earlier pour that was a little over" {
+test "a rescue leaves an earlier pour within its tolerance" {
   recipe = Recipe { ..chili_sauce(), tolerance: 0.0 }
 
-  // Chili needs 2,004 g, but the gram of vinegar that was let through needs 2,005 g.
-  expect recipe.size_after(2_000, [1_002, 0, 401]) == 2_005
+  // Chili needs 2,004 g. The gram of vinegar that was let through would need 2,005 g for its share.
+  expect recipe.size_after(2_000, [1_002, 0, 401]) == 2_004
 }
 
 test "an ingredient is asked for until it's within the tolerance, and then up to its target" {
