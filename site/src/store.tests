@@ -80,6 +80,19 @@ test "a rescue doesn't put its size down to an overpour that needs less" with te
   expect tab.texts(css(".rescue p, .hold p"))[0] == said
 }
 
+test "a sheet from before rescues were made smaller keeps the size that was printed"
+    with test_tabs {
+  tab = ragged_tab(huge_kitchen())
+  pour(tab, "4330")
+  tab.click("Stop the batch")
+  tab.click("Stop and file its sheet")
+  expect rows(tab, ".reading-table", [4]) == ["", "", "Overpour, calls for 4.5 kg"]
+
+  saved = tab.stored(:unsent, "kitchen") else ""
+  tab.store(:unsent, "kitchen", saved.replace(`,"final_size":4500`, ""))
+  expect rows(tab, ".reading-table", [4]) == ["", "", "Overpour, calls for 6 kg"]
+}
+
 test "the largest batch on offer can be started, though a scarce ingredient rounds up"
     with test_tabs {
   var scarce = huge_kitchen()

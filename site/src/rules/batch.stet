@@ -82,11 +82,6 @@ pub fn Batch.size(self) -> Size {
   @recipe.size_after(@pours.last()?.size_before else @planned, @poured())
 }
 
-// Returns the size that the pour at `index` left the batch at.
-pub fn Batch.size_after(self, index: Size) -> Size {
-  @pours.get(index + 1)?.size_before else @size()
-}
-
 pub fn Batch.add(edit self, line: Size, source: Source, grams: Grams, stamp: Stamp) {
   proved require is_allowed(@recipe, line, source, stamp.day)
   claim @pours == old @pours + [Pour { line, source, grams, stamp, size_before: old @size() }]

@@ -1,4 +1,5 @@
 import ./examples { chili_sauce, from_ali, march, noon_on }
+import ./kitchen { Sheet }
 
 fn pour(edit batch: Batch, line: Size, lot_id: Size, grams: Grams) {
   source = Source {
@@ -32,8 +33,8 @@ test "a batch adds up by ingredient and by lot" {
 }
 
 test "a batch remembers which pour rescaled it" {
-  batch = rescued_batch()
-  expect [0, 1, 2, 3].map(i => batch.size_after(i)) == [20_000, 22_000, 22_000, 22_000]
+  sheet = Sheet { batch: rescued_batch(), closed: noon_on(15), outcome: :stopped("") }
+  expect [0, 1, 2, 3].map(i => sheet.size_after(i)) == [20_000, 22_000, 22_000, 22_000]
 }
 
 test "the tolerance is measured from the rescaled targets" {

@@ -3,6 +3,7 @@ import json { Json }
 import time { Date }
 import ./batch { Batch, Pour, Source, Stamp }
 import ./pantry { Grams, Lot, Pantry, max_grams }
+import ./proportions { smallest_size }
 import ./recipe { Recipe }
 import ./weighing { Weighing }
 
@@ -13,10 +14,27 @@ pub const min_target = 5
 
 pub type Outcome = bottled | stopped(reason: Text)
 
-pub data Sheet { batch: Batch, closed: Stamp, outcome: Outcome }
+// `final_size` is the size that the batch had come to. The page's first sheets were saved without
+// it.
+pub data Sheet { batch: Batch, closed: Stamp, outcome: Outcome, final_size: Size? = none }
   where outcome is not :bottled or not batch.has_unapproved()
 
-pub fn Sheet.is_rescued(self) -> Bool { @outcome is :bottled and @batch.size() > @batch.planned }
+// A sheet has to go on saying what its printed copy does. One with no `final_size` is from when a
+// rescue gave every ingredient its exact share.
+pub fn Sheet.size(self) -> Size {
+  if @final_size is some(size) { return size }
+  (recipe, poured) = (@batch.recipe, @batch.poured())
+  aimed_for = @batch.pours.last()?.size_before else @batch.planned
+  is_overpoured = recipe.portions(aimed_for, poured).any(portion => portion.is_over())
+  if is_overpoured { smallest_size(recipe.parts(), poured) } else { aimed_for }
+}
+
+// Returns the size that the pour at `index` left the batch at.
+pub fn Sheet.size_after(self, index: Size) -> Size {
+  @batch.pours.get(index + 1)?.size_before else @size()
+}
+
+pub fn Sheet.is_rescued(self) -> Bool { @outcome is :bottled and @size() > @batch.planned }
 
 // `capacity` is the weight that the kettle holds at its fill line, and `batch` is what's in it now.
 pub data Kitchen {
@@ -316,7 +334,9 @@ pub fn Kitchen.finish(edit self, stamp: Stamp) {
   claim if succeeds {
     old @batch is some(done)
       and old @weighing(done, stamp.day).advice() is :complete
-      and @sheets == old @sheets + [Sheet { batch: done, closed: stamp, outcome: :bottled }]
+      and @sheets
+        == old @sheets
+          + [Sheet { batch: done, closed: stamp, outcome: :bottled, final_size: done.size() }]
   }
 
   claim if succeeds and old @batch is some(done) { is_filed(old self, self, done) }
@@ -342,7 +362,7 @@ pub fn Kitchen.finish(edit self, stamp: Stamp) {
 
   current = @batch else fail Refusal.kettle_empty
   if @weighing(current, stamp.day).advice() is not :complete { fail Refusal.unfinished }
-  @file(Sheet { batch: current, closed: stamp, outcome: :bottled })
+  @file(Sheet { batch: current, closed: stamp, outcome: :bottled, final_size: current.size() })
 }
 
 // Gives up on a batch. What went in stays used, and gets a sheet unless nothing was ever recorded.
@@ -368,7 +388,12 @@ pub fn Kitchen.stop(edit self, reason: Str, stamp: Stamp) {
   if current.is_untouched() {
     @batch = none
   } else {
-    @file(Sheet { batch: current, closed: stamp, outcome: :stopped(reason) })
+    @file(Sheet {
+      batch: current,
+      closed: stamp,
+      outcome: :stopped(reason),
+      final_size: current.size(),
+    })
   }
 }
 
@@ -377,6 +402,7 @@ pub fn Kitchen.stop(edit self, reason: Str, stamp: Stamp) {
 spec fn is_filed(before: Kitchen, after: Kitchen, closed: Batch) -> Bool {
   after.sheets.last() is some(sheet)
     and sheet.batch == closed
+    and sheet.final_size == closed.size()
     and after.sheets == before.sheets + [sheet]
     and after.next_number == before.next_number + 1
     and identical(after, Kitchen {

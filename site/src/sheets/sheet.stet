@@ -39,7 +39,7 @@ pub view SheetPage(sheet: Sheet) {
     <h2>"Proportions"</h2>
     <ProportionTable batch={@batch}/>
     <h2>"Scale readings"</h2>
-    <ReadingTable batch={@batch}/>
+    <ReadingTable sheet={sheet}/>
     for i, pour in @batch.struck key i {
       <p class="struck muted">
         "Struck out as mistyped: "
@@ -60,7 +60,7 @@ view Summary(sheet: Sheet) {
       <dd class="figure">{grams(@batch.weight())}</dd>
       <dd>
         "Planned as {kilos(@batch.planned)}"
-        if sheet.is_rescued() { ", and rescued at {kilos(@batch.size())}" }
+        if sheet.is_rescued() { ", and rescued at {kilos(sheet.size())}" }
       </dd>
     </div>
     <div>

@@ -5,6 +5,7 @@ import extra/data_table
 import ../parts/plain_table { all_rows, fixed }
 import ../parts/swatch { Swatch }
 import ../rules/batch { Batch }
+import ../rules/kitchen { Sheet }
 import ../rules/lot_rows { lot_rows }
 import ../rules/recipe { Color }
 import ../words { grams, kilos }
@@ -78,21 +79,23 @@ pub view ProportionTable(batch: Batch) {
 data ReadingRow { position: Int, ingredient: Text, lot: Text, time: Text, note: Text, weight: Int }
 ReadingRow is fields.Fields
 
-fn note_on(batch: Batch, index: Size) -> Text {
+fn note_on(sheet: Sheet, index: Size) -> Text {
+  batch = sheet.batch
   pour = batch.pours[index]
-  size = batch.size_after(index)
+  size = sheet.size_after(index)
   if size > pour.size_before { return "Overpour, calls for {kilos(size)}" }
   if batch.pours[..index].any(earlier => earlier.line == pour.line) { "Top-up" } else { "" }
 }
 
-pub view ReadingTable(batch: Batch) {
-  live rows = List.filled_by(batch.pours.size, i => ReadingRow {
+pub view ReadingTable(sheet: Sheet) {
+  live pours = sheet.batch.pours
+  live rows = List.filled_by(@pours.size, i => ReadingRow {
     position: i,
-    ingredient: batch.pours[i].source.product.ingredient,
-    lot: batch.pours[i].source.code,
-    time: locale.moment_time(batch.pours[i].stamp.at),
-    note: note_on(batch, i),
-    weight: batch.pours[i].grams,
+    ingredient: @pours[i].source.product.ingredient,
+    lot: @pours[i].source.code,
+    time: locale.moment_time(@pours[i].stamp.at),
+    note: note_on(sheet, i),
+    weight: @pours[i].grams,
   })
 
   live columns = [
