@@ -18,7 +18,8 @@ import ./weigh/planner { Planner }
 import ./weigh/station { Station }
 
 // No records are erased until someone has said yes to it.
-claim before store.replace_kitchen(_) { dialog.confirm returned true }
+claim before store.empty_kitchen() { dialog.confirm returned true }
+claim before store.restore(_, _) { dialog.confirm returned true }
 claim before store.delete_sheets_before(_) { dialog.confirm returned true }
 
 // The proofs about a reading are on the kitchen's own steps, so no screen may go around those.

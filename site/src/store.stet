@@ -4,9 +4,10 @@ import locale
 import storage
 import time { Date }
 import widgets/toasts
+import ./rules/backup { Losses }
 import ./rules/batch { Batch, Stamp }
 import ./rules/kitchen { Kitchen, Refusal }
-import ./rules/pantry { Approval, Grams, Lot, Product }
+import ./rules/pantry { Approval, Grams, Lot, Pantry, Product }
 import ./rules/recipe { Recipe }
 import ./sample { sample_kitchen }
 import ./words { explain }
@@ -119,4 +120,11 @@ pub fn delete_sheets_before(day: Date) {
   @slot.change(it => it.sheets.retain(sheet => sheet.closed.day >= day))
 }
 
-pub fn replace_kitchen(other: Kitchen) { @slot.set(other) }
+// `told` is what the question said would be lost. If that's no longer so, the yes doesn't count.
+pub fn restore(other: Kitchen, told: Losses) -> Bool {
+  attempt(it => backup.restore(edit it, other, told))
+}
+
+pub fn empty_kitchen() {
+  @slot.set(Kitchen { name: "My kitchen", capacity: 30_000, pantry: Pantry() })
+}

@@ -1,6 +1,6 @@
 // Bringing a backup back, and what that would lose.
-import ./kitchen { Kitchen }
-import ./pantry { Pantry, Product }
+import ./kitchen { Kitchen, Refusal }
+import ./pantry { Lot, Pantry, Product }
 
 pub data Withdrawal { product: Product, certificate: Text }
 
@@ -14,8 +14,47 @@ spec fn is_on_record(withdrawal: Withdrawal, pantry: Pantry) -> Bool {
     })
 }
 
-// What a restore would lose, which its question has to say first.
-pub data Losses { withdrawals: List<Withdrawal>, sheets: Size }
+// Returns the withdrawal that's on the list for a product.
+fn listed_withdrawal(pantry: Pantry, product: Product) -> Withdrawal? {
+  entry = try pantry.approvals.get(product)
+  if entry.is_withdrawn { Withdrawal { product, certificate: entry.certificate } } else { none }
+}
+
+// Returns the withdrawal that withholds a lot.
+fn withdrawal_of(pantry: Pantry, lot: Lot) -> Withdrawal? {
+  certificate = lot.withdrawn_under else return listed_withdrawal(pantry, lot.product)
+  Withdrawal { product: lot.product, certificate }
+}
+
+fn knows_of(pantry: Pantry, withdrawal: Withdrawal) -> Bool {
+  claim result == is_on_record(withdrawal, pantry)
+
+  listed_withdrawal(pantry, withdrawal.product) == withdrawal
+    or pantry.lots.any(lot => withdrawal_of(pantry, lot) == withdrawal)
+}
+
+// A backup can know of a withdrawal and still undo it, if its number was later put back in use. So
+// these two also look at how the backup has the entry, and the lot.
+fn lost_by_entry(here: Pantry, backup: Pantry, product: Product) -> Withdrawal? {
+  withdrawal = try listed_withdrawal(here, product)
+  is_unticked = backup.approvals.get(product) is some(entry)
+    and entry.certificate == withdrawal.certificate
+    and not entry.is_withdrawn
+  if is_unticked or not knows_of(backup, withdrawal) { withdrawal } else { none }
+}
+
+fn lost_by_lot(here: Pantry, backup: Pantry, lot: Lot) -> Withdrawal? {
+  withdrawal = try withdrawal_of(here, lot)
+  is_freed = backup.lots.any(
+    it => it.code == lot.code and it.product == lot.product and not backup.is_withdrawn(it)
+  )
+
+  if is_freed or not knows_of(backup, withdrawal) { withdrawal } else { none }
+}
+
+// What a restore would lose, which its question has to say first. `open_batch` is the number of the
+// batch in the kettle, unless the backup has that just as it is.
+pub data Losses { withdrawals: List<Withdrawal>, sheets: Size, open_batch: Int? }
 
 pub fn losses(here: Kitchen, backup: Kitchen) -> Losses {
   claim result.sheets == here.sheets.count(sheet => not backup.sheets.has(sheet))
@@ -40,7 +79,20 @@ pub fn losses(here: Kitchen, backup: Kitchen) -> Losses {
     }
   }
 
-  Losses { withdrawals: [], sheets: 0 }
+  by_entry = here.pantry.approvals.keys()
+    .filter_map(product => lost_by_entry(here.pantry, backup.pantry, product))
+
+  by_lot = here.pantry.lots.filter_map(lot => lost_by_lot(here.pantry, backup.pantry, lot))
+  var withdrawals = List<Withdrawal>()
+  for withdrawal in by_entry + by_lot {
+    if not withdrawals.has(withdrawal) { withdrawals.push(withdrawal) }
+  }
+
+  Losses {
+    withdrawals,
+    sheets: here.sheets.count(sheet => not backup.sheets.has(sheet)),
+    open_batch: if here.batch == backup.batch { none } else { here.batch?.number },
+  }
 }
 
 // Replaces the kitchen with a backup. `told` is what its question said would be lost.
@@ -55,5 +107,18 @@ pub fn restore(edit here: Kitchen, backup: Kitchen, told: Losses) {
 
   claim if succeeds and here.batch is some(open) { open.number >= old here.next_number }
 
-  here = backup
+  // All else is the backup's.
+  claim if succeeds {
+    identical(here, Kitchen { ..backup, batch: here.batch, next_number: here.next_number })
+      and here.batch
+        == backup.batch.map(open => open.renumbered(max(open.number, old here.next_number)))
+  }
+
+  if told != losses(here, backup) { fail Refusal.out_of_date }
+  unused = here.next_number
+  here = Kitchen {
+    ..backup,
+    batch: backup.batch.map(open => open.renumbered(max(open.number, unused))),
+    next_number: max(backup.next_number, unused),
+  }
 }

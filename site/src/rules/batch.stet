@@ -49,6 +49,10 @@ pub fn Batch.new(number: Int, recipe: Recipe, planned: Grams, cook: Str) -> Batc
   Batch { number, recipe, planned, cook, pours: [], struck: [] }
 }
 
+pub fn Batch.renumbered(self, number: Int) -> Batch {
+  Batch { ..self, number }
+}
+
 pub fn Batch.is_untouched(self) -> Bool { @pours.is_empty() and @struck.is_empty() }
 
 pub fn Batch.has_unapproved(self) -> Bool {

@@ -7,6 +7,7 @@ import time { Date }
 import uploads
 import widgets/dialog
 import widgets/toasts
+import ../rules/backup { Losses, losses }
 import ../rules/kitchen { Kitchen }
 import ../store
 
@@ -35,9 +36,9 @@ pub view Backups() {
   task offer_to_restore {
     run while @opened is not none
 
-    backup = copy (@opened else return)
-    if await confirm_restore(backup) {
-      store.replace_kitchen(backup)
+    other = copy (@opened else return)
+    lost = losses(store.kitchen, other)
+    if await confirm_restore(other, lost) and store.restore(other, lost) {
       toasts.show("The backup has been restored.", kind: :success)
     }
 
@@ -75,10 +76,33 @@ fn download() {
   Files.download(File([json.encode(store.kitchen)], "kitchen-{store.today}.json"))
 }
 
-fn confirm_restore(backup: Kitchen) -> Bool {
+fn describe(lost: Losses) -> Text {
+  sheets = if lost.sheets == 0 { "No sheets" } else { lost.sheets.with_noun("sheet", "sheets") }
+  var text = "{sheets} would be lost."
+  if lost.open_batch is some(number) {
+    text.add(" Batch {number}, as it is now in the kettle, would be lost.")
+  }
+
+  names = lost.withdrawals.map(
+    it => "{it.product.ingredient} from {it.product.supplier}, certificate {it.certificate}"
+  )
+
+  if names.is_empty() { return text }
+  these = if names.size == 1 { "This withdrawal" } else { "These withdrawals" }
+  "{text} {these} would be lost: {names.join("; ")}."
+}
+
+fn confirm_restore(other: Kitchen, lost: Losses) -> Bool {
+  var detail = "The backup has {other.sheets.size.with_noun("sheet", "sheets")}. It replaces everything here, the stock and the halal list included. {describe(lost)}"
+  if other.batch is some(open) and open.number < store.kitchen.next_number {
+    detail.add(
+      " The backup's open batch {open.number} would become batch {store.kitchen.next_number}, since its number has been used."
+    )
+  }
+
   await dialog.confirm(
-    "Restore {backup.name}?",
-    detail: "The backup has {backup.sheets.size.with_noun("sheet", "sheets")}. It replaces everything here, the stock and the halal list included.",
+    "Restore {other.name}?",
+    detail: detail,
     accept: "Replace everything",
     is_destructive: true,
   )

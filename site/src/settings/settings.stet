@@ -4,8 +4,7 @@ import unicode
 import widgets/dialog
 import widgets/toasts
 import ./backups { Backups }
-import ../rules/kitchen { Kitchen }
-import ../rules/pantry { Grams, Pantry }
+import ../rules/pantry { Grams }
 import ../store
 import ../words { in_kilos, read_kilos }
 
@@ -68,6 +67,6 @@ pub action start_afresh() {
   )
 
   if not is_sure { return }
-  store.replace_kitchen(Kitchen { name: "My kitchen", capacity: 30_000, pantry: Pantry() })
+  store.empty_kitchen()
   router.push("/")
 }
