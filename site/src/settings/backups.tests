@@ -1,6 +1,7 @@
 import test_tabs { BrowserTab, css, open_tab }
 import ../steps {
-  asked, make_plain_batch, pour, pour_each, rows, save_entry, start_batch, started_tab, withdraw,
+  asked, make_plain_batch, pour, pour_each, rows, save_entry, start_batch, started_tab, strike_last,
+  withdraw,
 }
 
 with test_tabs
@@ -99,4 +100,22 @@ test "a backup can be restored over a kitchen that can't be read" {
   expect tab.is_visible("The backup has been restored.")
   tab.click("Weigh")
   expect tab.is_visible("Batch 1 · 20 kg") and tab.count(css(".storage-problem")) == 0
+}
+
+test "a backup with a pour from no lot, or from another lot than it names, is refused" {
+  (id, place) = (each("77", "1"), each("in the kettle", "struck out", "on a sheet"))
+  tab = started_tab()
+  pour(tab, "9000")
+  if place != "in the kettle" { strike_last(tab) }
+  if place == "on a sheet" {
+    tab.click("Stop the batch")
+    tab.click("Stop and file its sheet")
+  }
+
+  backup = back_up(tab)
+  open_backup(tab, backup.replace(`"lot_id":0`, `"lot_id":` + id))
+  expect tab.is_visible("That file isn't a backup from this page. Nothing was changed.")
+  expect tab.count(css("dialog")) == 0 and back_up(tab) == backup
+  open_backup(tab, backup)
+  expect tab.is_visible("Replace everything")
 }
