@@ -1,6 +1,27 @@
 // Bringing a backup back, and what that would lose.
+import json
+import ./batch { Batch }
 import ./kitchen { Kitchen, Refusal }
 import ./pantry { Lot, Pantry, Product }
+
+// Every reading, struck out or not, is from the lot that it names.
+spec fn is_traceable(batch: Batch, pantry: Pantry) -> Bool {
+  every pour in batch.pours + batch.struck + batch.to_redo {
+    pantry.lots.get(pour.source.lot_id) is some(lot)
+      and (lot.code, lot.product) == (pour.source.code, pour.source.product)
+  }
+}
+
+// Reads a backup's text, and returns none if it's damaged.
+pub fn read_backup(text: Str) -> Kitchen? {
+  claim result is none or result == json.try_decode<Kitchen>(text)
+  claim (result is not none)
+    == (json.try_decode<Kitchen>(text) is some(found)
+      and (if found.batch is some(open) { is_traceable(open, found.pantry) })
+      and (every sheet in found.sheets { is_traceable(sheet.batch, found.pantry) }))
+
+  json.try_decode<Kitchen>(text)
+}
 
 pub data Withdrawal { product: Product, certificate: Text }
 

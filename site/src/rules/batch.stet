@@ -49,9 +49,7 @@ pub fn Batch.new(number: Int, recipe: Recipe, planned: Grams, cook: Str) -> Batc
   Batch { number, recipe, planned, cook, pours: [], struck: [] }
 }
 
-pub fn Batch.renumbered(self, number: Int) -> Batch {
-  Batch { ..self, number }
-}
+pub fn Batch.renumbered(self, number: Int) -> Batch { Batch { ..self, number } }
 
 pub fn Batch.is_untouched(self) -> Bool { @pours.is_empty() and @struck.is_empty() }
 

@@ -7,7 +7,7 @@ import time { Date }
 import uploads
 import widgets/dialog
 import widgets/toasts
-import ../rules/backup { Losses, losses }
+import ../rules/backup { Losses, losses, read_backup }
 import ../rules/kitchen { Kitchen }
 import ../store
 
@@ -25,7 +25,7 @@ pub view Backups() {
     skip if running
 
     text = await Files.read_text(file) else ""
-    @opened = json.try_decode<Kitchen>(text)
+    @opened = read_backup(text)
     if @opened is none {
       toasts.show("That file isn't a backup from this page. Nothing was changed.", kind: :error)
     }
