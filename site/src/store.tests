@@ -93,6 +93,19 @@ test "a sheet from before rescues were made smaller keeps the size that was prin
   expect rows(tab, ".reading-table", [4]) == ["", "", "Overpour, calls for 6 kg"]
 }
 
+test "a kitchen that was saved with a pour from no lot still opens, and can stop that batch"
+    with test_tabs {
+  var huge = huge_kitchen()
+  huge.start(chili_sauce(), 1_000, "", march(15))
+  huge.record(0, 0, 500, noon_on(15))
+  tab = open_tab("/")
+  tab.store(:unsent, "kitchen", json.encode(huge).replace(`"lot_id":0`, `"lot_id":77`))
+  tab.reload()
+  tab.click("Stop the batch")
+  tab.click("Stop and file its sheet")
+  expect rows(tab, ".lot-table", [2, 6]) == ["C1 | 500 g"]
+}
+
 test "the largest batch on offer can be started, though a scarce ingredient rounds up"
     with test_tabs {
   var scarce = huge_kitchen()

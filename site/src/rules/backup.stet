@@ -20,7 +20,17 @@ pub fn read_backup(text: Str) -> Kitchen? {
       and (if found.batch is some(open) { is_traceable(open, found.pantry) })
       and (every sheet in found.sheets { is_traceable(sheet.batch, found.pantry) }))
 
-  json.try_decode<Kitchen>(text)
+  found = try json.try_decode<Kitchen>(text)
+  if found.batch is some(open) and has_stray_pour(open, found.pantry) { return none }
+  if found.sheets.any(sheet => has_stray_pour(sheet.batch, found.pantry)) { return none }
+  found
+}
+
+fn has_stray_pour(batch: Batch, pantry: Pantry) -> Bool {
+  (batch.pours + batch.struck + batch.to_redo).any(pour => {
+    lot = pantry.lots.get(pour.source.lot_id) else return true
+    lot.code != pour.source.code or lot.product != pour.source.product
+  })
 }
 
 pub data Withdrawal { product: Product, certificate: Text }

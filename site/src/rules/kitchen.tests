@@ -1,3 +1,5 @@
+import json
+import ./backup { read_backup }
 import ./examples { amend, chili_sauce, from_ali, march, noon_on, stocked_pantry }
 import ./pantry { Approval, Product }
 
@@ -164,7 +166,7 @@ fn carry_on(edit kitchen: Kitchen, slip: Slip, day: Int) {
   kitchen.record(line, lot.id, (due[line] + slip).clamp(1, lot.left), noon_on(day))
 }
 
-test "every gram that leaves a lot is in the kettle or on a sheet" (moves: List<Move>) {
+fn kitchen_after(moves: [Move]) -> Kitchen {
   var kitchen = idle_kitchen(), day = 18
   for move in moves {
     _ = {
@@ -178,6 +180,23 @@ test "every gram that leaves a lot is in the kettle or on a sheet" (moves: List<
     } catch _ {}
   }
 
+  kitchen
+}
+
+test "a backup of the kitchen is never refused" (moves: List<Move>) {
+  kitchen = kitchen_after(moves)
+  expect read_backup(json.encode(kitchen)) == kitchen
+}
+
+test "a backup is refused if it has a bottled sheet with an unapproved lot" {
+  (move, is_read) = each((Move.pour(0), true), (Move.unapproved, false))
+  text = json.encode(kitchen_after([:pour(0), move, :stop]))
+  forged = text.replace(`{"stopped":""}`, `"bottled"`)
+  expect read_backup(text) is not none and (read_backup(forged) is not none) == is_read
+}
+
+test "every gram that leaves a lot is in the kettle or on a sheet" (moves: List<Move>) {
+  kitchen = kitchen_after(moves)
   var left = lots_left(kitchen), batches = kitchen.sheets.map(sheet => sheet.batch)
   if kitchen.batch is some(current) { batches.push(current) }
   for made in batches {
