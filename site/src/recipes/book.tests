@@ -1,5 +1,5 @@
 import test_tabs { css, open_tab }
-import ../steps { asked, rows, started_tab, write_recipe }
+import ../steps { asked, make_plain_batch, pour, rows, start_batch, started_tab, write_recipe }
 
 with test_tabs
 
@@ -72,4 +72,23 @@ test "deleting a recipe asks first" {
   }
 
   expect tab.texts(css(".recipe h2")) == ["Sos Cili", "Kicap Pedas"]
+}
+
+test "deleting a recipe leaves its sheets, and its batch in the kettle" {
+  tab = open_tab("/")
+  make_plain_batch(tab)
+  sheet = tab.texts(css(".sheet"))
+  start_batch(tab, "2")
+  tab.click("Lot CP-2618")
+  pour(tab, "900")
+  tab.click("Recipes")
+  tab.click("Delete Sos Cili")
+  tab.click("Delete")
+  expect tab.texts(css(".recipe h2")) == ["Kuah Rojak", "Kicap Pedas"]
+
+  tab.visit("/sheets/1")
+  expect tab.texts(css(".sheet")) == sheet and tab.texts(css(".total span"))[1] == "20,000 g"
+  tab.click("Weigh")
+  expect tab.is_visible("Batch 2 · 2 kg") and asked(tab) == "Sugar 600 g"
+  expect tab.texts(css(".progress .amount"))[0] == "900 / 900 g"
 }
