@@ -10,6 +10,7 @@ import ./recipes/book { RecipeBook }
 import ./rules/batch { Batch }
 import ./rules/kitchen { Kitchen }
 import ./rules/pantry { Pantry }
+import ./settings/backups
 import ./settings/settings { Settings }
 import ./sheets/archive { Archive }
 import ./sheets/sheet { SheetPage }
@@ -21,6 +22,20 @@ import ./weigh/station { Station }
 claim before store.empty_kitchen() { dialog.confirm returned true }
 claim before store.restore(_, _) { dialog.confirm returned true }
 claim before store.delete_sheets_before(_) { dialog.confirm returned true }
+
+// That yes has to be to its own question, and not, say, to deleting a recipe.
+claim never uses store.empty_kitchen except [settings.start_afresh]
+claim never uses store.restore except [backups.Backups]
+claim never uses store.delete_sheets_before except [backups.delete_sheets]
+
+// Every other change is saved by a step that's proved to lose no sheet or open batch.
+claim never uses Storage.set except [
+  store.empty_kitchen,
+  store.attempt,
+  store.attempt_on,
+  store.restore,
+  store.delete_sheets_before,
+]
 
 // The proofs about a reading are on the kitchen's own steps, so no screen may go around those.
 claim never uses Batch.add except [Kitchen.record]

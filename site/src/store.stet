@@ -9,6 +9,7 @@ import ./rules/batch { Batch, Stamp }
 import ./rules/kitchen { Kitchen, Refusal }
 import ./rules/pantry { Approval, Grams, Lot, Pantry, Product }
 import ./rules/recipe { Recipe }
+import ./rules/records
 import ./sample { sample_kitchen }
 import ./words { explain }
 
@@ -39,7 +40,7 @@ task follow_the_date {
 }
 
 // Makes a change, or tells the cook why it was refused. Returns whether it was made.
-fn attempt(change: pure fn(edit Kitchen) fails Refusal) -> ignorable Bool {
+fn save(change: pure fn(edit Kitchen) fails Refusal) -> Bool {
   @slot.change(change) catch refusal {
     toasts.show(explain(refusal), kind: :error, duration: 10s)
     return false
@@ -48,12 +49,18 @@ fn attempt(change: pure fn(edit Kitchen) fails Refusal) -> ignorable Bool {
   true
 }
 
+// Each everyday step is saved through this or `attempt_on`, which proves that it loses no sheet or
+// open batch.
+fn attempt(change: pure fn(edit Kitchen) fails Refusal) -> ignorable Bool {
+  save(it => records.take_step(edit it, change))
+}
+
 // `seen` is the batch as the cook saw it. If another tab has moved it on, the step no longer means
 // what the cook meant by it.
 fn attempt_on(seen: Batch, change: pure fn(edit Kitchen) fails Refusal) -> ignorable Bool {
-  attempt(it => {
+  save(it => {
     if it.batch != seen { fail Refusal.out_of_date }
-    change(edit it)
+    records.take_kettle_step(edit it, change)
   })
 }
 
@@ -86,7 +93,7 @@ pub fn stop(seen: Batch, reason: Str) -> Bool {
 }
 
 pub fn receive(code: Str, product: Product, grams: Grams) {
-  @slot.change(it => it.pantry.receive(code, product, grams))
+  attempt(it => it.pantry.receive(code, product, grams))
 }
 
 pub fn recount(seen: Lot, grams: Size) { attempt(it => it.recount(seen, grams)) }
@@ -109,20 +116,20 @@ pub fn save_recipe(seen: Recipe?, recipe: Recipe) {
 }
 
 pub fn delete_recipe(name: Str) {
-  @slot.change(it => it.recipes.retain(recipe => recipe.name != name))
+  attempt(it => it.recipes.retain(recipe => recipe.name != name))
 }
 
 pub fn set_details(name: Str, capacity: Grams) {
-  @slot.change(it => (it.name, it.capacity) = (name, capacity))
+  attempt(it => (it.name, it.capacity) = (name, capacity))
 }
 
 pub fn delete_sheets_before(day: Date) {
-  @slot.change(it => it.sheets.retain(sheet => sheet.closed.day >= day))
+  @slot.change(it => records.delete_sheets_before(edit it, day))
 }
 
 // `told` is what the question said would be lost. If that's no longer so, the yes doesn't count.
 pub fn restore(other: Kitchen, told: Losses) -> Bool {
-  attempt(it => backup.restore(edit it, other, told))
+  save(it => backup.restore(edit it, other, told))
 }
 
 pub fn empty_kitchen() {
