@@ -127,6 +127,18 @@ test "only a withdrawn entry's form says what a new number will do" {
   expect tab.has_text(css("dialog"), "withheld for good")
 }
 
+test "receiving a withdrawn product says to enter its new certificate first" {
+  tab = open_tab("/")
+  withdraw(tab, "Sugar from Gula Utara")
+  tab.click("Stock")
+  tab.click("Receive a lot")
+  tab.type(role(:field, "Ingredient"), "Sugar")
+  for (supplier, is_said) in [("Gula Utara", true), ("Someone new", false)] {
+    tab.type(role(:field, "Supplier"), supplier)
+    expect tab.has_text(css("dialog .alert"), "enter that first") == is_said
+  }
+}
+
 test "unticking under the same number undoes a withdrawal, and a renewal doesn't bring it back" {
   same_number = each("SAMPLE-103", " sample-103")
   tab = open_tab("/")

@@ -49,6 +49,9 @@ pub view ReceiveDialog(on.close) {
     if @is_named and @standing != :approved {
       <p class="alert warning">
         "{standing_label(@standing)}. You can stock this lot, but it won't be offered until the halal list approves it."
+        if @standing == :withdrawn {
+          " If it's under a new certificate, enter that first, or the lot will be withheld for good."
+        }
       </p>
     }
   </FormDialog>
