@@ -3,7 +3,7 @@ import json
 import test_tabs { BrowserTab, css, open_tab }
 import ./rules/examples { amend, chili_sauce, from_ali, march, noon_on, stocked_pantry }
 import ./rules/recipe { Line }
-import ./steps { asked, pour, rows }
+import ./steps { asked, pour, rows, withdraw }
 
 fn tab_with(saved: Kitchen) -> BrowserTab {
   tab = open_tab("/")
@@ -125,7 +125,8 @@ test "the largest batch on offer can be started, though a scarce ingredient roun
   expect tab.value("Batch size in kg") == "1.4"
 }
 
-test "a kitchen with a thousand sheets still weighs, saves and searches" with test_tabs {
+test "a kitchen with a thousand sheets still weighs, saves, searches, warns and restores"
+    with test_tabs {
   set_time_limit(120s)
   var huge = huge_kitchen()
   for _ in 0..1_000 {
@@ -146,6 +147,19 @@ test "a kitchen with a thousand sheets still weighs, saves and searches" with te
   tab.click("Sheets")
   tab.type("Search", "777")
   expect rows(tab, ".archive", [1, 5]) == ["777 · Chili sauce | 1,100 g"]
+
+  withdraw(tab, "Sugar from Ali")
+  tab.click("Sheets")
+  tab.click("Download all as CSV")
+  expect tab.downloads()[0].text().lines().count(line => line.ends_with("withdrawn")) == 1_000
+
+  huge.sheets.truncate(900)
+  tab.click("Kitchen")
+  tab.add_file("backup.json", "application/json", json.encode(huge).bytes)
+  tab.type(css("input[type=file]"), "backup.json")
+  expect tab.has_text(css("dialog"), " 100 sheets would be lost.")
+  tab.click("Replace everything")
+  expect tab.is_visible("The backup has been restored.")
 }
 
 test "a long search for a rescue's size doesn't hold up the page" with test_tabs {
