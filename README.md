@@ -13,33 +13,6 @@ only been tried in Chromium.
 
 A host has to serve it at the top of its site, and answer other paths with index.html.
 
-## Questions for the owner
-
-The brief doesn't settle these. The first three can waste a batch or hide a halal problem, so please
-answer them before a kitchen relies on the page.
-
-1. **Should a rescue make room for a pour that was called on target?** It does, since it goes by
-   exact shares. In 20 kg with 10 g of preservative, 11 g is on target. If the chili then goes 70 g
-   over, the batch grows to 22 kg and not 20.1 kg, and a 21 kg kettle holds it. Leaving such a pour
-   within its tolerance would save that batch, with 9% more preservative than the recipe has.
-2. **Does a withdrawal outlast a new certificate?** It doesn't. A product has one entry, so entering
-   a new certificate and unticking "Withdrawn" clears the warning from every old sheet, and offers
-   the old lots again. A withdrawal could instead stay with its certificate and its lots. Nor does a
-   warning stop a batch from being finished, or show in the list of sheets or the CSV.
-3. **What if a lot that isn't approved has gone in?** It can't be recorded, even if its approval
-   ended between the pour and the typing. The cook can only stop the batch and name it in the
-   reason, so a search for that lot won't find the batch. It could instead be recorded, and force a
-   stop.
-4. **May a rescue count on pouring a little short?** It may not. It needs room for its tolerance,
-   and stock for its full targets, so a batch can be held for one gram that it could do without.
-5. **Should restoring an older backup keep what came after it?** It replaces everything, so later
-   withdrawals are undone, and batch numbers that are already on paper are used again.
-6. **How much should a damaged kitchen be guarded against?** One that can't be read gives way to the
-   sample, and the notice goes at the first change. Its text stays in the browser's storage as
-   "kitchen.unread", but no screen offers it. A hand-edited backup is only partly checked (see below).
-7. **Should a form ask before it drops what's been typed?** Escape closes one, as Cancel does, and
-   so does a save that's refused because another tab got there first.
-
 ## Using it
 
 1. **Choose a recipe and a size.** The page opens on a sample kitchen, with readings to try if you
@@ -49,11 +22,30 @@ answer them before a kitchen relies on the page.
 3. **After an overpour, follow the top-ups.** If the kettle or the approved stock can't cover the
    rescue, the batch is held. You can then receive a lot, fix a mistyped reading or stop the batch.
 4. **If anything went in that wasn't asked for,** such as the start of a second lot, record it under
-   "More went in". That works while a batch is held, too.
+   "More went in". That works while a batch is held, too, and takes unapproved lots of the recipe's
+   ingredients. Anything else that went in can't be recorded, so stop the batch and give that as the
+   reason.
 5. **Finish, and print the sheet.** Under Sheets, search for a lot to find the batches that it's in.
 
 "Set up your own" empties the sample, for your own kettle, halal list, lots and recipes. Everything
 is kept in that browser alone, so download a backup under Kitchen now and then.
+
+## Withdrawals, unapproved lots and restores
+
+- **A withdrawal outlasts a new certificate.** Once a withdrawn entry is saved under a different
+  number, ticked or not, that product's lots so far stay withheld for good, and their batches keep
+  the warning. Later lots follow the entry, so enter the new certificate before you receive them.
+  Unticking under the same number undoes a withdrawal. Capitals don't make a number different.
+- **An unapproved lot that went in holds its batch.** Its grams come off the lot and count in the
+  weight, and its row says "Not approved". The batch can be stopped but never finished, even if the
+  lot is approved later. Striking out the reading lifts that, and leaves a warning that the lot may
+  be in the batch. What counts is the lot's approval when the reading is typed.
+- **Every warning shows at the kettle, on the sheet, in the list of sheets and in the CSV.** A lot
+  that has a warning, and only struck readings, gets a row of 0 g in the CSV.
+- **A restore replaces everything, but never lowers the next batch number.** Its question first
+  names each withdrawal that would be lost, counts the sheets, and says if the open batch would go.
+  If another tab changes any of those meanwhile, the yes is refused. A batch that's open in the
+  backup takes the next number if its own has been used. Emptying the kitchen starts again from 1.
 
 ## The rules, and what's proved
 
@@ -61,49 +53,59 @@ The claims are in site/src/rules. They cover every call that returns, so not one
 
 | Rule | What's proved | Where |
 |-|-|-|
-| A rescue is the smallest larger batch | When a reading is recorded, the batch keeps the size that it had, unless that takes an ingredient beyond its tolerance. Then the new size is larger, and is the least, to the gram, at which no ingredient is over its exact share. The targets add up to the size, and each is less than a gram from its share. | proportions, recipe, batch, kitchen |
+| A rescue is the smallest larger batch | When a reading is recorded, the batch keeps the size that it had, unless that takes an ingredient beyond its tolerance. Then the new size is larger, and is the least, to the gram, at which each ingredient that was beyond its tolerance is no more than its exact share, and none is above its target and tolerance. The targets add up to the size, and each is less than a gram from its share. | proportions, recipe, batch, kitchen |
 | Nothing has to come out | Whatever was poured, no ingredient is above its target and tolerance at the batch's size. The advice only adds, asks only for what's short, and leaves nothing short. | recipe, batch, weighing |
-| A correction never overfills the kettle | Pours are advised only if the batch would fit with each of them at the top of its tolerance, and approved lots have enough. An ingredient that's done counts as what was poured. A batch is held exactly when one of those fails. An advised pour that's on target or short never makes the batch grow, holds it or passes the fill line. | weighing, pantry, kitchen |
-| Only approved lots are offered | An ingredient's offered lots are just those with something left, whose entry on the kitchen's list is in date and not withdrawn. Its other lots on the shelf are listed as withheld. No reading is recorded without such an approval. | pantry, batch, kitchen |
-| A pour names its lot | It has the code, ingredient, supplier and approval of the lot that was chosen. A batch's warnings are for just those of its lots, in struck readings too, whose entry is now marked as withdrawn. | kitchen |
-| Good work isn't refused | A batch starts if the kettle is free, it wouldn't be held and each target is 5 g or more. A reading is accepted, asked for or not, if its lot is offered for one of the recipe's ingredients and has that much, unless the batch is already over 2,000 kg. A batch that's complete can be finished, and any can be stopped. A refusal changes nothing. | kitchen |
-| A reading does what was foretold | The size, the amounts and the stock that are worked out for a typed reading are just those that recording it gives, on the same day and in the same kitchen. | weighing, kitchen_laws |
+| A correction never overfills the kettle | Pours are advised only if the batch would fit with each of them at the top of its tolerance, and approved lots have enough. An ingredient that's done counts as what was poured. A batch is held exactly when one of those fails, or a reading from an unapproved lot stands. An advised pour that's on target or short never makes the batch grow, holds it or passes the fill line. | weighing, pantry, kitchen |
+| Only approved lots are offered | An ingredient's offered lots are just those with something left, whose entry on the kitchen's list is in date and not withdrawn, and which aren't withheld for good. Its other lots on the shelf are listed as withheld. A reading names an approval only if its lot was offered. | pantry, batch, kitchen |
+| A withdrawal stands | No change to the list or the lots frees a withdrawn lot, except unticking its entry under the same number. Saving a withdrawn entry under another number withholds just that product's lots so far, and they stay so. A new lot follows its entry. | pantry |
+| An unapproved lot is never bottled | A reading from a withheld lot is recorded with no approval. While it stands, nothing is asked for and the batch can't be finished, whatever the list says later. | batch, weighing, kitchen |
+| A pour names its lot | It has the code, ingredient, supplier and any approval of the lot that was chosen. A batch's warnings are for just those of its lots, in struck readings too, that were recorded with no approval or are now withdrawn. The CSV's rows have each of those warnings, on a row for its lot. | kitchen, lot_rows |
+| Good work isn't refused | A batch starts if the kettle is free, it wouldn't be held and each target is 5 g or more. A reading is accepted, asked for or not, if its lot is of one of the recipe's ingredients, has that much and is approved or not as the cook was told, unless the batch is already over 2,000 kg. A batch that's complete can be finished, and any can be stopped. A refusal changes nothing. | kitchen |
+| A reading does what was foretold | The size, the amounts and the stock that are worked out for a typed reading from an approved lot are just those that recording it gives, on the same day and in the same kitchen. | weighing, kitchen_laws |
 | A mistyped reading can be struck out | Straight after the reading, that puts the batch's size, its pours and its lot back as they were. The reading stays on the record, and joins those to be entered again. | batch, kitchen, kitchen_laws |
 | The grams add up | A batch's totals by lot, and by ingredient, each add up to its weight. A reading takes its grams from one lot and no other, and striking it out gives them back, unless the lot has been recounted since. | batch, kitchen |
 | A count stands | A recount sets one lot, and is refused just if that lot has changed since it was seen. Striking out an earlier reading doesn't add to it. | kitchen, kitchen_laws |
-| The sheet lists every lot | A finished or stopped batch's sheet has all of its pours and struck readings, and earlier sheets are left alone. Only a batch with neither gets no sheet. The rows for the sheet, the archive and the CSV have each lot that went in and no other, with its supplier, certificate and grams, and add up to the batch's weight. | kitchen, lot_rows |
+| The sheet lists every lot | A finished or stopped batch's sheet has all of its pours and struck readings, and earlier sheets are left alone. Only a batch with neither gets no sheet. The rows for the sheet and the archive have each lot that went in and no other, with its supplier, certificate and grams, and add up to the batch's weight. The CSV's rows begin with those, and add up the same. | kitchen, lot_rows |
 | A finished batch is right | It can't be finished with an ingredient outside its tolerance, or past the fill line. The bottles for a weight hold all of it, with none empty. | kitchen, bottles |
+| Sheets never vanish unasked | Each step that the page saves, apart from emptying, restoring and deleting sheets, leaves every sheet as it was. The open batch stays in the kettle with its readings, or goes on the next sheet, or is canceled at the kettle if it has none. Deleting sheets takes just those from before the day. | records |
+| A restore says what it loses | It counts the sheets that the backup lacks, and names each withdrawal that the backup lacks, and one for each product with a withdrawn lot that it would free. It's refused just if that's no longer what was told. The next number never falls, and the open batch's is no lower than that was. All else is the backup's. | backup |
+| A backup's pours have their lots | A file that reads as a kitchen is accepted just if each reading, struck or not, names a lot that it has, with that code and product. | backup |
 
 It's also proved, in app.stet, that emptying the kitchen, restoring a backup and deleting sheets
-each wait for a yes, though not to which question. The compiler checks there that only the kitchen's
-own steps add or strike out a pour, or change what a lot has left.
+each wait for a yes. The compiler checks there that each is reached only from the code that asks its
+question, that every other save goes through the steps proved in records.stet, and that only the
+kitchen's own steps add or strike out a pour, or change what a lot has left.
 
 **Where the proofs stop.** They're about the rules' functions, and not what a screen passes to them
-or draws from their answers. store.stet could also replace a kitchen's batch, pantry or sheets
-outright, as a restore does, and no claim rules that out. The gauge's "up to" and the planner's
-largest batch are edges that are proved: that weight isn't held, unless it's 0, and a step more is,
-unless it's past the stock or the kettle. The step is a gram on the gauge, and 100 g in the planner.
-Rounding can leave other such edges, so a larger weight may do, and a smaller one may be held. When
-a small ingredient is about to run out, they can be hundreds of grams apart. The sentence under a
-typed reading is worked out for that very reading.
+or draws from their answers. store.stet could also replace a kitchen's whole pantry, as a restore
+does, and no claim rules that out. The gauge's "up to" and the planner's largest batch are edges
+that are proved: that weight isn't held, unless it's 0, and a step more is, unless it's past the
+stock or the kettle. The step is a gram on the gauge, and 100 g in the planner. Rounding can leave
+other such edges, so a larger weight may do, and a smaller one may be held. When a small ingredient
+is about to run out, they can be hundreds of grams apart. The sentence under a typed reading is
+worked out for that very reading.
 
 **Checked as the page runs.** Arithmetic that would overflow stops that step. A saved kitchen or a
-backup is refused if a pour's own approval wasn't current or is for another ingredient, the lots
-aren't numbered in order, a recipe repeats an ingredient, or a reading, the kettle or a recipe is
-outside its limits. Its history isn't replayed, so a file that was edited by hand can have any stock
-or size, two batches with one number, or a pour from no lot, which then can't be struck out.
+backup is refused if a pour names an approval that wasn't current, or is for another ingredient, a
+bottled sheet has an unapproved lot, the lots aren't numbered in order, a recipe repeats an
+ingredient, or a reading, the kettle or a recipe is outside its limits. Its history isn't replayed,
+so a file that was edited by hand can have any stock or size, or two batches with one number. Only a
+backup is checked for a pour from no lot. A kitchen that already has one still opens, but that
+reading can't be struck out, and its backups are refused until the batch is stopped and its sheet
+deleted.
 
 **Only tested:**
 
 - All that the page draws, including the wording for a typed reading, the order of the lot rows, a
   sheet's percentages and notes, and which weight its bottles are counted from.
+- The wording of the warnings and of a restore's question, and the size shown on a sheet.
 - Which lot a form starts on, and which struck reading a new one takes the place of.
 - Writing the rows out as CSV, and reading what's typed.
 - That a screen passes on the chosen lot and the kitchen's own date, and refuses a reading, fix,
   stop, count, approval or recipe edit that another tab has made out of date.
-- Receiving lots, editing the halal list and recipes, and matching a name to one in use. That
-  includes keeping an entry on the list once it has had lots, which the warning relies on.
-- Saving, backups, and working in two tabs. If two save within a few milliseconds, one change can be
+- The forms for lots, the halal list and recipes, and matching a name or a certificate's number to one
+  in use. That includes keeping an entry on the list once it has had lots, so that it can be withdrawn.
+- Saving, a backup's file, and working in two tabs. If two save within a few milliseconds, one change can be
   lost, since a browser has no lock on its storage.
 
 The printed layout was only checked by eye.
@@ -112,6 +114,8 @@ The printed layout was only checked by eye.
 
 - **Each recipe has a tolerance,** of 0 to 5% and never under a gram. Without one, every top-up that
   was a gram over would start another rescue. The actual reading is what's recorded.
+- **A rescue needs room for its tolerance, and stock for its full targets,** so a batch can be held
+  for one gram that it could do without.
 - **An overpour that can't be rescued is still recorded,** since it's in the kettle. A stopped batch
   keeps its lots used, and its sheet says that it's not for bottling.
 - **A reading can't be more than its lot has left.** Recount the lot, or record each lot by itself.
@@ -128,6 +132,11 @@ The printed layout was only checked by eye.
 - **The kettle and the bottles go by weight,** with no allowance for what boils off. A last bottle
   that's only part filled is counted.
 - **In the CSV,** a code or name that a spreadsheet would change, such as lot 0412, has a `'` before it.
+- **A sheet keeps the size that it was filed with.** That includes one from when a rescue gave every
+  ingredient its exact share.
+- **A saved kitchen that can't be read gives way to the sample,** and the notice goes at the first
+  change. Its text stays in the browser's storage as "kitchen.unread", but no screen offers it.
+- **Escape closes a form,** as Cancel does, and so does a save that another tab has made out of date.
 - **Limits.** Weights are whole grams, up to 2,000 kg. A recipe has up to 24 ingredients, and a batch
   needs at least 5 g of each.
 
