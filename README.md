@@ -57,7 +57,7 @@ The claims are in site/src/rules. They cover every call that returns, so not one
 | Nothing has to come out | Whatever was poured, no ingredient is above its target and tolerance at the batch's size. The advice only adds, asks only for what's short, and leaves nothing short. | recipe, batch, weighing |
 | A correction never overfills the kettle | Pours are advised only if the batch would fit with each of them at the top of its tolerance, and approved lots have enough. An ingredient that's done counts as what was poured. A batch is held exactly when one of those fails, or a reading from an unapproved lot stands. An advised pour that's on target or short never makes the batch grow, holds it or passes the fill line. | weighing, pantry, kitchen |
 | Only approved lots are offered | An ingredient's offered lots are just those with something left, whose entry on the kitchen's list is in date and not withdrawn, and which aren't withheld for good. Its other lots on the shelf are listed as withheld. A reading names an approval only if its lot was offered. | pantry, batch, kitchen |
-| A withdrawal stands | No change to the list or the lots frees a withdrawn lot, except unticking its entry under the same number. Saving a withdrawn entry under another number withholds just that product's lots so far, and they stay so. A new lot follows its entry. | pantry |
+| A withdrawal stands | Short of a restore, no change to the list or the lots frees a withdrawn lot, except unticking its entry under the same number. Saving a withdrawn entry under another number withholds just that product's lots so far, and they stay so. A new lot follows its entry. | pantry |
 | An unapproved lot is never bottled | A reading from a withheld lot is recorded with no approval. While it stands, nothing is asked for and the batch can't be finished, whatever the list says later. | batch, weighing, kitchen |
 | A pour names its lot | It has the code, ingredient, supplier and any approval of the lot that was chosen. A batch's warnings are for just those of its lots, in struck readings too, that were recorded with no approval or are now withdrawn. The CSV's rows have each of those warnings, on a row for its lot. | kitchen, lot_rows |
 | Good work isn't refused | A batch starts if the kettle is free, it wouldn't be held and each target is 5 g or more. A reading is accepted, asked for or not, if its lot is of one of the recipe's ingredients, has that much and is approved or not as the cook was told, unless the batch is already over 2,000 kg. A batch that's complete can be finished, and any can be stopped. A refusal changes nothing. | kitchen |
@@ -103,10 +103,11 @@ deleted.
 - Writing the rows out as CSV, and reading what's typed.
 - That a screen passes on the chosen lot and the kitchen's own date, and refuses a reading, fix,
   stop, count, approval or recipe edit that another tab has made out of date.
-- The forms for lots, the halal list and recipes, and matching a name or a certificate's number to one
-  in use. That includes keeping an entry on the list once it has had lots, so that it can be withdrawn.
-- Saving, a backup's file, and working in two tabs. If two save within a few milliseconds, one change can be
-  lost, since a browser has no lock on its storage.
+- The forms for lots, the halal list and recipes, and matching a name or a certificate's number to
+  one in use. That includes keeping an entry on the list once it has had lots, so that it can be
+  withdrawn.
+- Saving, a backup's file, and working in two tabs. If two save within a few milliseconds, one
+  change can be lost, since a browser has no lock on its storage.
 
 The printed layout was only checked by eye.
 
