@@ -30,6 +30,28 @@ A host has to serve it at the top of its site, and answer other paths with index
 "Set up your own" empties the sample, for your own kettle, halal list, lots and recipes. Everything
 is kept in that browser alone, so download a backup under Kitchen now and then.
 
+## Scales and tolerances
+
+- **Under Kitchen, set the kettle scale's step:** 1, 2, 5, 10, 20, 50 or 100 g. You may add one small
+  scale, with a finer step, that takes 100 to 30,000 g in whole steps. A new or older kitchen has a
+  1 g step and no small scale. A batch keeps the scales that it began with, and so does its sheet.
+- **An ingredient goes on the small scale** if its target at the planned size is no more than that
+  takes, and stays there through any rescue. Each pour names its scale, unless there's only a 1 g one.
+- **An ingredient may have its own tolerance,** of 0 to 5%, in place of the recipe's. In grams it's
+  rounded down, but is never under one step. The planner and the sheet show each step and tolerance,
+  and mark those that the step has widened. A batch starts only if each target is five steps or more.
+- **Targets are exact, and asks are whole steps.** What's due is rounded to the nearest step, and
+  down on a tie. An ask is at least one step, and no more than the scale takes or the lot has. If
+  it's only part of what's due, the page says why, and the gauge aims at it.
+- **A cook who pours just what's asked finishes** any batch that isn't held, with no further rescue
+  or hold, and never passes the fill line.
+- **A lot counts only for its whole steps.** With less than a step left, it isn't offered for that
+  pour, but it's still approved and keeps its grams.
+- **A pour's reading has to be whole steps,** though it may be more than the small scale takes. "More
+  went in" takes any whole grams. Nothing that's recorded is rounded.
+- **With a 1 g step, no small scale and no ingredient's own tolerance,** every size, ask and hold is
+  as it was before there were scales.
+
 ## Withdrawals, unapproved lots and restores
 
 - **A withdrawal outlasts a new certificate.** Once a withdrawn entry is saved under a different
