@@ -144,7 +144,7 @@ button.large { min-height: 3.25rem; padding-inline: 1.5rem; font-size: 1.1rem }
   font-size: 0.9rem;
 }
 
-dialog:has(.draft-lines) { width: min(38rem, 100vw - 1.5rem); max-width: none }
+dialog:has(.draft-lines) { width: min(42rem, 100vw - 1.5rem); max-width: none }
 
 .sample-note {
   max-width: none;

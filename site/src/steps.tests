@@ -125,3 +125,11 @@ pub fn write_recipe(tab: BrowserTab, name: Str, lines: [(Text, Text)]) {
 
   tab.click("Save")
 }
+
+// Gives one of Sos Cili's ingredients its own tolerance. They count from 1.
+pub fn set_own_tolerance(tab: BrowserTab, ingredient: Int, percent: Str) {
+  tab.click("Recipes")
+  tab.click("Edit Sos Cili")
+  tab.type("Tolerance of ingredient {ingredient}, ± %", percent)
+  tab.click("Save")
+}

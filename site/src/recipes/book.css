@@ -10,3 +10,4 @@
 .recipe ul { flex: 1; padding: 0; list-style: none }
 .recipe li { display: flex; align-items: center; margin: 0; padding-block: 0.25rem }
 .part { margin-inline-start: auto; white-space: nowrap; font-variant-numeric: tabular-nums }
+.own { margin-inline: 0.5em; white-space: nowrap }

@@ -55,6 +55,7 @@ view RecipeCard(recipe: Recipe, on.edit) {
         <li>
           <Swatch color={line.color}/>
           "{line.ingredient} "
+          if line.tolerance is some(own) { <small class="own muted">"±{own}% "</small> }
           <span class="part">{grams(line.part)}</span>
         </li>
       }

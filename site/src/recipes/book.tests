@@ -1,5 +1,7 @@
 import test_tabs { css, open_tab }
-import ../steps { asked, make_plain_batch, pour, rows, start_batch, started_tab, write_recipe }
+import ../steps {
+  asked, make_plain_batch, pour, rows, set_own_tolerance, start_batch, started_tab, write_recipe,
+}
 
 with test_tabs
 
@@ -91,4 +93,22 @@ test "deleting a recipe leaves its sheets, and its batch in the kettle" {
   tab.click("Weigh")
   expect tab.is_visible("Batch 2 · 2 kg") and asked(tab) == "Sugar 600 g"
   expect tab.texts(css(".progress .amount"))[0] == "900 / 900 g"
+}
+
+test "a card shows its ingredients' own tolerances, which go up to 5%" {
+  tab = open_tab("/")
+  set_own_tolerance(tab, 5, "5.1")
+  expect tab.has_text(css("dialog .alert"), "Give Salt a tolerance of 0 to 5%")
+  tab.click("Cancel")
+  for (ingredient, percent) in [(1, "0"), (2, "1"), (2, ""), (5, "5")] {
+    set_own_tolerance(tab, ingredient, percent)
+  }
+
+  expect tab.texts(css(".recipe:first-child li")) == [
+    "Chili paste ±0.0% 4,500 g",
+    "Sugar 3,000 g",
+    "Vinegar 1,500 g",
+    "Garlic 800 g",
+    "Salt ±5.0% 200 g",
+  ]
 }

@@ -7,7 +7,13 @@ import ../rules/recipe {
 }
 import ../words { read_grams }
 
-pub data DraftLine { key id: Int, ingredient: Text = "", grams: Text = "", color: Color }
+pub data DraftLine {
+  key id: Int,
+  ingredient: Text = "",
+  grams: Text = "",
+  tolerance: Text = "",
+  color: Color,
+}
 
 pub data RecipeDraft { name: Text, lines: List<DraftLine>, tolerance: Text, bottle_size: Text }
 
@@ -25,6 +31,7 @@ pub fn draft_of(recipe: Recipe) -> RecipeDraft {
     id,
     ingredient: recipe.lines[id].ingredient,
     grams: "{recipe.lines[id].part}",
+    tolerance: recipe.lines[id].tolerance.map(own => "{own}") else "",
     color: recipe.lines[id].color,
   })
 
@@ -76,7 +83,14 @@ fn RecipeDraft.read_lines(self, ingredients: [Text]) -> List<Line> {
 
     part = Part.of(read_grams(line.grams) else 0)
       else fail Mistake { message: "Give {ingredient} a weight from 1 to 100,000 g." }
-    lines.push(Line { ingredient, part, color: line.color })
+    tolerance = read_tolerance(line.tolerance)
+    if tolerance is none and not line.tolerance.is_blank() {
+      fail Mistake {
+        message: "Give {ingredient} a tolerance of 0 to 5%, in steps of 0.1, or leave it blank.",
+      }
+    }
+
+    lines.push(Line { ingredient, part, color: line.color, tolerance })
   }
 
   lines

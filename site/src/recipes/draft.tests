@@ -25,3 +25,15 @@ test "each mistake is named" {
     == "The tolerance can be 0 to 5%, in steps of 0.1."
   expect mistake_after(it => it.bottle_size = "") == "A bottle can hold 10 to 25,000 g."
 }
+
+test "an ingredient's own tolerance comes back from its draft, even if it's 0" (own: Tolerance?) {
+  var recipe = chili_sauce()
+  recipe.lines[1].tolerance = own
+  expect draft_of(recipe).recipe([], []) == recipe
+}
+
+test "an own tolerance that can't be read is refused, and not taken for a blank" {
+  typed = each("5.1", "-1", "0.25", "2%")
+  expect mistake_after(it => it.lines[1].tolerance = typed)
+    == "Give Sugar a tolerance of 0 to 5%, in steps of 0.1, or leave it blank."
+}

@@ -1,7 +1,7 @@
 .line {
   display: grid;
   flex: 1;
-  grid-template-columns: minmax(0, 1fr) 5.5rem 8rem auto;
+  grid-template-columns: minmax(0, 1fr) 5.5rem 4rem 8rem auto;
   gap: 0.4rem;
   min-width: 0;
 }
@@ -10,6 +10,6 @@
 .line select { border-inline-start: 0.9rem solid var(--swatch) }
 
 @media (max-width: 520px) {
-  .line { grid-template-columns: minmax(0, 1fr) minmax(0, 1.4fr) auto }
+  .line { grid-template-columns: minmax(0, 1.3fr) minmax(0, 1fr) minmax(0, 1.4fr) auto }
   .line > :global(:first-child) { grid-column: 1 / -1 }
 }

@@ -34,7 +34,7 @@ pub view RecipeEditor(saved: Recipe?, on.close) {
   >
     <label>"Name" <input maxlength="60" value={edit @draft.name}/></label>
     <p class="muted">
-      "List the ingredients in the order that they go in, with their weights in a batch of any size."
+      "List the ingredients in the order that they go in, with their weights in a batch of any size. Leave an ingredient's ± % blank to use the recipe's tolerance."
     </p>
     <Sortable
       class="draft-lines"
@@ -80,6 +80,12 @@ view LineFields(edit line: DraftLine, number: Int, ingredients: [Text], on.remov
       placeholder="grams"
       inputmode="numeric"
       value={edit @line.grams}
+    />
+    <input
+      aria-label="Tolerance of ingredient {number}, ± %"
+      placeholder="± %"
+      inputmode="decimal"
+      value={edit @line.tolerance}
     />
     <select
       class="color-{@line.color.name}"

@@ -14,7 +14,8 @@ pub type BottleSize = Int where 10 <= it <= 25_000, "Enter 10 to 25,000 g."
 pub type Color = chili | tomato | turmeric | cream | lime | water | tamarind | soy | shallot | salt
 
 // `part` is the ingredient's weight in a batch of any size, since only the proportions matter.
-pub data Line { ingredient: Text, part: Part, color: Color }
+// With no `tolerance` of its own, it has the recipe's.
+pub data Line { ingredient: Text, part: Part, color: Color, tolerance: Tolerance? = none }
 
 pub data Recipe { name: Text, lines: List<Line>, tolerance: Tolerance, bottle_size: BottleSize }
   where 1 <= lines.size <= max_ingredients,
@@ -70,14 +71,14 @@ pub fn Recipe.portions(self, size: Size, poured: [Size]) -> List<Portion> {
   }
 
   // A scale's last digit is always in doubt, so the slack is never under a gram.
-  claim every portion in result {
-    portion.slack == max(1, portion.target * @tolerance.units / 1000)
+  claim every i, portion in result {
+    portion.slack == max(1, portion.target * (@lines[i].tolerance else @tolerance).units / 1000)
   }
 
   targets = proportions.targets(@parts(), size)
   List.filled_by(targets.size, i => Portion {
     target: targets[i],
-    slack: max(1, targets[i] * @tolerance.units / 1000),
+    slack: max(1, targets[i] * (@lines[i].tolerance else @tolerance).units / 1000),
     poured: poured[i],
   })
 }
