@@ -133,3 +133,31 @@ pub fn set_own_tolerance(tab: BrowserTab, ingredient: Int, percent: Str) {
   tab.type("Tolerance of ingredient {ingredient}, ± %", percent)
   tab.click("Save")
 }
+
+pub fn set_step(tab: BrowserTab, step: Int) {
+  tab.click("Kitchen")
+  tab.type("Kettle scale's step", "{step} g")
+  tab.click("Save the scales")
+}
+
+// Opens the page, and sets its kettle scale's step. That leaves the tab on the kitchen's screen.
+pub fn tab_with_step(step: Int) -> BrowserTab {
+  tab = open_tab("/")
+  set_step(tab, step)
+  tab
+}
+
+// Fills in a small scale on the kitchen's screen, but doesn't save it.
+pub fn enter_small_scale(tab: BrowserTab, step: Int, most: Str) {
+  if not tab.is_checked("There's a small scale too") { tab.click("There's a small scale too") }
+  tab.type("Small scale's step", "{step} g")
+  tab.type("Most it takes, in g", most)
+}
+
+// The kettle scale has steps of 20 g, and a small one of 1 g takes up to 1,600 g.
+pub fn tab_with_two_scales() -> BrowserTab {
+  tab = tab_with_step(20)
+  enter_small_scale(tab, 1, "1600")
+  tab.click("Save the scales")
+  tab
+}

@@ -10,6 +10,7 @@ import ./rules/kitchen { Kitchen, Refusal }
 import ./rules/pantry { Approval, Grams, Lot, Pantry, Product }
 import ./rules/recipe { Recipe }
 import ./rules/records
+import ./rules/scales { Scales }
 import ./sample { sample_kitchen }
 import ./words { explain }
 
@@ -122,6 +123,8 @@ pub fn delete_recipe(name: Str) {
 pub fn set_details(name: Str, capacity: Grams) {
   attempt(it => (it.name, it.capacity) = (name, capacity))
 }
+
+pub fn set_scales(scales: Scales) { attempt(it => it.scales = scales) }
 
 pub fn delete_sheets_before(day: Date) {
   @slot.change(it => records.delete_sheets_before(edit it, day))

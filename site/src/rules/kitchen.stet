@@ -5,6 +5,7 @@ import ./batch { Batch, Pour, Source, Stamp }
 import ./pantry { Grams, Lot, Pantry, max_grams }
 import ./proportions { smallest_size }
 import ./recipe { Recipe }
+import ./scales { Scales }
 import ./weighing { Weighing }
 
 part kitchen_laws
@@ -40,6 +41,7 @@ pub fn Sheet.is_rescued(self) -> Bool { @outcome is :bottled and @size() > @batc
 pub data Kitchen {
   name: Text,
   capacity: Grams,
+  scales: Scales = Scales {},
   pantry: Pantry,
   recipes: List<Recipe> = [],
   batch: Batch? = none,

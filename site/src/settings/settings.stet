@@ -1,9 +1,10 @@
-// The kitchen's name and kettle, and leaving the sample behind.
+// The kitchen's name, kettle and scales, and leaving the sample behind.
 import router
 import unicode
 import widgets/dialog
 import widgets/toasts
 import ./backups { Backups }
+import ./scales_form { ScalesForm }
 import ../rules/pantry { Grams }
 import ../store
 import ../words { in_kilos, read_kilos }
@@ -20,6 +21,10 @@ pub view Settings() {
         saved_name={@kitchen.name}
         saved_capacity={@kitchen.capacity}
       />
+    </section>
+    <section class="card stack">
+      <h2>"Scales"</h2>
+      <ScalesForm key={@kitchen.scales} saved={@kitchen.scales}/>
     </section>
     <Backups/>
     <section class="card stack">

@@ -7,7 +7,7 @@ pub view FirstSteps() {
     <h1>"Before the first batch"</h1>
     <ol>
       <Step to="/kitchen" title="Check the kettle's size" is_done={false}>
-        "No batch or rescue goes past it."
+        "No batch or rescue goes past it. Set up your scales there too."
       </Step>
       <Step
         to="/halal"
