@@ -41,6 +41,17 @@ pub fn pour_each(tab: BrowserTab, readings: [Str]) {
   for reading in readings { pour(tab, reading) }
 }
 
+// Pours each ask until there's none left, and returns them.
+pub fn pour_as_asked(tab: BrowserTab) -> List<Text> {
+  var asks = List<Text>()
+  while tab.texts(css(".ask")) is [ask] {
+    asks.push(asked(tab))
+    pour(tab, ask.replace(" g", ""))
+  }
+
+  asks
+}
+
 pub fn strike_last(tab: BrowserTab) {
   tab.click("Fix the last reading")
   tab.click("Strike it out")

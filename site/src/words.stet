@@ -1,6 +1,7 @@
 // How weights and refusals are written, and how weights are read.
 import ./rules/kitchen { Refusal, Warning }
 import ./rules/pantry { Grams, Standing }
+import ./rules/scales { Scale }
 
 type Kilograms = Decimal(3)
 
@@ -40,6 +41,11 @@ pub fn read_grams(typed: Str) -> Grams? {
 
 expect read_grams("9,045 ") == 9_045 and read_grams("9045") == 9_045
 expect ["", "0", "-1", "9.000", "9,5", "9 kg"].all(typed => read_grams(typed) is none)
+
+pub table scale_name(scale: Scale) -> Str {
+  :kettle(_) => "kettle scale"
+  :small(_) => "small scale"
+}
 
 pub table standing_label(standing: Standing) -> Str {
   :approved      => "Approved"

@@ -4,6 +4,7 @@ import json { Json }
 import time { Date }
 import ./pantry { Approval, Grams, Product }
 import ./recipe { Recipe }
+import ./scales { Scale, Scales }
 
 // A lot and its approval as they were at the pour, so that later edits can't rewrite a record.
 // `approval` is none if the lot wasn't approved then.
@@ -25,11 +26,13 @@ pub data Pour {
 
 // `struck` has the readings that were mistyped. They count for nothing, but stay on the record.
 // `to_redo` has those of them that haven't been entered again, with the earliest reading last.
+// `scales` are the kitchen's as they were when the batch began.
 pub type Batch {
   pub readonly number: Int,
   pub readonly recipe: Recipe,
   pub readonly planned: Grams,
   pub readonly cook: Text,
+  pub readonly scales: Scales = Scales {},
   pub readonly pours: List<Pour>,
   pub readonly struck: List<Pour>,
   pub readonly to_redo: List<Pour> = [],
@@ -45,8 +48,8 @@ pub fn is_allowed(recipe: Recipe, line: Size, source: Source, day: Date) -> Bool
     and (source.approval?.is_current(day) else true)
 }
 
-pub fn Batch.new(number: Int, recipe: Recipe, planned: Grams, cook: Str) -> Batch {
-  Batch { number, recipe, planned, cook, pours: [], struck: [] }
+pub fn Batch.new(number: Int, recipe: Recipe, planned: Grams, cook: Str, scales: Scales) -> Batch {
+  Batch { number, recipe, planned, cook, scales, pours: [], struck: [] }
 }
 
 pub fn Batch.renumbered(self, number: Int) -> Batch { Batch { ..self, number } }
@@ -75,19 +78,33 @@ pub fn Batch.poured(self) -> List<Size> {
   poured
 }
 
+// Returns each line's scale. That goes by the planned size, so no rescue changes it.
+pub fn Batch.line_scales(self) -> List<Scale> {
+  claim result == @recipe.scales_at(@planned, @scales)
+
+  @recipe.scales_at(@planned, @scales)
+}
+
 // Returns the batch to aim for now, which is the planned one until there's an overpour.
 pub fn Batch.size(self) -> Size {
   claim if @pours.is_empty() { result == @planned }
-  claim if @pours.last() is some(pour) { @recipe.is_next_size(pour.size_before, @poured(), result) }
-  claim every portion in @recipe.portions(result, @poured()) { not portion.is_over() }
+  claim if @pours.last() is some(pour) {
+    @recipe.is_next_size(pour.size_before, @poured(), @line_scales(), result)
+  }
 
-  @recipe.size_after(@pours.last()?.size_before else @planned, @poured())
+  claim every portion in @recipe.portions(result, @poured(), @line_scales()) {
+    not portion.is_over()
+  }
+
+  @recipe.size_after(@pours.last()?.size_before else @planned, @poured(), @line_scales())
 }
 
 pub fn Batch.add(edit self, line: Size, source: Source, grams: Grams, stamp: Stamp) {
   proved require is_allowed(@recipe, line, source, stamp.day)
   claim @pours == old @pours + [Pour { line, source, grams, stamp, size_before: old @size() }]
-  claim if @size() returns size { @recipe.is_next_size(old @size(), @poured(), size) }
+  claim if @size() returns size {
+    @recipe.is_next_size(old @size(), @poured(), @line_scales(), size)
+  }
 
   @pours.push(Pour { line, source, grams, stamp, size_before: @size() })
   if @to_redo.find_last_where(pour => pour.line == line) is some(at) { _ = @to_redo.remove(at) }

@@ -16,7 +16,7 @@ fn pour(edit batch: Batch, line: Size, lot_id: Size, grams: Grams) {
 
 // Sugar is overpoured by 10%, and the chili's top-up comes from two lots.
 fn rescued_batch() -> Batch {
-  var batch = Batch(1, chili_sauce(), 20_000, "Aminah")
+  var batch = Batch(1, chili_sauce(), 20_000, "Aminah", Scales {})
   pour(edit batch, 0, 0, 10_000)
   pour(edit batch, 1, 2, 6_600)
   pour(edit batch, 0, 0, 400)

@@ -3,6 +3,7 @@ import time { Date }
 import ./batch { Stamp }
 import ./pantry { Approval, Pantry, Product }
 import ./recipe { Line, Recipe }
+import ./scales { Scale }
 
 // Half chili, three tenths sugar and a fifth vinegar, to within 1%.
 pub fn chili_sauce() -> Recipe {
@@ -17,6 +18,9 @@ pub fn chili_sauce() -> Recipe {
     bottle_size: 340,
   }
 }
+
+// A scale that shows every gram, for each of a recipe's lines.
+pub fn gram_scales(lines: Size) -> List<Scale> { List.filled(lines, Scale.kettle(1)) }
 
 pub fn march(day: Int) -> Date { Date.of(2027, 3, day) else panic("March has no such day") }
 

@@ -3,15 +3,15 @@ import json { Json }
 import time { Date }
 import ./batch { Batch, Pour, Source, Stamp }
 import ./pantry { Grams, Lot, Pantry, max_grams }
-import ./proportions { smallest_size }
+import ./proportions { smallest_size, targets }
 import ./recipe { Recipe }
 import ./scales { Scales }
-import ./weighing { Weighing }
+import ./weighing { Weighing, last_allowed }
 
 part kitchen_laws
 
-// Below this, a target is too close to a scale's last digit to mean anything.
-pub const min_target = 5
+// With fewer steps than this, a target is too close to a scale's last digit to mean anything.
+pub const min_steps = 5
 
 pub type Outcome = bottled | stopped(reason: Text)
 
@@ -26,7 +26,8 @@ pub fn Sheet.size(self) -> Size {
   if @final_size is some(size) { return size }
   (recipe, poured) = (@batch.recipe, @batch.poured())
   aimed_for = @batch.pours.last()?.size_before else @batch.planned
-  is_overpoured = recipe.portions(aimed_for, poured).any(portion => portion.is_over())
+  is_overpoured =
+    recipe.portions(aimed_for, poured, @batch.line_scales()).any(portion => portion.is_over())
   if is_overpoured { smallest_size(recipe.parts(), poured) } else { aimed_for }
 }
 
@@ -72,13 +73,14 @@ fn Kitchen.stock_for(self, recipe: Recipe, day: Date) -> List<Size> {
 pub fn Kitchen.weighing(self, batch: Batch, day: Date) -> Weighing {
   claim result.recipe == batch.recipe and result.capacity == @capacity
   claim result.size == batch.size() and result.poured == batch.poured()
-  claim result.has_unapproved == batch.has_unapproved()
+  claim result.has_unapproved == batch.has_unapproved() and result.scales == batch.line_scales()
   claim every i, line in batch.recipe.lines {
     result.stock[i] == @pantry.stock_of(line.ingredient, day)
   }
 
   Weighing {
     recipe: batch.recipe,
+    scales: batch.line_scales(),
     size: batch.size(),
     poured: batch.poured(),
     stock: @stock_for(batch.recipe, day),
@@ -90,18 +92,55 @@ pub fn Kitchen.weighing(self, batch: Batch, day: Date) -> Weighing {
 // Returns how a batch would stand if it were started now.
 pub fn Kitchen.trial(self, recipe: Recipe, size: Grams, day: Date) -> Weighing {
   claim (result.recipe, result.size, result.capacity) == (recipe, size, @capacity)
-  claim not result.has_unapproved
+  claim not result.has_unapproved and result.scales == recipe.scales_at(size, @scales)
   claim every i, line in recipe.lines {
     result.poured[i] == 0 and result.stock[i] == @pantry.stock_of(line.ingredient, day)
   }
 
-  @weighing(Batch(@next_number, recipe, size, ""), day)
+  @weighing(Batch(@next_number, recipe, size, "", @scales), day)
 }
 
-pub fn is_too_small(trial: Weighing) -> Bool {
-  claim result == (any portion in trial.portions() { portion.target < 5 })
+// Returns the first line whose target would be too small for its scale.
+pub fn Kitchen.too_small_line(self, recipe: Recipe, size: Size) -> Size? {
+  claim (result is none) == (every i, target in targets(recipe.parts(), size) {
+    target >= 5 * recipe.scales_at(size, @scales)[i].step()
+  })
 
-  trial.portions().any(portion => portion.target < min_target)
+  targets(recipe.parts(), size)
+    .find_where(target => target < min_steps * @scales.for_target(target).step())
+}
+
+// The kettle and the approved stock are enough for a batch of this size.
+fn Kitchen.allows(self, recipe: Recipe, size: Grams, day: Date) -> Bool {
+  claim result == not @trial(recipe, size, day).advice().is_held()
+
+  not @trial(recipe, size, day).advice().is_held()
+}
+
+fn Kitchen.can_start(self, recipe: Recipe, size: Grams, day: Date) -> Bool {
+  claim result == (@too_small_line(recipe, size) is none and @allows(recipe, size, day))
+
+  @too_small_line(recipe, size) is none and @allows(recipe, size, day)
+}
+
+// Returns the largest batch to offer, in steps of 100 g, or 0 if there's none.
+pub fn Kitchen.largest_size(self, recipe: Recipe, day: Date) -> Size {
+  claim result % 100 == 0 and result <= @capacity
+  claim result == 0 or @allows(recipe, result, day)
+  claim result == 0 or @scales.is_plain() or @can_start(recipe, result, day)
+  claim result + 100 > @capacity or not @can_start(recipe, result + 100, day)
+  claim if @scales.is_plain() {
+    result + 100 > @capacity or not @allows(recipe, result + 100, day)
+  }
+
+  var size = 100 * last_allowed(@capacity / 100, steps => @allows(recipe, 100 * steps, day))
+  if @scales.is_plain() { return size }
+
+  // An ingredient can be too much for the small scale and too little for the kettle's, and then
+  // only a smaller batch can start.
+  while size > 0 and not @can_start(recipe, size, day) { size -= 100 }
+
+  size
 }
 
 // A lot that's been poured is withdrawn if it's withheld for good, or its entry is marked so today.
@@ -153,12 +192,12 @@ pub fn Kitchen.start(edit self, recipe: Recipe, size: Grams, cook: Str, day: Dat
   claim succeeds
     == (old @batch is none
       and not old @trial(recipe, size, day).advice().is_held()
-      and not is_too_small(old @trial(recipe, size, day)))
+      and old @too_small_line(recipe, size) is none)
 
   claim if succeeds {
     @batch is some(begun)
       and (begun.number, begun.recipe, begun.planned) == (@next_number, recipe, size)
-      and begun.cook == cook
+      and (begun.cook, begun.scales) == (cook, @scales)
       and begun.pours.is_empty()
       and begun.struck.is_empty()
   }
@@ -166,10 +205,9 @@ pub fn Kitchen.start(edit self, recipe: Recipe, size: Grams, cook: Str, day: Dat
   claim identical(self, Kitchen { ..old self, batch: @batch })
 
   if @batch is not none { fail Refusal.kettle_in_use }
-  trial = @trial(recipe, size, day)
-  if trial.advice().is_held() { fail Refusal.on_hold }
-  if is_too_small(trial) { fail Refusal.too_small }
-  @batch = Batch(@next_number, recipe, size, cook)
+  if not @allows(recipe, size, day) { fail Refusal.on_hold }
+  if @too_small_line(recipe, size) is not none { fail Refusal.too_small }
+  @batch = Batch(@next_number, recipe, size, cook, @scales)
 }
 
 // Records a scale reading against a lot. It's recorded even if it wasn't asked for or can't be
@@ -219,7 +257,7 @@ pub fn Kitchen.record(
   // The batch keeps its size, or after an overpour grows to the smallest that's in proportion.
   claim if succeeds and old @batch is some(before) and @batch is some(after) {
     if after.size() returns size {
-      before.recipe.is_next_size(before.size(), after.poured(), size)
+      before.recipe.is_next_size(before.size(), after.poured(), before.line_scales(), size)
     }
   }
 
@@ -247,7 +285,8 @@ pub fn Kitchen.record(
 }
 
 spec fn is_same_batch(a: Batch, b: Batch) -> Bool {
-  (a.number, a.recipe, a.planned, a.cook) == (b.number, b.recipe, b.planned, b.cook)
+  (a.number, a.recipe, a.planned, a.cook, a.scales)
+    == (b.number, b.recipe, b.planned, b.cook, b.scales)
 }
 
 // The code, the ingredient, the supplier and any approval all belong to the lot that's named.
@@ -355,7 +394,7 @@ pub fn Kitchen.finish(edit self, stamp: Stamp) {
 
   // Nothing is bottled that's out of proportion, or that went past the fill line.
   claim if succeeds and old @batch is some(done) {
-    every portion in done.recipe.portions(done.size(), done.poured()) {
+    every portion in done.recipe.portions(done.size(), done.poured(), done.line_scales()) {
       portion.target - portion.slack <= portion.poured <= portion.target + portion.slack
     }
   }

@@ -24,6 +24,14 @@ test "a batch only starts if it fits the kettle and the approved stock, and can 
   expect kitchen.start(chili_sauce(), 1_000, "", march(15)) fails Refusal.kettle_in_use
 }
 
+test "the largest batch is set by the kettle or by the scarcest ingredient" {
+  var kitchen = idle_kitchen()
+  for lot_id in 0..4 { kitchen.pantry.set_left(lot_id, 50_000) }
+  expect kitchen.largest_size(chili_sauce(), march(15)) == 24_700
+  kitchen.pantry.set_left(3, 1_000)
+  expect kitchen.largest_size(chili_sauce(), march(15)) == 5_000
+}
+
 test "a rescued batch ends on a sheet, and its grams have left their lots" {
   var kitchen = started_kitchen()
   for (line, lot_id, grams) in [(0, 0, 10_000), (1, 2, 6_600), (0, 0, 400), (0, 1, 600)] {

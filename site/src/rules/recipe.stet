@@ -1,6 +1,7 @@
 // A recipe says which ingredients go in, in what order and in what proportions.
 import json { Json }
 import ./proportions { Part }
+import ./scales { Scale, Scales, round_nearest }
 
 // This many keeps a batch's arithmetic well inside an Int.
 pub const max_ingredients = 24
@@ -42,8 +43,24 @@ pub fn Recipe.parts(self) -> List<Part> {
   @lines.map(line => line.part)
 }
 
+// Returns the scale that each line is weighed on, in a batch that's planned at `size` grams.
+pub fn Recipe.scales_at(self, size: Size, available: Scales) -> List<Scale> {
+  claim result.size == @lines.size
+  claim every i, target in proportions.targets(@parts(), size) {
+    if available.small is some(small) and target <= small.most {
+      result[i] == :small(small)
+    } else {
+      result[i] == :kettle(available.kettle_step)
+    }
+  }
+
+  proportions.targets(@parts(), size).map(target => available.for_target(target))
+}
+
 // One ingredient's place in a batch. Anything within `slack` grams of the target is on target.
-pub data Portion { target: Size, slack: Size, poured: Size }
+// `is_widened` says that its tolerance alone would have given it less than a step of its scale.
+pub data Portion { target: Size, slack: Size, is_widened: Bool, poured: Size, scale: Scale }
+  where slack >= scale.step()
 
 pub fn Portion.least(self) -> Int { @target - @slack }
 pub fn Portion.most(self) -> Int { @target + @slack }
@@ -54,68 +71,91 @@ pub fn Portion.is_over(self) -> Bool {
   @poured > @most()
 }
 
-// Returns how many grams to ask for, which is 0 once the ingredient is close enough.
+// Returns how many grams are still to go, which is 0 once the ingredient is close enough.
 pub fn Portion.due(self) -> Size {
   claim (result == 0) == (@poured >= @target - @slack)
-  claim result == 0 or @poured + result == @target
 
-  if @poured < @least() { @target - @poured } else { 0 }
+  // It's the whole steps that come nearest to the target, and the fewer of them on a tie.
+  claim result % @scale.step() == 0
+  claim result == 0 or -@scale.step() <= 2 * (@poured + result - @target) < @scale.step()
+
+  // So pouring it is always on target.
+  claim result == 0 or @target - @slack <= @poured + result <= @target + @slack
+
+  if @poured < @least() { round_nearest(@target - @poured, @scale.step()) } else { 0 }
 }
 
-// Returns each line's portion of a batch of `size` grams.
-pub fn Recipe.portions(self, size: Size, poured: [Size]) -> List<Portion> {
-  require poured.size == @lines.size
+// Returns each line's portion of a batch of `size` grams. `scales` has each line's scale.
+pub fn Recipe.portions(self, size: Size, poured: [Size], scales: [Scale]) -> List<Portion> {
+  require poured.size == @lines.size and scales.size == @lines.size
   claim result.size == @lines.size
   claim every i, portion in result {
-    portion.target == proportions.targets(@parts(), size)[i] and portion.poured == poured[i]
+    portion.target == proportions.targets(@parts(), size)[i]
+      and portion.poured == poured[i]
+      and portion.scale == scales[i]
   }
 
-  // A scale's last digit is always in doubt, so the slack is never under a gram.
+  // A scale's last digit is always in doubt, so the slack is never under a step.
   claim every i, portion in result {
-    portion.slack == max(1, portion.target * (@lines[i].tolerance else @tolerance).units / 1000)
+    allowed = portion.target * (@lines[i].tolerance else @tolerance).units / 1000
+    portion.slack == max(scales[i].step(), allowed)
+      and portion.is_widened == (portion.slack > allowed)
   }
 
   targets = proportions.targets(@parts(), size)
-  List.filled_by(targets.size, i => Portion {
-    target: targets[i],
-    slack: max(1, targets[i] * (@lines[i].tolerance else @tolerance).units / 1000),
-    poured: poured[i],
+  List.filled_by(targets.size, i => {
+    allowed = targets[i] * (@lines[i].tolerance else @tolerance).units / 1000
+    step = scales[i].step()
+    Portion {
+      target: targets[i],
+      slack: max(step, allowed),
+      is_widened: allowed < step,
+      poured: poured[i],
+      scale: scales[i],
+    }
   })
 }
 
 // A batch of `size` grams can be rescued at `next`. Each ingredient that's beyond its tolerance now
 // is no more than its exact share then, and none is above its target and tolerance.
-spec fn Recipe.is_rescue(self, size: Size, poured: [Size], next: Size) -> Bool {
-  (every i, portion in @portions(size, poured) {
+spec fn Recipe.is_rescue(self, size: Size, poured: [Size], scales: [Scale], next: Size) -> Bool {
+  (every i, portion in @portions(size, poured, scales) {
     portion.poured <= portion.target + portion.slack
       or poured[i] * @parts().sum() <= next * @parts()[i]
   })
-    and (every portion in @portions(next, poured) {
+    and (every portion in @portions(next, poured, scales) {
       portion.poured <= portion.target + portion.slack
     })
 }
 
 // The brief's main rule. A batch of `size` grams keeps its size unless something is beyond its
 // tolerance, and then it grows to the smallest that rescues it.
-pub spec fn Recipe.is_next_size(self, size: Size, poured: [Size], next: Size) -> Bool {
-  if @portions(size, poured).any(portion => portion.poured > portion.target + portion.slack) {
+pub spec fn Recipe.is_next_size(
+  self,
+  size: Size,
+  poured: [Size],
+  scales: [Scale],
+  next: Size,
+) -> Bool {
+  if @portions(size, poured, scales)
+      .any(portion => portion.poured > portion.target + portion.slack) {
     next > size
-      and @is_rescue(size, poured, next)
-      and (every smaller in 0..next { not @is_rescue(size, poured, smaller) })
+      and @is_rescue(size, poured, scales, next)
+      and (every smaller in 0..next { not @is_rescue(size, poured, scales, smaller) })
   } else {
     next == size
   }
 }
 
 // Returns the size to go on with, after `poured` has gone into a batch that was to be `size` grams.
-pub fn Recipe.size_after(self, size: Size, poured: [Size]) -> Size {
-  require poured.size == @lines.size
-  claim @is_next_size(size, poured, result)
+pub fn Recipe.size_after(self, size: Size, poured: [Size], scales: [Scale]) -> Size {
+  require poured.size == @lines.size and scales.size == @lines.size
+  claim @is_next_size(size, poured, scales, result)
 
   // Whatever was poured, none of it has to come out again.
-  claim every portion in @portions(result, poured) { not portion.is_over() }
+  claim every portion in @portions(result, poured, scales) { not portion.is_over() }
 
-  before = @portions(size, poured)
+  before = @portions(size, poured, scales)
   if not before.any(portion => portion.is_over()) { return size }
   overpoured = before.map(portion => if portion.is_over() { portion.poured } else { 0 })
   var larger = proportions.smallest_size(@parts(), overpoured)
@@ -123,9 +163,9 @@ pub fn Recipe.size_after(self, size: Size, poured: [Size]) -> Size {
 
   // Rounding can give a larger batch a smaller target, so halving might miss the least size. This
   // ends at the latest where every ingredient is within its exact share.
-  while @portions(larger, poured).any(portion => portion.is_over()) {
+  while @portions(larger, poured, scales).any(portion => portion.is_over()) {
     invariant larger > size and proportions.is_reachable(@parts(), overpoured, larger)
-    invariant every smaller in 0..larger { not @is_rescue(size, poured, smaller) }
+    invariant every smaller in 0..larger { not @is_rescue(size, poured, scales, smaller) }
 
     larger += 1
   }

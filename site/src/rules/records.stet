@@ -5,8 +5,8 @@ import ./kitchen { Kitchen, Refusal }
 
 // It's the same batch, and still has each reading, though that may have been struck out.
 spec fn is_carried_on(earlier: Batch, later: Batch) -> Bool {
-  (later.number, later.recipe, later.planned, later.cook)
-      == (earlier.number, earlier.recipe, earlier.planned, earlier.cook)
+  (later.number, later.recipe, later.planned, later.cook, later.scales)
+      == (earlier.number, earlier.recipe, earlier.planned, earlier.cook, earlier.scales)
     and later.struck.starts_with(earlier.struck)
     and (every i, pour in earlier.pours {
       later.struck.last() == pour

@@ -1,18 +1,23 @@
 // What to tell the cook next. This works on plain numbers, so the page can also ask it what would
 // happen after a reading that hasn't been recorded yet.
 import ./recipe { Portion, Recipe }
+import ./scales { Scale }
 
 // A batch that's under way. `poured` and `stock` have the grams of each of the recipe's lines that
 // are in the kettle, and that are left in approved lots. `has_unapproved` says that a lot has
 // gone in without an approval.
 pub data Weighing {
   recipe: Recipe,
+  scales: List<Scale>,
   size: Size,
   poured: List<Size>,
   stock: List<Size>,
   capacity: Size,
   has_unapproved: Bool = false,
-} where poured.size == recipe.lines.size, stock.size == recipe.lines.size
+}
+  where poured.size == recipe.lines.size,
+    stock.size == recipe.lines.size,
+    scales.size == recipe.lines.size
 
 pub type Advice =
   | add(List<Size>)  // The grams that are still due of each line.
@@ -27,7 +32,7 @@ pub fn Advice.is_held(self) -> Bool {
   self is :kettle_too_small | :stock_too_low | :unapproved_lot
 }
 
-pub fn Weighing.portions(self) -> List<Portion> { @recipe.portions(@size, @poured) }
+pub fn Weighing.portions(self) -> List<Portion> { @recipe.portions(@size, @poured, @scales) }
 
 // The most that an ingredient can weigh in the end, unless it's overpoured. One that's short is
 // still to be poured, and one that isn't gets no more, even if it's a little under its target.
@@ -54,7 +59,7 @@ pub fn Weighing.shortfall(self, line: Size) -> Size {
 }
 
 pub fn Weighing.advice(self) -> Advice {
-  spec portions = @recipe.portions(@size, @poured)
+  spec portions = @recipe.portions(@size, @poured, @scales)
   spec fits = portions.sum(heaviest_ending) <= @capacity
   spec is_in_stock = every i, portion in portions { portion.due() <= @stock[i] }
   claim (result is :unapproved_lot) == @has_unapproved
@@ -74,7 +79,7 @@ pub fn Weighing.advice(self) -> Advice {
     every i, portion in portions {
       0 <= grams[i] <= @stock[i]
         and @poured[i] + grams[i] >= portion.least()
-        and (grams[i] == 0 or @poured[i] + grams[i] == portion.target)
+        and grams[i] == portion.due()
     }
   }
 
@@ -103,19 +108,19 @@ pub fn Weighing.advice(self) -> Advice {
 // Returns how things would stand after pouring `grams` of a line from its stock.
 pub fn Weighing.after(self, line: Size, grams: Size) -> Weighing {
   require line < @recipe.lines.size and grams <= @stock[line]
-  claim (result.recipe, result.capacity, result.has_unapproved)
-    == (@recipe, @capacity, @has_unapproved)
+  claim (result.recipe, result.scales, result.capacity, result.has_unapproved)
+    == (@recipe, @scales, @capacity, @has_unapproved)
   claim every i in 0..@recipe.lines.size {
     result.poured[i] == @poured[i] + (if i == line { grams } else { 0 })
       and result.stock[i] == @stock[i] - (if i == line { grams } else { 0 })
   }
 
-  claim @recipe.is_next_size(@size, result.poured, result.size)
+  claim @recipe.is_next_size(@size, result.poured, @scales, result.size)
 
   var poured = @poured, stock = @stock
   poured[line] += grams
   stock[line] -= grams
-  Weighing { ..self, size: @recipe.size_after(@size, poured), poured, stock }
+  Weighing { ..self, size: @recipe.size_after(@size, poured, @scales), poured, stock }
 }
 
 // A cook who pours no more than the page allows never makes the batch grow or puts it on hold. So
@@ -148,23 +153,9 @@ pub fn Weighing.rescue_limit(self, line: Size) -> Size {
   last_allowed(@stock[line], grams => not @after(line, grams).advice().is_held())
 }
 
-// Returns the largest batch that the kettle and the stock allow, in steps of 100 g, for a kettle
-// that's still empty.
-pub fn Weighing.largest_size(self) -> Size {
-  claim result % 100 == 0
-  claim result == 0 or not Weighing { ..self, size: result }.advice().is_held()
-  claim result + 100 > @capacity or Weighing { ..self, size: result + 100 }.advice().is_held()
-
-  // Rounding an allowed size down won't do, since a smaller batch can have a larger target.
-  100 * last_allowed(
-    @capacity / 100,
-    steps => not Weighing { ..self, size: 100 * steps }.advice().is_held(),
-  )
-}
-
 // Finds where `is_allowed` stops being true, from 1 to `limit`, by halving. Rounding can make that
 // edge ragged, and then this is one of the places where it stops.
-fn last_allowed(limit: Size, is_allowed: fn(Size) -> Bool) -> Size {
+pub fn last_allowed(limit: Size, is_allowed: fn(Size) -> Bool) -> Size {
   claim result <= limit
   claim result == 0 or is_allowed(result)
   claim result == limit or not is_allowed(result + 1)

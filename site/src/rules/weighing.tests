@@ -1,9 +1,16 @@
-import ./examples { chili_sauce }
+import ./examples { chili_sauce, gram_scales }
 import ./recipe { Line }
 
 // A 20 kg batch in a 25 kg kettle, which wants 10 kg of chili, 6 kg of sugar and 4 kg of vinegar.
 fn empty_kettle(stock: List<Size> = [50_000, 50_000, 50_000]) -> Weighing {
-  Weighing { recipe: chili_sauce(), size: 20_000, poured: [0, 0, 0], stock, capacity: 25_000 }
+  Weighing {
+    recipe: chili_sauce(),
+    scales: gram_scales(3),
+    size: 20_000,
+    poured: [0, 0, 0],
+    stock,
+    capacity: 25_000,
+  }
 }
 
 test "a batch that's poured on target is complete" {
@@ -50,11 +57,6 @@ test "a rescue has to be in stock, even for an ingredient that's still to come" 
   expect start.rescue_limit(1) == 6_600
 }
 
-test "the largest batch is set by the kettle or by the scarcest ingredient" {
-  expect empty_kettle().largest_size() == 24_700
-  expect empty_kettle(stock: [50_000, 50_000, 1_000]).largest_size() == 5_000
-}
-
 test "the most lopsided recipe survives the worst overpour" {
   lines = List.filled_by(24, i => Line {
     ingredient: "{i}",
@@ -64,6 +66,7 @@ test "the most lopsided recipe survives the worst overpour" {
 
   start = Weighing {
     recipe: Recipe { ..chili_sauce(), lines, tolerance: 5.0 },
+    scales: gram_scales(24),
     size: 1_000_000,
     poured: List.filled(24, 0),
     stock: List.filled(24, 9_000_000),
@@ -82,11 +85,11 @@ type Slip = Int where -40 <= it <= 120
 fn size_by_counting(weighing: Weighing, from: Size) -> Size {
   parts = weighing.recipe.parts()
   whole: Int = parts.sum()
-  before = weighing.recipe.portions(from, weighing.poured)
+  before = weighing.recipe.portions(from, weighing.poured, weighing.scales)
   var size = from
   loop {
     var is_enough = true
-    for i, now in weighing.recipe.portions(size, weighing.poured) {
+    for i, now in weighing.recipe.portions(size, weighing.poured, weighing.scales) {
       was_over = now.poured > before[i].target + before[i].slack
       if was_over and now.poured * whole > size * parts[i] { is_enough = false }
       if now.poured > now.target + now.slack { is_enough = false }
@@ -108,6 +111,7 @@ test "a rescue after pours that were a gram off is the one found by counting" (
   lines = List.filled_by(4, i => Line { ingredient: "{i}", part: parts[i], color: :salt })
   start = Weighing {
     recipe: Recipe { ..chili_sauce(), lines },
+    scales: gram_scales(4),
     size: 700,
     poured: [0, 0, 0, 0],
     stock: List.filled(4, 9_000),

@@ -7,11 +7,11 @@ import ./kettle { Kettle }
 import ../parts/plain_table { all_rows, fixed }
 import ../parts/swatch { Stripe, Swatch }
 import ../rules/bottles { bottling }
-import ../rules/kitchen { is_too_small, min_target }
+import ../rules/kitchen { min_steps }
 import ../rules/recipe { Color, Recipe }
 import ../rules/weighing { Weighing }
 import ../store
-import ../words { grams, in_kilos, kilos, read_kilos }
+import ../words { grams, in_kilos, kilos, read_kilos, scale_name }
 
 // These outlast the screen, so that a trip to the stock list doesn't lose the plan.
 var recipe_name = ""
@@ -36,7 +36,7 @@ view Plan(recipe: Recipe) {
     size: @weight else 0,
   }
 
-  live largest = @trial.largest_size()
+  live largest = store.kitchen.largest_size(recipe, store.today)
   live problem = if @weight is none {
     "Enter a batch size, up to 2,000 kg."
   } else {
@@ -94,10 +94,16 @@ fn problem_with(trial: Weighing) -> Text? {
   match trial.advice() {
     :kettle_too_small => "With its tolerance, this batch needs room for {kilos(trial.room_needed())}. The kettle holds {kilos(trial.capacity)}."
     :stock_too_low => "There isn't enough approved stock for this batch."
-    _ if is_too_small(trial) =>
-      "This batch is too small to weigh. Each ingredient needs at least {grams(min_target)}."
-    else => none
+    else => "This batch is too small to weigh. {try why_too_small(trial)}"
   }
+}
+
+fn why_too_small(trial: Weighing) -> Text? {
+  line = try store.kitchen.too_small_line(trial.recipe, trial.size)
+  portion = trial.portions()[line]
+  least = grams(min_steps * portion.scale.step())
+  if store.kitchen.scales.is_plain() { return "Each ingredient needs at least {least}." }
+  "{trial.recipe.lines[line].ingredient} would be {grams(portion.target)}, and needs at least {least}, which is {min_steps} steps of the {scale_name(portion.scale)}."
 }
 
 view RecipeChoice(chosen: Str) {

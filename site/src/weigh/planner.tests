@@ -1,5 +1,5 @@
 import test_tabs { css, open_tab, role }
-import ../steps { layers, rows }
+import ../steps { enter_small_scale, layers, pour_as_asked, rows, set_step, tab_with_step }
 
 with test_tabs
 
@@ -55,4 +55,47 @@ test "the kettle draws the plan to scale, and cuts it off at the rim" {
   tab.type("Batch size in kg", "50")
   expect layers(tab, "due")[..2] == ["120.0 180.0", "36.0 84.0"]
   expect tab.count(css(".too-big")) == 1
+}
+
+test "each target has to be five steps of its scale" {
+  tab = tab_with_step(10)
+  tab.click("Weigh")
+  tab.type("Batch size in kg", "2.4")
+  expect tab.is_disabled("Start weighing")
+  expect tab.texts(css(".work .alert")) == [
+    "This batch is too small to weigh. Salt would be 48 g, and needs at least 50 g, which is 5 steps of the kettle scale.",
+  ]
+  tab.type("Batch size in kg", "2.5")
+  tab.click("Start weighing")
+  expect tab.is_visible("Batch 1 · 2.5 kg")
+}
+
+test "a coarse scale needs more room, and its asks are rounded to its step" {
+  tab = open_tab("/")
+  tab.click("Kicap Pedas")
+  expect tab.texts(css(".largest button")) == ["29.8 kg"]
+  set_step(tab, 100)
+  tab.click("Weigh")
+  tab.type("Batch size in kg", "29.6")
+  expect tab.has_text(css(".work .alert"), "needs room for 30.003 kg.")
+  expect tab.is_disabled("Start weighing")
+  tab.click("29.5 kg")
+  tab.click("Start weighing")
+  expect pour_as_asked(tab)
+    == ["Soy sauce 20,600 g", "Chili paste 4,400 g", "Sugar 2,900 g", "Garlic 1,500 g"]
+}
+
+test "no batch is offered whose salt would fall between the two scales" {
+  tab = tab_with_step(100)
+  tab.type("Kettle size in kg", "20")
+  tab.click("Save")
+  planner = open_tab("/")
+  expect planner.count(css(".largest")) == 0
+
+  // Above 10 kg, the salt is over 200 g, and it isn't 500 g until 25 kg.
+  enter_small_scale(tab, 1, "200")
+  tab.click("Save the scales")
+  planner.click(css(".largest button"))
+  planner.click("Start weighing")
+  expect planner.is_visible("Batch 1 · 10 kg")
 }

@@ -12,7 +12,7 @@ pub fn latest_overpour(batch: Batch) -> Pour? {
 }
 
 fn describe(overpour: Pour, weighing: Weighing) -> Text {
-  before = weighing.recipe.portions(overpour.size_before, weighing.poured)[overpour.line]
+  before = Weighing { ..weighing, size: overpour.size_before }.portions()[overpour.line]
   "{overpour.source.product.ingredient} went {grams(before.poured - before.target)} over."
 }
 
