@@ -97,6 +97,13 @@ pub fn receive(tab: BrowserTab, ingredient: Str, supplier: Str, code: Str, kilos
   tab.click("Add to stock")
 }
 
+pub fn recount(tab: BrowserTab, code: Str, grams: Str) {
+  tab.click("Stock")
+  tab.click("Recount {code}")
+  tab.type("Grams in the lot", grams)
+  tab.click("Save the count")
+}
+
 pub fn in_days(days: Int) -> Text { "{time.date(Clock.now() + 24h * days)}" }
 
 // Adds an approval that starts today, on the halal list's screen.

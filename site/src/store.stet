@@ -70,13 +70,12 @@ pub fn start(recipe: Recipe, size: Grams, cook: Str) {
   attempt(it => it.start(recipe, size, cook, day))
 }
 
-pub fn record(
-  seen: Batch,
-  line: Size,
-  lot_id: Size,
-  grams: Grams,
-  is_approved: Bool = true,
-) -> Bool {
+pub fn record_reading(seen: Batch, line: Size, lot_id: Size, grams: Grams) -> Bool {
+  stamp = now()
+  attempt_on(seen, it => it.record(line, lot_id, grams, stamp, is_from_scale: true))
+}
+
+pub fn record_extra(seen: Batch, line: Size, lot_id: Size, grams: Grams, is_approved: Bool) -> Bool {
   stamp = now()
   attempt_on(seen, it => it.record(line, lot_id, grams, stamp, is_approved: is_approved))
 }

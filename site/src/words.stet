@@ -74,5 +74,6 @@ pub table explain(refusal: Refusal) -> Str {
   :lot_not_offered => "That lot has no current halal approval."
   :lot_is_approved => "That lot's approval has just changed, so nothing was done."
   :more_than_lot   => "That's more than the lot has left."
+  :not_whole_steps => "That reading isn't whole steps of its scale."
   :unfinished      => "Some ingredients are still due."
 }

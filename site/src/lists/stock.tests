@@ -1,17 +1,11 @@
 import test_tabs { BrowserTab, css, open_tab }
-import ../steps { asked, finished_tab, pour, pour_each, receive, rows, started_tab }
+import ../steps { asked, finished_tab, pour, pour_each, receive, recount, rows, started_tab }
 
 with test_tabs
 
 fn lots(tab: BrowserTab, search: Str) -> List<Text> {
   tab.type("Search", search)
   rows(tab, ".stock", [1, 2, 3, 4, 5])
-}
-
-fn recount(tab: BrowserTab, code: Str, count: Str) {
-  tab.click("Recount {code}")
-  tab.type("Grams in the lot", count)
-  tab.click("Save the count")
 }
 
 test "stock shows what a batch has left of each lot, and each lot's standing" {

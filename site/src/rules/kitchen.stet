@@ -5,7 +5,7 @@ import ./batch { Batch, Pour, Source, Stamp }
 import ./pantry { Grams, Lot, Pantry, max_grams }
 import ./proportions { smallest_size, targets }
 import ./recipe { Recipe }
-import ./scales { Scales }
+import ./scales { Scale, Scales, Step }
 import ./weighing { Weighing, last_allowed }
 
 part kitchen_laws
@@ -63,10 +63,14 @@ pub type Refusal =
   | lot_not_offered
   | lot_is_approved
   | more_than_lot
+  | not_whole_steps
   | unfinished
 
-fn Kitchen.stock_for(self, recipe: Recipe, day: Date) -> List<Size> {
-  recipe.lines.map(line => @pantry.stock_of(line.ingredient, day))
+fn Kitchen.stock_for(self, recipe: Recipe, scales: [Scale], day: Date) -> List<Size> {
+  List.filled_by(
+    recipe.lines.size,
+    i => @pantry.stock_of(recipe.lines[i].ingredient, day, scales[i].step()),
+  )
 }
 
 // Returns how a batch stands against today's approved stock and the kettle.
@@ -75,7 +79,7 @@ pub fn Kitchen.weighing(self, batch: Batch, day: Date) -> Weighing {
   claim result.size == batch.size() and result.poured == batch.poured()
   claim result.has_unapproved == batch.has_unapproved() and result.scales == batch.line_scales()
   claim every i, line in batch.recipe.lines {
-    result.stock[i] == @pantry.stock_of(line.ingredient, day)
+    result.stock[i] == @pantry.stock_of(line.ingredient, day, result.scales[i].step())
   }
 
   Weighing {
@@ -83,7 +87,7 @@ pub fn Kitchen.weighing(self, batch: Batch, day: Date) -> Weighing {
     scales: batch.line_scales(),
     size: batch.size(),
     poured: batch.poured(),
-    stock: @stock_for(batch.recipe, day),
+    stock: @stock_for(batch.recipe, batch.line_scales(), day),
     capacity: @capacity,
     has_unapproved: batch.has_unapproved(),
   }
@@ -94,7 +98,8 @@ pub fn Kitchen.trial(self, recipe: Recipe, size: Grams, day: Date) -> Weighing {
   claim (result.recipe, result.size, result.capacity) == (recipe, size, @capacity)
   claim not result.has_unapproved and result.scales == recipe.scales_at(size, @scales)
   claim every i, line in recipe.lines {
-    result.poured[i] == 0 and result.stock[i] == @pantry.stock_of(line.ingredient, day)
+    result.poured[i] == 0
+      and result.stock[i] == @pantry.stock_of(line.ingredient, day, result.scales[i].step())
   }
 
   @weighing(Batch(@next_number, recipe, size, "", @scales), day)
@@ -212,7 +217,7 @@ pub fn Kitchen.start(edit self, recipe: Recipe, size: Grams, cook: Str, day: Dat
 
 // Records a scale reading against a lot. It's recorded even if it wasn't asked for or can't be
 // rescued, since it's in the kettle all the same. `is_approved` is what the cook was told of the
-// lot.
+// lot. `is_from_scale` says that it was read off the line's scale, which shows only whole steps.
 pub fn Kitchen.record(
   edit self,
   line: Size,
@@ -220,6 +225,7 @@ pub fn Kitchen.record(
   grams: Grams,
   stamp: Stamp,
   is_approved: Bool = true,
+  is_from_scale: Bool = false,
 ) {
   claim if fails { identical(self, old self) }
 
@@ -234,7 +240,8 @@ pub fn Kitchen.record(
       } else {
         old @pantry.withheld(before.recipe.lines[line].ingredient, stamp.day).has(lot)
       })
-      and grams <= lot.left)
+      and grams <= lot.left
+      and (if is_from_scale { grams % before.line_scales()[line].step() == 0 }))
 
   // An approved lot was on the kitchen's own list, with an approval that was current that day.
   claim if succeeds and is_approved {
@@ -278,6 +285,9 @@ pub fn Kitchen.record(
   source = Source { lot_id, code: lot.code, product: lot.product, approval }
   if not batch.is_allowed(current.recipe, line, source, stamp.day) { fail Refusal.lot_not_offered }
   if grams > lot.left { fail Refusal.more_than_lot }
+  if is_from_scale and not current.line_scales()[line].can_show(grams) {
+    fail Refusal.not_whole_steps
+  }
 
   current.add(line, source, grams, stamp)
   @pantry.set_left(lot_id, lot.left - grams)

@@ -14,7 +14,7 @@ pub fn recording_does_as_foretold(
   claim result
 
   var recorded = kitchen
-  recorded.record(line, lot_id, grams, stamp) catch _ { return true }
+  recorded.record(line, lot_id, grams, stamp, is_from_scale: true) catch _ { return true }
   (some(before), some(after)) = (kitchen.batch, recorded.batch) else return false
   shown = kitchen.weighing(before, stamp.day)
   actual = recorded.weighing(after, stamp.day)
@@ -24,7 +24,13 @@ pub fn recording_does_as_foretold(
     actual.stock[i] == shown.stock[i] - (if i == line { grams } else { 0 })
   } by {
     stock_falls_with_a_lot(
-      kitchen.pantry, recorded.pantry, lot_id, grams, entry.ingredient, stamp.day,
+      kitchen.pantry,
+      recorded.pantry,
+      lot_id,
+      grams,
+      entry.ingredient,
+      stamp.day,
+      shown.scales[i].step(),
     )
   }
 
@@ -45,13 +51,15 @@ proof fn stock_falls_with_a_lot(
   grams: Grams,
   ingredient: Str,
   day: Date,
+  step: Step,
 ) {
   require lot_id < before.lots.size and moved(before, after, lot_id, -grams)
   require before.lot_standing(before.lots[lot_id], day) == :approved
+  require before.lots[lot_id].product.ingredient != ingredient or grams % step == 0
 
   spec taken = if before.lots[lot_id].product.ingredient == ingredient { grams } else { 0 }
-  claim if before.stock_of(ingredient, day) returns had
-      and after.stock_of(ingredient, day) returns has {
+  claim if before.stock_of(ingredient, day, step) returns had
+      and after.stock_of(ingredient, day, step) returns has {
     has == had - taken
   }
 

@@ -2,6 +2,7 @@
 import json { Json }
 import time { Date }
 import ./names
+import ./scales { Step, round_down }
 
 pub const max_grams = 2_000_000
 
@@ -118,14 +119,23 @@ fn Pantry.lots_of(self, ingredient: Str) -> List<Lot> {
   @lots.filter(lot => lot.product.ingredient == ingredient and lot.left > 0)
 }
 
-// Only approved lots count as stock.
-pub fn Pantry.stock_of(self, ingredient: Str, day: Date) -> Size {
+// Returns the offered lots that have enough left to show on a scale with this step.
+pub fn Pantry.weighable(self, ingredient: Str, day: Date, step: Step) -> List<Lot> {
+  claim every lot: Lot {
+    result.has(lot) == (@offered(ingredient, day).has(lot) and lot.left >= step)
+  }
+
+  @offered(ingredient, day).filter(lot => lot.left >= step)
+}
+
+// Only approved lots count as stock, and each only for its whole steps.
+pub fn Pantry.stock_of(self, ingredient: Str, day: Date, step: Step) -> Size {
   claim result == @lots.sum(lot => {
     is_usable = lot.product.ingredient == ingredient and @lot_standing(lot, day) == :approved
-    if is_usable { lot.left } else { 0 }
+    if is_usable { lot.left - lot.left % step } else { 0 }
   })
 
-  @offered(ingredient, day).sum(lot => lot.left)
+  @offered(ingredient, day).sum(lot => round_down(lot.left, step))
 }
 
 pub fn Pantry.receive(edit self, code: Str, product: Product, grams: Grams) {

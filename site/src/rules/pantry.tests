@@ -11,8 +11,8 @@ test "a lot that isn't on the list is neither offered nor counted" {
   pantry = stocked_pantry()
   expect codes(pantry.offered("Chili", march(15))) == ["C1", "C2"]
   expect codes(pantry.withheld("Chili", march(15))) == ["C3"]
-  expect pantry.stock_of("Chili", march(15)) == 15_400
-  expect pantry.stock_of("Chili", march(21)) == 0
+  expect pantry.stock_of("Chili", march(15), 1) == 15_400
+  expect pantry.stock_of("Chili", march(21), 1) == 0
 }
 
 test "a supplier's approval doesn't cover its other goods" {

@@ -1,7 +1,7 @@
 // A recipe says which ingredients go in, in what order and in what proportions.
 import json { Json }
 import ./proportions { Part }
-import ./scales { Scale, Scales, round_nearest }
+import ./scales { Scale, Scales, round_down, round_nearest }
 
 // This many keeps a batch's arithmetic well inside an Int.
 pub const max_ingredients = 24
@@ -83,6 +83,11 @@ pub fn Portion.due(self) -> Size {
   claim result == 0 or @target - @slack <= @poured + result <= @target + @slack
 
   if @poured < @least() { round_nearest(@target - @poured, @scale.step()) } else { 0 }
+}
+
+// Returns how many grams to ask for in one pour, from a lot that has `lot_left`.
+pub fn Portion.ask(self, lot_left: Size) -> Size {
+  min(@due(), round_down(lot_left, @scale.step()))
 }
 
 // Returns each line's portion of a batch of `size` grams. `scales` has each line's scale.

@@ -25,6 +25,8 @@ pub fn Scale.step(self) -> Step {
   }
 }
 
+pub fn Scale.can_show(self, grams: Size) -> Bool { grams % @step() == 0 }
+
 pub fn Scales.for_target(self, target: Size) -> Scale {
   if @small is some(small) and target <= small.most { :small(small) } else { :kettle(@kettle_step) }
 }

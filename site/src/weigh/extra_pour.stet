@@ -38,7 +38,7 @@ view ExtraPourDialog(batch: Batch, on.close) {
   fn save() {
     choice = @chosen else return
     reading = read_grams(@typed) else return
-    _ = store.record(batch, choice.line, choice.lot.id, reading, is_approved: choice.is_approved())
+    _ = store.record_extra(batch, choice.line, choice.lot.id, reading, choice.is_approved())
     on.close()
   }
 

@@ -1,5 +1,7 @@
 import test_tabs { css, open_tab, role }
-import ../steps { enter_small_scale, layers, pour_as_asked, rows, set_step, tab_with_step }
+import ../steps {
+  enter_small_scale, layers, pour_as_asked, receive, recount, rows, set_step, tab_with_step,
+}
 
 with test_tabs
 
@@ -98,4 +100,19 @@ test "no batch is offered whose salt would fall between the two scales" {
   planner.click(css(".largest button"))
   planner.click("Start weighing")
   expect planner.is_visible("Batch 1 · 10 kg")
+}
+
+test "each lot counts only for its whole steps, and keeps its grams" {
+  tab = open_tab("/")
+  recount(tab, "CK-118", "1507")
+  receive(tab, "Vinegar", "Cuka Seri", "CK-119", "1.498")
+  tab.click("Weigh")
+  expect not tab.is_disabled("Start weighing")
+  set_step(tab, 10)
+  tab.click("Weigh")
+  expect tab.is_disabled("Start weighing")
+  expect rows(tab, ".needs", [1, 2, 3])[2] == "Vinegar | 3,000 g | 10 g short 2,990 g"
+  tab.click("Stock")
+  expect rows(tab, ".stock", [2, 5]).filter(row => row.starts_with("CK"))
+    == ["CK-118 | 1,507 g", "CK-119 | 1,498 g"]
 }

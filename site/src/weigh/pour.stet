@@ -9,11 +9,12 @@ import ../rules/batch { Batch }
 import ../rules/pantry { Grams, Lot }
 import ../rules/weighing { Weighing }
 import ../store
-import ../words { grams, kilos, read_grams, standing_label }
+import ../words { grams, kilos, read_grams, scale_name, standing_label }
 
 pub view PourForm(batch: Batch, weighing: Weighing, line: Size, on.record) {
   live ingredient = batch.recipe.lines[line].ingredient
-  live lots = store.kitchen.pantry.offered(@ingredient, store.today)
+  live scale = weighing.scales[line]
+  live lots = store.kitchen.pantry.weighable(@ingredient, store.today, @scale.step())
 
   // If this lot stops being offered, the cook has to choose another. Moving on to the next one
   // unasked would record the pour against a lot that it didn't come from.
@@ -22,13 +23,18 @@ pub view PourForm(batch: Batch, weighing: Weighing, line: Size, on.record) {
   var is_recounting = false
 
   live lot = @lots.first_where(offer => offer.id == @lot_id)
+  live reading = if read_grams(@typed) is some(weight) and @scale.can_show(weight) {
+    some(weight)
+  } else {
+    none
+  }
+
   live verdict = judge(weighing, line, @lot, @typed)
 
   fn record() {
     if not @verdict.can_record() { return }
     source = @lot else return
-    reading = read_grams(@typed) else return
-    if store.record(batch, line, source.id, reading) { on.record() }
+    if store.record_reading(batch, line, source.id, @reading else return) { on.record() }
   }
 
   task take_focus {
@@ -55,10 +61,10 @@ pub view PourForm(batch: Batch, weighing: Weighing, line: Size, on.record) {
       <button class="primary large" disabled={not @verdict.can_record()}>"Record"</button>
     </div>
     <p id="verdict" class="verdict {@verdict.tone.name}" role="status">{@verdict.text}</p>
-    if @lot is some(source) and (read_grams(@typed) else 0) > source.left {
+    if @lot is some(source) and (@reading else 0) > source.left {
       <button type="button" on.click={@is_recounting = true}>"Recount {source.code}"</button>
     }
-    <Gauge weighing={weighing} line={line} reading={read_grams(@typed)}/>
+    <Gauge weighing={weighing} line={line} reading={@reading}/>
     if store.kitchen.is_sample and @lot is some(source) {
       <Practice
         weighing={weighing}
@@ -88,7 +94,7 @@ fn first_choice(batch: Batch, line: Size, lots: [Lot]) -> Size? {
 view Target(weighing: Weighing, line: Size, lot: Lot?, is_redo: Bool) {
   live entry = weighing.recipe.lines[line]
   live portion = weighing.portions()[line]
-  live ask = min(@portion.due(), lot?.left else @portion.due())
+  live ask = @portion.ask(lot?.left else @portion.due())
 
   <div class="target" aria-live="polite">
     <h2>
@@ -162,6 +168,12 @@ fn judge(weighing: Weighing, line: Size, lot: Lot?, typed: Str) -> Verdict {
 
   reading = read_grams(typed)
     else return Verdict { tone: :invalid, text: "Enter whole grams, such as 4500." }
+  scale = weighing.scales[line]
+  if not scale.can_show(reading) {
+    text = "The {scale_name(scale)} shows steps of {grams(scale.step())}, so check the reading. If that really went in, record it under “More went in”."
+    return Verdict { tone: :invalid, text }
+  }
+
   if reading > source.left {
     text = "{source.code} has only {grams(source.left)} left. Record each lot by itself, or recount this one."
     return Verdict { tone: :invalid, text }

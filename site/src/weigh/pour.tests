@@ -1,5 +1,8 @@
 import test_tabs { css, open_tab }
-import ../steps { asked, pour_as_asked, pour_each, set_own_tolerance, start_batch, tab_with_step }
+import ../steps {
+  asked, pour, pour_as_asked, pour_each, record_extra, recount, rows, set_own_tolerance,
+  start_batch, tab_with_step,
+}
 
 with test_tabs
 
@@ -39,4 +42,47 @@ test "a rescue on a 10 g scale has exact targets, and asks for whole steps" {
     == ["Top up Chili paste 70 g", "Vinegar 3,020 g", "Garlic 1,610 g", "Salt 400 g"]
   tab.click("Finish the batch")
   expect tab.texts(css(".figure")) == ["20,150 g", "60 × 340 g"]
+}
+
+test "a reading that isn't whole steps is refused, even if the lot has just that much" {
+  tab = tab_with_step(10)
+  recount(tab, "CP-2618", "0")
+  recount(tab, "CP-2611", "2255")
+  start_batch(tab, "5")
+  tab.type("Scale reading", "2255")
+  expect tab.texts(css(".verdict")) == [
+    "The kettle scale shows steps of 10 g, so check the reading. If that really went in, record it under “More went in”.",
+  ]
+  expect tab.is_disabled("Record") and tab.count(css(".needle")) == 0
+  tab.press("enter")
+  expect asked(tab) == "Chili paste 2,250 g"
+}
+
+test "a lot with less than a step left isn't offered, but its last grams can still go in" {
+  tab = tab_with_step(10)
+  recount(tab, "CP-2611", "4007")
+  start_batch(tab, "20")
+  expect tab.texts(css(".target > span")) == ["4,000 g of 9,000 g"]
+  pour(tab, "4000")
+  expect tab.texts(css(".lots strong")) == ["CP-2618"]
+    and asked(tab) == "Top up Chili paste 5,000 g"
+  expect tab.texts(css(".withheld")) == ["Don't use BP-7702 from Borong Pedas. Approval expired."]
+
+  record_extra(tab, "Chili paste, lot CP-2611 from Ladang Merah", "7")
+  expect pour_as_asked(tab)[0] == "Top up Chili paste 4,990 g"
+  tab.click("Finish the batch")
+  expect rows(tab, ".lot-table", [2, 4, 6])[..2]
+    == ["CP-2611 | SAMPLE-101 | 4,007 g", "CP-2618 | SAMPLE-101 | 4,990 g"]
+  expect tab.texts(css(".total span"))[1] == "19,997 g"
+}
+
+test "a batch is held if its lots have the grams, but not the whole steps" {
+  tab = tab_with_step(10)
+  start_batch(tab, "20")
+  recount(tab, "CP-2611", "4005")
+  recount(tab, "CP-2618", "4995")
+  tab.click("Weigh")
+  expect tab.texts(css(".cause")) == [
+    "Chili paste is 10 g short. It needs 9,000 g, and approved lots have 8,990 g in whole steps of 10 g.",
+  ]
 }

@@ -77,9 +77,11 @@ pub view Hold(overpour: Pour?, weighing: Weighing, children: view()) {
 view Shortfalls(weighing: Weighing) {
   for i, line in weighing.recipe.lines key i {
     if weighing.shortfall(i) == 0 { continue }
+    step = weighing.scales[i].step()
+    counted = if step == 1 { "" } else { " in whole steps of {grams(step)}" }
     <p class="cause">
       <Swatch color={line.color}/>
-      "{line.ingredient} is {grams(weighing.shortfall(i))} short. It needs {grams(weighing.portions()[i].due())}, and approved lots have {grams(weighing.stock[i])}."
+      "{line.ingredient} is {grams(weighing.shortfall(i))} short. It needs {grams(weighing.portions()[i].due())}, and approved lots have {grams(weighing.stock[i])}{counted}."
     </p>
   }
   <p>
