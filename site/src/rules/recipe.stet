@@ -87,7 +87,26 @@ pub fn Portion.due(self) -> Size {
 
 // Returns how many grams to ask for in one pour, from a lot that has `lot_left`.
 pub fn Portion.ask(self, lot_left: Size) -> Size {
-  min(@due(), round_down(lot_left, @scale.step()))
+  // Its scale can show it, and the lot has it.
+  claim result % @scale.step() == 0 and result <= lot_left and result <= @due()
+  claim if @scale is :small(small) { result <= small.most }
+  claim if @due() > 0 and lot_left >= @scale.step() { result >= @scale.step() }
+
+  // It's all that's due, unless the lot runs out or it's a full load.
+  claim result == @due() or lot_left - result < @scale.step() or (@scale is :small(small) and result == small.most)
+
+  from_lot = min(@due(), round_down(lot_left, @scale.step()))
+  if @scale is :small(small) { min(from_lot, small.most) } else { from_lot }
+}
+
+// Returns the lowest and the highest reading that would bring a short ingredient on target.
+pub fn Portion.on_target(self) -> (Int, Int) {
+  spec step = @scale.step()
+  claim result.0 % step == 0 and result.0 - step < @target - @slack - @poured <= result.0
+  claim result.1 % step == 0 and result.1 <= @target + @slack - @poured < result.1 + step
+
+  grams = @scale.step()
+  ((@least() - @poured).ceil_div(grams) * grams, (@most() - @poured).floor_div(grams) * grams)
 }
 
 // Returns each line's portion of a batch of `size` grams. `scales` has each line's scale.

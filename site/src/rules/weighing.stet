@@ -143,14 +143,18 @@ pub fn careful_pours_are_safe(weighing: Weighing, line: Size, grams: Size) -> Bo
   next.size == weighing.size and not next.advice().is_held() and next.poured.sum() <= next.capacity
 }
 
-// Returns the most of a line that could go in now without putting the batch on hold.
+// Returns the most of a line that could go in now, in whole steps, without putting the batch on
+// hold.
 pub fn Weighing.rescue_limit(self, line: Size) -> Size {
   require line < @recipe.lines.size
-  claim result <= @stock[line]
+  claim result <= @stock[line] and result % @scales[line].step() == 0
   claim result == 0 or not @after(line, result).advice().is_held()
-  claim result == @stock[line] or @after(line, result + 1).advice().is_held()
+  claim result + @scales[line].step() > @stock[line]
+    or @after(line, result + @scales[line].step()).advice().is_held()
 
-  last_allowed(@stock[line], grams => not @after(line, grams).advice().is_held())
+  step = @scales[line].step()
+  step
+    * last_allowed(@stock[line] / step, steps => not @after(line, step * steps).advice().is_held())
 }
 
 // Finds where `is_allowed` stops being true, from 1 to `limit`, by halving. Rounding can make that

@@ -7,6 +7,7 @@ import ../lists/lot_forms { RecountDialog }
 import ../parts/swatch { Swatch }
 import ../rules/batch { Batch }
 import ../rules/pantry { Grams, Lot }
+import ../rules/recipe { Portion }
 import ../rules/weighing { Weighing }
 import ../store
 import ../words { grams, kilos, read_grams, scale_name, standing_label }
@@ -29,6 +30,8 @@ pub view PourForm(batch: Batch, weighing: Weighing, line: Size, on.record) {
     none
   }
 
+  live portion = weighing.portions()[line]
+  live ask = @portion.ask(@lot?.left else @portion.due())
   live verdict = judge(weighing, line, @lot, @typed)
 
   fn record() {
@@ -43,7 +46,7 @@ pub view PourForm(batch: Batch, weighing: Weighing, line: Size, on.record) {
   }
 
   <form class="work card pour" on.submit={record()}>
-    <Target weighing={weighing} line={line} lot={@lot} is_redo={batch.redo_for(line) is not none}/>
+    <Target batch={batch} line={line} portion={@portion} lot={@lot} ask={@ask}/>
     <LotChoice ingredient={@ingredient} lots={@lots} chosen={edit @lot_id}/>
     <div class="readout">
       <label class="scale">
@@ -64,7 +67,7 @@ pub view PourForm(batch: Batch, weighing: Weighing, line: Size, on.record) {
     if @lot is some(source) and (@reading else 0) > source.left {
       <button type="button" on.click={@is_recounting = true}>"Recount {source.code}"</button>
     }
-    <Gauge weighing={weighing} line={line} reading={@reading}/>
+    <Gauge weighing={weighing} line={line} ask={@ask} reading={@reading}/>
     if store.kitchen.is_sample and @lot is some(source) {
       <Practice
         weighing={weighing}
@@ -91,33 +94,49 @@ fn first_choice(batch: Batch, line: Size, lots: [Lot]) -> Size? {
   (lots.first_where(lot => lot.id == open_lot) else lots.first())?.id
 }
 
-view Target(weighing: Weighing, line: Size, lot: Lot?, is_redo: Bool) {
-  live entry = weighing.recipe.lines[line]
-  live portion = weighing.portions()[line]
-  live ask = @portion.ask(lot?.left else @portion.due())
+view Target(batch: Batch, line: Size, portion: Portion, lot: Lot?, ask: Size) {
+  live entry = batch.recipe.lines[line]
 
   <div class="target" aria-live="polite">
     <h2>
       <Swatch color={@entry.color}/>
-      if @portion.poured > 0 { "Top up {@entry.ingredient}" } else { {@entry.ingredient} }
+      if portion.poured > 0 { "Top up {@entry.ingredient}" } else { {@entry.ingredient} }
     </h2>
     <span>
-      <strong class="ask">{grams(@ask)}</strong>
-      if @ask < @portion.due() { " of {grams(@portion.due())}" }
+      <strong class="ask">{grams(ask)}</strong>
+      if ask < portion.due() { " of {grams(portion.due())}" }
     </span>
+    if not batch.scales.is_plain() {
+      <div class="which-scale">
+        <Icon name={icons.scale}/>
+        "On the {scale_name(portion.scale)}, in steps of {grams(portion.scale.step())}"
+      </div>
+    }
     <p class="muted">
-      if is_redo {
+      if batch.redo_for(line) is not none {
         "Type what really went in, and pour only if nothing did. "
       } else {
         "Zero the scale, then pour. "
       }
-      if @portion.poured + @ask < @portion.least() {
-        "That empties this lot, and the other {grams(@portion.due() - @ask)} will come from another."
-      } else {
-        "From {(@portion.least() - @portion.poured).with_commas()} to {grams(@portion.most() - @portion.poured)} is on target."
-      }
+      {describe_ask(portion, lot, ask)}
     </p>
   </div>
+}
+
+fn describe_ask(portion: Portion, lot: Lot?, ask: Size) -> Text {
+  (lowest, highest) = portion.on_target()
+  range = "From {lowest.with_commas()} to {grams(highest)} is on target."
+  if ask == portion.due() { return range }
+
+  (why, whence) = match lot.map(source => source.left - ask) {
+    some(0) => ("That empties this lot", "from another")
+    some(left) if left < portion.scale.step() =>
+      ("That leaves less than a step in this lot", "from another")
+    else => ("That's the most that the small scale takes", "after it")
+  }
+
+  if ask >= lowest { return "{why}, and it's close enough. {range}" }
+  "{why}, and the other {grams(portion.due() - ask)} will come {whence}."
 }
 
 view LotChoice(ingredient: Str, lots: [Lot], edit chosen: Size?) {
@@ -179,18 +198,23 @@ fn judge(weighing: Weighing, line: Size, lot: Lot?, typed: Str) -> Verdict {
     return Verdict { tone: :invalid, text }
   }
 
-  judge_reading(weighing, line, reading)
+  judge_reading(weighing, line, source, reading)
 }
 
-fn judge_reading(weighing: Weighing, line: Size, reading: Grams) -> Verdict {
+fn judge_reading(weighing: Weighing, line: Size, lot: Lot, reading: Grams) -> Verdict {
   next = weighing.after(line, reading)
   still_due = next.portions()[line].due()
-  over = grams(reading - weighing.portions()[line].due())
+  portion = weighing.portions()[line]
+  over = grams(portion.poured + reading - portion.target)
   (tone, text) = match next.advice() {
     :kettle_too_small => (Tone.lost, "{over} over. The kettle is too small to rescue that.")
     :stock_too_low => (Tone.lost, "{over} over. There's too little approved stock to rescue that.")
     _ if next.size > weighing.size =>
       (Tone.rescued, "{over} over. The batch will grow to {kilos(next.size)}.")
+    _ if still_due > 0 and reading == portion.ask(lot.left) => (
+      Tone.on_target,
+      "Just as asked, with {grams(still_due)} to go. You'll be asked for the rest.",
+    )
     _ if still_due > 0 => (Tone.short, "{grams(still_due)} to go. You'll be asked for the rest.")
     else => (Tone.on_target, "On target.")
   }

@@ -1,7 +1,7 @@
 import test_tabs { css, open_tab }
 import ../steps {
   asked, pour, pour_as_asked, pour_each, record_extra, recount, rows, set_own_tolerance,
-  start_batch, tab_with_step,
+  start_batch, started_tab, strike_last, tab_with_step, tab_with_two_scales,
 }
 
 with test_tabs
@@ -38,6 +38,7 @@ test "a rescue on a 10 g scale has exact targets, and asks for whole steps" {
   expect tab.texts(css(".progress .amount"))
     == ["9,000 / 9,075 g", "6,050 / 6,050 g", "0 / 3,025 g", "0 / 1,613 g", "0 / 404 g"]
   expect tab.texts(css(".top-up, .progress .badge")) == ["Top up Chili paste by 70 g", "+70 g"]
+  expect tab.has_text(css(".target p"), "From 30 to 120 g is on target.")
   expect pour_as_asked(tab)
     == ["Top up Chili paste 70 g", "Vinegar 3,020 g", "Garlic 1,610 g", "Salt 400 g"]
   tab.click("Finish the batch")
@@ -85,4 +86,74 @@ test "a batch is held if its lots have the grams, but not the whole steps" {
   expect tab.texts(css(".cause")) == [
     "Chili paste is 10 g short. It needs 9,000 g, and approved lots have 8,990 g in whole steps of 10 g.",
   ]
+}
+
+test "each pour names its scale, and a rescue is weighed on the small one a load at a time" {
+  tab = tab_with_two_scales()
+  start_batch(tab, "20")
+  pour_each(tab, ["9000", "6000", "3300"])
+  expect tab.is_visible("Batch 1 · 22 kg")
+  (kettle, small) = ("On the kettle scale, in steps of 20 g", "On the small scale, in steps of 1 g")
+  for (ask, lot, scale, said) in [
+    (
+      "400",
+      "CP-2611",
+      kettle,
+      "That empties this lot, and the other 500 g will come from another.",
+    ),
+    ("500", "CP-2618", kettle, "From 460 to 540 g is on target."),
+    ("600", "GU-0412", kettle, "From 580 to 620 g is on target."),
+    (
+      "1,600",
+      "BW-905",
+      small,
+      "That's the most that the small scale takes, and the other 160 g will come after it.",
+    ),
+    ("160", "BW-905", small, "From 152 to 168 g is on target."),
+    ("440", "GP-77", small, "From 438 to 442 g is on target."),
+  ] {
+    expect tab.texts(css(".ask, .which-scale, .target p"))
+      == ["{ask} g", "{scale}", "Zero the scale, then pour. {said}"]
+    expect tab.is_checked("Lot {lot}")
+    pour(tab, ask)
+  }
+
+  tab.click("Finish the batch")
+  expect tab.texts(css(".figure")) == ["22,000 g", "65 × 340 g"]
+}
+
+test "no scale is named in a kitchen that has only a 1 g one" {
+  expect started_tab().count(css(".which-scale")) == 0
+}
+
+test "an ask that its lot cuts short says so, and promises more only if more will be asked for" {
+  (left, said, next) = each(
+    ("8957", "and the other 50 g will come from another.", "Top up Chili paste 50 g"),
+    ("8967", "and it's close enough. From 8,960 to 9,040 g is on target.", "Sugar 6,000 g"),
+  )
+
+  tab = tab_with_step(10)
+  recount(tab, "CP-2611", left)
+  start_batch(tab, "20")
+  expect tab.has_text(css(".target p"), "That leaves less than a step in this lot, {said}")
+  expect pour_as_asked(tab)[1] == next
+}
+
+test "an overpour is measured from its exact target, before and after it's recorded" {
+  tab = tab_with_step(10)
+  start_batch(tab, "20")
+  pour_each(tab, ["9000", "6050", "70"])
+  tab.type("Scale reading", "2900")
+  expect tab.texts(css(".verdict")) == ["120 g to go. You'll be asked for the rest."]
+  tab.type("Scale reading", "3050")
+  expect tab.texts(css(".verdict")) == ["25 g over. The batch will grow to 20.334 kg."]
+  tab.click("Record")
+  expect tab.has_text(css(".rescue"), "Vinegar went 25 g over.")
+}
+
+test "a reading above the small scale's most is recorded" {
+  tab = tab_with_two_scales()
+  start_batch(tab, "20")
+  pour_each(tab, ["9000", "6000", "3000", "1607"])
+  expect tab.texts(css(".progress .amount"))[3] == "1,607 / 1,600 g"
 }

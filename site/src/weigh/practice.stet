@@ -1,3 +1,4 @@
+import ../rules/scales { round_down }
 import ../rules/weighing { Weighing }
 
 // Readings for someone who's trying the sample kitchen with no scale. Each is offered only if the
@@ -5,12 +6,13 @@ import ../rules/weighing { Weighing }
 pub view Practice(weighing: Weighing, line: Size, lot_left: Size, on.choose: Int) {
   live portion = weighing.portions()[line]
   live limit = weighing.rescue_limit(line)
-  live overpour = min(@portion.due() + @portion.target / 10, min(lot_left, @limit))
-  live too_much = @limit + @portion.target / 4 + 2
+  live step = @portion.scale.step()
+  live overpour = round_down(min(@portion.due() + @portion.target / 10, min(lot_left, @limit)), @step)
+  live too_much = @limit + round_down(@portion.target / 4, @step) + 2 * @step
 
   <p class="practice">
     "No scale at hand? Try "
-    <button type="button" class="small" on.click={on.choose(min(@portion.due(), lot_left))}>
+    <button type="button" class="small" on.click={on.choose(@portion.ask(lot_left))}>
       "on target"
     </button>
     if @portion.poured + @overpour > @portion.most() {
