@@ -68,6 +68,7 @@ button.large { min-height: 3.25rem; padding-inline: 1.5rem; font-size: 1.1rem }
   justify-content: end;
 }
 
+.needs :is(th, td) { white-space: normal }
 .yield { margin-inline-end: auto; font-weight: 600 }
 
 .hearth {

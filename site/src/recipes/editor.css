@@ -10,6 +10,7 @@
 .line select { border-inline-start: 0.9rem solid var(--swatch) }
 
 @media (max-width: 520px) {
-  .line { grid-template-columns: minmax(0, 1.3fr) minmax(0, 1fr) minmax(0, 1.4fr) auto }
+  .line { grid-template-columns: minmax(0, 2fr) minmax(0, 1fr) auto }
   .line > :global(:first-child) { grid-column: 1 / -1 }
+  .line .tolerance, .line select { grid-column: span 2 }
 }

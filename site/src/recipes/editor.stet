@@ -82,6 +82,7 @@ view LineFields(edit line: DraftLine, number: Int, ingredients: [Text], on.remov
       value={edit @line.grams}
     />
     <input
+      class="tolerance"
       aria-label="Tolerance of ingredient {number}, ± %"
       placeholder="± %"
       inputmode="decimal"

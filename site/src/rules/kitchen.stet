@@ -4,7 +4,7 @@ import time { Date }
 import ./batch { Batch, Pour, Source, Stamp }
 import ./pantry { Grams, Lot, Pantry, max_grams }
 import ./proportions { smallest_size, targets }
-import ./recipe { Recipe }
+import ./recipe { Portion, Recipe }
 import ./scales { Scale, Scales, Step }
 import ./weighing { Weighing, last_allowed }
 
@@ -34,6 +34,11 @@ pub fn Sheet.size(self) -> Size {
 // Returns the size that the pour at `index` left the batch at.
 pub fn Sheet.size_after(self, index: Size) -> Size {
   @batch.pours.get(index + 1)?.size_before else @size()
+}
+
+// Returns each line's portion at the size that the batch had come to.
+pub fn Sheet.portions(self) -> List<Portion> {
+  @batch.recipe.portions(@size(), @batch.poured(), @batch.line_scales())
 }
 
 pub fn Sheet.is_rescued(self) -> Bool { @outcome is :bottled and @size() > @batch.planned }

@@ -60,10 +60,6 @@
 .total { display: flex; justify-content: space-between; max-width: none; font-weight: 700 }
 .signatures { display: none }
 
-@media screen and (max-width: 520px) {
-  .sheet :global(.proportion-table :is(th, td)) { padding-inline: 0.2rem; font-size: 0.85rem }
-}
-
 @media print {
   .tools { display: none }
   .total { padding-inline: 6px }

@@ -37,7 +37,7 @@ pub view SheetPage(sheet: Sheet) {
     <LotTable batch={@batch}/>
     <p class="total"><span>"Total"</span><span>{grams(@batch.weight())}</span></p>
     <h2>"Proportions"</h2>
-    <ProportionTable batch={@batch}/>
+    <ProportionTable sheet={sheet}/>
     <h2>"Scale readings"</h2>
     <ReadingTable sheet={sheet}/>
     for i, pour in @batch.struck key i {

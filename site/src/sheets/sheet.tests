@@ -1,5 +1,8 @@
 import test_tabs { css, open_tab }
-import ../steps { finished_tab, pour, pour_each, rows, started_tab }
+import ../steps {
+  finished_tab, pour, pour_as_asked, pour_each, rows, set_own_tolerance, set_step, start_batch,
+  started_tab, tab_with_step, tab_with_two_scales,
+}
 
 with test_tabs
 
@@ -82,4 +85,36 @@ test "a long list of readings is shown in full" {
   tab.click("Stop the batch")
   tab.click("Stop and file its sheet")
   expect tab.count(css(".reading-table tbody tr")) == 30
+}
+
+test "the plan and the sheet have each step and tolerance, and mark those that were widened" {
+  shown: List<Text> = ["10 g | ±11 g"] + List.filled(4, "10 g | ±10 g*")
+  tab = tab_with_step(10)
+  tab.click("Weigh")
+  tab.type("Batch size in kg", "5")
+  expect rows(tab, ".needs", [4, 5]) == shown and tab.count(css(".widened-note")) == 1
+  tab.click("Start weighing")
+  pour_each(tab, ["2250", "1500", "750", "400", "110"])
+  tab.click("Finish the batch")
+  expect tab.texts(css(".figures dd"))[..3] == ["5,010 g", "Planned as 5 kg", "15 × 340 g"]
+
+  set_step(tab, 50)
+  set_own_tolerance(tab, 1, "5")
+  tab.visit("/sheets/1")
+  expect rows(tab, ".proportion-table", [5, 6]) == shown and tab.count(css(".widened-note")) == 1
+}
+
+test "a rescued sheet has the scales of its plan, and the tolerances of its final size" {
+  tab = tab_with_two_scales()
+  start_batch(tab, "20")
+  pour_each(tab, ["9000", "6000", "3300"])
+  _ = pour_as_asked(tab)
+  tab.click("Finish the batch")
+  expect rows(tab, ".proportion-table", [5, 6]) == [
+    "20 g | ±49 g",
+    "20 g | ±33 g",
+    "20 g | ±20 g*",
+    "1 g small scale | ±8 g",
+    "1 g small scale | ±2 g",
+  ]
 }

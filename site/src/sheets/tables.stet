@@ -3,11 +3,12 @@ import fields
 import locale
 import extra/data_table
 import ../parts/plain_table { all_rows, fixed }
+import ../parts/precision { StepCell, ToleranceCell, WidenedNote }
 import ../parts/swatch { Swatch }
 import ../rules/batch { Batch }
 import ../rules/kitchen { Sheet }
 import ../rules/lot_rows { lot_rows }
-import ../rules/recipe { Color }
+import ../rules/recipe { Color, Portion }
 import ../words { grams, kilos }
 
 pub view LotTable(batch: Batch) {
@@ -37,10 +38,10 @@ pub view LotTable(batch: Batch) {
   </data_table.Table>
 }
 
-data ProportionRow { ingredient: Text, color: Color, wanted: F64, actual: F64, weight: Int }
+data ProportionRow { ingredient: Text, color: Color, wanted: F64, actual: F64, weight: Int, step: Int, is_small: Bool, slack: Int, is_widened: Bool }
 ProportionRow is fields.Fields
 
-fn proportion_rows(batch: Batch) -> List<ProportionRow> {
+fn proportion_rows(batch: Batch, portions: [Portion]) -> List<ProportionRow> {
   (lines, poured) = (batch.recipe.lines, batch.poured())
   List.filled_by(lines.size, i => ProportionRow {
     ingredient: lines[i].ingredient,
@@ -48,6 +49,10 @@ fn proportion_rows(batch: Batch) -> List<ProportionRow> {
     wanted: percent(lines[i].part, batch.recipe.parts().sum()),
     actual: percent(poured[i], batch.weight()),
     weight: poured[i],
+    step: portions[i].scale.step(),
+    is_small: portions[i].scale is :small(_),
+    slack: portions[i].slack,
+    is_widened: portions[i].is_widened,
   })
 }
 
@@ -55,25 +60,32 @@ fn percent(part: Int, whole: Int) -> F64 {
   if whole == 0 { 0.0 } else { 100.0 * F64(part) / F64(whole) }
 }
 
-pub view ProportionTable(batch: Batch) {
+pub view ProportionTable(sheet: Sheet) {
+  live portions = sheet.portions()
+  live rows = proportion_rows(sheet.batch, @portions)
   live columns = [
     fixed("ingredient", "Ingredient"),
     fixed("wanted", "Recipe"),
     fixed("actual", "Batch"),
     fixed("weight", "Weight"),
+    fixed("step", "Step"),
+    fixed("slack", "Tolerance"),
   ]
-  live table = data_table.table(proportion_rows(batch), row => row.ingredient, @columns, all_rows)
+  live table = data_table.table(@rows, row => row.ingredient, @columns, all_rows)
 
-  <data_table.Table table={@table} label="Proportions" cards={false} class="proportion-table">
+  <data_table.Table table={@table} label="Proportions" class="proportion-table">
     view cell(row, field) {
       match field {
         "ingredient" => <span><Swatch color={row.color}/>{row.ingredient}</span>
         "wanted" => "{row.wanted.to_fixed(2)}%"
         "actual" => "{row.actual.to_fixed(2)}%"
+        "step" => <StepCell step={row.step} is_small={row.is_small}/>
+        "slack" => <ToleranceCell slack={row.slack} is_widened={row.is_widened}/>
         else => "{grams(row.weight)}"
       }
     }
   </data_table.Table>
+  <WidenedNote portions={@portions}/>
 }
 
 data ReadingRow { position: Int, ingredient: Text, lot: Text, time: Text, note: Text, weight: Int }

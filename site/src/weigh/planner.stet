@@ -5,6 +5,7 @@ import extra/data_table
 import ./first_steps { FirstSteps }
 import ./kettle { Kettle }
 import ../parts/plain_table { all_rows, fixed }
+import ../parts/precision { StepCell, ToleranceCell, WidenedNote }
 import ../parts/swatch { Stripe, Swatch }
 import ../rules/bottles { bottling }
 import ../rules/kitchen { min_steps }
@@ -124,30 +125,50 @@ view RecipeChoice(chosen: Str) {
   </fieldset>
 }
 
-data Need { ingredient: Text, color: Color, target: Int, stock: Int, shortfall: Int }
+data Need {
+  ingredient: Text,
+  color: Color,
+  target: Int,
+  stock: Int,
+  shortfall: Int,
+  step: Int,
+  is_small: Bool,
+  slack: Int,
+  is_widened: Bool,
+}
+
 Need is fields.Fields
 
 view Needs(trial: Weighing) {
+  live portions = trial.portions()
   live needs = List.filled_by(trial.recipe.lines.size, i => Need {
     ingredient: trial.recipe.lines[i].ingredient,
     color: trial.recipe.lines[i].color,
-    target: trial.portions()[i].target,
+    target: @portions[i].target,
     stock: trial.stock[i],
     shortfall: trial.shortfall(i),
+    step: @portions[i].scale.step(),
+    is_small: @portions[i].scale is :small(_),
+    slack: @portions[i].slack,
+    is_widened: @portions[i].is_widened,
   })
 
   live columns = [
     fixed("ingredient", "Ingredient"),
     fixed("target", "Target"),
     fixed("stock", "Approved stock"),
+    fixed("step", "Step"),
+    fixed("slack", "Tolerance"),
   ]
   live table = data_table.table(@needs, need => need.ingredient, @columns, all_rows)
 
-  <data_table.Table table={@table} label="Ingredients" cards={false} class="needs">
+  <data_table.Table table={@table} label="Ingredients" class="needs">
     view cell(need, field) {
       match field {
         "ingredient" => <span><Swatch color={need.color}/>{need.ingredient}</span>
         "target" => <strong>{grams(need.target)}</strong>
+        "step" => <StepCell step={need.step} is_small={need.is_small}/>
+        "slack" => <ToleranceCell slack={need.slack} is_widened={need.is_widened}/>
         else => {
           if need.shortfall > 0 {
             <span class="badge danger">"{grams(need.shortfall)} short"</span>" "
@@ -157,4 +178,5 @@ view Needs(trial: Weighing) {
       }
     }
   </data_table.Table>
+  <WidenedNote portions={@portions}/>
 }

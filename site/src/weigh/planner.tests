@@ -1,6 +1,7 @@
 import test_tabs { css, open_tab, role }
 import ../steps {
-  enter_small_scale, layers, pour_as_asked, receive, recount, rows, set_step, tab_with_step,
+  enter_small_scale, layers, pour_as_asked, receive, recount, rows, set_own_tolerance, set_step,
+  tab_with_step, tab_with_two_scales,
 }
 
 with test_tabs
@@ -115,4 +116,23 @@ test "each lot counts only for its whole steps, and keeps its grams" {
   tab.click("Stock")
   expect rows(tab, ".stock", [2, 5]).filter(row => row.starts_with("CK"))
     == ["CK-118 | 1,507 g", "CK-119 | 1,498 g"]
+}
+
+test "an ingredient is on the small scale up to the most that it takes" {
+  tab = tab_with_two_scales()
+  tab.click("Weigh")
+  expect rows(tab, ".needs", [4])[2..] == ["20 g", "1 g small scale", "1 g small scale"]
+  tab.type("Batch size in kg", "20.1")
+  expect rows(tab, ".needs", [4])[2..] == ["20 g", "20 g", "1 g small scale"]
+}
+
+test "a tolerance is marked if it would be under a step, but not if it's just one" {
+  tab = tab_with_step(2)
+  tab.click("Weigh")
+  expect rows(tab, ".needs", [5]) == ["±45 g", "±30 g", "±15 g", "±8 g", "±2 g"]
+  expect tab.count(css(".widened-note")) == 0
+  set_step(tab, 1)
+  set_own_tolerance(tab, 1, "0")
+  tab.click("Weigh")
+  expect rows(tab, ".needs", [5])[0] == "±1 g*"
 }
