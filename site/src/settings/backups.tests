@@ -1,7 +1,7 @@
 import test_tabs { BrowserTab, css, open_tab }
 import ../steps {
-  asked, make_plain_batch, pour, pour_each, rows, save_entry, start_batch, started_tab, strike_last,
-  withdraw,
+  asked, make_plain_batch, pour, pour_each, rows, save_entry, set_step, start_batch, started_tab,
+  strike_last, tab_with_step, tab_with_two_scales, withdraw,
 }
 
 with test_tabs
@@ -118,4 +118,57 @@ test "a backup with a pour from no lot, or from another lot than it names, is re
   expect tab.count(css("dialog")) == 0 and back_up(tab) == backup
   open_backup(tab, backup)
   expect tab.is_visible("Replace everything")
+}
+
+test "an open batch keeps its scale through a change of scales, a backup and a restore" {
+  tab = tab_with_step(10)
+  start_batch(tab, "20")
+  pour(tab, "9000")
+  set_step(open_tab("/"), 1)
+  open_backup(tab, back_up(tab))
+  tab.click("Replace everything")
+  tab.click("Weigh")
+  tab.type("Scale reading", "6003")
+  expect tab.is_disabled("Record") and tab.is_visible("On the kettle scale, in steps of 10 g")
+  pour_each(tab, ["6000", "3000", "1600", "410"])
+  tab.click("Finish the batch")
+  expect rows(tab, ".proportion-table", [5]) == List.filled(5, "10 g")
+  expect tab.texts(css(".figures dd"))[..2] == ["20,010 g", "Planned as 20 kg"]
+
+  start_batch(tab, "2")
+  tab.click("Lot CP-2618")
+  pour(tab, "903")
+  expect asked(tab) == "Sugar 600 g"
+}
+
+test "a backup carries both scales to another browser" {
+  other = open_tab("/", browser: "phone")
+  open_backup(other, back_up(tab_with_two_scales()))
+  other.click("Replace everything")
+  expect ["Kettle scale's step", "Small scale's step", "Most it takes, in g"].map(
+    it => other.value(it)
+  ) == ["20", "1", "1600"]
+}
+
+// The page downloaded this before it had scales. It has a rescued sheet and an open batch.
+const backup_before_scales: Str = embed "backup_before_scales.json"
+
+test "a backup or a saved kitchen from before scales has a 1 g step, and keeps its figures" {
+  tab = tab_with_two_scales()
+  if each("restored", "saved") == "restored" {
+    open_backup(tab, backup_before_scales)
+    tab.click("Replace everything")
+  } else {
+    tab.store(:unsent, "kitchen", backup_before_scales)
+  }
+
+  expect tab.value("Kettle scale's step") == "1" and not tab.is_checked("There's a small scale too")
+  set_step(tab, 20)
+  tab.visit("/sheets/1")
+  expect tab.texts(css(".figures dd"))[..3]
+    == ["4,042 g", "Planned as 4 kg, and rescued at 4.044 kg", "12 × 340 g"]
+  expect rows(tab, ".proportion-table", [4, 5, 6])
+    == ["3,033 g | 1 g | ±15 g", "1,009 g | 1 g | ±5 g"]
+  tab.click("Weigh")
+  expect tab.has_text(css(".target p"), "From 1,493 to 1,507 g is on target.")
 }
