@@ -75,7 +75,13 @@ pub fn record_reading(seen: Batch, line: Size, lot_id: Size, grams: Grams) -> Bo
   attempt_on(seen, it => it.record(line, lot_id, grams, stamp, is_from_scale: true))
 }
 
-pub fn record_extra(seen: Batch, line: Size, lot_id: Size, grams: Grams, is_approved: Bool) -> Bool {
+pub fn record_extra(
+  seen: Batch,
+  line: Size,
+  lot_id: Size,
+  grams: Grams,
+  is_approved: Bool,
+) -> Bool {
   stamp = now()
   attempt_on(seen, it => it.record(line, lot_id, grams, stamp, is_approved: is_approved))
 }

@@ -44,7 +44,7 @@ expect ["", "0", "-1", "9.000", "9,5", "9 kg"].all(typed => read_grams(typed) is
 
 pub table scale_name(scale: Scale) -> Str {
   :kettle(_) => "kettle scale"
-  :small(_) => "small scale"
+  :small(_)  => "small scale"
 }
 
 pub table standing_label(standing: Standing) -> Str {

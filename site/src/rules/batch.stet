@@ -3,6 +3,7 @@
 import json { Json }
 import time { Date }
 import ./pantry { Approval, Grams, Product }
+import ./proportions { targets }
 import ./recipe { Recipe }
 import ./scales { Scale, Scales }
 
@@ -80,7 +81,12 @@ pub fn Batch.poured(self) -> List<Size> {
 
 // Returns each line's scale. That goes by the planned size, so no rescue changes it.
 pub fn Batch.line_scales(self) -> List<Scale> {
-  claim result == @recipe.scales_at(@planned, @scales)
+  claim every i, target in targets(@recipe.parts(), @planned) {
+    match result[i] {
+      :small(small) => @scales.small == small and target <= small.most
+      :kettle(step) => step == @scales.kettle_step and (@scales.small?.most else -1) < target
+    }
+  }
 
   @recipe.scales_at(@planned, @scales)
 }
@@ -131,7 +137,7 @@ pub fn Batch.strike_last(edit self) -> Pour {
 
 // So however many readings are recorded and struck out again, the size goes back to what it was.
 pub proof fn same_pours_give_the_same_size(a: Batch, b: Batch) {
-  require (a.recipe, a.planned, a.pours) == (b.recipe, b.planned, b.pours)
+  require (a.recipe, a.planned, a.scales, a.pours) == (b.recipe, b.planned, b.scales, b.pours)
   claim a.size() == b.size()
 }
 

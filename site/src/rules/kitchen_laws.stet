@@ -64,6 +64,29 @@ proof fn stock_falls_with_a_lot(
   }
 
   prove after.lots == before.lots.with_item_at(lot_id, after.lots[lot_id])
+  prove taken == 0 or after.lots[lot_id].left % step == before.lots[lot_id].left % step
+}
+
+// In a batch that isn't held, whatever is due has a lot to come from. The ask from each such lot is
+// at least a step, and is accepted as a reading.
+pub fn every_ask_can_be_poured(kitchen: Kitchen, line: Size, choice: Size, stamp: Stamp) -> Bool {
+  claim result
+
+  open = kitchen.batch else return true
+  shown = kitchen.weighing(open, stamp.day)
+  portion = shown.portions().get(line) else return true
+  if shown.advice().is_held() or portion.due() == 0 { return true }
+
+  step = portion.scale.step()
+  lots = kitchen.pantry.weighable(open.recipe.lines[line].ingredient, stamp.day, step)
+  lot = lots.get(choice) else return not lots.is_empty()
+  grams = Grams.of(portion.ask(lot.left)) else return false
+  prove kitchen.pantry.offered(open.recipe.lines[line].ingredient, stamp.day).has(lot)
+  prove kitchen.pantry.lots.get(lot.id) == lot
+  prove shown.poured.sum() <= kitchen.capacity
+  var recorded = copy kitchen
+  recorded.record(line, lot.id, grams, stamp, is_from_scale: true) catch _ { return false }
+  grams >= step
 }
 
 // Striking out a reading puts the batch's size, its pours and the pantry back as they were.

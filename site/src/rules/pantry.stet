@@ -125,6 +125,8 @@ pub fn Pantry.weighable(self, ingredient: Str, day: Date, step: Step) -> List<Lo
     result.has(lot) == (@offered(ingredient, day).has(lot) and lot.left >= step)
   }
 
+  claim if @stock_of(ingredient, day, step) returns stock { stock == 0 or not result.is_empty() }
+
   @offered(ingredient, day).filter(lot => lot.left >= step)
 }
 

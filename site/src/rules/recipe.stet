@@ -93,7 +93,9 @@ pub fn Portion.ask(self, lot_left: Size) -> Size {
   claim if @due() > 0 and lot_left >= @scale.step() { result >= @scale.step() }
 
   // It's all that's due, unless the lot runs out or it's a full load.
-  claim result == @due() or lot_left - result < @scale.step() or (@scale is :small(small) and result == small.most)
+  claim result == @due()
+    or lot_left - result < @scale.step()
+    or (@scale is :small(small) and result == small.most)
 
   from_lot = min(@due(), round_down(lot_left, @scale.step()))
   if @scale is :small(small) { min(from_lot, small.most) } else { from_lot }
@@ -195,4 +197,24 @@ pub fn Recipe.size_after(self, size: Size, poured: [Size], scales: [Scale]) -> S
   }
 
   larger
+}
+
+// With a 1 g step, no small scale and no line's own tolerance, the scales change nothing. Every
+// size and hold is worked out from these figures and the stock.
+pub proof fn a_gram_scale_changes_nothing(
+  recipe: Recipe,
+  planned: Size,
+  size: Size,
+  poured: [Size],
+  lot_left: Size,
+) {
+  require poured.size == recipe.lines.size
+    and (every line in recipe.lines { line.tolerance is none })
+  claim every portion in recipe.portions(size, poured, recipe.scales_at(planned, Scales {})) {
+    missing = portion.target - portion.poured
+    portion.scale == :kettle(1)
+      and portion.slack == max(1, portion.target * recipe.tolerance.units / 1000)
+      and portion.due() == (if missing > portion.slack { missing } else { 0 })
+      and portion.ask(lot_left) == min(portion.due(), lot_left)
+  }
 }

@@ -123,8 +123,9 @@ pub fn Weighing.after(self, line: Size, grams: Size) -> Weighing {
   Weighing { ..self, size: @recipe.size_after(@size, poured, @scales), poured, stock }
 }
 
-// A cook who pours no more than the page allows never makes the batch grow or puts it on hold. So
-// following a correction to its end can't overfill the kettle or run out of stock.
+// A cook who pours whole steps, and no more than the page allows, never makes the batch grow or
+// puts it on hold. So following a correction to its end can't overfill the kettle or run out of
+// stock.
 pub fn careful_pours_are_safe(weighing: Weighing, line: Size, grams: Size) -> Bool {
   require line < weighing.recipe.lines.size and grams <= weighing.stock[line]
   claim result
@@ -133,6 +134,7 @@ pub fn careful_pours_are_safe(weighing: Weighing, line: Size, grams: Size) -> Bo
   if weighing.advice().is_held() or portions.any(portion => portion.is_over()) { return true }
   asked = portions[line]
   if asked.due() == 0 or asked.poured + grams > asked.target + asked.slack { return true }
+  if not asked.scale.can_show(grams) { return true }
 
   next = weighing.after(line, grams)
   prove next.size == weighing.size
@@ -140,7 +142,39 @@ pub fn careful_pours_are_safe(weighing: Weighing, line: Size, grams: Size) -> Bo
 
   // Only the poured line's portion changes, and it needs no more room than it did.
   prove ends == portions.with_item_at(line, ends[line])
+  proof due_falls_with_a_pour(portions[line], ends[line], grams)
+  prove next.poured.sum() <= ends.sum(heaviest_ending)
   next.size == weighing.size and not next.advice().is_held() and next.poured.sum() <= next.capacity
+}
+
+proof fn due_falls_with_a_pour(before: Portion, after: Portion, grams: Size) {
+  require (after.target, after.slack, after.scale) == (before.target, before.slack, before.scale)
+  require after.poured == before.poured + grams and grams % before.scale.step() == 0
+  claim if before.due() returns was and after.due() returns now { now == 0 or now == was - grams }
+}
+
+fn Weighing.total_due(self) -> Size { @portions().sum(portion => portion.due()) }
+
+// Pouring an ask is such a careful pour, and leaves less to go. So the asks come to an end.
+pub fn each_ask_leaves_less_to_go(weighing: Weighing, line: Size, lot_left: Size) -> Bool {
+  require line < weighing.recipe.lines.size
+  claim result
+
+  portions = weighing.portions()
+  if weighing.advice().is_held() or portions.any(portion => portion.is_over()) { return true }
+  grams = portions[line].ask(lot_left)
+  if grams == 0 { return true }
+  if grams > weighing.stock[line] { return false }
+
+  next = weighing.after(line, grams)
+  prove next.size == weighing.size
+  ends = next.portions()
+  prove ends == portions.with_item_at(line, ends[line])
+  proof due_falls_with_a_pour(portions[line], ends[line], grams)
+  next.size == weighing.size
+    and not next.advice().is_held()
+    and next.poured.sum() <= next.capacity
+    and next.total_due() < weighing.total_due()
 }
 
 // Returns the most of a line that could go in now, in whole steps, without putting the batch on

@@ -38,7 +38,18 @@ pub view LotTable(batch: Batch) {
   </data_table.Table>
 }
 
-data ProportionRow { ingredient: Text, color: Color, wanted: F64, actual: F64, weight: Int, step: Int, is_small: Bool, slack: Int, is_widened: Bool }
+data ProportionRow {
+  ingredient: Text,
+  color: Color,
+  wanted: F64,
+  actual: F64,
+  weight: Int,
+  step: Int,
+  is_small: Bool,
+  slack: Int,
+  is_widened: Bool,
+}
+
 ProportionRow is fields.Fields
 
 fn proportion_rows(batch: Batch, portions: [Portion]) -> List<ProportionRow> {

@@ -7,7 +7,8 @@ pub view Practice(weighing: Weighing, line: Size, lot_left: Size, on.choose: Int
   live portion = weighing.portions()[line]
   live limit = weighing.rescue_limit(line)
   live step = @portion.scale.step()
-  live overpour = round_down(min(@portion.due() + @portion.target / 10, min(lot_left, @limit)), @step)
+  live overpour =
+    round_down(min(@portion.due() + @portion.target / 10, min(lot_left, @limit)), @step)
   live too_much = @limit + round_down(@portion.target / 4, @step) + 2 * @step
 
   <p class="practice">
