@@ -34,10 +34,6 @@ pub fn recording_does_as_foretold(
     )
   }
 
-  prove every i in 0..before.recipe.lines.size {
-    actual.poured[i] == shown.poured[i] + (if i == line { grams } else { 0 })
-  }
-
   if line >= shown.stock.size or grams > shown.stock[line] { return false }
   foretold = shown.after(line, grams)
   prove foretold.poured == actual.poured
