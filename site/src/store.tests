@@ -3,6 +3,7 @@ import json
 import test_tabs { BrowserTab, css, open_tab }
 import ./rules/examples { amend, chili_sauce, from_ali, march, noon_on, stocked_pantry }
 import ./rules/recipe { Line }
+import ./rules/scales { SmallScale }
 import ./steps { asked, pour, rows, withdraw }
 
 fn tab_with(saved: Kitchen) -> BrowserTab {
@@ -162,6 +163,16 @@ test "a kitchen with a thousand sheets still weighs, saves, searches, warns and 
   expect tab.is_visible("The backup has been restored.")
 }
 
+fn stock_spices(edit huge: Kitchen, lines: [Line]) {
+  for line in lines[3..] {
+    huge.pantry.receive("L", from_ali(line.ingredient), 2_000_000)
+    huge.pantry.set_approval(
+      from_ali(line.ingredient),
+      huge.pantry.approvals.get(from_ali("Chili")),
+    )
+  }
+}
+
 test "a long search for a rescue's size doesn't hold up the page" with test_tabs {
   var huge = huge_kitchen()
   lines = List.filled_by(24, i => Line {
@@ -170,13 +181,7 @@ test "a long search for a rescue's size doesn't hold up the page" with test_tabs
     color: :salt,
   })
 
-  for line in lines[3..] {
-    huge.pantry.receive("L", from_ali(line.ingredient), 2_000_000)
-    huge.pantry.set_approval(
-      from_ali(line.ingredient),
-      huge.pantry.approvals.get(from_ali("Chili")),
-    )
-  }
+  stock_spices(edit huge, lines)
 
   // The sugar's target is 5 g here, but is rounded down to 4 g from 1,980.014 to 2,053.348 kg.
   huge.start(Recipe { ..chili_sauce(), lines, tolerance: 0.0 }, 1_980_000, "", march(15))
@@ -185,4 +190,25 @@ test "a long search for a rescue's size doesn't hold up the page" with test_tabs
   tab.type("Scale reading", "90010")
   tab.click("Record")
   expect tab.has_text(css(".hold"), "in proportion is 2,053.348 kg.")
+}
+
+test "a long search for a batch that suits the scales doesn't hold up the page" with test_tabs {
+  var huge = huge_kitchen()
+  lines = List.filled_by(24, i => Line {
+    ingredient: ["Vinegar", "Sugar", "Chili"].get(i) else "Spice {i}",
+    part: [20, 80, 320, 1_280].get(i) else 4_915,
+    color: :salt,
+  })
+
+  // From 2,000 kg down to 7.9 kg, one of the first four is always over 100 g and under 500 g.
+  stock_spices(edit huge, lines)
+  huge.recipes = [Recipe { ..chili_sauce(), lines }]
+  huge.scales = Scales { kettle_step: 100, small: SmallScale { step: 1, most: 100 } }
+  expect tab_with(huge).count(css(".largest")) == 0
+
+  huge.scales = Scales { kettle_step: 100, small: SmallScale { step: 1, most: 30_000 } }
+  tab = tab_with(huge)
+  tab.click("1,980.2 kg")
+  tab.click("Start weighing")
+  expect asked(tab) == "Vinegar 396 g"
 }
