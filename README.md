@@ -27,8 +27,8 @@ A host has to serve it at the top of its site, and answer other paths with index
    reason.
 5. **Finish, and print the sheet.** Under Sheets, search for a lot to find the batches that it's in.
 
-"Set up your own" empties the sample, for your own kettle, halal list, lots and recipes. Everything
-is kept in that browser alone, so download a backup under Kitchen now and then.
+"Set up your own" empties the sample, for your own kettle, scales, halal list, lots and recipes.
+Everything is kept in that browser alone, so download a backup under Kitchen now and then.
 
 ## Scales and tolerances
 
@@ -77,13 +77,17 @@ The claims are in site/src/rules. They cover every call that returns, so not one
 |-|-|-|
 | A rescue is the smallest larger batch | When a reading is recorded, the batch keeps the size that it had, unless that takes an ingredient beyond its tolerance. Then the new size is larger, and is the least, to the gram, at which each ingredient that was beyond its tolerance is no more than its exact share, and none is above its target and tolerance. The targets add up to the size, and each is less than a gram from its share. | proportions, recipe, batch, kitchen |
 | Nothing has to come out | Whatever was poured, no ingredient is above its target and tolerance at the batch's size. The advice only adds, asks only for what's short, and leaves nothing short. | recipe, batch, weighing |
-| A correction never overfills the kettle | Pours are advised only if the batch would fit with each of them at the top of its tolerance, and approved lots have enough. An ingredient that's done counts as what was poured. A batch is held exactly when one of those fails, or a reading from an unapproved lot stands. An advised pour that's on target or short never makes the batch grow, holds it or passes the fill line. | weighing, pantry, kitchen |
-| Only approved lots are offered | An ingredient's offered lots are just those with something left, whose entry on the kitchen's list is in date and not withdrawn, and which aren't withheld for good. Its other lots on the shelf are listed as withheld. A reading names an approval only if its lot was offered. | pantry, batch, kitchen |
+| A correction never overfills the kettle | Pours are advised only if the batch would fit with each of them at the top of its tolerance, and approved lots have enough. An ingredient that's done counts as what was poured. A batch is held exactly when one of those fails, or a reading from an unapproved lot stands. An advised pour of whole steps that's on target or short never makes the batch grow, holds it or passes the fill line. | weighing, pantry, kitchen |
+| Each ingredient has its scale and tolerance | A batch starts with the kitchen's scales, and no everyday step changes a batch's. An ingredient is on the small one just if its planned target is no more than that takes. Its tolerance is its own or else the recipe's, rounded down, and is widened to one step just if it's less. | recipe, batch, kitchen, records |
+| Every ask can be weighed | What's due is the nearest whole steps, and the fewer on a tie. In a batch that isn't held, whatever is due has an approved lot with a step left. The ask from it is whole steps, at least one, no more than the small scale takes or the lot has, and is accepted as a reading. It's all that's due, unless it's a full load or the lot's last whole steps. The on-target range is just the whole steps that are within the tolerance. | scales, recipe, pantry, kitchen_laws |
+| Pouring what's asked finishes the batch | In a batch that isn't held, each ask that's poured keeps the size, holds nothing, stays within the fill line and leaves less to go. With nothing to go, it can be finished. That's so long as the stock, the approvals and the kettle aren't changed meanwhile. | weighing, kitchen, kitchen_laws |
+| A 1 g scale changes nothing | With no small scale and no own tolerance, each tolerance, amount due and ask is what the earlier rules gave. That sizes and holds then match the earlier page's is only tested. | recipe |
+| Only approved lots are offered | An ingredient's offered lots are just those with something left, whose entry on the kitchen's list is in date and not withdrawn, and which aren't withheld for good. Its other lots on the shelf are listed as withheld. A pour gets just the offered lots that have a step left, and each counts as stock for its whole steps. A reading names an approval only if its lot was offered. | pantry, batch, kitchen |
 | A withdrawal stands | Short of a restore, no change to the list or the lots frees a withdrawn lot, except unticking its entry under the same number. Saving a withdrawn entry under another number withholds just that product's lots so far, and they stay so. A new lot follows its entry. | pantry |
 | An unapproved lot is never bottled | A reading from a withheld lot is recorded with no approval. While it stands, nothing is asked for and the batch can't be finished, whatever the list says later. | batch, weighing, kitchen |
 | A pour names its lot | It has the code, ingredient, supplier and any approval of the lot that was chosen. A batch's warnings are for just those of its lots, in struck readings too, that were recorded with no approval or are now withdrawn. The CSV's rows have each of those warnings, on a row for its lot. | kitchen, lot_rows |
-| Good work isn't refused | A batch starts if the kettle is free, it wouldn't be held and each target is 5 g or more. A reading is accepted, asked for or not, if its lot is of one of the recipe's ingredients, has that much and is approved or not as the cook was told, unless the batch is already over 2,000 kg. A batch that's complete can be finished, and any can be stopped. A refusal changes nothing. | kitchen |
-| A reading does what was foretold | The size, the amounts and the stock that are worked out for a typed reading from an approved lot are just those that recording it gives, on the same day and in the same kitchen. | weighing, kitchen_laws |
+| Good work isn't refused | A batch starts if the kettle is free, it wouldn't be held and each target is five steps or more. A reading is accepted, asked for or not, if its lot is of one of the recipe's ingredients, has that much and is approved or not as the cook was told, unless the batch is already over 2,000 kg, or it's from the scale and isn't whole steps. A batch that's complete can be finished, and any can be stopped. A refusal changes nothing. | kitchen |
+| A reading does what was foretold | The size, the amounts and the stock that are worked out for a typed reading of whole steps from an approved lot are just those that recording it gives, on the same day and in the same kitchen. | weighing, kitchen_laws |
 | A mistyped reading can be struck out | Straight after the reading, that puts the batch's size, its pours and its lot back as they were. The reading stays on the record, and joins those to be entered again. | batch, kitchen, kitchen_laws |
 | The grams add up | A batch's totals by lot, and by ingredient, each add up to its weight. A reading takes its grams from one lot and no other, and striking it out gives them back, unless the lot has been recounted since. | batch, kitchen |
 | A count stands | A recount sets one lot, and is refused just if that lot has changed since it was seen. Striking out an earlier reading doesn't add to it. | kitchen, kitchen_laws |
@@ -102,43 +106,55 @@ kitchen's own steps add or strike out a pour, or change what a lot has left.
 or draws from their answers. store.stet could also replace a kitchen's whole pantry, as a restore
 does, and no claim rules that out. The gauge's "up to" and the planner's largest batch are edges
 that are proved: that weight isn't held, unless it's 0, and a step more is, unless it's past the
-stock or the kettle. The step is a gram on the gauge, and 100 g in the planner. Rounding can leave
-other such edges, so a larger weight may do, and a smaller one may be held. When a small ingredient
-is about to run out, they can be hundreds of grams apart. The sentence under a typed reading is
-worked out for that very reading.
+stock or the kettle. The step is the scale's on the gauge, and 100 g in the planner. Unless there's
+only a 1 g scale, the planner's edge is between a batch that can start and one that can't. Rounding,
+or an ingredient's change of scale, can leave other such edges, so a larger weight may do, and a
+smaller one may be held. When a small ingredient is about to run out, they can be hundreds of grams
+apart or more. The sentence under a typed reading is worked out for that very reading.
 
 **Checked as the page runs.** Arithmetic that would overflow stops that step. A saved kitchen or a
 backup is refused if a pour names an approval that wasn't current, or is for another ingredient, a
 bottled sheet has an unapproved lot, the lots aren't numbered in order, a recipe repeats an
-ingredient, or a reading, the kettle or a recipe is outside its limits. Its history isn't replayed,
-so a file that was edited by hand can have any stock or size, or two batches with one number. Only a
-backup is checked for a pour from no lot. A kitchen that already has one still opens, but that
-reading can't be struck out, and its backups are refused until the batch is stopped and its sheet
-deleted.
+ingredient, or a reading, the kettle, a scale or a recipe is outside its limits. Its history isn't
+replayed, so a file that was edited by hand can have any stock or size, or two batches with one
+number. Only a backup is checked for a pour from no lot. A kitchen that already has one still opens,
+but that reading can't be struck out, and its backups are refused until the batch is stopped and its
+sheet deleted.
 
 **Only tested:**
 
 - All that the page draws, including the wording for a typed reading, the order of the lot rows, a
   sheet's percentages and notes, and which weight its bottles are counted from.
-- The wording of the warnings and of a restore's question, and the size shown on a sheet.
+- The wording of the warnings and of a restore's question, and a sheet's size and tolerances.
+- The gauge's zones, the sample's readings to try, and the reason that's given for a partial ask.
 - Which lot a form starts on, and which struck reading a new one takes the place of.
 - Writing the rows out as CSV, and reading what's typed.
 - That a screen passes on the chosen lot and the kitchen's own date, and refuses a reading, fix,
   stop, count, approval or recipe edit that another tab has made out of date.
-- The forms for lots, the halal list and recipes, and matching a name or a certificate's number to
-  one in use. That includes keeping an entry on the list once it has had lots, so that it can be
-  withdrawn.
+- The forms for scales, lots, the halal list and recipes, and matching a name or a certificate's
+  number to one in use. That includes keeping an entry on the list once it has had lots, so that it
+  can be withdrawn.
+- That a kitchen or a backup from before scales opens with a 1 g step.
 - Saving, a backup's file, and working in two tabs. If two save within a few milliseconds, one
   change can be lost, since a browser has no lock on its storage.
 
-The printed layout was only checked by eye.
+The printed layout was only checked by eye, apart from the width of the table of proportions.
 
 ## Where the brief was silent
 
-- **Each recipe has a tolerance,** of 0 to 5% and never under a gram. Without one, every top-up that
-  was a gram over would start another rescue. The actual reading is what's recorded.
-- **A rescue needs room for its tolerance, and stock for its full targets,** so a batch can be held
-  for one gram that it could do without.
+- **Each recipe has a tolerance,** of 0 to 5% and never under a step. Without one, every top-up that
+  was a step over would start another rescue. The actual reading is what's recorded.
+- **A tolerance is marked as widened on a 1 g scale too,** if it would have been 0 g. A sheet has the
+  tolerances of its final size, and an older sheet shows steps of 1 g.
+- **A partial ask that leaves more to pour is the gauge's whole target,** and the next zone reads
+  "Over the ask". One that's already within the tolerance says so, and keeps the usual range.
+- **An overpour is measured from the exact target,** and not from the rounded ask.
+- **With a coarser step than 1 g, the planner offers only a largest batch that can start.** That's
+  less than the kettle allows if an ingredient would be too much for the small scale, but under five
+  steps of the kettle's.
+- **A restore brings the backup's scales,** so an older backup sets the step back to 1 g.
+- **A rescue needs room for its tolerance, and stock for all that's due,** so a batch can be held
+  for one step that it could do without.
 - **An overpour that can't be rescued is still recorded,** since it's in the kettle. A stopped batch
   keeps its lots used, and its sheet says that it's not for bottling.
 - **A reading can't be more than its lot has left.** Recount the lot, or record each lot by itself.
@@ -161,7 +177,7 @@ The printed layout was only checked by eye.
   change. Its text stays in the browser's storage as "kitchen.unread", but no screen offers it.
 - **Escape closes a form,** as Cancel does, and so does a save that another tab has made out of date.
 - **Limits.** Weights are whole grams, up to 2,000 kg. A recipe has up to 24 ingredients, and a batch
-  needs at least 5 g of each.
+  needs at least five steps of each.
 
 ## The code
 
