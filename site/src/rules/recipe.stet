@@ -130,7 +130,7 @@ pub fn Recipe.portions(self, size: Size, poured: [Size], scales: [Scale]) -> Lis
 
   targets = proportions.targets(@parts(), size)
   List.filled_by(targets.size, i => {
-    allowed = targets[i] * (@lines[i].tolerance else @tolerance).units / 1000
+    allowed = @allowance(i, targets[i])
     step = scales[i].step()
     Portion {
       target: targets[i],
@@ -142,6 +142,27 @@ pub fn Recipe.portions(self, size: Size, poured: [Size], scales: [Scale]) -> Lis
   })
 }
 
+// Returns a line's tolerance in grams, before its scale is allowed for.
+fn Recipe.allowance(self, line: Size, target: Size) -> Int {
+  target * (@lines[line].tolerance else @tolerance).units / 1000
+}
+
+// A rescue may ask this of thousands of sizes, so it builds no portions.
+fn Recipe.has_overpour(self, size: Size, poured: [Size], scales: [Scale]) -> Bool {
+  require poured.size == @lines.size and scales.size == @lines.size
+  claim result == (any i, target in proportions.targets(@parts(), size) {
+    allowed = target * (@lines[i].tolerance else @tolerance).units / 1000
+    poured[i] > target + max(scales[i].step(), allowed)
+  })
+
+  for i, target in proportions.targets(@parts(), size) {
+    excess = poured[i] - target
+    if excess > scales[i].step() and excess > @allowance(i, target) { return true }
+  }
+
+  false
+}
+
 // A batch of `size` grams can be rescued at `next`. Each ingredient that's beyond its tolerance now
 // is no more than its exact share then, and none is above its target and tolerance.
 spec fn Recipe.is_rescue(self, size: Size, poured: [Size], scales: [Scale], next: Size) -> Bool {
@@ -149,8 +170,9 @@ spec fn Recipe.is_rescue(self, size: Size, poured: [Size], scales: [Scale], next
     portion.poured <= portion.target + portion.slack
       or poured[i] * @parts().sum() <= next * @parts()[i]
   })
-    and (every portion in @portions(next, poured, scales) {
-      portion.poured <= portion.target + portion.slack
+    and (every i, target in proportions.targets(@parts(), next) {
+      allowed = target * (@lines[i].tolerance else @tolerance).units / 1000
+      poured[i] <= target + max(scales[i].step(), allowed)
     })
 }
 
@@ -189,7 +211,7 @@ pub fn Recipe.size_after(self, size: Size, poured: [Size], scales: [Scale]) -> S
 
   // Rounding can give a larger batch a smaller target, so halving might miss the least size. This
   // ends at the latest where every ingredient is within its exact share.
-  while @portions(larger, poured, scales).any(portion => portion.is_over()) {
+  while @has_overpour(larger, poured, scales) {
     invariant larger > size and proportions.is_reachable(@parts(), overpoured, larger)
     invariant every smaller in 0..larger { not @is_rescue(size, poured, scales, smaller) }
 
