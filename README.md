@@ -50,7 +50,21 @@ Everything is kept in that browser alone, so download a backup under Kitchen now
 - **A pour's reading has to be whole steps,** though it may be more than the small scale takes. "More
   went in" takes any whole grams. Nothing that's recorded is rounded.
 - **With a 1 g step, no small scale and no ingredient's own tolerance,** every size, ask and hold is
-  as it was before there were scales.
+  as it was before there were scales, apart from an ask that takes a scrap.
+- **On a phone, each ingredient takes two lines,** in the planner and in the sheet's proportions.
+
+## The scrap at the bottom of a lot
+
+- **Under Kitchen, set the largest scrap,** in whole grams from 0 to 500. A new or older kitchen has
+  0, which turns this off. A change applies at once, to an open batch too, and backups keep it.
+- **An ask takes the scrap as well,** if it would otherwise leave that much or less in the chosen lot.
+  The page says that this uses up the lot, and how many grams are extra. That goes for top-ups too.
+  The scrap is the lot's whole steps, so its odd grams stay under Stock.
+- **A scrap is left if it would take its ingredient beyond the tolerance, or be more than the small
+  scale takes.** Pouring what's asked must never need a rescue, and every ask has to be weighable.
+  The ask is then the usual one, with no part of the scrap and no word of it.
+- **The cook may leave the scrap behind.** It changes no target, range, plan or rescue, and only the
+  reading comes off the lot and goes on the sheet.
 
 ## Withdrawals, unapproved lots and restores
 
@@ -65,9 +79,10 @@ Everything is kept in that browser alone, so download a backup under Kitchen now
 - **Every warning shows at the kettle, on the sheet, in the list of sheets and in the CSV.** A lot
   that has a warning, and only struck readings, gets a row of 0 g in the CSV.
 - **A restore replaces everything, but never lowers the next batch number.** Its question first
-  names each withdrawal that would be lost, counts the sheets, and says if the open batch would go.
-  If another tab changes any of those meanwhile, the yes is refused. A batch that's open in the
-  backup takes the next number if its own has been used. Emptying the kitchen starts again from 1.
+  names each withdrawal that would be lost, counts the sheets, says if the open batch would go, and
+  says what each scale would become, if that's a change. If another tab changes any of those
+  meanwhile, the yes is refused. A batch that's open in the backup takes the next number if its own
+  has been used. Emptying the kitchen starts again from 1.
 
 ## The rules, and what's proved
 
