@@ -179,3 +179,19 @@ pub fn tab_with_two_scales() -> BrowserTab {
   tab.click("Save the scales")
   tab
 }
+
+pub fn set_largest_scrap(tab: BrowserTab, grams: Int) {
+  tab.click("Kitchen")
+  tab.type("Largest scrap, in g", "{grams}")
+  tab.click("Save the largest scrap")
+}
+
+// Reads it from the kitchen's screen.
+pub fn largest_scrap(tab: BrowserTab) -> Text { tab.value("Largest scrap, in g") }
+
+// Opens the page, and sets its largest scrap. That leaves the tab on the kitchen's screen.
+pub fn tab_with_scrap(grams: Int) -> BrowserTab {
+  tab = open_tab("/")
+  set_largest_scrap(tab, grams)
+  tab
+}

@@ -8,7 +8,7 @@ import ./rules/backup { Losses }
 import ./rules/batch { Batch, Stamp }
 import ./rules/kitchen { Kitchen, Refusal }
 import ./rules/pantry { Approval, Grams, Lot, Pantry, Product }
-import ./rules/recipe { Recipe }
+import ./rules/recipe { Recipe, Scrap }
 import ./rules/records
 import ./rules/scales { Scales }
 import ./sample { sample_kitchen }
@@ -130,6 +130,8 @@ pub fn set_details(name: Str, capacity: Grams) {
 }
 
 pub fn set_scales(scales: Scales) { attempt(it => it.scales = scales) }
+
+pub fn set_largest_scrap(grams: Scrap) { attempt(it => it.largest_scrap = grams) }
 
 pub fn delete_sheets_before(day: Date) {
   @slot.change(it => records.delete_sheets_before(edit it, day))

@@ -4,7 +4,7 @@ import time { Date }
 import ./batch { Batch, Pour, Source, Stamp }
 import ./pantry { Grams, Lot, Pantry, max_grams }
 import ./proportions { smallest_size, targets }
-import ./recipe { Portion, Recipe }
+import ./recipe { Portion, Recipe, Scrap }
 import ./scales { Scale, Scales, Step }
 import ./weighing { Weighing, last_allowed }
 
@@ -48,6 +48,7 @@ pub data Kitchen {
   name: Text,
   capacity: Grams,
   scales: Scales = Scales {},
+  largest_scrap: Scrap = 0,
   pantry: Pantry,
   recipes: List<Recipe> = [],
   batch: Batch? = none,

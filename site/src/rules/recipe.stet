@@ -12,6 +12,9 @@ pub type Percent = Decimal(1)
 pub type Tolerance = Percent where 0 <= it <= 5, "Enter 0 to 5%."
 pub type BottleSize = Int where 10 <= it <= 25_000, "Enter 10 to 25,000 g."
 
+// The grams at the bottom of a lot that may be added to an ask, to use the lot up.
+pub type Scrap = Int where 0 <= it <= 500
+
 pub type Color = chili | tomato | turmeric | cream | lime | water | tamarind | soy | shallot | salt
 
 // `part` is the ingredient's weight in a batch of any size, since only the proportions matter.

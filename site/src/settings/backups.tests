@@ -1,7 +1,8 @@
 import test_tabs { BrowserTab, css, open_tab }
 import ../steps {
-  asked, make_plain_batch, pour, pour_each, rows, save_entry, set_step, start_batch, started_tab,
-  strike_last, tab_with_step, tab_with_two_scales, withdraw,
+  asked, largest_scrap, make_plain_batch, pour, pour_each, rows, save_entry, set_largest_scrap,
+  set_step, start_batch, started_tab, strike_last, tab_with_scrap, tab_with_step,
+  tab_with_two_scales, withdraw,
 }
 
 with test_tabs
@@ -171,4 +172,28 @@ test "a backup or a saved kitchen from before scales has a 1 g step, and keeps i
     == ["3,033 g | 1 g | ±15 g", "1,009 g | 1 g | ±5 g"]
   tab.click("Weigh")
   expect tab.has_text(css(".target p"), "From 1,493 to 1,507 g is on target.")
+}
+
+test "a backup keeps the largest scrap, and is refused if that couldn't be entered" {
+  tab = tab_with_scrap(40)
+  backup = back_up(tab)
+  set_largest_scrap(tab, 0)
+  open_backup(tab, backup.replace(`"largest_scrap":40`, `"largest_scrap":` + each("501", "-1")))
+  expect tab.is_visible("That file isn't a backup from this page. Nothing was changed.")
+  open_backup(tab, backup)
+  tab.click("Replace everything")
+  expect largest_scrap(tab) == "40"
+}
+
+test "a backup or a saved kitchen from before scraps has a largest scrap of 0" {
+  tab = tab_with_scrap(40)
+  older = each(back_up(tab).replace(`"largest_scrap":40,`, ""), Text(backup_before_scales))
+  if each("restored", "saved") == "restored" {
+    open_backup(tab, older)
+    tab.click("Replace everything")
+  } else {
+    tab.store(:unsent, "kitchen", older)
+  }
+
+  expect largest_scrap(tab) == "0" and tab.count(css(".storage-problem")) == 0
 }

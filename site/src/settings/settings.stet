@@ -1,10 +1,11 @@
-// The kitchen's name, kettle and scales, and leaving the sample behind.
+// The kitchen's name, kettle, scales and largest scrap, and leaving the sample behind.
 import router
 import unicode
 import widgets/dialog
 import widgets/toasts
 import ./backups { Backups }
 import ./scales_form { ScalesForm }
+import ./scrap_form { ScrapForm }
 import ../rules/pantry { Grams }
 import ../store
 import ../words { in_kilos, read_kilos }
@@ -25,6 +26,10 @@ pub view Settings() {
     <section class="card stack">
       <h2>"Scales"</h2>
       <ScalesForm key={@kitchen.scales} saved={@kitchen.scales}/>
+    </section>
+    <section class="card stack">
+      <h2>"The bottom of a lot"</h2>
+      <ScrapForm key={@kitchen.largest_scrap} saved={@kitchen.largest_scrap}/>
     </section>
     <Backups/>
     <section class="card stack">
