@@ -64,7 +64,7 @@ proof fn stock_falls_with_a_lot(
 }
 
 // In a batch that isn't held, whatever is due has a lot to come from. The ask from each such lot is
-// at least a step, and is accepted as a reading.
+// at least a step, is in stock with its scrap, and is accepted as a reading.
 pub fn every_ask_can_be_poured(kitchen: Kitchen, line: Size, choice: Size, stamp: Stamp) -> Bool {
   claim result
 
@@ -76,13 +76,13 @@ pub fn every_ask_can_be_poured(kitchen: Kitchen, line: Size, choice: Size, stamp
   step = portion.scale.step()
   lots = kitchen.pantry.weighable(open.recipe.lines[line].ingredient, stamp.day, step)
   lot = lots.get(choice) else return not lots.is_empty()
-  grams = Grams.of(portion.ask(lot.left)) else return false
+  grams = Grams.of(portion.ask(lot.left, kitchen.largest_scrap)) else return false
   prove kitchen.pantry.offered(open.recipe.lines[line].ingredient, stamp.day).has(lot)
   prove kitchen.pantry.lots.get(lot.id) == lot
   prove shown.poured.sum() <= kitchen.capacity
   var recorded = copy kitchen
   recorded.record(line, lot.id, grams, stamp, is_from_scale: true) catch _ { return false }
-  grams >= step
+  step <= grams <= shown.stock[line]
 }
 
 // Striking out a reading puts the batch's size, its pours and the pantry back as they were.

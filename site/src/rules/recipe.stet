@@ -88,8 +88,8 @@ pub fn Portion.due(self) -> Size {
   if @poured < @least() { round_nearest(@target - @poured, @scale.step()) } else { 0 }
 }
 
-// Returns how many grams to ask for in one pour, from a lot that has `lot_left`.
-pub fn Portion.ask(self, lot_left: Size) -> Size {
+// Returns how many grams to ask for in one pour, from a lot that has `lot_left`, before any scrap.
+pub fn Portion.usual_ask(self, lot_left: Size) -> Size {
   // Its scale can show it, and the lot has it.
   claim result % @scale.step() == 0 and result <= lot_left and result <= @due()
   claim if @scale is :small(small) { result <= small.most }
@@ -102,6 +102,35 @@ pub fn Portion.ask(self, lot_left: Size) -> Size {
 
   from_lot = min(@due(), round_down(lot_left, @scale.step()))
   if @scale is :small(small) { min(from_lot, small.most) } else { from_lot }
+}
+
+// Returns the usual ask, along with the scrap that it would leave in the lot, if that can go in.
+pub fn Portion.ask(self, lot_left: Size, largest_scrap: Scrap) -> Size {
+  spec usual = @usual_ask(lot_left)
+  spec whole_lot = lot_left - lot_left % @scale.step()
+  spec can_go_in = usual > 0
+    and @poured + whole_lot <= @target + @slack
+    and (if @scale is :small(small) { whole_lot <= small.most })
+  claim result == (if whole_lot - usual <= largest_scrap and can_go_in { whole_lot } else { usual })
+  claim if largest_scrap == 0 { result == usual }
+
+  // Whatever the scrap, the ask can be weighed, the lot has it, and it's never an overpour.
+  claim result % @scale.step() == 0 and result <= lot_left
+  claim if @scale is :small(small) { result <= small.most }
+  claim result == 0 or @poured + result <= @target + @slack
+
+  // The page calls what's above the amount due "extra", and says that it uses up the lot.
+  claim (result != usual) == (result > @due())
+  claim if result > @due() { usual == @due() and lot_left - result < @scale.step() }
+
+  without_scrap = @usual_ask(lot_left)
+  with_scrap = round_down(lot_left, @scale.step())
+  if without_scrap == 0 or with_scrap - without_scrap > largest_scrap { return without_scrap }
+
+  // Saving a scrap is never worth a rescue, or an ask that the scale can't take.
+  if @poured + with_scrap > @most() { return without_scrap }
+  if @scale is :small(small) and with_scrap > small.most { return without_scrap }
+  with_scrap
 }
 
 // Returns the lowest and the highest reading that would bring a short ingredient on target.
@@ -225,7 +254,7 @@ pub fn Recipe.size_after(self, size: Size, poured: [Size], scales: [Scale]) -> S
 }
 
 // With a 1 g step, no small scale and no line's own tolerance, the scales change nothing. Every
-// size and hold is worked out from these figures and the stock.
+// size and hold is worked out from these figures and the stock. The ask is the one with no scrap.
 pub proof fn a_gram_scale_changes_nothing(
   recipe: Recipe,
   planned: Size,
@@ -240,6 +269,6 @@ pub proof fn a_gram_scale_changes_nothing(
     portion.scale == :kettle(1)
       and portion.slack == max(1, portion.target * recipe.tolerance.units / 1000)
       and portion.due() == (if missing > portion.slack { missing } else { 0 })
-      and portion.ask(lot_left) == min(portion.due(), lot_left)
+      and portion.ask(lot_left, 0) == min(portion.due(), lot_left)
   }
 }

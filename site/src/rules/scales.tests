@@ -4,7 +4,7 @@ import ./batch { Batch }
 import ./examples { chili_sauce, march, noon_on, stocked_pantry }
 import ./kitchen { Kitchen, Refusal }
 import ./proportions { targets }
-import ./recipe { Tolerance }
+import ./recipe { Scrap, Tolerance }
 
 fn kitchen_with(scales: Scales) -> Kitchen {
   Kitchen { name: "Test", capacity: 25_000, scales, pantry: stocked_pantry() }
@@ -36,8 +36,8 @@ test "a backup is refused if it has scales that couldn't be entered" {
 }
 
 // The slow, plain way to find an ask: add a step for as long as that comes nearer to the target,
-// and the scale and the lot allow it.
-fn ask_by_counting(batch: Batch, line: Size, lot_left: Size) -> Int {
+// and the scale and the lot allow it. Then count the steps that are left in the lot as its scrap.
+fn ask_by_counting(batch: Batch, line: Size, lot_left: Size, largest_scrap: Int) -> Int {
   var step: Int = batch.scales.kettle_step, limit: Int = lot_left
   if batch.scales.small is some(small)
       and targets(batch.recipe.parts(), batch.planned)[line] <= small.most {
@@ -52,13 +52,19 @@ fn ask_by_counting(batch: Batch, line: Size, lot_left: Size) -> Int {
   var ask = 0
   while ask + step <= limit and (missing - ask - step).abs() < (missing - ask).abs() { ask += step }
 
-  ask
+  var scrap = 0
+  while ask + scrap + step <= lot_left { scrap += step }
+
+  over = ask + scrap - missing
+  is_on_target = over <= step or over * 1000 <= target * tolerance.units
+  if scrap <= largest_scrap and is_on_target and ask + scrap <= limit { ask + scrap } else { ask }
 }
 
 type StepIndex = Int where 0 <= it <= 6
 type Hundreds = Int where 1 <= it <= 60
 type Planned = Int where 2_500 <= it <= 15_000
 type Spill = Int where 1 <= it <= 4_000
+type Leftover = Int where 0 <= it <= 150
 
 test "after any spill that doesn't hold it, a batch is finished by pouring what's asked" (
   coarse: StepIndex,
@@ -67,6 +73,8 @@ test "after any spill that doesn't hold it, a batch is finished by pouring what'
   own: [Tolerance?; 3],
   planned: Planned,
   spills: [Spill?; 4],
+  largest_scrap: Scrap,
+  leftovers: [Leftover?; 3],
 ) {
   small = if fine < coarse {
     some(SmallScale { step: all_steps[fine], most: 100 * hundreds })
@@ -75,6 +83,7 @@ test "after any spill that doesn't hold it, a batch is finished by pouring what'
   }
 
   var kitchen = kitchen_with(Scales { kettle_step: all_steps[coarse], small })
+  kitchen.largest_scrap = largest_scrap
   var recipe = chili_sauce()
   for i, tolerance in own { recipe.lines[i].tolerance = tolerance }
   kitchen.start(recipe, planned, "", march(15))
@@ -83,6 +92,14 @@ test "after any spill that doesn't hold it, a batch is finished by pouring what'
   }
 
   spilled = copy (kitchen.batch else panic("it was started"))
+
+  // A lot would seldom come this close to what's due by chance.
+  for line, portion in kitchen.weighing(spilled, march(15)).portions() {
+    if leftovers[line] is some(grams) {
+      kitchen.pantry.set_left([0, 2, 3][line], portion.due() + grams)
+    }
+  }
+
   if kitchen.weighing(spilled, march(15)).advice().is_held() { return }
   loop {
     current = copy (kitchen.batch else panic("it was started"))
@@ -96,12 +113,13 @@ test "after any spill that doesn't hold it, a batch is finished by pouring what'
       march(15),
       portion.scale.step(),
     )[0]
-    expect portion.ask(lot.left) == ask_by_counting(current, line, lot.left)
-    kitchen.record(line, lot.id, portion.ask(lot.left), noon_on(15), is_from_scale: true)
+    ask = portion.ask(lot.left, largest_scrap)
+    expect ask == ask_by_counting(current, line, lot.left, largest_scrap)
+    kitchen.record(line, lot.id, ask, noon_on(15), is_from_scale: true)
   }
 
   kitchen.finish(noon_on(15))
   for line in 0..3 {
-    expect ask_by_counting(kitchen.sheets[0].batch, line, 25_000) == 0
+    expect ask_by_counting(kitchen.sheets[0].batch, line, 25_000, largest_scrap) == 0
   }
 }

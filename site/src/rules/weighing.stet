@@ -1,6 +1,6 @@
 // What to tell the cook next. This works on plain numbers, so the page can also ask it what would
 // happen after a reading that hasn't been recorded yet.
-import ./recipe { Portion, Recipe }
+import ./recipe { Portion, Recipe, Scrap }
 import ./scales { Scale }
 
 // A batch that's under way. `poured` and `stock` have the grams of each of the recipe's lines that
@@ -156,15 +156,17 @@ proof fn due_falls_with_a_pour(before: Portion, after: Portion, grams: Size) {
 fn Weighing.total_due(self) -> Size { @portions().sum(portion => portion.due()) }
 
 // Pouring an ask is such a careful pour, and leaves less to go. So the asks come to an end.
-pub fn each_ask_leaves_less_to_go(weighing: Weighing, line: Size, lot_left: Size) -> Bool {
+pub fn each_ask_leaves_less_to_go(weighing: Weighing, line: Size, lot_left: Size, largest_scrap: Scrap) -> Bool {
   require line < weighing.recipe.lines.size
   claim result
 
   portions = weighing.portions()
   if weighing.advice().is_held() or portions.any(portion => portion.is_over()) { return true }
-  grams = portions[line].ask(lot_left)
+  grams = portions[line].ask(lot_left, largest_scrap)
   if grams == 0 { return true }
-  if grams > weighing.stock[line] { return false }
+
+  // What's due is in stock. So is the scrap of any offered lot, by `every_ask_can_be_poured`.
+  if grams > weighing.stock[line] { return grams > portions[line].due() }
 
   next = weighing.after(line, grams)
   prove next.size == weighing.size

@@ -31,8 +31,8 @@ pub view PourForm(batch: Batch, weighing: Weighing, line: Size, on.record) {
   }
 
   live portion = weighing.portions()[line]
-  live ask = @portion.ask(@lot?.left else @portion.due())
-  live verdict = judge(weighing, line, @lot, @typed)
+  live ask = @portion.ask(@lot?.left else @portion.due(), store.kitchen.largest_scrap)
+  live verdict = judge(weighing, line, @lot, @ask, @typed)
 
   fn record() {
     if not @verdict.can_record() { return }
@@ -72,6 +72,7 @@ pub view PourForm(batch: Batch, weighing: Weighing, line: Size, on.record) {
       <Practice
         weighing={weighing}
         line={line}
+        ask={@ask}
         lot_left={source.left}
         on.choose={@typed = "{value}"}
       />
@@ -127,6 +128,9 @@ fn describe_ask(portion: Portion, lot: Lot?, ask: Size) -> Text {
   (lowest, highest) = portion.on_target()
   range = "From {lowest.with_commas()} to {grams(highest)} is on target."
   if ask == portion.due() { return range }
+  if ask > portion.due() {
+    return "That uses up this lot, with {grams(ask - portion.due())} extra. {range}"
+  }
 
   (why, whence) = match lot.map(source => source.left - ask) {
     some(0) => ("That empties this lot", "from another")
@@ -179,7 +183,7 @@ data Verdict { tone: Tone, text: Text }
 
 fn Verdict.can_record(self) -> Bool { @tone is not :waiting | :invalid }
 
-fn judge(weighing: Weighing, line: Size, lot: Lot?, typed: Str) -> Verdict {
+fn judge(weighing: Weighing, line: Size, lot: Lot?, ask: Size, typed: Str) -> Verdict {
   source = lot else return Verdict { tone: :invalid, text: "Choose the lot that you poured from." }
   if typed.is_blank() {
     return Verdict { tone: :waiting, text: "Type what the scale shows." }
@@ -198,10 +202,10 @@ fn judge(weighing: Weighing, line: Size, lot: Lot?, typed: Str) -> Verdict {
     return Verdict { tone: :invalid, text }
   }
 
-  judge_reading(weighing, line, source, reading)
+  judge_reading(weighing, line, ask, reading)
 }
 
-fn judge_reading(weighing: Weighing, line: Size, lot: Lot, reading: Grams) -> Verdict {
+fn judge_reading(weighing: Weighing, line: Size, ask: Size, reading: Grams) -> Verdict {
   next = weighing.after(line, reading)
   still_due = next.portions()[line].due()
   portion = weighing.portions()[line]
@@ -211,7 +215,7 @@ fn judge_reading(weighing: Weighing, line: Size, lot: Lot, reading: Grams) -> Ve
     :stock_too_low => (Tone.lost, "{over} over. There's too little approved stock to rescue that.")
     _ if next.size > weighing.size =>
       (Tone.rescued, "{over} over. The batch will grow to {kilos(next.size)}.")
-    _ if still_due > 0 and reading == portion.ask(lot.left) => (
+    _ if still_due > 0 and reading == ask => (
       Tone.on_target,
       "Just as asked, with {grams(still_due)} to go. You'll be asked for the rest.",
     )

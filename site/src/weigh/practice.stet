@@ -3,7 +3,7 @@ import ../rules/weighing { Weighing }
 
 // Readings for someone who's trying the sample kitchen with no scale. Each is offered only if the
 // lot has that much left, and it would do what it says.
-pub view Practice(weighing: Weighing, line: Size, lot_left: Size, on.choose: Int) {
+pub view Practice(weighing: Weighing, line: Size, ask: Size, lot_left: Size, on.choose: Int) {
   live portion = weighing.portions()[line]
   live limit = weighing.rescue_limit(line)
   live step = @portion.scale.step()
@@ -13,9 +13,7 @@ pub view Practice(weighing: Weighing, line: Size, lot_left: Size, on.choose: Int
 
   <p class="practice">
     "No scale at hand? Try "
-    <button type="button" class="small" on.click={on.choose(@portion.ask(lot_left))}>
-      "on target"
-    </button>
+    <button type="button" class="small" on.click={on.choose(ask)}>"on target"</button>
     if @portion.poured + @overpour > @portion.most() {
       <button type="button" class="small" on.click={on.choose(@overpour)}>"an overpour"</button>
     }
