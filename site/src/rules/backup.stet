@@ -3,6 +3,7 @@ import json
 import ./batch { Batch }
 import ./kitchen { Kitchen, Refusal }
 import ./pantry { Lot, Pantry, Product }
+import ./scales { Scales, SmallScale, Step }
 
 // Every reading, struck out or not, is from the lot that it names.
 spec fn is_traceable(batch: Batch, pantry: Pantry) -> Bool {
@@ -83,12 +84,35 @@ fn lost_by_lot(here: Pantry, backup: Pantry, lot: Lot) -> Withdrawal? {
   if is_freed or not knows_of(backup, withdrawal) { withdrawal } else { none }
 }
 
+// What one of the kitchen's scales would become.
+pub type ScaleChange = kettle_step(Step) | small(SmallScale?)
+
+fn scale_changes(here: Scales, backup: Scales) -> List<ScaleChange> {
+  var changes = List<ScaleChange>()
+  if here.kettle_step != backup.kettle_step { changes.push(:kettle_step(backup.kettle_step)) }
+  if here.small != backup.small { changes.push(:small(backup.small)) }
+  changes
+}
+
 // What a restore would lose, which its question has to say first. `open_batch` is the number of the
 // batch in the kettle, unless the backup has that just as it is.
-pub data Losses { withdrawals: List<Withdrawal>, sheets: Size, open_batch: Int? }
+pub data Losses {
+  withdrawals: List<Withdrawal>,
+  sheets: Size,
+  open_batch: Int?,
+  scales: List<ScaleChange>,
+}
 
 pub fn losses(here: Kitchen, backup: Kitchen) -> Losses {
   claim result.sheets == here.sheets.count(sheet => not backup.sheets.has(sheet))
+
+  // It names just the scales that would change, each as the backup has it.
+  claim every change: ScaleChange {
+    result.scales.has(change) == (match change {
+      :kettle_step(step) => step == backup.scales.kettle_step and step != here.scales.kettle_step
+      :small(small) => small == backup.scales.small and small != here.scales.small
+    })
+  }
 
   // It names each withdrawal that the backup doesn't have, and none that was never made.
   claim every withdrawal: Withdrawal {
@@ -123,6 +147,7 @@ pub fn losses(here: Kitchen, backup: Kitchen) -> Losses {
     withdrawals,
     sheets: here.sheets.count(sheet => not backup.sheets.has(sheet)),
     open_batch: if here.batch == backup.batch { none } else { here.batch?.number },
+    scales: scale_changes(here.scales, backup.scales),
   }
 }
 

@@ -7,9 +7,10 @@ import time { Date }
 import uploads
 import widgets/dialog
 import widgets/toasts
-import ../rules/backup { Losses, losses, read_backup }
+import ../rules/backup { Losses, ScaleChange, losses, read_backup }
 import ../rules/kitchen { Kitchen }
 import ../store
+import ../words { grams }
 
 pub view Backups() {
   var cutoff: Date? = none
@@ -83,6 +84,8 @@ fn describe(lost: Losses) -> Text {
     text.add(" Batch {number}, as it is now in the kettle, would be lost.")
   }
 
+  for change in lost.scales { text.add(" {describe_scale(change)}") }
+
   names = lost.withdrawals.map(
     it => "{it.product.ingredient} from {it.product.supplier}, certificate {it.certificate}"
   )
@@ -90,6 +93,14 @@ fn describe(lost: Losses) -> Text {
   if names.is_empty() { return text }
   these = if names.size == 1 { "This withdrawal" } else { "These withdrawals" }
   "{text} {these} would be lost: {names.join("; ")}."
+}
+
+fn describe_scale(change: ScaleChange) -> Text {
+  match change {
+    :kettle_step(step) => "The kettle scale's step would become {grams(step)}."
+    :small(some(small)) => "The small scale would be one that takes up to {grams(small.most)}, in steps of {grams(small.step)}."
+    :small(none) => "There would no longer be a small scale."
+  }
 }
 
 fn confirm_restore(other: Kitchen, lost: Losses) -> Bool {

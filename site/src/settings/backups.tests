@@ -1,7 +1,7 @@
 import test_tabs { BrowserTab, css, open_tab }
 import ../steps {
-  asked, largest_scrap, make_plain_batch, pour, pour_each, rows, save_entry, set_largest_scrap,
-  set_step, start_batch, started_tab, strike_last, tab_with_scrap, tab_with_step,
+  asked, enter_small_scale, largest_scrap, make_plain_batch, pour, pour_each, rows, save_entry,
+  set_largest_scrap, set_step, start_batch, started_tab, strike_last, tab_with_scrap, tab_with_step,
   tab_with_two_scales, withdraw,
 }
 
@@ -196,4 +196,47 @@ test "a backup or a saved kitchen from before scraps has a largest scrap of 0" {
   }
 
   expect largest_scrap(tab) == "0" and tab.count(css(".storage-problem")) == 0
+}
+
+test "a restore says what the kettle scale's step would become, unless that's no change" {
+  tab = tab_with_scrap(40)
+  backup = back_up(tab)
+  set_largest_scrap(tab, 0)
+  set_step(tab, 10)
+  open_backup(tab, backup)
+  expect losses_told(tab) == "No sheets would be lost. The kettle scale's step would become 1 g."
+  tab.click("Replace everything")
+  expect largest_scrap(tab) == "40" and tab.value("Kettle scale's step") == "1"
+  open_backup(tab, backup)
+  expect losses_told(tab) == "No sheets would be lost."
+}
+
+test "a restore says if the small scale would come, change or go" {
+  (plain, two_scales) = (back_up(open_tab("/")), back_up(tab_with_two_scales()))
+  small = "The small scale would be one that takes up to 1,600 g, in steps of 1 g."
+  tab = open_tab("/kitchen")
+  for (step, most) in [(1, "2000"), (5, "1600")] {
+    enter_small_scale(tab, step, most)
+    tab.click("Save the scales")
+    open_backup(tab, two_scales)
+    expect losses_told(tab) == "No sheets would be lost. {small}"
+    tab.click("Cancel")
+  }
+
+  open_backup(tab, plain)
+  expect losses_told(tab)
+    == "No sheets would be lost. The kettle scale's step would become 1 g. There would no longer be a small scale."
+  tab.click("Replace everything")
+  open_backup(tab, two_scales)
+  expect losses_told(tab)
+    == "No sheets would be lost. The kettle scale's step would become 20 g. {small}"
+}
+
+test "a question that was left open doesn't change a scale that it didn't name" {
+  tab = open_tab("/")
+  open_backup(tab, back_up(tab))
+  set_step(open_tab("/"), 10)
+  tab.click("Replace everything")
+  expect tab.is_visible("That has changed in another tab, so nothing was done.")
+  expect tab.value("Kettle scale's step") == "10"
 }
