@@ -168,6 +168,40 @@ dialog:has(.draft-lines) { width: min(42rem, 100vw - 1.5rem); max-width: none }
   h1 { font-size: 1.55rem }
 }
 
+/* On a phone, each of these rows takes two lines. So do the headings, which sit over their figures. */
+@media screen and (max-width: 720px) {
+  .two-lines :is(table, thead, tbody) { display: block }
+
+  .two-lines tr {
+    display: grid;
+    gap: 0 0.25rem;
+    align-items: baseline;
+    padding-block: 0.4rem;
+    border-bottom: 1px solid var(--border);
+  }
+
+  .two-lines :is(th, td) {
+    height: auto;
+    padding: 0;
+    border: 0;
+    box-shadow: none;
+    font-size: 0.85rem;
+    white-space: normal;
+    overflow-wrap: anywhere;
+  }
+
+  .two-lines tr > :first-child { grid-area: 1 / 1 / 2 / -2 }
+  .two-lines td:first-child { font-size: 1rem; font-weight: 600 }
+  .two-lines td :is(small, .badge) { display: inline; font-size: 0.75rem }
+
+  .needs tr { grid-template-columns: minmax(0, 1fr) auto 5rem }
+  .needs tr > :nth-child(3) { text-align: start }
+
+  .proportion-table tr { grid-template-columns: 3.5rem 3.5rem minmax(0, 1fr) 5rem }
+  .proportion-table tr > :nth-child(4) { grid-area: 1 / -2 }
+  .proportion-table tr > :nth-child(2) { text-align: start }
+}
+
 @media print {
   .shell > header, .sample-note button { display: none }
   .sample-note { margin: 0 0 1rem }

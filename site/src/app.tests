@@ -1,6 +1,6 @@
-import test_tabs { css, open_tab }
+import test_tabs { BrowserTab, css, open_tab }
 import ./steps {
-  finished_tab, pour_as_asked, pour_each, set_own_tolerance, start_batch, started_tab,
+  finished_tab, pour_as_asked, pour_each, rows, set_own_tolerance, start_batch, started_tab,
   tab_with_two_scales,
 }
 
@@ -41,7 +41,7 @@ test "the scales and tolerances fit a phone, a small window and paper" {
   set_time_limit(120s)
   tab = tab_with_two_scales()
   tab.reload()  // This clears the toasts, which would cover a button.
-  tab.resize(each(360, 880), 740)
+  tab.resize(each(360, 721, 880), 740)
   expect not tab.overflows_horizontally(css("html"))
   set_own_tolerance(tab, 5, "2")
   tab.click("Edit Sos Cili")
@@ -60,6 +60,51 @@ test "the scales and tolerances fit a phone, a small window and paper" {
   tab.resize(700, 1000)
   tab.set_printing(true)
   expect not tab.overflows_horizontally(css(".proportion-table"))
+}
+
+// Returns a table's headings as a phone shows them, line by line. It checks that each of the five
+// rows takes just two lines, and has every figure under its own heading.
+fn two_line_headings(tab: BrowserTab, table: Str) -> List<Text> {
+  expect not tab.overflows_horizontally(css("html")) and not tab.overflows_horizontally(css(table))
+  expect tab.bounding_boxes(css("{table} tbody tr")).map(row => row.height < 64.0)
+    == List.filled(5, true)
+
+  top_line = tab.bounding_boxes(css("{table} tr > :first-child"))
+  var lines: List<List<Text>> = [[], []]
+  for column, heading in tab.texts(css("{table} th")) {
+    cells = tab.bounding_boxes(css("{table} tr > :nth-child({column + 1})"))
+    is_below =
+      List.filled_by(cells.size, i => cells[i].y > top_line[i].y + top_line[i].height - 1.0)
+    expect is_below == List.filled(6, is_below[0])
+    expect cells.all(cell => cell.x == cells[0].x)
+      or cells.all(cell => cell.x + cell.width == cells[0].x + cells[0].width)
+    lines[if is_below[0] { 1 } else { 0 }].push(heading)
+  }
+
+  lines.map(headings => headings.join(" | "))
+}
+
+test "on a phone, each ingredient takes two lines in the planner and on the sheet" {
+  set_time_limit(120s)
+  has_small_scale = each(false, true)
+  tab = if has_small_scale { tab_with_two_scales() } else { open_tab("/") }
+  tab.visit("/")
+  tab.resize(390, 800)
+  for kilos in ["28", "20"] {  // The vinegar is short at 28 kg.
+    tab.type("Batch size in kg", kilos)
+    expect two_line_headings(tab, ".needs")
+      == ["Ingredient | Target", "Approved stock | Step | Tolerance"]
+  }
+
+  step = if has_small_scale { "1 g small scale" } else { "1 g" }
+  expect rows(tab, ".needs", [1, 2, 3, 4, 5])[3] == "Garlic | 1,600 g | 12,000 g | {step} | ±8 g"
+  tab.click("Start weighing")
+  pour_each(tab, ["9000", "6000", "3000", "1600", "400"])
+  tab.click("Finish the batch")
+  expect two_line_headings(tab, ".proportion-table")
+    == ["Ingredient | Weight", "Recipe | Batch | Step | Tolerance"]
+  expect rows(tab, ".proportion-table", [1, 2, 3, 4, 5, 6])[3]
+    == "Garlic | 8.00% | 8.00% | 1,600 g | {step} | ±8 g"
 }
 
 test "random clicks and typing never break the page" {

@@ -162,7 +162,7 @@ view Needs(trial: Weighing) {
   ]
   live table = data_table.table(@needs, need => need.ingredient, @columns, all_rows)
 
-  <data_table.Table table={@table} label="Ingredients" class="needs">
+  <data_table.Table table={@table} label="Ingredients" cards={false} class="needs two-lines">
     view cell(need, field) {
       match field {
         "ingredient" => <span><Swatch color={need.color}/>{need.ingredient}</span>
