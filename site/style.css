@@ -192,7 +192,7 @@ dialog:has(.draft-lines) { width: min(42rem, 100vw - 1.5rem); max-width: none }
 
   .two-lines tr > :first-child { grid-area: 1 / 1 / 2 / -2 }
   .two-lines td:first-child { font-size: 1rem; font-weight: 600 }
-  .two-lines td :is(small, .badge) { display: inline; font-size: 0.75rem }
+  .two-lines td :is(small, .badge) { display: inline; margin: 0; font-size: 0.75rem }
 
   .needs tr { grid-template-columns: minmax(0, 1fr) auto 5rem }
   .needs tr > :nth-child(3) { text-align: start }
