@@ -4,7 +4,7 @@ import test_tabs { BrowserTab, css, open_tab }
 import ./rules/examples { amend, chili_sauce, from_ali, march, noon_on, stocked_pantry }
 import ./rules/recipe { Line }
 import ./rules/scales { SmallScale }
-import ./steps { asked, pour, rows, withdraw }
+import ./steps { asked, pour, pour_as_asked, rows, withdraw }
 
 fn tab_with(saved: Kitchen) -> BrowserTab {
   tab = open_tab("/")
@@ -211,4 +211,32 @@ test "a long search for a batch that suits the scales doesn't hold up the page" 
   tab.click("1,980.2 kg")
   tab.click("Start weighing")
   expect asked(tab) == "Vinegar 396 g"
+}
+
+test "the largest batch takes the largest scrap of each of 24 lots, and fits a phone"
+    with test_tabs {
+  set_time_limit(120s)
+  var huge = huge_kitchen()
+  lines = List.filled_by(24, i => Line {
+    ingredient: ["Vinegar", "Sugar", "Chili"].get(i) else "Spice {i} ".pad_end(40, fill: 'w'),
+    part: if i == 0 { 75 } else { 1 },
+    color: :salt,
+  })
+
+  stock_spices(edit huge, lines)
+  (huge.recipes, huge.largest_scrap) = ([Recipe { ..chili_sauce(), lines, tolerance: 5.0 }], 500)
+  for line, portion in huge.trial(huge.recipes[0], 1_900_000, march(15)).portions() {
+    lot_id = huge.pantry.offered(lines[line].ingredient, march(15))[0].id
+    huge.pantry.set_left(lot_id, portion.target + 500)
+  }
+
+  tab = tab_with(huge)
+  tab.resize(390, 800)
+  tab.type("Batch size in kg", "1900")
+  expect not tab.overflows_horizontally(css(".needs"))
+  tab.click("Start weighing")
+  expect pour_as_asked(tab).size == 24
+  tab.click("Finish the batch")
+  expect tab.texts(css(".figures dd"))[..2] == ["1,912,000 g", "Planned as 1,900 kg"]
+  expect not tab.overflows_horizontally(css(".proportion-table"))
 }
