@@ -52,6 +52,7 @@ Everything is kept in that browser alone, so download a backup under Kitchen now
 - **With a 1 g step, no small scale and no ingredient's own tolerance,** every size, ask and hold is
   as it was before there were scales, apart from an ask that takes a scrap.
 - **On a phone, each ingredient takes two lines,** in the planner and in the sheet's proportions.
+  The headings take two lines too, each over its figure. A long name wraps, and isn't cut off.
 
 ## The scrap at the bottom of a lot
 
@@ -94,9 +95,10 @@ The claims are in site/src/rules. They cover every call that returns, so not one
 | Nothing has to come out | Whatever was poured, no ingredient is above its target and tolerance at the batch's size. The advice only adds, asks only for what's short, and leaves nothing short. | recipe, batch, weighing |
 | A correction never overfills the kettle | Pours are advised only if the batch would fit with each of them at the top of its tolerance, and approved lots have enough. An ingredient that's done counts as what was poured. A batch is held exactly when one of those fails, or a reading from an unapproved lot stands. An advised pour of whole steps that's on target or short never makes the batch grow, holds it or passes the fill line. | weighing, pantry, kitchen |
 | Each ingredient has its scale and tolerance | A batch starts with the kitchen's scales, and no everyday step changes a batch's. An ingredient is on the small one just if its planned target is no more than that takes. Its tolerance is its own or else the recipe's, rounded down, and is widened to one step just if it's less. | recipe, batch, kitchen, records |
-| Every ask can be weighed | What's due is the nearest whole steps, and the fewer on a tie. In a batch that isn't held, whatever is due has an approved lot with a step left. The ask from it is whole steps, at least one, no more than the small scale takes or the lot has, and is accepted as a reading. It's all that's due, unless it's a full load or the lot's last whole steps. The on-target range is just the whole steps that are within the tolerance. | scales, recipe, pantry, kitchen_laws |
-| Pouring what's asked finishes the batch | In a batch that isn't held, each ask that's poured keeps the size, holds nothing, stays within the fill line and leaves less to go. With nothing to go, it can be finished. That's so long as the stock, the approvals and the kettle aren't changed meanwhile. | weighing, kitchen, kitchen_laws |
-| A 1 g scale changes nothing | With no small scale and no own tolerance, each tolerance, amount due and ask is what the earlier rules gave. That sizes and holds then match the earlier page's is only tested. | recipe |
+| Every ask can be weighed | What's due is the nearest whole steps, and the fewer on a tie. In a batch that isn't held, whatever is due has an approved lot with a step left. The ask from it is whole steps, at least one, no more than the small scale takes or the lot has, and is accepted as a reading. Before any scrap, it's all that's due, unless it's a full load or the lot's last whole steps. The on-target range is just the whole steps that are within the tolerance. | scales, recipe, pantry, kitchen_laws |
+| A scrap is asked for if it can go in | An ask is all of its lot's whole steps if something is due, the usual ask would leave no more than the largest scrap of them, and they're within the tolerance and the small scale's most. Otherwise it's the usual ask, as it always is at 0. An ask that's more than what's due leaves less than a step in its lot, and the difference is just the scrap. | recipe |
+| Pouring what's asked finishes the batch | In a batch that isn't held, each ask that's poured, with any scrap, keeps the size, holds nothing, stays within the fill line and leaves less to go. With nothing to go, it can be finished. That's so long as the stock, the approvals and the kettle aren't changed meanwhile. | weighing, kitchen, kitchen_laws |
+| A 1 g scale changes nothing | With no small scale, no own tolerance and a largest scrap of 0, each tolerance, amount due and ask is what the earlier rules gave. That sizes and holds then match the earlier page's is only tested. | recipe |
 | Only approved lots are offered | An ingredient's offered lots are just those with something left, whose entry on the kitchen's list is in date and not withdrawn, and which aren't withheld for good. Its other lots on the shelf are listed as withheld. A pour gets just the offered lots that have a step left, and each counts as stock for its whole steps. A reading names an approval only if its lot was offered. | pantry, batch, kitchen |
 | A withdrawal stands | Short of a restore, no change to the list or the lots frees a withdrawn lot, except unticking its entry under the same number. Saving a withdrawn entry under another number withholds just that product's lots so far, and they stay so. A new lot follows its entry. | pantry |
 | An unapproved lot is never bottled | A reading from a withheld lot is recorded with no approval. While it stands, nothing is asked for and the batch can't be finished, whatever the list says later. | batch, weighing, kitchen |
@@ -104,12 +106,12 @@ The claims are in site/src/rules. They cover every call that returns, so not one
 | Good work isn't refused | A batch starts if the kettle is free, it wouldn't be held and each target is five steps or more. A reading is accepted, asked for or not, if its lot is of one of the recipe's ingredients, has that much and is approved or not as the cook was told, unless the batch is already over 2,000 kg, or it's from the scale and isn't whole steps. A batch that's complete can be finished, and any can be stopped. A refusal changes nothing. | kitchen |
 | A reading does what was foretold | The size, the amounts and the stock that are worked out for a typed reading of whole steps from an approved lot are just those that recording it gives, on the same day and in the same kitchen. | weighing, kitchen_laws |
 | A mistyped reading can be struck out | Straight after the reading, that puts the batch's size, its pours and its lot back as they were. The reading stays on the record, and joins those to be entered again. | batch, kitchen, kitchen_laws |
-| The grams add up | A batch's totals by lot, and by ingredient, each add up to its weight. A reading takes its grams from one lot and no other, and striking it out gives them back, unless the lot has been recounted since. | batch, kitchen |
+| The grams add up | A batch's totals by lot, and by ingredient, each add up to its weight. A reading takes just its own grams, whatever was asked for, from one lot and no other, and striking it out gives them back, unless the lot has been recounted since. | batch, kitchen |
 | A count stands | A recount sets one lot, and is refused just if that lot has changed since it was seen. Striking out an earlier reading doesn't add to it. | kitchen, kitchen_laws |
 | The sheet lists every lot | A finished or stopped batch's sheet has all of its pours and struck readings, and earlier sheets are left alone. Only a batch with neither gets no sheet. The rows for the sheet and the archive have each lot that went in and no other, with its supplier, certificate and grams, and add up to the batch's weight. The CSV's rows begin with those, and add up the same. | kitchen, lot_rows |
 | A finished batch is right | It can't be finished with an ingredient outside its tolerance, or past the fill line. The bottles for a weight hold all of it, with none empty. | kitchen, bottles |
 | Sheets never vanish unasked | Each step that the page saves, apart from emptying, restoring and deleting sheets, leaves every sheet as it was. The open batch stays in the kettle with its readings, or goes on the next sheet, or is canceled at the kettle if it has none. Deleting sheets takes just those from before the day. | records |
-| A restore says what it loses | It counts the sheets that the backup lacks, and names each withdrawal that the backup lacks, and one for each product with a withdrawn lot that it would free. It's refused just if that's no longer what was told. The next number never falls, and the open batch's is no lower than that was. All else is the backup's. | backup |
+| A restore says what it loses | It counts the sheets that the backup lacks, and names each withdrawal that the backup lacks, and one for each product with a withdrawn lot that it would free. It names just the scales that would change, as the backup has them. It's refused just if that's no longer what was told. The next number never falls, and the open batch's is no lower than that was. All else is the backup's. | backup |
 | A backup's pours have their lots | A file that reads as a kitchen is accepted just if each reading, struck or not, names a lot that it has, with that code and product. | backup |
 
 It's also proved, in app.stet, that emptying the kitchen, restoring a backup and deleting sheets
@@ -130,26 +132,27 @@ apart or more. The sentence under a typed reading is worked out for that very re
 **Checked as the page runs.** Arithmetic that would overflow stops that step. A saved kitchen or a
 backup is refused if a pour names an approval that wasn't current, or is for another ingredient, a
 bottled sheet has an unapproved lot, the lots aren't numbered in order, a recipe repeats an
-ingredient, or a reading, the kettle, a scale or a recipe is outside its limits. Its history isn't
-replayed, so a file that was edited by hand can have any stock or size, or two batches with one
-number. Only a backup is checked for a pour from no lot. A kitchen that already has one still opens,
-but that reading can't be struck out, and its backups are refused until the batch is stopped and its
-sheet deleted.
+ingredient, or a reading, the kettle, a scale, the largest scrap or a recipe is outside its limits.
+Its history isn't replayed, so a file that was edited by hand can have any stock or size, or two
+batches with one number. Only a backup is checked for a pour from no lot. A kitchen that already has
+one still opens, but that reading can't be struck out, and its backups are refused until the batch
+is stopped and its sheet deleted.
 
 **Only tested:**
 
 - All that the page draws, including the wording for a typed reading, the order of the lot rows, a
   sheet's percentages and notes, and which weight its bottles are counted from.
 - The wording of the warnings and of a restore's question, and a sheet's size and tolerances.
-- The gauge's zones, the sample's readings to try, and the reason that's given for a partial ask.
+- The gauge's zones, the sample's readings to try, and what's said of a partial ask or a scrap.
 - Which lot a form starts on, and which struck reading a new one takes the place of.
 - Writing the rows out as CSV, and reading what's typed.
-- That a screen passes on the chosen lot and the kitchen's own date, and refuses a reading, fix,
-  stop, count, approval or recipe edit that another tab has made out of date.
-- The forms for scales, lots, the halal list and recipes, and matching a name or a certificate's
-  number to one in use. That includes keeping an entry on the list once it has had lots, so that it
-  can be withdrawn.
-- That a kitchen or a backup from before scales opens with a 1 g step.
+- That a screen passes on the chosen lot, the largest scrap and the kitchen's own date, and refuses a
+  reading, fix, stop, count, approval or recipe edit that another tab has made out of date.
+- The forms for scales, the largest scrap, lots, the halal list and recipes, and matching a name or a
+  certificate's number to one in use. That includes keeping an entry on the list once it has had
+  lots, so that it can be withdrawn.
+- That a kitchen or a backup from before scales opens with a 1 g step, and one from before scraps
+  with a largest scrap of 0.
 - Saving, a backup's file, and working in two tabs. If two save within a few milliseconds, one
   change can be lost, since a browser has no lock on its storage.
 
@@ -167,7 +170,9 @@ The printed layout was only checked by eye, apart from the width of the table of
 - **With a coarser step than 1 g, the planner offers only a largest batch that can start.** That's
   less than the kettle allows if an ingredient would be too much for the small scale, but under five
   steps of the kettle's.
-- **A restore brings the backup's scales,** so an older backup sets the step back to 1 g.
+- **A restore brings the backup's scales and largest scrap,** so an older backup sets them back to
+  1 g and 0. Its question tells of the scales, but not of the largest scrap.
+- **A scrap's extra grams count from the usual ask,** which is whole steps, and not from the target.
 - **A rescue needs room for its tolerance, and stock for all that's due,** so a batch can be held
   for one step that it could do without.
 - **An overpour that can't be rescued is still recorded,** since it's in the kettle. A stopped batch
