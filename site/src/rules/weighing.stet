@@ -156,7 +156,12 @@ proof fn due_falls_with_a_pour(before: Portion, after: Portion, grams: Size) {
 fn Weighing.total_due(self) -> Size { @portions().sum(portion => portion.due()) }
 
 // Pouring an ask is such a careful pour, and leaves less to go. So the asks come to an end.
-pub fn each_ask_leaves_less_to_go(weighing: Weighing, line: Size, lot_left: Size, largest_scrap: Scrap) -> Bool {
+pub fn each_ask_leaves_less_to_go(
+  weighing: Weighing,
+  line: Size,
+  lot_left: Size,
+  largest_scrap: Scrap,
+) -> Bool {
   require line < weighing.recipe.lines.size
   claim result
 

@@ -84,7 +84,12 @@ pub view ProportionTable(sheet: Sheet) {
   ]
   live table = data_table.table(@rows, row => row.ingredient, @columns, all_rows)
 
-  <data_table.Table table={@table} label="Proportions" cards={false} class="proportion-table two-lines">
+  <data_table.Table
+    table={@table}
+    label="Proportions"
+    cards={false}
+    class="proportion-table two-lines"
+  >
     view cell(row, field) {
       match field {
         "ingredient" => <span><Swatch color={row.color}/>{row.ingredient}</span>
