@@ -87,32 +87,34 @@ Everything is kept in that browser alone, so download a backup under Kitchen now
 
 ## The rules, and what's proved
 
-The claims are in site/src/rules. They cover every call that returns, so not one that overflows.
+The claims are in site/src/rules. They go by the readings that stand, which are those that were
+typed and not struck out. So a pour that's struck out and never entered again counts for nothing,
+though it may be in the kettle. What the screens show, and saving in the browser, are only tested.
 
 | Rule | What's proved | Where |
 |-|-|-|
-| A rescue is the smallest larger batch | When a reading is recorded, the batch keeps the size that it had, unless that takes an ingredient beyond its tolerance. Then the new size is larger, and is the least, to the gram, at which each ingredient that was beyond its tolerance is no more than its exact share, and none is above its target and tolerance. The targets add up to the size, and each is less than a gram from its share. | proportions, recipe, batch, kitchen |
+| A rescue is the smallest larger batch | When a reading is recorded, the batch keeps the size that it had, unless that takes an ingredient beyond its tolerance. Then it grows to the least size, to the gram, that meets two conditions: each overpoured ingredient is no more than its exact share, and no ingredient is above its target and tolerance. The targets add up to the size, and each is less than a gram from its share. | proportions, recipe, batch, kitchen |
 | Nothing has to come out | Whatever was poured, no ingredient is above its target and tolerance at the batch's size. The advice only adds, asks only for what's short, and leaves nothing short. | recipe, batch, weighing |
-| A correction never overfills the kettle | Pours are advised only if the batch would fit with each of them at the top of its tolerance, and approved lots have enough. An ingredient that's done counts as what was poured. A batch is held exactly when one of those fails, or a reading from an unapproved lot stands. An advised pour of whole steps that's on target or short never makes the batch grow, holds it or passes the fill line. | weighing, pantry, kitchen |
-| Each ingredient has its scale and tolerance | A batch starts with the kitchen's scales, and no everyday step changes a batch's. An ingredient is on the small one just if its planned target is no more than that takes. Its tolerance is its own or else the recipe's, rounded down, and is widened to one step just if it's less. | recipe, batch, kitchen, records |
+| A correction never overfills the kettle | Pours are advised only if the batch would fit with each of them at the top of its tolerance, and approved lots have enough. An ingredient that's done counts as what was poured. A batch is held exactly when it wouldn't fit, the stock is short, or a reading from an unapproved lot stands. An advised pour of whole steps that's on target or short never makes the batch grow, holds it or passes the fill line. | weighing, pantry, kitchen |
+| Each ingredient has its scale and tolerance | A batch starts with the kitchen's scales, and no everyday step changes a batch's. An ingredient is on the small scale if that takes its planned target, and otherwise on the kettle's. Its tolerance is its own or else the recipe's, rounded down. One that's under a step is widened to a step, and no other is. | recipe, batch, kitchen, records |
 | Every ask can be weighed | What's due is the nearest whole steps, and the fewer on a tie. In a batch that isn't held, whatever is due has an approved lot with a step left. The ask from it is whole steps, at least one, no more than the small scale takes or the lot has, and is accepted as a reading. Before any scrap, it's all that's due, unless it's a full load or the lot's last whole steps. The on-target range is just the whole steps that are within the tolerance. | scales, recipe, pantry, kitchen_laws |
-| A scrap is asked for if it can go in | An ask is all of its lot's whole steps if something is due, the usual ask would leave no more than the largest scrap of them, and they're within the tolerance and the small scale's most. Otherwise it's the usual ask, as it always is at 0. An ask that's more than what's due leaves less than a step in its lot, and the difference is just the scrap. | recipe |
-| Pouring what's asked finishes the batch | In a batch that isn't held, each ask that's poured, with any scrap, keeps the size, holds nothing, stays within the fill line and leaves less to go. With nothing to go, it can be finished. That's so long as the stock, the approvals and the kettle aren't changed meanwhile. | weighing, kitchen, kitchen_laws |
+| A scrap is asked for if it can go in | If an ask would leave no more than the largest scrap in its lot, counted in whole steps, it takes that too, unless that would pass the tolerance or be too much for the small scale. Every other ask is as usual, and at 0 they all are. An ask for more than what's due leaves less than a step in its lot, and the extra is just the scrap. | recipe |
+| Pouring what's asked finishes the batch | In a batch that isn't held, each ask that's poured, with any scrap, keeps the size, holds nothing, stays within the fill line and leaves less to go. With nothing to go, it can be finished. That's so long as no approval runs out meanwhile, and no one changes the stock, the halal list or the kettle. | weighing, kitchen, kitchen_laws |
 | A 1 g scale changes nothing | With no small scale, no own tolerance and a largest scrap of 0, each tolerance, amount due and ask is what the earlier rules gave. That sizes and holds then match the earlier page's is only tested. | recipe |
 | Only approved lots are offered | An ingredient's offered lots are just those with something left, whose entry on the kitchen's list is in date and not withdrawn, and which aren't withheld for good. Its other lots on the shelf are listed as withheld. A pour gets just the offered lots that have a step left, and each counts as stock for its whole steps. A reading names an approval only if its lot was offered. | pantry, batch, kitchen |
-| A withdrawal stands | Short of a restore, no change to the list or the lots frees a withdrawn lot, except unticking its entry under the same number. Saving a withdrawn entry under another number withholds just that product's lots so far, and they stay so. A new lot follows its entry. | pantry |
-| An unapproved lot is never bottled | A reading from a withheld lot is recorded with no approval. While it stands, nothing is asked for and the batch can't be finished, whatever the list says later. | batch, weighing, kitchen |
-| A pour names its lot | It has the code, ingredient, supplier and any approval of the lot that was chosen. A batch's warnings are for just those of its lots, in struck readings too, that were recorded with no approval or are now withdrawn. The CSV's rows have each of those warnings, on a row for its lot. | kitchen, lot_rows |
-| Good work isn't refused | A batch starts if the kettle is free, it wouldn't be held and each target is five steps or more. A reading is accepted, asked for or not, if its lot is of one of the recipe's ingredients, has that much and is approved or not as the cook was told, unless the batch is already over 2,000 kg, or it's from the scale and isn't whole steps. A batch that's complete can be finished, and any can be stopped. A refusal changes nothing. | kitchen |
-| A reading does what was foretold | The size, the amounts and the stock that are worked out for a typed reading of whole steps from an approved lot are just those that recording it gives, on the same day and in the same kitchen. | weighing, kitchen_laws |
-| A mistyped reading can be struck out | Straight after the reading, that puts the batch's size, its pours and its lot back as they were. The reading stays on the record, and joins those to be entered again. | batch, kitchen, kitchen_laws |
+| A withdrawal stands | Short of a restore, no change to the list or the lots frees a withdrawn lot, except unticking its entry under the same number. Saving a withdrawn entry under another number withholds just that product's lots so far, and they stay so. A new lot follows its entry. Telling whether two numbers are the same is only tested. | pantry |
+| An unapproved reading stops bottling | A reading from a withheld lot is recorded with no approval. While it stands, nothing is asked for and the batch can't be finished, whatever the list says later. A batch can still be finished if that reading is struck out, or if a lot is withdrawn after its pour. It then has a warning. | batch, weighing, kitchen |
+| A pour names its lot | It has the code, ingredient, supplier and any approval of the lot that was chosen. A batch warns of each lot that was recorded with no approval or is now withdrawn, even in a struck reading, and of no other. The CSV's rows have each of those warnings, on a row for its lot. | kitchen, lot_rows |
+| Good work isn't refused | A batch starts if the kettle is free, it wouldn't be held and each target is five steps or more. A reading from a lot of one of the recipe's ingredients is accepted, asked for or not, with four exceptions: the lot has too little, its approval isn't as the cook was told, the batch is already over 2,000 kg, or a scale's reading isn't whole steps. A batch that's complete can be finished, and any can be stopped. A refusal changes nothing. | kitchen |
+| A reading does what was foretold | When a scale's reading is typed, the page works out the size, the amounts and the stock that it would give. Recording it gives just those, if the day and the kitchen haven't changed. | weighing, kitchen_laws |
+| A mistyped reading can be struck out | Straight after the reading, that puts the batch's size, its pours and its lot back as they were. The reading stays on the record, and joins those to be entered again. Which of those a new reading replaces isn't proved, and can be wrong: see REVIEWS.md. | batch, kitchen, kitchen_laws |
 | The grams add up | A batch's totals by lot, and by ingredient, each add up to its weight. A reading takes just its own grams, whatever was asked for, from one lot and no other, and striking it out gives them back, unless the lot has been recounted since. | batch, kitchen |
-| A count stands | A recount sets one lot, and is refused just if that lot has changed since it was seen. Striking out an earlier reading doesn't add to it. | kitchen, kitchen_laws |
-| The sheet lists every lot | A finished or stopped batch's sheet has all of its pours and struck readings, and earlier sheets are left alone. Only a batch with neither gets no sheet. The rows for the sheet and the archive have each lot that went in and no other, with its supplier, certificate and grams, and add up to the batch's weight. The CSV's rows begin with those, and add up the same. | kitchen, lot_rows |
-| A finished batch is right | It can't be finished with an ingredient outside its tolerance, or past the fill line. The bottles for a weight hold all of it, with none empty. | kitchen, bottles |
-| Sheets never vanish unasked | Each step that the page saves, apart from emptying, restoring and deleting sheets, leaves every sheet as it was. The open batch stays in the kettle with its readings, or goes on the next sheet, or is canceled at the kettle if it has none. Deleting sheets takes just those from before the day. | records |
-| A restore says what it loses | It counts the sheets that the backup lacks, and names each withdrawal that the backup lacks, and one for each product with a withdrawn lot that it would free. It names just the scales that would change, as the backup has them. It's refused just if that's no longer what was told. The next number never falls, and the open batch's is no lower than that was. All else is the backup's. | backup |
-| A backup's pours have their lots | A file that reads as a kitchen is accepted just if each reading, struck or not, names a lot that it has, with that code and product. | backup |
+| A count stands | A recount sets one lot, and is refused only if that lot has changed since it was seen. Striking out an earlier reading doesn't add to it, but entering that reading again does take from it. | kitchen, kitchen_laws |
+| The sheet lists every lot | A finished or stopped batch's sheet has all of its pours and struck readings, and earlier sheets are left alone. Only a batch with neither gets no sheet. The rows for the sheet and the archive have each lot with a reading that stands, and no other, with its supplier, certificate and grams, and add up to the batch's weight. The CSV's rows begin with those, and add up the same. | kitchen, lot_rows |
+| A finished batch is in proportion | It can't be finished with an ingredient outside its tolerance, or past the fill line. The bottles for a weight hold all of it, with none empty. | kitchen, bottles |
+| No everyday step loses a sheet | Each step, apart from emptying, restoring and deleting sheets, leaves every sheet as it was. The open batch stays in the kettle with its readings, or goes on the next sheet, or is canceled at the kettle if it has none. Deleting sheets takes just those from before the day. | records |
+| A restore tells of sheets, withdrawals and scales | It counts the sheets and names the withdrawals that the backup lacks. If it would free a withdrawn lot, it names a withdrawal of that product. It names each scale that would change, and what to. The yes is refused only if what was told has changed. The next batch number never falls, and a restored open batch gets that number or a higher one. All else becomes the backup's, with no list of what differs. Saying that the open batch would go is only tested. | backup |
+| A backup's pours have their lots | A file that reads as a kitchen is accepted if each reading, struck or not, names a lot that it has, with that code and product. Otherwise it's refused. | backup |
 
 It's also proved, in app.stet, that emptying the kitchen, restoring a backup and deleting sheets
 each wait for a yes. The compiler checks there that each is reached only from the code that asks its
@@ -120,20 +122,27 @@ question, that every other save goes through the steps proved in records.stet, a
 kitchen's own steps add or strike out a pour, or change what a lot has left.
 
 **Where the proofs stop.** They're about the rules' functions, and not what a screen passes to them
-or draws from their answers. store.stet could also replace a kitchen's whole pantry, as a restore
-does, and no claim rules that out. The gauge's "up to" and the planner's largest batch are edges
-that are proved: that weight isn't held, unless it's 0, and a step more is, unless it's past the
-stock or the kettle. The step is the scale's on the gauge, and 100 g in the planner. Unless there's
-only a 1 g scale, the planner's edge is between a batch that can start and one that can't. Rounding,
-or an ingredient's change of scale, can leave other such edges, so a larger weight may do, and a
-smaller one may be held. When a small ingredient is about to run out, they can be hundreds of grams
-apart or more. The sentence under a typed reading is worked out for that very reading.
+or draws from their answers. No claim stops store.stet from replacing a kitchen's whole stock and
+halal list, as a restore does.
 
-**Checked as the page runs.** Arithmetic that would overflow stops that step. A saved kitchen or a
-backup is refused if a pour names an approval that wasn't current, or is for another ingredient, a
-bottled sheet has an unapproved lot, the lots aren't numbered in order, a recipe repeats an
-ingredient, or a reading, the kettle, a scale, the largest scrap or a recipe is outside its limits.
-Its history isn't replayed, so a file that was edited by hand can have any stock or size, or two
+**The gauge's "up to" and the planner's largest batch aren't proved to be the largest.** What's
+proved is that the weight shown isn't held, and that a step more is held, can't start, or is past the
+stock or the kettle. A step is the scale's on the gauge, and 100 g in the planner. With any scales
+but a single 1 g one, the planner's batch is also proved to start. It's only tested that the planner
+offers a batch whenever it should. Rounding, or an ingredient's change of scale, can mean that a
+larger weight would do, or that a smaller one is held. When a small ingredient is about to run out,
+the figure can be off by hundreds of grams or more. The sentence under a typed reading is worked out
+for that very reading.
+
+**Checked as the page runs.** Arithmetic that would overflow stops that step, and the proofs don't
+cover such a step. A saved kitchen or a backup is refused if:
+
+- a pour names an approval that wasn't current, or is for another ingredient
+- a bottled sheet has an unapproved lot
+- the lots aren't numbered in order, or a recipe repeats an ingredient
+- a reading, the kettle, a scale, the largest scrap or a recipe is outside its limits
+
+A file's history isn't replayed, so one that was edited by hand can have any stock or size, or two
 batches with one number. Only a backup is checked for a pour from no lot. A kitchen that already has
 one still opens, but that reading can't be struck out, and its backups are refused until the batch
 is stopped and its sheet deleted.
@@ -145,7 +154,7 @@ is stopped and its sheet deleted.
 - The wording of the warnings and of a restore's question, and a sheet's size and tolerances.
 - The gauge's zones, the sample's readings to try, and what's said of a partial ask or a scrap.
 - Which lot a form starts on, and which struck reading a new one takes the place of.
-- Writing the rows out as CSV, and reading what's typed.
+- Searching the sheets for a lot, writing the rows out as CSV, and reading what's typed.
 - That a screen passes on the chosen lot, the largest scrap and the kitchen's own date, and refuses a
   reading, fix, stop, count, approval or recipe edit that another tab has made out of date.
 - The forms for scales, the largest scrap, lots, the halal list and recipes, and matching a name or a
