@@ -62,3 +62,84 @@ I saw each of these. They follow README.md or fall in a gap that it leaves, but 
 The owner has already accepted these, and they're as README.md says: a batch can be finished after
 its lot is withdrawn, an unreadable kitchen gives way to the sample, and an edited backup can have a
 sheet that's stamped "In proportion" and isn't.
+
+## 2027-01-09, second review, of d47b43b
+
+Three more bugs. Two need the browser's storage to be full, and one is in "More went in". The code
+hasn't changed since the review above, so its bug and its nine cases are still open.
+
+**Tried,** on the built page in Chromium, with mouse, touch and key events:
+
+- Storage that's filled by the kitchen's own sheets, on a phone, a tablet and in two tabs. Killing
+  the browser just after a reading, and losing the network once the page is open.
+- Kitchens and backups that were made by two earlier builds, e52b06b and 28e3ad3. Their sheets and
+  open batches kept their figures.
+- 6,300 random steps across all the screens, which filed 40 sheets. Nothing panicked, no filed sheet
+  changed, no reading lost a gram, and each kitchen came back whole after a reload.
+- Dragging, adding and removing a recipe's lines, dates typed key by key, Back with a question open,
+  and double presses at seven screen sizes.
+- Eight locales, Jawi and Chinese names, a print from dark mode, and a batch that runs overnight.
+
+Each case below starts from the sample kitchen, and any batch is 20 kg of Sos Cili.
+
+### Bug 1: on a phone, a reading that isn't saved gets no warning that the cook can see
+
+**Input.** Use a touch screen of 390 by 844, with storage that's nearly full. I restored 2,348
+sheets, which left room for one reading. Filling localStorage with other keys after the first
+reading does the same. Start, and record 9000, 6000, 3000 and 1600. Then reload.
+
+**Right answer.** The cook sees "This browser couldn't save the latest change" as soon as the 6000
+isn't saved. Nothing else says that what's in the kettle could be forgotten.
+
+**What it did.** Each reading was accepted as usual, with the warning out of sight, 125 pixels above
+the screen. The page scrolls to the next pour, and the warning first comes into view on the finished
+sheet. After the reload, three readings are gone, there's no warning at all, and the page says
+"Sugar 6,000 g. Zero the scale, then pour." That sugar is already in. It's out of sight on a tablet
+of 820 by 1,180 too.
+
+### Bug 2: once a save has failed, a tab misses another's withdrawal, and can't save again
+
+**Input.** Record the same four readings with the same full storage, on any screen. In a second tab,
+withdraw Salt from Garam Pantai, which saves with no warning. In the first tab, delete 900 old
+sheets to make room, record 400 of salt and finish.
+
+**Right answer.** GP-77 isn't offered, and the batch is held, as happens when there's room. SPEC.md
+says that only lots with a current approval are offered. With room made, the batch can be saved, as
+happens with one tab.
+
+**What it did.** It offered GP-77 as halal, and gave a sheet for 59 bottles with no warning of the
+lot. The first tab went on saying that it couldn't save, but not that it was out of date, and saved
+nothing more. Deleting the old sheets in the second tab, with no withdrawal, also leaves the first
+unable to save. A reload then loses the finished sheet, and asks for the sugar again.
+
+### Bug 3: "More went in" sends the cook to a recount that asks for the wrong weight
+
+**Input.** Record 9000, which leaves 400 g of CP-2611 on the list. The rest of the tub goes in, and
+is really 600 g. Enter that under "More went in", which says "CP-2611 has only 400 g left. Recount it
+under Stock." The recount says "Enter what's really there", so enter 0, and go back.
+
+**Right answer.** Following the page gets the 600 g on the sheet, and leaves the lot at 0. The
+recount at the scale's reading does ask for "what it really had before this pour".
+
+**What it did.** CP-2611 is no longer in the form's list, so the pour can't be recorded. The form
+says to stop the batch if anything else went in, and offers CP-2618, which is the wrong lot. If
+500 g went in and 700 g is really left, the same steps take the pour off twice, and Stock has 200 g.
+If 300 g is left, the cook is sent to recount it again.
+
+### For the owner to decide
+
+I saw each of these. They go on from the nine above.
+
+10. **A restore changes the kettle's size without saying so.** Download a backup, change the kettle
+    to 21 kg, and restore. Record 9000 and 6600, and the 22 kg rescue "Fits the 30 kg kettle". Should
+    the question name the kettle, as it does the scales? This one could overfill a real kettle.
+11. **A search doesn't say that older sheets were deleted.** Delete the only sheet that has CP-2611,
+    and a search for it says "No results", under "find every batch that it went into". The question
+    before deleting doesn't mention a backup, or that the sheet warns of a withdrawn lot.
+12. **An overnight batch can look as if it used an expired approval.** Pour the vinegar on its last
+    valid day, and finish the next. The sheet and the CSV are dated a day after its "Valid until",
+    and the readings have only times, so nothing shows an auditor that the pour was in date.
+13. **A lot that's listed as empty isn't under "More went in".** Use up CP-2611 with its scrap, and
+    then scrape in a little more. The only approved chili paste that's offered is CP-2618.
+14. **A supplier's or a certificate's recall can't be searched for.** "Gula Utara" and "SAMPLE-103"
+    find no batch, though the sheet has both. Nor does a lot that's named only in a stop's reason.
