@@ -40,8 +40,18 @@ pub type Batch {
 }
   // Every pour is of one of the recipe's ingredients. If it names an approval, that was current.
   claim every pour in @pours { is_allowed(@recipe, pour.line, pour.source, pour.stamp.day) }
+  // A new reading never takes another lot's struck reading off the list.
+  claim every method {
+    if @pours.size > old @pours.size and @pours.last() is some(pour) {
+      apart_from(@to_redo, pour.source.lot_id) == apart_from(old @to_redo, pour.source.lot_id)
+    }
+  }
 
 pub Batch is Json
+
+spec fn apart_from(pours: [Pour], lot_id: Size) -> [Pour] {
+  pours.filter(pour => pour.source.lot_id != lot_id)
+}
 
 pub fn is_allowed(recipe: Recipe, line: Size, source: Source, day: Date) -> Bool {
   line < recipe.lines.size
