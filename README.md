@@ -67,6 +67,18 @@ Everything is kept in that browser alone, so download a backup under Kitchen now
 - **The cook may leave the scrap behind.** It changes no target, range, plan or rescue, and only the
   reading comes off the lot and goes on the sheet.
 
+## Mistyped readings
+
+- **Only the latest reading can be struck out,** though that can be repeated. It stays on the sheet,
+  and is listed at the kettle under "Struck out, and not entered again". That doesn't stop the batch
+  from being finished, since it may be that nothing went in.
+- **A new reading takes only its own lot's earliest struck reading off that list.** If its lot has
+  none, it takes none. One that's entered again and struck out again is still its lot's earliest.
+- **Entering one pour again as two can still clear a later reading of the same lot.** The page
+  doesn't match them by their grams, so it may then ask for a pour that's already in.
+- **A lot that's been recounted gets nothing back from a strike.** The reading that replaces it is
+  still taken off, so the page says to first recount the lot as it was before the pour.
+
 ## Withdrawals, unapproved lots and restores
 
 - **A withdrawal outlasts a new certificate.** Once a withdrawn entry is saved under a different
@@ -107,7 +119,7 @@ though it may be in the kettle. What the screens show, and saving in the browser
 | A pour names its lot | It has the code, ingredient, supplier and any approval of the lot that was chosen. A batch warns of each lot that was recorded with no approval or is now withdrawn, even in a struck reading, and of no other. The CSV's rows have each of those warnings, on a row for its lot. | kitchen, lot_rows |
 | Good work isn't refused | A batch starts if the kettle is free, it wouldn't be held and each target is five steps or more. A reading from a lot of one of the recipe's ingredients is accepted, asked for or not, with four exceptions: the lot has too little, its approval isn't as the cook was told, the batch is already over 2,000 kg, or a scale's reading isn't whole steps. A batch that's complete can be finished, and any can be stopped. A refusal changes nothing. | kitchen |
 | A reading does what was foretold | When a scale's reading is typed, the page works out the size, the amounts and the stock that it would give. Recording it gives just those, if the day and the kitchen haven't changed. | weighing, kitchen_laws |
-| A mistyped reading can be struck out | Straight after the reading, that puts the batch's size, its pours and its lot back as they were. The reading stays on the record, and joins those to be entered again. Which of those a new reading replaces isn't proved, and can be wrong: see REVIEWS.md. | batch, kitchen, kitchen_laws |
+| A mistyped reading can be struck out | Straight after the reading, that puts the batch's size, its pours and its lot back as they were. The reading stays on the record, and joins those to be entered again. A new reading takes its own lot's earliest off that list, or none if its lot has none, and never another lot's. | batch, kitchen, kitchen_laws |
 | The grams add up | A batch's totals by lot, and by ingredient, each add up to its weight. A reading takes just its own grams, whatever was asked for, from one lot and no other, and striking it out gives them back, unless the lot has been recounted since. | batch, kitchen |
 | A count stands | A recount sets one lot, and is refused only if that lot has changed since it was seen. Striking out an earlier reading doesn't add to it, but entering that reading again does take from it. | kitchen, kitchen_laws |
 | The sheet lists every lot | A finished or stopped batch's sheet has all of its pours and struck readings, and earlier sheets are left alone. Only a batch with neither gets no sheet. The rows for the sheet and the archive have each lot with a reading that stands, and no other, with its supplier, certificate and grams, and add up to the batch's weight. The CSV's rows begin with those, and add up the same. | kitchen, lot_rows |
@@ -153,7 +165,7 @@ is stopped and its sheet deleted.
   sheet's percentages and notes, and which weight its bottles are counted from.
 - The wording of the warnings and of a restore's question, and a sheet's size and tolerances.
 - The gauge's zones, the sample's readings to try, and what's said of a partial ask or a scrap.
-- Which lot a form starts on, and which struck reading a new one takes the place of.
+- Which lot a form starts on.
 - Searching the sheets for a lot, writing the rows out as CSV, and reading what's typed.
 - That a screen passes on the chosen lot, the largest scrap and the kitchen's own date, and refuses a
   reading, fix, stop, count, approval or recipe edit that another tab has made out of date.
@@ -187,11 +199,6 @@ The printed layout was only checked by eye, apart from the width of the table of
 - **An overpour that can't be rescued is still recorded,** since it's in the kettle. A stopped batch
   keeps its lots used, and its sheet says that it's not for bottling.
 - **A reading can't be more than its lot has left.** Recount the lot, or record each lot by itself.
-- **Only the latest reading can be struck out,** though that can be repeated. It stays on the sheet,
-  and is listed at the kettle until another is entered for its ingredient. That doesn't stop the
-  batch from being finished, since it may be that nothing went in.
-- **A lot that's been recounted gets nothing back from a strike.** The reading that replaces it is
-  still taken off, so the page says to first recount the lot as it was before the pour.
 - **An approval is for one ingredient from one supplier,** and lasts through its last day, by the
   device's clock. Everything needs one, even water. Nothing is checked with JAKIM or anyone else.
 - **An approval that's withdrawn after a pour** puts a warning on that batch and its sheet, but

@@ -115,6 +115,16 @@ pub fn Batch.size(self) -> Size {
   @recipe.size_after(@pours.last()?.size_before else @planned, @poured(), @line_scales())
 }
 
+// The lot's earliest struck reading has left the list, or none has if the lot had none.
+pub spec fn is_redone(before: [Pour], after: [Pour], lot_id: Size) -> Bool {
+  if every pour in before { pour.source.lot_id != lot_id } { return after == before }
+  any i, pour in before {
+    pour.source.lot_id == lot_id
+      and (every earlier in i + 1..before.size { before[earlier].source.lot_id != lot_id })
+      and after == before[..i] + before[i + 1..]
+  }
+}
+
 pub fn Batch.add(edit self, line: Size, source: Source, grams: Grams, stamp: Stamp) {
   proved require is_allowed(@recipe, line, source, stamp.day)
   claim @pours == old @pours + [Pour { line, source, grams, stamp, size_before: old @size() }]
@@ -122,11 +132,15 @@ pub fn Batch.add(edit self, line: Size, source: Source, grams: Grams, stamp: Sta
     @recipe.is_next_size(old @size(), @poured(), @line_scales(), size)
   }
 
+  claim is_redone(old @to_redo, @to_redo, source.lot_id)
+
   @pours.push(Pour { line, source, grams, stamp, size_before: @size() })
-  if @to_redo.find_last_where(pour => pour.line == line) is some(at) { _ = @to_redo.remove(at) }
+  if @to_redo.find_last_where(pour => pour.source.lot_id == source.lot_id) is some(at) {
+    _ = @to_redo.remove(at)
+  }
 }
 
-// Returns the struck reading that the next one for this line takes the place of.
+// Returns this line's earliest struck reading that hasn't been entered again.
 pub fn Batch.redo_for(self, line: Size) -> Pour? { @to_redo.last_where(pour => pour.line == line) }
 
 pub fn Batch.mark_counted(edit self, lot_id: Size) {

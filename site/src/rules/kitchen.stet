@@ -278,17 +278,8 @@ pub fn Kitchen.record(
     is_same_batch(before, after) and after.struck == before.struck
   }
 
-  // It takes its own lot's earliest struck reading off the list, and none if its lot has none.
   claim if succeeds and old @batch is some(before) and @batch is some(after) {
-    if every pour in before.to_redo { pour.source.lot_id != lot_id } {
-      after.to_redo == before.to_redo
-    } else {
-      any i, pour in before.to_redo {
-        pour.source.lot_id == lot_id
-          and (every earlier in before.to_redo[i + 1..] { earlier.source.lot_id != lot_id })
-          and after.to_redo == before.to_redo[..i] + before.to_redo[i + 1..]
-      }
-    }
+    batch.is_redone(before.to_redo, after.to_redo, lot_id)
   }
 
   claim identical(self, Kitchen { ..old self, pantry: @pantry, batch: @batch })

@@ -26,3 +26,15 @@ test "entering a struck reading again leaves another lot's on the list" {
   tab.type("Search", "CP-2611")
   expect tab.texts(css(".archive a")) == ["1 · Sos Cili"]
 }
+
+test "a lot's struck readings leave the list in the order that they were poured" {
+  tab = started_tab()
+  pour_each(tab, ["400", "5000"])
+  for _ in 0..2 { strike_last(tab) }
+
+  // The 4,000 g is mistyped a second time.
+  pour(tab, "40")
+  strike_last(tab)
+  pour(tab, "4000")
+  expect listed(tab) == ["5,000 g of Chili paste, lot CP-2611"]
+}
