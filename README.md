@@ -74,6 +74,8 @@ Everything is kept in that browser alone, so download a backup under Kitchen now
   from being finished, since it may be that nothing went in.
 - **A new reading takes only its own lot's earliest struck reading off that list.** If its lot has
   none, it takes none. One that's entered again and struck out again is still its lot's earliest.
+- **"None went in" takes any one off the list,** after a question, as when it named the wrong lot.
+  That changes nothing else, so it stays on the sheet, struck out, with any warning.
 - **Entering one pour again as two can still clear a later reading of the same lot.** The page
   doesn't match them by their grams, so it may then ask for a pour that's already in.
 - **A lot that's been recounted gets nothing back from a strike.** The reading that replaces it is
@@ -119,7 +121,7 @@ though it may be in the kettle. What the screens show, and saving in the browser
 | A pour names its lot | It has the code, ingredient, supplier and any approval of the lot that was chosen. A batch warns of each lot that was recorded with no approval or is now withdrawn, even in a struck reading, and of no other. The CSV's rows have each of those warnings, on a row for its lot. | kitchen, lot_rows |
 | Good work isn't refused | A batch starts if the kettle is free, it wouldn't be held and each target is five steps or more. A reading from a lot of one of the recipe's ingredients is accepted, asked for or not, with four exceptions: the lot has too little, its approval isn't as the cook was told, the batch is already over 2,000 kg, or a scale's reading isn't whole steps. A batch that's complete can be finished, and any can be stopped. A refusal changes nothing. | kitchen |
 | A reading does what was foretold | When a scale's reading is typed, the page works out the size, the amounts and the stock that it would give. Recording it gives just those, if the day and the kitchen haven't changed. | weighing, kitchen_laws |
-| A mistyped reading can be struck out | Straight after the reading, that puts the batch's size, its pours and its lot back as they were. The reading stays on the record, and joins those to be entered again. A new reading takes its own lot's earliest off that list, or none if its lot has none, and never another lot's. | batch, kitchen, kitchen_laws |
+| A mistyped reading can be struck out | Straight after the reading, that puts the batch's size, its pours and its lot back as they were. The reading stays on the record, and joins those to be entered again. A new reading takes its own lot's earliest off that list, or none if its lot has none, and never another lot's. Saying that none of one went in takes just that one off, and changes nothing else. | batch, kitchen, kitchen_laws |
 | The grams add up | A batch's totals by lot, and by ingredient, each add up to its weight. A reading takes just its own grams, whatever was asked for, from one lot and no other, and striking it out gives them back, unless the lot has been recounted since. | batch, kitchen |
 | A count stands | A recount sets one lot, and is refused only if that lot has changed since it was seen. Striking out an earlier reading doesn't add to it, but entering that reading again does take from it. | kitchen, kitchen_laws |
 | The sheet lists every lot | A finished or stopped batch's sheet has all of its pours and struck readings, and earlier sheets are left alone. Only a batch with neither gets no sheet. The rows for the sheet and the archive have each lot with a reading that stands, and no other, with its supplier, certificate and grams, and add up to the batch's weight. The CSV's rows begin with those, and add up the same. | kitchen, lot_rows |

@@ -40,6 +40,7 @@ claim never uses Storage.set except [
 // The proofs about a reading are on the kitchen's own steps, so no screen may go around those.
 claim never uses Batch.add except [Kitchen.record]
 claim never uses Batch.strike_last except [Kitchen.strike_last]
+claim never uses Batch.dismiss_struck except [Kitchen.dismiss_struck]
 claim never uses Batch.mark_counted except [Kitchen.recount]
 claim never uses Pantry.set_left except [Kitchen.record, Kitchen.strike_last, Kitchen.recount]
 

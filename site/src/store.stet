@@ -93,6 +93,8 @@ pub fn finish(seen: Batch) -> Bool {
 
 pub fn strike_last(seen: Batch) -> Bool { attempt_on(seen, it => it.strike_last()) }
 
+pub fn dismiss_struck(seen: Batch, index: Size) { attempt_on(seen, it => it.dismiss_struck(index)) }
+
 pub fn stop(seen: Batch, reason: Str) -> Bool {
   stamp = now()
   attempt_on(seen, it => it.stop(reason, stamp))

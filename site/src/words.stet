@@ -1,4 +1,5 @@
 // How weights and refusals are written, and how weights are read.
+import ./rules/batch { Pour }
 import ./rules/kitchen { Refusal, Warning }
 import ./rules/pantry { Grams, Standing }
 import ./rules/scales { Scale }
@@ -41,6 +42,10 @@ pub fn read_grams(typed: Str) -> Grams? {
 
 expect read_grams("9,045 ") == 9_045 and read_grams("9045") == 9_045
 expect ["", "0", "-1", "9.000", "9,5", "9 kg"].all(typed => read_grams(typed) is none)
+
+pub fn describe_pour(pour: Pour) -> Text {
+  "{grams(pour.grams)} of {pour.source.product.ingredient}, lot {pour.source.code}"
+}
 
 pub table scale_name(scale: Scale) -> Str {
   :kettle(_) => "kettle scale"

@@ -26,7 +26,7 @@ pub data Pour {
 }
 
 // `struck` has the readings that were mistyped. They count for nothing, but stay on the record.
-// `to_redo` has those of them that haven't been entered again, with the earliest reading last.
+// `to_redo` has those of them that haven't been entered again or dismissed, with the earliest last.
 // `scales` are the kitchen's as they were when the batch began.
 pub type Batch {
   pub readonly number: Int,
@@ -157,6 +157,12 @@ pub fn Batch.strike_last(edit self) -> Pour {
   @struck.push(pour)
   @to_redo.push(pour)
   pour
+}
+
+pub fn Batch.dismiss_struck(edit self, index: Size) {
+  require index < @to_redo.size
+
+  _ = @to_redo.remove(index)
 }
 
 // So however many readings are recorded and struck out again, the size goes back to what it was.

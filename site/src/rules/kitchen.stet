@@ -365,6 +365,27 @@ pub fn Kitchen.strike_last(edit self) {
   @batch = current
 }
 
+// Takes a struck reading off the list to be entered again, since none of it went in.
+pub fn Kitchen.dismiss_struck(edit self, index: Size) {
+  claim succeeds == (old @batch is some(before) and index < before.to_redo.size)
+  claim if fails { identical(self, old self) }
+
+  // Nothing else changes, so it's still on the record, and keeps any warning.
+  claim identical(self, Kitchen { ..old self, batch: @batch })
+  claim if succeeds {
+    old @batch is some(before)
+      and @batch is some(after)
+      and is_same_batch(before, after)
+      and (after.pours, after.struck) == (before.pours, before.struck)
+      and after.to_redo == before.to_redo[..index] + before.to_redo[index + 1..]
+  }
+
+  var current = @batch else fail Refusal.kettle_empty
+  if index >= current.to_redo.size { fail Refusal.out_of_date }
+  current.dismiss_struck(index)
+  @batch = current
+}
+
 // Sets a lot to what was counted on the shelf. `seen` is the lot as it was listed at the count.
 pub fn Kitchen.recount(edit self, seen: Lot, grams: Size) {
   claim succeeds == (old @pantry.lots.get(seen.id) == seen)

@@ -7,7 +7,7 @@ import ../parts/lot_warnings { LotWarnings }
 import ../rules/bottles { Bottling, bottling }
 import ../rules/kitchen { Sheet }
 import ../store
-import ../words { grams, kilos }
+import ../words { describe_pour, grams, kilos }
 
 pub view SheetPage(sheet: Sheet) {
   live batch = sheet.batch
@@ -43,7 +43,7 @@ pub view SheetPage(sheet: Sheet) {
     for i, pour in @batch.struck key i {
       <p class="struck muted">
         "Struck out as mistyped: "
-        <del>"{grams(pour.grams)} of {pour.source.product.ingredient}, lot {pour.source.code}"</del>
+        <del>{describe_pour(pour)}</del>
       </p>
     }
     <footer class="signatures"><span>"Weighed by"</span><span>"Checked by"</span></footer>

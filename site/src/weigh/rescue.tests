@@ -122,7 +122,7 @@ test "each struck reading is remembered with its lot, until it's entered again" 
 
     expect tab.is_checked("Lot {readings[next].2}")
     expect not tab.has_text(css(".target p"), "Zero the scale")
-    expect tab.texts(css(".to-redo li"))
+    expect tab.texts(css(".to-redo li span"))
       == readings[next..].map(((reading, name, code)) => "{reading} g of {name}, lot {code}")
     pour(tab, readings[next].0)
   }
@@ -190,7 +190,7 @@ test "a top-up that was struck out on the way to an earlier reading can be enter
 
   // The sugar was right after all, so it's now the chili that's 10% over.
   pour(tab, "6000")
-  expect tab.texts(css(".to-redo li")) == ["900 g of Chili paste, lot CP-2618"]
+  expect tab.texts(css(".to-redo li span")) == ["900 g of Chili paste, lot CP-2618"]
   record_extra(tab, "Chili paste, lot CP-2618 from Ladang Merah", "900")
   expect tab.texts(css(".rescue h2")) == ["Rescued: 20 kg becomes 22 kg"]
   expect asked(tab) == "Top up Sugar 600 g"

@@ -1,7 +1,5 @@
 .batch-heading { margin-bottom: 1rem }
 
-.to-redo { display: grid; gap: 0.25rem }
-
 .progress { display: grid; gap: 2px; margin: 0 -0.6rem; padding: 0; list-style: none }
 
 .progress li {

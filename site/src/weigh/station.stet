@@ -7,6 +7,7 @@ import ./rescue { Hold, Rescue, latest_overpour }
 import ./stop { StopButton }
 import ./kettle { Kettle }
 import ./pour { PourForm }
+import ./to_redo { ToRedo }
 import ../parts/swatch { Swatch }
 import ../parts/lot_warnings { LotWarnings }
 import ../rules/batch { Batch, Pour }
@@ -107,20 +108,6 @@ fn ask_if_mistyped(pour: Pour) -> Bool {
     accept: "Strike it out",
     decline: "It was right",
   )
-}
-
-view ToRedo(batch: Batch) {
-  if not batch.to_redo.is_empty() {
-    <div class="alert warning to-redo" role="status">
-      <p>"Struck out, and not entered again:"</p>
-      <ul>
-        for i, pour in batch.to_redo.reversed() key i {
-          <li>"{grams(pour.grams)} of {pour.source.product.ingredient}, lot {pour.source.code}"</li>
-        }
-      </ul>
-      <p>"Enter what really went in. If it isn't asked for, use “More went in”."</p>
-    </div>
-  }
 }
 
 // Lines go in the recipe's order, which puts top-ups ahead of what hasn't been started.
