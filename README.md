@@ -67,6 +67,16 @@ Everything is kept in that browser alone, so download a backup under Kitchen now
 - **The cook may leave the scrap behind.** It changes no target, range, plan or rescue, and only the
   reading comes off the lot and goes on the sheet.
 
+## Choosing a lot
+
+- **A choice lasts until you choose again,** record or strike out a reading of that ingredient, or
+  end the batch. It's saved with the batch, so every tab has it, and so does a backup.
+- **If the chosen lot stops being offered, no other is chosen for you.** No scale's reading can be
+  recorded until you choose one, or that lot is offered again.
+- **Until you choose, the form starts on** the lot of that ingredient's earliest struck reading
+  that's still listed, or else the lot that's already open, or else the oldest. That's worked out
+  afresh after a reload, so press the lot to make it your choice.
+
 ## Mistyped readings
 
 - **Only the latest reading can be struck out,** though that can be repeated. It stays on the sheet,
@@ -121,6 +131,7 @@ though it may be in the kettle. What the screens show, and saving in the browser
 | A pour names its lot | It has the code, ingredient, supplier and any approval of the lot that was chosen. A batch warns of each lot that was recorded with no approval or is now withdrawn, even in a struck reading, and of no other. The CSV's rows have each of those warnings, on a row for its lot. | kitchen, lot_rows |
 | Good work isn't refused | A batch starts if the kettle is free, it wouldn't be held and each target is five steps or more. A reading from a lot of one of the recipe's ingredients is accepted, asked for or not, with four exceptions: the lot has too little, its approval isn't as the cook was told, the batch is already over 2,000 kg, or a scale's reading isn't whole steps. A batch that's complete can be finished, and any can be stopped. A refusal changes nothing. | kitchen |
 | A reading does what was foretold | When a scale's reading is typed, the page works out the size, the amounts and the stock that it would give. Recording it gives just those, if the day and the kitchen haven't changed. | weighing, kitchen_laws |
+| A chosen lot is kept | A choice is saved for its ingredient alone. Recording or striking out a reading ends that ingredient's choice and no other's, and a new batch has none. No change to the stock, the halal list, the recipes or the settings touches a choice. That the form shows it is only tested. | kitchen, records |
 | A mistyped reading can be struck out | Straight after the reading, that puts the batch's size, its pours and its lot back as they were. The reading stays on the record, and joins those to be entered again. A new reading takes its own lot's earliest off that list, or none if its lot has none, and never another lot's. Saying that none of one went in takes just that one off, and changes nothing else. | batch, kitchen, kitchen_laws |
 | The grams add up | A batch's totals by lot, and by ingredient, each add up to its weight. A reading takes just its own grams, whatever was asked for, from one lot and no other, and striking it out gives them back, unless the lot has been recounted since. | batch, kitchen |
 | A count stands | A recount sets one lot, and is refused only if that lot has changed since it was seen. Striking out an earlier reading doesn't add to it, but entering that reading again does take from it. | kitchen, kitchen_laws |

@@ -38,6 +38,7 @@ claim never uses Storage.set except [
 ]
 
 // The proofs about a reading are on the kitchen's own steps, so no screen may go around those.
+claim never uses Batch.choose_lot except [Kitchen.choose_lot]
 claim never uses Batch.add except [Kitchen.record]
 claim never uses Batch.strike_last except [Kitchen.strike_last]
 claim never uses Batch.dismiss_struck except [Kitchen.dismiss_struck]

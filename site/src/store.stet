@@ -70,6 +70,10 @@ pub fn start(recipe: Recipe, size: Grams, cook: Str) {
   attempt(it => it.start(recipe, size, cook, day))
 }
 
+pub fn choose_lot(seen: Batch, line: Size, lot_id: Size) {
+  attempt_on(seen, it => it.choose_lot(line, lot_id))
+}
+
 pub fn record_reading(seen: Batch, line: Size, lot_id: Size, grams: Grams) -> Bool {
   stamp = now()
   attempt_on(seen, it => it.record(line, lot_id, grams, stamp, is_from_scale: true))

@@ -27,7 +27,8 @@ pub data Pour {
 
 // `struck` has the readings that were mistyped. They count for nothing, but stay on the record.
 // `to_redo` has those of them that haven't been entered again or dismissed, with the earliest last.
-// `scales` are the kitchen's as they were when the batch began.
+// `scales` are the kitchen's as they were when the batch began. `chosen_lots` has the id of the lot
+// that the cook has chosen for a line's next pour, by the line.
 pub type Batch {
   pub readonly number: Int,
   pub readonly recipe: Recipe,
@@ -37,6 +38,7 @@ pub type Batch {
   pub readonly pours: List<Pour>,
   pub readonly struck: List<Pour>,
   pub readonly to_redo: List<Pour> = [],
+  pub readonly chosen_lots: Map<Size, Size> = Map(),
 }
   // Every pour is of one of the recipe's ingredients. If it names an approval, that was current.
   claim every pour in @pours { is_allowed(@recipe, pour.line, pour.source, pour.stamp.day) }
@@ -125,6 +127,15 @@ pub spec fn is_redone(before: [Pour], after: [Pour], lot_id: Size) -> Bool {
   }
 }
 
+// The line's chosen lot is now `lot_id`, and every other line's is as it was.
+pub spec fn sets_choice(before: Batch, after: Batch, line: Size, lot_id: Size?) -> Bool {
+  every other: Size {
+    after.chosen_lots.get(other) == (if other == line { lot_id } else { before.chosen_lots.get(other) })
+  }
+}
+
+pub fn Batch.choose_lot(edit self, line: Size, lot_id: Size) { @chosen_lots[line] = lot_id }
+
 pub fn Batch.add(edit self, line: Size, source: Source, grams: Grams, stamp: Stamp) {
   proved require is_allowed(@recipe, line, source, stamp.day)
   claim @pours == old @pours + [Pour { line, source, grams, stamp, size_before: old @size() }]
@@ -133,8 +144,10 @@ pub fn Batch.add(edit self, line: Size, source: Source, grams: Grams, stamp: Sta
   }
 
   claim is_redone(old @to_redo, @to_redo, source.lot_id)
+  claim sets_choice(old self, self, line, none)
 
   @pours.push(Pour { line, source, grams, stamp, size_before: @size() })
+  _ = @chosen_lots.swap_remove(line)
   if @to_redo.find_last_where(pour => pour.source.lot_id == source.lot_id) is some(at) {
     _ = @to_redo.remove(at)
   }
@@ -156,6 +169,7 @@ pub fn Batch.strike_last(edit self) -> Pour {
   pour = @pours.remove(@pours.size - 1)
   @struck.push(pour)
   @to_redo.push(pour)
+  _ = @chosen_lots.swap_remove(pour.line)
   pour
 }
 

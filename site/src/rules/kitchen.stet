@@ -211,6 +211,7 @@ pub fn Kitchen.start(edit self, recipe: Recipe, size: Grams, cook: Str, day: Dat
       and (begun.cook, begun.scales) == (cook, @scales)
       and begun.pours.is_empty()
       and begun.struck.is_empty()
+      and begun.chosen_lots.is_empty()
   }
 
   claim identical(self, Kitchen { ..old self, batch: @batch })
@@ -219,6 +220,21 @@ pub fn Kitchen.start(edit self, recipe: Recipe, size: Grams, cook: Str, day: Dat
   if not @allows(recipe, size, day) { fail Refusal.on_hold }
   if @too_small_line(recipe, size) is not none { fail Refusal.too_small }
   @batch = Batch(@next_number, recipe, size, cook, @scales)
+}
+
+// Keeps the cook's choice of lot for a line, so that it outlasts the form that it was made in.
+pub fn Kitchen.choose_lot(edit self, line: Size, lot_id: Size) {
+  claim succeeds == (old @batch is not none)
+  claim identical(self, Kitchen { ..old self, batch: @batch })
+  claim if old @batch is some(before) {
+    @batch is some(after)
+      and batch.sets_choice(before, after, line, lot_id)
+      and is_same_batch(before, after)
+      and (after.pours, after.struck, after.to_redo) == (before.pours, before.struck, before.to_redo)
+  }
+
+  edit current = @batch else fail Refusal.kettle_empty
+  current.choose_lot(line, lot_id)
 }
 
 // Records a scale reading against a lot. It's recorded even if it wasn't asked for or can't be
@@ -280,6 +296,7 @@ pub fn Kitchen.record(
 
   claim if succeeds and old @batch is some(before) and @batch is some(after) {
     batch.is_redone(before.to_redo, after.to_redo, lot_id)
+      and batch.sets_choice(before, after, line, none)
   }
 
   claim identical(self, Kitchen { ..old self, pantry: @pantry, batch: @batch })
@@ -349,6 +366,7 @@ pub fn Kitchen.strike_last(edit self) {
       and before.pours.last() is some(pour)
       and after.struck == before.struck + [pour]
       and after.to_redo == before.to_redo + [pour]
+      and batch.sets_choice(before, after, pour.line, none)
   }
 
   claim succeeds == (old @batch is some(before) and not before.pours.is_empty())
@@ -377,6 +395,7 @@ pub fn Kitchen.dismiss_struck(edit self, index: Size) {
       and @batch is some(after)
       and is_same_batch(before, after)
       and (after.pours, after.struck) == (before.pours, before.struck)
+      and identical(after.chosen_lots, before.chosen_lots)
       and after.to_redo == before.to_redo[..index] + before.to_redo[index + 1..]
   }
 

@@ -30,6 +30,11 @@ spec fn keeps_records(before: Kitchen, after: Kitchen) -> Bool {
 pub fn take_step(edit kitchen: Kitchen, step: pure fn(edit Kitchen) fails Refusal) {
   claim keeps_records(old kitchen, kitchen)
 
+  // Nothing that's done away from the kettle, such as a recount or a withdrawal, changes a choice.
+  claim if old kitchen.batch is some(open) {
+    kitchen.batch is some(later) and identical(later.chosen_lots, open.chosen_lots)
+  }
+
   step(edit kitchen)
 }
 

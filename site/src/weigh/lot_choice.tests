@@ -1,4 +1,5 @@
 // The lot that the cook has chosen for a pour.
+import random { Rng }
 import test_tabs { BrowserTab, css, open_tab }
 import ../steps { asked, pour, receive, record_extra, recount, rows, started_tab, strike_last }
 
@@ -63,7 +64,21 @@ type Move =
   | change_tab
   | start_again
 
-type Moves = List<Move> where it.size <= 8
+fn draw_move(edit rng: Rng) -> Move {
+  it = Ingredient.all[rng.below(2)]
+  match rng.below(12) {
+    0 => :choose(it, is_first: true)
+    1..=3 => :choose(it, is_first: false)
+    4 => :record(it)
+    5 => :record_extra(it)
+    6 => :strike
+    7 => :empty_second_lot(it)
+    8 => :reload
+    9 => :visit_stock
+    10 => :change_tab
+    else => :start_again
+  }
+}
 
 // `chosen` has the lots that the cook is relying on, and `readings` are those that stand.
 data Cook {
@@ -121,20 +136,39 @@ fn Cook.make(edit self, move: Move) {
   @tab.click("Weigh")
 }
 
-test "whatever the cook does meanwhile, a form is on the chosen lot or on none" (moves: Moves) {
+test "whatever the cook does meanwhile, a form is on the chosen lot or on none" {
   set_time_limit(120s)
-  var cook = Cook { tab: started_tab() }
+  var rng = random.new(each(0..6)), cook = Cook { tab: started_tab() }
   cook.tab.click("Stock")
   receive(cook.tab, "Sugar", "Gula Utara", "GU-0500", "50")
   cook.tab.click("Weigh")
   for it in Ingredient.all { cook.choose(it, it.second_lot) }
 
-  for move in moves {
-    cook.make(move)
+  for _ in 0..20 {
+    cook.make(draw_move(edit rng))
     for ingredient, code in cook.chosen {
       cook.tab.click("Weigh {ingredient.label} now")
       offered = cook.tab.texts(css(".lots strong"))
       expect checked_lots(cook.tab) == offered.filter(it => it == code)
     }
   }
+}
+
+test "a reading or a strike ends its ingredient's choice" {
+  tab = started_tab()
+  tab.click("Lot CP-2618")
+  record_extra(tab, "Chili paste, lot CP-2611 from Ladang Merah", "100")
+  expect checked_lots(tab) == ["CP-2611"]
+  tab.click("Lot CP-2618")
+  strike_last(tab)
+  expect checked_lots(tab) == ["CP-2611"]
+}
+
+test "choosing a lot keeps what's been typed, and the arrow keys choose one too" {
+  tab = started_tab()
+  tab.type("Scale reading", "9000")
+  tab.press_in("Lot CP-2611", "down")
+  expect tab.value("Scale reading") == "9000"
+  tab.reload()
+  expect checked_lots(tab) == ["CP-2618"]
 }

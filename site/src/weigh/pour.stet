@@ -17,11 +17,14 @@ pub view PourForm(batch: Batch, weighing: Weighing, line: Size, on.record) {
   live scale = weighing.scales[line]
   live lots = store.kitchen.pantry.weighable(@ingredient, store.today, @scale.step())
 
-  // If this lot stops being offered, the cook has to choose another. Moving on to the next one
-  // unasked would record the pour against a lot that it didn't come from.
-  var lot_id = first_choice(batch, line, @lots)
+  var usual_lot_id = usual_lot(batch, line, @lots)
   var typed = ""
   var is_recounting = false
+
+  // If this lot stops being offered, the cook has to choose another. Moving on to the next one
+  // unasked would record the pour against a lot that it didn't come from.
+  live lot_id =
+    batch.chosen_lots.get(line) else batch.redo_for(line)?.source.lot_id else @usual_lot_id
 
   live lot = @lots.first_where(offer => offer.id == @lot_id)
   live reading = if read_grams(@typed) is some(weight) and @scale.can_show(weight) {
@@ -47,7 +50,7 @@ pub view PourForm(batch: Batch, weighing: Weighing, line: Size, on.record) {
 
   <form class="work card pour" on.submit={record()}>
     <Target batch={batch} line={line} portion={@portion} lot={@lot} ask={@ask}/>
-    <LotChoice ingredient={@ingredient} lots={@lots} chosen={edit @lot_id}/>
+    <LotChoice ingredient={@ingredient} lots={@lots} chosen={@lot_id} on.choose={store.choose_lot(batch, line, value)}/>
     <div class="readout">
       <label class="scale">
         <span>"Scale reading"</span>
@@ -87,10 +90,8 @@ pub view PourForm(batch: Batch, weighing: Weighing, line: Size, on.record) {
   }
 }
 
-// A reading that's being redone stays with its lot, even if that's no longer on offer. A fresh pour
-// starts on the lot that's already open, or else on the oldest.
-fn first_choice(batch: Batch, line: Size, lots: [Lot]) -> Size? {
-  if batch.redo_for(line) is some(struck) { return struck.source.lot_id }
+// A fresh pour starts on the lot that's already open, or else on the oldest.
+fn usual_lot(batch: Batch, line: Size, lots: [Lot]) -> Size? {
   open_lot = batch.pours.last_where(pour => pour.line == line)?.source.lot_id
   (lots.first_where(lot => lot.id == open_lot) else lots.first())?.id
 }
@@ -143,7 +144,7 @@ fn describe_ask(portion: Portion, lot: Lot?, ask: Size) -> Text {
   "{why}, and the other {grams(portion.due() - ask)} will come {whence}."
 }
 
-view LotChoice(ingredient: Str, lots: [Lot], edit chosen: Size?) {
+view LotChoice(ingredient: Str, lots: [Lot], chosen: Size?, on.choose: Size) {
   live pantry = store.kitchen.pantry
 
   <fieldset class="tiles lots">
@@ -151,12 +152,13 @@ view LotChoice(ingredient: Str, lots: [Lot], edit chosen: Size?) {
     for lot in lots key lot.id {
       approval = @pantry.approvals.get(lot.product) else continue
       <label class="tile">
+        // Pressing the lot that the form started on is a choice too, but sends no change.
         <input
           type="radio"
           name="lot"
           aria-label="Lot {lot.code}"
-          checked={@chosen == lot.id}
-          on.change={@chosen = lot.id}
+          checked={chosen == lot.id}
+          on.click={on.choose(lot.id)}
         />
         <span class="lot-line">
           <strong>{lot.code}</strong><span>"{grams(lot.left)} left"</span>

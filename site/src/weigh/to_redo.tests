@@ -84,6 +84,18 @@ test "any one reading can be taken off the list, and an unapproved lot keeps its
   expect tab.has_text(css("#work > .danger"), "Lot PB-31 may be in this batch")
 }
 
+test "the form leaves a lot that none went in from, unless the cook has chosen it" {
+  (is_chosen, lot) = each((false, "Lot CP-2618"), (true, "Lot CP-2611"))
+  tab = started_tab()
+  pour(tab, "400")
+  tab.click("Lot CP-2618")
+  pour(tab, "5000")
+  for _ in 0..2 { strike_last(tab) }
+  if is_chosen { tab.click("Lot CP-2611") }
+  dismiss(tab, "400 g of Chili paste, lot CP-2611")
+  expect tab.is_checked(lot)
+}
+
 test "a yes doesn't take a reading off a list that another tab has changed meanwhile" {
   tab = started_tab()
   pour_each(tab, ["400", "5000"])
