@@ -1,7 +1,7 @@
 import test_tabs { BrowserTab, css, open_tab }
 import ../steps {
-  add_approval, asked, in_days, pour_each, record_extra, rows, started_tab, strike_last, save_entry,
-  withdraw,
+  add_approval, asked, in_days, pour, pour_each, record_extra, rows, started_tab, strike_last,
+  save_entry, withdraw,
 }
 
 with test_tabs
@@ -93,4 +93,59 @@ test "a lot that's withdrawn while the form is open is recorded as not approved,
   tab.click("All sheets")
   expect tab.texts(css(".lot-warning"))
     == ["CK-118 is in this batch: not approved and approval withdrawn"]
+}
+
+const first_chili = "Chili paste, lot CP-2611 from Ladang Merah"
+
+fn enter_extra(tab: BrowserTab, lot: Str, reading: Str) {
+  tab.click("More went in")
+  tab.type("From", lot)
+  tab.type("Grams that went in", reading)
+}
+
+// Takes the recount that the form offers.
+fn recount_here(tab: BrowserTab, code: Str, grams: Str) {
+  tab.click("Recount {code}")
+  expect tab.has_text(css("dialog"), "Enter what it really had before this pour.")
+  tab.type("Grams in the lot", grams)
+  tab.click("Save the count")
+}
+
+fn left_in(tab: BrowserTab, code: Str) -> Text? {
+  tab.click("Stock")
+  tab.click("Show empty lots")
+  rows(tab, ".stock", [2, 5])
+    .filter_map(row => row.strip_prefix("{code} | ").map(it => "{it}"))
+    .first()
+}
+
+test "a pour that's more than its lot has is recounted on the spot, and comes off once" {
+  (reading, count, poured, size, left) = each(
+    ("600", "600", "9,600 / 9,600 g", "Batch 1 · 21.334 kg", "0 g"),
+    ("500", "1200", "9,500 / 9,500 g", "Batch 1 · 21.112 kg", "700 g"),
+  )
+
+  tab = started_tab()
+  pour(tab, "9000")
+  enter_extra(tab, first_chili, reading)
+  recount_here(tab, "CP-2611", count)
+  tab.click("Add to the batch")
+  expect tab.texts(css(".progress .amount"))[0] == poured and tab.is_visible(size)
+  expect left_in(tab, "CP-2611") == left
+}
+
+test "a lot that the batch has emptied is still listed" {
+  tab = started_tab()
+  pour(tab, "9400")
+  expect tab.is_visible("Batch 1 · 20.889 kg")
+  enter_extra(tab, first_chili, "30")
+  recount_here(tab, "CP-2611", "30")
+  tab.click("Add to the batch")
+  expect tab.texts(css(".progress .amount"))[0] == "9,430 / 9,400 g"
+  expect tab.is_visible("Batch 1 · 20.889 kg")
+
+  tab.click("Stop the batch")
+  tab.click("Stop and file its sheet")
+  expect rows(tab, ".lot-table", [2, 6]) == ["CP-2611 | 9,430 g"]
+  expect left_in(tab, "CP-2611") == "0 g"
 }
