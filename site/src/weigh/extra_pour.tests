@@ -1,7 +1,7 @@
 import test_tabs { BrowserTab, css, open_tab }
 import ../steps {
-  add_approval, asked, in_days, pour, pour_each, record_extra, rows, started_tab, strike_last,
-  save_entry, withdraw,
+  add_approval, asked, in_days, pour, pour_each, record_extra, recount, rows, started_tab,
+  strike_last, save_entry, withdraw,
 }
 
 with test_tabs
@@ -148,4 +148,23 @@ test "a lot that the batch has emptied is still listed" {
   tab.click("Stop and file its sheet")
   expect rows(tab, ".lot-table", [2, 6]) == ["CP-2611 | 9,430 g"]
   expect left_in(tab, "CP-2611") == "0 g"
+}
+
+// With CP-2618 empty, a recount of the chili paste can start or end a hold under the open form.
+test "whatever the list has of a lot, a pour gets on the record and leaves what's really there" {
+  set_time_limit(120s)
+  (lot, code, line) = each((first_chili, "CP-2611", 0), (unlisted_vinegar, "PB-31", 2))
+  (listed, is_struck, really_left) = (each(0, 400), each(false, true), each(0, 9_000))
+  tab = started_tab()
+  record_extra(tab, lot, "100")
+  recount(tab, "CP-2618", "0")
+  recount(tab, "{code}", "{listed}")
+  tab.click("Weigh")
+  if is_struck { strike_last(tab) }
+
+  enter_extra(tab, lot, "600")
+  recount_here(tab, "{code}", "{600 + really_left}")
+  tab.click("Add to the batch")
+  expect tab.texts(css(".progress .amount b"))[line] == if is_struck { "600" } else { "700" }
+  expect left_in(tab, "{code}") == grams(really_left)
 }
