@@ -211,7 +211,11 @@ The printed layout was only checked by eye, apart from the width of the table of
   for one step that it could do without.
 - **An overpour that can't be rescued is still recorded,** since it's in the kettle. A stopped batch
   keeps its lots used, and its sheet says that it's not for bottling.
-- **A reading can't be more than its lot has left.** Recount the lot, or record each lot by itself.
+- **A reading can't be more than its lot has left.** Record each lot by itself, or take the recount
+  that the form offers, at the scale or under "More went in". That asks what the lot had before this
+  pour, and keeps your lot and grams. Stock's own recount asks what's there now.
+- **"More went in" lists an empty lot** if this batch has a reading from it, struck out or not. Any
+  other empty lot first needs a recount under Stock, to what it had before the pour.
 - **An approval is for one ingredient from one supplier,** and lasts through its last day, by the
   device's clock. Everything needs one, even water. Nothing is checked with JAKIM or anyone else.
 - **An approval that's withdrawn after a pour** puts a warning on that batch and its sheet, but

@@ -74,6 +74,8 @@ pub view ProductFields(edit ingredient: Text, edit supplier: Text) {
   </div>
 }
 
+pub const before_pour_hint = "Enter what it really had before this pour."
+
 // `hint` says which weight is wanted, since that differs in the middle of a pour.
 pub view RecountDialog(lot: Lot, hint: Str, on.close) {
   // A pour that's recorded while this is open makes the count out of date.

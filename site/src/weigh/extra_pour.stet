@@ -1,45 +1,45 @@
 // A pour that the page didn't ask for, such as more of an ingredient that's done. It's in the
 // kettle all the same, so it has to be on the sheet.
 import time { Date }
+import ../lists/lot_forms { RecountDialog, before_pour_hint }
 import ../parts/form_dialog { FormDialog }
 import ../rules/batch { Batch }
 import ../rules/pantry { Lot, Pantry, Standing }
 import ../store
-import ../words { grams, read_grams, standing_label }
-
-pub view ExtraPourButton(batch: Batch) {
-  // The batch as it was when the form was opened.
-  var asked_about: Batch? = none
-
-  <button on.click={@asked_about = batch}>"More went in"</button>
-  if @asked_about is some(seen) {
-    <ExtraPourDialog batch={seen} on.close={@asked_about = none}/>
-  }
-}
+import ../words { grams, read_grams, standing_label, too_little_left }
 
 data Choice { line: Size, lot: Lot, standing: Standing }
 
 fn Choice.is_approved(self) -> Bool { @standing == :approved }
 
-view ExtraPourDialog(batch: Batch, on.close) {
+pub view ExtraPourDialog(batch: Batch, on.close) {
+  // A reading that another tab makes while this is open puts the form out of date.
+  var seen = batch
   var lot_id = ""
   var typed = ""
+  var is_recounting = false
 
-  live choices = choices_for(batch, store.kitchen.pantry, store.today)
+  live choices = choices_for(@seen, store.kitchen.pantry, store.today, @lot_id)
   live chosen = @choices.first_where(choice => "{choice.lot.id}" == @lot_id)
 
   fn problem() -> Text? {
     choice = @chosen else return "Choose the lot that you poured from."
     reading = read_grams(@typed) else return "Enter whole grams, such as 4500."
-    if reading <= choice.lot.left { return none }
-    "{choice.lot.code} has only {grams(choice.lot.left)} left. Recount it under Stock."
+    if reading > choice.lot.left { too_little_left(choice.lot) } else { none }
   }
 
   fn save() {
     choice = @chosen else return
     reading = read_grams(@typed) else return
-    _ = store.record_extra(batch, choice.line, choice.lot.id, reading, choice.is_approved())
+    _ = store.record_extra(@seen, choice.line, choice.lot.id, reading, choice.is_approved())
     on.close()
+  }
+
+  // A recount marks its lot's readings, which mustn't pass for another tab's change to the batch.
+  fn end_recount() {
+    @is_recounting = false
+    now = store.kitchen.batch else return
+    if (now.pours.size, now.struck.size) == (@seen.pours.size, @seen.struck.size) { @seen = now }
   }
 
   <FormDialog
@@ -63,6 +63,12 @@ view ExtraPourDialog(batch: Batch, on.close) {
       </select>
     </label>
     <label>"Grams that went in" <input inputmode="numeric" value={edit @typed}/></label>
+    if @chosen is some(choice) and (read_grams(@typed) else 0) > choice.lot.left {
+      <div class="row">
+        <span>"The list has only {grams(choice.lot.left)} of it."</span>
+        <button type="button" on.click={@is_recounting = true}>"Recount {choice.lot.code}"</button>
+      </div>
+    }
     if @chosen is some(choice) and not choice.is_approved() {
       <p class="alert warning">
         "{choice.lot.code} isn't approved. With this on its record, the batch can be stopped, but never finished."
@@ -72,6 +78,9 @@ view ExtraPourDialog(batch: Batch, on.close) {
       "Only lots of this recipe's ingredients are listed. If anything else went in, stop the batch, and give that as the reason."
     </p>
   </FormDialog>
+  if @is_recounting and @chosen is some(choice) {
+    <RecountDialog lot={choice.lot} hint={before_pour_hint} on.close={end_recount()}/>
+  }
 }
 
 view Options(choices: [Choice]) {
@@ -84,10 +93,15 @@ view Options(choices: [Choice]) {
   }
 }
 
-fn choices_for(batch: Batch, pantry: Pantry, day: Date) -> List<Choice> {
+// An empty lot is listed if the batch has a reading from it, since more may have been scraped out,
+// or if it's the chosen one, which a recount may just have emptied.
+fn choices_for(batch: Batch, pantry: Pantry, day: Date, chosen_id: Str) -> List<Choice> {
+  read_from = Set.of((batch.pours + batch.struck).map(pour => pour.source.lot_id))
   var choices = List<Choice>()
   for line, entry in batch.recipe.lines {
-    for lot in pantry.offered(entry.ingredient, day) + pantry.withheld(entry.ingredient, day) {
+    for lot in pantry.lots {
+      if lot.product.ingredient != entry.ingredient { continue }
+      if lot.left == 0 and not read_from.has(lot.id) and "{lot.id}" != chosen_id { continue }
       choices.push(Choice { line, lot, standing: pantry.lot_standing(lot, day) })
     }
   }

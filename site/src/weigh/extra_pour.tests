@@ -168,3 +168,37 @@ test "whatever the list has of a lot, a pour gets on the record and leaves what'
   expect tab.texts(css(".progress .amount b"))[line] == if is_struck { "600" } else { "700" }
   expect left_in(tab, "{code}") == grams(really_left)
 }
+
+test "the form keeps its lot and grams through a recount that's canceled, too low or 0" {
+  tab = started_tab()
+  enter_extra(tab, "Salt, lot GP-77 from Garam Pantai", "10000")
+  expect not tab.is_visible("Recount GP-77")
+  tab.type("Grams that went in", "10001")
+  tab.click("Recount GP-77")
+  tab.press("escape")
+  for count in ["0", "10000", "10001"] { recount_here(tab, "GP-77", count) }
+  tab.click("Add to the batch")
+  expect tab.texts(css(".progress .amount b"))[4] == "10,001" and left_in(tab, "GP-77") == "0 g"
+}
+
+test "a recount doesn't let the form add to a batch that another tab has moved on" {
+  tab = started_tab()
+  pour(tab, "9000")
+  enter_extra(tab, first_chili, "600")
+  pour(open_tab("/"), "6000")
+  recount_here(tab, "CP-2611", "600")
+  tab.click("Add to the batch")
+  expect tab.is_visible("That has changed in another tab, so nothing was done.")
+  expect tab.texts(css(".progress .amount b"))[..2] == ["9,000", "6,000"]
+}
+
+test "a lot that an earlier batch emptied isn't listed" {
+  tab = started_tab()
+  pour(tab, "9400")
+  for step in ["Stop the batch", "Stop and file its sheet", "Weigh", "Start weighing"] {
+    tab.click(step)
+  }
+
+  tab.click("More went in")
+  expect tab.texts(css("option"))[1] == "Chili paste, lot CP-2618 from Ladang Merah"
+}

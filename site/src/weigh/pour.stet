@@ -3,14 +3,14 @@ import icons { Icon }
 import locale
 import ./gauge { Gauge }
 import ./practice { Practice }
-import ../lists/lot_forms { RecountDialog }
+import ../lists/lot_forms { RecountDialog, before_pour_hint }
 import ../parts/swatch { Swatch }
 import ../rules/batch { Batch }
 import ../rules/pantry { Grams, Lot }
 import ../rules/recipe { Portion }
 import ../rules/weighing { Weighing }
 import ../store
-import ../words { grams, kilos, read_grams, scale_name, standing_label }
+import ../words { grams, kilos, read_grams, scale_name, standing_label, too_little_left }
 
 pub view PourForm(batch: Batch, weighing: Weighing, line: Size, on.record) {
   live ingredient = batch.recipe.lines[line].ingredient
@@ -82,11 +82,7 @@ pub view PourForm(batch: Batch, weighing: Weighing, line: Size, on.record) {
     }
   </form>
   if @is_recounting and @lot is some(source) {
-    <RecountDialog
-      lot={source}
-      hint="Enter what it really had before this pour."
-      on.close={@is_recounting = false}
-    />
+    <RecountDialog lot={source} hint={before_pour_hint} on.close={@is_recounting = false}/>
   }
 }
 
@@ -199,11 +195,7 @@ fn judge(weighing: Weighing, line: Size, lot: Lot?, ask: Size, typed: Str) -> Ve
     return Verdict { tone: :invalid, text }
   }
 
-  if reading > source.left {
-    text = "{source.code} has only {grams(source.left)} left. Record each lot by itself, or recount this one."
-    return Verdict { tone: :invalid, text }
-  }
-
+  if reading > source.left { return Verdict { tone: :invalid, text: too_little_left(source) } }
   judge_reading(weighing, line, ask, reading)
 }
 

@@ -2,7 +2,7 @@
 import icons { Icon }
 import router
 import widgets/dialog
-import ./extra_pour { ExtraPourButton }
+import ./extra_pour { ExtraPourDialog }
 import ./rescue { Hold, Rescue, latest_overpour }
 import ./stop { StopButton }
 import ./kettle { Kettle }
@@ -19,6 +19,10 @@ import ../words { grams, kilos }
 pub view Station(batch: Batch) {
   // The line that the cook has picked out of turn.
   var picked: Size? = none
+
+  // This is kept here, since a recount in that form can start or end a hold, which moves its
+  // button.
+  var is_adding_extra = false
 
   live weighing = store.kitchen.weighing(batch, store.today)
   live advice = @weighing.advice()
@@ -45,7 +49,9 @@ pub view Station(batch: Batch) {
       <p>"Batch {batch.number} · {kilos(@weighing.size)}"</p>
     </hgroup>
     if not @advice.is_held() {
-      <div class="row"><WaysOut batch={batch} on.fix={fix_last_reading(batch)}/></div>
+      <div class="row">
+        <WaysOut batch={batch} on.fix={fix_last_reading(batch)} on.extra={@is_adding_extra = true}/>
+      </div>
     }
   </header>
   <div class="bench">
@@ -54,7 +60,11 @@ pub view Station(batch: Batch) {
       <ToRedo batch={batch}/>
       if @advice.is_held() {
         <Hold overpour={latest_overpour(batch)} weighing={@weighing}>
-          <WaysOut batch={batch} on.fix={fix_last_reading(batch)}/>
+          <WaysOut
+            batch={batch}
+            on.fix={fix_last_reading(batch)}
+            on.extra={@is_adding_extra = true}
+          />
         </Hold>
       } else {
         if latest_overpour(batch) is some(pour) { <Rescue overpour={pour} weighing={@weighing}/> }
@@ -76,13 +86,16 @@ pub view Station(batch: Batch) {
       <Progress weighing={@weighing} current={@current} on.pick={@picked = value}/>
     </aside>
   </div>
+  if @is_adding_extra {
+    <ExtraPourDialog batch={batch} on.close={@is_adding_extra = false}/>
+  }
 }
 
-view WaysOut(batch: Batch, on.fix) {
+view WaysOut(batch: Batch, on.fix, on.extra) {
   if not batch.pours.is_empty() {
     <button on.click={on.fix()}><Icon name={icons.pencil}/>"Fix the last reading"</button>
   }
-  <ExtraPourButton batch={batch}/>
+  <button on.click={on.extra()}>"More went in"</button>
   <StopButton batch={batch}/>
 }
 
