@@ -1,5 +1,5 @@
 // What the cook sees when the browser can't save.
-import test_tabs { BrowserTab, css, open_blank_tab }
+import test_tabs { BrowserTab, css, open_blank_tab, open_tab }
 import ./steps { asked, pour }
 
 with test_tabs
@@ -38,4 +38,34 @@ test "on a phone or a tablet, the warning and the ask are both in sight until th
   expect tab.count(css(".storage-problem")) == 0
   tab.reload()
   expect asked(tab) == "Salt 400 g"
+}
+
+test "the warning is in sight at any size, on every screen, scrolled or under a form" {
+  set_time_limit(120s)
+  (width, height) = each((240, 480), (320, 568), (380, 700), (560, 320), (844, 390), (1_280, 800))
+  tab = full_touch_tab(width, height)
+  pour(tab, "6000")
+  for part in [".storage-problem", ".target h2", ".ask"] { expect_in_sight(tab, part, height) }
+
+  for screen in ["Weigh", "Sheets", "Stock", "Halal list", "Kitchen", "Recipes"] {
+    tab.press_in(screen, "enter")
+    for distance in [150.0, 9_000.0, -9_000.0] {
+      tab.scroll_by(css(".storage-problem"), 0.0, distance)
+      expect_in_sight(tab, ".storage-problem", height)
+    }
+  }
+
+  tab.click("Edit Sos Cili")
+  warning = tab.bounding_box(css(".storage-problem"))
+  form = tab.bounding_box(css("dialog"))
+  expect warning.y >= 0.0 and not form.overlaps(warning) and form.y + form.height <= F64(height)
+}
+
+test "no form says that it has saved, unless it has" {
+  (is_full, button) = (each(false, true), each("Save", "Save the scales", "Save the largest scrap"))
+  tab = open_tab("/kitchen")
+  tab.set_storage_full(is_full)
+  tab.click(button)
+  expect tab.is_visible("Saved.") == not is_full
+  expect (tab.count(css(".storage-problem")) == 1) == is_full
 }
