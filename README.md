@@ -109,6 +109,12 @@ Everything is kept in that browser alone, so download a backup under Kitchen now
   meanwhile, the yes is refused. A batch that's open in the backup takes the next number if its own
   has been used. Emptying the kitchen starts again from 1.
 
+## When the browser can't save
+
+- **While anything is unsaved, a warning stays at the top of the screen,** on every screen and above
+  any form. The page scrolls each ask to just below it, and no form says "Saved."
+- **You can go on weighing.** Once there's room, the next change saves everything.
+
 ## The rules, and what's proved
 
 The claims are in site/src/rules. They go by the readings that stand, which are those that were

@@ -147,6 +147,45 @@ button.large { min-height: 3.25rem; padding-inline: 1.5rem; font-size: 1.1rem }
 
 dialog:has(.draft-lines) { width: min(42rem, 100vw - 1.5rem); max-width: none }
 
+/* The warning of a failed save takes the top bar's place as the page scrolls. Whatever is scrolled
+   to, and any dialog, stays below it, so `--warning-lines` has to be enough for its words. */
+.save-warning {
+  position: sticky;
+  top: 0;
+  z-index: 50;
+  display: grid;
+  align-items: center;
+  max-width: none;
+  min-height: var(--warning-height);
+  margin: 0;
+  padding: 0.25rem 1rem;
+  color: #fff;
+  background: #a3160f;
+  font-size: 0.875rem;
+  font-weight: 600;
+  line-height: 1.2rem;
+  text-align: center;
+}
+
+@media screen {
+  :root:has(.save-warning) {
+    --warning-height: calc(var(--warning-lines, 2) * 1.2rem + 0.5rem);
+    scroll-padding-top: calc(var(--warning-height) + 0.5rem);
+  }
+
+  .save-warning ~ .shell > header { position: relative }
+  :root:has(.save-warning) dialog::backdrop { top: var(--warning-height) }
+
+  :root:has(.save-warning) dialog {
+    top: var(--warning-height);
+    max-height: calc(100dvh - var(--warning-height) - 1rem);
+  }
+}
+
+@media (max-width: 36rem) { :root { --warning-lines: 3 } }
+@media (max-width: 23.5rem) { :root { --warning-lines: 4 } }
+@media (max-width: 19rem) { :root { --warning-lines: 6 } }
+
 .sample-note {
   max-width: none;
   margin-block: -1rem 0;
@@ -205,4 +244,5 @@ dialog:has(.draft-lines) { width: min(42rem, 100vw - 1.5rem); max-width: none }
 @media print {
   .shell > header, .sample-note button { display: none }
   .sample-note { margin: 0 0 1rem }
+  .save-warning { position: static; color: inherit; background: none }
 }

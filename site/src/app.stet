@@ -10,6 +10,7 @@ import ./recipes/book { RecipeBook }
 import ./rules/batch { Batch }
 import ./rules/kitchen { Kitchen }
 import ./rules/pantry { Pantry }
+import ./saving { SaveWarning }
 import ./settings/backups
 import ./settings/settings { Settings }
 import ./sheets/archive { Archive }
@@ -46,6 +47,7 @@ claim never uses Batch.mark_counted except [Kitchen.recount]
 claim never uses Pantry.set_left except [Kitchen.record, Kitchen.strike_last, Kitchen.recount]
 
 view Layout(children: view()) {
+  <SaveWarning/>
   <div class="shell">
     <header>
       <a class="brand" href="/"><Icon name={icons.cooking_pot}/>{store.kitchen.name}</a>
@@ -68,11 +70,6 @@ view Layout(children: view()) {
 }
 
 view Notices() {
-  if store.has_save_failed {
-    <p class="alert danger storage-problem" role="alert">
-      "This browser couldn't save the latest change. Don't close the page before you've downloaded a backup, under Kitchen."
-    </p>
-  }
   if store.is_unreadable {
     <p class="alert danger storage-problem" role="alert">
       "The kitchen that was saved here can't be read, so this is the sample. Restore a backup, under Kitchen."

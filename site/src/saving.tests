@@ -1,4 +1,3 @@
-// What the cook sees when the browser can't save.
 import test_tabs { BrowserTab, css, open_blank_tab, open_tab }
 import ./steps { asked, pour }
 

@@ -131,13 +131,17 @@ pub fn delete_recipe(name: Str) {
   attempt(it => it.recipes.retain(recipe => recipe.name != name))
 }
 
-pub fn set_details(name: Str, capacity: Grams) {
-  attempt(it => (it.name, it.capacity) = (name, capacity))
+fn save_setting(change: pure fn(edit Kitchen) fails Refusal) {
+  if attempt(change) and not @has_save_failed { toasts.show("Saved.", kind: :success) }
 }
 
-pub fn set_scales(scales: Scales) { attempt(it => it.scales = scales) }
+pub fn set_details(name: Str, capacity: Grams) {
+  save_setting(it => (it.name, it.capacity) = (name, capacity))
+}
 
-pub fn set_largest_scrap(grams: Scrap) { attempt(it => it.largest_scrap = grams) }
+pub fn set_scales(scales: Scales) { save_setting(it => it.scales = scales) }
+
+pub fn set_largest_scrap(grams: Scrap) { save_setting(it => it.largest_scrap = grams) }
 
 pub fn delete_sheets_before(day: Date) {
   @slot.change(it => records.delete_sheets_before(edit it, day))

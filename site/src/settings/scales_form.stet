@@ -1,5 +1,4 @@
 // The kettle scale's step, and the small scale if there is one.
-import widgets/toasts
 import ../rules/scales { Load, Scales, SmallScale, Step, all_steps }
 import ../store
 import ../words { grams, read_grams }
@@ -22,7 +21,6 @@ pub view ScalesForm(saved: Scales) {
 
   fn save() {
     store.set_scales(entered() catch _ { return })
-    toasts.show("Saved.", kind: :success)
   }
 
   <form class="scales" on.submit={save()}>

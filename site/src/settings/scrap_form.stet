@@ -1,5 +1,4 @@
 // The most that may be added to an ask, to use up its lot.
-import widgets/toasts
 import ../rules/recipe { Scrap }
 import ../store
 
@@ -8,10 +7,7 @@ pub view ScrapForm(saved: Scrap) {
 
   live entered = read_scrap(@typed)
 
-  fn save() {
-    store.set_largest_scrap(@entered else return)
-    toasts.show("Saved.", kind: :success)
-  }
+  fn save() { store.set_largest_scrap(@entered else return) }
 
   <form class="scrap" on.submit={save()}>
     <div class="fields">

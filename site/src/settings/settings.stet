@@ -2,7 +2,6 @@
 import router
 import unicode
 import widgets/dialog
-import widgets/toasts
 import ./backups { Backups }
 import ./scales_form { ScalesForm }
 import ./scrap_form { ScrapForm }
@@ -48,7 +47,6 @@ view DetailsForm(saved_name: Str, saved_capacity: Grams) {
 
   fn save() {
     store.set_details(unicode.trim(@name), read_kilos(@capacity) else return)
-    toasts.show("Saved.", kind: :success)
   }
 
   <form on.submit={save()}>
