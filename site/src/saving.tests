@@ -1,5 +1,6 @@
 import test_tabs { BrowserTab, css, open_blank_tab, open_tab }
-import ./steps { asked, pour }
+import ./rules/backup { read_backup }
+import ./steps { asked, pour, pour_each, record_extra, started_tab, withdraw }
 
 with test_tabs
 
@@ -67,4 +68,46 @@ test "no form says that it has saved, unless it has" {
   tab.click(button)
   expect tab.is_visible("Saved.") == not is_full
   expect (tab.count(css(".storage-problem")) == 1) == is_full
+}
+
+// The first tab has three readings that it couldn't save, and the second has withdrawn the salt.
+fn out_of_date_tab() -> BrowserTab {
+  tab = started_tab()
+  pour(tab, "9000")
+  tab.set_storage_full(true)
+  pour_each(tab, ["6000", "3000", "1600"])
+  tab.set_storage_full(false)
+  withdraw(open_tab("/"), "Salt from Garam Pantai")
+  tab
+}
+
+fn is_out_of_date(tab: BrowserTab) -> Bool {
+  tab.count(css(".save-warning"), showing: "out of date, and needs reloading") == 1
+}
+
+fn unsaved_readings(tab: BrowserTab) -> List<Text> { tab.texts(css(".unsaved-readings li")) }
+
+test "a tab that couldn't save is out of date once another has, and its readings can be redone" {
+  tab = out_of_date_tab()
+  expect not tab.screen().contains("GP-77") and is_out_of_date(tab)
+  expect tab.count(css("#reading, .lots, .finish")) == 0 and not tab.is_visible("More went in")
+  expect unsaved_readings(tab) == [
+    "Batch 1: 6,000 g of Sugar, lot GU-0412",
+    "Batch 1: 3,000 g of Vinegar, lot CK-118",
+    "Batch 1: 1,600 g of Garlic, lot BW-905",
+  ]
+
+  tab.click("Kitchen")
+  tab.click("Download a backup")
+  backup = read_backup(tab.downloads()[0].text()) else panic("it's this page's own")
+  expect backup.batch?.poured() == [9_000, 6_000, 3_000, 1_600, 0]
+
+  tab.visit("/")
+  expect tab.texts(css(".progress .amount b")) == ["9,000", "0", "0", "0", "0"]
+  expect tab.has_text(css(".cause"), "Salt is 400 g short.")
+  record_extra(tab, "Sugar, lot GU-0412 from Gula Utara", "6000")
+  record_extra(tab, "Vinegar, lot CK-118 from Cuka Seri", "3000")
+  record_extra(tab, "Garlic, lot BW-905 from Ladang Merah", "1600")
+  tab.reload()
+  expect tab.texts(css(".progress .amount b")) == ["9,000", "6,000", "3,000", "1,600", "0"]
 }
