@@ -38,6 +38,9 @@ claim never uses Storage.set except [
   store.delete_sheets_before,
 ]
 
+// No change at all goes around the one function that refuses a tab that's out of date.
+claim never uses Storage.set except [store.save]
+
 // The proofs about a reading are on the kitchen's own steps, so no screen may go around those.
 claim never uses Batch.choose_lot except [Kitchen.choose_lot]
 claim never uses Batch.add except [Kitchen.record]

@@ -1,6 +1,9 @@
+import random { Rng }
 import test_tabs { BrowserTab, css, open_blank_tab, open_tab }
 import ./rules/backup { read_backup }
-import ./steps { asked, pour, pour_each, record_extra, started_tab, withdraw }
+import ./steps {
+  asked, pour, pour_each, record_extra, save_entry, started_tab, strike_last, withdraw,
+}
 
 with test_tabs
 
@@ -110,4 +113,91 @@ test "a tab that couldn't save is out of date once another has, and its readings
   record_extra(tab, "Garlic, lot BW-905 from Ladang Merah", "1600")
   tab.reload()
   expect tab.texts(css(".progress .amount b")) == ["9,000", "6,000", "3,000", "1,600", "0"]
+}
+
+// A kitchen, as far as these moves change it. Each reading is of sugar, and has its own weight.
+data Model { readings: List<Int> = [], is_withdrawn: Bool = false }
+
+// `unsaved` is the tab's own kitchen, while that isn't the saved one. `lost` has the readings that
+// it was to list when it went out of date.
+data Seat { tab: BrowserTab, unsaved: Model? = none, lost: List<Int>? = none }
+data Browser { seats: List<Seat>, saved: Model = Model {}, is_full: Bool = false }
+
+fn Browser.seen_from(self, seat: Size) -> Model { @seats[seat].unsaved else @saved }
+
+fn Browser.note_change(edit self, seat: Size, changed: Model) {
+  if @seats[seat].lost is not none { return }
+  if @is_full {
+    @seats[seat].unsaved = changed
+    return
+  }
+
+  @seats[seat].unsaved = none
+  edit other = @seats[1 - seat]
+  if other.lost is none and other.unsaved is some(own) {
+    other.lost = own.readings.filter(reading => not @saved.readings.has(reading))
+  }
+
+  @saved = changed
+}
+
+fn Browser.make_move(edit self, edit rng: Rng, weight: Int) {
+  seat = rng.below(2)
+  tab = copy @seats[seat].tab
+  var model = @seen_from(seat)
+  match rng.below(10) {
+    0..=3 => {
+      if @seats[seat].lost is not none { return }
+      record_extra(tab, "Sugar, lot GU-0412 from Gula Utara", "{weight}")
+      model.readings.push(weight)
+    }
+    4 => {
+      if @seats[seat].lost is not none or model.readings.pop() is none { return }
+      strike_last(tab)
+    }
+    5 | 6 => {
+      model.is_withdrawn = not model.is_withdrawn
+      save_entry(
+        tab,
+        "Chili paste from Ladang Merah",
+        "SAMPLE-101",
+        is_withdrawn: model.is_withdrawn,
+      )
+      tab.click("Weigh")
+    }
+    7 | 8 => {
+      @is_full = not @is_full
+      return tab.set_storage_full(@is_full)
+    }
+    else => {
+      @seats[seat] = Seat { tab }
+      return tab.reload()
+    }
+  }
+
+  @note_change(seat, model)
+}
+
+fn Browser.check(self, seat: Size) {
+  (tab, model) = (@seats[seat].tab, @seen_from(seat))
+  expect (tab.count(css(".save-warning")) == 1) == (@seats[seat].unsaved is not none)
+  expect is_out_of_date(tab) == (@seats[seat].lost is not none)
+  if @seats[seat].lost is some(readings) {
+    expect tab.count(css(".lots, .progress")) == 0
+    expect unsaved_readings(tab) == readings.map(it => "Batch 1: {it} g of Sugar, lot GU-0412")
+    return
+  }
+
+  expect tab.texts(css(".progress .amount b"))[1] == model.readings.sum().with_commas()
+  expect (tab.count(css(".lots")) == 0) == model.is_withdrawn
+}
+
+test "whatever two tabs do as storage fills and empties, each shows what's saved or says so" {
+  set_time_limit(120s)
+  var rng = random.new(each(0..8))
+  var browser = Browser { seats: [Seat { tab: started_tab() }, Seat { tab: open_tab("/") }] }
+  for weight in 1..=30 {
+    browser.make_move(edit rng, weight)
+    for seat in 0..2 { browser.check(seat) }
+  }
 }
