@@ -114,6 +114,12 @@ Everything is kept in that browser alone, so download a backup under Kitchen now
 - **While anything is unsaved, a warning stays at the top of the screen,** on every screen and above
   any form. The page scrolls each ask to just below it, and no form says "Saved."
 - **You can go on weighing.** Once there's room, the next change saves everything.
+- **Once another tab has saved, a tab with unsaved changes is out of date.** The two aren't merged.
+  It says so at once, offers no lot, and refuses every change until it's reloaded. Its other screens
+  still show its own kitchen, under the warning, and its backup can still be downloaded.
+- **Under Weigh, it lists the readings that weren't saved,** with their batch, ingredient and lot, to
+  be entered again after the reload. Those that it struck out are listed apart. Any other unsaved
+  change, such as a finished sheet, a recount or a withdrawal, isn't listed, and is only in its backup.
 
 ## The rules, and what's proved
 
@@ -150,7 +156,9 @@ though it may be in the kettle. What the screens show, and saving in the browser
 It's also proved, in app.stet, that emptying the kitchen, restoring a backup and deleting sheets
 each wait for a yes. The compiler checks there that each is reached only from the code that asks its
 question, that every other save goes through the steps proved in records.stet, and that only the
-kitchen's own steps add or strike out a pour, or change what a lot has left.
+kitchen's own steps choose a lot, add or strike out a pour, dismiss a struck one, or change what a lot
+has left. It also checks that every save goes through one function. That this function refuses a tab
+that's out of date is only tested.
 
 **Where the proofs stop.** They're about the rules' functions, and not what a screen passes to them
 or draws from their answers. No claim stops store.stet from replacing a kitchen's whole stock and
@@ -184,7 +192,7 @@ is stopped and its sheet deleted.
   sheet's percentages and notes, and which weight its bottles are counted from.
 - The wording of the warnings and of a restore's question, and a sheet's size and tolerances.
 - The gauge's zones, the sample's readings to try, and what's said of a partial ask or a scrap.
-- Which lot a form starts on.
+- Which lot a form starts on, which lots "More went in" lists, and which weight a recount asks for.
 - Searching the sheets for a lot, writing the rows out as CSV, and reading what's typed.
 - That a screen passes on the chosen lot, the largest scrap and the kitchen's own date, and refuses a
   reading, fix, stop, count, approval or recipe edit that another tab has made out of date.
@@ -193,10 +201,12 @@ is stopped and its sheet deleted.
   lots, so that it can be withdrawn.
 - That a kitchen or a backup from before scales opens with a 1 g step, and one from before scraps
   with a largest scrap of 0.
-- Saving, a backup's file, and working in two tabs. If two save within a few milliseconds, one
-  change can be lost, since a browser has no lock on its storage.
+- Saving, a backup's file, and working in two tabs. That includes the warning of a failed save, and a
+  tab that's out of date. If two save within a few milliseconds, one change can be lost, since a
+  browser has no lock on its storage.
 
 The printed layout was only checked by eye, apart from the width of the table of proportions.
+Phones and tablets were emulated, with no keyboard on the screen.
 
 ## Where the brief was silent
 

@@ -147,8 +147,8 @@ button.large { min-height: 3.25rem; padding-inline: 1.5rem; font-size: 1.1rem }
 
 dialog:has(.draft-lines) { width: min(42rem, 100vw - 1.5rem); max-width: none }
 
-/* The warning of a failed save takes the top bar's place as the page scrolls. Whatever is scrolled
-   to, and any dialog, stays below it, so `--warning-lines` has to be enough for its words. */
+/* The warning of a failed save stays at the top of the screen. The top bar, whatever is scrolled to
+   and any dialog stay below it, so `--warning-lines` has to be enough for its words. */
 .save-warning {
   position: sticky;
   top: 0;
@@ -163,17 +163,19 @@ dialog:has(.draft-lines) { width: min(42rem, 100vw - 1.5rem); max-width: none }
   background: #a3160f;
   font-size: 0.875rem;
   font-weight: 600;
-  line-height: 1.2rem;
+  line-height: 1.25rem;
   text-align: center;
 }
 
 @media screen {
   :root:has(.save-warning) {
-    --warning-height: calc(var(--warning-lines, 2) * 1.2rem + 0.5rem);
-    scroll-padding-top: calc(var(--warning-height) + 0.5rem);
+    --warning-height: calc(var(--warning-lines, 2) * 1.25rem + 0.5rem);
+    scroll-padding-top: calc(var(--warning-height) + 4.5rem);
   }
 
-  .save-warning ~ .shell > header { position: relative }
+  /* As it appears it pushes the page down, and so covers nothing that was in sight. */
+  .save-warning ~ .shell { overflow-anchor: none }
+  .save-warning ~ .shell > header { top: var(--warning-height) }
   :root:has(.save-warning) dialog::backdrop { top: var(--warning-height) }
 
   :root:has(.save-warning) dialog {
@@ -195,7 +197,7 @@ dialog:has(.draft-lines) { width: min(42rem, 100vw - 1.5rem); max-width: none }
 }
 
 .sample-note + * { margin-top: 1rem }
-.settings { width: 100%; max-width: 42rem; margin-inline: auto }
+.settings, .out-of-date { width: 100%; max-width: 42rem; margin-inline: auto }
 .settings form { max-width: none }
 .clear-out { align-items: end }
 .lot-warning { display: block; color: var(--destructive) }

@@ -10,7 +10,7 @@ import ./recipes/book { RecipeBook }
 import ./rules/batch { Batch }
 import ./rules/kitchen { Kitchen }
 import ./rules/pantry { Pantry }
-import ./saving { SaveWarning }
+import ./saving { OutOfDate, SaveWarning }
 import ./settings/backups
 import ./settings/settings { Settings }
 import ./sheets/archive { Archive }
@@ -96,7 +96,9 @@ view NavLink(to: Href, icon: icons.Drawing, children: view()) {
 
 view WeighScreen() at "/" in Layout {
   <title>"Sauce Batch Weigh-Out"</title>
-  if store.kitchen.batch is some(batch) {
+  if store.is_out_of_date {
+    <OutOfDate/>
+  } else if store.kitchen.batch is some(batch) {
     <Station key={batch.number} batch={batch}/>
   } else {
     <Planner/>

@@ -2,7 +2,8 @@ import random { Rng }
 import test_tabs { BrowserTab, css, open_blank_tab, open_tab }
 import ./rules/backup { read_backup }
 import ./steps {
-  asked, pour, pour_each, record_extra, save_entry, started_tab, strike_last, withdraw,
+  asked, finished_tab, in_days, recount, set_largest_scrap, set_own_tolerance, set_step,
+  start_batch, pour, pour_each, record_extra, save_entry, started_tab, strike_last, withdraw,
 }
 
 with test_tabs
@@ -19,11 +20,23 @@ fn full_touch_tab(width: Int, height: Int) -> BrowserTab {
   tab
 }
 
-// All of it is on the screen. `point_at` fails if something else lies over its top or its bottom.
-fn expect_in_sight(tab: BrowserTab, selector: Str, screen_height: Int) {
-  box = tab.bounding_box(css(selector))
+// The warning is all on the screen, and clear of the top bar. `point_at` fails if anything lies
+// over it, but may scroll the page.
+fn expect_warning_in_sight(tab: BrowserTab, screen_height: Int) {
+  box = tab.bounding_box(css(".save-warning"))
   expect box.y >= 0.0 and box.y + box.height <= F64(screen_height)
-  for y in [1.0, box.height - 1.0] { tab.point_at(css(selector), box.width / 2.0, y) }
+  expect box.y + box.height <= tab.bounding_box(css(".shell > header")).y
+  for y in [1.0, box.height - 1.0] { tab.point_at(css(".save-warning"), box.width / 2.0, y) }
+}
+
+fn expect_ask_and_warning_in_sight(tab: BrowserTab, screen_height: Int) {
+  bars = tab.bounding_boxes(css(".save-warning, .shell > header, .shell nav"))
+  for box in tab.bounding_boxes(css(".target h2, .ask")) {
+    expect box.y >= 0.0 and box.y + box.height <= F64(screen_height)
+    expect not bars.any(bar => bar.overlaps(box))
+  }
+
+  expect_warning_in_sight(tab, screen_height)
 }
 
 test "on a phone or a tablet, the warning and the ask are both in sight until there's room" {
@@ -33,7 +46,7 @@ test "on a phone or a tablet, the warning and the ask are both in sight until th
   for (reading, ask) in [("6000", "Vinegar 3,000 g"), ("3000", "Garlic 1,600 g")] {
     pour(tab, reading)
     expect asked(tab) == ask and tab.has_text(css(".storage-problem"), "couldn't save")
-    for part in [".storage-problem", ".target h2", ".ask"] { expect_in_sight(tab, part, height) }
+    expect_ask_and_warning_in_sight(tab, height)
   }
 
   tab.set_storage_full(false)
@@ -48,13 +61,13 @@ test "the warning is in sight at any size, on every screen, scrolled or under a 
   (width, height) = each((240, 480), (320, 568), (380, 700), (560, 320), (844, 390), (1_280, 800))
   tab = full_touch_tab(width, height)
   pour(tab, "6000")
-  for part in [".storage-problem", ".target h2", ".ask"] { expect_in_sight(tab, part, height) }
+  expect_ask_and_warning_in_sight(tab, height)
 
   for screen in ["Weigh", "Sheets", "Stock", "Halal list", "Kitchen", "Recipes"] {
     tab.press_in(screen, "enter")
     for distance in [150.0, 9_000.0, -9_000.0] {
       tab.scroll_by(css(".storage-problem"), 0.0, distance)
-      expect_in_sight(tab, ".storage-problem", height)
+      expect_warning_in_sight(tab, height)
     }
   }
 
@@ -62,6 +75,13 @@ test "the warning is in sight at any size, on every screen, scrolled or under a 
   warning = tab.bounding_box(css(".storage-problem"))
   form = tab.bounding_box(css("dialog"))
   expect warning.y >= 0.0 and not form.overlaps(warning) and form.y + form.height <= F64(height)
+}
+
+test "the warning doesn't cover an ask that was at the top of the screen when it came" {
+  set_time_limit(120s)
+  tab = full_touch_tab(390, 844)
+  tab.click("Lot GU-0412")
+  expect_ask_and_warning_in_sight(tab, 844)
 }
 
 test "no form says that it has saved, unless it has" {
@@ -93,7 +113,7 @@ fn unsaved_readings(tab: BrowserTab) -> List<Text> { tab.texts(css(".unsaved-rea
 test "a tab that couldn't save is out of date once another has, and its readings can be redone" {
   tab = out_of_date_tab()
   expect not tab.screen().contains("GP-77") and is_out_of_date(tab)
-  expect tab.count(css("#reading, .lots, .finish")) == 0 and not tab.is_visible("More went in")
+  expect tab.count(css("main :is(button, input)")) == 1 and tab.is_visible("Set up your own")
   expect unsaved_readings(tab) == [
     "Batch 1: 6,000 g of Sugar, lot GU-0412",
     "Batch 1: 3,000 g of Vinegar, lot CK-118",
@@ -113,6 +133,105 @@ test "a tab that couldn't save is out of date once another has, and its readings
   record_extra(tab, "Garlic, lot BW-905 from Ladang Merah", "1600")
   tab.reload()
   expect tab.texts(css(".progress .amount b")) == ["9,000", "6,000", "3,000", "1,600", "0"]
+}
+
+const refusal = "This tab is out of date, so nothing was done."
+
+fn backup_of(tab: BrowserTab) -> Text {
+  tab.click("Kitchen")
+  tab.click("Download a backup")
+  tab.downloads().last()?.text() else ""
+}
+
+test "a tab that's out of date refuses every change, though there's room" {
+  tab = finished_tab()
+  earlier = backup_of(tab)
+  tab.set_storage_full(true)
+  set_largest_scrap(tab, 50)
+  tab.set_storage_full(false)
+  withdraw(open_tab("/"), "Salt from Garam Pantai")
+  (own, saved) = (backup_of(tab), tab.stored(:unsent, "kitchen"))
+
+  match each("sheets", "empty", "restore", "setting", "count", "approval", "recipe") {
+    "sheets" => {
+      tab.type("Sheets from before", in_days(1))
+      for step in ["Delete 1 sheet", "Delete"] { tab.click(step) }
+    }
+    "empty" => for step in ["Empty the kitchen", "Erase and start"] { tab.click(step) }
+    "restore" => {
+      tab.add_file("earlier.json", "application/json", earlier.bytes)
+      tab.type(css("input[type=file]"), "earlier.json")
+      tab.click("Replace everything")
+    }
+    "setting" => set_step(tab, 10)
+    "count" => recount(tab, "GP-77", "5")
+    "approval" => withdraw(tab, "Sugar from Gula Utara")
+    else => set_own_tolerance(tab, 1, "2")
+  }
+
+  expect tab.is_visible(refusal) and not tab.is_visible("Saved.") and is_out_of_date(tab)
+  expect backup_of(tab) == own and tab.stored(:unsent, "kitchen") == saved
+  tab.click("Weigh")
+  expect tab.is_visible("There are no readings to enter again.")
+  expect not tab.is_visible("Start weighing")
+}
+
+test "unsaved strikes are listed apart, and a finished batch's readings are still listed" {
+  tab = started_tab()
+  pour_each(tab, ["9000", "6000", "3000", "160"])
+  tab.set_storage_full(true)
+  strike_last(tab)
+  pour_each(tab, ["1600", "40"])
+  recount(tab, "GP-77", "5000")
+  tab.click("Weigh")
+  strike_last(tab)
+  pour(tab, "400")
+  tab.click("Finish the batch")
+  start_batch(tab, "2")
+  pour(tab, "400")
+  tab.set_storage_full(false)
+  set_largest_scrap(open_tab("/"), 50)
+
+  expect unsaved_readings(tab) == [
+    "Batch 1: 1,600 g of Garlic, lot BW-905",
+    "Batch 1: 400 g of Salt, lot GP-77",
+    "Batch 2: 400 g of Chili paste, lot CP-2611",
+  ]
+  expect tab.texts(css(".unsaved-strikes li"))
+    == ["Batch 1: 160 g of Garlic, lot BW-905", "Batch 1: 40 g of Salt, lot GP-77"]
+}
+
+test "a tab that slept through a withdrawal takes no reading of that lot, nor offers it on waking" {
+  (has_unsaved, is_woken) = (each(false, true), each(false, true))
+  tab = started_tab()
+  pour_each(tab, ["9000", "6000", "3000"])
+  elsewhere = open_tab("/", browser: "another")
+  tab.set_storage_full(has_unsaved)
+  pour(tab, "1600")
+  tab.set_storage_full(false)
+  elsewhere.store(:unsent, "kitchen", tab.stored(:unsent, "kitchen"))
+  withdraw(elsewhere, "Salt from Garam Pantai")
+  withdrawn = elsewhere.stored(:unsent, "kitchen")
+
+  if is_woken { tab.hide() }
+  tab.store(:unsent, "kitchen", withdrawn, is_heard: false)
+  if is_woken { tab.show() } else { pour(tab, "400") }
+  expect tab.count(css(".lots")) == 0 and is_out_of_date(tab) == has_unsaved
+  expect tab.stored(:unsent, "kitchen") == withdrawn
+}
+
+test "a tab with unsaved changes goes on if another only looks, or saves something else" {
+  tab = started_tab()
+  tab.set_storage_full(true)
+  pour(tab, "9000")
+  tab.set_storage_full(false)
+  open_tab("/").click("Stock")
+  tab.store(:unsent, "kitchen.unread", "damaged")
+  tab.hide()
+  tab.show()
+  pour(tab, "6000")
+  tab.reload()
+  expect asked(tab) == "Vinegar 3,000 g"
 }
 
 // A kitchen, as far as these moves change it. Each reading is of sugar, and has its own weight.

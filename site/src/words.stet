@@ -77,6 +77,7 @@ pub table explain(refusal: Refusal) -> Str {
   :kettle_in_use   => "There's already a batch in the kettle."
   :kettle_empty    => "There's nothing in the kettle."
   :out_of_date     => "That has changed in another tab, so nothing was done."
+  :needs_reload    => "This tab is out of date, so nothing was done."
   :on_hold         => "The kettle or the approved stock no longer allows this batch."
   :too_small       => "That batch is too small to weigh."
   :past_any_kettle => "This batch is already over 2,000 kg. Fix its readings, or stop it."

@@ -130,7 +130,8 @@ pub spec fn is_redone(before: [Pour], after: [Pour], lot_id: Size) -> Bool {
 // The line's chosen lot is now `lot_id`, and every other line's is as it was.
 pub spec fn sets_choice(before: Batch, after: Batch, line: Size, lot_id: Size?) -> Bool {
   every other: Size {
-    after.chosen_lots.get(other) == (if other == line { lot_id } else { before.chosen_lots.get(other) })
+    after.chosen_lots.get(other)
+      == (if other == line { lot_id } else { before.chosen_lots.get(other) })
   }
 }
 

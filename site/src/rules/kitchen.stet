@@ -63,6 +63,7 @@ pub type Refusal =
   | kettle_in_use
   | kettle_empty
   | out_of_date
+  | needs_reload
   | on_hold
   | too_small
   | past_any_kettle
@@ -230,7 +231,8 @@ pub fn Kitchen.choose_lot(edit self, line: Size, lot_id: Size) {
     @batch is some(after)
       and batch.sets_choice(before, after, line, lot_id)
       and is_same_batch(before, after)
-      and (after.pours, after.struck, after.to_redo) == (before.pours, before.struck, before.to_redo)
+      and (after.pours, after.struck, after.to_redo)
+        == (before.pours, before.struck, before.to_redo)
   }
 
   edit current = @batch else fail Refusal.kettle_empty

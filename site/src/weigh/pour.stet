@@ -50,7 +50,12 @@ pub view PourForm(batch: Batch, weighing: Weighing, line: Size, on.record) {
 
   <form class="work card pour" on.submit={record()}>
     <Target batch={batch} line={line} portion={@portion} lot={@lot} ask={@ask}/>
-    <LotChoice ingredient={@ingredient} lots={@lots} chosen={@lot_id} on.choose={store.choose_lot(batch, line, value)}/>
+    <LotChoice
+      ingredient={@ingredient}
+      lots={@lots}
+      chosen={@lot_id}
+      on.choose={store.choose_lot(batch, line, value)}
+    />
     <div class="readout">
       <label class="scale">
         <span>"Scale reading"</span>
@@ -195,7 +200,10 @@ fn judge(weighing: Weighing, line: Size, lot: Lot?, ask: Size, typed: Str) -> Ve
     return Verdict { tone: :invalid, text }
   }
 
-  if reading > source.left { return Verdict { tone: :invalid, text: too_little_left(source) } }
+  if reading > source.left {
+    return Verdict { tone: :invalid, text: too_little_left(source) }
+  }
+
   judge_reading(weighing, line, ask, reading)
 }
 
