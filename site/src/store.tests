@@ -126,9 +126,7 @@ test "the largest batch on offer can be started, though a scarce ingredient roun
   expect tab.value("Batch size in kg") == "1.4"
 }
 
-test "a kitchen with a thousand sheets still weighs, saves, searches, warns and restores"
-    with test_tabs {
-  set_time_limit(120s)
+fn kitchen_of_a_thousand_sheets() -> Kitchen {
   var huge = huge_kitchen()
   for _ in 0..1_000 {
     huge.start(chili_sauce(), 1_000, "Aminah", march(15))
@@ -141,6 +139,13 @@ test "a kitchen with a thousand sheets still weighs, saves, searches, warns and 
     huge.finish(noon_on(15))
   }
 
+  huge
+}
+
+test "a kitchen with a thousand sheets still weighs, saves, searches, warns and restores"
+    with test_tabs {
+  set_time_limit(120s)
+  var huge = kitchen_of_a_thousand_sheets()
   tab = tab_with(huge)
   tab.click("Start weighing")
   pour(tab, "10000")
@@ -161,6 +166,31 @@ test "a kitchen with a thousand sheets still weighs, saves, searches, warns and 
   expect tab.has_text(css("dialog"), " 100 sheets would be lost.")
   tab.click("Replace everything")
   expect tab.is_visible("The backup has been restored.")
+}
+
+test "a kitchen with a thousand sheets keeps a choice, recounts a pour and goes out of date"
+    with test_tabs {
+  set_time_limit(120s)
+  tab = tab_with(kitchen_of_a_thousand_sheets())
+  tab.click("Start weighing")
+  pour(tab, "100")
+  steps.strike_last(tab)
+  tab.click("Lot C2")
+  tab.click("None went in: 100 g of Chili, lot C1")
+  tab.click("None of it went in")
+  tab.reload()
+  expect tab.is_checked("Lot C2") and tab.count(css(".to-redo")) == 0
+
+  tab.set_storage_full(true)
+  tab.click("More went in")
+  tab.type("From", "Chili, lot C2 from Ali")
+  tab.type("Grams that went in", "2000000")
+  tab.click("Recount C2")
+  tab.type("Grams in the lot", "2000000")
+  for step in ["Save the count", "Add to the batch"] { tab.click(step) }
+  tab.set_storage_full(false)
+  withdraw(open_tab("/"), "Sugar from Ali")
+  expect tab.texts(css(".unsaved-readings li")) == ["Batch 1001: 2,000,000 g of Chili, lot C2"]
 }
 
 fn stock_spices(edit huge: Kitchen, lines: [Line]) {
