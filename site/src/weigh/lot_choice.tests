@@ -48,6 +48,17 @@ test "if the chosen lot stops being offered, nothing is recorded until another i
   expect asked(tab) == "Sugar 6,000 g"
 }
 
+test "a recount is for the lot that it names, though another tab chooses a lot meanwhile" {
+  tab = started_tab()
+  tab.type("Scale reading", "9500")
+  tab.click("Recount CP-2611")
+  open_tab("/").click("Lot CP-2618")
+  expect tab.texts(css("dialog h2")) == ["Recount CP-2618"]
+  tab.type("Grams in the lot", "9500")
+  for step in ["Save the count", "Stock"] { tab.click(step) }
+  expect rows(tab, ".stock", [2, 5])[..2] == ["CP-2611 | 9,400 g", "CP-2618 | 9,500 g"]
+}
+
 table Ingredient | label: Str    | supplier: Str  | first_lot: Str | second_lot: Str {
   chili          | "Chili paste" | "Ladang Merah" | "CP-2611"      | "CP-2618"
   sugar          | "Sugar"       | "Gula Utara"   | "GU-0412"      | "GU-0500"
