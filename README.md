@@ -112,14 +112,14 @@ Everything is kept in that browser alone, so download a backup under Kitchen now
 ## When the browser can't save
 
 - **While anything is unsaved, a warning stays at the top of the screen,** on every screen and above
-  any form. The page scrolls each ask to just below it, and no form says "Saved."
+  any form. It pushes the page down, and so doesn't cover the ask. No form says "Saved."
 - **You can go on weighing.** Once there's room, the next change saves everything.
 - **Once another tab has saved, a tab with unsaved changes is out of date.** The two aren't merged.
   It says so at once, offers no lot, and refuses every change until it's reloaded. Its other screens
   still show its own kitchen, under the warning, and its backup can still be downloaded.
-- **Under Weigh, it lists the readings that weren't saved,** with their batch, ingredient and lot, to
-  be entered again after the reload. Those that it struck out are listed apart. Any other unsaved
-  change, such as a finished sheet, a recount or a withdrawal, isn't listed, and is only in its backup.
+- **Under Weigh, it lists the readings that weren't saved,** with their batch, ingredient and lot,
+  to be entered again after the reload. Those that it struck out are listed apart. Any other unsaved
+  change, such as a finished sheet, a recount or a withdrawal, is only in its backup.
 
 ## The rules, and what's proved
 
@@ -143,7 +143,7 @@ though it may be in the kettle. What the screens show, and saving in the browser
 | A pour names its lot | It has the code, ingredient, supplier and any approval of the lot that was chosen. A batch warns of each lot that was recorded with no approval or is now withdrawn, even in a struck reading, and of no other. The CSV's rows have each of those warnings, on a row for its lot. | kitchen, lot_rows |
 | Good work isn't refused | A batch starts if the kettle is free, it wouldn't be held and each target is five steps or more. A reading from a lot of one of the recipe's ingredients is accepted, asked for or not, with four exceptions: the lot has too little, its approval isn't as the cook was told, the batch is already over 2,000 kg, or a scale's reading isn't whole steps. A batch that's complete can be finished, and any can be stopped. A refusal changes nothing. | kitchen |
 | A reading does what was foretold | When a scale's reading is typed, the page works out the size, the amounts and the stock that it would give. Recording it gives just those, if the day and the kitchen haven't changed. | weighing, kitchen_laws |
-| A chosen lot is kept | A choice is saved for its ingredient alone. Recording or striking out a reading ends that ingredient's choice and no other's, and a new batch has none. No change to the stock, the halal list, the recipes or the settings touches a choice. That the form shows it is only tested. | kitchen, records |
+| A chosen lot is kept | A choice is for its ingredient alone. Recording or striking out a reading ends that ingredient's choice and no other's, and a new batch has none. Short of a restore or emptying the kitchen, no change to the stock, the halal list, the recipes or the settings touches a choice. That it outlasts a reload, and that the form shows it and no other lot, is only tested. | kitchen, records |
 | A mistyped reading can be struck out | Straight after the reading, that puts the batch's size, its pours and its lot back as they were. The reading stays on the record, and joins those to be entered again. A new reading takes its own lot's earliest off that list, or none if its lot has none, and never another lot's. Saying that none of one went in takes just that one off, and changes nothing else. | batch, kitchen, kitchen_laws |
 | The grams add up | A batch's totals by lot, and by ingredient, each add up to its weight. A reading takes just its own grams, whatever was asked for, from one lot and no other, and striking it out gives them back, unless the lot has been recounted since. | batch, kitchen |
 | A count stands | A recount sets one lot, and is refused only if that lot has changed since it was seen. Striking out an earlier reading doesn't add to it, but entering that reading again does take from it. | kitchen, kitchen_laws |
@@ -156,9 +156,9 @@ though it may be in the kettle. What the screens show, and saving in the browser
 It's also proved, in app.stet, that emptying the kitchen, restoring a backup and deleting sheets
 each wait for a yes. The compiler checks there that each is reached only from the code that asks its
 question, that every other save goes through the steps proved in records.stet, and that only the
-kitchen's own steps choose a lot, add or strike out a pour, dismiss a struck one, or change what a lot
-has left. It also checks that every save goes through one function. That this function refuses a tab
-that's out of date is only tested.
+kitchen's own steps choose a lot, add or strike out a pour, dismiss a struck one, or change what a
+lot has left. It also checks that every save goes through one function. That this function refuses a
+tab that's out of date is only tested.
 
 **Where the proofs stop.** They're about the rules' functions, and not what a screen passes to them
 or draws from their answers. No claim stops store.stet from replacing a kitchen's whole stock and
@@ -201,8 +201,8 @@ is stopped and its sheet deleted.
   lots, so that it can be withdrawn.
 - That a kitchen or a backup from before scales opens with a 1 g step, and one from before scraps
   with a largest scrap of 0.
-- Saving, a backup's file, and working in two tabs. That includes the warning of a failed save, and a
-  tab that's out of date. If two save within a few milliseconds, one change can be lost, since a
+- Saving, a backup's file, and working in two tabs. That includes the warning of a failed save, and
+  a tab that's out of date. If two save within a few milliseconds, one change can be lost, since a
   browser has no lock on its storage.
 
 The printed layout was only checked by eye, apart from the width of the table of proportions.

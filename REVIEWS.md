@@ -1,5 +1,8 @@
 # Reviews
 
+All four bugs below have since been fixed, and so has case 4. Case 13 is fixed for a lot that the
+batch has a reading from. README.md gives case 1 as a limit. The other cases are still open.
+
 ## 2027-01-09, of fbb210e
 
 One bug, in entering struck readings again. I found none in sizes, asks, scraps, holds or totals.
