@@ -87,7 +87,12 @@ pub view PourForm(batch: Batch, weighing: Weighing, line: Size, on.record) {
     }
   </form>
   if @is_recounting and @lot is some(source) {
-    <RecountDialog key={source.id} lot={source} hint={before_pour_hint} on.close={@is_recounting = false}/>
+    <RecountDialog
+      key={source.id}
+      lot={source}
+      hint={before_pour_hint}
+      on.close={@is_recounting = false}
+    />
   }
 }
 
