@@ -248,6 +248,18 @@ Phones and tablets were emulated, with no keyboard on the screen.
 - **Limits.** Weights are whole grams, up to 2,000 kg. A recipe has up to 24 ingredients, and a batch
   needs at least five steps of each.
 
+## Limits
+
+- A restore's question doesn't name a change to the kettle's size or the largest scrap, so check
+  both afterward.
+- A search doesn't find a supplier, a certificate, a deleted sheet, or a lot with only struck
+  readings and no warning.
+- Correcting an approval's last day to before a pour warns no one. Only "Withdrawn" does.
+- A renewal that's entered before its first day withholds that product's lots until then.
+- If a lot is recounted to what's really there, between a strike and its new reading, the pour comes
+  off twice.
+- A reading on a sheet has a time but no date, which matters for an overnight batch.
+
 ## The code
 
 In site/src, rules/ has the rules, with no page in them, and store.stet is the only file that saves.
