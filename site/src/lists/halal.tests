@@ -15,6 +15,37 @@ test "the list begins with what has run out, or is about to" {
   ]
 }
 
+test "an approval is pointed out from 30 days before it ends" {
+  tab = open_tab("/halal")
+  for (days, status) in [(31, "Approved"), (30, "Ends in 30 days"), (1, "Ends in 1 day")] {
+    tab.click("Edit Sugar from Gula Utara")
+    tab.type("Last valid day", in_days(days))
+    tab.click("Save")
+    expect rows(tab, ".approvals", [1, 5]).has("Sugar | {status}")
+  }
+}
+
+test "an approval that starts tomorrow holds a batch until then, with no reload" {
+  tab = started_tab()
+  pour_each(tab, ["9000", "6000"])
+  tab.click("Halal list")
+  tab.click("Edit Vinegar from Cuka Seri")
+  tab.type("Valid from", in_days(1))
+  tab.click("Save")
+  expect rows(tab, ".approvals", [1, 5]).has("Vinegar | Approval not yet valid")
+
+  tab.click("Weigh")
+  expect tab.texts(css(".hold .cause"))
+    == ["Vinegar is 3,000 g short. It needs 3,000 g, and approved lots have 0 g."]
+  tab.click("More went in")
+  expect tab.texts(css("optgroup[label='Not approved'] option"))
+    .has("Vinegar, lot CK-118 from Cuka Seri (Approval not yet valid)")
+  tab.click("Cancel")
+
+  wait(24h)
+  expect asked(tab) == "Vinegar 3,000 g" and tab.is_checked("Lot CK-118")
+}
+
 test "a lot is offered once its supplier is listed, or its approval renewed" {
   tab = started_tab()
   tab.click("Halal list")
@@ -161,6 +192,18 @@ test "a batch warns of a withdrawn lot that's already in the kettle" {
   withdraw(tab, "Chili paste from Ladang Merah")
   tab.click("Weigh")
   expect tab.has_text(css(".withdrawn"), "Lot CP-2611")
+}
+
+test "a batch can be finished after a lot in it is withdrawn, and its sheet warns of that" {
+  tab = started_tab()
+  pour_each(tab, ["9000", "6000", "3000", "1600", "400"])
+  withdraw(tab, "Sugar from Gula Utara")
+  tab.click("Weigh")
+  tab.click("Finish the batch")
+  expect tab.texts(css(".stamp, .figure")) == ["In proportion", "20,000 g", "59 × 340 g"]
+  expect tab.texts(css(".sheet .withdrawn")) == [
+    "Lot GU-0412 is in this batch, and the approval of Sugar from Gula Utara has since been withdrawn. Ask your halal supervisor before you use the sauce.",
+  ]
 }
 
 test "fixing a reading from a withdrawn lot keeps the warning, and picks no other lot" {

@@ -240,3 +240,22 @@ test "a question that was left open doesn't change a scale that it didn't name" 
   expect tab.is_visible("That has changed in another tab, so nothing was done.")
   expect tab.value("Kettle scale's step") == "10"
 }
+
+test "a backup carries a chosen lot and a struck reading to another browser" {
+  tab = started_tab()
+  tab.click("Lot CP-2618")
+  tab.click("Weigh Sugar now")
+  pour(tab, "600")
+  strike_last(tab)
+
+  other = open_tab("/", browser: "another")
+  open_backup(other, back_up(tab))
+  other.click("Replace everything")
+  other.click("Weigh")
+  expect asked(other) == "Sugar 6,000 g"
+  expect other.texts(css(".to-redo p"))[0] == "Struck out, and not entered again:"
+  expect other.texts(css(".to-redo li span")) == ["600 g of Sugar, lot GU-0412"]
+  pour(other, "6000")
+  expect other.count(css(".to-redo")) == 0
+  expect asked(other) == "Chili paste 9,000 g" and other.is_checked("Lot CP-2618")
+}

@@ -75,6 +75,23 @@ test "a batch that needed no rescue, and fills its bottles exactly" {
   expect tab.has_text(css(".byline"), "Weighed by Aminah")
 }
 
+test "up to 160 bottles are drawn, and one gram more needs another bottle" {
+  (kilos, salt, bottles, filled, drawn) = each(
+    ("16", "Salt 320 g", "160 × 100 g", "All full", 160),
+    ("16.001", "Salt 321 g", "161 × 100 g", "160 full, and one with 1 g", 0),
+  )
+
+  tab = open_tab("/recipes")
+  tab.click("Edit Sos Cili")
+  tab.type("Grams in a bottle", "100")
+  tab.click("Save")
+  start_batch(tab, kilos)
+  expect pour_as_asked(tab)[4] == salt
+  tab.click("Finish the batch")
+  expect tab.texts(css(".figures dd"))[2..] == [bottles, filled]
+  expect tab.count(css(".bottle")) == drawn
+}
+
 test "a sheet that doesn't exist says so" {
   expect open_tab("/sheets/7").is_visible("There's no sheet for batch 7")
 }

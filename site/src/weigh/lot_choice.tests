@@ -48,6 +48,21 @@ test "if the chosen lot stops being offered, nothing is recorded until another i
   expect asked(tab) == "Sugar 6,000 g"
 }
 
+test "a chosen lot that's recounted to nothing is chosen again once it has some" {
+  tab = started_tab()
+  tab.click("Lot CP-2618")
+  recount(tab, "CP-2618", "0")
+  tab.click("Weigh")
+  expect tab.texts(css(".lots strong")) == ["CP-2611"] and checked_lots(tab).is_empty()
+
+  for step in ["Stock", "Show empty lots"] { tab.click(step) }
+  recount(tab, "CP-2618", "5,000")
+  tab.click("Weigh")
+  expect checked_lots(tab) == ["CP-2618"]
+  expect tab.texts(css(".target > span")) == ["5,000 g of 9,000 g"]
+  expect tab.has_text(css(".target p"), "the other 4,000 g will come from another.")
+}
+
 test "a recount is for the lot that it names, though another tab chooses a lot meanwhile" {
   tab = started_tab()
   tab.type("Scale reading", "9500")

@@ -23,6 +23,20 @@ test "the plan shows each target beside its approved stock, and the bottles" {
   expect tab.is_visible("Makes 10 bottles of 250 g")
 }
 
+test "a plan outlasts a look at Stock, but not a reload" {
+  tab = open_tab("/")
+  tab.click("Kuah Rojak")
+  tab.type("Batch size in kg", "5")
+  tab.type("Weighed by", "Aminah")
+  for screen in ["Stock", "Weigh"] { tab.click(screen) }
+  expect tab.is_checked("Kuah Rojak") and tab.is_visible("Makes 20 bottles of 250 g")
+  expect tab.value("Batch size in kg") == "5" and tab.value("Weighed by") == "Aminah"
+
+  tab.reload()
+  expect tab.is_checked("Sos Cili") and tab.is_visible("Makes 59 bottles of 340 g")
+  expect tab.value("Batch size in kg") == "20" and tab.value("Weighed by") == ""
+}
+
 test "a size that can't be made says why, and can't be started" {
   tab = open_tab("/")
   for (typed, why) in [
