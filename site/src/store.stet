@@ -1,11 +1,11 @@
-// The kitchen, which is saved in the browser, and today's date. Other files change the kitchen only
-// through the functions here.
-import locale
+// The kitchen, which is saved in the browser. Other files change it only through the functions
+// here.
 import storage
 import time { Date }
 import widgets/toasts
+import ./clock
 import ./rules/backup { Losses }
-import ./rules/batch { Batch, Pour, Stamp }
+import ./rules/batch { Batch, Pour }
 import ./rules/kitchen { Kitchen, Refusal }
 import ./rules/pantry { Approval, Grams, Lot, Pantry, Product }
 import ./rules/recipe { Recipe, Scrap }
@@ -16,10 +16,8 @@ import ./words { explain }
 
 const slot_key = "kitchen"
 
-pub var today = now().day
-
 // The sample is made once, so that its approvals don't move along with the date.
-var first_kitchen = sample_kitchen(now().day)
+var first_kitchen = sample_kitchen(clock.now().day)
 
 // It's all in one slot, so that a pour leaves its lot and enters its batch in the same save.
 live slot = storage.slot(slot_key, @first_kitchen, area: :unsent, shows_notice: false)
@@ -52,20 +50,6 @@ task catch_up_when_shown {
   loop {
     await Window.wait_for(["visibilitychange"])
     if @has_save_failed { check_for_other_saves() } else { @slot.read_again() }
-  }
-}
-
-fn now() -> Stamp {
-  at = Clock.now()
-  Stamp { at, day: locale.local_date(at) else time.date(at) }
-}
-
-// A page that's left open overnight has to stop offering a lot whose approval ended yesterday.
-task follow_the_date {
-  loop {
-    // Waking at the top of each minute catches midnight as it comes.
-    await sleep(1m - Duration.from_ms(Clock.now().ms() % 60_000))
-    @today = now().day
   }
 }
 
@@ -106,7 +90,7 @@ fn attempt_on(seen: Batch, change: pure fn(edit Kitchen) fails Refusal) -> ignor
 }
 
 pub fn start(recipe: Recipe, size: Grams, cook: Str) {
-  day = now().day
+  day = clock.now().day
   attempt(it => it.start(recipe, size, cook, day))
 }
 
@@ -125,7 +109,7 @@ fn attempt_reading(seen: Batch, change: pure fn(edit Kitchen) fails Refusal) -> 
 }
 
 pub fn record_reading(seen: Batch, line: Size, lot_id: Size, grams: Grams) -> Bool {
-  stamp = now()
+  stamp = clock.now()
   attempt_reading(seen, it => it.record(line, lot_id, grams, stamp, is_from_scale: true))
 }
 
@@ -136,12 +120,12 @@ pub fn record_extra(
   grams: Grams,
   is_approved: Bool,
 ) -> Bool {
-  stamp = now()
+  stamp = clock.now()
   attempt_reading(seen, it => it.record(line, lot_id, grams, stamp, is_approved: is_approved))
 }
 
 pub fn finish(seen: Batch) -> Bool {
-  stamp = now()
+  stamp = clock.now()
   attempt_on(seen, it => it.finish(stamp))
 }
 
@@ -158,7 +142,7 @@ pub fn strike_last(seen: Batch) -> Bool {
 pub fn dismiss_struck(seen: Batch, index: Size) { attempt_on(seen, it => it.dismiss_struck(index)) }
 
 pub fn stop(seen: Batch, reason: Str) -> Bool {
-  stamp = now()
+  stamp = clock.now()
   attempt_on(seen, it => it.stop(reason, stamp))
 }
 

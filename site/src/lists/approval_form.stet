@@ -1,6 +1,7 @@
 import time { Date }
 import unicode
 import ./lot_forms { ProductFields }
+import ../clock
 import ../parts/form_dialog { FormDialog }
 import ../rules/names
 import ../rules/pantry { Approval, Product }
@@ -14,7 +15,7 @@ pub view ApprovalDialog(listed: Listing?, on.close) {
   var ingredient = ""
   var supplier = ""
   var certificate = listed?.approval.certificate else ""
-  var valid_from: Date? = listed?.approval.valid_from else store.today
+  var valid_from: Date? = listed?.approval.valid_from else clock.today
   var valid_until: Date? = listed?.approval.valid_until
   var is_withdrawn = listed?.approval.is_withdrawn else false
 

@@ -5,6 +5,7 @@ import locale
 import time
 import extra/data_table { DataTable }
 import ./approval_form { ApprovalDialog, Listing }
+import ../clock
 import ../parts/standing_badge { StandingBadge }
 import ../rules/pantry { Standing }
 import ../store
@@ -22,7 +23,7 @@ pub view HalalList() {
 
   live pantry = store.kitchen.pantry
   live rows = @pantry.approvals.map((product, approval) => {
-    standing = @pantry.standing(product, store.today)
+    standing = @pantry.standing(product, clock.today)
     Row { listing: Listing { product, approval }, standing, status: standing_label(standing) }
   })
 
@@ -86,7 +87,7 @@ fn name_of(row: Row) -> Text {
 }
 
 view Status(row: Row) {
-  live days_left = time.days_between(store.today, row.listing.approval.valid_until)
+  live days_left = time.days_between(clock.today, row.listing.approval.valid_until)
 
   if row.standing == :approved and @days_left <= warning_days {
     <span class="badge warning">

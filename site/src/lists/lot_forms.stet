@@ -1,5 +1,6 @@
 // The dialogs for receiving a lot and for correcting its count.
 import unicode
+import ../clock
 import ../parts/form_dialog { FormDialog }
 import ../parts/name_field { NameField }
 import ../rules/names
@@ -15,7 +16,7 @@ pub view ReceiveDialog(on.close) {
 
   live product = names.product(store.kitchen, @ingredient, @supplier)
   live is_named = not @product.ingredient.is_empty() and not @product.supplier.is_empty()
-  live standing = store.kitchen.pantry.standing(@product, store.today)
+  live standing = store.kitchen.pantry.standing(@product, clock.today)
 
   fn problem() -> Text? {
     if not @is_named { return "Name the ingredient and its supplier." }

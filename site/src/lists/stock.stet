@@ -3,6 +3,7 @@ import fields
 import icons { Icon }
 import extra/data_table { DataTable }
 import ./lot_forms { ReceiveDialog, RecountDialog }
+import ../clock
 import ../parts/standing_badge { StandingBadge }
 import ../rules/pantry { Lot, Standing }
 import ../store
@@ -18,7 +19,7 @@ pub view Stock() {
 
   live pantry = store.kitchen.pantry
   live rows = @pantry.lots.filter(lot => lot.left > 0 or @shows_empty).map(lot => {
-    standing = @pantry.lot_standing(lot, store.today)
+    standing = @pantry.lot_standing(lot, clock.today)
     Row { lot, standing, status: standing_label(standing) }
   })
 

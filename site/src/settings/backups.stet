@@ -7,6 +7,7 @@ import time { Date }
 import uploads
 import widgets/dialog
 import widgets/toasts
+import ../clock
 import ../rules/backup { Losses, ScaleChange, losses, read_backup }
 import ../rules/kitchen { Kitchen }
 import ../store
@@ -74,7 +75,7 @@ pub view Backups() {
 }
 
 fn download() {
-  Files.download(File([json.encode(store.kitchen)], "kitchen-{store.today}.json"))
+  Files.download(File([json.encode(store.kitchen)], "kitchen-{clock.today}.json"))
 }
 
 fn describe(lost: Losses) -> Text {

@@ -1,6 +1,7 @@
 // A pour that the page didn't ask for, such as more of an ingredient that's done. It's in the
 // kettle all the same, so it has to be on the sheet.
 import time { Date }
+import ../clock
 import ../lists/lot_forms { RecountDialog, before_pour_hint }
 import ../parts/form_dialog { FormDialog }
 import ../rules/batch { Batch }
@@ -19,7 +20,7 @@ pub view ExtraPourDialog(batch: Batch, on.close) {
   var typed = ""
   var is_recounting = false
 
-  live choices = choices_for(@seen, store.kitchen.pantry, store.today, @lot_id)
+  live choices = choices_for(@seen, store.kitchen.pantry, clock.today, @lot_id)
   live chosen = @choices.first_where(choice => "{choice.lot.id}" == @lot_id)
 
   fn problem() -> Text? {

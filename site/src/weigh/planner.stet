@@ -4,6 +4,7 @@ import icons { Icon }
 import extra/data_table
 import ./first_steps { FirstSteps }
 import ./kettle { Kettle }
+import ../clock
 import ../parts/plain_table { all_rows, fixed }
 import ../parts/precision { StepCell, ToleranceCell, WidenedNote }
 import ../parts/swatch { Stripe, Swatch }
@@ -33,11 +34,11 @@ pub view Planner() {
 view Plan(recipe: Recipe) {
   live weight = read_kilos(@size)
   live trial = Weighing {
-    ..store.kitchen.trial(recipe, @weight else 1, store.today),
+    ..store.kitchen.trial(recipe, @weight else 1, clock.today),
     size: @weight else 0,
   }
 
-  live largest = store.kitchen.largest_size(recipe, store.today)
+  live largest = store.kitchen.largest_size(recipe, clock.today)
   live problem = if @weight is none {
     "Enter a batch size, up to 2,000 kg."
   } else {

@@ -3,6 +3,7 @@ import icons { Icon }
 import locale
 import ./gauge { Gauge }
 import ./practice { Practice }
+import ../clock
 import ../lists/lot_forms { RecountDialog, before_pour_hint }
 import ../parts/swatch { Swatch }
 import ../rules/batch { Batch }
@@ -15,7 +16,7 @@ import ../words { grams, kilos, read_grams, scale_name, standing_label, too_litt
 pub view PourForm(batch: Batch, weighing: Weighing, line: Size, on.record) {
   live ingredient = batch.recipe.lines[line].ingredient
   live scale = weighing.scales[line]
-  live lots = store.kitchen.pantry.weighable(@ingredient, store.today, @scale.step())
+  live lots = store.kitchen.pantry.weighable(@ingredient, clock.today, @scale.step())
 
   var usual_lot_id = usual_lot(batch, line, @lots)
   var typed = ""
@@ -176,10 +177,10 @@ view LotChoice(ingredient: Str, lots: [Lot], chosen: Size?, on.choose: Size) {
       </label>
     }
   </fieldset>
-  for lot in @pantry.withheld(ingredient, store.today) key lot.id {
+  for lot in @pantry.withheld(ingredient, clock.today) key lot.id {
     <p class="withheld">
       <Icon name={icons.ban}/>
-      "Don't use {lot.code} from {lot.product.supplier}. {standing_label(@pantry.lot_standing(lot, store.today))}."
+      "Don't use {lot.code} from {lot.product.supplier}. {standing_label(@pantry.lot_standing(lot, clock.today))}."
     </p>
   }
 }

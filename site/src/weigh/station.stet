@@ -8,6 +8,7 @@ import ./stop { StopButton }
 import ./kettle { Kettle }
 import ./pour { PourForm }
 import ./to_redo { ToRedo }
+import ../clock
 import ../parts/swatch { Swatch }
 import ../parts/lot_warnings { LotWarnings }
 import ../rules/batch { Batch, Pour }
@@ -24,7 +25,7 @@ pub view Station(batch: Batch) {
   // button.
   var is_adding_extra = false
 
-  live weighing = store.kitchen.weighing(batch, store.today)
+  live weighing = store.kitchen.weighing(batch, clock.today)
   live advice = @weighing.advice()
   live wanted = if @picked is none { batch.to_redo.last()?.line } else { @picked }
   live current = if @advice is :add(due) { line_to_weigh(due, @wanted) } else { none }
@@ -109,7 +110,7 @@ fn ask_if_mistyped(pour: Pour) -> Bool {
 
   pantry = copy store.kitchen.pantry
   if pantry.lots.get(pour.source.lot_id) is some(lot)
-      and pantry.lot_standing(lot, store.today) != :approved {
+      and pantry.lot_standing(lot, clock.today) != :approved {
     detail.add(
       " {pour.source.code} isn't approved today, so a new reading for it goes under “More went in”, and the batch then can't be finished."
     )
