@@ -10,7 +10,8 @@ import ./recipes/book { RecipeBook }
 import ./rules/batch { Batch }
 import ./rules/kitchen { Kitchen }
 import ./rules/pantry { Pantry }
-import ./saving { OutOfDate, SaveWarning }
+import ./save_warnings { OutOfDate, SaveWarning }
+import ./saving
 import ./settings/backups
 import ./settings/settings { Settings }
 import ./sheets/archive { Archive }
@@ -32,14 +33,14 @@ claim never uses store.delete_sheets_before except [backups.delete_sheets]
 // Every other change is saved by a step that's proved to lose no sheet or open batch.
 claim never uses Storage.set except [
   store.empty_kitchen,
-  store.attempt,
-  store.attempt_on,
+  store.change_kitchen,
+  store.change_open_batch,
   store.restore,
   store.delete_sheets_before,
 ]
 
 // No change at all goes around the one function that refuses a tab that's out of date.
-claim never uses Storage.set except [store.save]
+claim never uses Storage.set except [saving.write]
 
 // The proofs about a reading are on the kitchen's own steps, so no screen may go around those.
 claim never uses Batch.choose_lot except [Kitchen.choose_lot]
@@ -73,7 +74,7 @@ view Layout(children: view()) {
 }
 
 view Notices() {
-  if store.is_unreadable {
+  if saving.is_unreadable {
     <p class="alert danger storage-problem" role="alert">
       "The kitchen that was saved here can't be read, so this is the sample. Restore a backup, under Kitchen."
     </p>
@@ -96,7 +97,7 @@ view NavLink(to: Href, icon: icons.Drawing, children: view()) {
 
 view WeighScreen() at "/" in Layout {
   <title>"Sauce Batch Weigh-Out"</title>
-  if store.is_out_of_date {
+  if saving.is_out_of_date {
     <OutOfDate/>
   } else if store.kitchen.batch is some(batch) {
     <Station key={batch.number} batch={batch}/>

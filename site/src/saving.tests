@@ -104,17 +104,17 @@ fn out_of_date_tab() -> BrowserTab {
   tab
 }
 
-fn is_out_of_date(tab: BrowserTab) -> Bool {
+fn says_out_of_date(tab: BrowserTab) -> Bool {
   tab.count(css(".save-warning"), showing: "out of date, and needs reloading") == 1
 }
 
-fn unsaved_readings(tab: BrowserTab) -> List<Text> { tab.texts(css(".unsaved-readings li")) }
+fn listed_as_unsaved(tab: BrowserTab) -> List<Text> { tab.texts(css(".unsaved-readings li")) }
 
 test "a tab that couldn't save is out of date once another has, and its readings can be redone" {
   tab = out_of_date_tab()
-  expect not tab.screen().contains("GP-77") and is_out_of_date(tab)
+  expect not tab.screen().contains("GP-77") and says_out_of_date(tab)
   expect tab.count(css("main :is(button, input)")) == 1 and tab.is_visible("Set up your own")
-  expect unsaved_readings(tab) == [
+  expect listed_as_unsaved(tab) == [
     "Batch 1: 6,000 g of Sugar, lot GU-0412",
     "Batch 1: 3,000 g of Vinegar, lot CK-118",
     "Batch 1: 1,600 g of Garlic, lot BW-905",
@@ -169,7 +169,7 @@ test "a tab that's out of date refuses every change, though there's room" {
     else => set_own_tolerance(tab, 1, "2")
   }
 
-  expect tab.is_visible(refusal) and not tab.is_visible("Saved.") and is_out_of_date(tab)
+  expect tab.is_visible(refusal) and not tab.is_visible("Saved.") and says_out_of_date(tab)
   expect backup_of(tab) == own and tab.stored(:unsent, "kitchen") == saved
   tab.click("Weigh")
   expect tab.is_visible("There are no readings to enter again.")
@@ -192,7 +192,7 @@ test "unsaved strikes are listed apart, and a finished batch's readings are stil
   tab.set_storage_full(false)
   set_largest_scrap(open_tab("/"), 50)
 
-  expect unsaved_readings(tab) == [
+  expect listed_as_unsaved(tab) == [
     "Batch 1: 1,600 g of Garlic, lot BW-905",
     "Batch 1: 400 g of Salt, lot GP-77",
     "Batch 2: 400 g of Chili paste, lot CP-2611",
@@ -216,7 +216,7 @@ test "a tab that slept through a withdrawal takes no reading of that lot, nor of
   if is_woken { tab.hide() }
   tab.store(:unsent, "kitchen", withdrawn, is_heard: false)
   if is_woken { tab.show() } else { pour(tab, "400") }
-  expect tab.count(css(".lots")) == 0 and is_out_of_date(tab) == has_unsaved
+  expect tab.count(css(".lots")) == 0 and says_out_of_date(tab) == has_unsaved
   expect tab.stored(:unsent, "kitchen") == withdrawn
 }
 
@@ -300,10 +300,10 @@ fn Browser.make_move(edit self, edit rng: Rng, weight: Int) {
 fn Browser.check(self, seat: Size) {
   (tab, model) = (@seats[seat].tab, @seen_from(seat))
   expect (tab.count(css(".save-warning")) == 1) == (@seats[seat].unsaved is not none)
-  expect is_out_of_date(tab) == (@seats[seat].lost is not none)
+  expect says_out_of_date(tab) == (@seats[seat].lost is not none)
   if @seats[seat].lost is some(readings) {
     expect tab.count(css(".lots, .progress")) == 0
-    expect unsaved_readings(tab) == readings.map(it => "Batch 1: {it} g of Sugar, lot GU-0412")
+    expect listed_as_unsaved(tab) == readings.map(it => "Batch 1: {it} g of Sugar, lot GU-0412")
     return
   }
 

@@ -2,9 +2,10 @@
 import json
 import test_tabs { BrowserTab, css, open_tab }
 import ./rules/examples { amend, chili_sauce, from_ali, march, noon_on, stocked_pantry }
-import ./rules/recipe { Line }
-import ./rules/scales { SmallScale }
+import ./rules/recipe { Line, Recipe }
+import ./rules/scales { Scales, SmallScale }
 import ./steps { asked, pour, pour_as_asked, rows, withdraw }
+import ./rules/kitchen { Kitchen }
 
 fn tab_with(saved: Kitchen) -> BrowserTab {
   tab = open_tab("/")
