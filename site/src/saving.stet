@@ -52,7 +52,7 @@ task catch_up_when_shown {
 // made, which it is even if there's no room to save it.
 pub fn write(change: pure fn(edit Kitchen) fails Refusal) -> Bool {
   check_for_other_saves()
-  if @is_out_of_date { return refuse(:needs_reload) }
+  if @is_out_of_date { return refuse(:tab_out_of_date) }
 
   was_saved = not @has_failed
   @slot.change(change) catch refusal { return refuse(refusal) }

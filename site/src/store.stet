@@ -24,7 +24,7 @@ fn change_kitchen(change: pure fn(edit Kitchen) fails Refusal) -> ignorable Bool
 // meant by it.
 fn change_open_batch(seen: Batch, change: pure fn(edit Kitchen) fails Refusal) -> ignorable Bool {
   saving.write(it => {
-    if it.batch != seen { fail Refusal.out_of_date }
+    if it.batch != seen { fail Refusal.changed_elsewhere }
     records.take_kettle_step(edit it, change)
   })
 }
@@ -96,7 +96,7 @@ pub fn recount(seen: Lot, grams: Size) { change_kitchen(it => it.recount(seen, g
 // `seen` is the entry that was being edited, so that an old form can't undo a withdrawal.
 pub fn set_approval(product: Product, seen: Approval?, approval: Approval?) {
   change_kitchen(it => {
-    if it.pantry.approvals.get(product) != seen { fail Refusal.out_of_date }
+    if it.pantry.approvals.get(product) != seen { fail Refusal.changed_elsewhere }
     it.pantry.set_approval(product, approval)
   })
 }
@@ -105,7 +105,7 @@ pub fn set_approval(product: Product, seen: Approval?, approval: Approval?) {
 pub fn save_recipe(seen: Recipe?, recipe: Recipe) {
   change_kitchen(it => {
     edited = seen else return it.recipes.push(recipe)
-    position = it.recipes.find(edited) else fail Refusal.out_of_date
+    position = it.recipes.find(edited) else fail Refusal.changed_elsewhere
     it.recipes[position] = recipe
   })
 }

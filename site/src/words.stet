@@ -74,16 +74,16 @@ pub fn short_warning(warning: Warning) -> Text {
 }
 
 pub table explain(refusal: Refusal) -> Str {
-  :kettle_in_use   => "There's already a batch in the kettle."
-  :kettle_empty    => "There's nothing in the kettle."
-  :out_of_date     => "That has changed in another tab, so nothing was done."
-  :needs_reload    => "This tab is out of date, so nothing was done."
-  :on_hold         => "The kettle or the approved stock no longer allows this batch."
-  :too_small       => "That batch is too small to weigh."
-  :past_any_kettle => "This batch is already over 2,000 kg. Fix its readings, or stop it."
-  :lot_not_offered => "That lot has no current halal approval."
-  :lot_is_approved => "That lot's approval has just changed, so nothing was done."
-  :more_than_lot   => "That's more than the lot has left."
-  :not_whole_steps => "That reading isn't whole steps of its scale."
-  :unfinished      => "Some ingredients are still due."
+  :kettle_in_use     => "There's already a batch in the kettle."
+  :kettle_empty      => "There's nothing in the kettle."
+  :changed_elsewhere => "That has changed in another tab, so nothing was done."
+  :tab_out_of_date   => "This tab is out of date, so nothing was done."
+  :on_hold           => "The kettle or the approved stock no longer allows this batch."
+  :too_small         => "That batch is too small to weigh."
+  :past_any_kettle   => "This batch is already over 2,000 kg. Fix its readings, or stop it."
+  :lot_not_offered   => "That lot has no current halal approval."
+  :lot_is_approved   => "That lot's approval has just changed, so nothing was done."
+  :more_than_lot     => "That's more than the lot has left."
+  :not_whole_steps   => "That reading isn't whole steps of its scale."
+  :unfinished        => "Some ingredients are still due."
 }

@@ -79,7 +79,7 @@ pub const before_pour_hint = "Enter what it really had before this pour."
 
 // `hint` says which weight is wanted, since that differs in the middle of a pour.
 pub view RecountDialog(lot: Lot, hint: Str, on.close) {
-  // A pour that's recorded while this is open makes the count out of date.
+  // If a pour is recorded while this is open, the count is refused.
   var seen = lot
   var typed = ""
 

@@ -170,7 +170,7 @@ pub fn restore(edit here: Kitchen, backup: Kitchen, told: Losses) {
         == backup.batch.map(open => open.renumbered(max(open.number, old here.next_number)))
   }
 
-  if told != losses(here, backup) { fail Refusal.out_of_date }
+  if told != losses(here, backup) { fail Refusal.changed_elsewhere }
   unused = here.next_number
   here = Kitchen {
     ..backup,

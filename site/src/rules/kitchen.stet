@@ -62,8 +62,8 @@ pub Kitchen is Json
 pub type Refusal =
   | kettle_in_use
   | kettle_empty
-  | out_of_date
-  | needs_reload
+  | changed_elsewhere  // Another tab has changed what the form or the question was about.
+  | tab_out_of_date    // This tab has unsaved changes, and another has saved since.
   | on_hold
   | too_small
   | past_any_kettle
@@ -402,7 +402,7 @@ pub fn Kitchen.dismiss_struck(edit self, index: Size) {
   }
 
   var current = @batch else fail Refusal.kettle_empty
-  if index >= current.to_redo.size { fail Refusal.out_of_date }
+  if index >= current.to_redo.size { fail Refusal.changed_elsewhere }
   current.dismiss_struck(index)
   @batch = current
 }
@@ -426,7 +426,7 @@ pub fn Kitchen.recount(edit self, seen: Lot, grams: Size) {
       })
   }
 
-  if @pantry.lots.get(seen.id) != seen { fail Refusal.out_of_date }
+  if @pantry.lots.get(seen.id) != seen { fail Refusal.changed_elsewhere }
   @pantry.set_left(seen.id, grams)
   if edit @batch is some(current) { current.mark_counted(seen.id) }
 }

@@ -14,7 +14,7 @@ data Choice { line: Size, lot: Lot, standing: Standing }
 fn Choice.is_approved(self) -> Bool { @standing == :approved }
 
 pub view ExtraPourDialog(batch: Batch, on.close) {
-  // A reading that another tab makes while this is open puts the form out of date.
+  // If another tab records a reading while this is open, the form is refused.
   var seen = batch
   var lot_id = ""
   var typed = ""
