@@ -95,7 +95,7 @@ test "a sheet from before rescues were made smaller keeps the size that was prin
   expect rows(tab, ".reading-table", [4]) == ["", "", "Overpour, calls for 6 kg"]
 }
 
-test "a kitchen that was saved with a pour from no lot still opens, and can stop that batch"
+test "a kitchen that was saved with a pour from no lot still opens, can stop that batch, and warns"
     with test_tabs {
   var huge = huge_kitchen()
   huge.start(chili_sauce(), 1_000, "", march(15))
@@ -106,6 +106,10 @@ test "a kitchen that was saved with a pour from no lot still opens, and can stop
   tab.click("Stop the batch")
   tab.click("Stop and file its sheet")
   expect rows(tab, ".lot-table", [2, 6]) == ["C1 | 500 g"]
+
+  withdraw(tab, "Chili from Ali")
+  tab.click("Sheets")
+  expect tab.texts(css(".lot-warning")) == ["C1 is in this batch: approval withdrawn"]
 }
 
 test "the largest batch on offer can be started, though a scarce ingredient rounds up"

@@ -1,8 +1,9 @@
 // How weights and refusals are written, and how weights are read.
 import ./rules/batch { Pour }
-import ./rules/kitchen { Refusal, Warning }
+import ./rules/kitchen { Refusal }
 import ./rules/pantry { Grams, Lot, Standing }
 import ./rules/scales { Scale }
+import ./rules/warnings { Warning }
 
 type Kilograms = Decimal(3)
 

@@ -1,11 +1,11 @@
 import ../rules/batch { Batch }
-import ../rules/kitchen { Warning }
+import ../rules/warnings { Warning, warnings_for }
 import ../store
 
 // Warns of lots that weren't approved when they went in, or whose approval has been withdrawn.
 // Whether the batch may still be sold is for the kitchen's halal supervisor to say.
 pub view LotWarnings(batch: Batch) {
-  for warning in store.kitchen.warnings(batch) key warning.source {
+  for warning in warnings_for(store.kitchen.pantry, batch) key warning.source {
     place = if warning.is_in {
       "is in this batch"
     } else {

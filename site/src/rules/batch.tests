@@ -1,5 +1,5 @@
 import ./examples { chili_sauce, from_ali, march, noon_on }
-import ./kitchen { Sheet }
+import ./sheet { Sheet }
 
 fn pour(edit batch: Batch, line: Size, lot_id: Size, grams: Grams) {
   source = Source {

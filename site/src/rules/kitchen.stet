@@ -3,45 +3,16 @@ import json { Json }
 import time { Date }
 import ./batch { Batch, Pour, Source, Stamp }
 import ./pantry { Grams, Lot, Pantry, max_grams }
-import ./proportions { smallest_size, targets }
-import ./recipe { Portion, Recipe, Scrap }
+import ./proportions { targets }
+import ./recipe { Recipe, Scrap }
 import ./scales { Scale, Scales, Step }
+import ./sheet { Sheet }
 import ./weighing { Weighing, last_allowed }
 
 part kitchen_laws
 
 // With fewer steps than this, a target is too close to a scale's last digit to mean anything.
 pub const min_steps = 5
-
-pub type Outcome = bottled | stopped(reason: Text)
-
-// `final_size` is the size that the batch had come to. The page's first sheets were saved without
-// it.
-pub data Sheet { batch: Batch, closed: Stamp, outcome: Outcome, final_size: Size? = none }
-  where outcome is not :bottled or not batch.has_unapproved()
-
-// A sheet has to go on saying what its printed copy does. One with no `final_size` is from when a
-// rescue gave every ingredient its exact share.
-pub fn Sheet.size(self) -> Size {
-  if @final_size is some(size) { return size }
-  (recipe, poured) = (@batch.recipe, @batch.poured())
-  aimed_for = @batch.pours.last()?.size_before else @batch.planned
-  is_overpoured =
-    recipe.portions(aimed_for, poured, @batch.line_scales()).any(portion => portion.is_over())
-  if is_overpoured { smallest_size(recipe.parts(), poured) } else { aimed_for }
-}
-
-// Returns the size that the pour at `index` left the batch at.
-pub fn Sheet.size_after(self, index: Size) -> Size {
-  @batch.pours.get(index + 1)?.size_before else @size()
-}
-
-// Returns each line's portion at the size that the batch had come to.
-pub fn Sheet.portions(self) -> List<Portion> {
-  @batch.recipe.portions(@size(), @batch.poured(), @batch.line_scales())
-}
-
-pub fn Sheet.is_rescued(self) -> Bool { @outcome is :bottled and @size() > @batch.planned }
 
 // `capacity` is the weight that the kettle holds at its fill line, and `batch` is what's in it now.
 pub data Kitchen {
@@ -153,50 +124,6 @@ pub fn Kitchen.largest_size(self, recipe: Recipe, day: Date) -> Size {
   while size > 0 and not @can_start(recipe, size, day) { size -= 100 }
 
   size
-}
-
-// A lot that's been poured is withdrawn if it's withheld for good, or its entry is marked so today.
-fn Kitchen.is_withdrawn(self, source: Source) -> Bool {
-  claim if @pantry.lots.get(source.lot_id) is some(lot) and lot.product == source.product {
-    result == @pantry.is_withdrawn(lot)
-  }
-
-  @pantry.lots.get(source.lot_id)?.withdrawn_under is not none
-    or (@pantry.approvals.get(source.product)?.is_withdrawn else false)
-}
-
-// A lot that the halal supervisor should know of. `is_in` is false if all its readings were struck
-// out, and then it may be in the batch, since a typing slip takes nothing out of the kettle.
-pub data Warning { source: Source, is_in: Bool, is_withdrawn: Bool }
-
-// Returns a warning for each of a batch's lots that went in without an approval, or whose approval
-// has been withdrawn.
-pub fn Kitchen.warnings(self, batch: Batch) -> List<Warning> {
-  claim every pour in batch.pours + batch.struck {
-    (any warning in result { warning.source == pour.source })
-      == (pour.source.approval is none or @is_withdrawn(pour.source))
-  }
-
-  claim every warning in result {
-    (any pour in batch.pours + batch.struck { pour.source == warning.source })
-      and warning.is_in == (any pour in batch.pours { pour.source == warning.source })
-      and warning.is_withdrawn == @is_withdrawn(warning.source)
-  }
-
-  var warnings = List<Warning>()
-  for pour in batch.pours + batch.struck {
-    source = pour.source
-    is_withdrawn = @is_withdrawn(source)
-    if source.approval is not none and not is_withdrawn { continue }
-    if warnings.any(it => it.source == source) { continue }
-    warnings.push(Warning {
-      source,
-      is_in: batch.pours.any(it => it.source == source),
-      is_withdrawn,
-    })
-  }
-
-  warnings
 }
 
 pub fn Kitchen.start(edit self, recipe: Recipe, size: Grams, cook: Str, day: Date) {

@@ -2,6 +2,7 @@ import json
 import ./backup { read_backup }
 import ./examples { amend, chili_sauce, from_ali, march, noon_on, stocked_pantry }
 import ./pantry { Approval, Product }
+import ./warnings { Warning, warnings_for }
 
 fn idle_kitchen() -> Kitchen {
   Kitchen { name: "Test", capacity: 25_000, pantry: stocked_pantry() }
@@ -123,9 +124,10 @@ test "a pour names its own lot's supplier, and only that supplier's withdrawal w
   expect current.pours.map(pour => pour.source) == [source]
 
   amend(edit kitchen.pantry, from_ali("Chili"), it => it.is_withdrawn = true)
-  expect kitchen.warnings(current).is_empty()
+  expect warnings_for(kitchen.pantry, current).is_empty()
   amend(edit kitchen.pantry, from_bala, it => it.is_withdrawn = true)
-  expect kitchen.warnings(current) == [Warning { source, is_in: true, is_withdrawn: true }]
+  expect warnings_for(kitchen.pantry, current)
+    == [Warning { source, is_in: true, is_withdrawn: true }]
 }
 
 test "an approval that runs out in the middle of a batch holds it until it's renewed" {

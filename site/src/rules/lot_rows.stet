@@ -2,7 +2,8 @@
 import fields
 import time { Date }
 import ./batch { Batch, Source, grams_from }
-import ./kitchen { Kitchen, Warning }
+import ./pantry { Pantry }
+import ./warnings { Warning, warnings_for }
 
 // `position` is the order in which the lots were first used, and tells the rows apart.
 pub data LotRow {
@@ -78,22 +79,22 @@ pub data CsvRow { row: LotRow, warning: Warning? }
 
 // Returns a batch's rows for the CSV. A lot that only may be in the batch gets a row of 0 g if it
 // has a warning, so that the warning has somewhere to go.
-pub fn csv_rows(kitchen: Kitchen, batch: Batch) -> List<CsvRow> {
+pub fn csv_rows(pantry: Pantry, batch: Batch) -> List<CsvRow> {
   claim result.map(it => it.row).starts_with(lot_rows(batch))
   claim if batch.weight() returns weight { result.sum(it => it.row.weight) == weight }
 
   // Every warning that the sheet has is on its own lot's row, and there are no others.
-  claim every warning in kitchen.warnings(batch) {
+  claim every warning in warnings_for(pantry, batch) {
     any it in result { it.warning == warning }
   }
 
   claim every it in result {
     if it.warning is some(warning) {
-      kitchen.warnings(batch).has(warning) and is_row_for(it.row, warning.source, batch)
+      warnings_for(pantry, batch).has(warning) and is_row_for(it.row, warning.source, batch)
     }
   }
 
-  warnings = kitchen.warnings(batch)
+  warnings = warnings_for(pantry, batch)
   var rows = lot_rows(batch).map(row => CsvRow {
     row,
     warning: warnings.first_where(warning => warning.source == row.source),

@@ -6,8 +6,10 @@ import time { Date }
 import extra/data_table { DataTable }
 import ./export { download_sheets }
 import ../rules/bottles { bottling }
-import ../rules/kitchen { Kitchen, Sheet }
+import ../rules/kitchen { Kitchen }
 import ../rules/lot_rows { lot_rows }
+import ../rules/sheet { Sheet }
+import ../rules/warnings { warnings_for }
 import ../store
 import ../words { grams, short_warning }
 
@@ -45,7 +47,7 @@ fn entry_for(kitchen: Kitchen, sheet: Sheet) -> Entry {
       0
     },
     lots: lot_rows(batch).map(row => row.lot).join(", "),
-    warnings: kitchen.warnings(batch).map(warning => short_warning(warning)).join("; "),
+    warnings: warnings_for(kitchen.pantry, batch).map(warning => short_warning(warning)).join("; "),
   }
 }
 

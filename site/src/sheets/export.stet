@@ -23,7 +23,7 @@ fn as_csv(kitchen: Kitchen) -> Text {
   out.write_row(headings)
   for sheet in kitchen.sheets {
     outcome = if sheet.outcome is :bottled { "Bottled" } else { "Stopped" }
-    for entry in csv_rows(kitchen, sheet.batch) {
+    for entry in csv_rows(kitchen.pantry, sheet.batch) {
       row = entry.row
       out.write_row([
         "{sheet.batch.number}",

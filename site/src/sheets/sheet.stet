@@ -5,7 +5,7 @@ import ./shelf { BottleShelf }
 import ./tables { LotTable, ProportionTable, ReadingTable }
 import ../parts/lot_warnings { LotWarnings }
 import ../rules/bottles { Bottling, bottling }
-import ../rules/kitchen { Sheet }
+import ../rules/sheet { Sheet }
 import ../store
 import ../words { describe_pour, grams, kilos }
 

@@ -6,9 +6,9 @@ import ../parts/plain_table { all_rows, fixed }
 import ../parts/precision { StepCell, ToleranceCell, WidenedNote }
 import ../parts/swatch { Swatch }
 import ../rules/batch { Batch }
-import ../rules/kitchen { Sheet }
 import ../rules/lot_rows { lot_rows }
 import ../rules/recipe { Color, Portion }
+import ../rules/sheet { Sheet }
 import ../words { grams, kilos }
 
 pub view LotTable(batch: Batch) {
