@@ -99,7 +99,7 @@ test "a kitchen that was saved with a pour from no lot still opens, can stop tha
     with test_tabs {
   var huge = huge_kitchen()
   huge.start(chili_sauce(), 1_000, "", march(15))
-  huge.record(0, 0, 500, noon_on(15))
+  huge.record(0, 0, 500, noon_on(15), :extra)
   tab = open_tab("/")
   tab.store(:unsent, "kitchen", json.encode(huge).replace(`"lot_id":0`, `"lot_id":77`))
   tab.reload()
@@ -138,7 +138,7 @@ fn kitchen_of_a_thousand_sheets() -> Kitchen {
     for (line, lot_id, grams) in [
       (0, 0, 500), (1, 2, 330), (0, 0, 20), (0, 1, 30), (2, 3, 100), (2, 3, 100), (2, 3, 20),
     ] {
-      huge.record(line, lot_id, grams, noon_on(15))
+      huge.record(line, lot_id, grams, noon_on(15), :extra)
     }
 
     huge.finish(noon_on(15))

@@ -5,7 +5,7 @@ import widgets/toasts
 import ./clock
 import ./rules/backup { Losses }
 import ./rules/batch { Batch }
-import ./rules/kitchen { Kitchen, Refusal }
+import ./rules/kitchen { Kitchen, ReadingKind, Refusal }
 import ./rules/pantry { Approval, Grams, Lot, Pantry, Product }
 import ./rules/recipe { Recipe, Scrap }
 import ./rules/records
@@ -38,35 +38,14 @@ pub fn choose_lot(seen: Batch, line: Size, lot_id: Size) {
   change_open_batch(seen, it => it.choose_lot(line, lot_id))
 }
 
-// Takes a step that adds a reading, and notes that reading if it couldn't be saved.
-fn add_reading(seen: Batch, change: pure fn(edit Kitchen) fails Refusal) -> Bool {
-  if not change_open_batch(seen, change) { return false }
+pub fn record(seen: Batch, line: Size, lot_id: Size, grams: Grams, kind: ReadingKind) -> Bool {
+  stamp = clock.now()
+  if not change_open_batch(seen, it => it.record(line, lot_id, grams, stamp, kind)) { return false }
   if @kitchen.batch?.pours.last() is some(pour) {
     saving.note_reading(Reading { batch_number: seen.number, pour })
   }
 
   true
-}
-
-pub fn record_reading(seen: Batch, line: Size, lot_id: Size, grams: Grams) -> Bool {
-  stamp = clock.now()
-  add_reading(seen, it => it.record(line, lot_id, grams, stamp, is_from_scale: true))
-}
-
-pub fn record_extra(
-  seen: Batch,
-  line: Size,
-  lot_id: Size,
-  grams: Grams,
-  is_approved: Bool,
-) -> Bool {
-  stamp = clock.now()
-  add_reading(seen, it => it.record(line, lot_id, grams, stamp, is_approved: is_approved))
-}
-
-pub fn finish(seen: Batch) -> Bool {
-  stamp = clock.now()
-  change_open_batch(seen, it => it.finish(stamp))
 }
 
 pub fn strike_last(seen: Batch) -> Bool {
@@ -80,6 +59,11 @@ pub fn strike_last(seen: Batch) -> Bool {
 
 pub fn dismiss_struck(seen: Batch, index: Size) {
   change_open_batch(seen, it => it.dismiss_struck(index))
+}
+
+pub fn finish(seen: Batch) -> Bool {
+  stamp = clock.now()
+  change_open_batch(seen, it => it.finish(stamp))
 }
 
 pub fn stop(seen: Batch, reason: Str) -> Bool {

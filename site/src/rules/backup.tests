@@ -42,7 +42,7 @@ test "a number that's withdrawn twice is named, though the backup has the first 
 fn after_stopping_at(grams: Grams) -> Kitchen {
   var stopped = idle_kitchen()
   stopped.start(chili_sauce(), 1_000, "", march(15))
-  stopped.record(0, 0, grams, noon_on(15))
+  stopped.record(0, 0, grams, noon_on(15), :extra)
   stopped.stop("", noon_on(15))
   stopped
 }

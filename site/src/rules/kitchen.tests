@@ -36,11 +36,11 @@ test "the largest batch is set by the kettle or by the scarcest ingredient" {
 test "a rescued batch ends on a sheet, and its grams have left their lots" {
   var kitchen = started_kitchen()
   for (line, lot_id, grams) in [(0, 0, 10_000), (1, 2, 6_600), (0, 0, 400), (0, 1, 600)] {
-    kitchen.record(line, lot_id, grams, noon_on(15))
+    kitchen.record(line, lot_id, grams, noon_on(15), :extra)
   }
 
   expect kitchen.finish(noon_on(15)) fails Refusal.unfinished
-  kitchen.record(2, 3, 4_400, noon_on(15))
+  kitchen.record(2, 3, 4_400, noon_on(15), :extra)
   kitchen.finish(noon_on(15))
   expect lots_left(kitchen) == [0, 4_400, 18_400, 100, 9_000]
   expect kitchen.sheets.map(sheet => sheet.batch.weight()) == [22_000]
@@ -52,7 +52,7 @@ test "a batch grows from its latest size, and shrinks back a reading at a time" 
 
   // The chili is within its tolerance of 22 kg's target, though not of the planned one.
   for (line, lot_id, grams) in [(1, 2, 6_600), (0, 0, 10_400), (0, 1, 700), (2, 3, 4_500)] {
-    kitchen.record(line, lot_id, grams, noon_on(15))
+    kitchen.record(line, lot_id, grams, noon_on(15), :extra)
     sizes.push(kitchen.batch?.size())
   }
 
@@ -68,28 +68,28 @@ test "a batch grows from its latest size, and shrinks back a reading at a time" 
 
 test "a reading is refused for the wrong lot, or for more than the lot has" {
   var kitchen = started_kitchen()
-  expect kitchen.record(0, 4, 100, noon_on(15)) fails Refusal.lot_not_offered
-  expect kitchen.record(0, 2, 100, noon_on(15)) fails Refusal.lot_not_offered
-  expect kitchen.record(0, 1, 5_001, noon_on(15)) fails Refusal.more_than_lot
-  expect kitchen.record(3, 0, 100, noon_on(15)) fails Refusal.lot_not_offered
+  expect kitchen.record(0, 4, 100, noon_on(15), :extra) fails Refusal.lot_not_offered
+  expect kitchen.record(0, 2, 100, noon_on(15), :extra) fails Refusal.lot_not_offered
+  expect kitchen.record(0, 1, 5_001, noon_on(15), :extra) fails Refusal.more_than_lot
+  expect kitchen.record(3, 0, 100, noon_on(15), :extra) fails Refusal.lot_not_offered
 }
 
 test "an unapproved reading is refused for an approved lot, another ingredient or too much" {
   var kitchen = started_kitchen()
-  expect kitchen.record(0, 0, 100, noon_on(15), is_approved: false) fails Refusal.lot_is_approved
-  expect kitchen.record(1, 4, 100, noon_on(15), is_approved: false) fails Refusal.lot_not_offered
-  expect kitchen.record(0, 4, 9_001, noon_on(15), is_approved: false) fails Refusal.more_than_lot
+  expect kitchen.record(0, 0, 100, noon_on(15), :unapproved_extra) fails Refusal.lot_is_approved
+  expect kitchen.record(1, 4, 100, noon_on(15), :unapproved_extra) fails Refusal.lot_not_offered
+  expect kitchen.record(0, 4, 9_001, noon_on(15), :unapproved_extra) fails Refusal.more_than_lot
 }
 
 test "a batch in proportion isn't finished while a reading from an unapproved lot stands" {
   var kitchen = started_kitchen()
   for (line, lot_id, grams) in [(0, 0, 10_000), (1, 2, 6_000), (2, 3, 4_000)] {
-    kitchen.record(line, lot_id, grams, noon_on(15))
+    kitchen.record(line, lot_id, grams, noon_on(15), :extra)
   }
 
-  kitchen.record(2, 3, 1, noon_on(21), is_approved: false)
+  kitchen.record(2, 3, 1, noon_on(21), :unapproved_extra)
   amend(edit kitchen.pantry, from_ali("Vinegar"), it => it.valid_until = march(31))
-  kitchen.record(2, 3, 1, noon_on(21))
+  kitchen.record(2, 3, 1, noon_on(21), :extra)
   for _ in 0..2 {
     expect kitchen.finish(noon_on(21)) fails Refusal.unfinished
     kitchen.strike_last()
@@ -101,15 +101,15 @@ test "a batch in proportion isn't finished while a reading from an unapproved lo
 test "a held batch takes more readings, until it's past the largest kettle" {
   var kitchen = started_kitchen()
   kitchen.pantry.receive("C4", from_ali("Chili"), 2_000_000)
-  kitchen.record(0, 5, 2_000_000, noon_on(15))
-  kitchen.record(1, 2, 1, noon_on(15))
-  expect kitchen.record(1, 2, 1, noon_on(15)) fails Refusal.past_any_kettle
+  kitchen.record(0, 5, 2_000_000, noon_on(15), :extra)
+  kitchen.record(1, 2, 1, noon_on(15), :extra)
+  expect kitchen.record(1, 2, 1, noon_on(15), :extra) fails Refusal.past_any_kettle
 }
 
 test "the second lot of one pour is recorded, though the first was enough" {
   var kitchen = started_kitchen()
-  kitchen.record(0, 0, 10_400, noon_on(15))
-  kitchen.record(0, 1, 200, noon_on(15))
+  kitchen.record(0, 0, 10_400, noon_on(15), :extra)
+  kitchen.record(0, 1, 200, noon_on(15), :extra)
   expect kitchen.batch?.weight() == 10_600 and kitchen.batch?.size() == 21_200
 }
 
@@ -118,7 +118,7 @@ test "a pour names its own lot's supplier, and only that supplier's withdrawal w
   from_bala = Product { ingredient: "Chili", supplier: "Bala" }
   approval = Approval { certificate: "H-Bala", valid_from: march(1), valid_until: march(31) }
   kitchen.pantry.set_approval(from_bala, approval)
-  kitchen.record(0, 4, 9_000, noon_on(15))
+  kitchen.record(0, 4, 9_000, noon_on(15), :extra)
   current = kitchen.batch else panic("it was started")
   source = Source { lot_id: 4, code: "C3", product: from_bala, approval }
   expect current.pours.map(pour => pour.source) == [source]
@@ -132,14 +132,14 @@ test "a pour names its own lot's supplier, and only that supplier's withdrawal w
 
 test "an approval that runs out in the middle of a batch holds it until it's renewed" {
   var kitchen = started_kitchen()
-  kitchen.record(0, 0, 10_000, noon_on(20))
+  kitchen.record(0, 0, 10_000, noon_on(20), :extra)
   expect kitchen.batch is some(held) and kitchen.weighing(held, march(21)).advice().is_held()
-  expect kitchen.record(1, 2, 6_000, noon_on(21)) fails Refusal.lot_not_offered
+  expect kitchen.record(1, 2, 6_000, noon_on(21), :extra) fails Refusal.lot_not_offered
   for ingredient in ["Sugar", "Vinegar"] {
     amend(edit kitchen.pantry, from_ali(ingredient), it => it.valid_until = march(31))
   }
 
-  kitchen.record(1, 2, 6_000, noon_on(21))
+  kitchen.record(1, 2, 6_000, noon_on(21), :extra)
 }
 
 test "a stopped batch keeps its lots used, and one that never began leaves no sheet" {
@@ -148,7 +148,7 @@ test "a stopped batch keeps its lots used, and one that never began leaves no sh
   expect kitchen == idle_kitchen()
 
   kitchen = started_kitchen()
-  kitchen.record(1, 2, 9_000, noon_on(15))
+  kitchen.record(1, 2, 9_000, noon_on(15), :extra)
   kitchen.stop("Too sweet", noon_on(15))
   expect kitchen.sheets.map(sheet => sheet.outcome) == [:stopped("Too sweet")]
   expect lots_left(kitchen) == [10_400, 5_000, 16_000, 4_500, 9_000]
@@ -156,7 +156,7 @@ test "a stopped batch keeps its lots used, and one that never began leaves no sh
 
 test "a batch whose only reading was struck out still leaves a sheet" {
   var kitchen = started_kitchen()
-  kitchen.record(1, 2, 9_000, noon_on(15))
+  kitchen.record(1, 2, 9_000, noon_on(15), :extra)
   kitchen.strike_last()
   kitchen.stop("", noon_on(15))
   expect kitchen.sheets.map(sheet => sheet.batch.struck.map(pour => pour.grams)) == [[9_000]]
@@ -173,7 +173,7 @@ fn carry_on(edit kitchen: Kitchen, slip: Slip, day: Int) {
     kitchen.weighing(current, march(day)).advice() else return kitchen.finish(noon_on(day))
   line = due.find_where(grams => grams > 0) else panic("something is due")
   lot = kitchen.pantry.offered(current.recipe.lines[line].ingredient, march(day))[0]
-  kitchen.record(line, lot.id, (due[line] + slip).clamp(1, lot.left), noon_on(day))
+  kitchen.record(line, lot.id, (due[line] + slip).clamp(1, lot.left), noon_on(day), :extra)
 }
 
 fn kitchen_after(moves: [Move]) -> Kitchen {
@@ -182,7 +182,7 @@ fn kitchen_after(moves: [Move]) -> Kitchen {
     _ = {
       match move {
         :pour(slip) => carry_on(edit kitchen, slip, day)
-        :unapproved => kitchen.record(0, 4, 70, noon_on(day), is_approved: false)
+        :unapproved => kitchen.record(0, 4, 70, noon_on(day), :unapproved_extra)
         :strike => kitchen.strike_last()
         :stop => kitchen.stop("", noon_on(day))
         :next_day => day = min(day + 1, 31)
@@ -228,7 +228,7 @@ test "a lot has its last count, less the readings since that still stand" (chore
     _ = {
       match chore {
         :scoop(id, grams) => {
-          kitchen.record(0, id, grams, noon_on(15))
+          kitchen.record(0, id, grams, noon_on(15), :extra)
           since[id].push(grams)
         }
         :count(id, grams) => {

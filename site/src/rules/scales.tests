@@ -13,8 +13,8 @@ fn kitchen_with(scales: Scales) -> Kitchen {
 test "only a reading from the scale has to be whole steps" {
   var kitchen = kitchen_with(Scales { kettle_step: 10 })
   kitchen.start(chili_sauce(), 20_000, "", march(15))
-  expect kitchen.record(0, 0, 2_255, noon_on(15), is_from_scale: true) fails Refusal.not_whole_steps
-  kitchen.record(0, 0, 2_255, noon_on(15))
+  expect kitchen.record(0, 0, 2_255, noon_on(15), :from_scale) fails Refusal.not_whole_steps
+  kitchen.record(0, 0, 2_255, noon_on(15), :extra)
   expect kitchen.batch?.weight() == 2_255 and kitchen.pantry.lots[0].left == 8_145
 }
 
@@ -88,7 +88,7 @@ test "after any spill that doesn't hold it, a batch is finished by pouring what'
   for i, tolerance in own { recipe.lines[i].tolerance = tolerance }
   kitchen.start(recipe, planned, "", march(15))
   for lot_id, line in [0, 0, 1, 2] {
-    if spills[lot_id] is some(grams) { kitchen.record(line, lot_id, grams, noon_on(15)) }
+    if spills[lot_id] is some(grams) { kitchen.record(line, lot_id, grams, noon_on(15), :extra) }
   }
 
   spilled = copy (kitchen.batch else panic("it was started"))
@@ -115,7 +115,7 @@ test "after any spill that doesn't hold it, a batch is finished by pouring what'
     )[0]
     ask = portion.ask(lot.left, largest_scrap)
     expect ask == ask_by_counting(current, line, lot.left, largest_scrap)
-    kitchen.record(line, lot.id, ask, noon_on(15), is_from_scale: true)
+    kitchen.record(line, lot.id, ask, noon_on(15), :from_scale)
   }
 
   kitchen.finish(noon_on(15))

@@ -5,6 +5,7 @@ import ../clock
 import ../lists/lot_forms { RecountDialog, before_pour_hint }
 import ../parts/form_dialog { FormDialog }
 import ../rules/batch { Batch }
+import ../rules/kitchen { ReadingKind }
 import ../rules/pantry { Lot, Pantry, Standing }
 import ../store
 import ../words { grams, read_grams, standing_label, too_little_left }
@@ -32,7 +33,8 @@ pub view ExtraPourDialog(batch: Batch, on.close) {
   fn save() {
     choice = @chosen else return
     reading = read_grams(@typed) else return
-    _ = store.record_extra(@seen, choice.line, choice.lot.id, reading, choice.is_approved())
+    kind: ReadingKind = if choice.is_approved() { :extra } else { :unapproved_extra }
+    _ = store.record(@seen, choice.line, choice.lot.id, reading, kind)
     on.close()
   }
 

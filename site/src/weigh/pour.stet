@@ -41,7 +41,7 @@ pub view PourForm(batch: Batch, weighing: Weighing, line: Size, on.record) {
   fn record() {
     if not @verdict.can_record() { return }
     source = @lot else return
-    if store.record_reading(batch, line, source.id, @reading else return) { on.record() }
+    if store.record(batch, line, source.id, @reading else return, :from_scale) { on.record() }
   }
 
   task take_focus {

@@ -14,7 +14,7 @@ pub fn recording_does_as_foretold(
   claim result
 
   var recorded = kitchen
-  recorded.record(line, lot_id, grams, stamp, is_from_scale: true) catch _ { return true }
+  recorded.record(line, lot_id, grams, stamp, :from_scale) catch _ { return true }
   (some(before), some(after)) = (kitchen.batch, recorded.batch) else return false
   shown = kitchen.weighing(before, stamp.day)
   actual = recorded.weighing(after, stamp.day)
@@ -81,7 +81,7 @@ pub fn every_ask_can_be_poured(kitchen: Kitchen, line: Size, choice: Size, stamp
   prove kitchen.pantry.lots.get(lot.id) == lot
   prove shown.poured.sum() <= kitchen.capacity
   var recorded = copy kitchen
-  recorded.record(line, lot.id, grams, stamp, is_from_scale: true) catch _ { return false }
+  recorded.record(line, lot.id, grams, stamp, :from_scale) catch _ { return false }
   step <= grams <= shown.stock[line]
 }
 
@@ -92,12 +92,12 @@ pub fn striking_undoes_a_reading(
   lot_id: Size,
   grams: Grams,
   stamp: Stamp,
-  is_approved: Bool,
+  kind: ReadingKind,
 ) -> Bool {
   claim result
 
   var fixed = kitchen
-  fixed.record(line, lot_id, grams, stamp, is_approved: is_approved) catch _ { return true }
+  fixed.record(line, lot_id, grams, stamp, kind) catch _ { return true }
   fixed.strike_last() catch _ { return false }
   (some(before), some(after)) = (kitchen.batch, fixed.batch) else return false
   after.size() == before.size() and after.pours == before.pours and fixed.pantry == kitchen.pantry
