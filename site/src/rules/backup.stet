@@ -7,7 +7,7 @@ import ./scales { Scales, SmallScale, Step }
 
 // Every reading, struck out or not, is from the lot that it names.
 spec fn is_traceable(batch: Batch, pantry: Pantry) -> Bool {
-  every pour in batch.pours + batch.struck + batch.to_redo {
+  every pour in batch.pours + batch.struck + batch.to_redo() {
     pantry.lots.get(pour.source.lot_id) is some(lot)
       and (lot.code, lot.product) == (pour.source.code, pour.source.product)
   }
@@ -28,7 +28,7 @@ pub fn read_backup(text: Str) -> Kitchen? {
 }
 
 fn has_stray_pour(batch: Batch, pantry: Pantry) -> Bool {
-  (batch.pours + batch.struck + batch.to_redo).any(pour => {
+  (batch.pours + batch.struck + batch.to_redo()).any(pour => {
     lot = pantry.lots.get(pour.source.lot_id) else return true
     lot.code != pour.source.code or lot.product != pour.source.product
   })

@@ -26,7 +26,6 @@ pub data Pour {
 }
 
 // `struck` has the readings that were mistyped. They count for nothing, but stay on the record.
-// `to_redo` has those of them that haven't been entered again or dismissed, with the earliest last.
 // `scales` are the kitchen's as they were when the batch began. `chosen_lots` has the id of the lot
 // that the cook has chosen for a line's next pour, by the line.
 pub type Batch {
@@ -37,7 +36,9 @@ pub type Batch {
   pub readonly scales: Scales = Scales {},
   pub readonly pours: List<Pour>,
   pub readonly struck: List<Pour>,
-  pub readonly to_redo: List<Pour> = [],
+  // Saved kitchens have this list with its earliest last. Use `to_redo` and `set_to_redo`, which
+  // turn it round.
+  to_redo_as_saved: List<Pour> = [],
   pub readonly chosen_lots: Map<Size, Size> = Map(),
 }
   // Every pour is of one of the recipe's ingredients. If it names an approval, that was current.
@@ -45,11 +46,11 @@ pub type Batch {
   // A new reading never takes another lot's struck reading off the list.
   claim every method {
     if @pours.size > old @pours.size and @pours.last() is some(pour) {
-      apart_from(@to_redo, pour.source.lot_id) == apart_from(old @to_redo, pour.source.lot_id)
+      apart_from(@to_redo(), pour.source.lot_id) == apart_from(old @to_redo(), pour.source.lot_id)
     }
   }
 
-pub Batch is Json
+pub Batch is Json { to_redo_as_saved as "to_redo" }
 
 spec fn apart_from(pours: [Pour], lot_id: Size) -> [Pour] {
   pours.filter(pour => pour.source.lot_id != lot_id)
@@ -117,12 +118,23 @@ pub fn Batch.size(self) -> Size {
   @recipe.size_after(@pours.last()?.size_before else @planned, @poured(), @line_scales())
 }
 
+// Returns the struck readings that haven't been entered again or dismissed, earliest first.
+pub fn Batch.to_redo(self) -> List<Pour> { @to_redo_as_saved.reversed() }
+
+fn Batch.set_to_redo(edit self, pours: [Pour]) { @to_redo_as_saved = pours.reversed() }
+
+fn Batch.take_off_list(edit self, index: Size) {
+  var listed = @to_redo()
+  _ = listed.remove(index)
+  @set_to_redo(listed)
+}
+
 // The lot's earliest struck reading has left the list, or none has if the lot had none.
 pub spec fn is_redone(before: [Pour], after: [Pour], lot_id: Size) -> Bool {
   if every pour in before { pour.source.lot_id != lot_id } { return after == before }
   any i, pour in before {
     pour.source.lot_id == lot_id
-      and (every earlier in i + 1..before.size { before[earlier].source.lot_id != lot_id })
+      and (every earlier in 0..i { before[earlier].source.lot_id != lot_id })
       and after == before[..i] + before[i + 1..]
   }
 }
@@ -144,18 +156,20 @@ pub fn Batch.add(edit self, line: Size, source: Source, grams: Grams, stamp: Sta
     @recipe.is_next_size(old @size(), @poured(), @line_scales(), size)
   }
 
-  claim is_redone(old @to_redo, @to_redo, source.lot_id)
+  claim is_redone(old @to_redo(), @to_redo(), source.lot_id)
   claim sets_choice(old self, self, line, none)
 
   @pours.push(Pour { line, source, grams, stamp, size_before: @size() })
   _ = @chosen_lots.swap_remove(line)
-  if @to_redo.find_last_where(pour => pour.source.lot_id == source.lot_id) is some(at) {
-    _ = @to_redo.remove(at)
+  if @to_redo().find_where(pour => pour.source.lot_id == source.lot_id) is some(index) {
+    @take_off_list(index)
   }
 }
 
 // Returns this line's earliest struck reading that hasn't been entered again.
-pub fn Batch.redo_for(self, line: Size) -> Pour? { @to_redo.last_where(pour => pour.line == line) }
+pub fn Batch.redo_for(self, line: Size) -> Pour? {
+  @to_redo().first_where(pour => pour.line == line)
+}
 
 pub fn Batch.mark_counted(edit self, lot_id: Size) {
   for edit pour in @pours {
@@ -163,21 +177,22 @@ pub fn Batch.mark_counted(edit self, lot_id: Size) {
   }
 }
 
-// Strikes out the latest reading, and with it any rescale that it caused.
+// Strikes out the latest reading, and with it any rescale that it caused. Strikes go back through
+// the readings, so it's the first to be entered again.
 pub fn Batch.strike_last(edit self) -> Pour {
   require not @pours.is_empty()
 
   pour = @pours.remove(@pours.size - 1)
   @struck.push(pour)
-  @to_redo.push(pour)
+  @set_to_redo([pour] + @to_redo())
   _ = @chosen_lots.swap_remove(pour.line)
   pour
 }
 
 pub fn Batch.dismiss_struck(edit self, index: Size) {
-  require index < @to_redo.size
+  require index < @to_redo().size
 
-  _ = @to_redo.remove(index)
+  @take_off_list(index)
 }
 
 // So however many readings are recorded and struck out again, the size goes back to what it was.

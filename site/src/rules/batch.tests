@@ -1,3 +1,4 @@
+import json
 import ./examples { chili_sauce, from_ali, march, noon_on }
 import ./sheet { Sheet }
 
@@ -48,4 +49,17 @@ test "striking out an overpour takes back its rescale, and keeps it on the recor
   for _ in 0..3 { _ = batch.strike_last() }
   expect batch.size() == 20_000 and batch.weight() == 10_000
   expect batch.struck.map(pour => pour.grams) == [600, 400, 6_600]
+}
+
+data SavedPour is Json { grams: Int }
+data SavedBatch is Json { to_redo: List<SavedPour> }
+
+test "the readings to enter again are earliest first, but are saved with the earliest last" {
+  var batch = rescued_batch()
+  for _ in 0..3 { _ = batch.strike_last() }
+  expect batch.to_redo().map(pour => pour.grams) == [6_600, 400, 600]
+
+  saved = json.encode(batch)
+  expect json.decode<SavedBatch>(saved).to_redo.map(pour => pour.grams) == [600, 400, 6_600]
+  expect json.decode<Batch>(saved) == batch
 }

@@ -27,7 +27,7 @@ pub view Station(batch: Batch) {
 
   live weighing = store.kitchen.weighing(batch, clock.today)
   live advice = @weighing.advice()
-  live wanted = if @picked is none { batch.to_redo.last()?.line } else { @picked }
+  live wanted = if @picked is none { batch.to_redo().first()?.line } else { @picked }
   live current = if @advice is :add(due) { line_to_weigh(due, @wanted) } else { none }
 
   action fix_last_reading(seen: Batch) {

@@ -5,12 +5,14 @@ import ../store
 import ../words { describe_pour }
 
 pub view ToRedo(batch: Batch) {
+  live listed = batch.to_redo()
+
   action dismiss(seen: Batch, index: Size) {
     skip if running
 
     is_sure = await dialog.confirm(
       "Did none of it go in?",
-      detail: "This takes {describe_pour(seen.to_redo[index])} off the list, and changes nothing else. It stays on the sheet, struck out.",
+      detail: "This takes {describe_pour(seen.to_redo()[index])} off the list, and changes nothing else. It stays on the sheet, struck out.",
       accept: "None of it went in",
       decline: "Keep it listed",
     )
@@ -18,12 +20,13 @@ pub view ToRedo(batch: Batch) {
     if is_sure { store.dismiss_struck(seen, index) }
   }
 
-  if not batch.to_redo.is_empty() {
+  if not @listed.is_empty() {
     <div class="alert warning to-redo" role="status">
       <p>"Struck out, and not entered again:"</p>
       <ul>
-        for index in reverse 0..batch.to_redo.size {
-          reading = describe_pour(batch.to_redo[index])
+        // Readings mostly come and go at the top, so each row is keyed from the bottom.
+        for index, pour in @listed key @listed.size - index {
+          reading = describe_pour(pour)
           <li>
             <span>{reading}</span>
             <button

@@ -9,8 +9,8 @@ pub fn Kitchen.choose_lot(edit self, line: Size, lot_id: Size) {
     @batch is some(after)
       and batch.sets_choice(before, after, line, lot_id)
       and is_same_batch(before, after)
-      and (after.pours, after.struck, after.to_redo)
-        == (before.pours, before.struck, before.to_redo)
+      and (after.pours, after.struck, after.to_redo())
+        == (before.pours, before.struck, before.to_redo())
   }
 
   edit current = @batch else fail Refusal.kettle_empty
@@ -102,7 +102,7 @@ spec fn adds_pour(before: Batch, after: Batch, pour: Pour) -> Bool {
   is_same_batch(before, after)
     and after.pours == before.pours + [pour]
     and after.struck == before.struck
-    and batch.is_redone(before.to_redo, after.to_redo, pour.source.lot_id)
+    and batch.is_redone(before.to_redo(), after.to_redo(), pour.source.lot_id)
     and batch.sets_choice(before, after, pour.line, none)
 }
 
@@ -150,13 +150,13 @@ spec fn strikes_pour(before: Batch, after: Batch, pour: Pour) -> Bool {
   is_same_batch(before, after)
     and before.pours == after.pours + [pour]
     and after.struck == before.struck + [pour]
-    and after.to_redo == before.to_redo + [pour]
+    and after.to_redo() == [pour] + before.to_redo()
     and batch.sets_choice(before, after, pour.line, none)
 }
 
 // Takes a struck reading off the list to be entered again, since none of it went in.
 pub fn Kitchen.dismiss_struck(edit self, index: Size) {
-  claim succeeds == (old @batch is some(before) and index < before.to_redo.size)
+  claim succeeds == (old @batch is some(before) and index < before.to_redo().size)
   claim if fails { identical(self, old self) }
 
   // Nothing else changes, so it's still on the record, and keeps any warning.
@@ -167,11 +167,11 @@ pub fn Kitchen.dismiss_struck(edit self, index: Size) {
       and is_same_batch(before, after)
       and (after.pours, after.struck) == (before.pours, before.struck)
       and identical(after.chosen_lots, before.chosen_lots)
-      and after.to_redo == before.to_redo[..index] + before.to_redo[index + 1..]
+      and after.to_redo() == before.to_redo()[..index] + before.to_redo()[index + 1..]
   }
 
   var current = @batch else fail Refusal.kettle_empty
-  if index >= current.to_redo.size { fail Refusal.changed_elsewhere }
+  if index >= current.to_redo().size { fail Refusal.changed_elsewhere }
   current.dismiss_struck(index)
   @batch = current
 }
@@ -187,7 +187,7 @@ pub fn Kitchen.recount(edit self, seen: Lot, grams: Size) {
   claim (@batch is none) == (old @batch is none)
   claim if succeeds and old @batch is some(before) and @batch is some(after) {
     is_same_batch(before, after)
-      and (after.struck, after.to_redo) == (before.struck, before.to_redo)
+      and (after.struck, after.to_redo()) == (before.struck, before.to_redo())
       and after.pours.size == before.pours.size
       and (every i, pour in before.pours {
         after.pours[i]
