@@ -1,4 +1,3 @@
-// The lot that the cook has chosen for a pour.
 import random { Rng }
 import test_tabs { BrowserTab, css, open_tab }
 import ../steps { asked, pour, receive, record_extra, recount, rows, started_tab, strike_last }

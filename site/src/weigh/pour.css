@@ -1,25 +1,5 @@
 .pour { gap: 0.9rem }
 
-.target { display: grid; grid-template-columns: 1fr auto; gap: 0.25rem 1rem; align-items: baseline }
-.target h2 { margin: 0; font-size: 1.7rem; overflow-wrap: anywhere }
-.target p, .which-scale { grid-column: 1 / -1 }
-.which-scale { display: flex; gap: 0.4em; align-items: center; font-weight: 600 }
-
-.ask {
-  font-size: 3.2rem;
-  line-height: 1;
-  letter-spacing: -0.03em;
-  font-variant-numeric: tabular-nums;
-}
-
-.lots { grid-template-columns: repeat(auto-fit, minmax(15rem, 1fr)) }
-.lot-line { display: flex; justify-content: space-between; gap: 0.5rem }
-.tile { gap: 0.15rem }
-.tile small, .withheld { display: flex; gap: 0.4em; align-items: center; font-size: 0.85rem }
-.tile small { color: var(--success) }
-.withheld { color: var(--destructive) }
-small :global(svg), .withheld :global(svg) { flex: none }
-
 .readout { display: grid; grid-template-columns: minmax(0, 1fr) auto; gap: 0.75rem }
 .readout button { height: auto; min-width: 7rem; font-size: 1.25rem }
 
@@ -62,8 +42,6 @@ small :global(svg), .withheld :global(svg) { flex: none }
 .verdict.invalid, .verdict.lost { color: var(--destructive) }
 
 @media (max-width: 520px) {
-  .target { grid-template-columns: 1fr }
-  .target h2 { font-size: 1.4rem }
   .readout { grid-template-columns: minmax(0, 1fr) }
   .scale input { font-size: 2.2rem }
 }
