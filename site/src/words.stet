@@ -1,7 +1,7 @@
 // How weights and refusals are written, and how weights are read.
 import ./rules/batch { Pour }
 import ./rules/kitchen { Refusal }
-import ./rules/pantry { Grams, Lot, Standing }
+import ./rules/pantry { Grams, Standing }
 import ./rules/scales { Scale }
 import ./rules/warnings { Warning }
 
@@ -46,10 +46,6 @@ expect ["", "0", "-1", "9.000", "9,5", "9 kg"].all(typed => read_grams(typed) is
 
 pub fn describe_pour(pour: Pour) -> Text {
   "{grams(pour.grams)} of {pour.source.product.ingredient}, lot {pour.source.code}"
-}
-
-pub fn too_little_left(lot: Lot) -> Text {
-  "{lot.code} has only {grams(lot.left)} left. Record each lot by itself, or recount this one."
 }
 
 pub table scale_name(scale: Scale) -> Str {

@@ -75,8 +75,6 @@ pub view ProductFields(edit ingredient: Text, edit supplier: Text) {
   </div>
 }
 
-pub const before_pour_hint = "Enter what it really had before this pour."
-
 // `hint` says which weight is wanted, since that differs in the middle of a pour.
 pub view RecountDialog(lot: Lot, hint: Str, on.close) {
   // If a pour is recorded while this is open, the count is refused.

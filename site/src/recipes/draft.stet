@@ -1,5 +1,6 @@
 // A recipe as it's being typed, and the check that turns it into a real one.
 import unicode
+import ../parts/mistake { Mistake }
 import ../rules/names
 import ../rules/proportions { Part }
 import ../rules/recipe {
@@ -16,8 +17,6 @@ pub data DraftLine {
 }
 
 pub data RecipeDraft { name: Text, lines: List<DraftLine>, tolerance: Text, bottle_size: Text }
-
-pub data Mistake { message: Text }
 
 pub fn blank_draft() -> RecipeDraft {
   var draft = RecipeDraft { name: "", lines: [], tolerance: "0.5", bottle_size: "340" }

@@ -1,4 +1,5 @@
 // The kettle scale's step, and the small scale if there is one.
+import ../parts/mistake { Mistake }
 import ../rules/scales { Load, Scales, SmallScale, Step, all_steps }
 import ../store
 import ../words { grams, read_grams }
@@ -49,8 +50,6 @@ view StepChoice(label: Str, edit step: Step) {
     </select>
   </label>
 }
-
-data Mistake { message: Text }
 
 fn with_small_scale(kettle_step: Step, step: Step, typed_most: Str) -> Scales {
   if step >= kettle_step {

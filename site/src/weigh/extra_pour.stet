@@ -1,14 +1,14 @@
 // A pour that the page didn't ask for, such as more of an ingredient that's done. It's in the
 // kettle all the same, so it has to be on the sheet.
 import time { Date }
+import ./reading { RecountBeforePour, RecountButton, check_reading, recount_offer }
 import ../clock
-import ../lists/lot_forms { RecountDialog, before_pour_hint }
 import ../parts/form_dialog { FormDialog }
 import ../rules/batch { Batch }
 import ../rules/kitchen { ReadingKind }
 import ../rules/pantry { Lot, Pantry, Standing }
 import ../store
-import ../words { grams, read_grams, standing_label, too_little_left }
+import ../words { grams, read_grams, standing_label }
 
 data Choice { line: Size, lot: Lot, standing: Standing }
 
@@ -17,17 +17,16 @@ fn Choice.is_approved(self) -> Bool { @standing == :approved }
 pub view ExtraPourDialog(batch: Batch, on.close) {
   // If another tab records a reading while this is open, the form is refused.
   var seen = batch
-  var lot_id = ""
+  var lot_id: Size? = none
   var typed = ""
-  var is_recounting = false
 
   live choices = choices_for(@seen, store.kitchen.pantry, clock.today, @lot_id)
-  live chosen = @choices.first_where(choice => "{choice.lot.id}" == @lot_id)
+  live chosen = @choices.first_where(choice => choice.lot.id == @lot_id)
+  live recount = recount_offer(@chosen?.lot, read_grams(@typed))
 
   fn problem() -> Text? {
-    choice = @chosen else return "Choose the lot that you poured from."
-    reading = read_grams(@typed) else return "Enter whole grams, such as 4500."
-    if reading > choice.lot.left { too_little_left(choice.lot) } else { none }
+    _ = check_reading(@typed, @chosen?.lot) catch mistake { return mistake.message }
+    none
   }
 
   fn save() {
@@ -39,8 +38,7 @@ pub view ExtraPourDialog(batch: Batch, on.close) {
   }
 
   // A recount marks its lot's readings, which mustn't pass for another tab's change to the batch.
-  fn end_recount() {
-    @is_recounting = false
+  fn catch_up_with_recount() {
     now = store.kitchen.batch else return
     if (now.pours.size, now.struck.size) == (@seen.pours.size, @seen.struck.size) { @seen = now }
   }
@@ -66,10 +64,10 @@ pub view ExtraPourDialog(batch: Batch, on.close) {
       </select>
     </label>
     <label>"Grams that went in" <input inputmode="numeric" value={edit @typed}/></label>
-    if @chosen is some(choice) and (read_grams(@typed) else 0) > choice.lot.left {
+    if @recount.short_lot is some(lot) {
       <div class="row">
-        <span>"The list has only {grams(choice.lot.left)} of it."</span>
-        <button type="button" on.click={@is_recounting = true}>"Recount {choice.lot.code}"</button>
+        <span>"The list has only {grams(lot.left)} of it."</span>
+        <RecountButton offer={@recount}/>
       </div>
     }
     if @chosen is some(choice) and not choice.is_approved() {
@@ -81,9 +79,7 @@ pub view ExtraPourDialog(batch: Batch, on.close) {
       "Only lots of this recipe's ingredients are listed. If anything else went in, stop the batch, and give that as the reason."
     </p>
   </FormDialog>
-  if @is_recounting and @chosen is some(choice) {
-    <RecountDialog lot={choice.lot} hint={before_pour_hint} on.close={end_recount()}/>
-  }
+  <RecountBeforePour offer={@recount} on.close={catch_up_with_recount()}/>
 }
 
 view Options(choices: [Choice]) {
@@ -98,13 +94,13 @@ view Options(choices: [Choice]) {
 
 // An empty lot is listed if the batch has a reading from it, since more may have been scraped out,
 // or if it's the chosen one, which a recount may just have emptied.
-fn choices_for(batch: Batch, pantry: Pantry, day: Date, chosen_id: Str) -> List<Choice> {
+fn choices_for(batch: Batch, pantry: Pantry, day: Date, chosen_id: Size?) -> List<Choice> {
   read_from = Set.of((batch.pours + batch.struck).map(pour => pour.source.lot_id))
   var choices = List<Choice>()
   for line, entry in batch.recipe.lines {
     for lot in pantry.lots {
       if lot.product.ingredient != entry.ingredient { continue }
-      if lot.left == 0 and not read_from.has(lot.id) and "{lot.id}" != chosen_id { continue }
+      if lot.left == 0 and not read_from.has(lot.id) and lot.id != chosen_id { continue }
       choices.push(Choice { line, lot, standing: pantry.lot_standing(lot, day) })
     }
   }

@@ -181,6 +181,16 @@ test "the form keeps its lot and grams through a recount that's canceled, too lo
   expect tab.texts(css(".progress .amount b"))[4] == "10,001" and left_in(tab, "GP-77") == "0 g"
 }
 
+test "going back to no lot records nothing" {
+  tab = started_tab()
+  enter_extra(tab, first_chili, "9500")
+  expect tab.is_visible("Recount CP-2611")
+  tab.type("From", "Choose a lot")
+  tab.click("Add to the batch")
+  expect tab.texts(css("dialog .alert")) == ["Choose the lot that you poured from."]
+  expect not tab.is_visible("Recount CP-2611")
+}
+
 test "a recount doesn't let the form add to a batch that another tab has moved on" {
   tab = started_tab()
   pour(tab, "9000")

@@ -3,8 +3,8 @@ import ./ask { Ask }
 import ./gauge { Gauge }
 import ./lot_choice { LotChoice, lots_for_pour }
 import ./practice { Practice }
+import ./reading { RecountBeforePour, RecountButton, recount_offer }
 import ./verdict { judge }
-import ../lists/lot_forms { RecountDialog, before_pour_hint }
 import ../rules/batch { Batch }
 import ../rules/weighing { Weighing }
 import ../store
@@ -12,7 +12,6 @@ import ../words { read_grams }
 
 pub view PourForm(batch: Batch, weighing: Weighing, line: Size, on.record) {
   var typed = ""
-  var is_recounting = false
 
   live scale = weighing.scales[line]
   live lots = lots_for_pour(batch, line, @scale.step())
@@ -26,6 +25,7 @@ pub view PourForm(batch: Batch, weighing: Weighing, line: Size, on.record) {
   live portion = weighing.portions()[line]
   live ask = @portion.ask(@lot?.left else @portion.due(), store.kitchen.largest_scrap)
   live verdict = judge(weighing, line, @lot, @ask, @typed)
+  live recount = recount_offer(@lot, @reading)
 
   fn record() {
     if not @verdict.can_record() { return }
@@ -57,9 +57,7 @@ pub view PourForm(batch: Batch, weighing: Weighing, line: Size, on.record) {
       <button class="primary large" disabled={not @verdict.can_record()}>"Record"</button>
     </div>
     <p id="verdict" class="verdict {@verdict.tone.name}" role="status">{@verdict.text}</p>
-    if @lot is some(source) and (@reading else 0) > source.left {
-      <button type="button" on.click={@is_recounting = true}>"Recount {source.code}"</button>
-    }
+    <RecountButton offer={@recount}/>
     <Gauge weighing={weighing} line={line} ask={@ask} reading={@reading}/>
     if store.kitchen.is_sample and @lot is some(source) {
       <Practice
@@ -71,12 +69,5 @@ pub view PourForm(batch: Batch, weighing: Weighing, line: Size, on.record) {
       />
     }
   </form>
-  if @is_recounting and @lot is some(source) {
-    <RecountDialog
-      key={source.id}
-      lot={source}
-      hint={before_pour_hint}
-      on.close={@is_recounting = false}
-    />
-  }
+  <RecountBeforePour offer={@recount}/>
 }

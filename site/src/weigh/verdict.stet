@@ -1,7 +1,8 @@
 // What recording a scale's reading would do, which the cook sees before doing it.
+import ./reading { check_reading }
 import ../rules/pantry { Grams, Lot }
 import ../rules/weighing { Weighing }
-import ../words { grams, kilos, read_grams, scale_name, too_little_left }
+import ../words { grams, kilos }
 
 pub type Tone = waiting | invalid | short | on_target | rescued | lost
 
@@ -10,21 +11,12 @@ pub data Verdict { tone: Tone, text: Text }
 pub fn Verdict.can_record(self) -> Bool { @tone is not :waiting | :invalid }
 
 pub fn judge(weighing: Weighing, line: Size, lot: Lot?, ask: Size, typed: Str) -> Verdict {
-  source = lot else return Verdict { tone: :invalid, text: "Choose the lot that you poured from." }
-  if typed.is_blank() {
+  if lot is not none and typed.is_blank() {
     return Verdict { tone: :waiting, text: "Type what the scale shows." }
   }
 
-  reading = read_grams(typed)
-    else return Verdict { tone: :invalid, text: "Enter whole grams, such as 4500." }
-  scale = weighing.scales[line]
-  if not scale.can_show(reading) {
-    text = "The {scale_name(scale)} shows steps of {grams(scale.step())}, so check the reading. If that really went in, record it under “More went in”."
-    return Verdict { tone: :invalid, text }
-  }
-
-  if reading > source.left {
-    return Verdict { tone: :invalid, text: too_little_left(source) }
+  reading = check_reading(typed, lot, scale: weighing.scales[line]) catch mistake {
+    return Verdict { tone: :invalid, text: mistake.message }
   }
 
   judge_reading(weighing, line, ask, reading)
