@@ -1,7 +1,7 @@
 import test_tabs { BrowserTab, css, open_tab }
 import ./steps {
   finished_tab, pour_as_asked, pour_each, rows, set_own_tolerance, start_batch, started_tab,
-  tab_with_two_scales,
+  stop_batch, tab_with_two_scales,
 }
 
 with test_tabs
@@ -28,8 +28,7 @@ test "every screen fits a phone" {
   pour_each(tab, ["9000", "6600"])
   expect not tab.overflows_horizontally(css("html"))
 
-  tab.click("Stop the batch")
-  tab.click("Stop and file its sheet")
+  stop_batch(tab)
   expect not tab.overflows_horizontally(css(".proportion-table"))
   for screen in ["Sheets", "Stock", "Halal list", "Recipes", "Kitchen", "Weigh"] {
     expect not tab.overflows_horizontally(css("html"))

@@ -4,7 +4,9 @@ import test_tabs { BrowserTab, css, open_tab }
 import ./rules/examples { amend, chili_sauce, from_ali, march, noon_on, stocked_pantry }
 import ./rules/recipe { Line, Recipe }
 import ./rules/scales { Scales, SmallScale }
-import ./steps { asked, pour, pour_as_asked, rows, withdraw }
+import ./steps {
+  asked, enter_extra, open_backup, pour, pour_as_asked, rows, stop_batch, strike_last, withdraw,
+}
 import ./rules/kitchen { Kitchen }
 
 fn tab_with(saved: Kitchen) -> BrowserTab {
@@ -86,8 +88,7 @@ test "a sheet from before rescues were made smaller keeps the size that was prin
     with test_tabs {
   tab = ragged_tab(huge_kitchen())
   pour(tab, "4330")
-  tab.click("Stop the batch")
-  tab.click("Stop and file its sheet")
+  stop_batch(tab)
   expect rows(tab, ".reading-table", [4]) == ["", "", "Overpour, calls for 4.5 kg"]
 
   saved = tab.stored(:unsent, "kitchen") else ""
@@ -103,8 +104,7 @@ test "a kitchen that was saved with a pour from no lot still opens, can stop tha
   tab = open_tab("/")
   tab.store(:unsent, "kitchen", json.encode(huge).replace(`"lot_id":0`, `"lot_id":77`))
   tab.reload()
-  tab.click("Stop the batch")
-  tab.click("Stop and file its sheet")
+  stop_batch(tab)
   expect rows(tab, ".lot-table", [2, 6]) == ["C1 | 500 g"]
 
   withdraw(tab, "Chili from Ali")
@@ -165,9 +165,7 @@ test "a kitchen with a thousand sheets still weighs, saves, searches, warns and 
   expect tab.downloads()[0].text().lines().count(line => line.ends_with("withdrawn")) == 1_000
 
   huge.sheets.truncate(900)
-  tab.click("Kitchen")
-  tab.add_file("backup.json", "application/json", json.encode(huge).bytes)
-  tab.type(css("input[type=file]"), "backup.json")
+  open_backup(tab, json.encode(huge))
   expect tab.has_text(css("dialog"), " 100 sheets would be lost.")
   tab.click("Replace everything")
   expect tab.is_visible("The backup has been restored.")
@@ -179,7 +177,7 @@ test "a kitchen with a thousand sheets keeps a choice, recounts a pour and goes 
   tab = tab_with(kitchen_of_a_thousand_sheets())
   tab.click("Start weighing")
   pour(tab, "100")
-  steps.strike_last(tab)
+  strike_last(tab)
   tab.click("Lot C2")
   tab.click("None went in: 100 g of Chili, lot C1")
   tab.click("None of it went in")
@@ -187,9 +185,7 @@ test "a kitchen with a thousand sheets keeps a choice, recounts a pour and goes 
   expect tab.is_checked("Lot C2") and tab.count(css(".to-redo")) == 0
 
   tab.set_storage_full(true)
-  tab.click("More went in")
-  tab.type("From", "Chili, lot C2 from Ali")
-  tab.type("Grams that went in", "2000000")
+  enter_extra(tab, "Chili, lot C2 from Ali", "2000000")
   tab.click("Recount C2")
   tab.type("Grams in the lot", "2000000")
   for step in ["Save the count", "Add to the batch"] { tab.click(step) }

@@ -2,8 +2,9 @@ import random { Rng }
 import test_tabs { BrowserTab, css, open_blank_tab, open_tab }
 import ./rules/backup { read_backup }
 import ./steps {
-  asked, finished_tab, in_days, recount, set_largest_scrap, set_own_tolerance, set_step,
-  start_batch, pour, pour_each, record_extra, save_entry, started_tab, strike_last, withdraw,
+  asked, back_up, finished_tab, in_days, pour, pour_each, record_extra, recount, restore_backup,
+  save_entry, set_largest_scrap, set_own_tolerance, set_step, start_batch, started_tab, strike_last,
+  withdraw,
 }
 
 with test_tabs
@@ -120,9 +121,7 @@ test "a tab that couldn't save is out of date once another has, and its readings
     "Batch 1: 1,600 g of Garlic, lot BW-905",
   ]
 
-  tab.click("Kitchen")
-  tab.click("Download a backup")
-  backup = read_backup(tab.downloads()[0].text()) else panic("it's this page's own")
+  backup = read_backup(back_up(tab)) else panic("it's this page's own")
   expect backup.batch?.poured() == [9_000, 6_000, 3_000, 1_600, 0]
 
   tab.visit("/")
@@ -137,20 +136,14 @@ test "a tab that couldn't save is out of date once another has, and its readings
 
 const refusal = "This tab is out of date, so nothing was done."
 
-fn backup_of(tab: BrowserTab) -> Text {
-  tab.click("Kitchen")
-  tab.click("Download a backup")
-  tab.downloads().last()?.text() else ""
-}
-
 test "a tab that's out of date refuses every change, though there's room" {
   tab = finished_tab()
-  earlier = backup_of(tab)
+  earlier = back_up(tab)
   tab.set_storage_full(true)
   set_largest_scrap(tab, 50)
   tab.set_storage_full(false)
   withdraw(open_tab("/"), "Salt from Garam Pantai")
-  (own, saved) = (backup_of(tab), tab.stored(:unsent, "kitchen"))
+  (own, saved) = (back_up(tab), tab.stored(:unsent, "kitchen"))
 
   match each("sheets", "empty", "restore", "setting", "count", "approval", "recipe") {
     "sheets" => {
@@ -158,11 +151,7 @@ test "a tab that's out of date refuses every change, though there's room" {
       for step in ["Delete 1 sheet", "Delete"] { tab.click(step) }
     }
     "empty" => for step in ["Empty the kitchen", "Erase and start"] { tab.click(step) }
-    "restore" => {
-      tab.add_file("earlier.json", "application/json", earlier.bytes)
-      tab.type(css("input[type=file]"), "earlier.json")
-      tab.click("Replace everything")
-    }
+    "restore" => restore_backup(tab, earlier)
     "setting" => set_step(tab, 10)
     "count" => recount(tab, "GP-77", "5")
     "approval" => withdraw(tab, "Sugar from Gula Utara")
@@ -170,7 +159,7 @@ test "a tab that's out of date refuses every change, though there's room" {
   }
 
   expect tab.is_visible(refusal) and not tab.is_visible("Saved.") and says_out_of_date(tab)
-  expect backup_of(tab) == own and tab.stored(:unsent, "kitchen") == saved
+  expect back_up(tab) == own and tab.stored(:unsent, "kitchen") == saved
   tab.click("Weigh")
   expect tab.is_visible("There are no readings to enter again.")
   expect not tab.is_visible("Start weighing")

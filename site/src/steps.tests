@@ -57,12 +57,23 @@ pub fn strike_last(tab: BrowserTab) {
   tab.click("Strike it out")
 }
 
-// Records a pour that the page didn't ask for.
-pub fn record_extra(tab: BrowserTab, lot: Str, reading: Str) {
+// Fills in "More went in", but doesn't add it to the batch.
+pub fn enter_extra(tab: BrowserTab, lot: Str, reading: Str) {
   tab.click("More went in")
   tab.type("From", lot)
   tab.type("Grams that went in", reading)
+}
+
+// Records a pour that the page didn't ask for.
+pub fn record_extra(tab: BrowserTab, lot: Str, reading: Str) {
+  enter_extra(tab, lot, reading)
   tab.click("Add to the batch")
+}
+
+// Stops a batch that has a reading, and leaves the tab on its sheet.
+pub fn stop_batch(tab: BrowserTab) {
+  tab.click("Stop the batch")
+  tab.click("Stop and file its sheet")
 }
 
 // Finishes a batch whose sugar was 10% over, and leaves the tab on its sheet.
@@ -102,6 +113,18 @@ pub fn recount(tab: BrowserTab, code: Str, grams: Str) {
   tab.click("Recount {code}")
   tab.type("Grams in the lot", grams)
   tab.click("Save the count")
+}
+
+// Returns what Stock has of a lot. It checks that the lot is hidden at first just if it's empty.
+pub fn left_in(tab: BrowserTab, code: Str) -> Text {
+  tab.click("Stock")
+  is_hidden = not tab.is_visible("Recount {code}")
+  tab.click("Show empty lots")
+  [left] = rows(tab, ".stock", [2, 5]).filter_map(row => Text(try row.strip_prefix("{code} | ")))
+    else panic("there isn't just one such lot")
+  tab.click("Show empty lots")
+  expect is_hidden == (left == "0 g")
+  left
 }
 
 pub fn in_days(days: Int) -> Text { "{time.date(Clock.now() + 24h * days)}" }
@@ -194,4 +217,23 @@ pub fn tab_with_scrap(grams: Int) -> BrowserTab {
   tab = open_tab("/")
   set_largest_scrap(tab, grams)
   tab
+}
+
+// Downloads a backup, and returns its text.
+pub fn back_up(tab: BrowserTab) -> Text {
+  tab.click("Kitchen")
+  tab.click("Download a backup")
+  tab.downloads().last()?.text() else panic("nothing was downloaded")
+}
+
+// Chooses a backup to restore, but doesn't answer its question.
+pub fn open_backup(tab: BrowserTab, text: Str) {
+  tab.click("Kitchen")
+  tab.add_file("backup.json", "application/json", text.bytes)
+  tab.type(css("input[type=file]"), "backup.json")
+}
+
+pub fn restore_backup(tab: BrowserTab, text: Str) {
+  open_backup(tab, text)
+  tab.click("Replace everything")
 }

@@ -1,9 +1,5 @@
-import ./examples { amend, chili_sauce, from_ali, march, noon_on, stocked_pantry }
+import ./examples { amend, chili_sauce, from_ali, idle_kitchen, march, noon_on }
 import ./pantry { Grams }
-
-fn idle_kitchen() -> Kitchen {
-  Kitchen { name: "Test", capacity: 25_000, pantry: stocked_pantry() }
-}
 
 fn save_sugar(edit kitchen: Kitchen, certificate: Str, is_withdrawn: Bool) {
   amend(edit kitchen.pantry, from_ali("Sugar"), it => {

@@ -1,9 +1,10 @@
 // Values that the rules' tests share.
 import time { Date }
 import ./batch { Stamp }
+import ./kitchen { Kitchen }
 import ./pantry { Approval, Pantry, Product }
 import ./recipe { Line, Recipe }
-import ./scales { Scale }
+import ./scales { Scale, Scales }
 
 // Half chili, three tenths sugar and a fifth vinegar, to within 1%.
 pub fn chili_sauce() -> Recipe {
@@ -49,6 +50,18 @@ pub fn stocked_pantry() -> Pantry {
   pantry.receive("V1", from_ali("Vinegar"), 4_500)
   pantry.receive("C3", Product { ingredient: "Chili", supplier: "Bala" }, 9_000)
   pantry
+}
+
+// Its kettle holds 25 kg, and is empty.
+pub fn idle_kitchen(scales: Scales = Scales {}) -> Kitchen {
+  Kitchen { name: "Test", capacity: 25_000, scales, pantry: stocked_pantry() }
+}
+
+// It began 20 kg of chili sauce on 15 March.
+pub fn started_kitchen() -> Kitchen {
+  var started = idle_kitchen()
+  started.start(chili_sauce(), 20_000, "Aminah", march(15))
+  started
 }
 
 pub fn amend(edit pantry: Pantry, product: Product, change: fn(edit Approval)) {

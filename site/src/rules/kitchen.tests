@@ -1,18 +1,10 @@
 import json
 import ./backup { read_backup }
-import ./examples { amend, chili_sauce, from_ali, march, noon_on, stocked_pantry }
+import ./examples {
+  amend, chili_sauce, from_ali, idle_kitchen, march, noon_on, started_kitchen, stocked_pantry,
+}
 import ./pantry { Approval, Product }
 import ./warnings { Warning, warnings_for }
-
-fn idle_kitchen() -> Kitchen {
-  Kitchen { name: "Test", capacity: 25_000, pantry: stocked_pantry() }
-}
-
-fn started_kitchen() -> Kitchen {
-  var kitchen = idle_kitchen()
-  kitchen.start(chili_sauce(), 20_000, "Aminah", march(15))
-  kitchen
-}
 
 fn lots_left(kitchen: Kitchen) -> List<Size> { kitchen.pantry.lots.map(lot => lot.left) }
 

@@ -1,11 +1,5 @@
-import ./examples { amend, chili_sauce, from_ali, march, noon_on, stocked_pantry }
+import ./examples { amend, from_ali, noon_on, started_kitchen }
 import ./kitchen { Kitchen }
-
-fn started_kitchen() -> Kitchen {
-  var started = Kitchen { name: "Test", capacity: 25_000, pantry: stocked_pantry() }
-  started.start(chili_sauce(), 20_000, "", march(15))
-  started
-}
 
 fn listed(kitchen: Kitchen) -> List<Text> {
   current = kitchen.batch else panic("it was started")

@@ -1,17 +1,13 @@
 import json
 import ./backup { read_backup }
 import ./batch { Batch }
-import ./examples { chili_sauce, march, noon_on, stocked_pantry }
-import ./kitchen { Kitchen, Refusal }
+import ./examples { chili_sauce, idle_kitchen, march, noon_on }
+import ./kitchen { Refusal }
 import ./proportions { targets }
 import ./recipe { Scrap, Tolerance }
 
-fn kitchen_with(scales: Scales) -> Kitchen {
-  Kitchen { name: "Test", capacity: 25_000, scales, pantry: stocked_pantry() }
-}
-
 test "only a reading from the scale has to be whole steps" {
-  var kitchen = kitchen_with(Scales { kettle_step: 10 })
+  var kitchen = idle_kitchen(scales: Scales { kettle_step: 10 })
   kitchen.start(chili_sauce(), 20_000, "", march(15))
   expect kitchen.record(0, 0, 2_255, noon_on(15), :from_scale) fails Refusal.not_whole_steps
   kitchen.record(0, 0, 2_255, noon_on(15), :extra)
@@ -27,7 +23,7 @@ test "a backup is refused if it has scales that couldn't be entered" {
     (`"most":1600`, `"most":95`),
   )
 
-  text = json.encode(kitchen_with(Scales {
+  text = json.encode(idle_kitchen(scales: Scales {
     kettle_step: 20,
     small: SmallScale { step: 5, most: 1_600 },
   }))
@@ -82,7 +78,7 @@ test "after any spill that doesn't hold it, a batch is finished by pouring what'
     none
   }
 
-  var kitchen = kitchen_with(Scales { kettle_step: all_steps[coarse], small })
+  var kitchen = idle_kitchen(scales: Scales { kettle_step: all_steps[coarse], small })
   kitchen.largest_scrap = largest_scrap
   var recipe = chili_sauce()
   for i, tolerance in own { recipe.lines[i].tolerance = tolerance }

@@ -1,23 +1,11 @@
 import test_tabs { BrowserTab, css, open_tab }
 import ../steps {
-  asked, enter_small_scale, largest_scrap, make_plain_batch, pour, pour_each, rows, save_entry,
-  set_largest_scrap, set_step, start_batch, started_tab, strike_last, tab_with_scrap, tab_with_step,
-  tab_with_two_scales, withdraw,
+  asked, back_up, enter_small_scale, largest_scrap, make_plain_batch, open_backup, pour, pour_each,
+  restore_backup, rows, save_entry, set_largest_scrap, set_step, start_batch, started_tab,
+  stop_batch, strike_last, tab_with_scrap, tab_with_step, tab_with_two_scales, withdraw,
 }
 
 with test_tabs
-
-fn back_up(tab: BrowserTab) -> Text {
-  tab.click("Kitchen")
-  tab.click("Download a backup")
-  tab.downloads().last()?.text() else panic("nothing was downloaded")
-}
-
-fn open_backup(tab: BrowserTab, text: Str) {
-  tab.click("Kitchen")
-  tab.add_file("backup.json", "application/json", text.bytes)
-  tab.type(css("input[type=file]"), "backup.json")
-}
 
 // Returns what the question says after its usual two sentences.
 fn losses_told(tab: BrowserTab) -> Text {
@@ -74,8 +62,7 @@ test "a backup's open batch gets a new number if its own is already on a sheet" 
   tab.click("Replace everything")
   tab.click("Weigh")
   expect tab.is_visible("Batch 2 · 20 kg") and asked(tab) == "Sugar 6,000 g"
-  tab.click("Stop the batch")
-  tab.click("Stop and file its sheet")
+  stop_batch(tab)
   start_batch(tab, "2")
   expect tab.is_visible("Batch 3 · 2 kg")
 }
@@ -96,8 +83,7 @@ test "a backup can be restored over a kitchen that can't be read" {
   backup = back_up(tab)
   tab.store(:unsent, "kitchen", "damaged")
   tab.reload()
-  open_backup(tab, backup)
-  tab.click("Replace everything")
+  restore_backup(tab, backup)
   expect tab.is_visible("The backup has been restored.")
   tab.click("Weigh")
   expect tab.is_visible("Batch 1 · 20 kg") and tab.count(css(".storage-problem")) == 0
@@ -108,10 +94,7 @@ test "a backup with a pour from no lot, or from another lot than it names, is re
   tab = started_tab()
   pour(tab, "9000")
   if place != "in the kettle" { strike_last(tab) }
-  if place == "on a sheet" {
-    tab.click("Stop the batch")
-    tab.click("Stop and file its sheet")
-  }
+  if place == "on a sheet" { stop_batch(tab) }
 
   backup = back_up(tab)
   open_backup(tab, backup.replace(`"lot_id":0`, `"lot_id":` + id))
@@ -126,8 +109,7 @@ test "an open batch keeps its scale through a change of scales, a backup and a r
   start_batch(tab, "20")
   pour(tab, "9000")
   set_step(open_tab("/"), 1)
-  open_backup(tab, back_up(tab))
-  tab.click("Replace everything")
+  restore_backup(tab, back_up(tab))
   tab.click("Weigh")
   tab.type("Scale reading", "6003")
   expect tab.is_disabled("Record") and tab.is_visible("On the kettle scale, in steps of 10 g")
@@ -144,8 +126,7 @@ test "an open batch keeps its scale through a change of scales, a backup and a r
 
 test "a backup carries both scales to another browser" {
   other = open_tab("/", browser: "phone")
-  open_backup(other, back_up(tab_with_two_scales()))
-  other.click("Replace everything")
+  restore_backup(other, back_up(tab_with_two_scales()))
   expect ["Kettle scale's step", "Small scale's step", "Most it takes, in g"].map(
     it => other.value(it)
   ) == ["20", "1", "1600"]
@@ -157,8 +138,7 @@ const backup_before_scales: Str = embed "backup_before_scales.json"
 test "a backup or a saved kitchen from before scales has a 1 g step, and keeps its figures" {
   tab = tab_with_two_scales()
   if each("restored", "saved") == "restored" {
-    open_backup(tab, backup_before_scales)
-    tab.click("Replace everything")
+    restore_backup(tab, backup_before_scales)
   } else {
     tab.store(:unsent, "kitchen", backup_before_scales)
   }
@@ -180,8 +160,7 @@ test "a backup keeps the largest scrap, and is refused if that couldn't be enter
   set_largest_scrap(tab, 0)
   open_backup(tab, backup.replace(`"largest_scrap":40`, `"largest_scrap":` + each("501", "-1")))
   expect tab.is_visible("That file isn't a backup from this page. Nothing was changed.")
-  open_backup(tab, backup)
-  tab.click("Replace everything")
+  restore_backup(tab, backup)
   expect largest_scrap(tab) == "40"
 }
 
@@ -189,8 +168,7 @@ test "a backup or a saved kitchen from before scraps has a largest scrap of 0" {
   tab = tab_with_scrap(40)
   older = each(back_up(tab).replace(`"largest_scrap":40,`, ""), Text(backup_before_scales))
   if each("restored", "saved") == "restored" {
-    open_backup(tab, older)
-    tab.click("Replace everything")
+    restore_backup(tab, older)
   } else {
     tab.store(:unsent, "kitchen", older)
   }
@@ -249,8 +227,7 @@ test "a backup carries a chosen lot and a struck reading to another browser" {
   strike_last(tab)
 
   other = open_tab("/", browser: "another")
-  open_backup(other, back_up(tab))
-  other.click("Replace everything")
+  restore_backup(other, back_up(tab))
   other.click("Weigh")
   expect asked(other) == "Sugar 6,000 g"
   expect other.texts(css(".to-redo p"))[0] == "Struck out, and not entered again:"

@@ -1,6 +1,7 @@
 import test_tabs { css, open_tab, wait }
 import ../steps {
-  add_approval, asked, finished_tab, in_days, pour, pour_each, receive, started_tab, write_recipe,
+  add_approval, asked, back_up, finished_tab, in_days, open_backup, pour, pour_each, receive,
+  restore_backup, started_tab, write_recipe,
 }
 
 with test_tabs
@@ -44,22 +45,14 @@ test "a kettle that's made smaller holds a batch that no longer fits" {
 test "a backup carries a batch to another browser, and a damaged one changes nothing" {
   tab = started_tab()
   pour_each(tab, ["9000", "6600"])
-  tab.click("Kitchen")
-  tab.click("Download a backup")
-  backup = tab.downloads()[0].text()
-
+  backup = back_up(tab)
   other = open_tab("/kitchen", browser: "tablet")
 
   // This one has pours that were made under a withdrawn approval.
   forged = backup.replace(`"is_withdrawn":false`, `"is_withdrawn":true`)
-  for (name, text) in [("bad.json", forged), ("good.json", backup)] {
-    other.add_file(name, "application/json", text.bytes)
-  }
-
-  other.type(css("input[type=file]"), "bad.json")
+  open_backup(other, forged)
   expect other.is_visible("That file isn't a backup from this page. Nothing was changed.")
-  other.type(css("input[type=file]"), "good.json")
-  other.click("Replace everything")
+  restore_backup(other, backup)
   other.click("Weigh")
   expect asked(other) == "Top up Chili paste 400 g"
 }

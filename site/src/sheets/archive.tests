@@ -2,7 +2,7 @@ import csv
 import test_tabs { BrowserTab, css, open_tab }
 import ../steps {
   finished_tab, make_plain_batch, pour, pour_each, receive, rows, save_entry, started_tab,
-  strike_last, withdraw,
+  stop_batch, strike_last, withdraw,
 }
 
 with test_tabs
@@ -14,8 +14,7 @@ fn two_sheets() -> BrowserTab {
   tab.click("Kuah Rojak")
   tab.click("Start weighing")
   pour(tab, "9000")
-  tab.click("Stop the batch")
-  tab.click("Stop and file its sheet")
+  stop_batch(tab)
   tab.click("All sheets")
   tab
 }
@@ -76,8 +75,7 @@ test "a lot's code reaches a spreadsheet as it was typed" {
   tab.click("Start weighing")
   tab.click("Lot {code}")
   pour(tab, "9000")
-  tab.click("Stop the batch")
-  tab.click("Stop and file its sheet")
+  stop_batch(tab)
   tab.click("All sheets")
   tab.click("Download all as CSV")
   cells = csv.rows(tab.downloads()[0].text(), ',')
@@ -112,8 +110,7 @@ test "the list and the download warn of a withdrawn lot whose only reading was s
   tab = started_tab()
   pour(tab, "9000")
   strike_last(tab)
-  tab.click("Stop the batch")
-  tab.click("Stop and file its sheet")
+  stop_batch(tab)
   withdraw(tab, "Chili paste from Ladang Merah")
   tab.click("Sheets")
   tab.type("Search", "CP-2611")

@@ -1,7 +1,7 @@
 import test_tabs { css, open_tab }
 import ../steps {
   finished_tab, pour, pour_as_asked, pour_each, rows, set_own_tolerance, set_step, start_batch,
-  started_tab, tab_with_step, tab_with_two_scales,
+  started_tab, stop_batch, strike_last, tab_with_step, tab_with_two_scales,
 }
 
 with test_tabs
@@ -50,8 +50,7 @@ test "a sheet compares the proportions, and has each reading" {
 test "a stopped batch has no bottles, and shows its reason and what was struck out" {
   tab = started_tab()
   pour_each(tab, ["9000", "16000"])
-  tab.click("Fix the last reading")
-  tab.click("Strike it out")
+  strike_last(tab)
   pour(tab, "15000")
   tab.click("Stop the batch")
   tab.type("Reason", "The sack split")
@@ -99,8 +98,7 @@ test "a sheet that doesn't exist says so" {
 test "a long list of readings is shown in full" {
   tab = started_tab()
   for _ in 0..30 { pour(tab, "10") }
-  tab.click("Stop the batch")
-  tab.click("Stop and file its sheet")
+  stop_batch(tab)
   expect tab.count(css(".reading-table tbody tr")) == 30
 }
 

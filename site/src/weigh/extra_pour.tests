@@ -1,7 +1,7 @@
 import test_tabs { BrowserTab, css, open_tab }
 import ../steps {
-  add_approval, asked, in_days, pour, pour_each, record_extra, recount, rows, started_tab,
-  strike_last, save_entry, withdraw,
+  add_approval, asked, enter_extra, in_days, left_in, pour, pour_each, record_extra, recount, rows,
+  save_entry, start_batch, started_tab, stop_batch, strike_last, withdraw,
 }
 
 with test_tabs
@@ -16,14 +16,9 @@ fn spoiled_tab() -> BrowserTab {
   tab
 }
 
-fn vinegar_left(tab: BrowserTab) -> List<Text> {
-  tab.click("Stock")
-  rows(tab, ".stock", [1, 2, 5]).filter(row => row.starts_with("Vinegar"))
-}
-
 test "an unapproved lot goes on the record, and its batch can only be stopped" {
   tab = spoiled_tab()
-  expect vinegar_left(tab) == ["Vinegar | CK-118 | 4,000 g", "Vinegar | PB-31 | 7,000 g"]
+  expect left_in(tab, "CK-118") == "4,000 g" and left_in(tab, "PB-31") == "7,000 g"
   tab.click("Halal list")
   add_approval(tab, "Vinegar", "Pasar Borong Jaya", "H-1", in_days(5))
   tab.click("Weigh")
@@ -31,8 +26,7 @@ test "an unapproved lot goes on the record, and its batch can only be stopped" {
   expect tab.texts(css(".cause"))
     == ["A lot that wasn't approved has gone in, so this batch can't be finished for bottling."]
 
-  tab.click("Stop the batch")
-  tab.click("Stop and file its sheet")
+  stop_batch(tab)
   expect tab.texts(css(".stamp")) == ["Not for bottling"]
   expect rows(tab, ".lot-table", [2, 4, 5, 6]) == [
     "CP-2611 | SAMPLE-101 | Oct 27, 2027 | 9,000 g",
@@ -53,7 +47,7 @@ test "an unapproved lot goes on the record, and its batch can only be stopped" {
 test "striking out an unapproved reading lets the batch go on, and leaves a warning" {
   tab = spoiled_tab()
   strike_last(tab)
-  expect vinegar_left(tab) == ["Vinegar | CK-118 | 4,000 g", "Vinegar | PB-31 | 10,000 g"]
+  expect left_in(tab, "CK-118") == "4,000 g" and left_in(tab, "PB-31") == "10,000 g"
   tab.click("Weigh")
   expect asked(tab) == "Vinegar 3,000 g" and tab.texts(css(".lots strong")) == ["CK-118"]
   tab.click("Lot CK-118")
@@ -75,9 +69,7 @@ test "a lot that's withdrawn while the form is open is recorded as not approved,
 
   // With a second supplier, the withdrawal doesn't put the batch on hold.
   add_approval(other, "Vinegar", "Pasar Borong Jaya", "H-1", in_days(5))
-  tab.click("More went in")
-  tab.type("From", "Vinegar, lot CK-118 from Cuka Seri")
-  tab.type("Grams that went in", "3500")
+  enter_extra(tab, "Vinegar, lot CK-118 from Cuka Seri", "3500")
   expect tab.count(css("dialog .alert")) == 0
   withdraw(other, "Vinegar from Cuka Seri")
   save_entry(other, "Vinegar from Cuka Seri", "NEW-1")
@@ -88,8 +80,7 @@ test "a lot that's withdrawn while the form is open is recorded as not approved,
   expect tab.texts(css(".withdrawn")) == [
     "Lot CK-118 is in this batch, and this Vinegar from Cuka Seri wasn't approved when it was recorded. Its approval has been withdrawn. Ask your halal supervisor before you use the sauce.",
   ]
-  tab.click("Stop the batch")
-  tab.click("Stop and file its sheet")
+  stop_batch(tab)
   tab.click("All sheets")
   expect tab.texts(css(".lot-warning"))
     == ["CK-118 is in this batch: not approved and approval withdrawn"]
@@ -97,26 +88,12 @@ test "a lot that's withdrawn while the form is open is recorded as not approved,
 
 const first_chili = "Chili paste, lot CP-2611 from Ladang Merah"
 
-fn enter_extra(tab: BrowserTab, lot: Str, reading: Str) {
-  tab.click("More went in")
-  tab.type("From", lot)
-  tab.type("Grams that went in", reading)
-}
-
 // Takes the recount that the form offers.
 fn recount_here(tab: BrowserTab, code: Str, grams: Str) {
   tab.click("Recount {code}")
   expect tab.has_text(css("dialog"), "Enter what it really had before this pour.")
   tab.type("Grams in the lot", grams)
   tab.click("Save the count")
-}
-
-fn left_in(tab: BrowserTab, code: Str) -> Text? {
-  tab.click("Stock")
-  tab.click("Show empty lots")
-  rows(tab, ".stock", [2, 5])
-    .filter_map(row => row.strip_prefix("{code} | ").map(it => "{it}"))
-    .first()
 }
 
 test "a pour that's more than its lot has is recounted on the spot, and comes off once" {
@@ -144,8 +121,7 @@ test "a lot that the batch has emptied is still listed" {
   expect tab.texts(css(".progress .amount"))[0] == "9,430 / 9,400 g"
   expect tab.is_visible("Batch 1 · 20.889 kg")
 
-  tab.click("Stop the batch")
-  tab.click("Stop and file its sheet")
+  stop_batch(tab)
   expect rows(tab, ".lot-table", [2, 6]) == ["CP-2611 | 9,430 g"]
   expect left_in(tab, "CP-2611") == "0 g"
 }
@@ -205,10 +181,8 @@ test "a recount doesn't let the form add to a batch that another tab has moved o
 test "a lot that an earlier batch emptied isn't listed" {
   tab = started_tab()
   pour(tab, "9400")
-  for step in ["Stop the batch", "Stop and file its sheet", "Weigh", "Start weighing"] {
-    tab.click(step)
-  }
-
+  stop_batch(tab)
+  start_batch(tab, "20")
   tab.click("More went in")
   expect tab.texts(css("option"))[1] == "Chili paste, lot CP-2618 from Ladang Merah"
 }

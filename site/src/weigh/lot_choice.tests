@@ -1,6 +1,9 @@
 import random { Rng }
 import test_tabs { BrowserTab, css, open_tab }
-import ../steps { asked, pour, receive, record_extra, recount, rows, started_tab, strike_last }
+import ../steps {
+  asked, pour, receive, record_extra, recount, rows, start_batch, started_tab, stop_batch,
+  strike_last,
+}
 
 with test_tabs
 
@@ -23,10 +26,9 @@ test "a chosen lot outlasts a reload, a look at Stock and another ingredient, bu
   pour(tab, "9000")
   tab.click("Stock")
   expect rows(tab, ".stock", [2, 5])[..2] == ["CP-2611 | 9,400 g", "CP-2618 | 31,000 g"]
-  for step in ["Weigh", "Stop the batch", "Stop and file its sheet", "Weigh", "Start weighing"] {
-    tab.click(step)
-  }
-
+  tab.click("Weigh")
+  stop_batch(tab)
+  start_batch(tab, "20")
   expect checked_lots(tab) == ["CP-2611"]
 }
 
@@ -150,10 +152,8 @@ fn Cook.make(edit self, move: Move) {
     :change_tab => @tab = open_tab("/")
     :start_again => {
       record_extra(@tab, "Salt, lot GP-77 from Garam Pantai", "1")
-      for step in ["Stop the batch", "Stop and file its sheet", "Weigh", "Start weighing"] {
-        @tab.click(step)
-      }
-
+      stop_batch(@tab)
+      start_batch(@tab, "20")
       (@chosen, @readings) = (Map(), [])
     }
   }

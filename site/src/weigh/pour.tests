@@ -1,7 +1,7 @@
 import test_tabs { css, open_tab }
 import ../steps {
   asked, pour, pour_as_asked, pour_each, record_extra, recount, rows, set_own_tolerance,
-  start_batch, started_tab, strike_last, tab_with_step, tab_with_two_scales,
+  start_batch, started_tab, tab_with_step, tab_with_two_scales,
 }
 
 with test_tabs

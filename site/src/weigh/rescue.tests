@@ -1,7 +1,7 @@
 import test_tabs { BrowserTab, css, open_tab }
 import ../steps {
-  asked, layers, pour, pour_each, record_extra, rows, started_tab, strike_last, start_batch,
-  write_recipe,
+  asked, layers, pour, pour_each, record_extra, rows, start_batch, started_tab, stop_batch,
+  strike_last, write_recipe,
 }
 
 with test_tabs
@@ -166,8 +166,7 @@ test "stopping a batch leaves its pours out of stock" {
   tab.click("Keep it")
   expect asked(tab) == "Sugar 6,000 g"
 
-  tab.click("Stop the batch")
-  tab.click("Stop and file its sheet")
+  stop_batch(tab)
   expect tab.address().ends_with("/sheets/1")
   tab.click("Weigh")
   expect tab.is_visible("40,400 g")
@@ -204,8 +203,7 @@ test "a pour that ran on into a second lot has both lots on its sheet, even if i
   record_extra(tab, "Chili paste, lot CP-2611 from Ladang Merah", "200")
   expect tab.is_visible("Don't pour any more")
 
-  tab.click("Stop the batch")
-  tab.click("Stop and file its sheet")
+  stop_batch(tab)
   expect rows(tab, ".lot-table", [2, 6]) == ["CP-2618 | 14,000 g", "CP-2611 | 200 g"]
 }
 

@@ -1,7 +1,7 @@
 // Asks that use up the scrap at the bottom of a lot.
 import test_tabs { BrowserTab, css, open_tab }
 import ../steps {
-  asked, enter_small_scale, pour, pour_as_asked, pour_each, recount, rows, set_largest_scrap,
+  asked, enter_small_scale, left_in, pour, pour_as_asked, pour_each, recount, set_largest_scrap,
   set_step, start_batch, strike_last, tab_with_scrap, tab_with_two_scales,
 }
 
@@ -20,12 +20,6 @@ fn told(tab: BrowserTab) -> Text {
   tab.texts(css(".target > span, .target p")).join(". ").replace("Zero the scale, then pour. ", "")
 }
 
-// Returns what Stock lists of a lot, which is none once it's empty.
-fn in_stock(tab: BrowserTab, code: Str) -> Text? {
-  tab.click("Stock")
-  rows(tab, ".stock", [2, 5]).filter_map(row => Text(try row.strip_prefix("{code} | "))).first()
-}
-
 const chili_range = "From 8,955 to 9,045 g is on target."
 
 test "an ask takes the chosen lot's scrap, and says so" {
@@ -42,7 +36,7 @@ test "an ask takes the chosen lot's scrap, and says so" {
   pour_each(tab, ["9040", "6000", "3000", "1600", "400"])
   tab.click("Finish the batch")
   expect tab.texts(css(".figures dd"))[..3] == ["20,040 g", "Planned as 20 kg", "59 × 340 g"]
-  expect in_stock(tab, "CP-2611") is none
+  expect left_in(tab, "CP-2611") == "0 g"
 }
 
 test "the cook may leave the scrap behind" {
@@ -52,7 +46,7 @@ test "the cook may leave the scrap behind" {
   tab.click("Record")
   expect asked(tab) == "Sugar 6,000 g"
   expect tab.texts(css(".progress .amount"))[0] == "9,000 / 9,000 g"
-  expect in_stock(tab, "CP-2611") == "40 g"
+  expect left_in(tab, "CP-2611") == "40 g"
 }
 
 test "a change to the largest scrap applies at once to an open batch" {
@@ -94,7 +88,7 @@ test "one batch can use up several lots" {
   ]
   tab.click("Finish the batch")
   expect tab.texts(css(".figure"))[0] == "20,037 g"
-  for (code, _) in lots { expect in_stock(tab, code) is none }
+  for (code, _) in lots { expect left_in(tab, code) == "0 g" }
 }
 
 test "a lot's odd grams aren't part of its scrap" {
@@ -105,7 +99,7 @@ test "a lot's odd grams aren't part of its scrap" {
   expect told(tab)
     == "9,040 g. That uses up this lot, with 40 g extra. From 8,960 to 9,040 g is on target."
   pour(tab, "9040")
-  expect in_stock(tab, "CP-2611") == "7 g"
+  expect left_in(tab, "CP-2611") == "7 g"
 }
 
 test "a scrap that would call for a rescue is left, all of it" {
