@@ -13,12 +13,6 @@ test "the navigation marks the screen that's open" {
   expect tab.texts(css("header nav [aria-current]")) == ["Weigh"]
 }
 
-test "a saved kitchen that can't be read is reported" {
-  tab = started_tab()
-  tab.store(:unsent, "kitchen", "damaged")
-  expect tab.has_text(css(".storage-problem"), "can't be read")
-}
-
 test "every screen fits a phone" {
   set_time_limit(120s)
   tab = open_tab("/")

@@ -9,6 +9,20 @@ import ./steps {
 
 with test_tabs
 
+test "the cook is told when a reading couldn't be saved" {
+  tab = started_tab()
+  expect tab.count(css(".storage-problem")) == 0
+  tab.set_storage_full(true)
+  pour(tab, "9000")
+  expect tab.has_text(css(".storage-problem"), "couldn't save")
+}
+
+test "a saved kitchen that can't be read is reported" {
+  tab = started_tab()
+  tab.store(:unsent, "kitchen", "damaged")
+  expect tab.has_text(css(".storage-problem"), "can't be read")
+}
+
 // Records 9,000 g on a touch screen of this size, and then fills the browser's storage.
 fn full_touch_tab(width: Int, height: Int) -> BrowserTab {
   tab = open_blank_tab()

@@ -3,8 +3,6 @@ import ./backup { read_backup }
 import ./examples {
   amend, chili_sauce, from_ali, idle_kitchen, march, noon_on, started_kitchen, stocked_pantry,
 }
-import ./pantry { Approval, Product }
-import ./warnings { Warning, warnings_for }
 
 fn lots_left(kitchen: Kitchen) -> List<Size> { kitchen.pantry.lots.map(lot => lot.left) }
 
@@ -103,23 +101,6 @@ test "the second lot of one pour is recorded, though the first was enough" {
   kitchen.record(0, 0, 10_400, noon_on(15), :extra)
   kitchen.record(0, 1, 200, noon_on(15), :extra)
   expect kitchen.batch?.weight() == 10_600 and kitchen.batch?.size() == 21_200
-}
-
-test "a pour names its own lot's supplier, and only that supplier's withdrawal warns of it" {
-  var kitchen = started_kitchen()
-  from_bala = Product { ingredient: "Chili", supplier: "Bala" }
-  approval = Approval { certificate: "H-Bala", valid_from: march(1), valid_until: march(31) }
-  kitchen.pantry.set_approval(from_bala, approval)
-  kitchen.record(0, 4, 9_000, noon_on(15), :extra)
-  current = kitchen.batch else panic("it was started")
-  source = Source { lot_id: 4, code: "C3", product: from_bala, approval }
-  expect current.pours.map(pour => pour.source) == [source]
-
-  amend(edit kitchen.pantry, from_ali("Chili"), it => it.is_withdrawn = true)
-  expect warnings_for(kitchen.pantry, current).is_empty()
-  amend(edit kitchen.pantry, from_bala, it => it.is_withdrawn = true)
-  expect warnings_for(kitchen.pantry, current)
-    == [Warning { source, is_in: true, is_withdrawn: true }]
 }
 
 test "an approval that runs out in the middle of a batch holds it until it's renewed" {

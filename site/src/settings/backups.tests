@@ -1,8 +1,9 @@
-import test_tabs { BrowserTab, css, open_tab }
+import test_tabs { BrowserTab, css, open_tab, wait }
 import ../steps {
-  asked, back_up, enter_small_scale, largest_scrap, make_plain_batch, open_backup, pour, pour_each,
-  restore_backup, rows, save_entry, set_largest_scrap, set_step, start_batch, started_tab,
-  stop_batch, strike_last, tab_with_scrap, tab_with_step, tab_with_two_scales, withdraw,
+  asked, back_up, enter_small_scale, finished_tab, in_days, largest_scrap, make_plain_batch,
+  open_backup, pour, pour_each, restore_backup, rows, save_entry, set_largest_scrap, set_step,
+  start_batch, started_tab, stop_batch, strike_last, tab_with_scrap, tab_with_step,
+  tab_with_two_scales, withdraw,
 }
 
 with test_tabs
@@ -235,4 +236,53 @@ test "a backup carries a chosen lot and a struck reading to another browser" {
   pour(other, "6000")
   expect other.count(css(".to-redo")) == 0
   expect asked(other) == "Chili paste 9,000 g" and other.is_checked("Lot CP-2618")
+}
+
+test "a backup carries a batch to another browser, and a damaged one changes nothing" {
+  tab = started_tab()
+  pour_each(tab, ["9000", "6600"])
+  backup = back_up(tab)
+  other = open_tab("/kitchen", browser: "tablet")
+
+  // This one has pours that were made under a withdrawn approval.
+  forged = backup.replace(`"is_withdrawn":false`, `"is_withdrawn":true`)
+  open_backup(other, forged)
+  expect other.is_visible("That file isn't a backup from this page. Nothing was changed.")
+  restore_backup(other, backup)
+  other.click("Weigh")
+  expect asked(other) == "Top up Chili paste 400 g"
+}
+
+test "clearing out old sheets keeps newer ones, and never reuses a number" {
+  tab = finished_tab()
+  tab.click("Kitchen")
+  tab.type("Sheets from before", in_days(0))
+  expect tab.is_disabled("Delete 0 sheets")
+  tab.type("Sheets from before", in_days(1))
+  tab.click("Delete 1 sheet")
+  tab.click("Delete")
+  tab.click("Sheets")
+  expect tab.is_visible("No sheets yet")
+
+  tab.click("Weigh")
+  tab.type("Batch size in kg", "2")
+  tab.click("Start weighing")
+  expect tab.is_visible("Batch 2 · 2 kg")
+}
+
+test "a sheet from the cutoff's own day is kept" {
+  tab = finished_tab()
+  wait(24h)
+  tab.click("Weigh")
+  tab.type("Batch size in kg", "2")
+  tab.click("Start weighing")
+  pour_each(tab, ["900", "600", "300", "160", "40"])
+  tab.click("Finish the batch")
+
+  tab.click("Kitchen")
+  tab.type("Sheets from before", in_days(0))
+  tab.click("Delete 1 sheet")
+  tab.click("Delete")
+  tab.click("Sheets")
+  expect tab.texts(css(".archive a")) == ["2 · Sos Cili"]
 }

@@ -1,7 +1,7 @@
 import test_tabs { BrowserTab, css, open_tab }
 import ../steps {
-  add_approval, asked, enter_extra, in_days, left_in, pour, pour_each, record_extra, recount, rows,
-  save_entry, start_batch, started_tab, stop_batch, strike_last, withdraw,
+  add_approval, asked, enter_extra, in_days, layers, left_in, pour, pour_each, record_extra,
+  recount, rows, save_entry, start_batch, started_tab, stop_batch, strike_last, withdraw,
 }
 
 with test_tabs
@@ -185,4 +185,45 @@ test "a lot that an earlier batch emptied isn't listed" {
   start_batch(tab, "20")
   tab.click("More went in")
   expect tab.texts(css("option"))[1] == "Chili paste, lot CP-2618 from Ladang Merah"
+}
+
+test "a pour that ran on into a second lot has both lots on its sheet, even if it held the batch" {
+  tab = started_tab()
+  tab.click("Lot CP-2618")
+  pour(tab, "14000")
+  expect tab.is_visible("Don't pour any more")
+  record_extra(tab, "Chili paste, lot CP-2611 from Ladang Merah", "200")
+  expect tab.is_visible("Don't pour any more")
+
+  stop_batch(tab)
+  expect rows(tab, ".lot-table", [2, 6]) == ["CP-2618 | 14,000 g", "CP-2611 | 200 g"]
+}
+
+test "an extra pour needs a lot that has that much, and a batch that hasn't moved on" {
+  tab = started_tab()
+  tab.click("More went in")
+  expect tab.texts(css("option")) == [
+    "Choose a lot",
+    "Chili paste, lot CP-2611 from Ladang Merah",
+    "Chili paste, lot CP-2618 from Ladang Merah",
+    "Sugar, lot GU-0412 from Gula Utara",
+    "Vinegar, lot CK-118 from Cuka Seri",
+    "Garlic, lot BW-905 from Ladang Merah",
+    "Salt, lot GP-77 from Garam Pantai",
+    "Chili paste, lot BP-7702 from Borong Pedas (Approval expired)",
+    "Vinegar, lot PB-31 from Pasar Borong Jaya (Not on the list)",
+  ]
+  expect tab.count(css("optgroup[label='Not approved'] option")) == 2
+  tab.click("Add to the batch")
+  expect tab.texts(css("dialog .alert")) == ["Choose the lot that you poured from."]
+  tab.type("From", "Vinegar, lot CK-118 from Cuka Seri")
+  expect tab.texts(css("dialog .alert")) == ["Enter whole grams, such as 4500."]
+  tab.type("Grams that went in", "4001")
+  expect tab.has_text(css("dialog .alert"), "CK-118 has only 4,000 g left.")
+
+  tab.type("Grams that went in", "4000")
+  pour(open_tab("/"), "9000")
+  tab.click("Add to the batch")
+  expect tab.is_visible("That has changed in another tab, so nothing was done.")
+  expect layers(tab, "poured").size == 1
 }

@@ -1,8 +1,8 @@
 import random { Rng }
 import test_tabs { BrowserTab, css, open_tab }
 import ../steps {
-  asked, pour, receive, record_extra, recount, rows, start_batch, started_tab, stop_batch,
-  strike_last,
+  asked, pour, pour_each, receive, record_extra, recount, rows, start_batch, started_tab,
+  stop_batch, strike_last,
 }
 
 with test_tabs
@@ -196,4 +196,11 @@ test "choosing a lot keeps what's been typed, and the arrow keys choose one too"
   expect tab.value("Scale reading") == "9000"
   tab.reload()
   expect checked_lots(tab) == ["CP-2618"]
+}
+
+test "a top-up starts from the lot that's already open" {
+  tab = started_tab()
+  tab.click("Lot CP-2618")
+  pour_each(tab, ["9000", "6600"])
+  expect asked(tab) == "Top up Chili paste 900 g" and tab.is_checked("Lot CP-2618")
 }
