@@ -1,7 +1,7 @@
 // How weights and refusals are written, and how weights are read.
 import ./rules/batch { Pour }
 import ./rules/kitchen { Refusal }
-import ./rules/pantry { Grams, Standing }
+import ./rules/pantry { Grams, Product, Standing }
 import ./rules/scales { Scale }
 import ./rules/warnings { Warning }
 
@@ -43,6 +43,8 @@ pub fn read_grams(typed: Str) -> Grams? {
 
 expect read_grams("9,045 ") == 9_045 and read_grams("9045") == 9_045
 expect ["", "0", "-1", "9.000", "9,5", "9 kg"].all(typed => read_grams(typed) is none)
+
+pub fn describe_product(product: Product) -> Text { "{product.ingredient} from {product.supplier}" }
 
 pub fn describe_pour(pour: Pour) -> Text {
   "{grams(pour.grams)} of {pour.source.product.ingredient}, lot {pour.source.code}"

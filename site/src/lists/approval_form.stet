@@ -6,6 +6,7 @@ import ../parts/form_dialog { FormDialog }
 import ../rules/names
 import ../rules/pantry { Approval, Product }
 import ../store
+import ../words { describe_product }
 
 pub data Listing { product: Product, approval: Approval }
 
@@ -52,13 +53,7 @@ pub view ApprovalDialog(listed: Listing?, on.close) {
   }
 
   <FormDialog
-    title={
-      if listed is none {
-        "Add an approval"
-      } else {
-        "{@product.ingredient} from {@product.supplier}"
-      }
-    }
+    title={if listed is none { "Add an approval" } else { describe_product(@product) }}
     accept="Save"
     problem={problem()}
     on.save={save()}

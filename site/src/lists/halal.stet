@@ -9,7 +9,7 @@ import ../clock
 import ../parts/standing_badge { StandingBadge }
 import ../rules/pantry { Standing }
 import ../store
-import ../words { standing_label }
+import ../words { describe_product, standing_label }
 
 // An approval is pointed out this long before it ends, to leave time for a new certificate.
 const warning_days = 30
@@ -37,7 +37,7 @@ pub view HalalList() {
   ]
   live table = data_table.table(
     @rows,
-    row => name_of(row),
+    row => describe_product(row.listing.product),
     @columns,
     default_sort: "listing.approval.valid_until",
   )
@@ -64,7 +64,7 @@ pub view HalalList() {
           "status" => <Status row={row}/>
           "actions" => <button
             class="small"
-            aria-label="Edit {name_of(row)}"
+            aria-label="Edit {describe_product(row.listing.product)}"
             on.click={@editing = row.listing}
           >
             "Edit"
@@ -80,10 +80,6 @@ pub view HalalList() {
   if @editing is some(listing) {
     <ApprovalDialog listed={listing} on.close={@editing = none}/>
   }
-}
-
-fn name_of(row: Row) -> Text {
-  "{row.listing.product.ingredient} from {row.listing.product.supplier}"
 }
 
 view Status(row: Row) {

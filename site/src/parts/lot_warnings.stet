@@ -1,6 +1,7 @@
 import ../rules/batch { Batch }
 import ../rules/warnings { Warning, warnings_for }
 import ../store
+import ../words { describe_product }
 
 // Warns of lots that weren't approved when they went in, or whose approval has been withdrawn.
 // Whether the batch may still be sold is for the kitchen's halal supervisor to say.
@@ -18,7 +19,7 @@ pub view LotWarnings(batch: Batch) {
 }
 
 fn reason(warning: Warning) -> Text {
-  product = "{warning.source.product.ingredient} from {warning.source.product.supplier}"
+  product = describe_product(warning.source.product)
   if warning.source.approval is not none {
     return "the approval of {product} has since been withdrawn"
   }

@@ -2,6 +2,7 @@
 // worked out from that list, so they can't disagree with it.
 import json { Json }
 import time { Date }
+import ./bottles { Bottling, bottling }
 import ./pantry { Approval, Grams, Product }
 import ./proportions { targets }
 import ./recipe { Recipe }
@@ -77,6 +78,9 @@ pub fn Batch.has_unapproved(self) -> Bool {
 }
 
 pub fn Batch.weight(self) -> Size { @pours.sum(pour => pour.grams) }
+
+// The bottles go by what was weighed, and not by the plan.
+pub fn Batch.bottles(self) -> Bottling { bottling(@weight(), @recipe.bottle_size) }
 
 // Returns the grams of each of the recipe's lines that are in the kettle.
 pub fn Batch.poured(self) -> List<Size> {

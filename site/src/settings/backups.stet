@@ -11,7 +11,7 @@ import ../clock
 import ../rules/backup { Losses, ScaleChange, losses, read_backup }
 import ../rules/kitchen { Kitchen }
 import ../store
-import ../words { grams }
+import ../words { describe_product, grams }
 
 pub view Backups() {
   var cutoff: Date? = none
@@ -87,10 +87,7 @@ fn describe(lost: Losses) -> Text {
 
   for change in lost.scales { text.add(" {describe_scale(change)}") }
 
-  names = lost.withdrawals.map(
-    it => "{it.product.ingredient} from {it.product.supplier}, certificate {it.certificate}"
-  )
-
+  names = lost.withdrawals.map(it => "{describe_product(it.product)}, certificate {it.certificate}")
   if names.is_empty() { return text }
   these = if names.size == 1 { "This withdrawal" } else { "These withdrawals" }
   "{text} {these} would be lost: {names.join("; ")}."

@@ -5,7 +5,6 @@ import locale
 import time { Date }
 import extra/data_table { DataTable }
 import ./export { download_sheets }
-import ../rules/bottles { bottling }
 import ../rules/kitchen { Kitchen }
 import ../rules/lot_rows { lot_rows }
 import ../rules/sheet { Sheet }
@@ -41,11 +40,7 @@ fn entry_for(kitchen: Kitchen, sheet: Sheet) -> Entry {
       "As planned"
     },
     weight: batch.weight(),
-    bottles: if is_bottled {
-      bottling(batch.weight(), batch.recipe.bottle_size).count()
-    } else {
-      0
-    },
+    bottles: if is_bottled { batch.bottles().count() } else { 0 },
     lots: lot_rows(batch).map(row => row.lot).join(", "),
     warnings: warnings_for(kitchen.pantry, batch).map(warning => short_warning(warning)).join("; "),
   }

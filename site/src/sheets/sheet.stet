@@ -4,7 +4,7 @@ import locale
 import ./shelf { BottleShelf }
 import ./tables { LotTable, ProportionTable, ReadingTable }
 import ../parts/lot_warnings { LotWarnings }
-import ../rules/bottles { Bottling, bottling }
+import ../rules/bottles { Bottling }
 import ../rules/sheet { Sheet }
 import ../store
 import ../words { describe_pour, grams, kilos }
@@ -52,7 +52,7 @@ pub view SheetPage(sheet: Sheet) {
 
 view Summary(sheet: Sheet) {
   live batch = sheet.batch
-  live bottles = bottling(@batch.weight(), @batch.recipe.bottle_size)
+  live bottles = @batch.bottles()
 
   <dl class="figures">
     <div>

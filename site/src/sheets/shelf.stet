@@ -1,5 +1,4 @@
 import ../rules/batch { Batch }
-import ../rules/bottles { bottling }
 
 // More bottles than this would be a wall that nobody could count.
 const max_drawn = 160
@@ -7,7 +6,7 @@ const crate_size = 10
 
 // The bottles to prepare, in the color of the sauce's main ingredient. The last is part filled.
 pub view BottleShelf(batch: Batch) {
-  live bottles = bottling(batch.weight(), batch.recipe.bottle_size)
+  live bottles = batch.bottles()
   live last_percent = @bottles.remainder * 100 / batch.recipe.bottle_size
   live color = batch.recipe.lines.max_by(line => line.part)?.color else :chili
 

@@ -3,7 +3,7 @@ import fields
 import locale
 import extra/data_table
 import ../parts/plain_table { all_rows, fixed }
-import ../parts/precision { StepCell, ToleranceCell, WidenedNote }
+import ../parts/precision { Precision, StepCell, ToleranceCell, WidenedNote, precision_of }
 import ../parts/swatch { Swatch }
 import ../rules/batch { Batch }
 import ../rules/lot_rows { lot_rows }
@@ -44,10 +44,7 @@ data ProportionRow {
   wanted: F64,
   actual: F64,
   weight: Int,
-  step: Int,
-  is_small: Bool,
-  slack: Int,
-  is_widened: Bool,
+  precision: Precision,
 }
 
 ProportionRow is fields.Fields
@@ -60,10 +57,7 @@ fn proportion_rows(batch: Batch, portions: [Portion]) -> List<ProportionRow> {
     wanted: percent(lines[i].part, batch.recipe.parts().sum()),
     actual: percent(poured[i], batch.weight()),
     weight: poured[i],
-    step: portions[i].scale.step(),
-    is_small: portions[i].scale is :small(_),
-    slack: portions[i].slack,
-    is_widened: portions[i].is_widened,
+    precision: precision_of(portions[i]),
   })
 }
 
@@ -79,8 +73,8 @@ pub view ProportionTable(sheet: Sheet) {
     fixed("wanted", "Recipe"),
     fixed("actual", "Batch"),
     fixed("weight", "Weight"),
-    fixed("step", "Step"),
-    fixed("slack", "Tolerance"),
+    fixed("precision.step", "Step"),
+    fixed("precision.slack", "Tolerance"),
   ]
   live table = data_table.table(@rows, row => row.ingredient, @columns, all_rows)
 
@@ -95,8 +89,8 @@ pub view ProportionTable(sheet: Sheet) {
         "ingredient" => <span><Swatch color={row.color}/>{row.ingredient}</span>
         "wanted" => "{row.wanted.to_fixed(2)}%"
         "actual" => "{row.actual.to_fixed(2)}%"
-        "step" => <StepCell step={row.step} is_small={row.is_small}/>
-        "slack" => <ToleranceCell slack={row.slack} is_widened={row.is_widened}/>
+        "precision.step" => <StepCell precision={row.precision}/>
+        "precision.slack" => <ToleranceCell precision={row.precision}/>
         else => "{grams(row.weight)}"
       }
     }

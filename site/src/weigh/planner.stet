@@ -6,7 +6,7 @@ import ./first_steps { FirstSteps }
 import ./kettle { Kettle }
 import ../clock
 import ../parts/plain_table { all_rows, fixed }
-import ../parts/precision { StepCell, ToleranceCell, WidenedNote }
+import ../parts/precision { Precision, StepCell, ToleranceCell, WidenedNote, precision_of }
 import ../parts/swatch { Stripe, Swatch }
 import ../rules/bottles { bottling }
 import ../rules/kitchen { min_steps }
@@ -132,10 +132,7 @@ data Need {
   target: Int,
   stock: Int,
   shortfall: Int,
-  step: Int,
-  is_small: Bool,
-  slack: Int,
-  is_widened: Bool,
+  precision: Precision,
 }
 
 Need is fields.Fields
@@ -148,18 +145,15 @@ view Needs(trial: Weighing) {
     target: @portions[i].target,
     stock: trial.stock[i],
     shortfall: trial.shortfall(i),
-    step: @portions[i].scale.step(),
-    is_small: @portions[i].scale is :small(_),
-    slack: @portions[i].slack,
-    is_widened: @portions[i].is_widened,
+    precision: precision_of(@portions[i]),
   })
 
   live columns = [
     fixed("ingredient", "Ingredient"),
     fixed("target", "Target"),
     fixed("stock", "Approved stock"),
-    fixed("step", "Step"),
-    fixed("slack", "Tolerance"),
+    fixed("precision.step", "Step"),
+    fixed("precision.slack", "Tolerance"),
   ]
   live table = data_table.table(@needs, need => need.ingredient, @columns, all_rows)
 
@@ -168,8 +162,8 @@ view Needs(trial: Weighing) {
       match field {
         "ingredient" => <span><Swatch color={need.color}/>{need.ingredient}</span>
         "target" => <strong>{grams(need.target)}</strong>
-        "step" => <StepCell step={need.step} is_small={need.is_small}/>
-        "slack" => <ToleranceCell slack={need.slack} is_widened={need.is_widened}/>
+        "precision.step" => <StepCell precision={need.precision}/>
+        "precision.slack" => <ToleranceCell precision={need.precision}/>
         else => {
           if need.shortfall > 0 {
             <span class="badge danger">"{grams(need.shortfall)} short"</span>" "

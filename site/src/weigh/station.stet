@@ -12,7 +12,6 @@ import ../clock
 import ../parts/swatch { Swatch }
 import ../parts/lot_warnings { LotWarnings }
 import ../rules/batch { Batch, Pour }
-import ../rules/bottles { bottling }
 import ../rules/weighing { Weighing }
 import ../store
 import ../words { grams, kilos }
@@ -158,7 +157,7 @@ view Progress(weighing: Weighing, current: Size?, on.pick: Size) {
 }
 
 view Finish(batch: Batch) {
-  live bottles = bottling(batch.weight(), batch.recipe.bottle_size).count()
+  live bottles = batch.bottles().count()
 
   <div class="work card finish">
     <span class="seal"><Icon name={icons.check}/></span>
