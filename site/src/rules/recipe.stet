@@ -143,6 +143,9 @@ pub fn Portion.on_target(self) -> (Int, Int) {
   ((@least() - @poured).ceil_div(grams) * grams, (@most() - @poured).floor_div(grams) * grams)
 }
 
+// Pouring this much would leave more to be asked for.
+pub fn Portion.is_short_after(self, grams: Size) -> Bool { grams < @on_target().0 }
+
 // Returns each line's portion of a batch of `size` grams. `scales` has each line's scale.
 pub fn Recipe.portions(self, size: Size, poured: [Size], scales: [Scale]) -> List<Portion> {
   require poured.size == @lines.size and scales.size == @lines.size

@@ -50,6 +50,6 @@ fn describe_ask(portion: Portion, lot: Lot?, ask: Size) -> Text {
     else => ("That's the most that the small scale takes", "after it")
   }
 
-  if ask >= lowest { return "{why}, and it's close enough. {range}" }
+  if not portion.is_short_after(ask) { return "{why}, and it's close enough. {range}" }
   "{why}, and the other {grams(portion.due() - ask)} will come {whence}."
 }

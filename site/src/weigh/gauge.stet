@@ -9,59 +9,73 @@ table Zone  | label: Str  | width: Int {
   too_much  | "Too much"  | 22
 }
 
-// Returns the last reading in each zone. The final zone has no end, so it's given one to draw by.
+// Where the zones meet for one ask. `from` and `to` are the lowest and the highest reading that's
+// on target, and `limit` is the highest that can be rescued. The final zone has no end, so it's
+// given `edge` to draw by.
+data Marks { step: Int, leaves_more: Bool, from: Int, to: Int, limit: Int, edge: Int }
+
 // An ask that leaves more to pour has the on-target zone to itself.
-fn zone_ends(weighing: Weighing, line: Size, ask: Size) -> [Int; 4] {
+fn marks_for(weighing: Weighing, line: Size, ask: Size) -> Marks {
   portion = weighing.portions()[line]
+  leaves_more = portion.is_short_after(ask)
   (lowest, highest) = portion.on_target()
-  (from, to): (Int, Int) = if ask < lowest { (ask, ask) } else { (lowest, highest) }
+  (from, to): (Int, Int) = if leaves_more { (ask, ask) } else { (lowest, highest) }
   limit = max(highest, weighing.rescue_limit(line))
-  [from - portion.scale.step(), to, limit, limit + portion.target]
+  Marks { step: portion.scale.step(), leaves_more, from, to, limit, edge: limit + portion.target }
+}
+
+fn Marks.last_in(self, zone: Zone) -> Int {
+  match zone {
+    :short => @from - @step
+    :on_target => @to
+    :rescuable => @limit
+    :too_much => @edge
+  }
 }
 
 // Returns how far along the gauge a reading is, in percent.
-fn position(reading: Int, ends: [Int; 4], step: Int) -> F64 {
+fn Marks.position(self, reading: Int) -> F64 {
   var start = 0, offset = 0
-  for i, zone in Zone.all {
-    if reading <= ends[i] {
-      fraction = (F64(reading - start) - F64(step) / 2.0) / F64(ends[i] - start)
+  for zone in Zone.all {
+    end = @last_in(zone)
+    if reading <= end {
+      fraction = (F64(reading - start) - F64(@step) / 2.0) / F64(end - start)
       return F64(offset) + F64(zone.width) * fraction
     }
 
-    start = ends[i]
+    start = end
     offset += zone.width
   }
 
   100.0
 }
 
+fn Marks.caption(self, zone: Zone) -> Text {
+  match zone {
+    :short => "under {@from.with_commas()}"
+    :on_target if @leaves_more => @to.with_commas()
+    :on_target => "{@from.with_commas()}–{@to.with_commas()}"
+    :rescuable if @limit == @to => "no room"
+    :rescuable => "up to {@limit.with_commas()}"
+    :too_much => "over {@limit.with_commas()}"
+  }
+}
+
 pub view Gauge(weighing: Weighing, line: Size, ask: Size, reading: Int?) {
-  live ends = zone_ends(weighing, line, ask)
-  live step = weighing.scales[line].step()
-  live from = @ends[0] + @step
-  live leaves_more = ask < weighing.portions()[line].on_target().0
+  live marks = marks_for(weighing, line, ask)
 
   <div class="gauge">
-    for i, zone in Zone.all key zone {
+    for zone in Zone.all key zone {
       <div class="zone {zone.name}" style.width="{zone.width}%">
         // A little more than part of what's due needs no rescue.
         <span>
-          if zone == :rescuable and @leaves_more { "Over the ask" } else { {zone.label} }
+          if zone == :rescuable and @marks.leaves_more { "Over the ask" } else { {zone.label} }
         </span>
-        <small>
-          match zone {
-            :short => "under {@from.with_commas()}"
-            :on_target if @leaves_more => "{ask.with_commas()}"
-            :on_target => "{@from.with_commas()}–{@ends[1].with_commas()}"
-            :rescuable if @ends[2] == @ends[1] => "no room"
-            :rescuable => "up to {@ends[i].with_commas()}"
-            :too_much => "over {@ends[2].with_commas()}"
-          }
-        </small>
+        <small>{@marks.caption(zone)}</small>
       </div>
     }
     if reading is some(grams) {
-      <div class="needle" style.left="{position(grams, @ends, @step).round_to(1)}%"></div>
+      <div class="needle" style.left="{@marks.position(grams).round_to(1)}%"></div>
     }
   </div>
 }
