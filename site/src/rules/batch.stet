@@ -123,7 +123,12 @@ pub fn Batch.size(self) -> Size {
 }
 
 // Returns the struck readings that haven't been entered again or dismissed, earliest first.
-pub fn Batch.to_redo(self) -> List<Pour> { @to_redo_as_saved.reversed() }
+pub fn Batch.to_redo(self) -> List<Pour> {
+  claim result.size == @to_redo_as_saved.size
+  claim every i, pour in result { pour == @to_redo_as_saved[result.size - 1 - i] }
+
+  @to_redo_as_saved.reversed()
+}
 
 fn Batch.set_to_redo(edit self, pours: [Pour]) { @to_redo_as_saved = pours.reversed() }
 
