@@ -1,10 +1,34 @@
 import test_tabs { BrowserTab, css, open_tab }
 import ./steps {
-  finished_tab, pour_as_asked, pour_each, rows, set_own_tolerance, start_batch, started_tab,
-  stop_batch, tab_with_two_scales,
+  asked, finished_tab, pour, pour_as_asked, pour_each, rows, set_own_tolerance, start_batch,
+  started_tab, stop_batch, tab_with_two_scales,
 }
 
 with test_tabs
+
+test "the example in README.md runs as it's shown" {
+  tab = started_tab()
+  expect tab.is_visible("Sos Cili") and asked(tab) == "Chili paste 9,000 g"
+  pour(tab, "9000")
+  expect asked(tab) == "Sugar 6,000 g"
+  tab.type("Scale reading", "6600")
+  expect tab.texts(css(".verdict")) == ["600 g over. The batch will grow to 22 kg."]
+  tab.click("Record")
+  expect tab.texts(css(".top-up")) == ["Top up Chili paste by 900 g"]
+  expect pour_as_asked(tab) == [
+    "Top up Chili paste 400 g",
+    "Top up Chili paste 500 g",
+    "Vinegar 3,300 g",
+    "Garlic 1,760 g",
+    "Salt 440 g",
+  ]
+
+  tab.click("Finish the batch")
+  expect tab.texts(css(".stamp, .figure")) == ["In proportion", "22,000 g", "65 × 340 g"]
+  expect tab.is_visible("64 full, and one with 240 g")
+  lots = rows(tab, ".lot-table", [2, 6])
+  expect lots.size == 6 and lots[..2] == ["CP-2611 | 9,400 g", "CP-2618 | 500 g"]
+}
 
 test "the navigation marks the screen that's open" {
   tab = finished_tab()
